@@ -1,0 +1,38 @@
+fn at(x: Int, y: Int) -> Spot { Spot { x, y } }
+
+fn Plot.spots(self) -> List<Spot> { @plants.map(plant => plant.spot) }
+
+test "a plant needs a meter of room, inside the plot" {
+  var plot = Plot(200, 100)
+  plot.add_all(:cocoa, [at(50, 50), at(59, 50), at(57, 57), at(56, 58), at(200, 100), at(50, 101)])
+  expect plot.spots() == [at(50, 50), at(56, 58), at(200, 100)]
+}
+
+test "a moved tree stays kept, and may move less than a meter" {
+  var plot = Plot(100, 100)
+  plot.add_all(:banana, [at(20, 20), at(50, 50)])
+  plot.set_kept(at(20, 20), true)
+  expect plot.move(at(20, 20), at(25, 20))
+  expect plot.plant_at(at(25, 20)) == Plant { spot: at(25, 20), species: :banana, is_kept: true }
+  expect not plot.move(at(25, 20), at(45, 50))
+  expect not plot.move(at(20, 20), at(80, 80))
+}
+
+test "the nearest plant is found only within reach" {
+  var plot = Plot(100, 100)
+  expect plot.nearest(at(0, 0), 10) is none
+  plot.add_all(:cocoa, [at(20, 20), at(30, 20)])
+  expect plot.nearest(at(26, 20), 10)?.spot == at(30, 20)
+  expect plot.nearest(at(41, 20), 10) is none
+}
+
+test "erasing and shrinking drop just the plants that they cover" {
+  var plot = Plot(300, 300)
+  plot.add_all(:cocoa, [at(10, 10), at(40, 10), at(70, 10), at(200, 100), at(100, 200)])
+  plot.add_all(:banana, [at(70, 70)])
+  plot.erase(Area { from: at(40, 30), to: at(0, 0) })
+  plot.resize(200, 100)
+  expect plot.spots() == [at(70, 10), at(200, 100), at(70, 70)]
+  plot.erase_species(:cocoa)
+  expect plot.spots() == [at(70, 70)]
+}

@@ -1,0 +1,13 @@
+// What can be planted.
+
+// Only a temporary tree is ever proposed for removal.
+pub type Role = crop | temporary | timber
+
+// `letter` begins the tag on each of the species' stakes.
+pub table Species | label: Str   | letter: Str | role: Role | sold_as: Str {
+  cocoa           | "Cocoa"      | "C"         | :crop      | "Bagged seedling"
+  banana          | "Banana"     | "B"         | :temporary | "Sucker"
+  gliricidia      | "Gliricidia" | "G"         | :temporary | "Cutting"
+  terminalia      | "Terminalia" | "T"         | :timber    | "Bagged seedling"
+  mahogany        | "Mahogany"   | "M"         | :timber    | "Bagged seedling"
+}
