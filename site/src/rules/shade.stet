@@ -1,0 +1,85 @@
+// How crowns grow, and how much shade they give the cocoa under them.
+//
+// Percentages of shade don't add up, since two crowns that each block half the light block three
+// quarters together. So a crown's effect is counted as cover, which does add up. Cover is optical
+// depth in thousandths: the light that gets through is e^(-cover / 1000).
+import ./ground { Meters, Spot }
+import ./plot { Plant }
+import ./species { Species }
+
+pub const last_year = 20
+
+// Everything is planted at the start of year 1.
+pub type Year = Int where 1 <= it <= last_year
+pub type Percent = Int where 0 <= it <= 100
+
+pub type CrownWidth = Meters where 1.0 <= it <= 40.0, "Enter a width from 1 to 40 m."
+pub type GrowingYears = Int where 1 <= it <= 60, "Enter from 1 to 60 years."
+pub type Density = Int where 1 <= it <= 99, "Enter from 1 to 99 percent."
+
+// A crown widens evenly, to `width` after `years`. `density` is the shade beside its trunk.
+pub data Crown { width: CrownWidth, years: GrowingYears, density: Density }
+
+// These are starting points, for the grower to correct.
+table usual_crown(species: Species) -> Crown {
+  :cocoa      => Crown { width: 3.0, years: 5, density: 80 }
+  :banana     => Crown { width: 4.5, years: 1, density: 38 }
+  :gliricidia => Crown { width: 7.0, years: 3, density: 30 }
+  :terminalia => Crown { width: 15.0, years: 10, density: 28 }
+  :mahogany   => Crown { width: 14.0, years: 16, density: 32 }
+}
+
+// The crown of each species. Only those that the grower has edited are stored.
+pub data Crowns { edited: Map<Species, Crown> = Map() }
+
+pub fn Crowns.get(self, species: Species) -> Crown {
+  @edited.get(species) else usual_crown(species)
+}
+
+// A crown in one year, with its width in decimeters and the cover beside its trunk.
+data Spread { width: u16, cover: u16 }
+
+fn Crown.spread(self, year: Year) -> Spread {
+  Spread {
+    width: u16(@width.units * min(year, @years) / @years),
+    cover: cover_by_percent[@density],
+  }
+}
+
+// Every species' crown in one year.
+pub type Canopy { spreads: List<Spread> } where spreads.size == Species.all.size
+
+pub fn Canopy.new(crowns: Crowns, year: Year) -> Canopy {
+  Canopy { spreads: Species.all.map(species => crowns.get(species).spread(year)) }
+}
+
+pub fn Canopy.width(self, species: Species) -> Int { @spreads[Int(species)].width }
+
+// The cover that one tree gives a spot. The sun moves the shadow about during the day, so cover is
+// full at the trunk, half at the crown's edge, and gone at about 1.4 times the crown's radius.
+pub fn Canopy.cast(self, tree: Plant, spot: Spot) -> Int {
+  claim 0 <= result <= 65_535
+
+  spread = @spreads[Int(tree.species)]
+  reach = Int(spread.width) * spread.width
+  nearness = reach - 2 * tree.spot.squared_distance(spot)
+  if nearness <= 0 { 0 } else { spread.cover * nearness / reach }
+}
+
+pub fn Canopy.cover(self, trees: [Plant], spot: Spot) -> Int {
+  trees.sum(tree => @cast(tree, spot))
+}
+
+// The shade under this much cover, to the nearest percent.
+pub fn shade_under(cover: Int) -> Percent {
+  rounding_points.partition_point(point => point <= cover)
+}
+
+fn cover_for(percent: F64) -> u16 {
+  u16((-1000.0 * (1.0 - percent / 100.0).ln()).round().to_int_clamped(0, 65_535))
+}
+
+const cover_by_percent: List<u16> = List.filled_by(100, percent => cover_for(F64(percent)))
+
+// The cover at which each percent gives way to the next.
+const rounding_points: List<u16> = List.filled_by(100, percent => cover_for(F64(percent) + 0.5))

@@ -1,0 +1,86 @@
+// How much shade the cocoa should have as it grows up.
+import ./shade { Percent, Year, last_year }
+
+pub table Verdict | label: Str {
+  too_little      | "Too little shade"
+  in_range        | "On target"
+  too_much        | "Too much shade"
+}
+
+pub data Target { minimum: Percent, maximum: Percent } where minimum <= maximum
+
+pub fn Target.judge(self, shade: Percent) -> Verdict {
+  if shade < @minimum { :too_little } else if shade > @maximum { :too_much } else { :in_range }
+}
+
+pub table Stage | label: Str {
+  seedling      | "Seedlings"
+  young         | "Young cocoa"
+  bearing       | "Bearing cocoa"
+}
+
+pub data Targets {
+  seedling: Target = Target { minimum: 40, maximum: 70 },
+  young: Target = Target { minimum: 30, maximum: 55 },
+  bearing: Target = Target { minimum: 20, maximum: 40 },
+  young_from: Year = 3,
+  bearing_from: Year = 6,
+} where 1 < young_from < bearing_from
+
+pub fn Targets.years_of(self, stage: Stage) -> (Int, Int) {
+  match stage {
+    :seedling => (1, @young_from - 1)
+    :young => (@young_from, @bearing_from - 1)
+    :bearing => (@bearing_from, last_year)
+  }
+}
+
+pub fn Targets.stage_in(self, year: Year) -> Stage {
+  claim @years_of(result).0 <= year <= @years_of(result).1
+
+  if year < @young_from { :seedling } else if year < @bearing_from { :young } else { :bearing }
+}
+
+pub fn Targets.get(self, stage: Stage) -> Target {
+  match stage {
+    :seedling => @seedling
+    :young => @young
+    :bearing => @bearing
+  }
+}
+
+pub fn Targets.in_year(self, year: Year) -> Target { @get(@stage_in(year)) }
+
+pub fn Targets.set(edit self, stage: Stage, target: Target) {
+  match stage {
+    :seedling => @seedling = target
+    :young => @young = target
+    :bearing => @bearing = target
+  }
+}
+
+// Returns false if that would leave a stage with no years.
+pub fn Targets.begin(edit self, stage: Stage, year: Int) -> Bool {
+  claim if result { @years_of(stage).0 == year } else { identical(self, old self) }
+
+  match stage {
+    :young if 1 < year < @bearing_from => @young_from = year
+    :bearing if @young_from < year <= last_year => @bearing_from = year
+    else => return false
+  }
+
+  true
+}
+
+test "both ends of a target are on target" {
+  target = Target { minimum: 20, maximum: 40 }
+  verdicts = [19, 20, 40, 41].map(shade => target.judge(shade))
+  expect verdicts == [:too_little, :in_range, :in_range, :too_much]
+}
+
+test "each stage lasts until the next begins, and has at least a year" {
+  var targets = Targets {}
+  expect [1, 2, 3, 5, 6, 20].map(year => targets.in_year(year).minimum) == [40, 40, 30, 30, 20, 20]
+  expect not targets.begin(:young, 6) and not targets.begin(:bearing, 21)
+  expect targets.begin(:bearing, 4) and targets.stage_in(4) == :bearing
+}
