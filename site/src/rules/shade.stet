@@ -70,9 +70,28 @@ pub fn Canopy.cover(self, trees: [Plant], spot: Spot) -> Int {
   trees.sum(tree => @cast(tree, spot))
 }
 
+// What claims mean by a spot's cover and shade: every tree, added up afresh.
+pub spec fn Canopy.cover_at(self, trees: [Plant], spot: Spot) -> Int {
+  trees.sum(tree => @cast(tree, spot))
+}
+
+pub spec fn Canopy.shade_at(self, trees: [Plant], spot: Spot) -> Percent {
+  shade_of(@cover_at(trees, spot))
+}
+
+// A claim's sums have no limit, so they're brought within an Int.
+pub spec fn shade_of(cover: Int) -> Percent {
+  shade_under(max(Int.min_value(), min(cover, Int.max_value())))
+}
+
 // The shade under this much cover, to the nearest percent.
 pub fn shade_under(cover: Int) -> Percent {
   rounding_points.partition_point(point => point <= cover)
+}
+
+pub proof fn shade_rises_with_cover(less: Int, more: Int) {
+  about shade_of(less), shade_of(more)
+  claim if less <= more { shade_of(less) <= shade_of(more) }
 }
 
 fn cover_for(percent: F64) -> u16 {
