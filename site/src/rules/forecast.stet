@@ -1,0 +1,55 @@
+// The plot through its twenty years, with each year's proposed removals carried out.
+import ./plan { Plan }
+import ./plot { Plant }
+import ./shade { Year, last_year }
+import ./thinning { Season, thin }
+
+// Returns a season for each year, beginning with year 1.
+pub fn forecast(plan: Plan) -> List<Season> {
+  spec planted = plan.plot.shade_trees()
+  claim result.size == last_year
+
+  // Each year begins with what the year before left, and keeps the rules by its own target.
+  claim every i in 0..last_year {
+    result[i].keeps_the_rules(left_after(planted, result[..i]), plan.conditions(i + 1))
+  }
+
+  // The trees that stand are those planted, less those removed so far.
+  claim every i in 0..last_year {
+    is_permutation(result[i].standing + removed_in(result[..i + 1]), planted)
+  }
+
+  var seasons = List<Season>(), trees = plan.plot.shade_trees()
+  for year in 1..=last_year {
+    invariant seasons.size == year - 1 and trees == left_after(planted, seasons)
+    invariant is_permutation(trees + removed_in(seasons), planted)
+    invariant every i in 0..seasons.size {
+      seasons[i].keeps_the_rules(left_after(planted, seasons[..i]), plan.conditions(i + 1))
+    }
+
+    invariant every i in 0..seasons.size {
+      is_permutation(seasons[i].standing + removed_in(seasons[..i + 1]), planted)
+    }
+
+    season = thin(trees, plan.conditions(year))
+    trees = season.standing
+    seasons.push(season)
+  }
+
+  seasons
+}
+
+spec fn left_after(planted: [Plant], seasons: [Season]) -> [Plant] {
+  if seasons.is_empty() { planted } else { seasons[seasons.size - 1].standing }
+}
+
+spec fn removed_in(seasons: [Season]) -> [Plant] { seasons.flat_map(season => season.removed) }
+
+// From the grower's side: a tree that they marked to keep is still there in every year.
+pub proof fn kept_trees_outlast_the_plan(plan: Plan, tree: Plant, year: Year) {
+  claim if forecast(plan) returns seasons {
+    if plan.plot.plants.has(tree) and tree.is_kept and tree.species != :cocoa {
+      seasons[year - 1].standing.has(tree)
+    }
+  }
+}

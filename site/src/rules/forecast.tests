@@ -1,0 +1,60 @@
+import random
+import ./ground { Spot }
+import ./plot { Plot }
+import ./species { Species }
+import ./targets { Target }
+
+// A small, crowded plot, so that crowns overlap and most runs remove something.
+fn crowded_plan(seed: u32) -> Plan {
+  var rng = random.new(seed), plan = Plan { plot: Plot(120, 120) }
+  choices: List<Species> = [:cocoa, :cocoa, :banana, :banana, :banana, :gliricidia] + Species.all
+  for _ in 0..40 {
+    spot = Spot { x: rng.below(121), y: rng.below(121) }
+    plan.plot.add(Plant {
+      spot,
+      species: choices[rng.below(choices.size)],
+      is_kept: rng.below(6) == 0,
+    })
+  }
+
+  minimum = rng.below(60)
+  plan.targets.bearing = Target { minimum, maximum: minimum + rng.below(30) }
+  plan
+}
+
+// The shade model again, by multiplying shares of light in floating point.
+fn plain_shade(plan: Plan, trees: [Plant], spot: Spot, year: Int) -> F64 {
+  var light = 1.0
+  for tree in trees {
+    crown = plan.crowns.get(tree.species)
+    radius = F64(crown.width.units * min(year, crown.years) / crown.years) / 2.0
+    distance = F64(tree.spot.x - spot.x).hypot(F64(tree.spot.y - spot.y))
+    weight = max(0.0, 1.0 - (distance / radius).pow(2.0) / 2.0)
+    light *= (1.0 - F64(crown.density) / 100.0).pow(weight)
+  }
+
+  100.0 * (1.0 - light)
+}
+
+test "the shade that's reported is that of the plain model, apart from rounding" (seed: u32) {
+  plan = crowded_plan(seed)
+  for index, season in forecast(plan) {
+    for i, spot in plan.plot.cocoa() {
+      expect (F64(season.shade[i]) - plain_shade(plan, season.standing, spot, index + 1)).abs()
+        < 1.0
+    }
+  }
+}
+
+test "a banana goes in the first year that the timber tree can take over from it" {
+  var plan = Plan { plot: Plot(100, 100) }
+  plan.plot.add_all(:cocoa, [Spot { x: 50, y: 50 }])
+  plan.plot.add_all(:banana, [Spot { x: 40, y: 50 }])
+  plan.plot.add_all(:mahogany, [Spot { x: 90, y: 50 }])
+
+  // The mahogany alone gives 17% in year 9, and 20% in year 10.
+  seasons = forecast(plan)
+  expect seasons.find_where(season => season.removed.size == 1) == 9
+  expect seasons[8].shade == [46] and seasons[9].shade_before == [48] and seasons[9].shade == [20]
+  expect seasons[19].standing.map(tree => tree.species) == [:mahogany]
+}

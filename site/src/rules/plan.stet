@@ -1,0 +1,17 @@
+// All that the grower and the sourcing team decide. Everything else is worked out from this.
+import ./plot { Plot }
+import ./shade { Canopy, Crowns, Year }
+import ./stand { Conditions }
+import ./targets { Targets }
+
+pub data Plan {
+  name: Text = "",
+  grower: Text = "",
+  plot: Plot,
+  crowns: Crowns = Crowns {},
+  targets: Targets = Targets {},
+}
+
+pub fn Plan.conditions(self, year: Year) -> Conditions {
+  Conditions { cocoa: @plot.cocoa(), canopy: Canopy(@crowns, year), target: @targets.in_year(year) }
+}
