@@ -1,6 +1,7 @@
 import random
 import ./ground { Spot }
 import ./plot { Plot }
+import ./shade { Crown }
 import ./species { Species }
 import ./targets { Target }
 
@@ -48,6 +49,8 @@ test "the shade that's reported is that of the plain model, apart from rounding"
 
 test "a banana goes in the first year that the timber tree can take over from it" {
   var plan = Plan { plot: Plot(100, 100) }
+  plan.crowns.edited[:banana] = Crown { width: 4.5, years: 1, density: 38 }
+  plan.crowns.edited[:mahogany] = Crown { width: 14.0, years: 16, density: 32 }
   plan.plot.add_all(:cocoa, [Spot { x: 50, y: 50 }])
   plan.plot.add_all(:banana, [Spot { x: 40, y: 50 }])
   plan.plot.add_all(:mahogany, [Spot { x: 90, y: 50 }])

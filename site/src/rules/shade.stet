@@ -23,10 +23,10 @@ pub data Crown { width: CrownWidth, years: GrowingYears, density: Density }
 // These are starting points, for the grower to correct.
 table usual_crown(species: Species) -> Crown {
   :cocoa      => Crown { width: 3.0, years: 5, density: 80 }
-  :banana     => Crown { width: 4.5, years: 1, density: 38 }
+  :banana     => Crown { width: 4.5, years: 1, density: 35 }
   :gliricidia => Crown { width: 7.0, years: 3, density: 30 }
-  :terminalia => Crown { width: 15.0, years: 10, density: 28 }
-  :mahogany   => Crown { width: 14.0, years: 16, density: 32 }
+  :terminalia => Crown { width: 16.0, years: 8, density: 25 }
+  :mahogany   => Crown { width: 15.0, years: 12, density: 25 }
 }
 
 // The crown of each species. Only those that the grower has edited are stored.

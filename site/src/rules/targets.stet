@@ -20,7 +20,7 @@ pub table Stage | label: Str {
 }
 
 pub data Targets {
-  seedling: Target = Target { minimum: 40, maximum: 70 },
+  seedling: Target = Target { minimum: 35, maximum: 70 },
   young: Target = Target { minimum: 30, maximum: 55 },
   bearing: Target = Target { minimum: 20, maximum: 40 },
   young_from: Year = 3,
@@ -80,7 +80,7 @@ test "both ends of a target are on target" {
 
 test "each stage lasts until the next begins, and has at least a year" {
   var targets = Targets {}
-  expect [1, 2, 3, 5, 6, 20].map(year => targets.in_year(year).minimum) == [40, 40, 30, 30, 20, 20]
+  expect [1, 2, 3, 5, 6, 20].map(year => targets.in_year(year).minimum) == [35, 35, 30, 30, 20, 20]
   expect not targets.begin(:young, 6) and not targets.begin(:bearing, 21)
   expect targets.begin(:bearing, 4) and targets.stage_in(4) == :bearing
 }

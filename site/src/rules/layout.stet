@@ -1,0 +1,71 @@
+// Where the plants of a row or a grid go.
+import ./ground { Meters, Spot }
+import ./plot { Plot }
+import ./species { Species }
+
+pub type Spacing = Meters where 1.0 <= it <= 50.0, "Enter a spacing from 1 to 50 m."
+
+pub table usual_spacing(species: Species) -> Spacing {
+  :cocoa or :banana        => 3.0
+  :gliricidia              => 6.0
+  :terminalia or :mahogany => 12.0
+}
+
+// A row begins at `from`, and runs along or across the plot, whichever is nearer to `toward`.
+pub fn row(from: Spot, toward: Spot, spacing: Spacing) -> List<Spot> {
+  (east, south, step) = (toward.x - from.x, toward.y - from.y, spacing.units)
+  if east.abs() >= south.abs() {
+    List.filled_by(east.abs() / step + 1, i => Spot { ..from, x: from.x + i * step * east.sign() })
+  } else {
+    List.filled_by(south.abs() / step + 1, i => Spot {
+      ..from,
+      y: from.y + i * step * south.sign(),
+    })
+  }
+}
+
+// How far a grid may slide each way from the middle of the plot. The earlier wins a tie.
+const slides = [0, 5, -5, 10, -10, 15, -15]
+
+// A square grid over the whole plot, slid to where it's least crowded by what's there already. That
+// puts shade trees between the cocoa rows.
+pub fn grid(plot: Plot, spacing: Spacing) -> List<Spot> {
+  crowding = crowding_by_cell(plot)
+  grids = slides.flat_map(east => slides.map(south => slid_grid(plot, spacing.units, east, south)))
+  best = grids.min_by(spots => {
+    spots.sum(spot => crowding.get(cell_of(spot)) else 0) * 100 / spots.size
+  })
+
+  best else panic("there's a grid for each slide")
+}
+
+fn slid_grid(plot: Plot, step: Int, east: Int, south: Int) -> List<Spot> {
+  across = marks(plot.width, step, east)
+  marks(plot.length, step, south).flat_map(y => across.map(x => Spot { x, y }))
+}
+
+// Marks every `step` along a side, and never on its ends. Before the slide, their margins are even
+// to the half meter, which is easy to measure out.
+fn marks(side: Int, step: Int, slide: Int) -> List<Int> {
+  count = max(1, side / step)
+  margin = ((side - (count - 1) * step) / 2).round_down(5)
+  List.filled_by(count, i => margin + slide + i * step).filter(mark => 0 < mark < side)
+}
+
+// Cells are half a meter across.
+fn cell_of(spot: Spot) -> (Int, Int) { (spot.x / 5, spot.y / 5) }
+
+// Each plant crowds the cells within 2 m of it, and the nearer ones more.
+fn crowding_by_cell(plot: Plot) -> Map<(Int, Int), Int> {
+  var crowding = Map<(Int, Int), Int>()
+  for plant in plot.plants {
+    (x, y) = cell_of(plant.spot)
+    for east in -3..=3 {
+      for south in -3..=3 {
+        crowding.get_or_insert((x + east, y + south), 0) += max(0, 16 - east * east - south * south)
+      }
+    }
+  }
+
+  crowding
+}

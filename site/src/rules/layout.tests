@@ -1,0 +1,26 @@
+import ./plot { Side }
+
+fn at(x: Int, y: Int) -> Spot { Spot { x, y } }
+
+test "a row runs the way that it's mostly drawn, and doesn't pass its end" {
+  expect row(at(10, 10), at(99, 25), 3.0) == [at(10, 10), at(40, 10), at(70, 10)]
+  expect row(at(10, 50), at(20, 0), 2.5) == [at(10, 50), at(10, 25), at(10, 0)]
+  expect row(at(10, 10), at(10, 10), 3.0) == [at(10, 10)]
+}
+
+test "a grid is centered on an empty plot" {
+  expect grid(Plot(240, 130), 12.0) == [at(60, 65), at(180, 65)]
+  expect grid(Plot(100, 100), 50.0) == [at(50, 50)]
+}
+
+test "a second grid goes between the rows of the first" {
+  var plot = Plot(120, 120)
+  plot.add_all(:cocoa, grid(plot, 3.0))
+  expect plot.plants.size == 16 and plot.plants[0].spot == at(15, 15)
+  expect grid(plot, 3.0) == [30, 60, 90].flat_map(y => [30, 60, 90].map(x => at(x, y)))
+}
+
+test "any plot has a grid, inside its edges" (width: Side, length: Side, spacing: Spacing) {
+  spots = grid(Plot(width, length), spacing)
+  expect not spots.is_empty() and spots.all(spot => 0 < spot.x < width and 0 < spot.y < length)
+}
