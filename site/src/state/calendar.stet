@@ -1,0 +1,25 @@
+// The year that's on show.
+import ../rules/shade { Canopy, Year, last_year }
+import ./document
+
+// By year 5 the crowns have spread and thinning has begun, so there's something to see.
+pub var year: Year = 5
+
+pub live season = document.seasons[@year - 1]
+pub live canopy = Canopy(document.plan.crowns, @year)
+pub live target = document.plan.targets.in_year(@year)
+
+pub fn show(chosen: Year) {
+  play.stop()
+  @year = chosen
+}
+
+pub action play() {
+  skip if running
+
+  if @year == last_year { @year = 1 }
+  while @year < last_year {
+    await sleep(700ms)
+    @year = min(@year + 1, last_year)
+  }
+}

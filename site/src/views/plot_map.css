@@ -1,0 +1,18 @@
+.map-pane { min-height: 0; overflow: hidden }
+#map { width: 100%; height: 100%; user-select: none }
+
+.soil { fill: var(--soil); stroke: #c4ab82; stroke-width: 0.6 }
+.crown { fill-opacity: 0.7; transition: transform 0.5s ease-out }
+.crown.terminalia, .crown.mahogany { fill-opacity: 0.42 }
+.trunk { fill: #2c4a25 }
+
+.removal circle {
+  fill: none;
+  stroke: var(--removal);
+  stroke-width: 0.45;
+  stroke-dasharray: 2 2;
+}
+
+@media (prefers-reduced-motion: reduce) {
+  .crown { transition: none }
+}

@@ -1,0 +1,81 @@
+// The plot from above, in the year that's on show.
+import extra/zoomable { Zoomable }
+import ../rules/plot { Plant }
+import ../state/calendar
+import ../state/document
+import ./frame { Frame }
+import ./marks { Rulers }
+import ./shapes { crown_outline, verdict_outline }
+
+live frame = Frame(document.plot)
+
+pub view PlotMap() {
+  <div class="map-pane">
+    <Zoomable label="Map" fills={true}>
+      <svg
+        id="map"
+        viewBox="{-@frame.margin} {-@frame.margin} {@frame.outer_width()} {@frame.outer_length()}"
+        role="img"
+        aria-label="The plot in year {calendar.year}"
+      >
+        <rect class="soil" width={@frame.width} height={@frame.length} rx="2"/>
+        <Crowns/>
+        <Trunks/>
+        <Cocoa/>
+        <Rulers frame={@frame}/>
+      </svg>
+    </Zoomable>
+  </div>
+}
+
+view Crowns() {
+  // Taller species are drawn last. The order is the same in every year, so that each crown's
+  // element stays in place and can be seen to grow.
+  live trees =
+    calendar.season.standing.sorted_by(tree => (Int(tree.species), tree.spot.y, tree.spot.x))
+
+  for tree in @trees key tree.spot { <Crown tree={tree}/> }
+}
+
+view Crown(tree: Plant) {
+  (x, y) = (tree.spot.x, tree.spot.y)
+
+  // Turning each crown its own way keeps the rows from looking stamped.
+  turn = (x * 37 + y * 53 + x * y) % 359
+
+  <g transform="translate({x} {y}) rotate({turn})">
+    <path
+      class="crown foliage {tree.species.name}"
+      d={crown_outline(tree.species)}
+      transform="scale({F64(calendar.canopy.width(tree.species)) / 100.0})"
+    />
+  </g>
+}
+
+view Trunks() {
+  for tree in calendar.season.standing key tree.spot {
+    (x, y) = (tree.spot.x, tree.spot.y)
+    if tree.is_kept {
+      <path class="kept" transform="translate({x} {y})" d={shapes.heart}/>
+    } else {
+      <circle class="trunk" cx={x} cy={y} r={if tree.species.role == :timber { 3.0 } else { 1.5 }}/>
+    }
+  }
+  for tree in calendar.season.removed key tree.spot {
+    <g class="removal" transform="translate({tree.spot.x} {tree.spot.y})">
+      <circle r={F64(calendar.canopy.width(tree.species)) / 2.0}/>
+      <path class="cross" d={shapes.cross}/>
+    </g>
+  }
+}
+
+view Cocoa() {
+  for i, spot in document.cocoa key i {
+    verdict = calendar.target.judge(calendar.season.shade[i])
+    <path
+      class="verdict {verdict.name}"
+      transform="translate({spot.x} {spot.y})"
+      d={verdict_outline(verdict)}
+    />
+  }
+}
