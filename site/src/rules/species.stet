@@ -3,7 +3,8 @@
 // Only a temporary tree is ever proposed for removal.
 pub type Role = crop | temporary | timber
 
-// `letter` begins the tag on each of the species' stakes.
+// They're listed from the shortest to the tallest. `letter` begins the tag on each of the species'
+// stakes.
 pub table Species | label: Str   | letter: Str | role: Role | sold_as: Str {
   cocoa           | "Cocoa"      | "C"         | :crop      | "Bagged seedling"
   banana          | "Banana"     | "B"         | :temporary | "Sucker"

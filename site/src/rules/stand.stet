@@ -69,7 +69,8 @@ pub fn Stand.remove(edit self, index: Size) -> Plant {
   tree
 }
 
-// Puts first the trees that cast the most on the cocoa that's furthest over its maximum.
+// Puts bananas before gliricidia, which is planted to outlast them. Within a species, the first are
+// those that cast the most on the cocoa that's furthest over its maximum.
 pub fn Stand.sort_worst_first(edit self) {
   claim is_permutation(@trees, old @trees) and identical(@year, old @year)
 
@@ -80,7 +81,9 @@ pub fn Stand.sort_worst_first(edit self) {
   }
 
   canopy = @year.canopy
-  @trees.sort_by(tree => -excesses.sum(((spot, excess)) => excess * canopy.cast(tree, spot)))
+  @trees.sort_by(tree => {
+    (Int(tree.species), -excesses.sum(((spot, excess)) => excess * canopy.cast(tree, spot)))
+  })
 }
 
 // As other trees go, a tree never comes to be in the way, and never stops being needed.

@@ -46,3 +46,8 @@ test "with no cocoa or no trees, nothing is removed" {
   expect thin([banana(1)], along_a_line([], 0, 0)).removed == []
   expect thin([], along_a_line([1], 20, 40)).shade == [0]
 }
+
+test "a banana goes before a gliricidia that gives more shade" {
+  gliricidia = Plant { ..banana(11), species: :gliricidia }
+  expect thin([gliricidia, banana(7)], along_a_line([10], 20, 50)).removed == [banana(7)]
+}
