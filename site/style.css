@@ -42,3 +42,10 @@
   gap: 0.5rem;
   padding: 0.5rem 1rem 0.75rem;
 }
+
+.side-panel { grid-area: side; overflow-y: auto; border-inline-start: 1px solid var(--border); background: var(--card) }
+.panel { display: grid; grid-template-columns: minmax(0, 1fr); gap: 1.125rem; padding: 1rem }
+.panel h2 { font-size: 1.5rem }
+.panel h3 { font-size: 1.0625rem }
+.with-mark { display: inline-flex; align-items: center; gap: 0.4em; vertical-align: middle }
+.compact :is(th, td) { height: auto; padding: 0.3rem 0.25rem; font-size: 0.8125rem }

@@ -1,6 +1,8 @@
 import site
+import widgets/tooltips
 import ./views/plot_map { PlotMap }
 import ./views/timeline { Timeline }
+import ./views/year_panel { YearPanel }
 
 const config = site.Config { base: "./" }
 
@@ -12,6 +14,8 @@ view Page() {
         <PlotMap/>
         <Timeline/>
       </section>
+      <aside class="side-panel"><div class="panel"><YearPanel/></div></aside>
     </main>
+    <tooltips.Tooltips/>
   </div>
 }

@@ -43,7 +43,7 @@ spec fn left_after(planted: [Plant], seasons: [Season]) -> [Plant] {
   if seasons.is_empty() { planted } else { seasons[seasons.size - 1].standing }
 }
 
-spec fn removed_in(seasons: [Season]) -> [Plant] { seasons.flat_map(season => season.removed) }
+pub spec fn removed_in(seasons: [Season]) -> [Plant] { seasons.flat_map(season => season.removed) }
 
 // From the grower's side: a tree that they marked to keep is still there in every year.
 pub proof fn kept_trees_outlast_the_plan(plan: Plan, tree: Plant, year: Year) {

@@ -32,11 +32,9 @@ const slides = [0, 5, -5, 10, -10, 15, -15]
 pub fn grid(plot: Plot, spacing: Spacing) -> List<Spot> {
   crowding = crowding_by_cell(plot)
   grids = slides.flat_map(east => slides.map(south => slid_grid(plot, spacing.units, east, south)))
-  best = grids.min_by(spots => {
+  grids.min_by(spots => {
     spots.sum(spot => crowding.get(cell_of(spot)) else 0) * 100 / spots.size
-  })
-
-  best else panic("there's a grid for each slide")
+  }) else panic("there's a grid for each slide")
 }
 
 fn slid_grid(plot: Plot, step: Int, east: Int, south: Int) -> List<Spot> {

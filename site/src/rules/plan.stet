@@ -1,4 +1,5 @@
 // All that the grower and the sourcing team decide. Everything else is worked out from this.
+import json { Json }
 import ./plot { Plot }
 import ./shade { Canopy, Crowns, Year }
 import ./stand { Conditions }
@@ -11,6 +12,8 @@ pub data Plan {
   crowns: Crowns = Crowns {},
   targets: Targets = Targets {},
 }
+
+pub Plan is Json
 
 pub fn Plan.conditions(self, year: Year) -> Conditions {
   Conditions { cocoa: @plot.cocoa(), canopy: Canopy(@crowns, year), target: @targets.in_year(year) }

@@ -1,4 +1,5 @@
 // The plot, and what's staked out on it.
+import json { Json }
 import ./ground { Area, Spot, longest_side }
 import ./species { Species }
 
@@ -21,9 +22,12 @@ pub type Plot {
   pub readonly plants: List<Plant>,
 }
   claim every plant in @plants { plant.spot.x <= @width and plant.spot.y <= @length }
+  // allow(slow-guard): a hectare holds only so many plants before two are too close.
   claim every later in 0..@plants.size {
     every earlier in 0..later { are_apart(@plants[earlier].spot, @plants[later].spot) }
   }
+
+pub Plot is Json
 
 pub fn Plot.new(width: Side, length: Side) -> Plot { Plot { width, length, plants: [] } }
 

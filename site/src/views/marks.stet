@@ -26,3 +26,7 @@ pub view Rulers(frame: Frame) {
     <text x={frame.width / 2} y={F64(frame.length) - gap}>"Distances in meters. North is up."</text>
   </g>
 }
+
+pub view SpeciesName(species: Species) {
+  <span class="with-mark"><SpeciesIcon species={species}/>{species.label}</span>
+}

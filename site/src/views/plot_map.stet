@@ -1,6 +1,7 @@
 // The plot from above, in the year that's on show.
 import extra/zoomable { Zoomable }
 import ../rules/plot { Plant }
+import ../rules/staking { in_tag_order }
 import ../state/calendar
 import ../state/document
 import ./frame { Frame }
@@ -31,8 +32,7 @@ pub view PlotMap() {
 view Crowns() {
   // Taller species are drawn last. The order is the same in every year, so that each crown's
   // element stays in place and can be seen to grow.
-  live trees =
-    calendar.season.standing.sorted_by(tree => (Int(tree.species), tree.spot.y, tree.spot.x))
+  live trees = in_tag_order(calendar.season.standing)
 
   for tree in @trees key tree.spot { <Crown tree={tree}/> }
 }

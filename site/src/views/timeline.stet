@@ -1,10 +1,19 @@
-// The year slider.
+// The year slider, under a chart of how the cocoa fares in each year.
 import icons { Icon }
-import ../rules/shade { last_year }
+import ../rules/shade { Year, last_year }
+import ../rules/tally { count_with }
+import ../rules/targets { Verdict }
 import ../state/calendar
+import ../state/document
 
 pub view Timeline() {
   <div class="timeline">
+    <div class="captions" aria-hidden="true">
+      <span>"Removals"</span><span>"Cocoa"</span><span>"Year"</span>
+    </div>
+    <div class="chart">
+      for year in 1..=last_year { <YearBar year={year}/> }
+    </div>
     <PlayButton/>
     <input
       type="range"
@@ -26,5 +35,32 @@ view PlayButton() {
     on.click={if is_playing { calendar.play.stop() } else { calendar.play() }}
   >
     <Icon name={if is_playing { icons.pause } else { icons.play }}/>
+  </button>
+}
+
+// The slider does the same for a keyboard, so Tab passes over these.
+view YearBar(year: Year) {
+  season = document.seasons[year - 1]
+  target = document.plan.targets.in_year(year)
+  counts = Verdict.all.map(verdict => count_with(verdict, season.shade, target))
+  summary = "Year {year}: {counts[0]} too little, {counts[1]} on target, {counts[2]} too much"
+
+  <button
+    class="plain year"
+    tabindex="-1"
+    aria-label={summary}
+    aria-pressed={year == calendar.year}
+    data-tip={summary}
+    on.click={calendar.show(year)}
+  >
+    <span class="cuts">
+      if not season.removed.is_empty() { "{season.removed.size}" }
+    </span>
+    <span class="bar">
+      for i, verdict in Verdict.all key i {
+        <span class="share {verdict.name}" style.flex-grow={counts[i]}></span>
+      }
+    </span>
+    <span class="numeral">"{year}"</span>
   </button>
 }

@@ -1,0 +1,50 @@
+// The figures that the page gives for a year.
+import fields
+import ./forecast { forecast, removed_in }
+import ./plan { Plan }
+import ./plot { Plant, count_of }
+import ./shade { Percent, Year }
+import ./species { Species }
+import ./targets { Target, Verdict }
+import ./thinning { Season }
+
+pub fn count_with(verdict: Verdict, shades: [Percent], target: Target) -> Int {
+  shades.count(shade => target.judge(shade) == verdict)
+}
+
+// To the nearest percent.
+pub fn average(shades: [Percent]) -> Int? {
+  if shades.is_empty() { return none }
+  (shades.sum(shade => Int(shade)) + shades.size / 2) / shades.size
+}
+
+expect average([10, 11, 11]) == 11 and average([10, 10, 11]) == 10 and average([]) is none
+
+// One species' trees at the end of a year. `removed` counts the earlier years too.
+pub data Census { species: Species, planted: Int, removed: Int, standing: Int }
+pub Census is fields.Fields
+
+pub fn census(planted: [Plant], seasons: [Season], year: Year, species: Species) -> Census {
+  Census {
+    species,
+    planted: count_of(planted, species),
+    removed: count_of(seasons[..year].flat_map(season => season.removed), species),
+    standing: count_of(seasons[year - 1].standing, species),
+  }
+}
+
+// The three figures are counted separately, and still always agree.
+pub proof fn census_adds_up(plan: Plan, year: Year, species: Species) {
+  claim if forecast(plan) returns seasons {
+    if census(plan.plot.shade_trees(), seasons, year, species) returns trees {
+      trees.standing == trees.planted - trees.removed
+    }
+  }
+
+  if forecast(plan) returns seasons {
+    (standing, removed) = (seasons[year - 1].standing, removed_in(seasons[..year]))
+    prove is_permutation(standing + removed, plan.plot.shade_trees())
+    prove count_of(standing, species) + removed.count(tree => tree.species == species)
+      == count_of(plan.plot.shade_trees(), species)
+  }
+}

@@ -1,0 +1,108 @@
+// How the year on show stands: the cocoa's shade, the trees to remove, and those that are left.
+import extra/data_table { column }
+import ../rules/species { Species }
+import ../rules/staking { in_tag_order }
+import ../rules/tally { average, census, count_with }
+import ../rules/targets { Verdict }
+import ../state/calendar
+import ../state/document
+import ./marks { SpeciesName, VerdictIcon }
+
+pub view YearPanel() {
+  (stage, target) = (document.plan.targets.stage_in(calendar.year), calendar.target)
+
+  <hgroup>
+    <h2>"Year {calendar.year}"</h2>
+    <p id="aim">"{stage.label}: aim for {target.minimum}–{target.maximum}% shade."</p>
+  </hgroup>
+  if average(calendar.season.shade) is some(mean) {
+    <CocoaShade mean={mean}/>
+    <Removals/>
+  } else {
+    <p class="alert">"There's no cocoa yet. Choose Cocoa, then drag a row or fill the plot."</p>
+  }
+  <TreeCount/>
+}
+
+view CocoaShade(mean: Int) {
+  <section>
+    <ul class="verdicts">
+      for verdict in Verdict.all {
+        <li>
+          <strong>
+            <VerdictIcon verdict={verdict}/>
+            "{count_with(verdict, calendar.season.shade, calendar.target)}"
+          </strong>
+          <small>{verdict.label}</small>
+        </li>
+      }
+    </ul>
+    <p class="muted" id="average">
+      "{document.cocoa.size.with_noun("cocoa tree")}, averaging {mean}% after removals."
+    </p>
+  </section>
+}
+
+view Removals() {
+  season = calendar.season
+  before = count_with(:too_much, season.shade_before, calendar.target)
+  after = count_with(:too_much, season.shade, calendar.target)
+
+  <section>
+    <h3>"Proposed removals"</h3>
+    <p id="proposal">{proposal(season.removed.size, before, after)}</p>
+    <div class="tags">
+      for tree in in_tag_order(season.removed) key tree.spot {
+        <span class="tag">{document.tag_of(tree)}</span>
+      }
+    </div>
+  </section>
+}
+
+// `before` and `after` count the cocoa trees that have too much shade.
+fn proposal(removals: Int, before: Int, after: Int) -> Text {
+  if before == 0 { return "None. No cocoa has too much shade." }
+  if removals == 0 {
+    return "None. The trees that give too much shade are kept, timber, or still needed by some cocoa."
+  }
+
+  remove = "Remove {removals.with_noun("tree")}."
+  if after == before {
+    return "{remove} That eases the shade, though not yet enough."
+  }
+
+  "{remove} Cocoa with too much shade falls from {before} to {after}."
+}
+
+view TreeCount() {
+  live planted = document.plot.shade_trees()
+  live rows = Species.all
+    .map(species => census(@planted, document.seasons, calendar.year, species))
+    .filter(row => row.planted > 0)
+  live columns = [
+    column("species", "Tree", sortable: false),
+    column("planted", "Planted", sortable: false),
+    column("removed", "Removed", sortable: false),
+    column("standing", "Standing", sortable: false),
+  ]
+  live table = data_table.table(@rows, row => row.species.name, @columns)
+
+  <section id="census">
+    <h3>"Shade trees so far"</h3>
+    <data_table.Table
+      table={@table}
+      label="Shade trees"
+      empty="None are planted yet."
+      cards={false}
+      class="compact"
+    >
+      view cell(row, field) {
+        if field == "species" {
+          <SpeciesName species={row.species}/>
+        } else {
+          {@table.cell_text(row, field)}
+        }
+      }
+    </data_table.Table>
+  </section>
+}

@@ -1,0 +1,46 @@
+import test_tabs { css }
+import ../helpers { open_with, small_plan }
+import ../rules/plan { Plan }
+import ../rules/plot { Plot }
+
+with test_tabs
+
+test "a year's figures, its map and its chart agree with the plan as worked out by hand" {
+  tab = open_with(small_plan())
+  tab.type("Year", "1")
+  tab.click("Year 5: 2 too little, 2 on target, 0 too much")
+  expect tab.texts(css("#aim")) == ["Young cocoa: aim for 30–55% shade."]
+  expect tab.texts(css(".verdicts strong")) == ["2", "2", "0"]
+  expect tab.texts(css("#average")) == ["4 cocoa trees, averaging 17% after removals."]
+  expect tab.texts(css("#proposal"))
+    == ["Remove 1 tree. Cocoa with too much shade falls from 1 to 0."]
+  expect tab.texts(css(".tag")) == ["B1"]
+  expect tab.texts(css("#census tbody tr")) == ["Banana 3 1 2", "Mahogany 1 0 1"]
+  expect tab.attribute(css("#map .removal"), "transform") == "translate(40 50)"
+  expect tab.count(css("#map .crown.banana")) == 2 and tab.count(css("#map .in_range")) == 2
+  expect tab.texts(css(".year:has(.cuts:not(:empty)) .numeral")) == ["5", "10"]
+}
+
+test "cocoa that nothing can help yet is shown as having too much" {
+  tab = open_with(small_plan())
+  tab.type("Year", "9")
+  expect tab.texts(css(".verdicts strong")) == ["2", "1", "1"]
+  expect tab.attribute(css("#map .too_much"), "transform") == "translate(50 50)"
+  expect tab.has_text(css("#proposal"), "still needed")
+  tab.type("Year", "11")
+  expect tab.texts(css("#proposal")) == ["None. No cocoa has too much shade."]
+  expect tab.texts(css("#census tbody tr")) == ["Banana 3 2 1", "Mahogany 1 0 1"]
+}
+
+test "each bar of the chart is judged by its own year's target" {
+  tab = open_with(small_plan())
+  expect tab.is_visible("Year 1: 3 too little, 1 on target, 0 too much")
+  expect tab.bounding_box(css(".year:first-child .too_little")).height == 30.0
+  expect tab.bounding_box(css(".year:first-child .in_range")).height == 10.0
+}
+
+test "an empty plot says what to do" {
+  tab = open_with(Plan { plot: Plot(100, 100) })
+  expect tab.has_text(css("aside"), "There's no cocoa yet.")
+  expect tab.is_visible("None are planted yet.")
+}
