@@ -4,6 +4,7 @@ import test_tabs { BrowserTab, open_blank_tab }
 import ./rules/ground { Spot }
 import ./rules/plan { Plan }
 import ./rules/plot { Plot }
+import ./rules/species { Species }
 
 pub const storage_key = "cocoa-shade-plan"
 
@@ -14,6 +15,14 @@ pub fn open_with(plan: Plan) -> BrowserTab {
   tab.store(:local, storage_key, json.encode(plan))
   tab.visit("/")
   tab
+}
+
+pub fn saved_plan(tab: BrowserTab) -> Plan {
+  json.decode<Plan>(tab.stored(:local, storage_key) else panic("no plan is saved"))
+}
+
+pub fn saved_spots(tab: BrowserTab, species: Species) -> List<Spot> {
+  saved_plan(tab).plot.plants.filter(plant => plant.species == species).map(plant => plant.spot)
 }
 
 // A plan that's small enough to work out by hand. The shade over its cocoa is:

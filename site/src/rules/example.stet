@@ -1,12 +1,12 @@
 // The plan that a first visit opens with.
 import ./ground { Spot }
-import ./layout { grid, row }
+import ./layout { fill, grid, row }
 import ./plan { Plan }
 import ./plot { Plot }
 
 pub fn example_plan() -> Plan {
   var plot = Plot(360, 240)
-  plot.add_all(:cocoa, grid(plot, 3.0))
+  fill(edit plot, :cocoa, 3.0)
   between_rows = grid(plot, 3.0)
   plot.add_all(:terminalia, [at(60, 60), at(300, 60), at(180, 180)])
   plot.add_all(:mahogany, [at(180, 60), at(60, 180), at(300, 180)])

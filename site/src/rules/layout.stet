@@ -24,6 +24,13 @@ pub fn row(from: Spot, toward: Spot, spacing: Spacing) -> List<Spot> {
   }
 }
 
+// Replaces a species with a grid of it, so that trying another spacing doesn't pile one grid on
+// another. Returns how many spots had no room.
+pub fn fill(edit plot: Plot, species: Species, spacing: Spacing) -> ignorable Int {
+  plot.erase_species(species)
+  plot.add_all(species, grid(plot, spacing))
+}
+
 // How far a grid may slide each way from the middle of the plot. The earlier wins a tie.
 const slides = [0, 5, -5, 10, -10, 15, -15]
 

@@ -64,9 +64,14 @@ pub fn Plot.add(edit self, plant: Plant) -> ignorable Bool {
   true
 }
 
-// Plants each spot that has room, and passes over the others.
-pub fn Plot.add_all(edit self, species: Species, spots: [Spot]) {
-  for spot in spots { @add(Plant { spot, species }) }
+// Plants each spot that has room, and returns how many had none.
+pub fn Plot.add_all(edit self, species: Species, spots: [Spot]) -> ignorable Int {
+  var skipped = 0
+  for spot in spots {
+    if not @add(Plant { spot, species }) { skipped += 1 }
+  }
+
+  skipped
 }
 
 // Returns false if there's no plant at `from`, or no room at `to`.
@@ -84,8 +89,9 @@ pub fn Plot.move(edit self, from: Spot, to: Spot) -> Bool {
 
 pub fn Plot.erase(edit self, area: Area) { @plants.retain(plant => not area.has(plant.spot)) }
 
+// Trees that are marked to keep stay.
 pub fn Plot.erase_species(edit self, species: Species) {
-  @plants.retain(plant => plant.species != species)
+  @plants.retain(plant => plant.species != species or plant.is_kept)
 }
 
 pub fn Plot.set_kept(edit self, spot: Spot, is_kept: Bool) {

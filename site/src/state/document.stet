@@ -1,11 +1,18 @@
 // The plan that's open, which is kept in the browser, and what follows from it.
 import storage
+import extra/undo
 import ../rules/example { example_plan }
 import ../rules/forecast { forecast }
+import ../rules/plan { Plan }
 import ../rules/plot { Plant }
 import ../rules/staking
 
-live saved = storage.slot("cocoa-shade-plan", example_plan())
+var history = undo.History<Plan>.new(max_steps: 200)
+
+// Once another tab has changed the plan, Undo would erase its work.
+live saved = storage.slot("cocoa-shade-plan", example_plan(), on.outside_change: @history.clear())
+pub live can_undo = @history.can_undo()
+pub live can_redo = @history.can_redo()
 
 pub live plan = @saved.value
 pub live plot = @plan.plot
@@ -14,3 +21,24 @@ pub live seasons = forecast(@plan)
 live tags = staking.tags(@plot.plants)
 
 pub fn tag_of(plant: Plant) -> Text { @tags.get(plant.spot) else "" }
+
+// Makes a change as one step for Undo, and saves it.
+pub fn change(make_change: fn(edit Plan)) {
+  // A tab that was asleep may not have heard of another's changes.
+  @saved.read_again()
+  var changed = copy @plan
+  make_change(edit changed)
+  if changed == @plan { return }
+  @history.record(@plan)
+  @saved.set(changed)
+}
+
+pub fn undo_change() {
+  var earlier = copy @plan
+  if @history.undo(edit earlier) { @saved.set(earlier) }
+}
+
+pub fn redo_change() {
+  var later = copy @plan
+  if @history.redo(edit later) { @saved.set(later) }
+}

@@ -1,0 +1,14 @@
+.toolbox { grid-area: tools; display: flex; flex-direction: column; gap: 0.5rem; padding: 0.75rem; overflow-y: auto; border-inline-end: 1px solid var(--border); background: var(--card) }
+h2 { margin: 0.25rem 0.5rem 0; color: var(--muted-foreground); font-size: 0.75rem; letter-spacing: 0.06em; text-transform: uppercase }
+
+.tool { display: flex; align-items: center; gap: 0.5rem; padding: 0.375rem 0.5rem; border-radius: var(--radius); font-weight: 500; line-height: 1.25 }
+.tool:hover { background: var(--paper) }
+.tool[aria-pressed="true"] { background: light-dark(#e4f0df, #233a28); box-shadow: inset 0 0 0 1.5px var(--primary) }
+
+.species { display: grid; gap: 2px }
+.species :global(.mark) { font-size: 1.4rem }
+.species small { display: block; color: var(--muted-foreground); font-size: 0.72rem; font-weight: 400 }
+.count { margin-inline-start: auto; color: var(--muted-foreground) }
+
+.options { display: grid; gap: 0.375rem; padding: 0.5rem; border-radius: var(--radius); background: var(--paper) }
+.options label { grid-template-columns: 1fr 4rem; align-items: center }

@@ -1,0 +1,66 @@
+// The tools for working on the map.
+import ../rules/plot { count_of }
+import ../rules/species { Role, Species }
+import ../state/document
+import ../state/editor { Tool }
+import ../state/planting
+import ./marks { SpeciesIcon }
+
+table describe(role: Role) -> Str {
+  :crop      => "The crop"
+  :temporary => "Quick, temporary"
+  :timber    => "Slow timber"
+}
+
+pub view Toolbox() {
+  <section class="toolbox" aria-label="Tools">
+    <h2>"Plant"</h2>
+    <div class="species">
+      for species in Species.all {
+        <ToolButton tool={:plant(species)} label="Plant {species.name}">
+          <SpeciesIcon species={species}/>
+          <span>{species.label}<small>{describe(species.role)}</small></span>
+          <span class="count">"{count_of(document.plot.plants, species)}"</span>
+        </ToolButton>
+      }
+    </div>
+    if editor.tool is :plant(species) { <PlantingOptions key={species} species={species}/> }
+  </section>
+}
+
+view ToolButton(tool: Tool, label: Str, children: view()) {
+  <button
+    class="plain tool"
+    aria-label={label}
+    aria-pressed={editor.tool == tool}
+    on.click={editor.choose(tool)}
+  >
+    children()
+  </button>
+}
+
+view PlantingOptions(species: Species) {
+  has_some = document.plot.plants.any(plant => plant.species == species and not plant.is_kept)
+
+  <div class="options">
+    <label>
+      "Spacing (m)"
+      <input
+        inputmode="decimal"
+        value={planting.spacing_of(species)}
+        on.change={planting.set_spacing(species, value)}
+      />
+    </label>
+    <button class="small" on.click={planting.fill(species)}>
+      if has_some { "Replace with a full grid" } else { "Fill the plot" }
+    </button>
+    <button
+      class="small ghost"
+      disabled={not has_some}
+      data-tip="Trees marked to keep stay"
+      on.click={planting.clear(species)}
+    >
+      "Clear {species.name}"
+    </button>
+  </div>
+}

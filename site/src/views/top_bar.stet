@@ -1,0 +1,29 @@
+// The page's name, and the commands that apply to the whole plan.
+import icons { Icon }
+import ../state/document
+
+pub view TopBar() {
+  <header>
+    <h1><img src="icon.svg" alt=""/><span>"Cocoa Shade Tree Plan"</span></h1>
+    <div class="commands">
+      <button
+        class="ghost icon"
+        aria-label="Undo"
+        data-tip="Undo"
+        disabled={not document.can_undo}
+        on.click={document.undo_change()}
+      >
+        <Icon name={icons.undo_2}/>
+      </button>
+      <button
+        class="ghost icon"
+        aria-label="Redo"
+        data-tip="Redo"
+        disabled={not document.can_redo}
+        on.click={document.redo_change()}
+      >
+        <Icon name={icons.redo_2}/>
+      </button>
+    </div>
+  </header>
+}
