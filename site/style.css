@@ -23,6 +23,7 @@
 .foliage { fill: var(--tint); stroke: color-mix(in srgb, var(--tint), black 25%); stroke-width: 0.7 }
 .verdict { fill: var(--tint); stroke: #fffaf0; stroke-width: 1; stroke-linejoin: round }
 .kept { fill: #d6337f; stroke: #fffaf0; stroke-width: 0.9 }
+.stump { fill: none; stroke: #7d6844; stroke-width: 0.7 }
 .cross { stroke: var(--removal); stroke-width: 1.8; stroke-linecap: round }
 .mark { width: 1.25em; height: 1.25em; flex: none }
 .rulers { fill: var(--muted-foreground); text-anchor: middle; dominant-baseline: central }
@@ -38,7 +39,7 @@
 .stage {
   grid-area: stage;
   display: grid;
-  grid-template: minmax(0, 1fr) / minmax(0, 1fr);
+  grid-template: auto minmax(0, 1fr) / minmax(0, 1fr);
   gap: 0.5rem;
   padding: 0.5rem 1rem 0.75rem;
 }

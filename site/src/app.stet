@@ -1,6 +1,7 @@
 import site
 import widgets/toasts
 import widgets/tooltips
+import ./views/map_overlay { Hint }
 import ./views/plot_map { PlotMap }
 import ./views/timeline { Timeline }
 import ./views/toolbox { Toolbox }
@@ -15,6 +16,7 @@ view Page() {
     <main class="planner">
       <Toolbox/>
       <section class="stage" aria-label="The plot">
+        <Hint/>
         <PlotMap/>
         <Timeline/>
       </section>

@@ -1,6 +1,6 @@
 // What the page tests share.
 import json
-import test_tabs { BrowserTab, open_blank_tab }
+import test_tabs { BrowserTab, css, open_blank_tab }
 import ./rules/ground { Spot }
 import ./rules/plan { Plan }
 import ./rules/plot { Plot }
@@ -24,6 +24,21 @@ pub fn saved_plan(tab: BrowserTab) -> Plan {
 pub fn saved_spots(tab: BrowserTab, species: Species) -> List<Spot> {
   saved_plan(tab).plot.plants.filter(plant => plant.species == species).map(plant => plant.spot)
 }
+
+pub fn point_at(tab: BrowserTab, spot: Spot) { tab.point_at(css("#map"), F64(spot.x), F64(spot.y)) }
+
+pub fn begin_drag(tab: BrowserTab, from: Spot, to: Spot) {
+  point_at(tab, from)
+  tab.pointer_down()
+  point_at(tab, to)
+}
+
+pub fn drag(tab: BrowserTab, from: Spot, to: Spot) {
+  begin_drag(tab, from, to)
+  tab.pointer_up()
+}
+
+pub fn click_map(tab: BrowserTab, spot: Spot) { drag(tab, spot, spot) }
 
 // A plan that's small enough to work out by hand. The shade over its cocoa is:
 // - C1: 54% from the bananas B1 and B2, which each give 32% alone. With the mahogany M1, that's 56%

@@ -1,8 +1,97 @@
-// The tool in hand.
+// The tool in hand, and what a press, a drag and a release on the map do with it. The plan changes
+// only at the release, so an interrupted gesture leaves it as it was.
+import ../rules/ground { Area, Spot }
+import ../rules/layout { row }
+import ../rules/plot { Plant }
 import ../rules/species { Species }
+import ./document
+import ./planting
 
-pub type Tool = select | plant(Species)
+// The pointer snaps to half meters, and picks a plant from a little over a meter away.
+pub const snap = 5
+const reach = 12
+
+pub type Tool = select | keep | erase | plant(Species)
+
+// What letting go would do.
+pub type Intent =
+  | nothing
+  | pick(Plant)
+  | move(Plant, to: Spot)
+  | toggle_kept(Plant)
+  | erase(Area)
+  | plant(Species, spots: List<Spot>)
 
 pub var tool = Tool.select
+var pointer: Spot? = none
+var pressed_at: Spot? = none
+var selected_spot: Spot? = none
 
-pub fn choose(chosen: Tool) { @tool = chosen }
+pub live cursor = @pointer.map(snapped)
+pub live is_pressed = @pressed_at is not none
+pub live selected = if @selected_spot is some(spot) { document.plot.plant_at(spot) } else { none }
+
+pub live intent = if @pointer is some(to) {
+  intent_of(@pressed_at else to, to)
+} else {
+  Intent.nothing
+}
+
+fn snapped(spot: Spot) -> Spot {
+  Spot {
+    x: min((spot.x + snap / 2).round_down(snap), document.plot.width),
+    y: min((spot.y + snap / 2).round_down(snap), document.plot.length),
+  }
+}
+
+fn intent_of(from: Spot, to: Spot) -> Intent {
+  is_drag = from.squared_distance(to) >= snap * snap
+  match (@tool, document.plot.nearest(from, reach)) {
+    (:plant(species), _) =>
+      :plant(species, row(snapped(from), snapped(to), planting.spacing_of(species)))
+    (:erase, _) if is_drag => :erase(Area { from, to })
+    (_, none) => :nothing
+    (:erase, some(plant)) => :erase(Area { from: plant.spot, to: plant.spot })
+    (:keep, some(plant)) => if plant.is_cocoa() { :pick(plant) } else { :toggle_kept(plant) }
+    (:select, some(plant)) => if is_drag { :move(plant, snapped(to)) } else { :pick(plant) }
+  }
+}
+
+pub fn choose(chosen: Tool) {
+  @tool = chosen
+  @pressed_at = none
+  @selected_spot = none
+}
+
+pub fn select(spot: Spot?) { @selected_spot = spot }
+
+pub fn point_at(spot: Spot) { @pointer = spot }
+
+pub fn press() { @pressed_at = @pointer }
+
+pub fn release() {
+  if not @is_pressed { return }
+  chosen = copy @intent
+  @pressed_at = none
+  @selected_spot = none
+  match chosen {
+    :nothing => {}
+    :pick(plant) => select(plant.spot)
+    :move(plant, to) => select(if planting.move(plant.spot, to) { to } else { plant.spot })
+    :toggle_kept(tree) => planting.set_kept(tree.spot, not tree.is_kept)
+    :erase(area) => planting.erase(area)
+    :plant(species, spots) => planting.plant(species, spots)
+  }
+}
+
+pub fn cancel() {
+  @pressed_at = none
+  @pointer = none
+}
+
+// Moves the cursor by keyboard. It first appears on the selected plant, or in the middle.
+pub fn nudge(east: Int, south: Int) {
+  (width, length) = (document.plot.width, document.plot.length)
+  start = @cursor else @selected_spot else snapped(Spot { x: width / 2, y: length / 2 })
+  @pointer = Spot { x: (start.x + east).clamp(0, width), y: (start.y + south).clamp(0, length) }
+}

@@ -1,6 +1,6 @@
 // Changes to what's planted. Each tells the person about anything that it couldn't do.
 import widgets/toasts
-import ../rules/ground { Spot }
+import ../rules/ground { Area, Spot }
 import ../rules/layout { Spacing, usual_spacing }
 import ../rules/species { Species }
 import ./document
@@ -29,6 +29,21 @@ pub fn fill(species: Species) {
 }
 
 pub fn clear(species: Species) { document.change(plan => plan.plot.erase_species(species)) }
+
+pub fn erase(area: Area) { document.change(plan => plan.plot.erase(area)) }
+
+pub fn set_kept(spot: Spot, is_kept: Bool) {
+  document.change(plan => plan.plot.set_kept(spot, is_kept))
+}
+
+// Returns whether the plant is now at `to`.
+pub fn move(from: Spot, to: Spot) -> Bool {
+  if from == to { return true }
+  var has_moved = false
+  document.change(plan => has_moved = plan.plot.move(from, to))
+  if not has_moved { toasts.show("There's no room there. {room_rule}") }
+  has_moved
+}
 
 fn report_skipped(count: Int) {
   if count > 0 {

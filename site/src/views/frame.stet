@@ -1,4 +1,5 @@
 // The space that a plot is drawn in. Its unit is the decimeter, and it has a margin for the rulers.
+import ../rules/ground { Spot }
 import ../rules/plot { Plot }
 
 pub data Frame { width: Int, length: Int, margin: Int }
@@ -14,4 +15,23 @@ pub fn Frame.outer_length(self) -> Int { @length + 2 * @margin }
 // The distance between a ruler's numbers.
 pub fn Frame.tick(self) -> Int {
   if max(@width, @length) > 500 { 100 } else { 50 }
+}
+
+// Where the pointer is in the drawing, which is centered in its element and as large as fits.
+fn Frame.position_of(self, event: PointerEvent) -> (F64, F64) {
+  scale = min(event.width / F64(@outer_width()), event.height / F64(@outer_length()))
+  x = (event.x - event.width / 2.0) / scale + F64(@width) / 2.0
+  y = (event.y - event.height / 2.0) / scale + F64(@length) / 2.0
+  (x, y)
+}
+
+pub fn Frame.is_under(self, event: PointerEvent) -> Bool {
+  (x, y) = @position_of(event)
+  F64(-@margin) <= x <= F64(@width + @margin) and F64(-@margin) <= y <= F64(@length + @margin)
+}
+
+// The spot of the plot that's nearest to the pointer.
+pub fn Frame.spot_under(self, event: PointerEvent) -> Spot {
+  (x, y) = @position_of(event)
+  Spot { x: x.round().to_int_clamped(0, @width), y: y.round().to_int_clamped(0, @length) }
 }

@@ -1,5 +1,9 @@
 .map-pane { min-height: 0; overflow: hidden }
-#map { width: 100%; height: 100%; user-select: none }
+#map { width: 100%; height: 100%; user-select: none; outline-offset: -2px }
+#map.drawing { cursor: crosshair }
+
+/* A finger scrolls the page, unless it may be drawing or moving the selected plant. */
+#map.drawing, #map.holding { touch-action: none }
 
 .soil { fill: var(--soil); stroke: #c4ab82; stroke-width: 0.6 }
 .crown { fill-opacity: 0.7; transition: transform 0.5s ease-out }

@@ -4,7 +4,10 @@ import ../rules/plot { Plant }
 import ../rules/staking { in_tag_order }
 import ../state/calendar
 import ../state/document
+import ../state/editor
 import ./frame { Frame }
+import ./map_input
+import ./map_overlay { Overlay }
 import ./marks { Rulers }
 import ./shapes { crown_outline, verdict_outline }
 
@@ -16,13 +19,26 @@ pub view PlotMap() {
       <svg
         id="map"
         viewBox="{-@frame.margin} {-@frame.margin} {@frame.outer_width()} {@frame.outer_length()}"
-        role="img"
-        aria-label="The plot in year {calendar.year}"
+        role="application"
+        tabindex="0"
+        aria-label="The plot. Arrow keys move the cursor, Enter clicks, and Space begins a drag."
+        class.drawing={editor.tool is :plant(_) | :erase}
+        class.holding={editor.selected is not none}
+        on.pointerdown={map_input.pointer_down(event, @frame)}
+        on.pointermove={editor.point_at(@frame.spot_under(event))}
+        on.pointerup={editor.release()}
+        on.pointercancel={editor.cancel()}
+        on.pointerleave={editor.cancel()}
+        on.blur={editor.cancel()}
+        on.dblclick={if editor.tool is not :select { event.stop_propagation() }}
+        on.keydown={map_input.key_down(event)}
       >
         <rect class="soil" width={@frame.width} height={@frame.length} rx="2"/>
         <Crowns/>
+        <Stumps/>
         <Trunks/>
         <Cocoa/>
+        <Overlay/>
         <Rulers frame={@frame}/>
       </svg>
     </Zoomable>
@@ -50,6 +66,15 @@ view Crown(tree: Plant) {
       transform="scale({F64(calendar.canopy.width(tree.species)) / 100.0})"
     />
   </g>
+}
+
+// A tree that went in an earlier year still has its place in the planting, and can be picked.
+view Stumps() {
+  for i, season in document.seasons[..calendar.year - 1] key i {
+    for tree in season.removed key tree.spot {
+      <circle class="stump" cx={tree.spot.x} cy={tree.spot.y} r="1.6"/>
+    }
+  }
 }
 
 view Trunks() {

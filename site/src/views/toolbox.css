@@ -5,6 +5,9 @@ h2 { margin: 0.25rem 0.5rem 0; color: var(--muted-foreground); font-size: 0.75re
 .tool:hover { background: var(--paper) }
 .tool[aria-pressed="true"] { background: light-dark(#e4f0df, #233a28); box-shadow: inset 0 0 0 1.5px var(--primary) }
 
+.modes { display: grid; grid-template-columns: repeat(3, 1fr); gap: 2px }
+.modes .tool { flex-direction: column; gap: 0.25rem; padding: 0.5rem 0; font-size: 0.8125rem }
+
 .species { display: grid; gap: 2px }
 .species :global(.mark) { font-size: 1.4rem }
 .species small { display: block; color: var(--muted-foreground); font-size: 0.72rem; font-weight: 400 }

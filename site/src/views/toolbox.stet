@@ -1,4 +1,5 @@
 // The tools for working on the map.
+import icons { Icon }
 import ../rules/plot { count_of }
 import ../rules/species { Role, Species }
 import ../state/document
@@ -14,6 +15,13 @@ table describe(role: Role) -> Str {
 
 pub view Toolbox() {
   <section class="toolbox" aria-label="Tools">
+    <div class="modes">
+      <ToolButton tool={:select} label="Select">
+        <Icon name={icons.mouse_pointer_2}/>"Select"
+      </ToolButton>
+      <ToolButton tool={:keep} label="Keep"><Icon name={icons.heart}/>"Keep"</ToolButton>
+      <ToolButton tool={:erase} label="Erase"><Icon name={icons.eraser}/>"Erase"</ToolButton>
+    </div>
     <h2>"Plant"</h2>
     <div class="species">
       for species in Species.all {

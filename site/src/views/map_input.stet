@@ -1,0 +1,36 @@
+// Turns the map's pointer and key events into the editor's gestures.
+import ../state/editor
+import ./frame { Frame }
+
+pub fn pointer_down(event: PointerEvent, frame: Frame) {
+  if event.button != 0 { return }
+
+  // A second finger means a pinch, and a press beside the drawing means nothing.
+  if editor.is_pressed or not frame.is_under(event) { return editor.cancel() }
+  editor.point_at(frame.spot_under(event))
+
+  // A press that the tool has no use for is left to pan the map, which then takes the release too.
+  if editor.intent is :nothing and editor.tool is not :erase { return editor.select(none) }
+  editor.press()
+  event.stop_propagation()
+}
+
+pub fn key_down(event: KeyEvent) {
+  step = if event.shift { 30 } else { editor.snap }
+  match event.key {
+    "ArrowLeft" => editor.nudge(-step, 0)
+    "ArrowRight" => editor.nudge(step, 0)
+    "ArrowUp" => editor.nudge(0, -step)
+    "ArrowDown" => editor.nudge(0, step)
+    " " if not editor.is_pressed => editor.press()
+    " " | "Enter" => {
+      if not editor.is_pressed { editor.press() }
+      editor.release()
+    }
+    "Escape" if editor.is_pressed => editor.cancel()
+    else => return
+  }
+
+  event.prevent_default()
+  event.stop_propagation()
+}

@@ -1,0 +1,61 @@
+// What the map shows of the selection, and of the gesture that's under way.
+import ../rules/ground { Area, Spot, in_meters }
+import ../rules/species { Species }
+import ../state/document
+import ../state/editor
+
+pub view Overlay() {
+  if editor.selected is some(plant) {
+    <circle class="selection" cx={plant.spot.x} cy={plant.spot.y} r="10"/>
+  }
+  match editor.intent {
+    :nothing => {}
+    :pick(plant) | :toggle_kept(plant) => <circle
+      class="aim"
+      cx={plant.spot.x}
+      cy={plant.spot.y}
+      r="10"
+    />
+    :move(plant, to) => <Ghost species={plant.species} spot={to} is_blocked={false}/>
+    :erase(area) => <Eraser area={area}/>
+    :plant(species, spots) => {
+      for spot in spots key spot {
+        <Ghost species={species} spot={spot} is_blocked={not document.plot.has_room(spot)}/>
+      }
+    }
+  }
+  if editor.cursor is some(spot) {
+    <path class="guides" d="M{spot.x} 0V{document.plot.length}M0 {spot.y}H{document.plot.width}"/>
+  }
+}
+
+view Ghost(species: Species, spot: Spot, is_blocked: Bool) {
+  <circle class="preview {species.name}" class.blocked={is_blocked} cx={spot.x} cy={spot.y} r="5"/>
+}
+
+view Eraser(area: Area) {
+  (from, to) = (area.from, area.to)
+
+  if from == to {
+    <circle class="eraser" cx={to.x} cy={to.y} r="10"/>
+  } else {
+    <path class="eraser" d="M{from.x} {from.y}H{to.x}V{to.y}H{from.x}Z"/>
+  }
+}
+
+// How to use the tool in hand, and where the cursor is.
+pub view Hint() {
+  <p class="hint">
+    <span>
+      match editor.tool {
+        :select => "Click a tree to see how it fares. Drag it to move it."
+        :keep => "Click a shade tree to keep it, or to let it go again."
+        :erase => "Click a plant to erase it, or drag a box round several."
+        :plant(species) => "Click to plant one {species.name}, or drag to plant a row."
+      }
+    </span>
+    if editor.cursor is some(spot) {
+      <span id="position">"{in_meters(spot.x)} east, {in_meters(spot.y)} south"</span>
+    }
+  </p>
+}

@@ -1,0 +1,102 @@
+import test_tabs { css }
+import ../helpers {
+  at, begin_drag, click_map, drag, open_with, saved_plan, saved_spots, small_plan,
+}
+
+with test_tabs
+
+test "a drag plants the row that it previews, passing over a spot that's taken" {
+  tab = open_with(small_plan())
+  tab.click("Plant gliricidia")
+  begin_drag(tab, at(81, 149), at(270, 160))
+  expect tab.count(css(".preview")) == 4 and tab.count(css(".preview.blocked")) == 1
+  expect tab.texts(css("#position")) == ["27 m east, 16 m south"]
+  tab.pointer_up()
+  expect saved_spots(tab, :gliricidia) == [at(80, 150), at(140, 150), at(260, 150)]
+  expect tab.is_visible("1 spot had no room. Each plant needs 1 m to itself.")
+  tab.click("Undo")
+  expect saved_plan(tab) == small_plan()
+}
+
+test "a double click plants one tree, and doesn't zoom" {
+  tab = open_with(small_plan())
+  tab.click("Plant terminalia")
+  box = tab.bounding_box(css("#map"))
+  tab.double_click(css("#map"))
+  expect saved_spots(tab, :terminalia) == [at(150, 100)] and tab.bounding_box(css("#map")) == box
+}
+
+test "a drag that's interrupted plants nothing" {
+  tab = open_with(small_plan())
+  tab.click("Plant cocoa")
+  begin_drag(tab, at(100, 120), at(200, 120))
+  tab.press("escape")
+  tab.pointer_up()
+  tab.finger_down(css("#map"), 100.0, 120.0)
+  tab.finger_move(css("#map"), 200.0, 120.0)
+  tab.cancel_touch()
+  expect saved_plan(tab) == small_plan() and tab.count(css(".preview")) == 0
+}
+
+test "a finger plants a row from north to south" {
+  tab = open_with(small_plan())
+  tab.click("Plant terminalia")
+  tab.finger_down(css("#map"), 120.0, 20.0)
+  tab.finger_move(css("#map"), 125.0, 180.0)
+  tab.finger_up()
+  expect saved_spots(tab, :terminalia) == [at(120, 20), at(120, 140)]
+}
+
+test "on a zoomed map, bare ground pans and a tree still goes where it's put" {
+  tab = open_with(small_plan())
+  tab.click("Zoom in")
+  left = tab.bounding_box(css("#map")).x
+  drag(tab, at(150, 100), at(130, 100))
+  expect tab.bounding_box(css("#map")).x < left
+  tab.click("Plant terminalia")
+  click_map(tab, at(175, 115))
+  expect saved_spots(tab, :terminalia) == [at(175, 115)]
+}
+
+test "a plant is dragged to a free spot, but not onto another" {
+  tab = open_with(small_plan())
+  drag(tab, at(52, 91), at(120, 120))
+  expect saved_spots(tab, :mahogany) == [at(120, 120)]
+  drag(tab, at(120, 120), at(195, 150))
+  expect saved_spots(tab, :mahogany) == [at(120, 120)]
+  expect tab.is_visible("There's no room there. Each plant needs 1 m to itself.")
+  expect tab.count(css(".selection")) == 1
+  click_map(tab, at(130, 20))
+  expect tab.count(css(".selection")) == 0
+}
+
+test "keeping the tree that was to go makes the page propose another" {
+  tab = open_with(small_plan())
+  tab.click("Keep")
+  click_map(tab, at(40, 50))
+  expect tab.texts(css(".tag")) == ["B2"]
+  expect tab.attribute(css("#map .kept"), "transform") == "translate(40 50)"
+  click_map(tab, at(60, 50))
+  expect tab.count(css(".cuts:not(:empty)")) == 0
+  click_map(tab, at(40, 50))
+  expect tab.texts(css(".tag")) == ["B1"]
+}
+
+test "the eraser takes one plant, or all those in a box" {
+  tab = open_with(small_plan())
+  tab.click("Erase")
+  click_map(tab, at(120, 120))
+  expect tab.is_disabled("Undo")
+  click_map(tab, at(213, 52))
+  drag(tab, at(250, 180), at(180, 120))
+  expect saved_spots(tab, :cocoa) == [at(50, 50), at(200, 50)]
+  expect saved_spots(tab, :banana) == [at(40, 50), at(60, 50)]
+}
+
+test "a row is planted by keyboard" {
+  tab = open_with(small_plan())
+  tab.click("Plant gliricidia")
+  tab.focus(css("#map"))
+  for key in ["down", "space", "shift+left", "shift+left", "enter"] { tab.press(key) }
+  expect saved_spots(tab, :gliricidia) == [at(150, 105), at(90, 105)]
+}
