@@ -94,11 +94,11 @@ pub proof fn shade_rises_with_cover(less: Int, more: Int) {
   claim if less <= more { shade_of(less) <= shade_of(more) }
 }
 
-fn cover_for(percent: F64) -> u16 {
-  u16((-1000.0 * (1.0 - percent / 100.0).ln()).round().to_int_clamped(0, 65_535))
-}
+fn cover_for(percent: F64) -> F64 { -1000.0 * (1.0 - percent / 100.0).ln() }
 
-const cover_by_percent: List<u16> = List.filled_by(100, percent => cover_for(F64(percent)))
+fn whole(cover: F64) -> u16 { u16(cover.to_int_clamped(0, 65_535)) }
 
-// The cover at which each percent gives way to the next.
-const rounding_points: List<u16> = List.filled_by(100, percent => cover_for(F64(percent) + 0.5))
+const cover_by_percent: List<u16> = List.filled_by(100, i => whole(cover_for(F64(i)).round()))
+
+// The least cover at which each percent gives way to the next.
+const rounding_points: List<u16> = List.filled_by(100, i => whole(cover_for(F64(i) + 0.5).ceil()))

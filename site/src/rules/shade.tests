@@ -31,4 +31,10 @@ test "the shade beside a lone trunk is the crown's density" {
   expect shade_under(cover_by_percent[density]) == density
 }
 
+test "every cover rounds to its nearest percent" {
+  for cover in 0..6000 {
+    expect F64(shade_under(cover)) == (100.0 - 100.0 * (F64(-cover) / 1000.0).exp()).round()
+  }
+}
+
 expect shade_under(1_000_000) == 100
