@@ -28,6 +28,8 @@
 .mark { width: 1.25em; height: 1.25em; flex: none }
 .rulers { fill: var(--muted-foreground); text-anchor: middle; dominant-baseline: central }
 
+h1, h2, h3, ul { margin: 0 }
+
 .app { display: grid; grid-template: auto 1fr / minmax(0, 1fr); min-height: 100dvh; background: var(--paper) }
 
 .planner {
@@ -44,9 +46,10 @@
   padding: 0.5rem 1rem 0.75rem;
 }
 
-.side-panel { grid-area: side; overflow-y: auto; border-inline-start: 1px solid var(--border); background: var(--card) }
-.panel { display: grid; grid-template-columns: minmax(0, 1fr); gap: 1.125rem; padding: 1rem }
+.side-panel { grid-area: side; display: flex; flex-direction: column; border-inline-start: 1px solid var(--border); background: var(--card) }
+.panel { flex: 1; overflow-y: auto; display: grid; align-content: start; grid-template-columns: minmax(0, 1fr); gap: 1.125rem; padding: 1rem }
 .panel h2 { font-size: 1.5rem }
 .panel h3 { font-size: 1.0625rem }
 .with-mark { display: inline-flex; align-items: center; gap: 0.4em; vertical-align: middle }
+.legend { display: flex; flex-wrap: wrap; gap: 0.25rem 0.875rem; padding: 0; color: var(--muted-foreground); font-size: 0.78rem }
 .compact :is(th, td) { height: auto; padding: 0.3rem 0.25rem; font-size: 0.8125rem }

@@ -3,10 +3,10 @@ import widgets/toasts
 import widgets/tooltips
 import ./views/map_overlay { Hint }
 import ./views/plot_map { PlotMap }
+import ./views/side_panel { SidePanel }
 import ./views/timeline { Timeline }
 import ./views/toolbox { Toolbox }
 import ./views/top_bar { TopBar }
-import ./views/year_panel { YearPanel }
 
 const config = site.Config { base: "./" }
 
@@ -20,7 +20,7 @@ view Page() {
         <PlotMap/>
         <Timeline/>
       </section>
-      <aside class="side-panel"><div class="panel"><YearPanel/></div></aside>
+      <SidePanel/>
     </main>
     <toasts.ToastList/>
     <tooltips.Tooltips/>

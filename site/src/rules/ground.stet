@@ -16,6 +16,8 @@ pub fn Spot.squared_distance(self, other: Spot) -> Int {
   east * east + south * south
 }
 
+pub fn Spot.directions(self) -> Text { "{in_meters(@x)} east, {in_meters(@y)} south" }
+
 // The rectangle between two opposite corners, with its edges.
 pub data Area { from: Spot, to: Spot }
 

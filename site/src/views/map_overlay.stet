@@ -1,5 +1,5 @@
 // What the map shows of the selection, and of the gesture that's under way.
-import ../rules/ground { Area, Spot, in_meters }
+import ../rules/ground { Area, Spot }
 import ../rules/species { Species }
 import ../state/document
 import ../state/editor
@@ -55,7 +55,7 @@ pub view Hint() {
       }
     </span>
     if editor.cursor is some(spot) {
-      <span id="position">"{in_meters(spot.x)} east, {in_meters(spot.y)} south"</span>
+      <span id="position">{spot.directions()}</span>
     }
   </p>
 }

@@ -1,5 +1,6 @@
 .map-pane { min-height: 0; overflow: hidden }
 #map { width: 100%; height: 100%; user-select: none; outline-offset: -2px }
+#map:not(:focus-visible) { outline: none }
 #map.drawing { cursor: crosshair }
 
 /* A finger scrolls the page, unless it may be drawing or moving the selected plant. */

@@ -6,6 +6,8 @@ import ../rules/tally { average, census, count_with }
 import ../rules/targets { Verdict }
 import ../state/calendar
 import ../state/document
+import ../state/editor
+import ./legend { Legend }
 import ./marks { SpeciesName, VerdictIcon }
 
 pub view YearPanel() {
@@ -53,9 +55,12 @@ view Removals() {
     <p id="proposal">{proposal(season.removed.size, before, after)}</p>
     <div class="tags">
       for tree in in_tag_order(season.removed) key tree.spot {
-        <span class="tag">{document.tag_of(tree)}</span>
+        <button class="plain tag" on.click={editor.select(tree.spot)}>
+          {document.tag_of(tree)}
+        </button>
       }
     </div>
+    <Legend/>
   </section>
 }
 

@@ -1,0 +1,26 @@
+// What the plan has in store for one shade tree, and why.
+import ./plan { Plan }
+import ./plot { Plant }
+import ./shade { Year }
+import ./stand { Stand }
+import ./thinning { Season }
+
+pub fn removal_year(seasons: [Season], tree: Plant) -> Year? {
+  index = try seasons.find_where(season => season.removed.has(tree))
+  index + 1
+}
+
+// A tree that's `needed` gives some cocoa too much shade, but can't go yet. A `harmless` one gives
+// none too much.
+pub type Status = kept | timber | harmless | needed | going | gone
+
+pub fn status_in(year: Year, plan: Plan, season: Season, tree: Plant) -> Status {
+  if season.removed.has(tree) { return :going }
+  if not season.standing.has(tree) { return :gone }
+  if tree.is_kept { return :kept }
+  if tree.species.role == :timber { return :timber }
+
+  // Thinning leaves a tree that's in the way only if it's needed.
+  stand = Stand(season.standing, plan.conditions(year))
+  if stand.is_in_the_way(tree) { :needed } else { :harmless }
+}

@@ -1,0 +1,109 @@
+// The selected plant's story.
+import icons { Icon }
+import ../rules/ground { Area }
+import ../rules/outlook { Status, removal_year, status_in }
+import ../rules/plot { Plant }
+import ../rules/shade { last_year }
+import ../state/calendar
+import ../state/document
+import ../state/editor
+import ../state/planting
+import ./marks { SpeciesIcon, VerdictIcon }
+
+pub view Inspector(plant: Plant) {
+  <section class="inspector" aria-label="Selected plant">
+    <header>
+      <h3 class="with-mark">
+        <SpeciesIcon species={plant.species}/>"{plant.species.label} {document.tag_of(plant)}"
+      </h3>
+      <button
+        class="ghost icon small"
+        aria-label="Erase this plant"
+        data-tip="Erase this plant"
+        on.click={planting.erase(Area { from: plant.spot, to: plant.spot })}
+      >
+        <Icon name={icons.eraser}/>
+      </button>
+      <button class="ghost icon small" aria-label="Close" on.click={editor.select(none)}>
+        <Icon name={icons.x}/>
+      </button>
+    </header>
+    <small class="muted">{plant.spot.directions()}</small>
+    if document.cocoa.find(plant.spot) is some(index) {
+      <CocoaStory index={index}/>
+    } else {
+      <TreeStory tree={plant}/>
+    }
+  </section>
+}
+
+table explain(status: Status) -> Str {
+  :kept     => "It's marked to keep, so it's never proposed for removal."
+  :timber   => "It's a timber tree, so it's never proposed for removal."
+  :harmless => "It stays this year, since no cocoa under it has too much shade."
+  :needed   => "It stays this year, since some cocoa would have too little shade without it."
+  :going    => "It goes this year. Cocoa under it has too much shade, and has enough without it."
+  :gone     => "It has gone by this year."
+}
+
+view TreeStory(tree: Plant) {
+  <p>{explain(status_in(calendar.year, document.plan, calendar.season, tree))}</p>
+  if removal_year(document.seasons, tree) is some(year) and year != calendar.year {
+    <button class="link" on.click={calendar.show(year)}>"See its removal in year {year}"</button>
+  }
+  <label>
+    <input
+      type="checkbox"
+      role="switch"
+      checked={tree.is_kept}
+      on.change={planting.set_kept(tree.spot, checked)}
+    />
+    "Keep this tree"
+  </label>
+}
+
+// `index` is the tree's place among the cocoa.
+view CocoaStory(index: Size) {
+  (before, shade) = (calendar.season.shade_before[index], calendar.season.shade[index])
+  verdict = calendar.target.judge(shade)
+
+  <p class="with-mark">
+    <VerdictIcon verdict={verdict}/>
+    <span>
+      <strong>"{verdict.label}: {shade}%"</strong>
+      if before != shade { ", from {before}% before removals" }
+    </span>
+  </p>
+  <ShadeChart index={index}/>
+  <small class="muted">"Its shade each year. The green band is the target."</small>
+}
+
+view ShadeChart(index: Size) {
+  step = 14
+
+  <svg viewBox="-34 -8 320 126" role="img" aria-label="Its shade in each year">
+    for percent in [0, 50, 100] {
+      <path class="level" d="M0 {100 - percent}H{step * last_year}"/>
+      <text x="-4" y={104 - percent} text-anchor="end">"{percent}%"</text>
+    }
+    for i, season in document.seasons key i {
+      (year, shade, middle) = (i + 1, season.shade[index], i * step + step / 2)
+      target = document.plan.targets.in_year(year)
+      <rect
+        x={i * step}
+        y={100 - target.maximum}
+        width={step}
+        height={target.maximum - target.minimum}
+      />
+      <circle
+        class="verdict {target.judge(shade).name}"
+        cx={middle}
+        cy={100 - shade}
+        r={if year == calendar.year { 6.5 } else { 3.5 }}
+      />
+      if year == 1 or year % 5 == 0 {
+        <text x={middle} y="115" text-anchor="middle">"{year}"</text>
+      }
+    }
+  </svg>
+}
