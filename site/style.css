@@ -48,8 +48,14 @@ h1, h2, h3, ul { margin: 0 }
 
 .side-panel { grid-area: side; display: flex; flex-direction: column; border-inline-start: 1px solid var(--border); background: var(--card) }
 .panel { flex: 1; overflow-y: auto; display: grid; align-content: start; grid-template-columns: minmax(0, 1fr); gap: 1.125rem; padding: 1rem }
+.side-panel [role="tablist"] { flex: none; padding: 0.25rem 1rem 0 }
+.panel section { display: grid; grid-template-columns: minmax(0, 1fr); gap: 0.5rem }
+.panel header { display: flex; align-items: center; justify-content: space-between }
 .panel h2 { font-size: 1.5rem }
 .panel h3 { font-size: 1.0625rem }
+.fields { display: grid; grid-auto-flow: column; grid-auto-columns: minmax(0, 1fr); gap: 0.5rem; align-items: end }
+.fields label { font-size: 0.8125rem }
+.fields input { width: 100%; min-width: 0 }
 .with-mark { display: inline-flex; align-items: center; gap: 0.4em; vertical-align: middle }
 .legend { display: flex; flex-wrap: wrap; gap: 0.25rem 0.875rem; padding: 0; color: var(--muted-foreground); font-size: 0.78rem }
 .compact :is(th, td) { height: auto; padding: 0.3rem 0.25rem; font-size: 0.8125rem }

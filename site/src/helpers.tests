@@ -25,6 +25,11 @@ pub fn saved_spots(tab: BrowserTab, species: Species) -> List<Spot> {
   saved_plan(tab).plot.plants.filter(plant => plant.species == species).map(plant => plant.spot)
 }
 
+pub fn enter(tab: BrowserTab, field: Str, text: Str) {
+  tab.type(field, text)
+  tab.press("enter")
+}
+
 pub fn point_at(tab: BrowserTab, spot: Spot) { tab.point_at(css("#map"), F64(spot.x), F64(spot.y)) }
 
 pub fn begin_drag(tab: BrowserTab, from: Spot, to: Spot) {

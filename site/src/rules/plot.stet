@@ -31,6 +31,8 @@ pub Plot is Json
 
 pub fn Plot.new(width: Side, length: Side) -> Plot { Plot { width, length, plants: [] } }
 
+pub fn Plot.hectares(self) -> Text { (F64(@width * @length) / 1_000_000.0).to_fixed(2) }
+
 pub fn Plot.cocoa(self) -> List<Spot> {
   @plants.filter(plant => plant.is_cocoa()).map(plant => plant.spot)
 }

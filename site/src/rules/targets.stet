@@ -59,16 +59,21 @@ pub fn Targets.set(edit self, stage: Stage, target: Target) {
   }
 }
 
-// Returns false if that would leave a stage with no years.
+// Every stage has to be left with at least a year.
+pub fn Targets.may_begin(self, stage: Stage, year: Int) -> Bool {
+  match stage {
+    :seedling => false
+    :young => 1 < year < @bearing_from
+    :bearing => @young_from < year <= last_year
+  }
+}
+
+// Returns false if the stage may not begin then.
 pub fn Targets.begin(edit self, stage: Stage, year: Int) -> Bool {
   claim if result { @years_of(stage).0 == year } else { identical(self, old self) }
 
-  match stage {
-    :young if 1 < year < @bearing_from => @young_from = year
-    :bearing if @young_from < year <= last_year => @bearing_from = year
-    else => return false
-  }
-
+  if not @may_begin(stage, year) { return false }
+  if stage == :young { @young_from = year } else { @bearing_from = year }
   true
 }
 

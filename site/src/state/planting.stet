@@ -2,6 +2,7 @@
 import widgets/toasts
 import ../rules/ground { Area, Spot }
 import ../rules/layout { Spacing, usual_spacing }
+import ../rules/plot { Side }
 import ../rules/species { Species }
 import ./document
 
@@ -43,6 +44,19 @@ pub fn move(from: Spot, to: Spot) -> Bool {
   document.change(plan => has_moved = plan.plot.move(from, to))
   if not has_moved { toasts.show("There's no room there. {room_rule}") }
   has_moved
+}
+
+pub fn resize(width: Side, length: Side) {
+  var dropped = 0
+  document.change(plan => {
+    count = plan.plot.plants.size
+    plan.plot.resize(width, length)
+    dropped = count - plan.plot.plants.size
+  })
+
+  if dropped > 0 {
+    toasts.show("{dropped.with_noun("plant")} fell outside the plot. You can undo that.")
+  }
 }
 
 fn report_skipped(count: Int) {

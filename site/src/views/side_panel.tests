@@ -1,0 +1,68 @@
+import test_tabs { css, in_row }
+import ../helpers { at, enter, open_with, saved_plan, saved_spots, small_plan }
+import ../rules/shade { Crown }
+
+with test_tabs
+
+test "a crown that grows faster lets the bananas go sooner" {
+  tab = open_with(small_plan())
+  tab.click("Crowns")
+  enter(tab, in_row("Mahogany", "Full width (m)"), "20")
+  enter(tab, in_row("Mahogany", "Years to grow"), "2")
+  enter(tab, in_row("Mahogany", "Shade (%)"), "30")
+  expect saved_plan(tab).crowns.get(:mahogany) == Crown { width: 20.0, years: 2, density: 30 }
+  expect tab.is_visible("20 m wide in year 5")
+
+  // The mahogany now gives C1 28%, which makes 67% with both bananas, and 51% with one.
+  expect tab.texts(css(".year:has(.cuts:not(:empty)) .numeral")) == ["3", "6"]
+}
+
+test "a figure that's out of range changes nothing" {
+  tab = open_with(small_plan())
+  tab.click("Crowns")
+  enter(tab, in_row("Banana", "Years to grow"), "0")
+  enter(tab, in_row("Banana", "Shade (%)"), "100")
+  enter(tab, in_row("Banana", "Full width (m)"), "")
+  tab.click("Plot")
+  enter(tab, "West to east (m)", "101")
+  expect saved_plan(tab) == small_plan()
+}
+
+test "a higher minimum holds a removal back, and Undo moves the slider back too" {
+  tab = open_with(small_plan())
+  tab.click("Targets")
+  tab.type(in_row("Young cocoa", "Minimum"), "36")
+  expect tab.texts(css(".year:has(.cuts:not(:empty)) .numeral")) == ["6", "10"]
+  expect tab.texts(css(".range"))[1] == "At least 36% shade, and at most 55%"
+  tab.click("Undo")
+  expect tab.value(in_row("Young cocoa", "Minimum")) == "30"
+}
+
+test "moving a stage's first year moves the end of the one before" {
+  tab = open_with(small_plan())
+  tab.click("Targets")
+  tab.type(in_row("Young cocoa", "First year"), "2")
+  tab.type(in_row("Bearing cocoa", "First year"), "4")
+  expect tab.is_visible("Years 1 to 1")
+  tab.click("This year")
+  expect tab.texts(css("#aim")) == ["Bearing cocoa: aim for 20–40% shade."]
+}
+
+test "shrinking the plot says how many plants it drops" {
+  tab = open_with(small_plan())
+  tab.click("Plot")
+  enter(tab, "West to east (m)", "20.5")
+  expect tab.is_visible("2 plants fell outside the plot. You can undo that.")
+  expect saved_spots(tab, :banana) == [at(40, 50), at(60, 50)]
+  enter(tab, "North to south (m)", "40")
+  expect tab.texts(css("#area")) == ["That's 0.08 hectares."]
+}
+
+test "a name that's typed is kept when the person moves on without Enter" {
+  tab = open_with(small_plan())
+  tab.click("Plot")
+  tab.type("Plot name", "Hill field")
+  tab.type("Grower", "Kofi")
+  tab.click("This year")
+  expect saved_plan(tab).name == "Hill field" and saved_plan(tab).grower == "Kofi"
+}

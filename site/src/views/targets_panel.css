@@ -1,0 +1,2 @@
+.years { color: var(--muted-foreground) }
+.years select { width: auto }

@@ -1,0 +1,67 @@
+// The grower's own shade targets.
+import widgets/range_slider { Range }
+import ../rules/shade { last_year }
+import ../rules/targets { Stage, Target }
+import ../state/document
+
+pub view TargetsPanel() {
+  <p class="muted">
+    "Trees are removed when cocoa is over its maximum, but never so that any falls below its minimum that year."
+  </p>
+  for stage in Stage.all {
+    <section role="group" aria-label={stage.label}>
+      <header><h3>{stage.label}</h3><StageYears stage={stage}/></header>
+      <TargetSlider stage={stage}/>
+    </section>
+  }
+}
+
+view StageYears(stage: Stage) {
+  targets = document.plan.targets
+  (first, last) = targets.years_of(stage)
+
+  <span class="years">
+    if stage == :seedling {
+      "Years 1 to {last}"
+    } else {
+      "Years "
+      <select
+        aria-label="First year"
+        value={first}
+        on.change={document.change(plan => _ = plan.targets.begin(stage, value))}
+      >
+        for year in 1..=last_year {
+          if targets.may_begin(stage, year) { <option value="{year}">"{year}"</option> }
+        }
+      </select>
+      " to {last}"
+    }
+  </span>
+}
+
+// The plan changes when a thumb is let go, so that a drag is one step for Undo.
+view TargetSlider(stage: Stage) {
+  live target = document.plan.targets.get(stage)
+  var range = as_range(@target)
+
+  task follow_the_plan {
+    restart on @target
+
+    @range = as_range(@target)
+  }
+
+  fn save() {
+    chosen = Target { minimum: @range.low, maximum: @range.high }
+    document.change(plan => plan.targets.set(stage, chosen))
+  }
+
+  <range_slider.Slider aria-label="Shade for {stage.label}" value={edit @range} on.change={save()}/>
+  <p class="range">
+    "At least "
+    <strong>"{@range.low}%"</strong>
+    " shade, and at most "
+    <strong>"{@range.high}%"</strong>
+  </p>
+}
+
+fn as_range(target: Target) -> Range { Range { low: target.minimum, high: target.maximum } }
