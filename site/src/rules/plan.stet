@@ -1,5 +1,6 @@
 // All that the grower and the sourcing team decide. Everything else is worked out from this.
 import json { Json }
+import ./order { SparePercent }
 import ./plot { Plot }
 import ./shade { Canopy, Crowns, Year }
 import ./stand { Conditions }
@@ -11,6 +12,7 @@ pub data Plan {
   plot: Plot,
   crowns: Crowns = Crowns {},
   targets: Targets = Targets {},
+  spare_percent: SparePercent = 10,
 }
 
 pub Plan is Json
