@@ -1,8 +1,13 @@
 import site
+import widgets/shortcuts { Command }
 import widgets/toasts
 import widgets/tooltips
+import ./state/document
+import ./state/editor
+import ./state/screen
 import ./views/map_overlay { Hint }
 import ./views/plot_map { PlotMap }
+import ./views/sheets { Sheets }
 import ./views/side_panel { SidePanel }
 import ./views/timeline { Timeline }
 import ./views/toolbox { Toolbox }
@@ -10,19 +15,47 @@ import ./views/top_bar { TopBar }
 
 const config = site.Config { base: "./" }
 
+type Shortcut = undo | redo | print | put_down_tool
+
+live commands = [
+  Command { id: Shortcut.undo, label: "Undo", keys: "mod+z" },
+  Command { id: Shortcut.redo, label: "Redo", keys: "mod+shift+z" },
+  Command { id: Shortcut.print, label: "Print", keys: "mod+p" },
+  Command { id: Shortcut.put_down_tool, label: "Go back to Select", keys: "escape" },
+]
+
+fn run(shortcut: Shortcut) {
+  editor.cancel()
+  match shortcut {
+    :undo => document.undo_change()
+    :redo => document.redo_change()
+    :print => screen.print_sheets()
+    :put_down_tool => editor.choose(:select)
+  }
+}
+
 view Page() {
-  <div class="app">
+  var listener = shortcuts.Listener()
+
+  <div class="app" on.keydown={if @listener.press(event, @commands) is some(id) { run(id) }}>
     <TopBar/>
-    <main class="planner">
-      <Toolbox/>
-      <section class="stage" aria-label="The plot">
-        <Hint/>
-        <PlotMap/>
-        <Timeline/>
-      </section>
-      <SidePanel/>
-    </main>
+    match screen.current {
+      :planner => <Planner/>
+      :sheets => <Sheets/>
+    }
     <toasts.ToastList/>
     <tooltips.Tooltips/>
   </div>
+}
+
+view Planner() {
+  <main class="planner">
+    <Toolbox/>
+    <section class="stage" aria-label="The plot">
+      <Hint/>
+      <PlotMap/>
+      <Timeline/>
+    </section>
+    <SidePanel/>
+  </main>
 }

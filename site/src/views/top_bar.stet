@@ -1,10 +1,18 @@
 // The page's name, and the commands that apply to the whole plan.
 import icons { Icon }
 import ../state/document
+import ../state/screen { Screen }
 
 pub view TopBar() {
   <header>
     <h1><img src="icon.svg" alt=""/><span>"Cocoa Shade Tree Plan"</span></h1>
+    <div class="segmented" role="group" aria-label="Screens">
+      for choice in Screen.all {
+        <button aria-pressed={screen.current == choice} on.click={screen.show(choice)}>
+          {choice.label}
+        </button>
+      }
+    </div>
     <div class="commands">
       <button
         class="ghost icon"
@@ -23,6 +31,9 @@ pub view TopBar() {
         on.click={document.redo_change()}
       >
         <Icon name={icons.redo_2}/>
+      </button>
+      <button id="print" class="primary" on.click={screen.print_sheets()}>
+        <Icon name={icons.printer}/>"Print"
       </button>
     </div>
   </header>

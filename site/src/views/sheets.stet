@@ -1,0 +1,74 @@
+// What's printed: the staking plan, the nursery order and the removal calendar.
+import ../rules/ground { in_meters }
+import ../rules/order { nursery_order }
+import ../rules/staking { in_tag_order }
+import ../rules/targets { Stage }
+import ../state/document
+import ./sheet_tables { OrderTable, RemovalTable, StakeTable }
+import ./staking_map { StakingMap }
+
+pub view Sheets() {
+  <main class="sheets">
+    <Sheet title="Staking plan" id="staking">
+      <StakingMap/>
+      <p>
+        "Start at the northwest corner. For each line, measure down from the north edge, "
+        "stretch a tape from west to east, and tag the stakes in order."
+      </p>
+      <StakeTable/>
+    </Sheet>
+    <OrderSheet/>
+    <RemovalSheet/>
+  </main>
+}
+
+// Each sheet names the plot, since they go to different people.
+view Sheet(title: Str, children: view(), ...article) {
+  plot = document.plot
+  size = "{in_meters(plot.width)} × {in_meters(plot.length)} ({plot.hectares()} ha)"
+  details = [document.plan.name, document.plan.grower, size].filter(part => not part.is_blank())
+  <article class="field-sheet light" ...>
+    <header><h2>{title}</h2><p>{details.join(" · ")}</p></header>
+    children()
+  </article>
+}
+
+view OrderSheet() {
+  live lines = nursery_order(document.plot.plants, document.plan.spare_percent)
+
+  <Sheet title="Nursery order" id="order">
+    <label>
+      "Spares for plants that die (%)"
+      <input
+        inputmode="numeric"
+        value={document.plan.spare_percent}
+        on.change={document.change(plan => plan.spare_percent = value)}
+      />
+    </label>
+    <OrderTable lines={@lines}/>
+    <p id="order-total">
+      <strong>"{@lines.sum(line => line.total).with_noun("plant")} in all,"</strong>
+      " for {document.plot.plants.size.with_noun("stake")}."
+      " Spares are {document.plan.spare_percent}% of each kind, rounded up."
+    </p>
+    <footer><span>"Grower"</span><span>"Sourcing team"</span><span>"Deliver by"</span></footer>
+  </Sheet>
+}
+
+view RemovalSheet() {
+  trees = document.plot.shade_trees()
+  kept = in_tag_order(trees.filter(tree => tree.is_kept)).map(tree => document.tag_of(tree))
+
+  <Sheet title="Removal calendar" id="removals">
+    <p>"The plot starts with {trees.size.with_noun("shade tree")}."</p>
+    <RemovalTable/>
+    if not kept.is_empty() { <p><strong>"Never remove:"</strong> " {kept.join(", ")}"</p> }
+    <p>"Shade targets: {Stage.all.map(stage => describe_target(stage)).join(", ")}."</p>
+    <p class="muted">"These years are estimates. Look at the shade in the field before you cut."</p>
+  </Sheet>
+}
+
+fn describe_target(stage: Stage) -> Text {
+  target = document.plan.targets.get(stage)
+  "{target.minimum}–{target.maximum}% from year {document.plan.targets.years_of(stage).0}"
+}

@@ -1,0 +1,73 @@
+import test_tabs { css, wait }
+import ../helpers { at, enter, open_with, small_plan }
+import ../rules/layout { row }
+import ../rules/plan { Plan }
+import ../rules/plot { Plot }
+
+with test_tabs
+
+test "the staking plan gives every stake's place and tag" {
+  tab = open_with(small_plan())
+  tab.click("Field sheets")
+  expect tab.texts(css("#staking header p")) == ["River field · Ama Owusu · 30 m × 20 m (0.06 ha)"]
+  expect tab.texts(css("#staking tbody tr:has(.with-mark)")) == [
+    "5 m Banana 4 m; 6 m; 21 m B1–B3 3",
+    "5 m Cocoa 5 m; 20 m C1–C2 2",
+    "9 m Mahogany 5 m M1 1",
+    "15 m Cocoa 20 m; 23 m C3–C4 2",
+  ]
+  expect tab.count(css(".stake")) == 8
+  expect tab.texts(css(`.stake[transform="translate(210 50)"]`)) == ["B3"]
+}
+
+test "the order includes trees that will later go, and follows the share of spares" {
+  tab = open_with(small_plan())
+  tab.click("Field sheets")
+  enter(tab, "Spares for plants that die (%)", "50")
+  expect tab.texts(css("#order tbody tr"))
+    == ["Cocoa seedlings 4 2 6", "Banana suckers 3 2 5", "Mahogany seedlings 1 1 2"]
+  expect tab.texts(css("#order-total"))
+    == ["13 plants in all, for 8 stakes. Spares are 50% of each kind, rounded up."]
+}
+
+test "the calendar lists each year's removals, and the trees to keep" {
+  var plan = small_plan()
+  plan.plot.set_kept(at(210, 50), true)
+  tab = open_with(plan)
+  tab.click("Field sheets")
+  expect tab.is_visible("The plot starts with 4 shade trees.")
+  expect tab.texts(css("#removals tbody tr")) == ["Year 5 B1 1 3", "Year 10 B2 1 2"]
+  expect tab.is_visible("Never remove: B3") and tab.is_visible(css(".stake", text: "B3♥"))
+  expect tab.is_visible(
+    "Shade targets: 35–70% from year 1, 30–55% from year 3, 20–40% from year 6."
+  )
+}
+
+test "a printout has all of a long table, and none of the controls" {
+  var plot = Plot(100, 1000)
+  plot.add_all(:cocoa, row(at(50, 10), at(50, 990), 1.0))
+  tab = open_with(Plan { plot })
+  if each(true, false) { tab.click("Print") } else { tab.press("ctrl+p") }
+  wait(1s)
+  tab.set_printing(true)
+  expect tab.texts(css("h2")) == ["Staking plan", "Nursery order", "Removal calendar"]
+  expect tab.count(css("#staking tbody .with-mark")) == 99
+  expect not tab.is_visible("Print")
+}
+
+test "printing by keyboard includes a name that's still being typed" {
+  tab = open_with(small_plan())
+  tab.click("Plot")
+  tab.type("Grower", "Kofi")
+  tab.press("ctrl+p")
+  wait(1s)
+  expect tab.has_text(css("#order header"), "River field · Kofi ·")
+}
+
+test "an empty plot's sheets say so" {
+  tab = open_with(Plan { plot: Plot(100, 100) })
+  tab.click("Field sheets")
+  expect tab.is_visible("Nothing is planted yet.")
+    and tab.is_visible("There's nothing to order yet.")
+  expect tab.is_visible("No removals are proposed.")
+}

@@ -1,0 +1,38 @@
+// Every stake, drawn for paper. Shapes and tags tell the species apart without color.
+import ../rules/plot { Plant }
+import ../state/document
+import ./frame { Frame }
+import ./marks { Rulers }
+
+pub view StakingMap() {
+  frame = Frame(document.plot)
+
+  <svg
+    id="stakes"
+    viewBox="{-frame.margin} {-frame.margin} {frame.outer_width()} {frame.outer_length()}"
+    role="img"
+    aria-label="A map of the stakes"
+  >
+    for x in 0..frame.width by frame.tick() { <path class="grid" d="M{x} 0V{frame.length}"/> }
+    for y in 0..frame.length by frame.tick() { <path class="grid" d="M0 {y}H{frame.width}"/> }
+    <rect class="edge" width={frame.width} height={frame.length}/>
+    <Rulers frame={frame}/>
+    for plant in document.plot.plants key plant.spot { <Stake plant={plant}/> }
+  </svg>
+  <p class="key">"● Cocoa   ▲ Temporary tree   ■ Timber tree   ♥ Marked to keep"</p>
+}
+
+view Stake(plant: Plant) {
+  <g class="stake {plant.species.name}" transform="translate({plant.spot.x} {plant.spot.y})">
+    match plant.species.role {
+      :crop => <circle r="2.4"/>
+      :temporary => <path d="M0-3.6L3.4 2.4H-3.4Z"/>
+      :timber => <path d="M-3.5-3.5h7v7h-7Z"/>
+    }
+    if not plant.is_cocoa() {
+      <text y="10">
+        {document.tag_of(plant)} if plant.is_kept { "♥" }
+      </text>
+    }
+  </g>
+}
