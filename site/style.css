@@ -58,6 +58,8 @@ h1, h2, h3, ul { margin: 0 }
 .fields input { width: 100%; min-width: 0 }
 .with-mark { display: inline-flex; align-items: center; gap: 0.4em; vertical-align: middle }
 .legend { display: flex; flex-wrap: wrap; gap: 0.25rem 0.875rem; padding: 0; color: var(--muted-foreground); font-size: 0.78rem }
+.plan-menu { --popover-width: 13rem; display: grid; gap: 0; padding: 0.25rem }
+.plan-menu button { justify-content: start; width: 100%; margin: 0 }
 .compact :is(th, td) { height: auto; padding: 0.3rem 0.4rem; font-size: 0.8125rem }
 
 @media print {

@@ -1,4 +1,5 @@
 import site
+import widgets/dialog
 import widgets/shortcuts { Command }
 import widgets/toasts
 import widgets/tooltips
@@ -43,6 +44,7 @@ view Page() {
       :planner => <Planner/>
       :sheets => <Sheets/>
     }
+    <dialog.ConfirmDialog/>
     <toasts.ToastList/>
     <tooltips.Tooltips/>
   </div>

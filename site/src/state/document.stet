@@ -1,6 +1,7 @@
 // The plan that's open, which is kept in the browser, and what follows from it.
 import storage
 import extra/undo
+import widgets/toasts
 import ../rules/example { example_plan }
 import ../rules/forecast { forecast }
 import ../rules/plan { Plan }
@@ -19,6 +20,16 @@ pub live plot = @plan.plot
 pub live cocoa = @plot.cocoa()
 pub live seasons = forecast(@plan)
 live tags = staking.tags(@plot.plants)
+
+task report_damage {
+  run while @saved.is_unreadable
+
+  toasts.show(
+    "The plan in this browser couldn't be read, so this is the example.",
+    kind: :warning,
+    duration: 0s,
+  )
+}
 
 pub fn tag_of(plant: Plant) -> Text { @tags.get(plant.spot) else "" }
 

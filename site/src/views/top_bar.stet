@@ -2,6 +2,7 @@
 import icons { Icon }
 import ../state/document
 import ../state/screen { Screen }
+import ./plan_menu { PlanMenu }
 
 pub view TopBar() {
   <header>
@@ -32,6 +33,7 @@ pub view TopBar() {
       >
         <Icon name={icons.redo_2}/>
       </button>
+      <PlanMenu/>
       <button id="print" class="primary" on.click={screen.print_sheets()}>
         <Icon name={icons.printer}/>"Print"
       </button>

@@ -1,0 +1,56 @@
+import json
+import test_tabs { BrowserTab, css, open_blank_tab, open_tab }
+import ../helpers { open_with, saved_plan, small_plan, storage_key }
+
+with test_tabs
+
+fn choose(tab: BrowserTab, command: Str) {
+  tab.click("File")
+  tab.click(command)
+}
+
+fn open_file(tab: BrowserTab, contents: [u8]) {
+  tab.add_file("plan.json", "application/json", contents)
+  tab.click("File")
+  tab.type("Open a file", "plan.json")
+}
+
+test "a plan that's saved to a file opens on another device" {
+  laptop = open_with(small_plan())
+  choose(laptop, "Save to a file")
+  file = laptop.downloads()[0]
+  expect file.name == "River field.json"
+  phone = open_tab("/", browser: "phone")
+  open_file(phone, file.body)
+  expect saved_plan(phone) == small_plan()
+}
+
+test "a file that's damaged, or breaks the plot's rules, is refused" {
+  set_time_limit(120s)
+  text = json.encode(small_plan())
+  tab = open_with(small_plan())
+  open_file(
+    tab,
+    each("a shopping list", text.replace(`"x":40`, `"x":49`), text.replace(`"x":40`, `"x":900`)),
+  )
+  expect tab.is_visible("That file isn't a shade tree plan.") and saved_plan(tab) == small_plan()
+}
+
+test "starting over asks first, hands over the cocoa tool, and can be undone by keyboard" {
+  tab = open_with(small_plan())
+  choose(tab, "Load the example")
+  tab.click("Cancel")
+  expect saved_plan(tab) == small_plan()
+  choose(tab, "Start an empty plot")
+  tab.click("Replace")
+  expect saved_plan(tab).plot.plants == [] and tab.is_visible("Fill the plot")
+  tab.press("ctrl+z")
+  expect saved_plan(tab) == small_plan()
+}
+
+test "a saved plan that can't be read is reported" {
+  tab = open_blank_tab()
+  tab.store(:local, storage_key, "damaged")
+  tab.visit("/")
+  expect tab.is_visible("The plan in this browser couldn't be read, so this is the example.")
+}
