@@ -46,6 +46,10 @@ h1, h2, h3, ul { margin: 0 }
   padding: 0.5rem 1rem 0.75rem;
 }
 
+.stage > header { display: grid; grid-template-columns: minmax(0, 1fr) auto; gap: 0.75rem; align-items: center }
+.picture { overflow: hidden }
+.hint { display: flex; color: var(--muted-foreground); font-size: 0.8125rem }
+
 .side-panel { grid-area: side; display: flex; flex-direction: column; border-inline-start: 1px solid var(--border); background: var(--card) }
 .panel { flex: 1; overflow-y: auto; display: grid; align-content: start; grid-template-columns: minmax(0, 1fr); gap: 1.125rem; padding: 1rem }
 .side-panel [role="tablist"] { flex: none; padding: 0.25rem 1rem 0 }

@@ -6,11 +6,9 @@ import widgets/tooltips
 import ./state/document
 import ./state/editor
 import ./state/screen
-import ./views/map_overlay { Hint }
-import ./views/plot_map { PlotMap }
 import ./views/sheets { Sheets }
 import ./views/side_panel { SidePanel }
-import ./views/timeline { Timeline }
+import ./views/stage { Stage }
 import ./views/toolbox { Toolbox }
 import ./views/top_bar { TopBar }
 
@@ -53,11 +51,7 @@ view Page() {
 view Planner() {
   <main class="planner">
     <Toolbox/>
-    <section class="stage" aria-label="The plot">
-      <Hint/>
-      <PlotMap/>
-      <Timeline/>
-    </section>
+    <Stage/>
     <SidePanel/>
   </main>
 }

@@ -23,6 +23,7 @@ pub type Intent =
   | plant(Species, spots: List<Spot>)
 
 pub var tool = Tool.select
+pub var is_side_on = false
 var pointer: Spot? = none
 var pressed_at: Spot? = none
 var selected_spot: Spot? = none
@@ -57,7 +58,11 @@ fn intent_of(from: Spot, to: Spot) -> Intent {
   }
 }
 
+pub fn look_side_on(is_on: Bool) { @is_side_on = is_on }
+
+// The tools work only from above, so choosing one brings the map back.
 pub fn choose(chosen: Tool) {
+  @is_side_on = false
   @tool = chosen
   @pressed_at = none
   @selected_spot = none

@@ -1,4 +1,3 @@
-.map-pane { min-height: 0; overflow: hidden }
 #map { width: 100%; height: 100%; user-select: none; outline-offset: -2px }
 #map:not(:focus-visible) { outline: none }
 #map.drawing { cursor: crosshair }

@@ -14,35 +14,33 @@ import ./shapes { crown_outline, verdict_outline }
 live frame = Frame(document.plot)
 
 pub view PlotMap() {
-  <div class="map-pane">
-    <Zoomable label="Map" fills={true}>
-      <svg
-        id="map"
-        viewBox="{-@frame.margin} {-@frame.margin} {@frame.outer_width()} {@frame.outer_length()}"
-        role="application"
-        tabindex="0"
-        aria-label="The plot. Arrow keys move the cursor, Enter clicks, and Space begins a drag."
-        class.drawing={editor.tool is :plant(_) | :erase}
-        class.holding={editor.selected is not none}
-        on.pointerdown={map_input.pointer_down(event, @frame)}
-        on.pointermove={editor.point_at(@frame.spot_under(event))}
-        on.pointerup={editor.release()}
-        on.pointercancel={editor.cancel()}
-        on.pointerleave={editor.cancel()}
-        on.blur={editor.cancel()}
-        on.dblclick={if editor.tool is not :select { event.stop_propagation() }}
-        on.keydown={map_input.key_down(event)}
-      >
-        <rect class="soil" width={@frame.width} height={@frame.length} rx="2"/>
-        <Crowns/>
-        <Stumps/>
-        <Trunks/>
-        <Cocoa/>
-        <Overlay/>
-        <Rulers frame={@frame}/>
-      </svg>
-    </Zoomable>
-  </div>
+  <Zoomable label="Map" fills={true}>
+    <svg
+      id="map"
+      viewBox="{-@frame.margin} {-@frame.margin} {@frame.outer_width()} {@frame.outer_length()}"
+      role="application"
+      tabindex="0"
+      aria-label="The plot. Arrow keys move the cursor, Enter clicks, and Space begins a drag."
+      class.drawing={editor.tool is :plant(_) | :erase}
+      class.holding={editor.selected is not none}
+      on.pointerdown={map_input.pointer_down(event, @frame)}
+      on.pointermove={editor.point_at(@frame.spot_under(event))}
+      on.pointerup={editor.release()}
+      on.pointercancel={editor.cancel()}
+      on.pointerleave={editor.cancel()}
+      on.blur={editor.cancel()}
+      on.dblclick={if editor.tool is not :select { event.stop_propagation() }}
+      on.keydown={map_input.key_down(event)}
+    >
+      <rect class="soil" width={@frame.width} height={@frame.length} rx="2"/>
+      <Crowns/>
+      <Stumps/>
+      <Trunks/>
+      <Cocoa/>
+      <Overlay/>
+      <Rulers frame={@frame}/>
+    </svg>
+  </Zoomable>
 }
 
 view Crowns() {

@@ -1,0 +1,34 @@
+// The middle of the planner: the plot, from above or from the side, over its timeline.
+import ../state/editor
+import ./map_overlay { Hint }
+import ./plot_map { PlotMap }
+import ./side_view { SideView }
+import ./timeline { Timeline }
+
+pub view Stage() {
+  <section class="stage" aria-label="The plot">
+    <header>
+      if editor.is_side_on {
+        <p class="hint">"Seen from the south. Heights are only a sketch."</p>
+      } else {
+        <Hint/>
+      }
+      <div class="segmented" role="group" aria-label="Viewpoint">
+        <button
+          class="small"
+          aria-pressed={not editor.is_side_on}
+          on.click={editor.look_side_on(false)}
+        >
+          "Above"
+        </button>
+        <button class="small" aria-pressed={editor.is_side_on} on.click={editor.look_side_on(true)}>
+          "Side"
+        </button>
+      </div>
+    </header>
+    <div class="picture">
+      if editor.is_side_on { <SideView/> } else { <PlotMap/> }
+    </div>
+    <Timeline/>
+  </section>
+}
