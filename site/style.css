@@ -4,7 +4,7 @@
 
 :root {
   --font-heading: "Iowan Old Style", "Palatino Linotype", Georgia, serif;
-  --paper: light-dark(#f8f4ea, #1a1713);
+  --paper: light-dark(#f8f4ea, #26211b);
   --soil: light-dark(#eddfc0, #c7b48d);
   --removal: #c2312b;
   accent-color: var(--primary);
@@ -20,7 +20,12 @@
 .in_range { --tint: #7a4a2c }
 .too_much { --tint: #3d55d1 }
 
-.foliage { fill: var(--tint); stroke: color-mix(in srgb, var(--tint), black 25%); stroke-width: 0.7 }
+.foliage {
+  fill: var(--tint);
+  stroke: color-mix(in srgb, var(--tint), black 25%);
+  stroke-width: 0.7;
+}
+
 .verdict { fill: var(--tint); stroke: #fffaf0; stroke-width: 1; stroke-linejoin: round }
 .kept { fill: #d6337f; stroke: #fffaf0; stroke-width: 0.9 }
 .stump { fill: none; stroke: #7d6844; stroke-width: 0.7 }
@@ -28,9 +33,14 @@
 .mark { width: 1.25em; height: 1.25em; flex: none }
 .rulers { fill: var(--muted-foreground); text-anchor: middle; dominant-baseline: central }
 
-h1, h2, h3, ul { margin: 0 }
+h1, h2, h3, p, ul { margin: 0 }
 
-.app { display: grid; grid-template: auto 1fr / minmax(0, 1fr); min-height: 100dvh; background: var(--paper) }
+.app {
+  display: grid;
+  grid-template: auto 1fr / minmax(0, 1fr);
+  min-height: 100dvh;
+  background: var(--paper);
+}
 
 .planner {
   display: grid;
@@ -46,25 +56,71 @@ h1, h2, h3, ul { margin: 0 }
   padding: 0.5rem 1rem 0.75rem;
 }
 
-.stage > header { display: grid; grid-template-columns: minmax(0, 1fr) auto; gap: 0.75rem; align-items: center }
+.stage > header {
+  display: grid;
+  grid-template-columns: minmax(0, 1fr) auto;
+  gap: 0.75rem;
+  align-items: center;
+}
+
 .picture { overflow: hidden }
 .hint { display: flex; color: var(--muted-foreground); font-size: 0.8125rem }
 
-.side-panel { grid-area: side; display: flex; flex-direction: column; border-inline-start: 1px solid var(--border); background: var(--card) }
-.panel { flex: 1; overflow-y: auto; display: grid; align-content: start; grid-template-columns: minmax(0, 1fr); gap: 1.125rem; padding: 1rem }
+.side-panel {
+  grid-area: side;
+  display: flex;
+  flex-direction: column;
+  border-inline-start: 1px solid var(--border);
+  background: var(--card);
+}
+
+.panel {
+  flex: 1;
+  overflow-y: auto;
+  display: grid;
+  align-content: start;
+  grid-template-columns: minmax(0, 1fr);
+  gap: 1.125rem;
+  padding: 1rem;
+}
+
 .side-panel [role="tablist"] { flex: none; padding: 0.25rem 1rem 0 }
 .panel section { display: grid; grid-template-columns: minmax(0, 1fr); gap: 0.5rem }
 .panel header { display: flex; align-items: center; justify-content: space-between }
 .panel h2 { font-size: 1.5rem }
 .panel h3 { font-size: 1.0625rem }
-.fields { display: grid; grid-auto-flow: column; grid-auto-columns: minmax(0, 1fr); gap: 0.5rem; align-items: end }
+
+.fields {
+  display: grid;
+  grid-auto-flow: column;
+  grid-auto-columns: minmax(0, 1fr);
+  gap: 0.5rem;
+  align-items: end;
+}
+
 .fields label { font-size: 0.8125rem }
 .fields input { width: 100%; min-width: 0 }
 .with-mark { display: inline-flex; align-items: center; gap: 0.4em; vertical-align: middle }
-.legend { display: flex; flex-wrap: wrap; gap: 0.25rem 0.875rem; padding: 0; color: var(--muted-foreground); font-size: 0.78rem }
+
+.legend {
+  display: flex;
+  flex-wrap: wrap;
+  gap: 0.25rem 0.875rem;
+  padding: 0;
+  color: var(--muted-foreground);
+  font-size: 0.78rem;
+}
+
 .plan-menu { --popover-width: 13rem; display: grid; gap: 0; padding: 0.25rem }
 .plan-menu button { justify-content: start; width: 100%; margin: 0 }
 .compact :is(th, td) { height: auto; padding: 0.3rem 0.4rem; font-size: 0.8125rem }
+
+/* On a tablet or a phone the columns stack. */
+@media (width < 62rem) {
+  .planner { grid-template: "tools" "stage" "side" 1fr / minmax(0, 1fr); height: auto }
+  .stage { grid-template-rows: auto min(90vw, 55dvh); padding-inline: 0.5rem }
+  .side-panel { border-inline-start: none; border-top: 1px solid var(--border) }
+}
 
 @media print {
   .app { display: block; min-height: 0; background: none }

@@ -1,4 +1,8 @@
 import test_tabs { css, open_tab, wait }
+import ./helpers { click_map, open_with }
+import ./rules/layout { fill }
+import ./rules/plan { Plan }
+import ./rules/plot { Plot }
 
 with test_tabs
 
@@ -23,4 +27,37 @@ test "Play runs to the last year, starts over from there, and gives way to the s
   tab.type("Year", "9")
   wait(5s)
   expect tab.value("Year") == "9" and not tab.is_visible("Pause")
+}
+
+test "both screens fit a phone" {
+  tab = open_tab("/")
+  tab.resize(360, 740)
+  for control in ["Plant gliricidia", "Crowns", "Targets", "Plot", "Field sheets"] {
+    tab.click(control)
+    expect not tab.overflows_horizontally(css("html"))
+  }
+}
+
+test "random use never breaks the page" {
+  set_time_limit(120s)
+  open_tab("/").run_random_steps(80)
+}
+
+test "a full hectare can be planned and ordered" {
+  set_time_limit(120s)
+  var plot = Plot(1000, 1000)
+  fill(edit plot, :cocoa, 3.0)
+  fill(edit plot, :terminalia, 12.0)
+  tab = open_with(Plan { plot })
+  tab.click("Plant banana")
+  tab.click("Fill the plot")
+  tab.type("Year", "6")
+  tab.click("Keep")
+  click_map(tab, plot.shade_trees()[0].spot)
+  expect tab.count(css("#map .kept")) == 1
+
+  // There are 33 rows of 33 cocoa trees, and as many gaps, of which 8 × 8 have timber.
+  expect tab.texts(css(".count")) == ["1089", "1025", "0", "64", "0"]
+  tab.click("Field sheets")
+  expect tab.texts(css("#order td strong")) == ["1,198", "1,128", "71"]
 }

@@ -1,4 +1,12 @@
-.inspector { display: grid; gap: 0.5rem; justify-items: start; padding: 0.625rem 1rem 1rem; border-top: 2px solid var(--primary); background: var(--paper) }
+.inspector {
+  display: grid;
+  gap: 0.5rem;
+  justify-items: start;
+  padding: 0.625rem 1rem 1rem;
+  border-top: 2px solid var(--primary);
+  background: var(--paper);
+}
+
 header { display: flex; align-items: center; width: 100%; margin-bottom: -0.5rem }
 h3 { flex: 1; font-size: 1.0625rem }
 
@@ -6,3 +14,7 @@ svg { width: 100%; max-width: 22rem }
 text { fill: var(--muted-foreground); font-size: 11px }
 rect { fill: #45913d40; shape-rendering: crispEdges }
 .level { stroke: var(--border) }
+
+@media (width < 62rem) {
+  .inspector { order: -1 }
+}

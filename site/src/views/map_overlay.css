@@ -7,4 +7,11 @@ circle, path { pointer-events: none }
 .eraser { fill: #c2312b33; stroke: var(--removal); stroke-width: 0.8 }
 
 /* The position takes only the room that's left, so the map never moves when it appears. */
-#position { flex: 1 1 0; min-width: 0; text-indent: 0.5rem; overflow: hidden; text-align: end; white-space: nowrap }
+#position {
+  flex: 1 1 0;
+  min-width: 0;
+  text-indent: 0.5rem;
+  overflow: hidden;
+  text-align: end;
+  white-space: nowrap;
+}

@@ -1,4 +1,4 @@
-#map { width: 100%; height: 100%; user-select: none; outline-offset: -2px }
+#map { width: 100%; height: 100%; overflow: visible; user-select: none; outline-offset: -2px }
 #map:not(:focus-visible) { outline: none }
 #map.drawing { cursor: crosshair }
 

@@ -1,16 +1,34 @@
 .field-sheet { color: var(--foreground) }
 .field-sheet > :global(* + *) { margin-top: 1rem }
 
-header { display: flex; flex-wrap: wrap; align-items: baseline; justify-content: space-between; gap: 0 1rem; padding-bottom: 0.5rem; border-bottom: 2px solid; overflow-wrap: anywhere }
+header {
+  display: flex;
+  flex-wrap: wrap;
+  align-items: baseline;
+  justify-content: space-between;
+  gap: 0 1rem;
+  padding-bottom: 0.5rem;
+  border-bottom: 2px solid;
+  overflow-wrap: anywhere;
+}
+
 h2 { font-family: var(--font-heading); font-size: 1.625rem }
-label { display: grid; gap: 0.5rem; grid-template-columns: auto 4rem; align-items: center; justify-content: start }
+label { display: flex; gap: 0.5rem; align-items: center }
+input { width: 4rem; margin: 0 }
 
 .field-sheet > footer { display: flex; gap: 1.5rem; margin-top: 4rem }
 footer span { flex: 1; border-top: 1px solid; color: var(--muted-foreground); font-size: 0.8125rem }
 
 @media screen {
   .sheets { padding: 0 0.5rem }
-  .field-sheet { max-width: 52rem; margin: 1.5rem auto; padding: clamp(0.75rem, 4vw, 3rem); background: white; box-shadow: 0 1px 8px #0002 }
+
+  .field-sheet {
+    max-width: 52rem;
+    margin: 1.5rem auto;
+    padding: clamp(0.75rem, 4vw, 3rem);
+    background: white;
+    box-shadow: 0 1px 8px #0002;
+  }
 }
 
 @media print {

@@ -1,4 +1,10 @@
-svg { width: 100%; height: 100%; border-radius: var(--radius); background: linear-gradient(#c5e2ee, #fbf3da) }
+svg {
+  width: 100%;
+  height: 100%;
+  border-radius: var(--radius);
+  background: linear-gradient(#c5e2ee, #fbf3da);
+}
+
 .sun { fill: #ffd45e }
 .ground { fill: #d4ba8b }
 .rulers { fill: #4a3b22 }

@@ -1,5 +1,19 @@
-.verdicts { display: grid; grid-template-columns: repeat(3, 1fr); gap: 0.375rem; padding: 0; list-style: none }
-.verdicts li { display: grid; justify-items: center; padding: 0.5rem 0; border-radius: var(--radius); background: var(--paper) }
+.verdicts {
+  display: grid;
+  grid-template-columns: repeat(3, 1fr);
+  gap: 0.375rem;
+  padding: 0;
+  list-style: none;
+}
+
+.verdicts li {
+  display: grid;
+  justify-items: center;
+  padding: 0.5rem 0;
+  border-radius: var(--radius);
+  background: var(--paper);
+}
+
 .verdicts strong { display: flex; align-items: center; gap: 0.25rem; font-size: 1.375rem }
 .verdicts small { font-size: 0.72rem }
 
