@@ -82,7 +82,10 @@ pub fn Stand.sort_worst_first(edit self) {
 
   canopy = @year.canopy
   @trees.sort_by(tree => {
-    (Int(tree.species), -excesses.sum(((spot, excess)) => excess * canopy.cast(tree, spot)))
+    blame = excesses.sum(((spot, excess)) => excess * canopy.cast(tree, spot))
+
+    // Ties go by place, so that the same layout always gets the same proposals.
+    (Int(tree.species), -blame, tree.spot.y, tree.spot.x)
   })
 }
 

@@ -51,3 +51,8 @@ test "a banana goes before a gliricidia that gives more shade" {
   gliricidia = Plant { ..banana(11), species: :gliricidia }
   expect thin([gliricidia, banana(7)], along_a_line([10], 20, 50)).removed == [banana(7)]
 }
+
+test "a tie doesn't depend on which tree was planted first" {
+  trees = each([banana(8), banana(12)], [banana(12), banana(8)])
+  expect thin(trees, along_a_line([10], 40, 60)).removed == [banana(8)]
+}
