@@ -45,11 +45,13 @@ pub fn change(make_change: fn(edit Plan)) {
 }
 
 pub fn undo_change() {
+  @saved.read_again()
   var earlier = copy @plan
   if @history.undo(edit earlier) { @saved.set(earlier) }
 }
 
 pub fn redo_change() {
+  @saved.read_again()
   var later = copy @plan
   if @history.redo(edit later) { @saved.set(later) }
 }

@@ -56,3 +56,12 @@ test "a tab that missed another's change builds on it" {
   tab.click("Fill the plot")
   expect tab.texts(css(".count")) == ["4", "3", "0", "2", "1"]
 }
+
+test "Undo doesn't erase a change that this tab missed" {
+  tab = open_with(Plan { plot: Plot(120, 120) })
+  tab.click("Plant cocoa")
+  tab.click("Fill the plot")
+  tab.store(:local, storage_key, json.encode(small_plan()), is_heard: false)
+  tab.click("Undo")
+  expect saved_plan(tab) == small_plan()
+}
