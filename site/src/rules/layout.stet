@@ -28,7 +28,21 @@ pub fn row(from: Spot, toward: Spot, spacing: Spacing) -> List<Spot> {
 // another. Returns how many spots had no room.
 pub fn fill(edit plot: Plot, species: Species, spacing: Spacing) -> ignorable Int {
   plot.erase_species(species)
-  plot.add_all(species, grid(plot, spacing))
+  spots = if species.role == :timber { timber_grid(plot, spacing) } else { grid(plot, spacing) }
+  plot.add_all(species, spots)
+}
+
+// A second kind of timber is staggered by half a step, if that puts fewer within 5 m of the first.
+fn timber_grid(plot: Plot, spacing: Spacing) -> List<Spot> {
+  centered = grid(plot, spacing)
+  if 2 * spacing.units > min(plot.width, plot.length) { return centered }
+  staggered = grid(plot, spacing, stagger: (spacing.units / 2).round_down(5))
+  if near_timber(plot, staggered) < near_timber(plot, centered) { staggered } else { centered }
+}
+
+fn near_timber(plot: Plot, spots: [Spot]) -> Int {
+  timber = plot.plants.filter(plant => plant.species.role == :timber)
+  spots.count(spot => timber.any(tree => tree.spot.squared_distance(spot) < 50 * 50))
 }
 
 // How far a grid may slide each way from the middle of the plot. The earlier wins a tie.
@@ -36,12 +50,19 @@ const slides = [0, 5, -5, 10, -10, 15, -15]
 
 // A square grid over the whole plot, slid to where it's least crowded by what's there already. That
 // puts shade trees between the cocoa rows.
-pub fn grid(plot: Plot, spacing: Spacing) -> List<Spot> {
+pub fn grid(plot: Plot, spacing: Spacing, stagger: Int = 0) -> List<Spot> {
   crowding = crowding_by_cell(plot)
-  grids = slides.flat_map(east => slides.map(south => slid_grid(plot, spacing.units, east, south)))
-  grids.min_by(spots => {
+  grids = slides.flat_map(east => {
+    slides.map(south => slid_grid(plot, spacing.units, stagger + east, stagger + south))
+  })
+
+  roomiest = grids.sorted_by(spots => {
     spots.sum(spot => crowding.get(cell_of(spot)) else 0) * 100 / spots.size
-  }) else panic("there's a grid for each slide")
+  })
+
+  // Where every gap is taken, the roomiest grid lies right on top of what's in them.
+  usable = roomiest.find_where(spots => 2 * spots.count(spot => plot.has_room(spot)) > spots.size)
+  roomiest[usable else 0]
 }
 
 fn slid_grid(plot: Plot, step: Int, east: Int, south: Int) -> List<Spot> {

@@ -24,3 +24,25 @@ test "any plot has a grid, inside its edges" (width: Side, length: Side, spacing
   spots = grid(Plot(width, length), spacing)
   expect not spots.is_empty() and spots.all(spot => 0 < spot.x < width and 0 < spot.y < length)
 }
+
+test "timber finds room in a plot that's full of cocoa and bananas" {
+  var plot = Plot(360, 240)
+  fill(edit plot, :cocoa, 3.0)
+  fill(edit plot, :banana, 3.0)
+  expect fill(edit plot, :terminalia, 12.0) == 0
+  expect plot.plants.size == 96 + 77 + 6
+}
+
+test "a second kind of timber goes between the first" {
+  var plot = Plot(360, 240)
+  fill(edit plot, :terminalia, 12.0)
+  expect timber_grid(plot, 12.0) == [at(120, 120), at(240, 120)]
+}
+
+test "bananas stay in the gaps between cocoa, and give up those that other trees have" {
+  var plot = Plot(360, 240)
+  fill(edit plot, :cocoa, 3.0)
+  fill(edit plot, :gliricidia, 6.0)
+  expect fill(edit plot, :banana, 3.0) == 6 * 4
+  expect plot.shade_trees().all(tree => tree.spot.x % 30 == 0 and tree.spot.y % 30 == 0)
+}
