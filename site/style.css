@@ -115,6 +115,11 @@ h1, h2, h3, p, ul { margin: 0 }
 .plan-menu button { justify-content: start; width: 100%; margin: 0 }
 .compact :is(th, td) { height: auto; padding: 0.3rem 0.4rem; font-size: 0.8125rem }
 
+/* In a column, the zoom buttons fit in the map's margin. */
+@media (width >= 62rem) {
+  .picture .zoomable-buttons { flex-direction: column; inset-inline-end: 0 }
+}
+
 /* On a tablet or a phone the columns stack. */
 @media (width < 62rem) {
   .planner { grid-template: "tools" "stage" "side" 1fr / minmax(0, 1fr); height: auto }
@@ -124,4 +129,9 @@ h1, h2, h3, p, ul { margin: 0 }
 
 @media print {
   .app { display: block; min-height: 0; background: none }
+  .compact { margin-inline: 0; padding-inline: 0 }
+
+  /* On paper a data table evens out its columns, which cramps the long ones. */
+  .compact :is(th, td) { min-width: 0 }
+  #staking :is(th, td):nth-child(3), #removals :is(th, td):nth-child(2) { min-width: 85mm }
 }

@@ -23,7 +23,13 @@ pub view StakeTable() {
   ]
   live table = data_table.table(@lines, line => line.tags, @columns, is_paged: false)
 
-  <data_table.Table table={@table} label="Stakes" empty="Nothing is planted yet." class="compact">
+  <data_table.Table
+    table={@table}
+    label="Stakes"
+    empty="Nothing is planted yet."
+    cards={false}
+    class="compact"
+  >
     view cell(line, field) {
       match field {
         "south" => "{in_meters(line.south)}"

@@ -49,7 +49,9 @@ test "a printout has all of a long table, and none of the controls" {
   tab = open_with(Plan { plot })
   if each(true, false) { tab.click("Print") } else { tab.press("ctrl+p") }
   wait(1s)
+  tab.resize(700, 1000)
   tab.set_printing(true)
+  expect not tab.overflows_horizontally(css("html"))
   expect tab.texts(css("h2")) == ["Staking plan", "Nursery order", "Removal calendar"]
   expect tab.count(css("#staking tbody .with-mark")) == 99
   expect not tab.is_visible("Print")
