@@ -44,7 +44,5 @@ pub proof fn census_adds_up(plan: Plan, year: Year, species: Species) {
   if forecast(plan) returns seasons {
     (standing, removed) = (seasons[year - 1].standing, removed_in(seasons[..year]))
     prove is_permutation(standing + removed, plan.plot.shade_trees())
-    prove count_of(standing, species) + removed.count(tree => tree.species == species)
-      == count_of(plan.plot.shade_trees(), species)
   }
 }

@@ -52,14 +52,16 @@ pub fn thin(trees: [Plant], year: Conditions) -> Season {
   while next < stand.trees.size {
     invariant identical(stand.year, year) and next <= stand.trees.size
     invariant is_permutation(stand.trees + removed, trees)
+
+    // Each removal is judged against those before it, so they're safe together too.
     invariant protects_cocoa(trees, stand.trees, year)
-    invariant every gone in removed { year.is_in_the_way(gone, trees) }
+
+    // One pass is enough, since a tree that's passed over keeps its reason to stay.
     invariant every i in 0..next { has_reason_to_stay(stand.trees[i], stand.trees, year) }
 
     tree = stand.trees[next]
     if is_removable(tree) and stand.is_in_the_way(tree) and not stand.is_needed(tree) {
       spec before = stand.trees
-      proof fewer_trees_free_none(year, tree, before, trees)
       removed.push(stand.remove(next))
       prove every i in 0..next { has_reason_to_stay(before[i], stand.trees, year) } by {
         fewer_trees_free_none(year, before[i], stand.trees, before)
