@@ -1,7 +1,7 @@
 // The plot through its twenty years, with each year's proposed removals carried out.
 import ./plan { Plan }
 import ./plot { Plant }
-import ./shade { Year, last_year }
+import ./shade { Canopy, Year, last_year }
 import ./thinning { Season, thin }
 
 // Returns a season for each year, beginning with year 1.
@@ -50,6 +50,38 @@ pub proof fn kept_trees_outlast_the_plan(plan: Plan, tree: Plant, year: Year) {
   claim if forecast(plan) returns seasons {
     if plan.plot.plants.has(tree) and tree.is_kept and tree.species != :cocoa {
       seasons[year - 1].standing.has(tree)
+    }
+  }
+
+  if forecast(plan) returns seasons {
+    prove every season in seasons {
+      every gone in season.removed { not gone.is_kept }
+    }
+
+    prove every gone in removed_in(seasons[..year]) { not gone.is_kept }
+    prove is_permutation(
+      seasons[year - 1].standing + removed_in(seasons[..year]),
+      plan.plot.shade_trees(),
+    )
+  }
+}
+
+// And if one of their cocoa trees is short of shade, that year's removals took none from it.
+pub proof fn removals_scorch_no_cocoa(plan: Plan, cocoa: Plant, year: Year) {
+  claim if forecast(plan) returns seasons {
+    if plan.plot.plants.has(cocoa) and cocoa.species == :cocoa {
+      (season, canopy) = (seasons[year - 1], Canopy(plan.crowns, year))
+      shade = canopy.shade_at(season.standing, cocoa.spot)
+      shade >= plan.targets.in_year(year).minimum
+        or shade == canopy.shade_at(season.standing + season.removed, cocoa.spot)
+    }
+  }
+
+  if forecast(plan) returns seasons {
+    before = left_after(plan.plot.shade_trees(), seasons[..year - 1])
+    prove seasons[year - 1].keeps_the_rules(before, plan.conditions(year))
+    prove if plan.plot.plants.has(cocoa) and cocoa.species == :cocoa {
+      plan.conditions(year).cocoa.has(cocoa.spot)
     }
   }
 }
