@@ -48,6 +48,15 @@ test "starting over asks first, hands over the cocoa tool, and can be undone by 
   expect saved_plan(tab) == small_plan()
 }
 
+test "an empty plot keeps the last one's targets, but not its grower" {
+  var plan = small_plan()
+  plan.targets.bearing_from = 9
+  tab = open_with(plan)
+  choose(tab, "Start an empty plot")
+  tab.click("Replace")
+  expect saved_plan(tab).targets == plan.targets and saved_plan(tab).grower == ""
+}
+
 test "a saved plan that can't be read is reported" {
   tab = open_blank_tab()
   tab.store(:local, storage_key, "damaged")

@@ -38,6 +38,19 @@ test "a higher minimum holds a removal back, and Undo moves the slider back too"
   expect tab.value(in_row("Young cocoa", "Minimum")) == "30"
 }
 
+test "each stage's maximum applies to its own years" {
+  tab = open_with(small_plan())
+  tab.click("Targets")
+  tab.type(in_row("Seedlings", "Maximum"), "80")
+  tab.type(in_row("Young cocoa", "Maximum"), "60")
+  tab.type(in_row("Bearing cocoa", "Maximum"), "45")
+  tab.click("Field sheets")
+  expect tab.has_text(
+    css("#removals"),
+    "35–80% from year 1, 30–60% from year 3, 20–45% from year 6",
+  )
+}
+
 test "moving a stage's first year moves the end of the one before" {
   tab = open_with(small_plan())
   tab.click("Targets")

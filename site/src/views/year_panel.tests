@@ -19,6 +19,7 @@ test "a year's figures, its map and its chart agree with the plan as worked out 
   expect tab.attribute(css("#map .removal"), "transform") == "translate(40 50)"
   expect tab.count(css("#map .crown.banana")) == 2 and tab.count(css("#map .in_range")) == 2
   expect tab.texts(css(".year:has(.cuts:not(:empty)) .numeral")) == ["5", "10"]
+  expect tab.texts(css(".cuts:not(:empty)")) == ["1", "1"]
 }
 
 test "cocoa that nothing can help yet is shown as having too much" {
