@@ -22,8 +22,14 @@ pub fn Spot.directions(self) -> Text { "{in_meters(@x)} east, {in_meters(@y)} so
 pub data Area { from: Spot, to: Spot }
 
 pub fn Area.has(self, spot: Spot) -> Bool {
+  claim result == (is_between(spot.x, @from.x, @to.x) and is_between(spot.y, @from.y, @to.y))
+
   min(@from.x, @to.x) <= spot.x <= max(@from.x, @to.x)
     and min(@from.y, @to.y) <= spot.y <= max(@from.y, @to.y)
+}
+
+spec fn is_between(mark: Int, one_end: Int, other_end: Int) -> Bool {
+  one_end <= mark <= other_end or other_end <= mark <= one_end
 }
 
 pub fn in_meters(decimeters: Int) -> Text {

@@ -27,6 +27,11 @@ pub fn row(from: Spot, toward: Spot, spacing: Spacing) -> List<Spot> {
 // Replaces a species with a grid of it, so that trying another spacing doesn't pile one grid on
 // another. Returns how many spots had no room.
 pub fn fill(edit plot: Plot, species: Species, spacing: Spacing) -> ignorable Int {
+  claim plot.width == old plot.width and plot.length == old plot.length
+  claim every plant in old plot.plants {
+    if plant.is_kept or plant.species != species { plot.plants.has(plant) }
+  }
+
   plot.erase_species(species)
   spots = if species.role == :timber { timber_grid(plot, spacing) } else { grid(plot, spacing) }
   plot.add_all(species, spots)

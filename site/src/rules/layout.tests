@@ -46,3 +46,12 @@ test "bananas stay in the gaps between cocoa, and give up those that other trees
   expect fill(edit plot, :banana, 3.0) == 6 * 4
   expect plot.shade_trees().all(tree => tree.spot.x % 30 == 0 and tree.spot.y % 30 == 0)
 }
+
+test "filling again leaves a kept tree where it is" {
+  var plot = Plot(120, 120)
+  fill(edit plot, :banana, 3.0)
+  plot.set_kept(at(15, 15), true)
+  fill(edit plot, :banana, 6.0)
+  expect plot.plants.size == 1 + 4
+  expect plot.plants.filter(plant => plant.is_kept).map(plant => plant.spot) == [at(15, 15)]
+}

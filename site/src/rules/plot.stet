@@ -26,8 +26,23 @@ pub type Plot {
   claim every later in 0..@plants.size {
     every earlier in 0..later { are_apart(@plants[earlier].spot, @plants[later].spot) }
   }
+  // No edit loses a kept tree or its mark, including one that's added later. The exceptions are
+  // those that the grower aims at a tree, and each says just which plants it touches.
+  claim every method except [move, erase, set_kept] { @has_kept_trees_of(old self) }
 
 pub Plot is Json
+
+// Whether each tree that was kept in `earlier` is still here and kept, unless it's off the plot
+// now.
+pub spec fn Plot.has_kept_trees_of(self, earlier: Plot) -> Bool {
+  every tree in earlier.plants {
+    if tree.is_kept and tree.spot.x <= @width and tree.spot.y <= @length { @plants.has(tree) }
+  }
+}
+
+spec fn Plot.has_size_of(self, other: Plot) -> Bool {
+  @width == other.width and @length == other.length
+}
 
 pub fn Plot.new(width: Side, length: Side) -> Plot { Plot { width, length, plants: [] } }
 
@@ -60,6 +75,7 @@ pub fn Plot.has_room(self, spot: Spot) -> Bool {
 pub fn Plot.add(edit self, plant: Plant) -> ignorable Bool {
   claim result == (old self).has_room(plant.spot)
   claim @plants == if result { old @plants + [plant] } else { old @plants }
+  claim @has_size_of(old self)
 
   if not @has_room(plant.spot) { return false }
   @plants.push(plant)
@@ -68,6 +84,13 @@ pub fn Plot.add(edit self, plant: Plant) -> ignorable Bool {
 
 // Plants each spot that has room, and returns how many had none.
 pub fn Plot.add_all(edit self, species: Species, spots: [Spot]) -> ignorable Int {
+  claim (old @plants).is_prefix_of(@plants) and @has_size_of(old self)
+  claim @plants.size == old @plants.size + spots.size - result
+  claim every spot in spots { not @has_room(spot) }
+  claim every plant in @plants[old @plants.size..] {
+    plant.species == species and spots.has(plant.spot) and not plant.is_kept
+  }
+
   var skipped = 0
   for spot in spots {
     if not @add(Plant { spot, species }) { skipped += 1 }
@@ -78,8 +101,16 @@ pub fn Plot.add_all(edit self, species: Species, spots: [Spot]) -> ignorable Int
 
 // Returns false if there's no plant at `from`, or no room at `to`.
 pub fn Plot.move(edit self, from: Spot, to: Spot) -> Bool {
-  claim @plants.size == old @plants.size
+  spec is_clear = every plant in old @plants { plant.spot == from or are_apart(plant.spot, to) }
+  spec is_planted = any plant in old @plants { plant.spot == from }
+  claim result == (is_planted and is_clear and to.x <= @width and to.y <= @length)
   claim result or identical(self, old self)
+  claim @plants.size == old @plants.size and @has_size_of(old self)
+
+  // The plant takes its keep mark with it, and the others stay as they were.
+  claim every plant in old @plants {
+    @plants.has(if result and plant.spot == from { Plant { ..plant, spot: to } } else { plant })
+  }
 
   index = @plants.find_where(plant => plant.spot == from) else return false
   var moved = self
@@ -89,21 +120,45 @@ pub fn Plot.move(edit self, from: Spot, to: Spot) -> Bool {
   true
 }
 
-pub fn Plot.erase(edit self, area: Area) { @plants.retain(plant => not area.has(plant.spot)) }
+pub fn Plot.erase(edit self, area: Area) {
+  claim @plants == (old @plants).filter(plant => not area.has(plant.spot))
+  claim @has_size_of(old self)
+
+  @plants.retain(plant => not area.has(plant.spot))
+}
 
 // Trees that are marked to keep stay.
 pub fn Plot.erase_species(edit self, species: Species) {
+  claim @plants == (old @plants).filter(plant => plant.is_kept or plant.species != species)
+  claim @has_size_of(old self)
+
   @plants.retain(plant => plant.species != species or plant.is_kept)
 }
 
 pub fn Plot.set_kept(edit self, spot: Spot, is_kept: Bool) {
+  claim @plants.size == old @plants.size and @has_size_of(old self)
+  claim every i, plant in old @plants {
+    @plants[i] == if plant.spot == spot { Plant { ..plant, is_kept } } else { plant }
+  }
+
   index = @plants.find_where(plant => plant.spot == spot) else return
   @plants[index].is_kept = is_kept
 }
 
 // Plants that fall outside the new edges are dropped.
 pub fn Plot.resize(edit self, width: Side, length: Side) {
+  claim @width == width and @length == length
+  claim @plants == (old @plants).filter(plant => plant.spot.x <= width and plant.spot.y <= length)
+
   @plants.retain(plant => plant.spot.x <= width and plant.spot.y <= length)
   @width = width
   @length = length
+}
+
+// The gap again, in plain numbers, so that it doesn't rest on `are_apart` or what that calls.
+pub proof fn plants_are_a_meter_apart(plot: Plot, i: Size, j: Size) {
+  require i < j < plot.plants.size
+
+  spec (a, b) = (plot.plants[i].spot, plot.plants[j].spot)
+  claim (a.x - b.x) * (a.x - b.x) + (a.y - b.y) * (a.y - b.y) >= 100
 }

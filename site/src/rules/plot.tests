@@ -36,3 +36,21 @@ test "erasing and shrinking drop just the plants that they cover" {
   plot.erase_species(:cocoa)
   expect plot.spots() == [at(70, 70)]
 }
+
+test "a kept tree stays kept as the plot grows or shrinks, even on the new edge" {
+  var plot = Plot(300, 300)
+  plot.add_all(:banana, [at(20, 20), at(200, 100), at(210, 50)])
+  for spot in [at(200, 100), at(210, 50)] { plot.set_kept(spot, true) }
+  plot.resize(400, 400)
+  expect plot.plants.map(plant => plant.is_kept) == [false, true, true]
+  plot.resize(200, 100)
+  expect plot.plants.map(plant => plant.is_kept) == [false, true]
+}
+
+test "marking bare ground, or planting on a kept tree, changes nothing" {
+  var plot = Plot(100, 100)
+  plot.add(Plant { spot: at(20, 20), species: :banana, is_kept: true })
+  before = copy plot
+  plot.set_kept(at(21, 20), false)
+  expect plot.add_all(:banana, [at(20, 20)]) == 1 and plot == before
+}
