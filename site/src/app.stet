@@ -5,6 +5,8 @@ import widgets/toasts
 import widgets/tooltips
 import ./state/document
 import ./state/editor
+import ./state/files
+import ./state/planting
 import ./state/screen
 import ./views/sheets { Sheets }
 import ./views/side_panel { SidePanel }
@@ -13,6 +15,23 @@ import ./views/toolbox { Toolbox }
 import ./views/top_bar { TopBar }
 
 const config = site.Config { base: "./" }
+
+// No control loses a kept tree or its mark, apart from those that are there to do so.
+claim before document.note_edit(before, after) { after.has_kept_trees_of(before) }
+
+claim never uses document.change_freely except [
+  document.change,
+  planting.set_kept,
+  planting.move,
+  planting.erase,
+  files.replace_with,
+]
+
+claim never uses Storage.set except [
+  document.change_freely,
+  document.undo_change,
+  document.redo_change,
+]
 
 type Shortcut = undo | redo | print | put_down_tool
 

@@ -1,5 +1,5 @@
 import test_tabs { css, open_tab, wait }
-import ./helpers { click_map, open_with }
+import ./helpers { at, click_map, drag, enter, open_with, saved_plan, small_plan }
 import ./rules/layout { fill }
 import ./rules/plan { Plan }
 import ./rules/plot { Plot }
@@ -60,4 +60,37 @@ test "a full hectare can be planned and ordered" {
   expect tab.texts(css(".count")) == ["1089", "1025", "0", "64", "0"]
   tab.click("Field sheets")
   expect tab.texts(css("#order td strong")) == ["1,198", "1,128", "71"]
+}
+
+test "a kept tree is still kept, and not proposed, after any other edit and a reload" {
+  set_time_limit(120s)
+  tab = open_with(small_plan())
+  tab.click("B1")
+  tab.click("Keep this tree")
+  edits = [
+    ("Plot", "West to east (m)", "25"),
+    ("Plot", "North to south (m)", "40"),
+    ("Plot", "Grower", "Kofi"),
+    ("Field sheets", "Spares for plants that die (%)", "20"),
+  ]
+  for (place, field, text) in edits {
+    tab.click(place)
+    enter(tab, field, text)
+  }
+
+  for control in ["Plan", "Plant cocoa", "Replace with a full grid", "Undo", "Redo", "Undo"] {
+    tab.click(control)
+  }
+
+  drag(tab, at(100, 300), at(160, 300))
+  tab.click("Select")
+  drag(tab, at(40, 50), at(50, 40))
+  tab.click("Erase")
+  click_map(tab, at(210, 50))
+  tab.reload()
+  expect saved_plan(tab).plot.shade_trees().map(tree => (tree.spot, tree.is_kept))
+    == [(at(60, 50), false), (at(50, 90), false), (at(50, 40), true)]
+  tab.click("Field sheets")
+  expect tab.is_visible("Never remove: B1")
+  expect tab.texts(css("#removals tbody tr")) == ["Year 5 B2 1 2"]
 }

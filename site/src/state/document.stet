@@ -5,7 +5,7 @@ import widgets/toasts
 import ../rules/example { example_plan }
 import ../rules/forecast { forecast }
 import ../rules/plan { Plan }
-import ../rules/plot { Plant }
+import ../rules/plot { Plant, Plot }
 import ../rules/staking
 
 var history = undo.History<Plan>.new(max_steps: 200)
@@ -33,8 +33,18 @@ task report_damage {
 
 pub fn tag_of(plant: Plant) -> Text { @tags.get(plant.spot) else "" }
 
-// Makes a change as one step for Undo, and saves it.
+// Makes a change as one step for Undo, and saves it. It has to leave the kept trees as they are,
+// which a claim in app.stet proves of every caller.
 pub fn change(make_change: fn(edit Plan)) {
+  change_freely(plan => {
+    before = copy plan.plot
+    make_change(edit plan)
+    note_edit(before, plan.plot)
+  })
+}
+
+// The same, for a change by which the grower may unmark, move or erase a kept tree.
+pub fn change_freely(make_change: fn(edit Plan)) {
   // A tab that was asleep may not have heard of another's changes.
   @saved.read_again()
   var changed = copy @plan
@@ -43,6 +53,9 @@ pub fn change(make_change: fn(edit Plan)) {
   @history.record(@plan)
   @saved.set(changed)
 }
+
+// This does nothing but show that claim the plot, before an edit and after it.
+fn note_edit(_: Plot, _: Plot) {}
 
 pub fn undo_change() {
   @saved.read_again()

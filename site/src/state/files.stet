@@ -57,7 +57,7 @@ fn replace_with(next: Plan) -> Bool {
     return false
   }
 
-  document.change(plan => plan = next)
+  document.change_freely(plan => plan = next)
   editor.choose(:select)
   true
 }

@@ -31,17 +31,17 @@ pub fn fill(species: Species) {
 
 pub fn clear(species: Species) { document.change(plan => plan.plot.erase_species(species)) }
 
-pub fn erase(area: Area) { document.change(plan => plan.plot.erase(area)) }
+pub fn erase(area: Area) { document.change_freely(plan => plan.plot.erase(area)) }
 
 pub fn set_kept(spot: Spot, is_kept: Bool) {
-  document.change(plan => plan.plot.set_kept(spot, is_kept))
+  document.change_freely(plan => plan.plot.set_kept(spot, is_kept))
 }
 
 // Returns whether the plant is now at `to`.
 pub fn move(from: Spot, to: Spot) -> Bool {
   if from == to { return true }
   var has_moved = false
-  document.change(plan => has_moved = plan.plot.move(from, to))
+  document.change_freely(plan => has_moved = plan.plot.move(from, to))
   if not has_moved { toasts.show("There's no room there. {room_rule}") }
   has_moved
 }

@@ -1,6 +1,6 @@
 import json
 import test_tabs { BrowserTab, css, open_blank_tab, open_tab }
-import ../helpers { open_with, saved_plan, small_plan, storage_key }
+import ../helpers { at, open_with, saved_plan, small_plan, storage_key }
 
 with test_tabs
 
@@ -16,13 +16,15 @@ fn open_file(tab: BrowserTab, contents: [u8]) {
 }
 
 test "a plan that's saved to a file opens on another device" {
-  laptop = open_with(small_plan())
+  var plan = small_plan()
+  plan.plot.set_kept(at(40, 50), true)
+  laptop = open_with(plan)
   choose(laptop, "Save to a file")
   file = laptop.downloads()[0]
   expect file.name == "River field.json"
   phone = open_tab("/", browser: "phone")
   open_file(phone, file.body)
-  expect saved_plan(phone) == small_plan()
+  expect saved_plan(phone) == plan
 }
 
 test "a file that's damaged, or breaks the plot's rules, is refused" {
