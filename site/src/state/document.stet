@@ -33,6 +33,9 @@ task report_damage {
 
 pub fn tag_of(plant: Plant) -> Text { @tags.get(plant.spot) else "" }
 
+// A tab that was asleep may not have heard of another's changes.
+pub fn catch_up() { @saved.read_again() }
+
 // Makes a change as one step for Undo, and saves it. It has to leave the kept trees as they are,
 // which a claim in app.stet proves of every caller.
 pub fn change(make_change: fn(edit Plan)) {
@@ -45,8 +48,7 @@ pub fn change(make_change: fn(edit Plan)) {
 
 // The same, for a change by which the grower may unmark, move or erase a kept tree.
 pub fn change_freely(make_change: fn(edit Plan)) {
-  // A tab that was asleep may not have heard of another's changes.
-  @saved.read_again()
+  catch_up()
   var changed = copy @plan
   make_change(edit changed)
   if changed == @plan { return }
@@ -58,13 +60,13 @@ pub fn change_freely(make_change: fn(edit Plan)) {
 fn note_edit(_: Plot, _: Plot) {}
 
 pub fn undo_change() {
-  @saved.read_again()
+  catch_up()
   var earlier = copy @plan
   if @history.undo(edit earlier) { @saved.set(earlier) }
 }
 
 pub fn redo_change() {
-  @saved.read_again()
+  catch_up()
   var later = copy @plan
   if @history.redo(edit later) { @saved.set(later) }
 }

@@ -50,6 +50,7 @@ pub fn download() {
 
 // Asks first if there's work to lose, since Undo doesn't outlast a reload.
 fn replace_with(next: Plan) -> Bool {
+  document.catch_up()
   has_work = not document.plot.plants.is_empty() and document.plan != example_plan()
   detail = "This browser holds one plan at a time. To keep this one, save it to a file first."
   if has_work

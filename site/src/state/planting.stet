@@ -46,11 +46,12 @@ pub fn move(from: Spot, to: Spot) -> Bool {
   has_moved
 }
 
-pub fn resize(width: Side, length: Side) {
+// A side that's left out stays as it's saved, which may not be as this tab last drew it.
+pub fn resize(width: Side? = none, length: Side? = none) {
   var dropped = 0
   document.change(plan => {
     count = plan.plot.plants.size
-    plan.plot.resize(width, length)
+    plan.plot.resize(width else plan.plot.width, length else plan.plot.length)
     dropped = count - plan.plot.plants.size
   })
 

@@ -50,6 +50,14 @@ test "starting over asks first, hands over the cocoa tool, and can be undone by 
   expect saved_plan(tab) == small_plan()
 }
 
+test "starting over asks first, even if this tab hadn't heard of the work that would go" {
+  tab = open_tab("/")
+  tab.store(:local, storage_key, json.encode(small_plan()), is_heard: false)
+  choose(tab, each("Load the example", "Start an empty plot"))
+  tab.click("Cancel")
+  expect saved_plan(tab) == small_plan()
+}
+
 test "an empty plot keeps the last one's targets, but not its grower" {
   var plan = small_plan()
   plan.targets.bearing_from = 9

@@ -31,7 +31,7 @@ pub view PlotPanel() {
         <input
           inputmode="decimal"
           value={typed(width)}
-          on.change={planting.resize(value.units, length)}
+          on.change={planting.resize(width: value.units)}
         />
       </label>
       <label>
@@ -39,7 +39,7 @@ pub view PlotPanel() {
         <input
           inputmode="decimal"
           value={typed(length)}
-          on.change={planting.resize(width, value.units)}
+          on.change={planting.resize(length: value.units)}
         />
       </label>
     </div>

@@ -1,5 +1,7 @@
+import json
 import test_tabs { css, in_row }
-import ../helpers { at, enter, open_with, saved_plan, saved_spots, small_plan }
+import ../helpers { at, enter, open_with, saved_plan, saved_spots, small_plan, storage_key }
+import ../rules/plot { Plant }
 import ../rules/shade { Crown }
 
 with test_tabs
@@ -69,6 +71,17 @@ test "shrinking the plot says how many plants it drops" {
   expect saved_spots(tab, :banana) == [at(40, 50), at(60, 50)]
   enter(tab, "North to south (m)", "40")
   expect tab.texts(css("#area")) == ["That's 0.08 hectares."]
+}
+
+test "typing one side doesn't shrink the other, which another tab has lengthened unheard" {
+  var larger = small_plan()
+  larger.plot.resize(400, 400)
+  larger.plot.add(Plant { spot: at(350, 350), species: :banana, is_kept: true })
+  tab = open_with(small_plan())
+  tab.click("Plot")
+  tab.store(:local, storage_key, json.encode(larger), is_heard: false)
+  enter(tab, each("West to east (m)", "North to south (m)"), "50")
+  expect saved_plan(tab).plot.plants == larger.plot.plants
 }
 
 test "a name that's typed is kept when the person moves on without Enter" {
