@@ -14,17 +14,31 @@ pub fn nursery_order(plants: [Plant], spare_percent: SparePercent) -> List<Order
     any line in result { line.species == plant.species }
   }
 
+  // No species is ordered twice, or without a stake.
+  claim result.all_distinct(line => line.species)
   claim every line in result {
-    line.staked == plants.count(plant => plant.species == line.species)
+    line.staked > 0
+      and line.staked == plants.count(plant => plant.species == line.species)
       and line.total == line.staked + line.spares
   }
 
   // Spares are rounded up, and by less than one plant.
   claim every line in result { 0 <= line.spares * 100 - line.staked * spare_percent < 100 }
 
-  Species.all
-    .map(species => line_for(species, plants, spare_percent))
-    .filter(line => line.staked > 0)
+  // From the buyer's side: apart from the spares, they pay for one plant for each stake.
+  claim result.sum(line => line.total - line.spares) == plants.size
+
+  lines = Species.all.map(species => line_for(species, plants, spare_percent))
+  prove every plant in plants { lines[Int(plant.species)].staked > 0 }
+  proof each_plant_has_one_species(plants)
+  prove lines.sum(line => line.total - line.spares) == plants.size
+  lines.filter(line => line.staked > 0)
+}
+
+proof fn each_plant_has_one_species(plants: [Plant]) {
+  claim Species.all.sum(species => plants.count(plant => plant.species == species)) == plants.size
+
+  if plants.size > 0 { each_plant_has_one_species(plants[..plants.size - 1]) }
 }
 
 fn line_for(species: Species, plants: [Plant], spare_percent: SparePercent) -> OrderLine {
