@@ -13,7 +13,7 @@ fn column(field: Str, label: Str, width: Width? = none) -> Column {
 }
 
 pub view StakeTable() {
-  live lines = stake_lines(document.plot.plants)
+  live lines = stake_lines(document.plot)
   live columns = [
     column("south", "From north", width: 84),
     column("species", "Plant", width: 112),
