@@ -1,6 +1,7 @@
 // How the plants are tagged and measured out in the field.
 import fields
-import ./ground { Spot, in_meters }
+import ./ground { Spot }
+import ./runs { Run, measured, runs }
 import ./plot { Plant, Plot }
 import ./species { Species }
 
@@ -78,56 +79,104 @@ pub fn tags(plot: Plot) -> Map<Spot, Text> {
   Map.of(plot.plants, plant => (plant.spot, tag(plant.species, number_at[plant.spot])))
 }
 
-// One species' stakes along a tape that's stretched from west to east, `south` of the north edge.
-pub data StakeLine { south: Int, species: Species, count: Int, tags: Text, marks: Text }
+// One species' `count` stakes along a tape that's stretched from west to east, `south` of the north
+// edge. They're numbered in order, from `first_number`.
+pub data StakeLine { south: Int, species: Species, first_number: Int, count: Int, runs: List<Run> }
 pub StakeLine is fields.Fields
 
+pub fn StakeLine.tags(self) -> Text {
+  first = tag(@species, @first_number)
+  if @count == 1 { first } else { "{first}–{tag(@species, @first_number + @count - 1)}" }
+}
+
+pub fn StakeLine.marks(self) -> Text { @runs.map(run => run.text()).join("; ") }
+
+spec fn StakeLine.has_mark_for(self, plant: Plant) -> Bool {
+  @south == plant.spot.y and @species == plant.species and measured(@runs).has(plant.spot.x)
+}
+
+// Whether each of the line's marks has a plant of its species, whose number is the one that the
+// line gives it. The numbers differ, so no plant is staked twice.
+spec fn StakeLine.is_true_to(self, plot: Plot) -> Bool {
+  marks = measured(@runs)
+  marks.size == @count and @count > 0 and every i, x in marks {
+    any plant in plot.plants {
+      plant.spot.x == x
+        and plant.spot.y == @south
+        and plant.species == @species
+        and number_among(plot.plants, plant) == @first_number + i
+    }
+  }
+}
+
 pub fn stake_lines(plot: Plot) -> List<StakeLine> {
-  var marks_by_line = Map<(Int, Species), List<Int>>()
-  for plant in in_walking_order(plot.plants) {
-    marks_by_line.get_or_insert((plant.spot.y, plant.species), []).push(plant.spot.x)
+  // Each plant is on one line, which has a mark at its place.
+  claim result.all_distinct(line => (line.south, line.species))
+  claim every plant in plot.plants {
+    any line in result { line.has_mark_for(plant) }
   }
 
-  tag_at = tags(plot)
+  claim every line in result { line.is_true_to(plot) }
+
+  number_at = numbers(plot)
+  walk = in_walking_order(plot.plants)
+  prove is_a_walk(walk)
+  groups = walk.group_by(plant => (plant.spot.y, plant.species))
   var lines = List<StakeLine>()
-  for line, marks in marks_by_line {
-    (south, species) = line
-    names = marks.filter_map(x => tag_at.get(Spot { x, y: south }))
-    lines.push(StakeLine {
+  for (south, species), plants in groups {
+    invariant lines.all_distinct(line => (line.south, line.species))
+    invariant every line in lines {
+      not _rest.has((line.south, line.species)) and line.is_true_to(plot)
+    }
+
+    invariant every plant in walk {
+      _rest.has((plant.spot.y, plant.species)) or any line in lines { line.has_mark_for(plant) }
+    }
+
+    prove plants == on_line(walk, south, species)
+    prove every i in 0..plants.size {
+      number_among(walk, plants[i]) == number_among(walk, plants[0]) + i
+    } by {
+      line_is_numbered_in_turn(walk, south, species, i)
+      line_is_numbered_in_turn(walk, south, species, 0)
+    }
+
+    line = StakeLine {
       south,
       species,
-      count: marks.size,
-      tags: if names.size == 1 { names[0] } else { "{names[0]}–{names[names.size - 1]}" },
-      marks: runs(marks).map(run => run.text()).join("; "),
-    })
+      first_number: number_at[plants[0].spot],
+      count: plants.size,
+      runs: runs(plants.map(plant => Int(plant.spot.x))),
+    }
+
+    prove every plant in plants { line.has_mark_for(plant) and plot.plants.has(plant) }
+    prove every i in 0..plants.size {
+      number_among(plot.plants, plants[i]) == line.first_number + i
+    }
+
+    prove line.is_true_to(plot)
+    lines.push(line)
   }
 
   lines
 }
 
-// Marks that are evenly spaced.
-data Run { first: Int, step: Int, count: Size }
-
-fn Run.text(self) -> Text {
-  if @count == 1 { return in_meters(@first) }
-  "{in_meters(@first)} to {in_meters(@first + (@count - 1) * @step)}, every {in_meters(@step)}"
+spec fn on_line(plants: [Plant], south: Int, species: Species) -> [Plant] {
+  plants.filter(plant => plant.spot.y == south and plant.species == species)
 }
 
-// Three or more evenly spaced marks make a run, and any other mark stands alone.
-fn runs(marks: [Int]) -> List<Run> {
-  var found = List<Run>(), done = 0
-  while done < marks.size {
-    run = first_run(marks[done..])
-    done += run.count
-    found.push(run)
-  }
+// That's why a line's tags can be written as a range.
+proof fn line_is_numbered_in_turn(walk: [Plant], south: Int, species: Species, i: Int) {
+  spec line = on_line(walk, south, species)
 
-  found
-}
+  require is_a_walk(walk) and 0 <= i < line.size
 
-fn first_run(marks: [Int]) -> Run {
-  step = if marks.size > 1 { marks[1] - marks[0] } else { 0 }
-  var count = 1
-  while count < marks.size and marks[count] - marks[count - 1] == step { count += 1 }
-  Run { first: marks[0], step, count: if count >= 3 { count } else { 1 } }
+  claim number_among(walk, line[i])
+    == 1 + walk.count(it => it.species == species and it.spot.y < south) + i
+
+  prove is_a_walk(line)
+  number_is_place_on_walk(line, i)
+  prove number_among(line, line[i]) == 1 + i
+  prove number_among(walk, line[i])
+    == number_among(line, line[i]) + walk.count(it => it.species == species and it.spot.y < south)
 }

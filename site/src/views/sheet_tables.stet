@@ -8,8 +8,15 @@ import ../state/document
 import ./marks { SpeciesName }
 
 // A sheet's rows are in the order that the work is done in, so they can't be sorted.
-fn column(field: Str, label: Str, width: Width? = none) -> Column {
-  data_table.column(field, label, sortable: false, width: width, cell_class: "wrap")
+fn column(field: Str, label: Str, width: Width? = none, has_data: Bool = true) -> Column {
+  data_table.column(
+    field,
+    label,
+    sortable: false,
+    width: width,
+    cell_class: "wrap",
+    has_data: has_data,
+  )
 }
 
 pub view StakeTable() {
@@ -17,11 +24,11 @@ pub view StakeTable() {
   live columns = [
     column("south", "From north", width: 84),
     column("species", "Plant", width: 112),
-    column("marks", "From the west edge"),
-    column("tags", "Tags", width: 96),
+    column("marks", "From the west edge", has_data: false),
+    column("tags", "Tags", width: 96, has_data: false),
     column("count", "Stakes", width: 60),
   ]
-  live table = data_table.table(@lines, line => line.tags, @columns, is_paged: false)
+  live table = data_table.table(@lines, line => line.tags(), @columns, is_paged: false)
 
   <data_table.Table
     table={@table}
@@ -34,6 +41,8 @@ pub view StakeTable() {
       match field {
         "south" => "{in_meters(line.south)}"
         "species" => <SpeciesName species={line.species}/>
+        "marks" => "{line.marks()}"
+        "tags" => "{line.tags()}"
         else => "{@table.cell_text(line, field)}"
       }
     }
