@@ -58,3 +58,26 @@ pub fn small_plan() -> Plan {
   plot.add_all(:mahogany, [at(50, 90)])
   Plan { name: "River field", grower: "Ama Owusu", plot }
 }
+
+// A plan with several removals in a year. Each cocoa tree has two shade trees to itself, 1 m to
+// either side. Gliricidia is given a banana's crown, so each gives 32% alone, and a pair gives 54%.
+// That's too much from year 6, when one of each pair goes: a banana if it can, or else the western.
+// - C1 has B1 and B2, and loses B1.
+// - C2 has G1 and G2, and loses G1.
+// - C3 has B3, which is kept, and B4, which it loses.
+// - C4 has B5 and B6, which are both kept.
+// - C5 has G3 and B7, and loses B7.
+// - C6 has four bananas, B8 to B11, which give 79%. They go one by one, as the maximum falls: B8 in
+//   year 1 to leave 69%, B9 in year 3 to leave 54%, and B10 in year 6.
+pub fn busy_plan() -> Plan {
+  var plan = Plan { plot: Plot(300, 300) }
+  plan.crowns.edited[:gliricidia] = plan.crowns.get(:banana)
+  plan.plot.add_all(:banana, [at(150, 260), at(160, 250), at(140, 250), at(150, 240)])
+  plan.plot.add_all(:banana, [at(160, 150), at(60, 150), at(40, 150), at(260, 50), at(240, 50)])
+  plan.plot.add_all(:banana, [at(60, 50), at(40, 50)])
+  plan.plot.add_all(:gliricidia, [at(140, 150), at(160, 50), at(140, 50)])
+  plan.plot.add_all(:cocoa, [at(50, 50), at(150, 50), at(250, 50), at(50, 150), at(150, 150)])
+  plan.plot.add_all(:cocoa, [at(150, 250)])
+  for spot in [at(240, 50), at(40, 150), at(60, 150)] { plan.plot.set_kept(spot, true) }
+  plan
+}

@@ -19,7 +19,7 @@ pub live plan = @saved.value
 pub live plot = @plan.plot
 pub live cocoa = @plot.cocoa()
 pub live seasons = forecast(@plan)
-live tags = staking.tags(@plot)
+pub live tags = staking.tags(@plot)
 
 task report_damage {
   run while @saved.is_unreadable

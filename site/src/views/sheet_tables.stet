@@ -1,9 +1,9 @@
 // The tables on the field sheets.
-import fields
 import extra/data_table { Column, Width }
+import ../rules/cutting { removal_calendar, tag_list }
 import ../rules/ground { in_meters }
 import ../rules/order { OrderLine }
-import ../rules/staking { in_tag_order, stake_lines }
+import ../rules/staking { stake_lines }
 import ../state/document
 import ./marks { SpeciesName }
 
@@ -78,33 +78,15 @@ pub view OrderTable(lines: List<OrderLine>) {
   </data_table.Table>
 }
 
-data Visit { year: Text, tags: Text, removed: Int, standing: Int }
-Visit is fields.Fields
-
-fn visits() -> List<Visit> {
-  var found = List<Visit>()
-  for i, season in document.seasons {
-    if season.removed.is_empty() { continue }
-    found.push(Visit {
-      year: "Year {i + 1}",
-      tags: in_tag_order(season.removed).map(tree => document.tag_of(tree)).join(", "),
-      removed: season.removed.size,
-      standing: season.standing.size,
-    })
-  }
-
-  found
-}
-
 pub view RemovalTable() {
-  live rows = visits()
+  live rows = removal_calendar(document.seasons, document.tags)
   live columns = [
     column("year", "When", width: 72),
-    column("tags", "Trees to remove"),
+    column("tags", "Trees to remove", has_data: false),
     column("removed", "Removed", width: 76),
     column("standing", "Left standing", width: 100),
   ]
-  live table = data_table.table(@rows, visit => visit.year, @columns)
+  live table = data_table.table(@rows, visit => "{visit.year}", @columns)
 
   <data_table.Table
     table={@table}
@@ -112,5 +94,13 @@ pub view RemovalTable() {
     empty="No removals are proposed."
     cards={false}
     class="compact"
-  />
+  >
+    view cell(visit, field) {
+      match field {
+        "year" => "Year {visit.year}"
+        "tags" => "{tag_list(visit.cuts)}"
+        else => "{@table.cell_text(visit, field)}"
+      }
+    }
+  </data_table.Table>
 }

@@ -1,7 +1,7 @@
 // What's printed: the staking plan, the nursery order and the removal calendar.
+import ../rules/cutting { kept_trees, tag_list }
 import ../rules/ground { in_meters }
 import ../rules/order { nursery_order }
-import ../rules/staking { in_tag_order }
 import ../rules/targets { Stage }
 import ../state/document
 import ./sheet_tables { OrderTable, RemovalTable, StakeTable }
@@ -57,12 +57,12 @@ view OrderSheet() {
 
 view RemovalSheet() {
   trees = document.plot.shade_trees()
-  kept = in_tag_order(trees.filter(tree => tree.is_kept)).map(tree => document.tag_of(tree))
+  kept = kept_trees(document.plot, document.tags)
 
   <Sheet title="Removal calendar" id="removals">
     <p>"The plot starts with {trees.size.with_noun("shade tree")}."</p>
     <RemovalTable/>
-    if not kept.is_empty() { <p><strong>"Never remove:"</strong> " {kept.join(", ")}"</p> }
+    if not kept.is_empty() { <p><strong>"Never remove:"</strong> " {tag_list(kept)}"</p> }
     <p>"Shade targets: {Stage.all.map(stage => describe_target(stage)).join(", ")}."</p>
     <p class="muted">"These years are estimates. Look at the shade in the field before you cut."</p>
   </Sheet>

@@ -1,5 +1,5 @@
 import test_tabs { css, wait }
-import ../helpers { at, enter, open_with, small_plan }
+import ../helpers { at, busy_plan, enter, open_with, small_plan }
 import ../rules/layout { row }
 import ../rules/plan { Plan }
 import ../rules/plot { Plot }
@@ -41,6 +41,19 @@ test "the calendar lists each year's removals, and the trees to keep" {
   expect tab.is_visible(
     "Shade targets: 35–70% from year 1, 30–55% from year 3, 20–40% from year 6."
   )
+}
+
+test "the calendar lists all of a year's removals, and all the trees to keep" {
+  tab = open_with(busy_plan())
+  tab.click("Field sheets")
+  expect tab.texts(css("#removals tbody tr"))
+    == ["Year 1 B8 1 13", "Year 3 B9 1 12", "Year 6 B1, B4, B7, B10, G1 5 7"]
+  expect tab.is_visible("Never remove: B3, B5, B6")
+
+  // The printed map has the same tags at those trees.
+  places = ["40 50", "260 50", "160 150", "160 250", "140 50", "240 50"]
+  expect places.flat_map(place => tab.texts(css(`.stake[transform="translate(` + place + `)"]`)))
+    == ["B1", "B4", "B7", "B10", "G1", "B3♥"]
 }
 
 test "a printout has all of a long table, and none of the controls" {

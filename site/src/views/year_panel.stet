@@ -1,7 +1,7 @@
 // How the year on show stands: the cocoa's shade, the trees to remove, and those that are left.
 import extra/data_table { column }
+import ../rules/cutting { tagged }
 import ../rules/species { Species }
-import ../rules/staking { in_tag_order }
 import ../rules/tally { average, census, count_with }
 import ../rules/targets { Verdict }
 import ../state/calendar
@@ -54,10 +54,8 @@ view Removals() {
     <h3>"Proposed removals"</h3>
     <p id="proposal">{proposal(season.removed.size, before, after)}</p>
     <div class="tags">
-      for tree in in_tag_order(season.removed) key tree.spot {
-        <button class="plain tag" on.click={editor.select(tree.spot)}>
-          {document.tag_of(tree)}
-        </button>
+      for cut in tagged(season.removed, document.tags) key cut.tree.spot {
+        <button class="plain tag" on.click={editor.select(cut.tree.spot)}>{cut.tag}</button>
       }
     </div>
     <Legend/>

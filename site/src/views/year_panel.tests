@@ -1,5 +1,5 @@
 import test_tabs { css }
-import ../helpers { open_with, small_plan }
+import ../helpers { busy_plan, open_with, small_plan }
 import ../rules/plan { Plan }
 import ../rules/plot { Plot }
 
@@ -20,6 +20,26 @@ test "a year's figures, its map and its chart agree with the plan as worked out 
   expect tab.count(css("#map .crown.banana")) == 2 and tab.count(css("#map .in_range")) == 2
   expect tab.texts(css(".year:has(.cuts:not(:empty)) .numeral")) == ["5", "10"]
   expect tab.texts(css(".cuts:not(:empty)")) == ["1", "1"]
+}
+
+test "a year with several removals lists, counts and marks them all" {
+  tab = open_with(busy_plan())
+  tab.type("Year", "6")
+  expect tab.texts(css(".tag")) == ["B1", "B4", "B7", "B10", "G1"]
+  expect tab.texts(css("#proposal"))
+    == ["Remove 5 trees. Cocoa with too much shade falls from 6 to 1."]
+  expect tab.texts(css(".cuts:not(:empty)")) == ["1", "1", "5"]
+  expect tab.texts(css("#census tbody tr")) == ["Banana 11 6 5", "Gliricidia 3 1 2"]
+  expect tab.count(css("#map .removal")) == 5 and tab.count(css("#map .stump")) == 2
+  expect tab.count(css("#map .crown")) == 7 and tab.count(css("#map .kept")) == 3
+  for (tag, x, y) in [("B1", 4, 5), ("B4", 26, 5), ("B7", 16, 15), ("B10", 16, 25), ("G1", 14, 5)] {
+    expect tab.count(css(`#map .removal[transform="translate(` + "{x * 10} {y * 10}" + `)"]`)) == 1
+    tab.click(tag)
+    expect tab.texts(css(".inspector > small")) == ["{x} m east, {y} m south"]
+  }
+
+  tab.type("Year", "7")
+  expect tab.texts(css(".tag")) == [] and tab.count(css("#map .stump")) == 7
 }
 
 test "cocoa that nothing can help yet is shown as having too much" {
