@@ -66,6 +66,24 @@ pub proof fn kept_trees_outlast_the_plan(plan: Plan, tree: Plant, year: Year) {
   }
 }
 
+// So is their timber. The species are named here, so that this doesn't rest on the table of roles.
+pub proof fn timber_outlasts_the_plan(plan: Plan, tree: Plant, year: Year) {
+  require plan.plot.plants.has(tree) and tree.species is :terminalia | :mahogany
+  claim if forecast(plan) returns seasons { seasons[year - 1].standing.has(tree) }
+
+  if forecast(plan) returns seasons {
+    prove every season in seasons {
+      every gone in season.removed { gone.species.role == :temporary }
+    }
+
+    prove every gone in removed_in(seasons[..year]) { gone.species.role == :temporary }
+    prove is_permutation(
+      seasons[year - 1].standing + removed_in(seasons[..year]),
+      plan.plot.shade_trees(),
+    )
+  }
+}
+
 // And if one of their cocoa trees is short of shade, that year's removals took none from it.
 pub proof fn removals_scorch_no_cocoa(plan: Plan, cocoa: Plant, year: Year) {
   claim if forecast(plan) returns seasons {

@@ -47,6 +47,24 @@ test "the shade that's reported is that of the plain model, apart from rounding"
   }
 }
 
+test "the plain model agrees on crowns that the grower has edited" (
+  seed: u32,
+  banana: Crown,
+  mahogany: Crown,
+) {
+  var rng = random.new(seed), plan = Plan { plot: Plot(100, 100) }
+  plan.crowns.edited[:banana] = banana
+  plan.crowns.edited[:mahogany] = mahogany
+  for species in [Species.cocoa, :banana, :banana, :mahogany] {
+    plan.plot.add_all(species, [Spot { x: rng.below(60), y: rng.below(60) }])
+  }
+
+  cocoa = plan.plot.cocoa()[0]
+  for index, season in forecast(plan) {
+    expect (F64(season.shade[0]) - plain_shade(plan, season.standing, cocoa, index + 1)).abs() < 1.0
+  }
+}
+
 test "a banana goes in the first year that the timber tree can take over from it" {
   var plan = Plan { plot: Plot(100, 100) }
   plan.crowns.edited[:banana] = Crown { width: 4.5, years: 1, density: 38 }

@@ -6,6 +6,11 @@ import ./stand { Stand }
 import ./thinning { Season }
 
 pub fn removal_year(seasons: [Season], tree: Plant) -> Year? {
+  claim match result {
+    some(year) => year <= seasons.size and seasons[year - 1].removed.has(tree)
+    none => every season in seasons { not season.removed.has(tree) }
+  }
+
   index = try seasons.find_where(season => season.removed.has(tree))
   index + 1
 }
@@ -15,6 +20,9 @@ pub fn removal_year(seasons: [Season], tree: Plant) -> Year? {
 pub type Status = kept | timber | harmless | needed | going | gone
 
 pub fn status_in(year: Year, plan: Plan, season: Season, tree: Plant) -> Status {
+  claim (result == :going) == season.removed.has(tree)
+  claim (result == :gone) == not (season.standing + season.removed).has(tree)
+
   if season.removed.has(tree) { return :going }
   if not season.standing.has(tree) { return :gone }
   if tree.is_kept { return :kept }

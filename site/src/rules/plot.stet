@@ -49,10 +49,16 @@ pub fn Plot.new(width: Side, length: Side) -> Plot { Plot { width, length, plant
 pub fn Plot.hectares(self) -> Text { (F64(@width * @length) / 1_000_000.0).to_fixed(2) }
 
 pub fn Plot.cocoa(self) -> List<Spot> {
+  claim result == @plants.filter(plant => plant.species == :cocoa).map(plant => plant.spot)
+
   @plants.filter(plant => plant.is_cocoa()).map(plant => plant.spot)
 }
 
-pub fn Plot.shade_trees(self) -> List<Plant> { @plants.filter(plant => not plant.is_cocoa()) }
+pub fn Plot.shade_trees(self) -> List<Plant> {
+  claim result == @plants.filter(plant => plant.species != :cocoa)
+
+  @plants.filter(plant => not plant.is_cocoa())
+}
 
 pub fn count_of(plants: [Plant], species: Species) -> Int {
   plants.count(plant => plant.species == species)

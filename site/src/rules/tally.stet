@@ -25,6 +25,10 @@ pub data Census { species: Species, planted: Int, removed: Int, standing: Int }
 pub Census is fields.Fields
 
 pub fn census(planted: [Plant], seasons: [Season], year: Year, species: Species) -> Census {
+  claim result.species == species
+  claim result.planted == planted.count(tree => tree.species == species)
+  claim result.standing == seasons[year - 1].standing.count(tree => tree.species == species)
+
   Census {
     species,
     planted: count_of(planted, species),

@@ -10,6 +10,9 @@ pub table Verdict | label: Str {
 pub data Target { minimum: Percent, maximum: Percent } where minimum <= maximum
 
 pub fn Target.judge(self, shade: Percent) -> Verdict {
+  claim (result == :too_little) == (shade < @minimum)
+  claim (result == :too_much) == (shade > @maximum)
+
   if shade < @minimum { :too_little } else if shade > @maximum { :too_much } else { :in_range }
 }
 
@@ -49,9 +52,20 @@ pub fn Targets.get(self, stage: Stage) -> Target {
   }
 }
 
-pub fn Targets.in_year(self, year: Year) -> Target { @get(@stage_in(year)) }
+pub fn Targets.in_year(self, year: Year) -> Target {
+  claim if year < @young_from { result == @seedling }
+  claim if @young_from <= year < @bearing_from { result == @young }
+  claim if year >= @bearing_from { result == @bearing }
+
+  @get(@stage_in(year))
+}
 
 pub fn Targets.set(edit self, stage: Stage, target: Target) {
+  claim every other: Stage {
+    @get(other) == (if other == stage { target } else { (old self).get(other) })
+      and @years_of(other) == (old self).years_of(other)
+  }
+
   match stage {
     :seedling => @seedling = target
     :young => @young = target
