@@ -56,12 +56,6 @@ pub fn removal_calendar(seasons: [Season], tag_at: Map<Spot, Text>) -> List<Visi
 
   var visits = List<Visit>()
   for i, season in seasons {
-    invariant every visit in visits { visit.year <= i and visit.is_true_to(seasons, tag_at) }
-    invariant every j in 1..visits.size { visits[j - 1].year < visits[j].year }
-    invariant every j in 0..i {
-      seasons[j].removed.is_empty() or any visit in visits { visit.year == j + 1 }
-    }
-
     if season.removed.is_empty() { continue }
     visits.push(Visit {
       year: i + 1,
@@ -88,6 +82,7 @@ pub proof fn calendar_names_no_wrong_tree(plan: Plan, found: Plant, visit: Visit
 
   if forecast(plan) returns seasons and tags(plan.plot) returns tag_at {
     if removal_calendar(seasons, tag_at) returns visits and visits.has(visit) {
+      // The tree to cut was removed, so it was planted, and no other plant has its tag.
       prove visit.is_true_to(seasons, tag_at)
       prove visit.cuts.map(item => item.tree).has(cut.tree)
       prove seasons[visit.year - 1].removed.has(cut.tree)

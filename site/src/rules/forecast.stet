@@ -57,12 +57,6 @@ pub proof fn kept_trees_outlast_the_plan(plan: Plan, tree: Plant, year: Year) {
     prove every season in seasons {
       every gone in season.removed { not gone.is_kept }
     }
-
-    prove every gone in removed_in(seasons[..year]) { not gone.is_kept }
-    prove is_permutation(
-      seasons[year - 1].standing + removed_in(seasons[..year]),
-      plan.plot.shade_trees(),
-    )
   }
 }
 
@@ -75,12 +69,6 @@ pub proof fn timber_outlasts_the_plan(plan: Plan, tree: Plant, year: Year) {
     prove every season in seasons {
       every gone in season.removed { gone.species.role == :temporary }
     }
-
-    prove every gone in removed_in(seasons[..year]) { gone.species.role == :temporary }
-    prove is_permutation(
-      seasons[year - 1].standing + removed_in(seasons[..year]),
-      plan.plot.shade_trees(),
-    )
   }
 }
 

@@ -20,6 +20,7 @@ pub fn runs(marks: [Int]) -> List<Run> {
 
   var found = List<Run>(), done = 0
   while done < marks.size {
+    // The runs so far give just the marks so far.
     invariant 0 <= done <= marks.size and measured(found) == marks[..done]
 
     run = first_run(marks[done..])
@@ -36,11 +37,7 @@ fn first_run(marks: [Int]) -> Run {
 
   step = if marks.size > 1 { marks[1] - marks[0] } else { 0 }
   var count = 1
-  while count < marks.size and marks[count] - marks[count - 1] == step {
-    invariant every i in 0..count { marks[i] == marks[0] + i * step }
-
-    count += 1
-  }
+  while count < marks.size and marks[count] - marks[count - 1] == step { count += 1 }
 
   Run { first: marks[0], step, count: if count >= 3 { count } else { 1 } }
 }

@@ -133,6 +133,7 @@ pub fn stake_lines(plot: Plot) -> List<StakeLine> {
       _rest.has((plant.spot.y, plant.species)) or any line in lines { line.has_mark_for(plant) }
     }
 
+    // A line's plants are numbered in turn, so its first number gives the rest.
     prove plants == on_line(walk, south, species)
     prove every i in 0..plants.size {
       number_among(walk, plants[i]) == number_among(walk, plants[0]) + i
@@ -165,7 +166,7 @@ spec fn on_line(plants: [Plant], south: Int, species: Species) -> [Plant] {
   plants.filter(plant => plant.spot.y == south and plant.species == species)
 }
 
-// That's why a line's tags can be written as a range.
+// A line's numbers follow on from those to its north, so its tags can be written as a range.
 proof fn line_is_numbered_in_turn(walk: [Plant], south: Int, species: Species, i: Int) {
   spec line = on_line(walk, south, species)
 
@@ -174,9 +175,7 @@ proof fn line_is_numbered_in_turn(walk: [Plant], south: Int, species: Species, i
   claim number_among(walk, line[i])
     == 1 + walk.count(it => it.species == species and it.spot.y < south) + i
 
-  prove is_a_walk(line)
   number_is_place_on_walk(line, i)
-  prove number_among(line, line[i]) == 1 + i
   prove number_among(walk, line[i])
     == number_among(line, line[i]) + walk.count(it => it.species == species and it.spot.y < south)
 }

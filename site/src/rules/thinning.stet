@@ -50,7 +50,6 @@ pub fn thin(trees: [Plant], year: Conditions) -> Season {
 
   var removed = List<Plant>(), next: Size = 0
   while next < stand.trees.size {
-    invariant identical(stand.year, year) and next <= stand.trees.size
     invariant is_permutation(stand.trees + removed, trees)
 
     // Each removal is judged against those before it, so they're safe together too.
