@@ -1,6 +1,6 @@
 import test_tabs { css }
 import ../helpers {
-  at, begin_drag, click_map, drag, open_with, saved_plan, saved_spots, small_plan,
+  at, begin_drag, busy_plan, click_map, drag, open_with, saved_plan, saved_spots, small_plan,
 }
 
 with test_tabs
@@ -80,6 +80,21 @@ test "keeping the tree that was to go makes the page propose another" {
   expect tab.count(css(".cuts:not(:empty)")) == 0
   click_map(tab, at(40, 50))
   expect tab.texts(css(".tag")) == ["B1"]
+}
+
+test "marking, moving or erasing one tree leaves the others' marks alone" {
+  tab = open_with(busy_plan())
+  tab.click("Keep")
+  click_map(tab, at(140, 50))
+  click_map(tab, at(150, 240))
+  click_map(tab, at(40, 150))
+  tab.click("Select")
+  drag(tab, at(60, 150), at(60, 200))
+  drag(tab, at(260, 50), at(260, 100))
+  tab.click("Erase")
+  click_map(tab, at(40, 50))
+  expect saved_plan(tab).plot.plants.filter(plant => plant.is_kept).map(plant => plant.spot)
+    == [at(150, 240), at(240, 50), at(140, 50), at(60, 200)]
 }
 
 test "the eraser takes one plant, or all those in a box" {

@@ -1,8 +1,11 @@
 import test_tabs { css, wait }
 import ../helpers { at, busy_plan, enter, open_with, small_plan }
-import ../rules/layout { row }
+import ../rules/forecast { forecast }
+import ../rules/ground { in_meters }
+import ../rules/layout { fill, row }
 import ../rules/plan { Plan }
 import ../rules/plot { Plot }
+import ../rules/staking { in_tag_order, stake_lines, tags }
 
 with test_tabs
 
@@ -68,6 +71,44 @@ test "a printout has all of a long table, and none of the controls" {
   expect tab.texts(css("h2")) == ["Staking plan", "Nursery order", "Removal calendar"]
   expect tab.count(css("#staking tbody .with-mark")) == 99
   expect not tab.is_visible("Print")
+}
+
+// Timber with gaps in its rows, and a last stage that begins in the last year, make for long lines,
+// long lists of removals, and late ones.
+fn large_plan() -> Plan {
+  var plan = Plan { plot: Plot(900, 300) }
+  fill(edit plan.plot, :cocoa, 3.0)
+  fill(edit plan.plot, :mahogany, 12.0)
+  fill(edit plan.plot, :banana, 3.0)
+  for spot in row(at(30, 30), at(870, 30), 6.0) { plan.plot.set_kept(spot, true) }
+  plan.targets.bearing_from = 20
+  plan
+}
+
+test "a large plan's longest lists are shown and printed whole" {
+  set_time_limit(120s)
+  plan = large_plan()
+  (seasons, tag_at, lines) = (forecast(plan), tags(plan.plot), stake_lines(plan.plot))
+  cuts = seasons.map(season => in_tag_order(season.removed).map(tree => tag_at[tree.spot]))
+  expect cuts[19].size > 50 and lines.any(line => line.marks().size > 150)
+
+  tab = open_with(plan)
+  tab.type("Year", "20")
+  expect tab.texts(css(".tag")) == cuts[19]
+
+  tab.click("Print")
+  wait(1s)
+  tab.resize(700, 1000)
+  tab.set_printing(true)
+  expect tab.texts(css("#removals td:nth-child(2)"))
+    == cuts.filter(names => not names.is_empty()).map(names => names.join(", "))
+  expect tab.is_visible("Never remove: {List.filled_by(15, i => "B{2 * i + 1}").join(", ")}")
+  expect tab.texts(css("#staking tbody tr:has(.with-mark)")) == lines.map(line => {
+    "{in_meters(line.south)} {line.species.label} {line.marks()} {line.tags()} {line.count}"
+  })
+
+  expect not tab.overflows_horizontally(css("html"))
+  expect not tab.overflows_horizontally(css("#removals tr:last-child td:nth-child(2)"))
 }
 
 test "printing by keyboard includes a name that's still being typed" {
