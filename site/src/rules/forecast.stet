@@ -14,6 +14,11 @@ pub fn forecast(plan: Plan) -> List<Season> {
     result[i].keeps_the_rules(left_after(planted, result[..i]), plan.conditions(i + 1))
   }
 
+  // A forecast that skipped a year's thinning would keep those rules too, but not this one.
+  claim every i in 0..last_year {
+    result[i].has_its_reasons(left_after(planted, result[..i]), plan.conditions(i + 1))
+  }
+
   // The trees that stand are those planted, less those removed so far.
   claim every i in 0..last_year {
     is_permutation(result[i].standing + removed_in(result[..i + 1]), planted)
@@ -25,6 +30,7 @@ pub fn forecast(plan: Plan) -> List<Season> {
     invariant is_permutation(trees + removed_in(seasons), planted)
     invariant every i in 0..seasons.size {
       seasons[i].keeps_the_rules(left_after(planted, seasons[..i]), plan.conditions(i + 1))
+        and seasons[i].has_its_reasons(left_after(planted, seasons[..i]), plan.conditions(i + 1))
     }
 
     invariant every i in 0..seasons.size {

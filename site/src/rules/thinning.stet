@@ -28,6 +28,13 @@ pub spec fn Season.keeps_the_rules(self, trees: [Plant], year: Conditions) -> Bo
     and reports_true_shade
 }
 
+// No tree is cut for nothing, and none is left that's in the way and could go.
+pub spec fn Season.has_its_reasons(self, trees: [Plant], year: Conditions) -> Bool {
+  cuts_for_a_reason = every tree in @removed { year.is_in_the_way(tree, trees) }
+  leaves_for_a_reason = every tree in @standing { has_reason_to_stay(tree, @standing, year) }
+  cuts_for_a_reason and leaves_for_a_reason
+}
+
 // Each cocoa tree ends with its minimum, or else was short already and has lost nothing.
 spec fn protects_cocoa(before: [Plant], after: [Plant], year: Conditions) -> Bool {
   every spot in year.cocoa {
@@ -39,10 +46,7 @@ spec fn protects_cocoa(before: [Plant], after: [Plant], year: Conditions) -> Boo
 // Goes through the trees once, worst first, and removes each that's in the way and isn't needed.
 pub fn thin(trees: [Plant], year: Conditions) -> Season {
   claim result.keeps_the_rules(trees, year)
-
-  // No tree is cut for nothing, and none is left that's in the way and could go.
-  claim every tree in result.removed { year.is_in_the_way(tree, trees) }
-  claim every tree in result.standing { has_reason_to_stay(tree, result.standing, year) }
+  claim result.has_its_reasons(trees, year)
 
   var stand = Stand(trees, year)
   shade_before = stand.shades()
