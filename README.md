@@ -39,25 +39,44 @@ use File to save and open others.
 
 ## The rules, and what's proved
 
-These are proved for every plan and every year. The code is in site/src/rules.
+These are proved for every plan and every year. The claims are in site/src/rules, apart from those in
+site/src/app.stet.
 
 | Rule | Claims |
 |-|-|
 | A tree that's marked to keep is never proposed for removal, and still stands in every year. Nor is timber or cocoa ever proposed. | thinning, forecast |
-| A year's removals, taken together, never drop a cocoa tree below that year's minimum, and take no shade from one that's already below it. | thinning, forecast |
+| Planting, filling and clearing lose no kept tree or mark, and resizing loses only the trees that fall outside. A moved tree takes its mark with it. Marking, moving and erasing change no other plant. | plot, layout |
+| No control on the page loses a kept tree that's still inside the plot, or its mark, except by marking, moving, erasing, replacing the whole plan, Undo or Redo. | app |
+| A year's removals, taken together, never drop a cocoa tree below the minimum for that year's stage, and take no shade from one that's already below it. | thinning, forecast, targets |
 | The shade trees that stand are those planted minus those removed, tree for tree, and in the count for each species. | forecast, tally |
-| A tree is proposed only if it shades cocoa that had too much before that year's removals. A temporary tree that still does so afterward is kept, or is needed for some cocoa's minimum. | thinning |
-| Each cocoa tree's shade figure is what the model gives for the trees that stand. | stand, thinning |
+| A tree is proposed only if it shades cocoa that had too much before that year's removals. A temporary tree that still does so afterward is kept, or is needed for some cocoa's minimum. | thinning, forecast |
+| Each cocoa tree's shade figure is what the model gives for the trees that stand. It's too little just when it's under the minimum, and too much just when it's over the maximum. | stand, thinning, targets |
 | Plants are inside the plot, and at least 1 m apart. | plot |
-| The order has a plant for every stake, plus spares that are rounded up. | order |
+| Each plant has a tag, which no other plant has. | staking |
+| The staking lines have every plant once, at its place and with its tag's number, and have no other stakes. | staking, runs |
+| The removal calendar has each year's proposed trees, all of them and each once, under that year. No tag on it belongs to a kept tree, timber or cocoa. The "Never remove" list has just the kept shade trees. | cutting |
+| The order has one line for each species that's planted, with a plant for every stake, plus spares that are rounded up. | order |
 
-The proofs take the shade model as given, and don't show that a call never panics. The proposals are
-safe by that model, but they aren't claimed to be the best possible set.
+**Where the proofs stop:**
+
+- They take the shade model as given. The proposals are safe by that model, but they aren't claimed
+  to be the best possible set. Nor do they show that a call never panics.
+- The lists are proved as the rules work them out, and not as they're worded or drawn. Writing a line
+  as "B9–B11" and "9 m to 15 m, every 3 m" is only tested, by reading the words back on random plots.
+  So is showing each list whole, on a plan that's worked out by hand and on a large printout.
+- That the Keep, Select and Erase tools pass on just the tree or the box that was pointed at is only
+  tested. So is that marks outlast a reload, a file and Undo.
+- The claims in app.stet rest on Stet's experimental model of a page. They let off all that
+  `document.change_freely` is given, so they also list who may call it. A new control should call
+  `document.change`.
+
+**Checked at run time:** a plan that's read from the browser or a file is refused if a plant is
+outside the plot or too close to another, or if a figure is out of its range.
 
 **Only tested:** the model's arithmetic, against hand-worked figures and a floating-point version;
-looking up each stage's target; where rows and grids go; tags and staking lines; saving, files and
-Undo; and all that the page draws and does. Printing is tested with Chromium's print styles, but not
-page by page or on paper.
+which tree goes first; the reason that's shown for a tree that stays; where rows and grids go;
+saving, files, Undo and two tabs; and all else that the page draws and does. Printing is tested with
+Chromium's print styles, but not page by page or on paper.
 
 ## How it decides
 
