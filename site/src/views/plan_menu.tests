@@ -1,6 +1,6 @@
 import json
-import test_tabs { BrowserTab, css, open_blank_tab, open_tab }
-import ../helpers { at, open_with, saved_plan, small_plan, storage_key }
+import test_tabs { BrowserTab, css, in_row, open_blank_tab, open_tab }
+import ../helpers { at, enter, open_with, saved_plan, small_plan, storage_key }
 
 with test_tabs
 
@@ -56,6 +56,15 @@ test "starting over asks first, even if this tab hadn't heard of the work that w
   choose(tab, each("Load the example", "Start an empty plot"))
   tab.click("Cancel")
   expect saved_plan(tab) == small_plan()
+}
+
+test "loading the example asks first, if crowns have been corrected but nothing is planted" {
+  tab = open_tab("/")
+  choose(tab, "Start an empty plot")
+  tab.click("Crowns")
+  enter(tab, in_row("Banana", "Full width (m)"), "6")
+  choose(tab, "Load the example")
+  expect saved_plan(tab).crowns.get(:banana).width == 6.0 and tab.is_visible("Replace this plan?")
 }
 
 test "an empty plot keeps the last one's targets, but not its grower" {
