@@ -1,6 +1,9 @@
 import json
 import test_tabs { BrowserTab, css, in_row, open_blank_tab, open_tab }
 import ../helpers { at, enter, open_with, saved_plan, small_plan, storage_key }
+import ../rules/example { example_plan }
+import ../rules/plan { Plan }
+import ../rules/plot { Plot }
 
 with test_tabs
 
@@ -65,6 +68,46 @@ test "loading the example asks first, if crowns have been corrected but nothing 
   enter(tab, in_row("Banana", "Full width (m)"), "6")
   choose(tab, "Load the example")
   expect saved_plan(tab).crowns.get(:banana).width == 6.0 and tab.is_visible("Replace this plan?")
+}
+
+type Part = name | grower | size | plants | crowns | targets | spares
+
+fn work_on(edit plan: Plan, part: Part) {
+  match part {
+    :name => plan.name = "Hill field"
+    :grower => plan.grower = "Kofi"
+    :size => plan.plot.resize(500, 400)
+    :plants => plan.plot.add_all(:banana, [at(0, 0)])
+    :crowns => plan.crowns.edited[:gliricidia] = plan.crowns.get(:banana)
+    :targets => plan.targets.bearing_from = 9
+    :spares => plan.spare_percent = 25
+  }
+}
+
+fn unplanted() -> Plan {
+  Plan { plot: Plot(example_plan().plot.width, example_plan().plot.length) }
+}
+
+test "no work on any part of a plan is replaced without a yes" {
+  set_time_limit(120s)
+  var plan = unplanted()
+  work_on(edit plan, each(Part.all))
+  tab = open_with(plan)
+  if each(true, false) {
+    choose(tab, "Load the example")
+  } else {
+    open_file(tab, json.encode(small_plan()))
+  }
+
+  expect saved_plan(tab) == plan
+  tab.click("Replace")
+  expect saved_plan(tab) != plan
+}
+
+test "a plan that has no work in it is replaced without a question" {
+  tab = open_with(each(example_plan(), unplanted()))
+  open_file(tab, json.encode(small_plan()))
+  expect saved_plan(tab) == small_plan()
 }
 
 test "an empty plot keeps the last one's targets, but not its grower" {
