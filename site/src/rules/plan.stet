@@ -17,6 +17,11 @@ pub data Plan {
 
 pub Plan is Json
 
+// The crowns and targets carry over, since the next plot is usually in the same district.
+pub fn Plan.emptied(self) -> Plan {
+  Plan { ..self, name: "", grower: "", plot: Plot(@plot.width, @plot.length) }
+}
+
 pub fn Plan.conditions(self, year: Year) -> Conditions {
   Conditions { cocoa: @plot.cocoa(), canopy: Canopy(@crowns, year), target: @targets.in_year(year) }
 }

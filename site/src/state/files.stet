@@ -5,23 +5,14 @@ import widgets/dialog
 import widgets/toasts
 import ../rules/example { example_plan }
 import ../rules/plan { Plan }
-import ../rules/plot { Plot }
 import ./calendar
 import ./document
 import ./editor
 
-// The crowns and targets carry over, since the next plot is usually in the same district.
 pub action start_empty() {
   skip if running
 
-  empty = Plan {
-    ..document.plan,
-    name: "",
-    grower: "",
-    plot: Plot(document.plot.width, document.plot.length),
-  }
-
-  if not await replace_with(empty) { return }
+  if not await replace_with(document.plan.emptied()) { return }
   calendar.show(1)
   editor.choose(:plant(:cocoa))
 }
@@ -51,7 +42,7 @@ pub fn download() {
 // Asks first if there's work to lose, since Undo doesn't outlast a reload.
 fn replace_with(next: Plan) -> Bool {
   document.catch_up()
-  has_work = not document.plot.plants.is_empty() and document.plan != example_plan()
+  has_work = not [next, example_plan(), example_plan().emptied()].has(document.plan)
   detail = "This browser holds one plan at a time. To keep this one, save it to a file first."
   if has_work
       and not await dialog.confirm("Replace this plan?", detail: detail, accept: "Replace") {
