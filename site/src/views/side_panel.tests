@@ -84,6 +84,17 @@ test "typing one side doesn't shrink the other, which another tab has lengthened
   expect saved_plan(tab).plot.plants == larger.plot.plants
 }
 
+test "moving a maximum doesn't lower the minimum, which another tab has raised unheard" {
+  var stricter = small_plan()
+  stricter.targets.bearing.minimum = 30
+  tab = open_with(small_plan())
+  tab.click("Targets")
+  tab.store(:local, storage_key, json.encode(stricter), is_heard: false)
+  tab.type(in_row("Bearing cocoa", "Maximum"), "45")
+  expect saved_plan(tab).targets.bearing.minimum == 30
+  expect tab.texts(css(".range"))[2] == "At least 30% shade, and at most 45%"
+}
+
 test "a name that's typed is kept when the person moves on without Enter" {
   tab = open_with(small_plan())
   tab.click("Plot")
