@@ -33,6 +33,10 @@ claim never uses Storage.set except [
   document.redo_change,
 ]
 
+// No file or printout is made from a copy of the plan that may have missed another tab's change.
+claim before Files.download(_) { document.catch_up called }
+claim before Window.print() { document.catch_up called }
+
 type Shortcut = undo | redo | print | put_down_tool
 
 live commands = [
