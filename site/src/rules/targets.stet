@@ -16,6 +16,15 @@ pub fn Target.judge(self, shade: Percent) -> Verdict {
   if shade < @minimum { :too_little } else if shade > @maximum { :too_much } else { :in_range }
 }
 
+// Each end stops at the other.
+pub fn Target.with_minimum(self, percent: Percent) -> Target {
+  Target { ..self, minimum: min(percent, @maximum) }
+}
+
+pub fn Target.with_maximum(self, percent: Percent) -> Target {
+  Target { ..self, maximum: max(percent, @minimum) }
+}
+
 pub table Stage | label: Str {
   seedling      | "Seedlings"
   young         | "Young cocoa"
@@ -95,6 +104,12 @@ test "both ends of a target are on target" {
   target = Target { minimum: 20, maximum: 40 }
   verdicts = [19, 20, 40, 41].map(shade => target.judge(shade))
   expect verdicts == [:too_little, :in_range, :in_range, :too_much]
+}
+
+test "one end of a target stops at the other" {
+  target = Target { minimum: 20, maximum: 40 }
+  expect target.with_minimum(50) == Target { minimum: 40, maximum: 40 }
+  expect target.with_maximum(10) == Target { minimum: 20, maximum: 20 }
 }
 
 test "each stage lasts until the next begins, and has at least a year" {

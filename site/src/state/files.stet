@@ -12,7 +12,7 @@ import ./editor
 pub action start_empty() {
   skip if running
 
-  if not await replace_with(document.plan.emptied()) { return }
+  if not await replace_with(plan => plan.emptied()) { return }
   calendar.show(1)
   editor.choose(:plant(:cocoa))
 }
@@ -20,7 +20,7 @@ pub action start_empty() {
 pub action open_example() {
   skip if running
 
-  _ = await replace_with(example_plan())
+  _ = await replace_with(_ => example_plan())
 }
 
 pub action open(file: File) {
@@ -28,28 +28,29 @@ pub action open(file: File) {
 
   text = (await Files.read_text(file)) else ""
   if json.try_decode<Plan>(text) is some(plan) {
-    _ = await replace_with(plan)
+    _ = await replace_with(_ => plan)
   } else {
     toasts.show("That file isn't a shade tree plan.", kind: :error)
   }
 }
 
 pub fn download() {
+  document.catch_up()
   name = if document.plan.name.is_blank() { "Shade tree plan" } else { document.plan.name }
   Files.download(File([json.encode(document.plan)], "{name}.json"))
 }
 
 // Asks first if there's work to lose, since Undo doesn't outlast a reload.
-fn replace_with(next: Plan) -> Bool {
+fn replace_with(next: fn(Plan) -> Plan) -> Bool {
   document.catch_up()
-  has_work = not [next, example_plan(), example_plan().emptied()].has(document.plan)
+  has_work = not [next(document.plan), example_plan(), example_plan().emptied()].has(document.plan)
   detail = "This browser holds one plan at a time. To keep this one, save it to a file first."
   if has_work
       and not await dialog.confirm("Replace this plan?", detail: detail, accept: "Replace") {
     return false
   }
 
-  document.change_freely(plan => plan = next)
+  document.change_freely(plan => plan = next(plan))
   editor.choose(:select)
   true
 }

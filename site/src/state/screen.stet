@@ -1,4 +1,5 @@
 // Which of the two screens is showing.
+import ./document
 
 pub table Screen | label: Str {
   planner        | "Plan"
@@ -15,6 +16,7 @@ pub action print_sheets() {
   // Leaving a field saves what was typed in it, so that it's in the printout.
   Window.focus("print")
   await next_draw()
+  document.catch_up()
   @current = :sheets
   await next_draw()
   Window.print()

@@ -50,9 +50,14 @@ view TargetSlider(stage: Stage) {
     @range = as_range(@target)
   }
 
+  // The other thumb's end stays as it's saved, which may not be as this tab last drew it.
   fn save() {
-    chosen = Target { minimum: @range.low, maximum: @range.high }
-    document.change(plan => plan.targets.set(stage, chosen))
+    (low, high, has_low_moved) = (@range.low, @range.high, @range.low != @target.minimum)
+    document.change(plan => {
+      saved = plan.targets.get(stage)
+      chosen = if has_low_moved { saved.with_minimum(low) } else { saved.with_maximum(high) }
+      plan.targets.set(stage, chosen)
+    })
   }
 
   <range_slider.Slider aria-label="Shade for {stage.label}" value={edit @range} on.change={save()}/>
