@@ -2,6 +2,8 @@ import test_tabs { css }
 import ../helpers {
   at, begin_drag, busy_plan, click_map, drag, open_with, saved_plan, saved_spots, small_plan,
 }
+import ../rules/plan { Plan }
+import ../rules/plot { Plot, Side }
 
 with test_tabs
 
@@ -114,4 +116,18 @@ test "a row is planted by keyboard" {
   tab.focus(css("#map"))
   for key in ["down", "space", "shift+left", "shift+left", "enter"] { tab.press(key) }
   expect saved_spots(tab, :gliricidia) == [at(150, 105), at(90, 105)]
+}
+
+// One banana, in the middle of a plot whose sides are `side`.
+fn lone_banana(side: Side) -> Plan {
+  var plot = Plot(side, side)
+  plot.add_all(:banana, [at(side / 2, side / 2)])
+  Plan { plot }
+}
+
+test "on a hectare, a click that slips by three pixels doesn't move the tree" {
+  tab = open_with(lone_banana(1000))
+  drag(tab, at(505, 500), at(510, 503))
+  expect saved_spots(tab, :banana) == [at(500, 500)]
+  expect tab.texts(css(".inspector h3")) == ["Banana B1"]
 }
