@@ -1,6 +1,8 @@
-import test_tabs { css }
+import json
+import test_tabs { BrowserTab, css, open_blank_tab }
 import ../helpers {
   at, begin_drag, busy_plan, click_map, drag, open_with, saved_plan, saved_spots, small_plan,
+  storage_key,
 }
 import ../rules/plan { Plan }
 import ../rules/plot { Plot, Side }
@@ -130,4 +132,43 @@ test "on a hectare, a click that slips by three pixels doesn't move the tree" {
   drag(tab, at(505, 500), at(510, 503))
   expect saved_spots(tab, :banana) == [at(500, 500)]
   expect tab.texts(css(".inspector h3")) == ["Banana B1"]
+}
+
+// What's saved and selected after a press beside the banana, which slips east before it's let go.
+fn after_click(
+  tab: BrowserTab,
+  side: Side,
+  tool: Str,
+  is_finger: Bool,
+  pixels: F64,
+) -> (Plan, List<Text>) {
+  tab.store(:local, storage_key, json.encode(lone_banana(side)))
+  tab.visit("/")
+  tab.click(tool)
+  box = tab.bounding_box(css("#map"))
+  slip = pixels * F64(Frame(lone_banana(side).plot).outer_width()) / min(box.width, box.height)
+  (x, y) = (F64(side / 2 + 10), F64(side / 2))
+  if is_finger {
+    tab.finger_down(css("#map"), x, y)
+    tab.finger_move(css("#map"), x + slip, y)
+    tab.finger_up()
+  } else {
+    tab.point_at(css("#map"), x, y)
+    tab.pointer_down()
+    tab.point_at(css("#map"), x + slip, y)
+    tab.pointer_up()
+  }
+
+  (saved_plan(tab), tab.texts(css(".inspector h3")))
+}
+
+test "with any tool and at any scale, a click that slips does just what a steady one does" {
+  set_time_limit(120s)
+  tool = each("Select", "Keep", "Erase", "Plant cocoa")
+  (side, is_finger) = (each(360, 1000), each(false, true))
+  tab = open_blank_tab()
+  tab.resize(360, 740)
+  steady = after_click(tab, side, tool, is_finger, 0.0)
+  expect steady != (lone_banana(side), [])
+  expect after_click(tab, side, tool, is_finger, if is_finger { 10.0 } else { 4.0 }) == steady
 }
