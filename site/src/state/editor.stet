@@ -1,6 +1,6 @@
 // The tool in hand, and what a press, a drag and a release on the map do with it. The plan changes
 // only at the release, so an interrupted gesture leaves it as it was.
-import ../rules/ground { Area, Spot }
+import ../rules/ground { Area, Offset, Spot }
 import ../rules/layout { row }
 import ../rules/plot { Plant }
 import ../rules/species { Species }
@@ -22,18 +22,21 @@ pub type Intent =
   | erase(Area)
   | plant(Species, spots: List<Spot>)
 
+// It becomes a drag once the pointer is `slack` away, so that a click that slips is still a click.
+data Press { spot: Spot, slack: Offset = snap }
+
 pub var tool = Tool.select
 pub var is_side_on = false
 var pointer: Spot? = none
-var pressed_at: Spot? = none
+var pressed: Press? = none
 var selected_spot: Spot? = none
 
 pub live cursor = @pointer.map(snapped)
-pub live is_pressed = @pressed_at is not none
+pub live is_pressed = @pressed is not none
 pub live selected = if @selected_spot is some(spot) { document.plot.plant_at(spot) } else { none }
 
 pub live intent = if @pointer is some(to) {
-  intent_of(@pressed_at else to, to)
+  intent_of(@pressed else Press { spot: to }, to)
 } else {
   Intent.nothing
 }
@@ -45,8 +48,9 @@ fn snapped(spot: Spot) -> Spot {
   }
 }
 
-fn intent_of(from: Spot, to: Spot) -> Intent {
-  is_drag = from.squared_distance(to) >= snap * snap
+fn intent_of(start: Press, end: Spot) -> Intent {
+  is_drag = start.spot.squared_distance(end) >= start.slack * start.slack
+  (from, to) = (start.spot, if is_drag { end } else { start.spot })
   match (@tool, document.plot.nearest(from, reach)) {
     (:plant(species), _) =>
       :plant(species, row(snapped(from), snapped(to), planting.spacing_of(species)))
@@ -64,7 +68,7 @@ pub fn look_side_on(is_on: Bool) { @is_side_on = is_on }
 pub fn choose(chosen: Tool) {
   @is_side_on = false
   @tool = chosen
-  @pressed_at = none
+  @pressed = none
   @selected_spot = none
 }
 
@@ -72,12 +76,12 @@ pub fn select(spot: Spot?) { @selected_spot = spot }
 
 pub fn point_at(spot: Spot) { @pointer = spot }
 
-pub fn press() { @pressed_at = @pointer }
+pub fn press(slack: Offset = 0) { @pressed = @pointer.map(spot => Press { spot, slack: max(slack, snap) }) }
 
 pub fn release() {
   if not @is_pressed { return }
   chosen = copy @intent
-  @pressed_at = none
+  @pressed = none
   @selected_spot = none
   match chosen {
     :nothing => {}
@@ -90,7 +94,7 @@ pub fn release() {
 }
 
 pub fn cancel() {
-  @pressed_at = none
+  @pressed = none
   @pointer = none
 }
 

@@ -1,5 +1,5 @@
 // The space that a plot is drawn in. Its unit is the decimeter, and it has a margin for the rulers.
-import ../rules/ground { Spot }
+import ../rules/ground { Offset, Spot, longest_side }
 import ../rules/plot { Plot }
 
 pub data Frame { width: Int, length: Int, margin: Int }
@@ -17,9 +17,19 @@ pub fn Frame.tick(self) -> Int {
   if max(@width, @length) > 500 { 100 } else { 50 }
 }
 
-// Where the pointer is in the drawing, which is centered in its element and as large as fits.
+// Pixels to the decimeter. The drawing is centered in its element, and as large as fits.
+fn Frame.scale_in(self, event: PointerEvent) -> F64 {
+  min(event.width / F64(@outer_width()), event.height / F64(@outer_length()))
+}
+
+// How much ground this many pixels cover.
+pub fn Frame.distance_of(self, pixels: F64, event: PointerEvent) -> Offset {
+  (pixels / @scale_in(event)).ceil().to_int_clamped(0, longest_side)
+}
+
+// Where the pointer is in the drawing.
 fn Frame.position_of(self, event: PointerEvent) -> (F64, F64) {
-  scale = min(event.width / F64(@outer_width()), event.height / F64(@outer_length()))
+  scale = @scale_in(event)
   x = (event.x - event.width / 2.0) / scale + F64(@width) / 2.0
   y = (event.y - event.height / 2.0) / scale + F64(@length) / 2.0
   (x, y)
