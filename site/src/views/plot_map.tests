@@ -6,6 +6,7 @@ import ../helpers {
 }
 import ../rules/plan { Plan }
 import ../rules/plot { Plot, Side }
+import ../rules/ground
 
 with test_tabs
 
@@ -171,4 +172,28 @@ test "with any tool and at any scale, a click that slips does just what a steady
   steady = after_click(tab, side, tool, is_finger, 0.0)
   expect steady != (lone_banana(side), [])
   expect after_click(tab, side, tool, is_finger, if is_finger { 10.0 } else { 4.0 }) == steady
+}
+
+fn swipe(tab: BrowserTab, from: ground.Spot, to: ground.Spot) {
+  tab.finger_down(css("#map"), F64(from.x), F64(from.y))
+  tab.finger_move(css("#map"), F64(to.x), F64(to.y))
+  tab.finger_up()
+}
+
+test "trying to pan a zoomed map from a kept tree doesn't unmark it" {
+  var plan = lone_banana(300)
+  plan.plot.set_kept(at(150, 150), true)
+  tab = open_with(plan)
+  tab.click("Keep")
+  tab.click("Zoom in")
+  drag(tab, at(150, 150), at(110, 150))
+  expect saved_plan(tab).plot.plants[0].is_kept
+}
+
+test "trying to scroll by finger, after tapping one tree, doesn't move another" {
+  tab = open_with(small_plan())
+  swipe(tab, at(50, 90), at(50, 90))
+  expect tab.texts(css(".inspector h3")) == ["Mahogany M1"]
+  swipe(tab, at(200, 150), at(200, 100))
+  expect saved_spots(tab, :cocoa) == small_plan().plot.cocoa()
 }
