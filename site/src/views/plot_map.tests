@@ -197,3 +197,29 @@ test "trying to scroll by finger, after tapping one tree, doesn't move another" 
   swipe(tab, at(200, 150), at(200, 100))
   expect saved_spots(tab, :cocoa) == small_plan().plot.cocoa()
 }
+
+test "with Select or Keep, a swipe changes nothing unless it begins on the selected plant" {
+  set_time_limit(120s)
+  var plan = busy_plan()
+  plan.plot.set_kept(at(140, 150), true)
+  tab = open_with(plan)
+  tab.click(each("Select", "Keep"))
+  if each(false, true) { tab.click("Zoom in") }
+
+  // They begin on a kept tree, on one that isn't kept, and on bare ground.
+  for from in [at(140, 150), at(160, 150), at(150, 180)] {
+    swipe(tab, from, at(from.x, from.y - 20))
+    expect saved_plan(tab) == plan
+    swipe(tab, at(150, 150), at(150, 150))
+    expect tab.texts(css(".inspector h3")) == ["Cocoa C5"]
+    swipe(tab, from, at(from.x, from.y - 20))
+    expect saved_plan(tab) == plan
+  }
+}
+
+test "a finger moves the plant that it has tapped" {
+  tab = open_with(small_plan())
+  swipe(tab, at(50, 90), at(50, 90))
+  swipe(tab, at(50, 90), at(120, 120))
+  expect saved_spots(tab, :mahogany) == [at(120, 120)]
+}
