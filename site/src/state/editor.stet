@@ -23,7 +23,7 @@ pub type Intent =
   | plant(Species, spots: List<Spot>)
 
 // It becomes a drag once the pointer is `slack` away, so that a click that slips is still a click.
-data Press { spot: Spot, slack: Offset = snap }
+data Press { spot: Spot, slack: Offset = snap, is_touch: Bool = false }
 
 pub var tool = Tool.select
 pub var is_side_on = false
@@ -57,7 +57,11 @@ fn intent_of(start: Press, end: Spot) -> Intent {
     (:erase, _) if is_drag => :erase(Area { from, to })
     (_, none) => :nothing
     (:erase, some(plant)) => :erase(Area { from: plant.spot, to: plant.spot })
+    (:keep, _) if is_drag => :nothing
     (:keep, some(plant)) => if plant.is_cocoa() { :pick(plant) } else { :toggle_kept(plant) }
+
+    // A finger also drags to scroll, so it moves only a plant that it has picked first.
+    (:select, some(plant)) if is_drag and start.is_touch and @selected != plant => :nothing
     (:select, some(plant)) => if is_drag { :move(plant, snapped(to)) } else { :pick(plant) }
   }
 }
@@ -76,7 +80,9 @@ pub fn select(spot: Spot?) { @selected_spot = spot }
 
 pub fn point_at(spot: Spot) { @pointer = spot }
 
-pub fn press(slack: Offset = 0) { @pressed = @pointer.map(spot => Press { spot, slack: max(slack, snap) }) }
+pub fn press(slack: Offset = 0, is_touch: Bool = false) {
+  @pressed = @pointer.map(spot => Press { spot, slack: max(slack, snap), is_touch })
+}
 
 pub fn release() {
   if not @is_pressed { return }

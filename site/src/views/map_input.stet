@@ -11,13 +11,14 @@ pub fn pointer_down(event: PointerEvent, frame: Frame) {
 
   // A press that the tool has no use for is left to pan the map, which then takes the release too.
   if editor.intent is :nothing and editor.tool is not :erase { return editor.select(none) }
-  editor.press(slack: frame.distance_of(slip_pixels(event), event))
+  is_touch = event.touch or event.pen
+  editor.press(slack: frame.distance_of(slip_pixels(is_touch), event), is_touch: is_touch)
   event.stop_propagation()
 }
 
 // A hand may slip by less than this, and still mean a click.
-fn slip_pixels(event: PointerEvent) -> F64 {
-  if event.touch or event.pen { 12.0 } else { 6.0 }
+fn slip_pixels(is_touch: Bool) -> F64 {
+  if is_touch { 12.0 } else { 6.0 }
 }
 
 pub fn key_down(event: KeyEvent) {
