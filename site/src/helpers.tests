@@ -45,6 +45,12 @@ pub fn drag(tab: BrowserTab, from: Spot, to: Spot) {
 
 pub fn click_map(tab: BrowserTab, spot: Spot) { drag(tab, spot, spot) }
 
+pub fn swipe(tab: BrowserTab, from: Spot, to: Spot) {
+  tab.finger_down(css("#map"), F64(from.x), F64(from.y))
+  tab.finger_move(css("#map"), F64(to.x), F64(to.y))
+  tab.finger_up()
+}
+
 // A plan that's small enough to work out by hand. The shade over its cocoa is:
 // - C1: 54% from the bananas B1 and B2, which each give 32% alone. With the mahogany M1, that's 56%
 //   in year 5, when B1 goes and leaves 35%. From year 7 it's over 40%, but B2 is needed until M1

@@ -2,11 +2,10 @@ import json
 import test_tabs { BrowserTab, css, open_blank_tab }
 import ../helpers {
   at, begin_drag, busy_plan, click_map, drag, open_with, saved_plan, saved_spots, small_plan,
-  storage_key,
+  storage_key, swipe,
 }
 import ../rules/plan { Plan }
 import ../rules/plot { Plot, Side }
-import ../rules/ground
 
 with test_tabs
 
@@ -172,12 +171,6 @@ test "with any tool and at any scale, a click that slips does just what a steady
   steady = after_click(tab, side, tool, is_finger, 0.0)
   expect steady != (lone_banana(side), [])
   expect after_click(tab, side, tool, is_finger, if is_finger { 10.0 } else { 4.0 }) == steady
-}
-
-fn swipe(tab: BrowserTab, from: ground.Spot, to: ground.Spot) {
-  tab.finger_down(css("#map"), F64(from.x), F64(from.y))
-  tab.finger_move(css("#map"), F64(to.x), F64(to.y))
-  tab.finger_up()
 }
 
 test "trying to pan a zoomed map from a kept tree doesn't unmark it" {

@@ -1,6 +1,6 @@
 import json
 import test_tabs { css, open_tab }
-import ../helpers { at, open_with, saved_plan, saved_spots, small_plan, storage_key }
+import ../helpers { at, open_with, saved_plan, saved_spots, small_plan, storage_key, swipe }
 import ../rules/plan { Plan }
 import ../rules/plot { Plot }
 
@@ -64,4 +64,12 @@ test "Undo doesn't erase a change that this tab missed" {
   tab.store(:local, storage_key, json.encode(small_plan()), is_heard: false)
   tab.click("Undo")
   expect saved_plan(tab) == small_plan()
+}
+
+test "a row that's drawn by finger has the spacing that was just typed" {
+  tab = open_with(Plan { plot: Plot(300, 200) })
+  tab.click("Plant cocoa")
+  tab.type("Spacing (m)", "6")
+  swipe(tab, at(30, 30), at(160, 30))
+  expect saved_spots(tab, :cocoa) == [at(30, 30), at(90, 30), at(150, 30)]
 }
