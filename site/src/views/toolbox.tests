@@ -1,6 +1,6 @@
 import json
 import test_tabs { css, open_tab }
-import ../helpers { at, open_with, saved_plan, saved_spots, small_plan, storage_key, swipe }
+import ../helpers { at, drag, open_with, saved_plan, saved_spots, small_plan, storage_key, swipe }
 import ../rules/plan { Plan }
 import ../rules/plot { Plot }
 
@@ -72,4 +72,25 @@ test "a row that's drawn by finger has the spacing that was just typed" {
   tab.type("Spacing (m)", "6")
   swipe(tab, at(30, 30), at(160, 30))
   expect saved_spots(tab, :cocoa) == [at(30, 30), at(90, 30), at(150, 30)]
+}
+
+test "planting goes by the spacing as it's typed, whether or not its field has been left" {
+  set_time_limit(120s)
+  tab = open_with(Plan { plot: Plot(300, 200) })
+  tab.click("Plant cocoa")
+
+  // 60 m is too far, so the usual 3 m stands, and not the 6 m that was typed on the way.
+  (keys, step) = each(("12", 120), ("2.5", 25), ("60", 30))
+  tab.type("Spacing (m)", "")
+  for key in keys.chars { tab.press("{key}") }
+  expect tab.value("Spacing (m)") == keys
+
+  match each("finger", "mouse", "fill") {
+    "finger" => swipe(tab, at(30, 30), at(160, 30))
+    "mouse" => drag(tab, at(30, 30), at(160, 30))
+    else => tab.tap("Fill the plot")
+  }
+
+  spots = saved_spots(tab, :cocoa)
+  expect spots[1].x - spots[0].x == step
 }
