@@ -48,6 +48,9 @@ view ToolButton(tool: Tool, label: Str, children: view()) {
 }
 
 view PlantingOptions(species: Species) {
+  // It counts as it's typed, since a finger can draw a row without leaving the field.
+  var spacing = planting.spacing_of(species)
+
   has_some = document.plot.plants.any(plant => plant.species == species and not plant.is_kept)
 
   <div class="options">
@@ -55,8 +58,8 @@ view PlantingOptions(species: Species) {
       "Spacing (m)"
       <input
         inputmode="decimal"
-        value={planting.spacing_of(species)}
-        on.change={planting.set_spacing(species, value)}
+        value={edit @spacing}
+        on.input={planting.set_spacing(species, @spacing)}
       />
     </label>
     <button class="small" on.click={planting.fill(species)}>
