@@ -1,5 +1,5 @@
 import json
-import test_tabs { css, in_row }
+import test_tabs { css, in_row, wait }
 import ../helpers { at, enter, open_with, saved_plan, saved_spots, small_plan, storage_key }
 import ../rules/plot { Plant }
 import ../rules/shade { Crown }
@@ -102,4 +102,12 @@ test "a name that's typed is kept when the person moves on without Enter" {
   tab.type("Grower", "Kofi")
   tab.click("This year")
   expect saved_plan(tab).name == "Hill field" and saved_plan(tab).grower == "Kofi"
+}
+
+test "the keyboard finds out what a crown's shade figure means" {
+  tab = open_with(small_plan())
+  tab.click("Crowns")
+  tab.press_in(in_row("Banana", "Years to grow"), "tab")
+  wait(1s)
+  expect tab.is_visible("The share of sunlight that one crown blocks, beside its trunk")
 }
