@@ -38,6 +38,14 @@ test "both screens fit a phone" {
   }
 }
 
+test "every tooltip is on a control, where the focus can show it" {
+  tab = open_with(small_plan())
+  for place in ["B1", "Plant banana", "Crowns", "Targets", "Plot", "Field sheets"] {
+    tab.click(place)
+    expect tab.count(css("[data-tip]")) == tab.count(css(":is(button, input, select)[data-tip]"))
+  }
+}
+
 test "random use never breaks the page" {
   set_time_limit(120s)
   open_tab("/").run_random_steps(80)
