@@ -40,10 +40,11 @@ view CrownFields(species: Species) {
         "Years to grow"
         <input inputmode="numeric" value={@crown.years} on.change={change(it => it.years = value)}/>
       </label>
-      <label data-tip="The share of sunlight that one crown blocks, beside its trunk">
+      <label>
         "Shade (%)"
         <input
           inputmode="numeric"
+          data-tip="The share of sunlight that one crown blocks, beside its trunk"
           value={@crown.density}
           on.change={change(it => it.density = value)}
         />
