@@ -23,17 +23,38 @@ It's written in Stet, whose pages are experimental. It has been tried only in Ch
 
 On the map, the arrow keys move a cursor (3 m with Shift), Enter clicks, Space begins a drag, and
 Escape cancels it. Ctrl+Z undoes and Ctrl+Shift+Z redoes. The browser holds one plan at a time, so
-use File to save and open others.
+use File to save and open others. It asks before it replaces any work.
+
+A finger moves a plant only once it has tapped it, so that scrolling moves nothing. A pan or a pinch
+has to begin on bare ground, with Select or Keep, so on a crowded plot the zoom buttons are easier. A
+pointer that's beyond the plot's edge counts as on the edge.
 
 ## Open questions
 
+- **Should tags be fixed once the stakes are in?** They count from the northwest corner, so they
+  change when the layout does, and nothing on the sheets says so. Stake out the example, erase B1 and
+  print again: the calendar now cuts B64, which in the field is a kept tree. Until that's decided,
+  print the sheets together, and never use a calendar with another layout's stakes. Fixed tags would
+  have to be saved with the plan, and would leave gaps in the staking table's ranges.
+- **Should the minimum be judged before rounding?** Shade is judged to the nearest percent, as it's
+  shown. So in the example's year 11, removals leave six cocoa trees at 19.6%, against a minimum of
+  20%. Judging the exact figure would hold such removals back.
+- **Should erasing or shrinking ask before it takes a kept tree?** Neither does, though both can be
+  undone. Shortening the example to 20 m drops all three, and says only that 23 plants fell outside.
 - **The starting crowns, spacings and targets aren't field data.** They're plausible figures, tuned
   so that the example thins sensibly. Neither they nor the shade model have been checked against a
   real plot, so an agronomist should review them.
 - **What if a cocoa tree is already below its minimum?** The brief doesn't say. No tree that gives it
   any shade is removed that year.
 - **Should a removal look ahead?** It's judged by that year's minimum alone, as the brief says. If a
-  later stage is given a higher minimum, an earlier removal can leave cocoa short then.
+  later stage is given a higher minimum, an earlier removal can leave cocoa short then. Give the
+  example 20–40% for seedlings and 45–70% for young cocoa, and 95 of its 96 cocoa trees are short in
+  year 3, where 36 would be with no removals.
+- **Should a tree that goes in year 1 be ordered?** It is. With bananas at 2 m over cocoa at 3 m, on
+  a plot of the example's size, 44 of 192 are bought, staked and cut in the same year.
+- **Should Fill give up rows to keep clear of a tree?** It does, without saying so. With one mahogany
+  at 4.5 m east and south on a plot of the example's size, it slides the cocoa and plants 77, where
+  leaving out one spot would plant 95.
 - **Are there old trees on the plot?** The page assumes not. Everything, kept or not, is planted in
   year 1 and is in the nursery order.
 
@@ -56,16 +77,19 @@ site/src/app.stet.
 | The staking lines have every plant once, at its place and with its tag's number, and have no other stakes. | staking, runs |
 | The removal calendar has each year's proposed trees, all of them and each once, under that year. No tag on it belongs to a kept tree, timber or cocoa. The "Never remove" list has just the kept shade trees. | cutting |
 | The order has one line for each species that's planted, with a plant for every stake, plus spares that are rounded up. | order |
+| Before a file is saved or Print prints, the page looks for another tab's changes. | app |
 
 **Where the proofs stop:**
 
-- They take the shade model as given. The proposals are safe by that model, but they aren't claimed
-  to be the best possible set. Nor do they show that a call never panics.
+- They take the shade model as given, with its rounding to whole percents. The proposals are safe by
+  that model, but they aren't claimed to be the best possible set. Nor do they show that a call never
+  panics.
+- What's proved of tags holds for sheets that are printed from the same layout.
 - The lists are proved as the rules work them out, and not as they're worded or drawn. Writing a line
   as "B9–B11" and "9 m to 15 m, every 3 m" is only tested, by reading the words back on random plots.
   So is showing each list whole, on a plan that's worked out by hand and on a large printout.
 - That the Keep, Select and Erase tools pass on just the tree or the box that was pointed at is only
-  tested. So is that marks outlast a reload, a file and Undo.
+  tested, as is telling a click from a drag. So is that marks outlast a reload, a file and Undo.
 - The claims in app.stet rest on Stet's experimental model of a page. They let off all that
   `document.change_freely` is given, so they also list who may call it. A new control should call
   `document.change`.
@@ -75,8 +99,9 @@ outside the plot or too close to another, or if a figure is out of its range.
 
 **Only tested:** the model's arithmetic, against hand-worked figures and a floating-point version;
 which tree goes first; the reason that's shown for a tree that stays; where rows and grids go;
-saving, files, Undo and two tabs; and all else that the page draws and does. Printing is tested with
-Chromium's print styles, but not page by page or on paper.
+saving, files, asking before a plan is replaced, Undo and two tabs; and all else that the page draws
+and does. Printing is tested with Chromium's print styles. Its A4 pages have been looked at in a PDF,
+but not on paper.
 
 ## How it decides
 
@@ -88,11 +113,9 @@ Chromium's print styles, but not page by page or on paper.
 - Each year, bananas are considered before gliricidia, and within each, those that add the most
   excess shade come first. A temporary tree that does no harm stays for good.
 - Fill replaces that species with a grid, slid to fit between what's there. Fill and Clear spare kept
-  trees. Erasing by hand and shrinking the plot don't.
-- Tags such as B12 count from the northwest corner, so they change when the layout does. Print the
-  sheets together, once the plan is settled.
+  trees.
 - A side is 10 to 100 m. On a full hectare at 3 m spacing, an edit takes about half a second, and
-  closer spacings take longer. Its tags are tiny on the printed map, so go by the staking table.
+  closer spacings take up to three. Its tags are tiny on the printed map, so go by the staking table.
 
 ## The code
 
