@@ -30,6 +30,17 @@ test "a plan that's saved to a file opens on another device" {
   expect saved_plan(phone) == plan
 }
 
+test "work that the browser had no room for can still be saved to a file" {
+  tab = open_with(small_plan())
+  tab.set_storage_full(true)
+  tab.click("Plot")
+  enter(tab, "Plot name", "The field by the river")
+  expect tab.is_visible("Your changes couldn't be saved on this device.")
+  choose(tab, "Save to a file")
+  expect saved_plan(tab) == small_plan()
+  expect json.decode<Plan>(tab.downloads()[0].text()).name == "The field by the river"
+}
+
 test "a file that's damaged, or breaks the plot's rules, is refused" {
   set_time_limit(120s)
   text = json.encode(small_plan())
