@@ -115,7 +115,7 @@ but not on paper.
 - Fill replaces that species with a grid, slid to fit between what's there. Fill and Clear spare kept
   trees.
 - A side is 10 to 100 m. On a full hectare at 3 m spacing, an edit takes about half a second, and
-  closer spacings take up to three. Its tags are tiny on the printed map, so go by the staking table.
+  closer spacings take a few seconds. Its tags are tiny on the printed map, so go by the staking table.
 
 ## The code
 
