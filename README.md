@@ -25,9 +25,8 @@ On the map, the arrow keys move a cursor (3 m with Shift), Enter clicks, Space b
 Escape cancels it. Ctrl+Z undoes and Ctrl+Shift+Z redoes. The browser holds one plan at a time, so
 use File to save and open others. It asks before it replaces any work.
 
-A finger moves a plant only once it has tapped it, so that scrolling moves nothing. A pan or a pinch
-has to begin on bare ground, with Select or Keep, so on a crowded plot the zoom buttons are easier. A
-pointer that's beyond the plot's edge counts as on the edge.
+A finger moves a plant only once it has tapped it, so that scrolling moves nothing. A pointer that's
+beyond the plot's edge counts as on the edge.
 
 ## Open questions
 
@@ -36,16 +35,8 @@ pointer that's beyond the plot's edge counts as on the edge.
   print again: the calendar now cuts B64, which in the field is a kept tree. Until that's decided,
   print the sheets together, and never use a calendar with another layout's stakes. Fixed tags would
   have to be saved with the plan, and would leave gaps in the staking table's ranges.
-- **Should the minimum be judged before rounding?** Shade is judged to the nearest percent, as it's
-  shown. So in the example's year 11, removals leave six cocoa trees at 19.6%, against a minimum of
-  20%. Judging the exact figure would hold such removals back.
 - **Should erasing or shrinking ask before it takes a kept tree?** Neither does, though both can be
   undone. Shortening the example to 20 m drops all three, and says only that 23 plants fell outside.
-- **The starting crowns, spacings and targets aren't field data.** They're plausible figures, tuned
-  so that the example thins sensibly. Neither they nor the shade model have been checked against a
-  real plot, so an agronomist should review them.
-- **What if a cocoa tree is already below its minimum?** The brief doesn't say. No tree that gives it
-  any shade is removed that year.
 - **Should a removal look ahead?** It's judged by that year's minimum alone, as the brief says. If a
   later stage is given a higher minimum, an earlier removal can leave cocoa short then. Give the
   example 20–40% for seedlings and 45–70% for young cocoa, and 95 of its 96 cocoa trees are short in
@@ -55,8 +46,6 @@ pointer that's beyond the plot's edge counts as on the edge.
 - **Should Fill give up rows to keep clear of a tree?** It does, without saying so. With one mahogany
   at 4.5 m east and south on a plot of the example's size, it slides the cocoa and plants 77, where
   leaving out one spot would plant 95.
-- **Are there old trees on the plot?** The page assumes not. Everything, kept or not, is planted in
-  year 1 and is in the nursery order.
 
 ## The rules, and what's proved
 
@@ -107,13 +96,24 @@ but not on paper.
 
 - A crown widens evenly to its full width. Its cover is full at the trunk, half at its edge, and gone
   at about 1.4 times its radius. Each crown blocks its share of the light that the others let
-  through. Shade is judged to the nearest percent.
-- Height, slope, seasons, neighbors' trees and deaths are left out. A banana stands, by its suckers,
-  until it's removed.
+  through.
+- Shade is judged to the nearest percent, as it's shown. So 19.6% meets a minimum of 20%.
+- Cocoa that's already short loses no shade: no tree that gives it any is removed.
 - Each year, bananas are considered before gliricidia, and within each, those that add the most
   excess shade come first. A temporary tree that does no harm stays for good.
 - Fill replaces that species with a grid, slid to fit between what's there. Fill and Clear spare kept
   trees.
+
+## Limits
+
+- The starting crowns, spacings and targets aren't field data. They're plausible figures, tuned so
+  that the example thins sensibly. Neither they nor the shade model have been checked against a real
+  plot.
+- Height, slope, seasons, neighbors' trees and deaths are left out. A banana stands, by its suckers,
+  until it's removed.
+- There are no old trees. Everything, kept or not, is planted in year 1 and is in the nursery order.
+- A pan or a pinch begins on bare ground, with Select or Keep, so on a crowded plot the zoom buttons
+  are easier.
 - A side is 10 to 100 m. On a full hectare at 3 m spacing, an edit takes about half a second, and
   closer spacings take a few seconds. Its tags are tiny on the printed map, so go by the staking table.
 
