@@ -41,3 +41,30 @@ fn first_run(marks: [Int]) -> Run {
 
   Run { first: marks[0], step, count: if count >= 3 { count } else { 1 } }
 }
+
+// Splits `numbers` wherever one doesn't follow on from the last.
+pub fn unbroken_runs(numbers: [Int]) -> List<Run> {
+  claim measured(result) == numbers
+  claim every run in result { run.step == 1 and run.count > 0 }
+
+  var found = List<Run>(), done = 0
+  while done < numbers.size {
+    invariant 0 <= done <= numbers.size and measured(found) == numbers[..done]
+
+    run = first_unbroken_run(numbers[done..])
+    done += run.count
+    found.push(run)
+  }
+
+  found
+}
+
+fn first_unbroken_run(numbers: [Int]) -> Run {
+  require numbers.size > 0
+  claim 1 <= result.count <= numbers.size and result.marks() == numbers[..result.count]
+
+  var count = 1
+  while count < numbers.size and numbers[count] - numbers[count - 1] == 1 { count += 1 }
+
+  Run { first: numbers[0], step: 1, count }
+}

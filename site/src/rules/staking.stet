@@ -1,7 +1,7 @@
 // How the plants are tagged and measured out in the field.
 import fields
 import ./ground { Spot }
-import ./runs { Run, measured, runs }
+import ./runs { Run, measured, runs, unbroken_runs }
 import ./plot { Plant, Plot }
 import ./species { Species }
 
@@ -80,13 +80,16 @@ pub fn tags(plot: Plot) -> Map<Spot, Text> {
 }
 
 // One species' `count` stakes along a tape that's stretched from west to east, `south` of the north
-// edge. They're numbered in order, from `first_number`.
-pub data StakeLine { south: Int, species: Species, first_number: Int, count: Int, runs: List<Run> }
+// edge. `runs` gives their places, and `numbers` their tags' numbers, in the same order.
+pub data StakeLine { south: Int, species: Species, count: Int, runs: List<Run>, numbers: List<Run> }
 pub StakeLine is fields.Fields
 
-pub fn StakeLine.tags(self) -> Text {
-  first = tag(@species, @first_number)
-  if @count == 1 { first } else { "{first}–{tag(@species, @first_number + @count - 1)}" }
+pub fn StakeLine.tags(self) -> Text { @numbers.map(run => tag_range(@species, run)).join(", ") }
+
+fn tag_range(species: Species, numbers: Run) -> Text {
+  first = tag(species, numbers.first)
+  if numbers.count == 1 { return first }
+  "{first}–{tag(species, numbers.first + numbers.count - 1)}"
 }
 
 pub fn StakeLine.marks(self) -> Text { @runs.map(run => run.text()).join("; ") }
@@ -96,15 +99,16 @@ spec fn StakeLine.has_mark_for(self, plant: Plant) -> Bool {
 }
 
 // Whether each of the line's marks has a plant of its species, whose number is the one that the
-// line gives it. The numbers differ, so no plant is staked twice.
+// line gives it. The marks run from west to east, so no plant is staked twice.
 spec fn StakeLine.is_true_to(self, plot: Plot) -> Bool {
-  marks = measured(@runs)
-  marks.size == @count and @count > 0 and every i, x in marks {
+  (marks, given) = (measured(@runs), measured(@numbers))
+  marks.size == @count and given.size == @count and @count > 0 and every i, x in marks {
     any plant in plot.plants {
       plant.spot.x == x
+        and (i == 0 or marks[i - 1] < x)
         and plant.spot.y == @south
         and plant.species == @species
-        and number_among(plot.plants, plant) == @first_number + i
+        and number_among(plot.plants, plant) == given[i]
     }
   }
 }
@@ -117,6 +121,11 @@ pub fn stake_lines(plot: Plot) -> List<StakeLine> {
   }
 
   claim every line in result { line.is_true_to(plot) }
+
+  // A range of tags skips no number.
+  claim every line in result {
+    every run in line.numbers { run.step == 1 and run.count > 0 }
+  }
 
   number_at = numbers(plot)
   walk = in_walking_order(plot.plants)
@@ -133,49 +142,18 @@ pub fn stake_lines(plot: Plot) -> List<StakeLine> {
       _rest.has((plant.spot.y, plant.species)) or any line in lines { line.has_mark_for(plant) }
     }
 
-    // A line's plants are numbered in turn, so its first number gives the rest.
-    prove plants == on_line(walk, south, species)
-    prove every i in 0..plants.size {
-      number_among(walk, plants[i]) == number_among(walk, plants[0]) + i
-    } by {
-      line_is_numbered_in_turn(walk, south, species, i)
-      line_is_numbered_in_turn(walk, south, species, 0)
-    }
-
     line = StakeLine {
       south,
       species,
-      first_number: number_at[plants[0].spot],
       count: plants.size,
       runs: runs(plants.map(plant => Int(plant.spot.x))),
+      numbers: unbroken_runs(plants.map(plant => number_at[plant.spot])),
     }
 
     prove every plant in plants { line.has_mark_for(plant) and plot.plants.has(plant) }
-    prove every i in 0..plants.size {
-      number_among(plot.plants, plants[i]) == line.first_number + i
-    }
-
     prove line.is_true_to(plot)
     lines.push(line)
   }
 
   lines
-}
-
-spec fn on_line(plants: [Plant], south: Int, species: Species) -> [Plant] {
-  plants.filter(plant => plant.spot.y == south and plant.species == species)
-}
-
-// A line's numbers follow on from those to its north, so its tags can be written as a range.
-proof fn line_is_numbered_in_turn(walk: [Plant], south: Int, species: Species, i: Int) {
-  spec line = on_line(walk, south, species)
-
-  require is_a_walk(walk) and 0 <= i < line.size
-
-  claim number_among(walk, line[i])
-    == 1 + walk.count(it => it.species == species and it.spot.y < south) + i
-
-  number_is_place_on_walk(line, i)
-  prove number_among(walk, line[i])
-    == number_among(line, line[i]) + walk.count(it => it.species == species and it.spot.y < south)
 }

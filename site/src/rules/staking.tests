@@ -46,8 +46,12 @@ fn read_marks(text: Str) -> List<Int> {
   marks
 }
 
-// Reads "B9–B11" as B9, B10 and B11.
+// Reads "B70, B9–B11" as B70, B9, B10 and B11.
 fn read_tags(text: Str) -> List<Text> {
+  text.split_text(", ").list().flat_map(part => read_range(part))
+}
+
+fn read_range(text: Str) -> List<Text> {
   (first, some(last)) = text.cut_text("–") else return [text]
   (from, to) =
     (first[1..].to_int() else panic("no number"), last[1..].to_int() else panic("no number"))
