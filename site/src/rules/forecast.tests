@@ -79,3 +79,20 @@ test "a banana goes in the first year that the timber tree can take over from it
   expect seasons[8].shade == [46] and seasons[9].shade_before == [48] and seasons[9].shade == [20]
   expect seasons[19].standing.map(tree => tree.species) == [:mahogany]
 }
+
+fn cut_spots(plan: Plan) -> List<List<Spot>> {
+  forecast(plan).map(season => season.removed.map(tree => tree.spot))
+}
+
+test "fixing the tags and renumbering them don't change which trees go" (seed: u32) {
+  var plan = crowded_plan(seed)
+  as_draft = cut_spots(plan)
+  plan.plot.fix_tags()
+  expect cut_spots(plan) == as_draft
+
+  // The numbers are now out of their walking order.
+  plan.plot.add_all(:banana, [Spot { x: 0, y: 0 }, Spot { x: 60, y: 0 }])
+  as_fixed = cut_spots(plan)
+  plan.plot.release_tags()
+  expect cut_spots(plan) == as_fixed
+}

@@ -2,33 +2,66 @@
 import json { Json }
 import ./ground { Area, Spot, longest_side }
 import ./species { Species }
+import ./staking { draft_numbers, tag_on }
 
 // Two planting holes need a meter between them.
 pub const least_gap = 10
 
 pub type Side = Int where 100 <= it <= longest_side
 
-// No two plants share a spot, so the spot says which plant is meant.
-pub data Plant { spot: Spot, species: Species, is_kept: Bool = false }
+pub type TagNumber = Int where it >= 1
+
+// No two plants share a spot, so the spot says which plant is meant. `number` is the one on its
+// tag, and is none in a draft, whose tags are counted afresh from the northwest corner.
+pub data Plant { spot: Spot, species: Species, is_kept: Bool = false, number: TagNumber? = none }
 
 pub fn Plant.is_cocoa(self) -> Bool { @species == :cocoa }
 
 fn are_apart(a: Spot, b: Spot) -> Bool { a.squared_distance(b) >= least_gap * least_gap }
 
-// `width` runs from west to east, and `length` from north to south.
+fn share_a_tag(a: Plant, b: Plant) -> Bool {
+  a.species == b.species and a.number is not none and a.number == b.number
+}
+
+// The highest number that each species has had since the tags were fixed.
+pub data Issued { highest: Map<Species, Size> }
+
+pub fn Issued.get(self, species: Species) -> Size { @highest.get(species) else 0 }
+
+fn Plant.is_numbered_by(self, issued: Issued?) -> Bool {
+  number = @number else return issued is none
+  issued is some(so_far) and number <= so_far.get(@species)
+}
+
+// `width` runs from west to east, and `length` from north to south. `issued` is none in a draft.
 pub type Plot {
   pub readonly width: Side,
   pub readonly length: Side,
   pub readonly plants: List<Plant>,
+  pub readonly issued: Issued? = none,
 }
   claim every plant in @plants { plant.spot.x <= @width and plant.spot.y <= @length }
   // allow(slow-guard): a hectare holds only so many plants before two are too close.
   claim every later in 0..@plants.size {
     every earlier in 0..later { are_apart(@plants[earlier].spot, @plants[later].spot) }
   }
+  claim every plant in @plants { plant.is_numbered_by(@issued) }
+  // allow(slow-guard): as above.
+  claim @issued is none or every later in 0..@plants.size {
+    every earlier in 0..later { not share_a_tag(@plants[earlier], @plants[later]) }
+  }
   // No edit loses a kept tree or its mark, including one that's added later. The exceptions are
   // those that the grower aims at a tree, and each says just which plants it touches.
   claim every method except [move, erase, set_kept] { @has_kept_trees_of(old self) }
+  // Nor does any change a fixed tag, or hand it on. A moved plant takes its tag with it.
+  claim every method except [move, release_tags] { @has_fixed_tags_of(old self) }
+  claim every method except [release_tags] {
+    every was in old @plants {
+      every plant in @plants {
+        if plant.spot == was.spot and was.number is not none { share_a_tag(plant, was) }
+      }
+    }
+  }
 
 pub Plot is Json
 
@@ -36,8 +69,27 @@ pub Plot is Json
 // now.
 pub spec fn Plot.has_kept_trees_of(self, earlier: Plot) -> Bool {
   every tree in earlier.plants {
-    if tree.is_kept and tree.spot.x <= @width and tree.spot.y <= @length { @plants.has(tree) }
+    if tree.is_kept and tree.spot.x <= @width and tree.spot.y <= @length {
+      any plant in @plants { plant.is_kept and plant.is_in_place_of(tree) }
+    }
   }
+}
+
+// Whether tags that were fixed in `earlier` still are. Each plant has the tag that it had then, or
+// else a number that hadn't been issued yet.
+pub spec fn Plot.has_fixed_tags_of(self, earlier: Plot) -> Bool {
+  if earlier.issued is some(before) {
+    @issued is some(now)
+      and (every species: Species { now.get(species) >= before.get(species) })
+      and every plant in @plants {
+        (plant.number else 0) > before.get(plant.species)
+          or any was in earlier.plants { was.spot == plant.spot and share_a_tag(was, plant) }
+      }
+  }
+}
+
+spec fn Plant.is_in_place_of(self, other: Plant) -> Bool {
+  @spot == other.spot and @species == other.species
 }
 
 spec fn Plot.has_size_of(self, other: Plot) -> Bool {
@@ -77,18 +129,37 @@ pub fn Plot.has_room(self, spot: Spot) -> Bool {
   spot.x <= @width and spot.y <= @length and @plants.all(plant => are_apart(plant.spot, spot))
 }
 
-// Returns false if there's no room for it.
+pub fn Plot.has_fixed_tags(self) -> Bool { @issued is not none }
+
+// Gives the plant its species' next number, if the tags are fixed. Returns false if there's no room
+// for it.
 pub fn Plot.add(edit self, plant: Plant) -> ignorable Bool {
   claim result == (old self).has_room(plant.spot)
-  claim @plants == if result { old @plants + [plant] } else { old @plants }
-  claim @has_size_of(old self)
+  claim result or identical(self, old self)
+  claim if result {
+    @plants == old @plants + [Plant { ..plant, number: @issued?.get(plant.species) }]
+  }
+
+  claim if result and old @issued is some(before) {
+    @issued?.get(plant.species) == before.get(plant.species) + 1
+  }
+
+  claim @has_size_of(old self) and @has_fixed_tags() == old @has_fixed_tags()
 
   if not @has_room(plant.spot) { return false }
-  @plants.push(plant)
+  var number: TagNumber? = none
+  if edit @issued is some(issued) {
+    next = issued.get(plant.species) + 1
+    issued.highest[plant.species] = next
+    number = next
+  }
+
+  @plants.push(Plant { ..plant, number })
   true
 }
 
-// Plants each spot that has room, and returns how many had none.
+// Plants each spot that has room, and returns how many had none. Fixed tags are given out from the
+// northwest corner, whichever way a row was drawn.
 pub fn Plot.add_all(edit self, species: Species, spots: [Spot]) -> ignorable Int {
   claim (old @plants).is_prefix_of(@plants) and @has_size_of(old self)
   claim @plants.size == old @plants.size + spots.size - result
@@ -98,7 +169,11 @@ pub fn Plot.add_all(edit self, species: Species, spots: [Spot]) -> ignorable Int
   }
 
   var skipped = 0
-  for spot in spots {
+  var in_turn: List<Spot> = copy spots
+  if @has_fixed_tags() { in_turn.sort_by(spot => (spot.y, spot.x)) }
+  for done, spot in in_turn {
+    invariant every i in 0..done { not @has_room(in_turn[i]) }
+
     if not @add(Plant { spot, species }) { skipped += 1 }
   }
 
@@ -111,9 +186,9 @@ pub fn Plot.move(edit self, from: Spot, to: Spot) -> Bool {
   spec is_planted = any plant in old @plants { plant.spot == from }
   claim result == (is_planted and is_clear and to.x <= @width and to.y <= @length)
   claim result or identical(self, old self)
-  claim @plants.size == old @plants.size and @has_size_of(old self)
+  claim @plants.size == old @plants.size and @has_size_of(old self) and @issued == old @issued
 
-  // The plant takes its keep mark with it, and the others stay as they were.
+  // The plant takes its keep mark and its fixed tag with it, and the others stay as they were.
   claim every plant in old @plants {
     @plants.has(if result and plant.spot == from { Plant { ..plant, spot: to } } else { plant })
   }
@@ -121,7 +196,8 @@ pub fn Plot.move(edit self, from: Spot, to: Spot) -> Bool {
   index = @plants.find_where(plant => plant.spot == from) else return false
   var moved = self
   plant = moved.plants.remove(index)
-  if not moved.add(Plant { ..plant, spot: to }) { return false }
+  if not moved.has_room(to) { return false }
+  moved.plants.push(Plant { ..plant, spot: to })
   self = moved
   true
 }
@@ -159,6 +235,35 @@ pub fn Plot.resize(edit self, width: Side, length: Side) {
   @plants.retain(plant => plant.spot.x <= width and plant.spot.y <= length)
   @width = width
   @length = length
+}
+
+// Each plant keeps the tag that it has now.
+pub fn Plot.fix_tags(edit self) {
+  claim @has_fixed_tags() and @has_layout_of(old self)
+  claim every i, plant in old @plants { tag_on(self, @plants[i]) == tag_on(old self, plant) }
+
+  if @has_fixed_tags() { return }
+  number_at = draft_numbers(self)
+  issued = Issued { highest: Map.of(Species.all, species => (species, count_of(@plants, species))) }
+  prove every plant in @plants { number_at[plant.spot] <= count_of(@plants, plant.species) }
+  prove every species: Species { issued.get(species) == count_of(@plants, species) }
+  @plants = @plants.map(plant => Plant { ..plant, number: number_at[plant.spot] })
+  @issued = issued
+}
+
+// Makes the plot a draft again.
+pub fn Plot.release_tags(edit self) {
+  claim not @has_fixed_tags() and @has_layout_of(old self)
+
+  @plants = @plants.map(plant => Plant { ..plant, number: none })
+  @issued = none
+}
+
+// Whether the plots differ in nothing but their tags.
+spec fn Plot.has_layout_of(self, other: Plot) -> Bool {
+  @has_size_of(other) and @plants.size == other.plants.size and every i, plant in other.plants {
+    @plants[i].is_in_place_of(plant) and @plants[i].is_kept == plant.is_kept
+  }
 }
 
 // The gap again, in plain numbers, so that it doesn't rest on `are_apart` or what that calls.

@@ -1,3 +1,5 @@
+import json
+
 fn at(x: Int, y: Int) -> Spot { Spot { x, y } }
 
 fn Plot.spots(self) -> List<Spot> { @plants.map(plant => plant.spot) }
@@ -53,4 +55,30 @@ test "marking bare ground, or planting on a kept tree, changes nothing" {
   before = copy plot
   plot.set_kept(at(21, 20), false)
   expect plot.add_all(:banana, [at(20, 20)]) == 1 and plot == before
+}
+
+test "a plot that was saved before tags could be fixed is a draft" {
+  saved = `{"width":100,"length":100,"plants":[{"spot":{"x":20,"y":20},"species":"banana","is_kept":true}]}`
+  plot = json.decode<Plot>(saved)
+  expect not plot.has_fixed_tags() and json.encode(plot) == saved
+}
+
+test "a saved plot is refused if it gives a tag twice, or would come to" {
+  var plot = Plot(100, 100)
+  plot.add_all(:banana, [at(20, 20), at(50, 20)])
+  plot.add_all(:cocoa, [at(20, 50)])
+  plot.fix_tags()
+  saved = json.encode(plot)
+  expect json.decode<Plot>(saved) == plot
+
+  (sound, damaged) = each(
+    (`"number":2`, `"number":1`),
+    (`"number":2`, `"number":3`),
+    (`"number":2`, `"number":0`),
+    (`,"number":2`, ""),
+    (`["banana",2]`, `["banana",1]`),
+    (`["mahogany",0]`, `["mahogany",-1]`),
+    (`"issued"`, `"unknown"`),
+  )
+  expect json.try_decode<Plot>(saved.replace(sound, damaged)) is none
 }

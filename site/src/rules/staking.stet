@@ -8,14 +8,18 @@ import ./species { Species }
 // From north to south, and along each line from west to east.
 spec fn comes_before(a: Spot, b: Spot) -> Bool { a.y < b.y or a.y == b.y and a.x < b.x }
 
-// What claims mean by a plant's number and its tag, such as "B12" for the twelfth banana on the
-// walk.
+// A plant's number in a draft, such as 12 for the twelfth banana on the walk.
 spec fn number_among(plants: [Plant], plant: Plant) -> Int {
   1 + plants.count(other => other.species == plant.species and comes_before(other.spot, plant.spot))
 }
 
+// What claims mean by a plant's number, and by its tag, such as "B12".
+spec fn number_on(plot: Plot, plant: Plant) -> Int {
+  plant.number else number_among(plot.plants, plant)
+}
+
 pub spec fn tag_on(plot: Plot, plant: Plant) -> [u8] {
-  plant.species.letter.bytes + signed_decimal(number_among(plot.plants, plant))
+  plant.species.letter.bytes + signed_decimal(number_on(plot, plant))
 }
 
 // No tag can send someone to the wrong plant.
@@ -31,10 +35,17 @@ pub fn in_walking_order(plants: [Plant]) -> List<Plant> {
 pub fn in_tag_order(plants: [Plant]) -> List<Plant> {
   claim is_permutation(result, plants)
 
-  in_walking_order(plants).sorted_by(plant => Int(plant.species))
+  in_walking_order(plants).sorted_by(plant => (Int(plant.species), plant.number else 0))
 }
 
 fn numbers(plot: Plot) -> Map<Spot, Int> {
+  claim every plant in plot.plants { result.get(plant.spot) == number_on(plot, plant) }
+
+  counted = draft_numbers(plot)
+  Map.of(plot.plants, plant => (plant.spot, plant.number else counted[plant.spot]))
+}
+
+pub fn draft_numbers(plot: Plot) -> Map<Spot, Int> {
   claim every plant in plot.plants { result.get(plant.spot) == number_among(plot.plants, plant) }
 
   var by_spot = Map<Spot, Int>(), counts = Map<Species, Int>()
@@ -99,18 +110,22 @@ spec fn StakeLine.has_mark_for(self, plant: Plant) -> Bool {
 }
 
 // Whether each of the line's marks has a plant of its species, whose number is the one that the
-// line gives it. The marks run from west to east, so no plant is staked twice.
+// line gives it. The marks differ, so no plant is staked twice.
 spec fn StakeLine.is_true_to(self, plot: Plot) -> Bool {
   (marks, given) = (measured(@runs), measured(@numbers))
-  marks.size == @count and given.size == @count and @count > 0 and every i, x in marks {
-    any plant in plot.plants {
-      plant.spot.x == x
-        and (i == 0 or marks[i - 1] < x)
-        and plant.spot.y == @south
-        and plant.species == @species
-        and number_among(plot.plants, plant) == given[i]
+  is_eastward = every i in 1..marks.size { marks[i - 1] < marks[i] }
+  marks.size == @count
+    and given.size == @count
+    and @count > 0
+    and is_eastward
+    and every i, x in marks {
+      any plant in plot.plants {
+        plant.spot.x == x
+          and plant.spot.y == @south
+          and plant.species == @species
+          and number_on(plot, plant) == given[i]
+      }
     }
-  }
 }
 
 pub fn stake_lines(plot: Plot) -> List<StakeLine> {
@@ -142,18 +157,30 @@ pub fn stake_lines(plot: Plot) -> List<StakeLine> {
       _rest.has((plant.spot.y, plant.species)) or any line in lines { line.has_mark_for(plant) }
     }
 
-    line = StakeLine {
-      south,
-      species,
-      count: plants.size,
-      runs: runs(plants.map(plant => Int(plant.spot.x))),
-      numbers: unbroken_runs(plants.map(plant => number_at[plant.spot])),
-    }
-
-    prove every plant in plants { line.has_mark_for(plant) and plot.plants.has(plant) }
-    prove line.is_true_to(plot)
-    lines.push(line)
+    prove plants == walk.filter(plant => plant.spot.y == south and plant.species == species)
+    lines.push(stake_line(plot, plants, number_at))
   }
 
   lines
+}
+
+// `plants` are of one species, and on one line from west to east.
+fn stake_line(plot: Plot, plants: [Plant], number_at: Map<Spot, Int>) -> StakeLine {
+  proved require plants.size > 0 and is_a_walk(plants)
+  proved require every plant in plants {
+    plot.plants.has(plant)
+      and plant.spot.y == plants[0].spot.y
+      and plant.species == plants[0].species
+      and number_at.get(plant.spot) == number_on(plot, plant)
+  }
+
+  claim result.is_true_to(plot) and every plant in plants { result.has_mark_for(plant) }
+
+  StakeLine {
+    south: plants[0].spot.y,
+    species: plants[0].species,
+    count: plants.size,
+    runs: runs(plants.map(plant => Int(plant.spot.x))),
+    numbers: unbroken_runs(plants.map(plant => number_at[plant.spot])),
+  }
 }

@@ -1,7 +1,7 @@
 import random
 import ../helpers { at }
-import ./ground { Meters }
-import ./layout { row }
+import ./ground { Area, Meters }
+import ./layout { fill, row }
 
 test "lines and tags follow the walk, whatever order things were planted in" {
   var plot = Plot(300, 100)
@@ -19,10 +19,13 @@ test "each species has its own letter, and is numbered from 1" {
     == "C2 C1 B2 B1 G2 G1 T2 T1 M2 M1"
 }
 
-// Rows at odd spacings on a few lines, so that they interleave and break each other's runs.
+// Rows at odd spacings on a few lines, so that they interleave and break each other's runs. Half
+// of these plots have their tags fixed along the way.
 fn tangled_plot(seed: u32) -> Plot {
   var rng = random.new(seed), plot = Plot(400, 100)
-  for _ in 0..12 {
+  fixed_at = rng.below(24)
+  for turn in 0..12 {
+    if turn == fixed_at { plot.fix_tags() }
     south = rng.below(4) * 13
     (from, to) = (at(rng.below(401), south), at(rng.below(401), south))
     plot.add_all(Species.all[rng.below(3)], row(from, to, Meters.units(10 + rng.below(50))))
@@ -70,4 +73,81 @@ test "following the table's words stakes each plant once, at its place, with its
   tag_at = tags(plot)
   expect staked.sorted()
     == plot.plants.map(plant => (Int(plant.spot.x), Int(plant.spot.y), tag_at[plant.spot])).sorted()
+}
+
+test "with fixed tags, a line has a range only where the numbers run on" {
+  var plot = Plot(300, 100)
+  plot.add_all(:banana, row(at(30, 30), at(210, 30), 3.0))
+  plot.fix_tags()
+  plot.erase(Area { from: at(120, 30), to: at(120, 30) })
+  plot.add_all(:banana, row(at(20, 30), at(10, 30), 1.0))
+  expect stake_lines(plot).map(line => line.tags()) == ["B8–B9, B1–B3, B5–B7"]
+  expect in_tag_order(plot.plants).map(plant => plant.spot.x) == [30, 60, 90, 150, 180, 210, 10, 20]
+}
+
+// Places are on a coarse grid, so that steps often meet.
+type Peg = Int where 0 <= it <= 4
+data Place { x: Peg, y: Peg }
+
+fn Place.spot(self) -> Spot { at(@x * 30, @y * 30) }
+
+type Step =
+  | plant_row(Species, Place, Place)
+  | fill_plot(Species)
+  | move(Place, Place)
+  | erase(Place, Place)
+  | clear(Species)
+  | keep(Place)
+  | resize(is_small: Bool)
+  | fix_again
+
+// The field as the ticket tells it: a tag on each stake, and a count for each species.
+data Field { stakes: Map<Spot, Text>, highest: Map<Species, Int> }
+
+// Pulls the stakes whose plants have gone, and tags the new plants from the northwest corner.
+fn Field.restake(edit self, plot: Plot) {
+  @stakes.retain((spot, _) => plot.plant_at(spot) is not none)
+  for plant in plot.plants.sorted_by(plant => plant.spot.y * 10_000 + plant.spot.x) {
+    if @stakes.has(plant.spot) { continue }
+    @highest.get_or_insert(plant.species, 0) += 1
+    @stakes[plant.spot] = "{plant.species.letter}{@highest[plant.species]}"
+  }
+}
+
+test "fixed tags are those on the stakes in the field, after any edits" (steps: List<Step>) {
+  var plot = Plot(120, 120), field = Field { stakes: Map(), highest: Map() }
+  plot.add_all(:banana, row(at(120, 30), at(0, 30), 3.0))
+  plot.add_all(:cocoa, row(at(60, 120), at(60, 0), 6.0))
+  plot.fix_tags()
+  field.restake(plot)
+  for step in steps {
+    match step {
+      :plant_row(species, from, to) => plot.add_all(species, row(from.spot(), to.spot(), 3.0))
+      :fill_plot(species) => {
+        for plant in plot.plants {
+          if plant.species == species and not plant.is_kept {
+            _ = field.stakes.swap_remove(plant.spot)
+          }
+        }
+
+        fill(edit plot, species, 6.0)
+      }
+      :move(from, to) => if plot.move(from.spot(), to.spot()) {
+        field.stakes[to.spot()] = field.stakes.swap_remove(from.spot()) else panic("no stake")
+      }
+      :erase(from, to) => plot.erase(Area { from: from.spot(), to: to.spot() })
+      :clear(species) => plot.erase_species(species)
+      :keep(place) => plot.set_kept(place.spot(), true)
+      :resize(is_small) => plot.resize(if is_small { 100 } else { 120 }, 120)
+      :fix_again => plot.fix_tags()
+    }
+
+    field.restake(plot)
+    expect tags(plot) == field.stakes
+  }
+
+  plot.release_tags()
+  var afresh = Field { stakes: Map(), highest: Map() }
+  afresh.restake(plot)
+  expect tags(plot) == afresh.stakes
 }
