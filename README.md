@@ -19,7 +19,8 @@ It's written in Stet, whose pages are experimental. It has been tried only in Ch
 3. **Move the year slider,** or press Play. Click a cocoa tree to see its shade in every year, or a
    shade tree to see why it stays or goes.
 4. **Keep** any tree that the grower wants. The proposals are worked out again at once.
-5. **Print** the staking plan, the nursery order and the removal calendar.
+5. **Fix the tags,** under Field sheets, before any stake goes in.
+6. **Print** the staking plan, the nursery order and the removal calendar.
 
 On the map, the arrow keys move a cursor (3 m with Shift), Enter clicks, Space begins a drag, and
 Escape cancels it. Ctrl+Z undoes and Ctrl+Shift+Z redoes. The browser holds one plan at a time, so
@@ -28,13 +29,20 @@ use File to save and open others. It asks before it replaces any work.
 A finger moves a plant only once it has tapped it, so that scrolling moves nothing. A pointer that's
 beyond the plot's edge counts as on the edge.
 
+## Tags
+
+- A plan starts as a draft, and so do the example, an empty plot and any plan that was saved before
+  tags could be fixed. A draft's tags count from the northwest corner, so they change when the layout
+  does, and each sheet says so.
+- Once they're fixed, each plant keeps its tag, also when it's moved, and through reloads and files.
+- A new plant takes the number after the highest that its species has had since the fixing, and
+  several at once count from the northwest corner. Undo puts the numbering back.
+- All of Fill's plants are new, even where one stood before, so their stakes need new tags.
+- "Renumber the tags" asks first, and makes the plan a draft again. It and fixing can be undone, and
+  neither changes which trees go.
+
 ## Open questions
 
-- **Should tags be fixed once the stakes are in?** They count from the northwest corner, so they
-  change when the layout does, and nothing on the sheets says so. Stake out the example, erase B1 and
-  print again: the calendar now cuts B64, which in the field is a kept tree. Until that's decided,
-  print the sheets together, and never use a calendar with another layout's stakes. Fixed tags would
-  have to be saved with the plan, and would leave gaps in the staking table's ranges.
 - **Should erasing or shrinking ask before it takes a kept tree?** Neither does, though both can be
   undone. Shortening the example to 20 m drops all three, and says only that 23 plants fell outside.
 - **Should a removal look ahead?** It's judged by that year's minimum alone, as the brief says. If a
@@ -63,6 +71,9 @@ site/src/app.stet.
 | Each cocoa tree's shade figure is what the model gives for the trees that stand. It's too little just when it's under the minimum, and too much just when it's over the maximum. | stand, thinning, targets |
 | Plants are inside the plot, and at least 1 m apart. | plot |
 | Each plant has a tag, which no other plant has. | staking |
+| Fixing changes no plant's tag, and neither it nor renumbering changes the layout or a mark. | plot |
+| While the tags are fixed, no edit of the plot changes a plant's tag, and a new plant's number is above all that its species has had. | plot |
+| No control on the page hands a fixed tag to another plant, except by replacing the whole plan, Undo or Redo. The tags are renumbered only after a yes. | app, plot |
 | The staking lines have every plant once, at its place and with its tag's number, and have no other stakes. | staking, runs |
 | The removal calendar has each year's proposed trees, all of them and each once, under that year. No tag on it belongs to a kept tree, timber or cocoa. The "Never remove" list has just the kept shade trees. | cutting |
 | The order has one line for each species that's planted, with a plant for every stake, plus spares that are rounded up. | order |
@@ -73,21 +84,24 @@ site/src/app.stet.
 - They take the shade model as given, with its rounding to whole percents. The proposals are safe by
   that model, but they aren't claimed to be the best possible set. Nor do they show that a call never
   panics.
-- What's proved of tags holds for sheets that are printed from the same layout.
+- In a draft, what's proved of tags holds only for sheets that are printed from the same layout.
 - The lists are proved as the rules work them out, and not as they're worded or drawn. Writing a line
   as "B9–B11" and "9 m to 15 m, every 3 m" is only tested, by reading the words back on random plots.
   So is showing each list whole, on a plan that's worked out by hand and on a large printout.
 - That the Keep, Select and Erase tools pass on just the tree or the box that was pointed at is only
-  tested, as is telling a click from a drag. So is that marks outlast a reload, a file and Undo.
+  tested, as is telling a click from a drag. So is that marks and fixed tags outlast a reload, a file
+  and Undo.
 - The claims in app.stet rest on Stet's experimental model of a page. They let off all that
   `document.change_freely` is given, so they also list who may call it. A new control should call
   `document.change`.
 
 **Checked at run time:** a plan that's read from the browser or a file is refused if a plant is
-outside the plot or too close to another, or if a figure is out of its range.
+outside the plot or too close to another, if a figure is out of its range, or if its fixed tags are
+incomplete, give one tag to two plants, or go past the highest number that it records.
 
 **Only tested:** the model's arithmetic, against hand-worked figures and a floating-point version;
-which tree goes first; the reason that's shown for a tree that stays; where rows and grids go;
+the order in which several new plants are numbered; which tree goes first, and that tags have no say
+in it; the reason that's shown for a tree that stays; where rows and grids go;
 saving, files, asking before a plan is replaced, Undo and two tabs; and all else that the page draws
 and does. Printing is tested with Chromium's print styles. Its A4 pages have been looked at in a PDF,
 but not on paper.

@@ -3,11 +3,13 @@ import widgets/dialog
 import widgets/shortcuts { Command }
 import widgets/toasts
 import widgets/tooltips
+import ./rules/plot { Plot }
 import ./state/document
 import ./state/editor
 import ./state/files
 import ./state/planting
 import ./state/screen
+import ./state/tagging
 import ./views/sheets { Sheets }
 import ./views/side_panel { SidePanel }
 import ./views/stage { Stage }
@@ -19,11 +21,16 @@ const config = site.Config { base: "./" }
 // No control loses a kept tree or its mark, apart from those that are there to do so.
 claim before document.note_edit(before, after) { after.has_kept_trees_of(before) }
 
+// Nor does any change a fixed tag or hand it on, unless the person has agreed to renumber.
+claim before document.note_edit(before, after) { after.has_fixed_tags_of(before) }
+claim before Plot.release_tags() { dialog.confirm returned true }
+
 claim never uses document.change_freely except [
   document.change,
   planting.set_kept,
   planting.move,
   planting.erase,
+  tagging.renumber,
   files.replace_with,
 ]
 

@@ -30,6 +30,17 @@ pub fn enter(tab: BrowserTab, field: Str, text: Str) {
   tab.press("enter")
 }
 
+pub fn choose(tab: BrowserTab, command: Str) {
+  tab.click("File")
+  tab.click(command)
+}
+
+pub fn open_file(tab: BrowserTab, contents: [u8]) {
+  tab.add_file("plan.json", "application/json", contents)
+  tab.click("File")
+  tab.type("Open a file", "plan.json")
+}
+
 pub fn point_at(tab: BrowserTab, spot: Spot) { tab.point_at(css("#map"), F64(spot.x), F64(spot.y)) }
 
 pub fn begin_drag(tab: BrowserTab, from: Spot, to: Spot) {

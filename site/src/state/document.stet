@@ -36,8 +36,8 @@ pub fn tag_of(plant: Plant) -> Text { @tags.get(plant.spot) else "" }
 // A tab that was asleep may not have heard of another's changes.
 pub fn catch_up() { @saved.read_again() }
 
-// Makes a change as one step for Undo, and saves it. It has to leave the kept trees as they are,
-// which a claim in app.stet proves of every caller.
+// Makes a change as one step for Undo, and saves it. It has to leave the kept trees and the fixed
+// tags as they are, which claims in app.stet prove of every caller.
 pub fn change(make_change: fn(edit Plan)) {
   change_freely(plan => {
     before = copy plan.plot
@@ -46,7 +46,7 @@ pub fn change(make_change: fn(edit Plan)) {
   })
 }
 
-// The same, for a change by which the grower may unmark, move or erase a kept tree.
+// The same, for a change by which the grower may unmark, move or erase a kept tree, or renumber.
 pub fn change_freely(make_change: fn(edit Plan)) {
   catch_up()
   var changed = copy @plan
@@ -56,7 +56,7 @@ pub fn change_freely(make_change: fn(edit Plan)) {
   @saved.set(changed)
 }
 
-// This does nothing but show that claim the plot, before an edit and after it.
+// This does nothing but show those claims the plot, before an edit and after it.
 fn note_edit(_: Plot, _: Plot) {}
 
 pub fn undo_change() {

@@ -25,6 +25,7 @@ table Control  | opener: Str {
   maximum      | "Targets"
   first_year   | "Targets"
   spares       | "Field sheets"
+  fix_tags     | "Field sheets"
   row          | "Plant banana"
   clear        | "Plant banana"
   keep         | "Keep"
@@ -42,6 +43,7 @@ fn Control.use_in(self, tab: BrowserTab) {
     :maximum => tab.type(in_row("Bearing cocoa", "Maximum"), "45")
     :first_year => tab.type(in_row("Bearing cocoa", "First year"), "9")
     :spares => enter(tab, "Spares for plants that die (%)", "5")
+    :fix_tags => tab.click("Fix the tags")
     :row => drag(tab, at(100, 100), at(160, 100))
     :clear => tab.click("Clear banana")
     :keep => click_map(tab, at(40, 50))

@@ -1,22 +1,11 @@
 import json
-import test_tabs { BrowserTab, css, in_row, open_blank_tab, open_tab }
-import ../helpers { at, enter, open_with, saved_plan, small_plan, storage_key }
+import test_tabs { css, in_row, open_blank_tab, open_tab }
+import ../helpers { at, choose, enter, open_file, open_with, saved_plan, small_plan, storage_key }
 import ../rules/example { example_plan }
 import ../rules/plan { Plan }
 import ../rules/plot { Plot }
 
 with test_tabs
-
-fn choose(tab: BrowserTab, command: Str) {
-  tab.click("File")
-  tab.click(command)
-}
-
-fn open_file(tab: BrowserTab, contents: [u8]) {
-  tab.add_file("plan.json", "application/json", contents)
-  tab.click("File")
-  tab.type("Open a file", "plan.json")
-}
 
 test "a plan that's saved to a file opens on another device" {
   var plan = small_plan()
@@ -81,7 +70,7 @@ test "loading the example asks first, if crowns have been corrected but nothing 
   expect saved_plan(tab).crowns.get(:banana).width == 6.0 and tab.is_visible("Replace this plan?")
 }
 
-type Part = name | grower | size | plants | crowns | targets | spares
+type Part = name | grower | size | plants | crowns | targets | spares | tags
 
 fn work_on(edit plan: Plan, part: Part) {
   match part {
@@ -92,6 +81,7 @@ fn work_on(edit plan: Plan, part: Part) {
     :crowns => plan.crowns.edited[:gliricidia] = plan.crowns.get(:banana)
     :targets => plan.targets.bearing_from = 9
     :spares => plan.spare_percent = 25
+    :tags => plan.plot.fix_tags()
   }
 }
 

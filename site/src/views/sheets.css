@@ -16,11 +16,25 @@ h2 { font-family: var(--font-heading); font-size: 1.625rem }
 label { display: flex; gap: 0.5rem; align-items: center }
 input { width: 4rem; margin: 0 }
 
+/* A border shows on paper, where a background may not. */
+.draft { padding: 0.375rem 0.75rem; border: 2px dashed var(--removal); font-weight: 600 }
+
 .field-sheet > footer { display: flex; gap: 1.5rem; margin-top: 4rem }
 footer span { flex: 1; border-top: 1px solid; color: var(--muted-foreground); font-size: 0.8125rem }
 
 @media screen {
   .sheets { padding: 0 0.5rem }
+
+  .tag-bar {
+    display: flex;
+    align-items: center;
+    justify-content: space-between;
+    gap: 1rem;
+    max-width: 52rem;
+    margin: 1.5rem auto 0;
+  }
+
+  .tag-bar button { flex: none }
 
   .field-sheet {
     max-width: 52rem;
@@ -33,5 +47,5 @@ footer span { flex: 1; border-top: 1px solid; color: var(--muted-foreground); fo
 
 @media print {
   .field-sheet + .field-sheet { break-before: page }
-  label { display: none }
+  label, .tag-bar { display: none }
 }

@@ -4,11 +4,13 @@ import ../rules/ground { in_meters }
 import ../rules/order { nursery_order }
 import ../rules/targets { Stage }
 import ../state/document
+import ../state/tagging
 import ./sheet_tables { OrderTable, RemovalTable, StakeTable }
 import ./staking_map { StakingMap }
 
 pub view Sheets() {
   <main class="sheets">
+    <TagBar/>
     <Sheet title="Staking plan" id="staking">
       <StakingMap/>
       <p>
@@ -22,6 +24,24 @@ pub view Sheets() {
   </main>
 }
 
+// It's one button in both states, so that it keeps the focus.
+view TagBar() {
+  is_fixed = document.plot.has_fixed_tags()
+
+  <div class="tag-bar">
+    <p role="status">
+      if is_fixed {
+        "The tags are fixed. Each plant keeps its own, and a new plant gets a new one."
+      } else {
+        "Until the tags are fixed, they change when the layout does."
+      }
+    </p>
+    <button on.click={if is_fixed { tagging.renumber() } else { tagging.fix() }}>
+      if is_fixed { "Renumber the tags" } else { "Fix the tags" }
+    </button>
+  </div>
+}
+
 // Each sheet names the plot, since they go to different people.
 view Sheet(title: Str, children: view(), ...article) {
   plot = document.plot
@@ -29,6 +49,9 @@ view Sheet(title: Str, children: view(), ...article) {
   details = [document.plan.name, document.plan.grower, size].filter(part => not part.is_blank())
   <article class="field-sheet light" ...>
     <header><h2>{title}</h2><p>{details.join(" · ")}</p></header>
+    if not plot.has_fixed_tags() {
+      <p class="draft">"Draft: tags may change. Fix the tags before staking."</p>
+    }
     children()
   </article>
 }
