@@ -5,6 +5,7 @@ import ./rules/ground { Spot }
 import ./rules/plan { Plan }
 import ./rules/plot { Plot }
 import ./rules/species { Species }
+import ./rules/targets { Target, Targets }
 
 pub const storage_key = "cocoa-shade-plan"
 
@@ -97,4 +98,17 @@ pub fn busy_plan() -> Plan {
   plan.plot.add_all(:cocoa, [at(150, 250)])
   for spot in [at(240, 50), at(40, 150), at(60, 150)] { plan.plot.set_kept(spot, true) }
   plan
+}
+
+// Young cocoa wants more shade than the seedlings may have.
+pub fn rising_targets() -> Targets {
+  Targets { seedling: Target { minimum: 20, maximum: 40 }, young: Target { minimum: 45, maximum: 70 } }
+}
+
+// One cocoa tree between two bananas, which give it 54% together and 32% each.
+pub fn rising_plan() -> Plan {
+  var plot = Plot(100, 100)
+  plot.add_all(:cocoa, [at(50, 50)])
+  plot.add_all(:banana, [at(40, 50), at(60, 50)])
+  Plan { plot, targets: rising_targets() }
 }

@@ -1,4 +1,6 @@
 import random
+import ../helpers { at, rising_plan, rising_targets }
+import ./example { example_plan }
 import ./ground { Spot }
 import ./plot { Plot }
 import ./shade { Crown }
@@ -95,4 +97,21 @@ test "fixing the tags and renumbering them don't change which trees go" (seed: u
   as_fixed = cut_spots(plan)
   plan.plot.release_tags()
   expect cut_spots(plan) == as_fixed
+}
+
+test "a banana that young cocoa will need isn't taken from the seedling" {
+  seasons = forecast(rising_plan())
+  expect seasons[..6].map(season => season.shade[0]) == [54, 54, 54, 54, 54, 32]
+  expect seasons[5].removed.map(tree => tree.spot) == [at(40, 50)]
+}
+
+test "with a higher minimum to come, the example's removals leave no more cocoa short" {
+  seasons = forecast(Plan { ..example_plan(), targets: rising_targets() })
+  expect seasons[2..5].map(season => season.shade.count(shade => shade < 45)) == [36, 36, 26]
+  expect seasons[..5].map(season => season.removed.size) == [7, 2, 0, 0, 0]
+}
+
+test "with its own targets, the example thins in years 3 to 8 and 11" {
+  expect forecast(example_plan()).map(season => season.removed.size)
+    == [0, 0, 16, 6, 2, 23, 4, 2, 0, 0, 11, 0, 0, 0, 0, 0, 0, 0, 0, 0]
 }
