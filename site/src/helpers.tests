@@ -102,7 +102,10 @@ pub fn busy_plan() -> Plan {
 
 // Young cocoa wants more shade than the seedlings may have.
 pub fn rising_targets() -> Targets {
-  Targets { seedling: Target { minimum: 20, maximum: 40 }, young: Target { minimum: 45, maximum: 70 } }
+  Targets {
+    seedling: Target { minimum: 20, maximum: 40 },
+    young: Target { minimum: 45, maximum: 70 },
+  }
 }
 
 // One cocoa tree between two bananas, which give it 54% together and 32% each.

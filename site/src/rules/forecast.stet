@@ -97,3 +97,14 @@ pub proof fn removals_scorch_no_cocoa(plan: Plan, cocoa: Plant, year: Year) {
     }
   }
 }
+
+// Nor did any earlier year's. It has all the cover that it would if nothing had ever been removed.
+pub proof fn short_cocoa_has_lost_no_shade(plan: Plan, cocoa: Plant, year: Year) {
+  require plan.plot.plants.has(cocoa) and cocoa.species == :cocoa
+  claim if forecast(plan) returns seasons {
+    (standing, canopy) = (seasons[year - 1].standing, Canopy(plan.crowns, year))
+    canopy.shade_at(standing, cocoa.spot) >= plan.targets.in_year(year).minimum
+      or canopy.cover_at(standing, cocoa.spot)
+        == canopy.cover_at(plan.plot.shade_trees(), cocoa.spot)
+  }
+}
