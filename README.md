@@ -45,10 +45,6 @@ beyond the plot's edge counts as on the edge.
 
 - **Should erasing or shrinking ask before it takes a kept tree?** Neither does, though both can be
   undone. Shortening the example to 20 m drops all three, and says only that 23 plants fell outside.
-- **Should a removal look ahead?** It's judged by that year's minimum alone, as the brief says. If a
-  later stage is given a higher minimum, an earlier removal can leave cocoa short then. Give the
-  example 20–40% for seedlings and 45–70% for young cocoa, and 95 of its 96 cocoa trees are short in
-  year 3, where 36 would be with no removals.
 - **Should a tree that goes in year 1 be ordered?** It is. With bananas at 2 m over cocoa at 3 m, on
   a plot of the example's size, 44 of 192 are bought, staked and cut in the same year.
 - **Should Fill give up rows to keep clear of a tree?** It does, without saying so. With one mahogany
@@ -65,9 +61,9 @@ site/src/app.stet.
 | A tree that's marked to keep is never proposed for removal, and still stands in every year. Nor is timber or cocoa ever proposed. | thinning, forecast |
 | Planting, filling and clearing lose no kept tree or mark, and resizing loses only the trees that fall outside. A moved tree takes its mark with it. Marking, moving and erasing change no other plant. | plot, layout |
 | No control on the page loses a kept tree that's still inside the plot, or its mark, except by marking, moving, erasing, replacing the whole plan, Undo or Redo. | app |
-| A year's removals, taken together, never drop a cocoa tree below the minimum for that year's stage, and take no shade from one that's already below it. | thinning, forecast, targets |
+| The removals, taken together, never drop a cocoa tree below its stage's minimum, in their own year or any later one. A cocoa tree that's below its minimum in any year has lost no shade to any removal, that year's or an earlier one. | thinning, forecast, targets |
 | The shade trees that stand are those planted minus those removed, tree for tree, and in the count for each species. | forecast, tally |
-| A tree is proposed only if it shades cocoa that had too much before that year's removals. A temporary tree that still does so afterward is kept, or is needed for some cocoa's minimum. | thinning, forecast |
+| A tree is proposed only if it shades cocoa that had too much before that year's removals. A temporary tree that still does so afterward is kept, or is needed for some cocoa's minimum in that year or a later one. | thinning, forecast |
 | Each cocoa tree's shade figure is what the model gives for the trees that stand. It's too little just when it's under the minimum, and too much just when it's over the maximum. | stand, thinning, targets |
 | Plants are inside the plot, and at least 1 m apart. | plot |
 | Each plant has a tag, which no other plant has. | staking |
@@ -112,6 +108,9 @@ but not on paper.
   at about 1.4 times its radius. Each crown blocks its share of the light that the others let
   through.
 - Shade is judged to the nearest percent, as it's shown. So 19.6% meets a minimum of 20%.
+- A tree is proposed only if every cocoa tree that it would shade, in that year or any later one up to
+  year 20, has that year's minimum without it. The removals that were proposed before it count as
+  made, and all other trees as standing.
 - Cocoa that's already short loses no shade: no tree that gives it any is removed.
 - Each year, bananas are considered before gliricidia, and within each, those that add the most
   excess shade come first. A temporary tree that does no harm stays for good.

@@ -2,7 +2,8 @@
 import ./plan { Plan }
 import ./plot { Plant }
 import ./shade { Canopy, Year, last_year }
-import ./thinning { Season, thin }
+import ./stand { Stand }
+import ./thinning { Season, protects_cocoa, thin }
 
 // Returns a season for each year, beginning with year 1.
 pub fn forecast(plan: Plan) -> List<Season> {
@@ -11,12 +12,12 @@ pub fn forecast(plan: Plan) -> List<Season> {
 
   // Each year begins with what the year before left, and keeps the rules by its own target.
   claim every i in 0..last_year {
-    result[i].keeps_the_rules(left_after(planted, result[..i]), plan.conditions(i + 1))
+    result[i].keeps_the_rules(left_after(planted, result[..i]), plan.conditions(), i + 1)
   }
 
   // A forecast that skipped a year's thinning would keep those rules too, but not this one.
   claim every i in 0..last_year {
-    result[i].has_its_reasons(left_after(planted, result[..i]), plan.conditions(i + 1))
+    result[i].has_its_reasons(left_after(planted, result[..i]), plan.conditions(), i + 1)
   }
 
   // The trees that stand are those planted, less those removed so far.
@@ -24,22 +25,29 @@ pub fn forecast(plan: Plan) -> List<Season> {
     is_permutation(result[i].standing + removed_in(result[..i + 1]), planted)
   }
 
-  var seasons = List<Season>(), trees = plan.plot.shade_trees()
+  // All the removals so far, taken together, leave the cocoa its minimum in this year and later
+  // ones.
+  claim every i in 0..last_year {
+    protects_cocoa(planted, result[i].standing, plan.conditions(), i + 1)
+  }
+
+  var seasons = List<Season>(), stand = Stand(plan.plot.shade_trees(), plan.conditions())
   for year in 1..=last_year {
-    invariant seasons.size == year - 1 and trees == left_after(planted, seasons)
-    invariant is_permutation(trees + removed_in(seasons), planted)
+    invariant seasons.size == year - 1 and stand.trees == left_after(planted, seasons)
+    invariant identical(stand.conditions, plan.conditions())
+    invariant is_permutation(stand.trees + removed_in(seasons), planted)
+    invariant protects_cocoa(planted, stand.trees, plan.conditions(), year)
     invariant every i in 0..seasons.size {
-      seasons[i].keeps_the_rules(left_after(planted, seasons[..i]), plan.conditions(i + 1))
-        and seasons[i].has_its_reasons(left_after(planted, seasons[..i]), plan.conditions(i + 1))
+      seasons[i].keeps_the_rules(left_after(planted, seasons[..i]), plan.conditions(), i + 1)
+        and seasons[i].has_its_reasons(left_after(planted, seasons[..i]), plan.conditions(), i + 1)
     }
 
     invariant every i in 0..seasons.size {
       is_permutation(seasons[i].standing + removed_in(seasons[..i + 1]), planted)
+        and protects_cocoa(planted, seasons[i].standing, plan.conditions(), i + 1)
     }
 
-    season = thin(trees, plan.conditions(year))
-    trees = season.standing
-    seasons.push(season)
+    seasons.push(thin(edit stand, year))
   }
 
   seasons
@@ -91,9 +99,9 @@ pub proof fn removals_scorch_no_cocoa(plan: Plan, cocoa: Plant, year: Year) {
 
   if forecast(plan) returns seasons {
     before = left_after(plan.plot.shade_trees(), seasons[..year - 1])
-    prove seasons[year - 1].keeps_the_rules(before, plan.conditions(year))
+    prove seasons[year - 1].keeps_the_rules(before, plan.conditions(), year)
     prove if plan.plot.plants.has(cocoa) and cocoa.species == :cocoa {
-      plan.conditions(year).cocoa.has(cocoa.spot)
+      plan.conditions().cocoa.has(cocoa.spot)
     }
   }
 }

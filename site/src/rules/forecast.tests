@@ -3,9 +3,9 @@ import ../helpers { at, rising_plan, rising_targets }
 import ./example { example_plan }
 import ./ground { Spot }
 import ./plot { Plot }
-import ./shade { Crown }
+import ./shade { Crown, shade_under }
 import ./species { Species }
-import ./targets { Target }
+import ./targets { Target, Targets }
 
 // A small, crowded plot, so that crowns overlap and most runs remove something.
 fn crowded_plan(seed: u32) -> Plan {
@@ -114,4 +114,77 @@ test "with a higher minimum to come, the example's removals leave no more cocoa 
 test "with its own targets, the example thins in years 3 to 8 and 11" {
   expect forecast(example_plan()).map(season => season.removed.size)
     == [0, 0, 16, 6, 2, 23, 4, 2, 0, 0, 11, 0, 0, 0, 0, 0, 0, 0, 0, 0]
+}
+
+test "a tree stays for cocoa that its crown will reach only later, and that's short then" {
+  var plan = Plan { plot: Plot(200, 100) }
+  plan.targets.seedling = Target { minimum: 0, maximum: 10 }
+  plan.crowns.edited[:gliricidia] = Crown { width: 10.0, years: 20, density: 90 }
+  plan.crowns.edited[:banana] = Crown { width: 4.5, years: 1, density: 45 }
+  plan.plot.add_all(:cocoa, [at(50, 50)])
+  plan.plot.add_all(:gliricidia, [at(60, 50)])
+  plan.plot.add(Plant { spot: at(40, 50), species: :banana, is_kept: true })
+  expect forecast(plan)[3].removed.size == 1
+
+  // The gliricidia's shadow comes to 7 m only in year 20.
+  plan.plot.add_all(:cocoa, [at(130, 50)])
+  expect forecast(plan).all(season => season.removed.is_empty())
+}
+
+// The ticket's rule, with every cover added up afresh and no tree or cocoa passed over.
+fn plain_removals(plan: Plan) -> List<List<Spot>> {
+  var trees = plan.plot.shade_trees(), removals = List<List<Spot>>()
+  for year in 1..=20 {
+    canopy = Canopy(plan.crowns, year)
+    excess = Map.of(plan.plot.cocoa(), spot => {
+      (spot, max(0, shade_under(canopy.cover(trees, spot)) - plan.targets.in_year(year).maximum))
+    })
+
+    in_turn = trees.sorted_by(tree => {
+      blame = plan.plot.cocoa().sum(spot => excess[spot] * canopy.cast(tree, spot))
+      (Int(tree.species), -blame, tree.spot.y, tree.spot.x)
+    })
+
+    var removed = List<Spot>()
+    for tree in in_turn {
+      if not plainly_goes(plan, trees, tree, year) { continue }
+      trees.retain(other => other != tree)
+      removed.push(tree.spot)
+    }
+
+    removals.push(removed)
+  }
+
+  removals
+}
+
+fn plainly_goes(plan: Plan, trees: [Plant], tree: Plant, year: Year) -> Bool {
+  if tree.is_kept or tree.species is not :banana | :gliricidia { return false }
+  others = trees.filter(other => other != tree)
+  var is_too_shady = false
+  for later in year..=20 {
+    (canopy, target) = (Canopy(plan.crowns, later), plan.targets.in_year(later))
+    for spot in plan.plot.cocoa().filter(spot => canopy.cast(tree, spot) > 0) {
+      if shade_under(canopy.cover(others, spot)) < target.minimum { return false }
+      if later == year and shade_under(canopy.cover(trees, spot)) > target.maximum {
+        is_too_shady = true
+      }
+    }
+  }
+
+  is_too_shady
+}
+
+test "the removals are those of the plain rule, whatever the targets" (
+  seed: u32,
+  targets: Targets,
+  gliricidia: Crown,
+) {
+  var plan = crowded_plan(seed)
+  expect cut_spots(plan) == plain_removals(plan)
+  plan.targets = rising_targets()
+  plan.crowns.edited[:gliricidia] = gliricidia
+  expect cut_spots(plan) == plain_removals(plan)
+  plan.targets = targets
+  expect cut_spots(plan) == plain_removals(plan)
 }

@@ -29,6 +29,6 @@ pub fn status_in(year: Year, plan: Plan, season: Season, tree: Plant) -> Status 
   if tree.species.role == :timber { return :timber }
 
   // Thinning leaves a tree that's in the way only if it's needed.
-  stand = Stand(season.standing, plan.conditions(year))
-  if stand.is_in_the_way(tree) { :needed } else { :harmless }
+  stand = Stand(season.standing, plan.conditions())
+  if stand.is_in_the_way(year, tree) { :needed } else { :harmless }
 }

@@ -2,7 +2,7 @@
 import json { Json }
 import ./order { SparePercent }
 import ./plot { Plot }
-import ./shade { Canopy, Crowns, Year }
+import ./shade { Crowns }
 import ./stand { Conditions }
 import ./targets { Targets }
 
@@ -22,6 +22,4 @@ pub fn Plan.emptied(self) -> Plan {
   Plan { ..self, name: "", grower: "", plot: Plot(@plot.width, @plot.length) }
 }
 
-pub fn Plan.conditions(self, year: Year) -> Conditions {
-  Conditions { cocoa: @plot.cocoa(), canopy: Canopy(@crowns, year), target: @targets.in_year(year) }
-}
+pub fn Plan.conditions(self) -> Conditions { Conditions(@plot.cocoa(), @crowns, @targets) }

@@ -66,6 +66,15 @@ pub fn Canopy.cast(self, tree: Plant, spot: Spot) -> Int {
   if nearness <= 0 { 0 } else { spread.cover * nearness / reach }
 }
 
+// Whether the spot is within the tree's shadow. Beyond that, it casts nothing.
+pub fn Canopy.reaches(self, tree: Plant, spot: Spot) -> Bool {
+  2 * tree.spot.squared_distance(spot) < @width(tree.species) * @width(tree.species)
+}
+
+pub spec fn Canopy.is_within(self, other: Canopy) -> Bool {
+  every species: Species { @width(species) <= other.width(species) }
+}
+
 pub fn Canopy.cover(self, trees: [Plant], spot: Spot) -> Int {
   trees.sum(tree => @cast(tree, spot))
 }

@@ -6,7 +6,7 @@ import ../state/document
 
 pub view TargetsPanel() {
   <p class="muted">
-    "Trees are removed when cocoa is over its maximum, but never so that any falls below its minimum that year."
+    "Trees are removed when cocoa is over its maximum, but never so that any falls below its minimum, that year or later."
   </p>
   for stage in Stage.all {
     <section role="group" aria-label={stage.label}>
