@@ -64,6 +64,7 @@ site/src/app.stet.
 | The removals, taken together, never drop a cocoa tree below its stage's minimum, in their own year or any later one. A cocoa tree that's below its minimum in any year has lost no shade to any removal, that year's or an earlier one. | thinning, forecast, targets |
 | The shade trees that stand are those planted minus those removed, tree for tree, and in the count for each species. | forecast, tally |
 | A tree is proposed only if it shades cocoa that had too much before that year's removals. A temporary tree that still does so afterward is kept, or is needed for some cocoa's minimum in that year or a later one. | thinning, forecast |
+| When a tree is said to be held back for a later year, that's the first year in which it's needed. | outlook |
 | Each cocoa tree's shade figure is what the model gives for the trees that stand. It's too little just when it's under the minimum, and too much just when it's over the maximum. | stand, thinning, targets |
 | Plants are inside the plot, and at least 1 m apart. | plot |
 | Each plant has a tag, which no other plant has. | staking |
@@ -97,7 +98,7 @@ incomplete, give one tag to two plants, or go past the highest number that it re
 
 **Only tested:** the model's arithmetic, against hand-worked figures and a floating-point version;
 the order in which several new plants are numbered; which tree goes first, and that tags have no say
-in it; the reason that's shown for a tree that stays; where rows and grids go;
+in it; which reason is shown for a tree that stays; where rows and grids go;
 saving, files, asking before a plan is replaced, Undo and two tabs; and all else that the page draws
 and does. Printing is tested with Chromium's print styles. Its A4 pages have been looked at in a PDF,
 but not on paper.

@@ -2,6 +2,7 @@ import random
 import ../helpers { at, rising_plan, rising_targets }
 import ./example { example_plan }
 import ./ground { Spot }
+import ./outlook { status_in }
 import ./plot { Plot }
 import ./shade { Crown, shade_under }
 import ./species { Species }
@@ -187,4 +188,28 @@ test "the removals are those of the plain rule, whatever the targets" (
   expect cut_spots(plan) == plain_removals(plan)
   plan.targets = targets
   expect cut_spots(plan) == plain_removals(plan)
+}
+
+test "a tree that's said to be needed leaves cocoa short then, and in no year before" (
+  seed: u32,
+  year: Year,
+) {
+  plan = Plan { ..crowded_plan(seed), targets: rising_targets() }
+  season = forecast(plan)[year - 1]
+  for tree in season.standing {
+    first = match status_in(year, plan, season, tree) {
+      :needed => year
+      :needed_later(later) => later
+      else => continue
+    }
+
+    others = season.standing.filter(other => other != tree)
+    for then in year..=first {
+      canopy = Canopy(plan.crowns, then)
+      shaded = plan.plot.cocoa().filter(spot => canopy.cast(tree, spot) > 0)
+      minimum = plan.targets.in_year(then).minimum
+      expect shaded.any(spot => shade_under(canopy.cover(others, spot)) < minimum)
+        == (then == first)
+    }
+  }
 }

@@ -1,7 +1,7 @@
 // What the plan has in store for one shade tree, and why.
 import ./plan { Plan }
 import ./plot { Plant }
-import ./shade { Year }
+import ./shade { Year, last_year }
 import ./stand { Stand }
 import ./thinning { Season }
 
@@ -15,20 +15,32 @@ pub fn removal_year(seasons: [Season], tree: Plant) -> Year? {
   index + 1
 }
 
-// A tree that's `needed` gives some cocoa too much shade, but can't go yet. A `harmless` one gives
-// none too much.
-pub type Status = kept | timber | harmless | needed | going | gone
+// A tree that's `needed` gives some cocoa too much shade, but can't go yet. One that's
+// `needed_later` could go but for that year. A `harmless` one gives none too much.
+pub type Status = kept | timber | harmless | needed | needed_later(Year) | going | gone
 
 pub fn status_in(year: Year, plan: Plan, season: Season, tree: Plant) -> Status {
   claim (result == :going) == season.removed.has(tree)
   claim (result == :gone) == not (season.standing + season.removed).has(tree)
+
+  // The year that it names is the first in which the tree is needed.
+  claim if result is :needed_later(first) {
+    first > year and every other in year..=first {
+      plan.conditions().is_needed(other, tree, season.standing) == (other == first)
+    }
+  }
 
   if season.removed.has(tree) { return :going }
   if not season.standing.has(tree) { return :gone }
   if tree.is_kept { return :kept }
   if tree.species.role == :timber { return :timber }
 
-  // Thinning leaves a tree that's in the way only if it's needed.
   stand = Stand(season.standing, plan.conditions())
-  if stand.is_in_the_way(year, tree) { :needed } else { :harmless }
+  if not stand.is_in_the_way(year, tree) { return :harmless }
+  for first in year..=last_year {
+    if not stand.is_needed(first, first, tree) { continue }
+    return if first == year { :needed } else { :needed_later(first) }
+  }
+
+  panic("thinning leaves a tree that's in the way only if it's needed")
 }

@@ -37,13 +37,16 @@ pub view Inspector(plant: Plant) {
   </section>
 }
 
-table explain(status: Status) -> Str {
-  :kept     => "It's marked to keep, so it's never proposed for removal."
-  :timber   => "It's a timber tree, so it's never proposed for removal."
-  :harmless => "It stays this year, since no cocoa under it has too much shade."
-  :needed   => "It stays this year, since some cocoa would have too little shade without it."
-  :going    => "It goes this year. Cocoa under it has too much shade, and has enough without it."
-  :gone     => "It has gone by this year."
+fn explain(status: Status) -> Text {
+  match status {
+    :kept => "It's marked to keep, so it's never proposed for removal."
+    :timber => "It's a timber tree, so it's never proposed for removal."
+    :harmless => "It stays this year, since no cocoa under it has too much shade."
+    :needed => "It stays this year, since some cocoa would have too little shade without it."
+    :needed_later(year) => "It stays this year, since it's needed in year {year}. Some cocoa would have too little shade then."
+    :going => "It goes this year. Cocoa under it has too much shade, and has enough without it."
+    :gone => "It has gone by this year."
+  }
 }
 
 view TreeStory(tree: Plant) {

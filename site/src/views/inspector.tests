@@ -1,5 +1,5 @@
 import test_tabs { css }
-import ../helpers { at, click_map, open_with, saved_spots, small_plan }
+import ../helpers { at, click_map, open_with, rising_plan, saved_spots, small_plan }
 
 with test_tabs
 
@@ -31,6 +31,27 @@ test "a shade tree says why it stays, and when it goes" {
   expect tab.has_text(css(".inspector"), "It has gone") and tab.count(css("#map .stump")) == 2
   click_map(tab, at(50, 90))
   expect tab.has_text(css(".inspector"), "It's a timber tree")
+}
+
+test "a tree that's held back only for a later year names the first such year" {
+  var plan = rising_plan()
+  tab = open_with(plan)
+  tab.type("Year", "1")
+  click_map(tab, at(40, 50))
+  expect tab.texts(css(".inspector :is(h3, p, .link)")) == [
+    "Banana B1",
+    "It stays this year, since it's needed in year 3. Some cocoa would have too little shade then.",
+    "See its removal in year 6",
+  ]
+  tab.type("Year", "3")
+  expect tab.has_text(css(".inspector"), "no cocoa under it has too much")
+
+  // Now it's needed this year as well.
+  plan.targets.seedling.minimum = 35
+  other = open_with(plan)
+  other.type("Year", "1")
+  click_map(other, at(40, 50))
+  expect other.has_text(css(".inspector"), "too little shade without it")
 }
 
 test "the grower turns down a proposed removal, and then erases the tree" {

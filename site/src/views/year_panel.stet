@@ -66,7 +66,7 @@ view Removals() {
 fn proposal(removals: Int, before: Int, after: Int) -> Text {
   if before == 0 { return "None. No cocoa has too much shade." }
   if removals == 0 {
-    return "None. The trees that give too much shade are kept, timber, or still needed by some cocoa."
+    return "None. The trees that give too much shade are kept, timber, or still needed by some cocoa, now or later."
   }
 
   remove = "Remove {removals.with_noun("tree")}."
