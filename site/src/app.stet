@@ -18,8 +18,10 @@ import ./views/top_bar { TopBar }
 
 const config = site.Config { base: "./" }
 
-// No control loses a kept tree or its mark, apart from those that are there to do so.
-claim before document.note_edit(before, after) { after.has_kept_trees_of(before) }
+// No control loses a kept tree or its mark without a yes, apart from those that are listed below.
+claim before document.note_edit(before, after) {
+  after.has_all_kept_trees_of(before) or dialog.confirm returned true
+}
 
 // Nor does any change a fixed tag or hand it on, unless the person has agreed to renumber.
 claim before document.note_edit(before, after) { after.has_fixed_tags_of(before) }
@@ -29,7 +31,6 @@ claim never uses document.change_freely except [
   document.change,
   planting.set_kept,
   planting.move,
-  planting.erase,
   tagging.renumber,
   files.replace_with,
 ]

@@ -75,6 +75,15 @@ pub spec fn Plot.has_kept_trees_of(self, earlier: Plot) -> Bool {
   }
 }
 
+// The same, wherever the plot's edges are now.
+pub spec fn Plot.has_all_kept_trees_of(self, earlier: Plot) -> Bool {
+  every tree in earlier.plants {
+    if tree.is_kept {
+      any plant in @plants { plant.is_kept and plant.is_in_place_of(tree) }
+    }
+  }
+}
+
 // Whether tags that were fixed in `earlier` still are. Each plant has the tag that it had then, or
 // else a number that hadn't been issued yet.
 pub spec fn Plot.has_fixed_tags_of(self, earlier: Plot) -> Bool {

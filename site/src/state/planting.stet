@@ -31,7 +31,7 @@ pub fn fill(species: Species) {
 
 pub fn clear(species: Species) { document.change(plan => plan.plot.erase_species(species)) }
 
-pub fn erase(area: Area) { document.change_freely(plan => plan.plot.erase(area)) }
+pub fn erase(area: Area) { document.change(plan => plan.plot.erase(area)) }
 
 pub fn set_kept(spot: Spot, is_kept: Bool) {
   document.change_freely(plan => plan.plot.set_kept(spot, is_kept))
