@@ -26,6 +26,9 @@ On the map, the arrow keys move a cursor (3 m with Shift), Enter clicks, Space b
 Escape cancels it. Ctrl+Z undoes and Ctrl+Shift+Z redoes. The browser holds one plan at a time, so
 use File to save and open others. It asks before it replaces any work.
 
+Erasing or shrinking asks first if it would take a kept tree, and gives the kept trees' tags. A no
+changes nothing. If another tab keeps more of them meanwhile, it asks again.
+
 A finger moves a plant only once it has tapped it, so that scrolling moves nothing. A pointer that's
 beyond the plot's edge counts as on the edge.
 
@@ -43,8 +46,6 @@ beyond the plot's edge counts as on the edge.
 
 ## Open questions
 
-- **Should erasing or shrinking ask before it takes a kept tree?** Neither does, though both can be
-  undone. Shortening the example to 20 m drops all three, and says only that 23 plants fell outside.
 - **Should a tree that goes in year 1 be ordered?** It is. With bananas at 2 m over cocoa at 3 m, on
   a plot of the example's size, 44 of 192 are bought, staked and cut in the same year.
 - **Should Fill give up rows to keep clear of a tree?** It does, without saying so. With one mahogany
@@ -60,7 +61,7 @@ site/src/app.stet.
 |-|-|
 | A tree that's marked to keep is never proposed for removal, and still stands in every year. Nor is timber or cocoa ever proposed. | thinning, forecast |
 | Planting, filling and clearing lose no kept tree or mark, and resizing loses only the trees that fall outside. A moved tree takes its mark with it. Marking, moving and erasing change no other plant. | plot, layout |
-| No control on the page loses a kept tree that's still inside the plot, or its mark, except by marking, moving, erasing, replacing the whole plan, Undo or Redo. | app |
+| No control on the page takes a kept tree or its mark without a yes, except by marking, moving, replacing the whole plan, Undo or Redo. | app |
 | The removals, taken together, never drop a cocoa tree below its stage's minimum, in their own year or any later one. A cocoa tree that's below its minimum in any year has lost no shade to any removal, that year's or an earlier one. | thinning, forecast, targets |
 | The shade trees that stand are those planted minus those removed, tree for tree, and in the count for each species. | forecast, tally |
 | A tree is proposed only if it shades cocoa that had too much before that year's removals. A temporary tree that still does so afterward is kept, or is needed for some cocoa's minimum in that year or a later one. | thinning, forecast |
@@ -88,6 +89,8 @@ site/src/app.stet.
 - That the Keep, Select and Erase tools pass on just the tree or the box that was pointed at is only
   tested, as is telling a click from a drag. So is that marks and fixed tags outlast a reload, a file
   and Undo.
+- That the question names just the kept trees that would go, and isn't asked if there are none, is
+  only tested.
 - The claims in app.stet rest on Stet's experimental model of a page. They let off all that
   `document.change_freely` is given, so they also list who may call it. A new control should call
   `document.change`.

@@ -121,6 +121,12 @@ pub fn Plot.shade_trees(self) -> List<Plant> {
   @plants.filter(plant => not plant.is_cocoa())
 }
 
+pub fn Plot.kept_trees_missing_from(self, other: Plot) -> List<Plant> {
+  claim if result.is_empty() { other.has_all_kept_trees_of(self) }
+
+  @plants.filter(plant => plant.is_kept and not other.plants.has(plant))
+}
+
 pub fn count_of(plants: [Plant], species: Species) -> Int {
   plants.count(plant => plant.species == species)
 }

@@ -36,8 +36,8 @@ pub fn tag_of(plant: Plant) -> Text { @tags.get(plant.spot) else "" }
 // A tab that was asleep may not have heard of another's changes.
 pub fn catch_up() { @saved.read_again() }
 
-// Makes a change as one step for Undo, and saves it. It has to leave the kept trees and the fixed
-// tags as they are, which claims in app.stet prove of every caller.
+// Makes a change as one step for Undo, and saves it. It has to leave the fixed tags as they are,
+// and the kept trees too unless it has asked, which claims in app.stet prove of every caller.
 pub fn change(make_change: fn(edit Plan)) {
   change_freely(plan => {
     before = copy plan.plot
@@ -46,7 +46,7 @@ pub fn change(make_change: fn(edit Plan)) {
   })
 }
 
-// The same, for a change by which the grower may unmark, move or erase a kept tree, or renumber.
+// The same, for a change by which the grower may unmark or move a kept tree, or renumber.
 pub fn change_freely(make_change: fn(edit Plan)) {
   catch_up()
   var changed = copy @plan

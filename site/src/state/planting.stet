@@ -1,8 +1,10 @@
 // Changes to what's planted. Each tells the person about anything that it couldn't do.
+import widgets/dialog
 import widgets/toasts
+import ../rules/cutting { tag_list, tagged }
 import ../rules/ground { Area, Spot }
 import ../rules/layout { Spacing, usual_spacing }
-import ../rules/plot { Side }
+import ../rules/plot { Plant, Plot, Side }
 import ../rules/species { Species }
 import ./document
 
@@ -31,7 +33,11 @@ pub fn fill(species: Species) {
 
 pub fn clear(species: Species) { document.change(plan => plan.plot.erase_species(species)) }
 
-pub fn erase(area: Area) { document.change(plan => plan.plot.erase(area)) }
+pub action erase(area: Area) {
+  skip if running
+
+  _ = await take_plants("Erase", plot => plot.erase(area))
+}
 
 pub fn set_kept(spot: Spot, is_kept: Bool) {
   document.change_freely(plan => plan.plot.set_kept(spot, is_kept))
@@ -47,17 +53,58 @@ pub fn move(from: Spot, to: Spot) -> Bool {
 }
 
 // A side that's left out stays as it's saved, which may not be as this tab last drew it.
-pub fn resize(width: Side? = none, length: Side? = none) {
-  var dropped = 0
-  document.change(plan => {
-    count = plan.plot.plants.size
-    plan.plot.resize(width else plan.plot.width, length else plan.plot.length)
-    dropped = count - plan.plot.plants.size
-  })
+pub action resize(width: Side? = none, length: Side? = none) {
+  skip if running
 
+  dropped =
+    await take_plants("Shrink", plot => plot.resize(width else plot.width, length else plot.length))
   if dropped > 0 {
     toasts.show("{dropped.with_noun("plant")} fell outside the plot. You can undo that.")
   }
+}
+
+// Makes a change that takes plants, and returns how many went. It asks first about any kept trees,
+// and asks again if another tab has kept more of them meanwhile.
+fn take_plants(verb: Str, make_change: fn(edit Plot)) -> Int {
+  var attempt = try_taking([], make_change)
+  loop {
+    match copy attempt {
+      :taken(count) => return count
+      :would_lose(kept) => {
+        if not await may_take(verb, kept) { return 0 }
+        attempt = try_taking(kept, make_change)
+      }
+    }
+  }
+}
+
+type Attempt = taken(count: Int) | would_lose(kept: List<Plant>)
+
+// Changes nothing if a kept tree would go that isn't among those `agreed` to.
+fn try_taking(agreed: [Plant], make_change: fn(edit Plot)) -> Attempt {
+  var attempt = Attempt.taken(0)
+  document.change(plan => {
+    var changed = copy plan.plot
+    make_change(edit changed)
+    lost = plan.plot.kept_trees_missing_from(changed)
+    if lost.all(tree => agreed.has(tree)) {
+      attempt = :taken(plan.plot.plants.size - changed.plants.size)
+      plan.plot = changed
+    } else {
+      attempt = :would_lose(lost)
+    }
+  })
+
+  attempt
+}
+
+fn may_take(verb: Str, kept: [Plant]) -> Bool {
+  await dialog.confirm(
+    "Lose {kept.size.with_noun("kept tree")}?",
+    detail: "This would take what's marked to keep: {tag_list(tagged(kept, document.tags))}.",
+    accept: "{verb} anyway",
+    is_destructive: true,
+  )
 }
 
 fn report_skipped(count: Int) {

@@ -1,6 +1,10 @@
-import test_tabs { css }
-import ../helpers { at, click_map, drag, enter, open_with, saved_plan }
+import json
+import test_tabs { css, wait }
+import ../helpers {
+  at, busy_plan, click_map, drag, enter, open_with, saved_plan, storage_key, swipe,
+}
 import ../rules/example { example_plan }
+import ../rules/plan { Plan }
 
 with test_tabs
 
@@ -42,4 +46,87 @@ test "erasing B63 asks first, by any way of erasing, and erasing B1 doesn't" {
   }
 
   expect saved_plan(tab).plot.plants.size == 171
+}
+
+test "a no changes nothing, and the question names just the kept trees that would go" {
+  tab = open_with(busy_plan())
+  tab.click("Erase")
+  drag(tab, at(50, 20), at(280, 180))
+  expect tab.texts(css("dialog :is(h2, p)"))
+    == ["Lose 2 kept trees?", "This would take what's marked to keep: B3, B6."]
+  if each(true, false) { tab.click("Cancel") } else { tab.press("escape") }
+  expect saved_plan(tab) == busy_plan() and tab.is_disabled("Undo")
+}
+
+test "shrinking doesn't ask about a kept tree that's on the new edge" {
+  tab = open_with(busy_plan())
+  tab.click("Plot")
+  enter(tab, "West to east (m)", "24")
+  expect tab.is_visible("2 plants fell outside the plot. You can undo that.")
+  expect tab.count(css("dialog")) == 0
+}
+
+test "a tree that another tab has kept is asked about, even after a yes to others" {
+  set_time_limit(120s)
+  var plan = busy_plan()
+  tab = open_with(plan)
+  tab.click("Plot")
+  plan.plot.set_kept(at(260, 50), true)
+  tab.store(:local, storage_key, json.encode(plan), is_heard: false)
+  enter(tab, "West to east (m)", "25")
+  expect tab.has_text(css("dialog"), ": B4.")
+  tab.click("Cancel")
+
+  enter(tab, "West to east (m)", "15")
+  expect tab.has_text(css("dialog"), ": B3, B4.")
+  plan.plot.set_kept(at(160, 150), true)
+  tab.store(:local, storage_key, json.encode(plan), is_heard: each(true, false))
+  tab.click("Shrink anyway")
+  expect tab.has_text(css("dialog"), ": B3, B4, B7.") and saved_plan(tab) == plan
+  tab.click("Shrink anyway")
+  expect saved_plan(tab).plot.width == 150
+}
+
+test "the key that erases a kept tree doesn't answer the question too" {
+  tab = open_with(busy_plan())
+  tab.click("Erase")
+  tab.focus(css("#map"))
+  for key in ["shift+left", "shift+left", "shift+left", "space"] { tab.press(key) }
+  key = each("enter", "space")
+  tab.key_down(key)
+  expect tab.has_text(css("dialog"), ": B6.")
+  tab.key_repeat(key)
+  tab.key_up(key)
+  expect saved_plan(tab) == busy_plan()
+}
+
+test "a tap on a kept tree doesn't answer the question, even just where the yes appears" {
+  set_time_limit(120s)
+  tab = open_with(busy_plan())
+  tab.click("Erase")
+  swipe(tab, at(60, 150), at(60, 150))
+  (yes, map) = (tab.bounding_box("Erase anyway"), tab.bounding_box(css("#map")))
+  tab.click("Cancel")
+
+  // With its margins, the plot is drawn 330 across.
+  scale = min(map.width, map.height) / 330.0
+  east = (yes.x + yes.width / 2.0 - map.x - map.width / 2.0) / scale
+  south = (yes.y + yes.height / 2.0 - map.y - map.height / 2.0) / scale
+  spot = at(150 + east.to_int_clamped(-150, 150), 150 + south.to_int_clamped(-150, 150))
+  var plan = Plan { plot: Plot(300, 300) }
+  plan.plot.add(Plant { spot, species: :banana, is_kept: true })
+  tab.store(:local, storage_key, json.encode(plan))
+  swipe(tab, spot, spot)
+  wait(1s)
+  expect saved_plan(tab) == plan and tab.is_visible("Erase anyway")
+}
+
+test "printing by keyboard takes a side that's being typed, but not while that needs a yes" {
+  (tab, must_ask) = (open_with(busy_plan()), each(true, false))
+  tab.click("Plot")
+  tab.type("West to east (m)", if must_ask { "15" } else { "25" })
+  tab.press("ctrl+p")
+  wait(1s)
+  expect tab.is_visible("Shrink anyway") == must_ask
+  expect tab.texts(css("#order header p")) == if must_ask { [] } else { ["25 m × 30 m (0.07 ha)"] }
 }

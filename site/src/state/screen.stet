@@ -1,5 +1,6 @@
 // Which of the two screens is showing.
 import ./document
+import ./planting
 
 pub table Screen | label: Str {
   planner        | "Plan"
@@ -13,9 +14,14 @@ pub fn show(screen: Screen) { @current = screen }
 pub action print_sheets() {
   skip if running
 
-  // Leaving a field saves what was typed in it, so that it's in the printout.
+  // Leaving a field saves what was typed in it, so that it's in the printout. The focus moves at
+  // one draw, and the field has acted on that by the next.
   Window.focus("print")
   await next_draw()
+  await next_draw()
+
+  // A new side may be waiting for a yes, and that question would be printed in place of the sheets.
+  if planting.resize.running { return }
   document.catch_up()
   @current = :sheets
   await next_draw()

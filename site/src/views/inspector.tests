@@ -61,6 +61,7 @@ test "the grower turns down a proposed removal, and then erases the tree" {
   tab.click("Keep this tree")
   expect tab.texts(css(".tag")) == ["B2"] and tab.has_text(css(".inspector"), "marked to keep")
   tab.click("Erase this plant")
+  tab.click("Erase anyway")
   expect saved_spots(tab, :banana) == [at(60, 50), at(210, 50)]
   expect tab.count(css(".inspector")) == 0
 }

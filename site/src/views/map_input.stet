@@ -21,6 +21,11 @@ fn slip_pixels(is_touch: Bool) -> F64 {
   if is_touch { 12.0 } else { 6.0 }
 }
 
+// The click that follows a tap would land on the eraser's question, and could answer it.
+pub fn touch_end(event: BasicEvent) {
+  if editor.tool is :erase { event.prevent_default() }
+}
+
 pub fn key_down(event: KeyEvent) {
   step = if event.shift { 30 } else { editor.snap }
   match event.key {
