@@ -55,3 +55,11 @@ test "filling again leaves a kept tree where it is" {
   expect plot.plants.size == 1 + 4
   expect plot.plants.filter(plant => plant.is_kept).map(plant => plant.spot) == [at(15, 15)]
 }
+
+test "one stray tree costs the cocoa one spot, and no rows" {
+  var plot = Plot(360, 240)
+  plot.add_all(:mahogany, [at(45, 45)])
+  fill(edit plot, :cocoa, 3.0)
+  expect plot.cocoa().size >= 95
+  expect plot.shade_trees().map(tree => tree.spot) == [at(45, 45)]
+}
