@@ -1,3 +1,4 @@
+import random
 import ./plot { Side }
 
 fn at(x: Int, y: Int) -> Spot { Spot { x, y } }
@@ -62,4 +63,30 @@ test "one stray tree costs the cocoa one spot, and no rows" {
   fill(edit plot, :cocoa, 3.0)
   expect plot.cocoa().size >= 95
   expect plot.shade_trees().map(tree => tree.spot) == [at(45, 45)]
+}
+
+test "cocoa gets at least an empty plot's grid, less the spots that have no room" (seed: u32) {
+  var rng = random.new(seed)
+
+  // Half the time the sides are whole steps, so that a slide can push a row off the plot.
+  step = 10 + 5 * rng.below(10)
+  sides = List.filled_by(2, _ => 100 + rng.below(200))
+  unit = if rng.below(2) == 0 { step } else { 1 }
+  var plot = Plot(sides[0].ceil_div(unit) * unit, sides[1].ceil_div(unit) * unit)
+  var empty = copy plot
+  fill(edit empty, :cocoa, Meters.units(step))
+
+  if rng.below(3) == 0 {
+    fill(edit plot, :banana, Meters.units(20 + 5 * rng.below(10)))
+  }
+
+  for _ in 0..rng.below(12) {
+    spot = at(rng.below(plot.width + 1), rng.below(plot.length + 1))
+    plot.add_all(Species.all[rng.below(Species.all.size)], [spot])
+  }
+
+  trees = plot.shade_trees()
+  least = empty.cocoa().count(spot => trees.all(tree => tree.spot.squared_distance(spot) >= 100))
+  fill(edit plot, :cocoa, Meters.units(step))
+  expect plot.cocoa().size >= least and plot.shade_trees() == trees
 }
