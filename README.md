@@ -48,9 +48,6 @@ beyond the plot's edge counts as on the edge.
 
 - **Should a tree that goes in year 1 be ordered?** It is. With bananas at 2 m over cocoa at 3 m, on
   a plot of the example's size, 44 of 192 are bought, staked and cut in the same year.
-- **Should Fill give up rows to keep clear of a tree?** It does, without saying so. With one mahogany
-  at 4.5 m east and south on a plot of the example's size, it slides the cocoa and plants 77, where
-  leaving out one spot would plant 95.
 
 ## The rules, and what's proved
 
@@ -101,7 +98,7 @@ incomplete, give one tag to two plants, or go past the highest number that it re
 
 **Only tested:** the model's arithmetic, against hand-worked figures and a floating-point version;
 the order in which several new plants are numbered; which tree goes first, and that tags have no say
-in it; which reason is shown for a tree that stays; where rows and grids go;
+in it; which reason is shown for a tree that stays; where rows and grids go, and how many Fill plants;
 saving, files, asking before a plan is replaced, Undo and two tabs; and all else that the page draws
 and does. Printing is tested with Chromium's print styles. Its A4 pages have been looked at in a PDF,
 but not on paper.
@@ -120,6 +117,8 @@ but not on paper.
   excess shade come first. A temporary tree that does no harm stays for good.
 - Fill replaces that species with a grid, slid to fit between what's there. Fill and Clear spare kept
   trees.
+- Filling with cocoa never plants fewer than its grid for an empty plot would, less the spots that
+  have no room.
 
 ## Limits
 

@@ -33,9 +33,22 @@ pub fn fill(edit plot: Plot, species: Species, spacing: Spacing) -> ignorable In
   }
 
   plot.erase_species(species)
-  spots = if species.role == :timber { timber_grid(plot, spacing) } else { grid(plot, spacing) }
+  spots = match species.role {
+    :crop => cocoa_grid(plot, spacing)
+    :temporary => grid(plot, spacing)
+    :timber => timber_grid(plot, spacing)
+  }
+
   plot.add_all(species, spots)
 }
+
+// A slide can push a row off the plot, so cocoa is slid only if it loses no trees by that.
+fn cocoa_grid(plot: Plot, spacing: Spacing) -> List<Spot> {
+  (slid, centered) = (grid(plot, spacing), grid(Plot(plot.width, plot.length), spacing))
+  if count_with_room(plot, slid) >= count_with_room(plot, centered) { slid } else { centered }
+}
+
+fn count_with_room(plot: Plot, spots: [Spot]) -> Int { spots.count(spot => plot.has_room(spot)) }
 
 // A second kind of timber is staggered by half a step, if that puts fewer within 5 m of the first.
 fn timber_grid(plot: Plot, spacing: Spacing) -> List<Spot> {
@@ -66,7 +79,7 @@ pub fn grid(plot: Plot, spacing: Spacing, stagger: Int = 0) -> List<Spot> {
   })
 
   // Where every gap is taken, the roomiest grid lies right on top of what's in them.
-  usable = roomiest.find_where(spots => 2 * spots.count(spot => plot.has_room(spot)) > spots.size)
+  usable = roomiest.find_where(spots => 2 * count_with_room(plot, spots) > spots.size)
   roomiest[usable else 0]
 }
 

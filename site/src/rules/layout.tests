@@ -90,3 +90,10 @@ test "cocoa gets at least an empty plot's grid, less the spots that have no room
   fill(edit plot, :cocoa, Meters.units(step))
   expect plot.cocoa().size >= least and plot.shade_trees() == trees
 }
+
+test "cocoa still goes between bananas that have taken its spots" {
+  var plot = Plot(120, 120)
+  fill(edit plot, :banana, 3.0)
+  expect fill(edit plot, :cocoa, 3.0) == 0
+  expect plot.cocoa() == [30, 60, 90].flat_map(y => [30, 60, 90].map(x => at(x, y)))
+}
