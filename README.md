@@ -44,11 +44,6 @@ beyond the plot's edge counts as on the edge.
 - "Renumber the tags" asks first, and makes the plan a draft again. It and fixing can be undone, and
   neither changes which trees go.
 
-## Open questions
-
-- **Should a tree that goes in year 1 be ordered?** It is. With bananas at 2 m over cocoa at 3 m, on
-  a plot of the example's size, 44 of 192 are bought, staked and cut in the same year.
-
 ## The rules, and what's proved
 
 These are proved for every plan and every year. The claims are in site/src/rules, apart from those in
@@ -115,6 +110,8 @@ but not on paper.
 - Cocoa that's already short loses no shade: no tree that gives it any is removed.
 - Each year, bananas are considered before gliricidia, and within each, those that add the most
   excess shade come first. A temporary tree that does no harm stays for good.
+- A tree that goes in year 1 has a stake, so it's still ordered. Year 1's panel and the nursery order
+  say how many there are, if any, and suggest planting fewer.
 - Fill replaces that species with a grid, slid to fit between what's there. Fill and Clear spare kept
   trees.
 - Filling with cocoa never plants fewer than its grid for an empty plot would, less the spots that

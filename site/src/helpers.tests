@@ -115,3 +115,11 @@ pub fn rising_plan() -> Plan {
   plot.add_all(:banana, [at(40, 50), at(60, 50)])
   Plan { plot, targets: rising_targets() }
 }
+
+// One cocoa tree among four bananas, which give it 79%. That's too much in year 1, when B1 goes.
+pub fn overplanted_plan() -> Plan {
+  var plot = Plot(100, 100)
+  plot.add_all(:cocoa, [at(50, 50)])
+  plot.add_all(:banana, [at(50, 40), at(40, 50), at(60, 50), at(50, 60)])
+  Plan { plot }
+}

@@ -5,6 +5,7 @@ import ../rules/order { nursery_order }
 import ../rules/targets { Stage }
 import ../state/document
 import ../state/tagging
+import ./early_cuts { EarlyCuts }
 import ./sheet_tables { OrderTable, RemovalTable, StakeTable }
 import ./staking_map { StakingMap }
 
@@ -74,6 +75,7 @@ view OrderSheet() {
       " for {document.plot.plants.size.with_noun("stake")}."
       " Spares are {document.plan.spare_percent}% of each kind, rounded up."
     </p>
+    <EarlyCuts/>
     <footer><span>"Grower"</span><span>"Sourcing team"</span><span>"Deliver by"</span></footer>
   </Sheet>
 }

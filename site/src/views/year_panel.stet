@@ -7,6 +7,7 @@ import ../rules/targets { Verdict }
 import ../state/calendar
 import ../state/document
 import ../state/editor
+import ./early_cuts { EarlyCuts }
 import ./legend { Legend }
 import ./marks { SpeciesName, VerdictIcon }
 
@@ -58,6 +59,7 @@ view Removals() {
         <button class="plain tag" on.click={editor.select(cut.tree.spot)}>{cut.tag}</button>
       }
     </div>
+    if calendar.year == 1 { <EarlyCuts/> }
     <Legend/>
   </section>
 }

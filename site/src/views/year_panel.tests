@@ -1,5 +1,6 @@
 import test_tabs { css }
-import ../helpers { busy_plan, open_with, small_plan }
+import ../helpers { busy_plan, open_with, overplanted_plan, rising_targets, small_plan }
+import ../rules/example { example_plan }
 import ../rules/plan { Plan }
 import ../rules/plot { Plot }
 
@@ -64,4 +65,35 @@ test "an empty plot says what to do" {
   tab = open_with(Plan { plot: Plot(100, 100) })
   expect tab.has_text(css("aside"), "There's no cocoa yet.")
   expect tab.is_visible("None are planted yet.")
+}
+
+test "a tree that's cut in year 1 is still ordered, and both the order and that year say so" {
+  warning = "1 tree would be cut in the year it's planted. Consider planting fewer."
+  tab = open_with(overplanted_plan())
+  tab.type("Year", "1")
+  expect tab.texts(css(".tag")) == ["B1"] and tab.has_text(css("aside"), warning)
+  tab.click("Field sheets")
+  expect tab.texts(css("#order tbody tr")) == ["Cocoa seedlings 1 1 2", "Banana suckers 4 1 5"]
+  expect tab.has_text(css("#order"), warning)
+}
+
+test "the warning counts only year 1's removals, is in no other year's panel, and is printed" {
+  set_time_limit(120s)
+  warning = "7 trees would be cut in the year they're planted. Consider planting fewer."
+  tab = open_with(Plan { ..example_plan(), targets: rising_targets() })
+  tab.type("Year", "1")
+  expect tab.texts(css(".early-cuts")) == [warning]
+  tab.type("Year", "2")
+  expect tab.count(css(".tag")) == 2 and tab.count(css(".early-cuts")) == 0
+  tab.click("Field sheets")
+  tab.set_printing(true)
+  expect tab.texts(css("#order .early-cuts")) == [warning]
+}
+
+test "the example cuts nothing in year 1, and has no such warning" {
+  tab = open_with(example_plan())
+  tab.type("Year", "1")
+  expect tab.count(css(".early-cuts")) == 0
+  tab.click("Field sheets")
+  expect tab.count(css(".early-cuts")) == 0
 }
