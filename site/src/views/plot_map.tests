@@ -216,3 +216,24 @@ test "a finger moves the plant that it has tapped" {
   swipe(tab, at(50, 90), at(120, 120))
   expect saved_spots(tab, :mahogany) == [at(120, 120)]
 }
+
+// Whether the place where the cursor's guides cross is inside the map's frame.
+fn shows_cursor(tab: BrowserTab, plot: Plot) -> Bool {
+  words = tab.texts(css("#position"))[0].words().list()
+  [east, south] = words.filter_map(word => word.to_float()) else panic("no position")
+  (soil, shown) = (tab.bounding_box(css(".soil")), tab.bounding_box(css(".zoomable-frame")))
+  x = soil.x + soil.width * east * 10.0 / F64(plot.width)
+  y = soil.y + soil.height * south * 10.0 / F64(plot.length)
+  shown.x < x < shown.x + shown.width and shown.y < y < shown.y + shown.height
+}
+
+test "a zoomed map follows the keyboard's cursor to the east edge" {
+  tab = open_with(small_plan())
+  for _ in 0..2 { tab.click("Zoom in") }
+  tab.focus(css("#map"))
+  tab.press("right")
+  expect shows_cursor(tab, small_plan().plot)
+  for _ in 0..5 { tab.press("shift+right") }
+  expect tab.texts(css("#position")) == ["30 m east, 10 m south"]
+  expect shows_cursor(tab, small_plan().plot)
+}
