@@ -237,3 +237,32 @@ test "a zoomed map follows the keyboard's cursor to the east edge" {
   expect tab.texts(css("#position")) == ["30 m east, 10 m south"]
   expect shows_cursor(tab, small_plan().plot)
 }
+
+test "the cursor is in view after every key, on any shape of plot and at any zoom" {
+  set_time_limit(120s)
+  (width, length) = each((300, 200), (100, 400), (400, 100))
+  plot = Plot(width, length)
+  tab = open_with(Plan { plot })
+  (zooms, is_phone) = each((1, false), (3, true))
+  if is_phone { tab.resize(360, 740) }
+  for _ in 0..zooms { tab.click("Zoom in") }
+
+  // The mouse rests on the map, which it has panned away from where the cursor will appear.
+  drag(tab, at(width / 2, length / 2), at(width / 2 - 15, length / 2 - 15))
+  tab.click("Plant cocoa")
+  tab.hover(css(".zoomable-frame"))
+  tab.focus(css("#map"))
+  for (key, distance) in [("left", width), ("up", length), ("right", width), ("down", length)] {
+    // It draws a row on the way back east.
+    if key == "right" { tab.press("space") }
+    for _ in 0..distance.ceil_div(30) {
+      tab.press("shift+{key}")
+      expect shows_cursor(tab, plot)
+    }
+
+    if key == "right" { tab.press("enter") }
+  }
+
+  expect tab.texts(css("#position")) == ["{width / 10} m east, {length / 10} m south"]
+  expect saved_spots(tab, :cocoa) == List.filled_by(width / 30 + 1, i => at(i * 30, 0))
+}
