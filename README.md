@@ -23,7 +23,7 @@ It's written in Stet, whose pages are experimental. It has been tried only in Ch
 6. **Print** the staking plan, the nursery order and the removal calendar.
 
 On the map, the arrow keys move a cursor (3 m with Shift), Enter clicks, Space begins a drag, and
-Escape cancels it. Ctrl+Z undoes and Ctrl+Shift+Z redoes. The browser holds one plan at a time, so
+Escape cancels it. A zoomed map follows the cursor. Ctrl+Z undoes and Ctrl+Shift+Z redoes. The browser holds one plan at a time, so
 use File to save and open others. It asks before it replaces any work.
 
 Erasing or shrinking asks first if it would take a kept tree, and gives the kept trees' tags. A no

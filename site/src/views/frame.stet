@@ -18,18 +18,26 @@ pub fn Frame.tick(self) -> Int {
 }
 
 // Pixels to the decimeter. The drawing is centered in its element, and as large as fits.
-fn Frame.scale_in(self, event: PointerEvent) -> F64 {
-  min(event.width / F64(@outer_width()), event.height / F64(@outer_length()))
+fn Frame.scale_in(self, width: F64, height: F64) -> F64 {
+  min(width / F64(@outer_width()), height / F64(@outer_length()))
+}
+
+// How far across and down an element of this size the spot is drawn, from 0 to 1.
+pub fn Frame.share_of(self, spot: Spot, width: F64, height: F64) -> (F64, F64) {
+  scale = @scale_in(width, height)
+  x = (F64(spot.x) - F64(@width) / 2.0) * scale / width + 0.5
+  y = (F64(spot.y) - F64(@length) / 2.0) * scale / height + 0.5
+  (x, y)
 }
 
 // How much ground this many pixels cover.
 pub fn Frame.distance_of(self, pixels: F64, event: PointerEvent) -> Offset {
-  (pixels / @scale_in(event)).ceil().to_int_clamped(0, longest_side)
+  (pixels / @scale_in(event.width, event.height)).ceil().to_int_clamped(0, longest_side)
 }
 
 // Where the pointer is in the drawing.
 fn Frame.position_of(self, event: PointerEvent) -> (F64, F64) {
-  scale = @scale_in(event)
+  scale = @scale_in(event.width, event.height)
   x = (event.x - event.width / 2.0) / scale + F64(@width) / 2.0
   y = (event.y - event.height / 2.0) / scale + F64(@length) / 2.0
   (x, y)

@@ -26,7 +26,8 @@ pub fn touch_end(event: BasicEvent) {
   if editor.tool is :erase { event.prevent_default() }
 }
 
-pub fn key_down(event: KeyEvent) {
+// Returns false if the key isn't one of the map's.
+pub fn key_down(event: KeyEvent) -> Bool {
   step = if event.shift { 30 } else { editor.snap }
   match event.key {
     "ArrowLeft" => editor.nudge(-step, 0)
@@ -39,9 +40,10 @@ pub fn key_down(event: KeyEvent) {
       editor.release()
     }
     "Escape" if editor.is_pressed => editor.cancel()
-    else => return
+    else => return false
   }
 
   event.prevent_default()
   event.stop_propagation()
+  true
 }

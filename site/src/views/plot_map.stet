@@ -1,11 +1,12 @@
 // The plot from above, in the year that's on show.
-import extra/zoomable { Zoomable }
+import extra/zoomable { Zoom, Zoomable }
 import ../rules/plot { Plant }
 import ../rules/staking { in_tag_order }
 import ../state/calendar
 import ../state/document
 import ../state/editor
 import ./frame { Frame }
+import ./map_follow { following_cursor }
 import ./map_input
 import ./map_overlay { Overlay }
 import ./marks { Rulers }
@@ -14,7 +15,9 @@ import ./shapes { crown_outline, verdict_outline }
 live frame = Frame(document.plot)
 
 pub view PlotMap() {
-  <Zoomable label="Map" fills={true}>
+  var zoom = Zoom()
+
+  <Zoomable label="Map" fills={true} zoom={edit @zoom}>
     <svg
       id="map"
       viewBox="{-@frame.margin} {-@frame.margin} {@frame.outer_width()} {@frame.outer_length()}"
@@ -31,7 +34,7 @@ pub view PlotMap() {
       on.pointerleave={editor.cancel()}
       on.blur={editor.cancel()}
       on.dblclick={if editor.tool is not :select { event.stop_propagation() }}
-      on.keydown={map_input.key_down(event)}
+      on.keydown={if map_input.key_down(event) { @zoom = following_cursor(copy @zoom, @frame) }}
     >
       <rect class="soil" width={@frame.width} height={@frame.length} rx="2"/>
       <Crowns/>

@@ -266,3 +266,12 @@ test "the cursor is in view after every key, on any shape of plot and at any zoo
   expect tab.texts(css("#position")) == ["{width / 10} m east, {length / 10} m south"]
   expect saved_spots(tab, :cocoa) == List.filled_by(width / 30 + 1, i => at(i * 30, 0))
 }
+
+test "a zoomed map stays still while the cursor is well inside the view" {
+  tab = open_with(small_plan())
+  tab.click("Zoom in")
+  box = tab.bounding_box(css("#map"))
+  tab.focus(css("#map"))
+  for key in ["right", "down", "shift+left"] { tab.press(key) }
+  expect tab.bounding_box(css("#map")) == box
+}
