@@ -43,7 +43,7 @@ fn explain(status: Status) -> Text {
     :timber => "It's a timber tree, so it's never proposed for removal."
     :harmless => "It stays this year, since no cocoa under it has too much shade."
     :needed => "It stays this year, since some cocoa would have too little shade without it."
-    :needed_later(year) => "It stays this year, since it's needed in year {year}. Some cocoa would have too little shade then."
+    :needed_later(year) => "It stays this year, since it's needed in year {year}. Without it, some cocoa would have too little shade then."
     :going => "It goes this year. Cocoa under it has too much shade, and has enough without it."
     :gone => "It has gone by this year."
   }

@@ -40,7 +40,7 @@ test "a tree that's held back only for a later year names the first such year" {
   click_map(tab, at(40, 50))
   expect tab.texts(css(".inspector :is(h3, p, .link)")) == [
     "Banana B1",
-    "It stays this year, since it's needed in year 3. Some cocoa would have too little shade then.",
+    "It stays this year, since it's needed in year 3. Without it, some cocoa would have too little shade then.",
     "See its removal in year 6",
   ]
   tab.type("Year", "3")

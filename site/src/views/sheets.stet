@@ -16,7 +16,7 @@ pub view Sheets() {
       <StakingMap/>
       <p>
         "Start at the northwest corner. For each line, measure down from the north edge, "
-        "stretch a tape from west to east, and tag the stakes in order."
+        "stretch a tape from west to east, and tag the stakes in the order given."
       </p>
       <StakeTable/>
     </Sheet>
