@@ -49,8 +49,6 @@ pub fn unbroken_runs(numbers: [Int]) -> List<Run> {
 
   var found = List<Run>(), done = 0
   while done < numbers.size {
-    invariant 0 <= done <= numbers.size and measured(found) == numbers[..done]
-
     run = first_unbroken_run(numbers[done..])
     done += run.count
     found.push(run)

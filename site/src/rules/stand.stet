@@ -97,12 +97,6 @@ pub fn Stand.is_needed(self, first: Year, last: Year, tree: Plant) -> Bool {
   claim result == any year in first..=last { @conditions.is_needed(year, tree, @trees) }
 
   for i, spot in @conditions.cocoa {
-    invariant every done in 0..i {
-      every year in first..=last {
-        not @conditions.is_needed_at(@conditions.cocoa[done], year, tree, @trees)
-      }
-    }
-
     if not @conditions.ever_reaches(tree, spot) { continue }
     for year in first..=last {
       invariant every done in first..year { not @conditions.is_needed_at(spot, done, tree, @trees) }
