@@ -23,8 +23,9 @@ It's written in Stet, whose pages are experimental. It has been tried only in Ch
 6. **Print** the staking plan, the nursery order and the removal calendar.
 
 On the map, the arrow keys move a cursor (3 m with Shift), Enter clicks, Space begins a drag, and
-Escape cancels it. A zoomed map follows the cursor. Ctrl+Z undoes and Ctrl+Shift+Z redoes. The browser holds one plan at a time, so
-use File to save and open others. It asks before it replaces any work.
+Escape cancels it. A zoomed map follows the cursor. Ctrl+Z undoes and Ctrl+Shift+Z redoes. The
+browser holds one plan at a time, so use File to save and open others. It asks before it replaces any
+work.
 
 Erasing or shrinking asks first if it would take a kept tree, and gives the kept trees' tags. A no
 changes nothing. If another tab keeps more of them meanwhile, it asks again.
@@ -63,7 +64,7 @@ site/src/app.stet.
 | Each plant has a tag, which no other plant has. | staking |
 | Fixing changes no plant's tag, and neither it nor renumbering changes the layout or a mark. | plot |
 | While the tags are fixed, no edit of the plot changes a plant's tag, and a new plant's number is above all that its species has had. | plot |
-| No control on the page hands a fixed tag to another plant, except by replacing the whole plan, Undo or Redo. The tags are renumbered only after a yes. | app, plot |
+| No control on the page hands a fixed tag to another plant. That leaves out marking, moving, renumbering, replacing the whole plan, Undo and Redo. Renumbering needs a yes. | app |
 | The staking lines have every plant once, at its place and with its tag's number, and have no other stakes. | staking, runs |
 | The removal calendar has each year's proposed trees, all of them and each once, under that year. No tag on it belongs to a kept tree, timber or cocoa. The "Never remove" list has just the kept shade trees. | cutting |
 | The order has one line for each species that's planted, with a plant for every stake, plus spares that are rounded up. | order |
@@ -79,8 +80,8 @@ site/src/app.stet.
   as "B9–B11" and "9 m to 15 m, every 3 m" is only tested, by reading the words back on random plots.
   So is showing each list whole, on a plan that's worked out by hand and on a large printout.
 - That the Keep, Select and Erase tools pass on just the tree or the box that was pointed at is only
-  tested, as is telling a click from a drag. So is that marks and fixed tags outlast a reload, a file
-  and Undo.
+  tested, as is telling a click from a drag. So is that those controls do nothing else to a tag, and
+  that marks and fixed tags outlast a reload, a file and Undo.
 - That the question names just the kept trees that would go, and isn't asked if there are none, is
   only tested.
 - The claims in app.stet rest on Stet's experimental model of a page. They let off all that
@@ -92,11 +93,11 @@ outside the plot or too close to another, if a figure is out of its range, or if
 incomplete, give one tag to two plants, or go past the highest number that it records.
 
 **Only tested:** the model's arithmetic, against hand-worked figures and a floating-point version;
-the order in which several new plants are numbered; which tree goes first, and that tags have no say
-in it; which reason is shown for a tree that stays; where rows and grids go, and how many Fill plants;
-saving, files, asking before a plan is replaced, Undo and two tabs; and all else that the page draws
-and does. Printing is tested with Chromium's print styles. Its A4 pages have been looked at in a PDF,
-but not on paper.
+just which number each new plant gets; which tree goes first, and that tags have no say in it; which
+reason is shown for a tree that stays; where rows and grids go, and how many Fill plants; saving,
+files, asking before a plan is replaced, Undo and two tabs; and all else that the page draws and does.
+Printing is tested with Chromium's print styles. Its A4 pages have been looked at in a PDF, but not on
+paper.
 
 ## How it decides
 
@@ -127,8 +128,9 @@ but not on paper.
 - There are no old trees. Everything, kept or not, is planted in year 1 and is in the nursery order.
 - A pan or a pinch begins on bare ground, with Select or Keep, so on a crowded plot the zoom buttons
   are easier.
-- A side is 10 to 100 m. On a full hectare at 3 m spacing, an edit takes about half a second, and
-  closer spacings take a few seconds. Its tags are tiny on the printed map, so go by the staking table.
+- A side is 10 to 100 m. On a full hectare at 3 m spacing, an edit takes about half a second, or a
+  little over a second with 40 m crowns. At 1 m it takes a few seconds, and Fill up to 20. A hectare's
+  tags are tiny on the printed map, so go by the staking table.
 
 ## The code
 

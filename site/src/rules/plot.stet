@@ -53,8 +53,9 @@ pub type Plot {
   // No edit loses a kept tree or its mark, including one that's added later. The exceptions are
   // those that the grower aims at a tree, and each says just which plants it touches.
   claim every method except [move, erase, set_kept] { @has_kept_trees_of(old self) }
-  // Nor does any change a fixed tag, or hand it on. A moved plant takes its tag with it.
+  // Nor does any hand a fixed tag on. `move` says for itself that the plant takes its tag along.
   claim every method except [move, release_tags] { @has_fixed_tags_of(old self) }
+  // And a plant that stays where it is keeps its tag.
   claim every method except [release_tags] {
     every was in old @plants {
       every plant in @plants {
