@@ -1,7 +1,7 @@
 // Pans a zoomed map, so that the keyboard's cursor stays in view.
+import page
 import extra/gestures { Motion }
 import extra/zoomable/zoom { Extent, Zoom, drawn_at }
-import page
 import ../state/editor
 import ./frame { Frame }
 
