@@ -14,7 +14,8 @@ It's written in Stet, whose pages are experimental. It has been tried only in Ch
 ## Using it
 
 1. **Plant.** Start from the example, or from File → Start an empty plot. Choose a species, then
-   click for one plant, drag for a row, or fill the plot.
+   click for one plant, drag for a row, or fill the plot. Put in the old trees with "Already
+   standing".
 2. **Correct the figures** under Crowns, Targets and Plot.
 3. **Move the year slider,** or press Play. Click a cocoa tree to see its shade in every year, or a
    shade tree to see why it stays or goes.
@@ -27,11 +28,32 @@ Escape cancels it. A zoomed map follows the cursor. Ctrl+Z undoes and Ctrl+Shift
 browser holds one plan at a time, so use File to save and open others. It asks before it replaces any
 work.
 
-Erasing or shrinking asks first if it would take a kept tree, and gives the kept trees' tags. A no
-changes nothing. If another tab keeps more of them meanwhile, it asks again.
+Erasing, shrinking or placing an old tree asks first if it would take a kept tree, and gives the kept
+trees' tags. A no changes nothing. If another tab keeps more of them meanwhile, it asks again.
+
+A length may be typed with a decimal point or a decimal comma. Counts are written as in 1,089.
 
 A finger moves a plant only once it has tapped it, so that scrolling moves nothing. A pointer that's
 beyond the plot's edge counts as on the edge.
+
+## Old trees
+
+- "Already standing" places one old tree for each click, and opens its panel. A drag places none. It
+  can be any shade species, or Other, for a forest or fruit tree. Cocoa can't be old.
+- Placing one takes out the planned plants that are less than 1 m away, and names them by the tags
+  that they had. One Undo reverses it all. Less than 1 m from another old tree, it's refused. Moving
+  one needs room, as for any plant.
+- A shade tree's panel switches it between planned and old, with the same tag, place and keep mark.
+  Switching to planned forgets its width. An Other tree is always old.
+- Its width today is 1 to 40 m, and starts at its species' full width. An Other tree starts at 10 m,
+  and has its own shade, which starts at 50%, and a name if it's given one.
+- Year 1 has that width. Each later year adds the species' full width divided by its years to grow, up
+  to the full width, with the total rounded down to 0.1 m. A wider tree stays as it is, as does an
+  Other tree. Changes under Crowns never alter the width today.
+- Old trees share their species' numbering, and Other's tags begin with O. Keep, Erase and shrinking
+  work as on any tree. The counts under Plant leave them out.
+- They're never staked or ordered. The staking plan shows them as landmarks, and lists them. The
+  calendar gives each year's trees line by line, so that those with no stake can be found.
 
 ## Tags
 
@@ -110,11 +132,12 @@ paper.
   made, and all other trees as standing.
 - Cocoa that's already short loses no shade: no tree that gives it any is removed.
 - Each year, bananas are considered before gliricidia, and within each, those that add the most
-  excess shade come first. A temporary tree that does no harm stays for good.
-- A tree that goes in year 1 has a stake, so it's still ordered. Year 1's panel and the nursery order
-  say how many there are, if any, and suggest planting fewer.
+  excess shade come first. In year 1, all planned trees come before any old one. A temporary tree
+  that does no harm stays for good. Timber and Other trees are never proposed.
+- A planned tree that goes in year 1 has a stake, so it's still ordered. Year 1's panel and the
+  nursery order say how many there are, if any. "Leave them out" erases just those, and can be undone.
 - Fill replaces that species with a grid, slid to fit between what's there. Fill and Clear spare kept
-  trees.
+  trees and old ones.
 - Filling with cocoa never plants fewer than its grid for an empty plot would, less the spots that
   have no room.
 
@@ -125,7 +148,7 @@ paper.
   plot.
 - Height, slope, seasons, neighbors' trees and deaths are left out. A banana stands, by its suckers,
   until it's removed.
-- There are no old trees. Everything, kept or not, is planted in year 1 and is in the nursery order.
+- Everything that isn't old is planted in year 1. An old tree is placed to the nearest half meter.
 - A pan or a pinch begins on bare ground, with Select or Keep, so on a crowded plot the zoom buttons
   are easier.
 - A side is 10 to 100 m. On a full hectare at 3 m spacing, an edit takes about half a second, or a
