@@ -16,6 +16,7 @@
 .gliricidia { --tint: #4fb58b }
 .terminalia { --tint: #45913d }
 .mahogany { --tint: #1a6651 }
+.other { --tint: #8a8f2a }
 .too_little { --tint: #f5a30b }
 .in_range { --tint: #7a4a2c }
 .too_much { --tint: #3d55d1 }

@@ -3,13 +3,18 @@ import json
 import test_tabs { BrowserTab, css, open_blank_tab }
 import ./rules/ground { Spot }
 import ./rules/plan { Plan }
-import ./rules/plot { Plot }
+import ./rules/plot { OldTree, Plant, Plot }
+import ./rules/shade { CrownWidth }
 import ./rules/species { Species }
 import ./rules/targets { Target, Targets }
 
 pub const storage_key = "cocoa-shade-plan"
 
 pub fn at(x: Int, y: Int) -> Spot { Spot { x, y } }
+
+pub fn old_tree(species: Species, spot: Spot, width: CrownWidth) -> Plant {
+  Plant { spot, species, today: OldTree { width } }
+}
 
 pub fn open_with(plan: Plan) -> BrowserTab {
   tab = open_blank_tab()

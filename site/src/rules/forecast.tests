@@ -5,13 +5,13 @@ import ./ground { Spot }
 import ./outlook { status_in }
 import ./plot { Plot }
 import ./shade { Crown, shade_under }
-import ./species { Species }
+import ./species { Plantable, Species, plantable }
 import ./targets { Target, Targets }
 
 // A small, crowded plot, so that crowns overlap and most runs remove something.
 fn crowded_plan(seed: u32) -> Plan {
   var rng = random.new(seed), plan = Plan { plot: Plot(120, 120) }
-  choices: List<Species> = [:cocoa, :cocoa, :banana, :banana, :banana, :gliricidia] + Species.all
+  choices: List<Plantable> = [:cocoa, :cocoa, :banana, :banana, :banana, :gliricidia] + plantable
   for _ in 0..40 {
     spot = Spot { x: rng.below(121), y: rng.below(121) }
     plan.plot.add(Plant {

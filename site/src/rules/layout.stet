@@ -1,14 +1,14 @@
 // Where the plants of a row or a grid go.
 import ./ground { Meters, Spot }
 import ./plot { Plot }
-import ./species { Species }
+import ./species { Plantable }
 
 pub type Spacing = Meters where 1.0 <= it <= 50.0, "Enter a spacing from 1 to 50 m."
 
-pub table usual_spacing(species: Species) -> Spacing {
-  :cocoa or :banana        => 3.0
-  :gliricidia              => 6.0
-  :terminalia or :mahogany => 12.0
+pub table usual_spacing(species: Plantable) -> Spacing {
+  :cocoa or :banana => 3.0
+  :gliricidia       => 6.0
+  else              => 12.0
 }
 
 // A row begins at `from`, and runs along or across the plot, whichever is nearer to `toward`.
@@ -26,10 +26,12 @@ pub fn row(from: Spot, toward: Spot, spacing: Spacing) -> List<Spot> {
 
 // Replaces a species with a grid of it, so that trying another spacing doesn't pile one grid on
 // another. Returns how many spots had no room.
-pub fn fill(edit plot: Plot, species: Species, spacing: Spacing) -> ignorable Int {
+pub fn fill(edit plot: Plot, species: Plantable, spacing: Spacing) -> ignorable Int {
   claim plot.width == old plot.width and plot.length == old plot.length
   claim every plant in old plot.plants {
-    if plant.is_kept or plant.species != species { plot.plants.has(plant) }
+    if plant.is_kept or plant.today is not none or plant.species != species {
+      plot.plants.has(plant)
+    }
   }
 
   plot.erase_species(species)

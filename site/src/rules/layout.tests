@@ -1,5 +1,7 @@
 import random
+import ../helpers { old_tree }
 import ./plot { Side }
+import ./species { plantable }
 
 fn at(x: Int, y: Int) -> Spot { Spot { x, y } }
 
@@ -82,7 +84,7 @@ test "cocoa gets at least an empty plot's grid, less the spots that have no room
 
   for _ in 0..rng.below(12) {
     spot = at(rng.below(plot.width + 1), rng.below(plot.length + 1))
-    plot.add_all(Species.all[rng.below(Species.all.size)], [spot])
+    plot.add_all(plantable[rng.below(plantable.size)], [spot])
   }
 
   trees = plot.shade_trees()
@@ -96,4 +98,17 @@ test "cocoa still goes between bananas that have taken its spots" {
   fill(edit plot, :banana, 3.0)
   expect fill(edit plot, :cocoa, 3.0) == 0
   expect plot.cocoa() == [30, 60, 90].flat_map(y => [30, 60, 90].map(x => at(x, y)))
+}
+
+test "filling and clearing spare an old tree, and cocoa gives it room" {
+  var plot = Plot(360, 240)
+  tree = old_tree(:mahogany, at(45, 45), 9.5)
+  plot.add(tree)
+  fill(edit plot, :mahogany, 12.0)
+  expect plot.plants.size > 1
+  plot.erase_species(:mahogany)
+  expect plot.plants == [tree]
+  fill(edit plot, :cocoa, 3.0)
+  expect plot.cocoa().size >= 95
+  expect plot.cocoa().all(spot => spot.squared_distance(tree.spot) >= 100)
 }

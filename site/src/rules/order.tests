@@ -8,5 +8,6 @@ test "each species' spares are rounded up" {
 expect nursery_order([], 10) == []
 
 test "each species that's planted has one line" {
-  expect nursery_order(example_plan().plot.plants, 0).map(line => line.species) == Species.all
+  expect nursery_order(example_plan().plot.plants, 0).map(line => line.species)
+    == [:cocoa, :banana, :gliricidia, :terminalia, :mahogany]
 }

@@ -1,7 +1,8 @@
 // The plot, and what's staked out on it.
 import json { Json }
 import ./ground { Area, Spot, longest_side }
-import ./species { Species }
+import ./shade { CrownWidth, Density }
+import ./species { Plantable, Species }
 import ./staking { draft_numbers, tag_on }
 
 // Two planting holes need a meter between them.
@@ -11,11 +12,24 @@ pub type Side = Int where 100 <= it <= longest_side
 
 pub type TagNumber = Int where it >= 1
 
+// A tree that's already standing, as it is today. Only an Other tree goes by its own `density` and
+// `name`, and the rest by their species'.
+pub data OldTree { width: CrownWidth, density: Density = 50, name: Text = "" }
+
 // No two plants share a spot, so the spot says which plant is meant. `number` is the one on its
-// tag, and is none in a draft, whose tags are counted afresh from the northwest corner.
-pub data Plant { spot: Spot, species: Species, is_kept: Bool = false, number: TagNumber? = none }
+// tag, and is none in a draft, whose tags are counted afresh from the northwest corner. `today` is
+// none for a plant that's only planned.
+pub data Plant {
+  spot: Spot,
+  species: Species,
+  is_kept: Bool = false,
+  number: TagNumber? = none,
+  today: OldTree? = none,
+} where if today is none { species != :other } else { species != :cocoa }
 
 pub fn Plant.is_cocoa(self) -> Bool { @species == :cocoa }
+
+pub fn Plant.is_old(self) -> Bool { @today is not none }
 
 fn are_apart(a: Spot, b: Spot) -> Bool { a.squared_distance(b) >= least_gap * least_gap }
 
@@ -176,12 +190,12 @@ pub fn Plot.add(edit self, plant: Plant) -> ignorable Bool {
 
 // Plants each spot that has room, and returns how many had none. Fixed tags are given out from the
 // northwest corner, whichever way a row was drawn.
-pub fn Plot.add_all(edit self, species: Species, spots: [Spot]) -> ignorable Int {
+pub fn Plot.add_all(edit self, species: Plantable, spots: [Spot]) -> ignorable Int {
   claim (old @plants).is_prefix_of(@plants) and @has_size_of(old self)
   claim @plants.size == old @plants.size + spots.size - result
   claim every spot in spots { not @has_room(spot) }
   claim every plant in @plants[old @plants.size..] {
-    plant.species == species and spots.has(plant.spot) and not plant.is_kept
+    plant.species == species and spots.has(plant.spot) and not plant.is_kept and plant.today is none
   }
 
   var skipped = 0
@@ -225,12 +239,14 @@ pub fn Plot.erase(edit self, area: Area) {
   @plants.retain(plant => not area.has(plant.spot))
 }
 
-// Trees that are marked to keep stay.
+// Old trees stay, and so do those that are marked to keep.
 pub fn Plot.erase_species(edit self, species: Species) {
-  claim @plants == (old @plants).filter(plant => plant.is_kept or plant.species != species)
+  claim @plants == (old @plants).filter(
+    plant => plant.is_kept or plant.today is not none or plant.species != species
+  )
   claim @has_size_of(old self)
 
-  @plants.retain(plant => plant.species != species or plant.is_kept)
+  @plants.retain(plant => plant.species != species or plant.is_kept or plant.is_old())
 }
 
 pub fn Plot.set_kept(edit self, spot: Spot, is_kept: Bool) {
@@ -241,6 +257,21 @@ pub fn Plot.set_kept(edit self, spot: Spot, is_kept: Bool) {
 
   index = @plants.find_where(plant => plant.spot == spot) else return
   @plants[index].is_kept = is_kept
+}
+
+// Makes a tree old with these figures, or planned if there are none. Cocoa is always planned, and
+// an Other tree always old.
+pub fn Plot.set_today(edit self, spot: Spot, today: OldTree?) {
+  claim @plants.size == old @plants.size and @has_size_of(old self) and @issued == old @issued
+  claim every i, plant in old @plants {
+    may_change = plant.species != :cocoa and (plant.species != :other or today is not none)
+    @plants[i] == if plant.spot == spot and may_change { Plant { ..plant, today } } else { plant }
+  }
+
+  index = @plants.find_where(plant => plant.spot == spot) else return
+  species = @plants[index].species
+  if species == :cocoa or species == :other and today is none { return }
+  @plants[index].today = today
 }
 
 // Plants that fall outside the new edges are dropped.
@@ -278,7 +309,9 @@ pub fn Plot.release_tags(edit self) {
 // Whether the plots differ in nothing but their tags.
 spec fn Plot.has_layout_of(self, other: Plot) -> Bool {
   @has_size_of(other) and @plants.size == other.plants.size and every i, plant in other.plants {
-    @plants[i].is_in_place_of(plant) and @plants[i].is_kept == plant.is_kept
+    @plants[i].is_in_place_of(plant)
+      and @plants[i].is_kept == plant.is_kept
+      and @plants[i].today == plant.today
   }
 }
 

@@ -1,4 +1,5 @@
 import json
+import ../helpers { old_tree }
 
 fn at(x: Int, y: Int) -> Spot { Spot { x, y } }
 
@@ -81,4 +82,58 @@ test "a saved plot is refused if it gives a tag twice, or would come to" {
     (`"issued"`, `"unknown"`),
   )
   expect json.try_decode<Plot>(saved.replace(sound, damaged)) is none
+}
+
+test "a tree is switched with its tag and its mark, but cocoa stays planned and an Other tree old" {
+  var plot = Plot(100, 100)
+  plot.add_all(:cocoa, [at(20, 20)])
+  plot.add(old_tree(:other, at(40, 20), 10.0))
+  plot.add(Plant { spot: at(60, 20), species: :banana, is_kept: true })
+  plot.fix_tags()
+  (before, today) = (copy plot, OldTree { width: 3.0 })
+  plot.set_today(at(20, 20), today)
+  plot.set_today(at(40, 20), none)
+  plot.set_today(at(80, 20), today)
+  expect plot == before
+  plot.set_today(at(60, 20), today)
+  expect plot.plants[2]
+    == Plant { spot: at(60, 20), species: :banana, is_kept: true, number: 1, today }
+  plot.set_today(at(60, 20), none)
+  expect plot == before
+}
+
+test "a saved plot is refused for old cocoa, a planned Other tree or a figure out of range" {
+  var plot = Plot(100, 100)
+  plot.add(old_tree(:banana, at(20, 20), 4.0))
+  plot.add(Plant {
+    spot: at(40, 20),
+    species: :other,
+    today: OldTree { width: 12.5, density: 60, name: "Iroko" },
+  })
+
+  plot.add_all(:mahogany, [at(60, 20)])
+  saved = json.encode(plot)
+  expect json.decode<Plot>(saved) == plot
+
+  (sound, damaged) = each(
+    (`"banana"`, `"cocoa"`),
+    (`"mahogany"`, `"other"`),
+    (`"width":4.0`, `"width":0.9`),
+    (`"width":12.5`, `"width":40.1`),
+    (`"width":12.5,`, ""),
+    (`"density":60`, `"density":0`),
+    (`"density":60`, `"density":100`),
+  )
+  expect json.try_decode<Plot>(saved.replace(sound, damaged)) is none
+}
+
+test "a plot that was saved before there were old trees has none, and keeps its fixed tags" {
+  plants = `"plants":[{"spot":{"x":20,"y":20},"species":"banana","is_kept":false,"number":1}]`
+  highest = `[["cocoa",0],["banana",1],["gliricidia",0],["terminalia",0],["mahogany",0]]`
+  var plot = json.decode<Plot>(
+    `{"width":100,"length":100,` + plants + `,"issued":{"highest":` + highest + `}}`
+  )
+  expect plot.plants == [Plant { spot: at(20, 20), species: :banana, number: 1 }]
+  plot.add(old_tree(:other, at(50, 50), 10.0))
+  expect plot.plants[1].number == 1
 }

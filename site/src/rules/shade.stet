@@ -27,6 +27,7 @@ table usual_crown(species: Species) -> Crown {
   :gliricidia => Crown { width: 7.0, years: 3, density: 30 }
   :terminalia => Crown { width: 16.0, years: 8, density: 25 }
   :mahogany   => Crown { width: 15.0, years: 12, density: 25 }
+  :other      => Crown { width: 10.0, years: 1, density: 50 }
 }
 
 // The crown of each species. Only those that the grower has edited are stored.

@@ -1,14 +1,20 @@
-// What can be planted.
+// What can grow on a plot.
 
 // Only a temporary tree is ever proposed for removal.
 pub type Role = crop | temporary | timber
 
 // They're listed from the shortest to the tallest. `letter` begins the tag on each of the species'
-// stakes.
+// stakes. An Other tree is a forest or fruit tree that's already standing, and stays as timber
+// does.
 pub table Species | label: Str   | letter: Str | role: Role | sold_as: Str {
   cocoa           | "Cocoa"      | "C"         | :crop      | "seedlings"
   banana          | "Banana"     | "B"         | :temporary | "suckers"
   gliricidia      | "Gliricidia" | "G"         | :temporary | "cuttings"
   terminalia      | "Terminalia" | "T"         | :timber    | "seedlings"
   mahogany        | "Mahogany"   | "M"         | :timber    | "seedlings"
+  other           | "Other"      | "O"         | :timber    | ""
 }
+
+pub type Plantable = Species where it != :other
+
+pub const plantable: List<Plantable> = [:cocoa, :banana, :gliricidia, :terminalia, :mahogany]

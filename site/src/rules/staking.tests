@@ -1,7 +1,8 @@
 import random
-import ../helpers { at }
+import ../helpers { at, old_tree }
 import ./ground { Area, Meters }
 import ./layout { fill, row }
+import ./species { Plantable, plantable }
 
 test "lines and tags follow the walk, whatever order things were planted in" {
   var plot = Plot(300, 100)
@@ -14,9 +15,11 @@ test "lines and tags follow the walk, whatever order things were planted in" {
 
 test "each species has its own letter, and is numbered from 1" {
   var plot = Plot(100, 100)
-  for i, species in Species.all { plot.add_all(species, [at(i * 10, 50), at(i * 10, 20)]) }
+  for i, species in plantable { plot.add_all(species, [at(i * 10, 50), at(i * 10, 20)]) }
+  for y in [50, 20] { plot.add(old_tree(:other, at(90, y), 10.0)) }
+  plot.add(old_tree(:mahogany, at(90, 35), 10.0))
   expect plot.plants.map(plant => tags(plot)[plant.spot]).join(" ")
-    == "C2 C1 B2 B1 G2 G1 T2 T1 M2 M1"
+    == "C2 C1 B2 B1 G2 G1 T2 T1 M3 M1 O2 O1 M2"
 }
 
 // Rows at odd spacings on a few lines, so that they interleave and break each other's runs. Half
@@ -92,8 +95,8 @@ data Place { x: Peg, y: Peg }
 fn Place.spot(self) -> Spot { at(@x * 30, @y * 30) }
 
 type Step =
-  | plant_row(Species, Place, Place)
-  | fill_plot(Species)
+  | plant_row(Plantable, Place, Place)
+  | fill_plot(Plantable)
   | move(Place, Place)
   | erase(Place, Place)
   | clear(Species)

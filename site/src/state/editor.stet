@@ -3,7 +3,7 @@
 import ../rules/ground { Area, Offset, Spot }
 import ../rules/layout { row }
 import ../rules/plot { Plant }
-import ../rules/species { Species }
+import ../rules/species { Plantable }
 import ./document
 import ./planting
 
@@ -11,7 +11,7 @@ import ./planting
 pub const snap = 5
 const reach = 12
 
-pub type Tool = select | keep | erase | plant(Species)
+pub type Tool = select | keep | erase | plant(Plantable)
 
 // What letting go would do.
 pub type Intent =
@@ -20,7 +20,7 @@ pub type Intent =
   | move(Plant, to: Spot)
   | toggle_kept(Plant)
   | erase(Area)
-  | plant(Species, spots: List<Spot>)
+  | plant(Plantable, spots: List<Spot>)
 
 // It becomes a drag once the pointer is `slack` away, so that a click that slips is still a click.
 data Press { spot: Spot, slack: Offset = snap, is_touch: Bool = false }

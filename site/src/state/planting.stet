@@ -5,33 +5,33 @@ import ../rules/cutting { tag_list, tagged }
 import ../rules/ground { Area, Spot }
 import ../rules/layout { Spacing, usual_spacing }
 import ../rules/plot { Plant, Plot, Side }
-import ../rules/species { Species }
+import ../rules/species { Plantable }
 import ./document
 
 const room_rule = "Each plant needs 1 m to itself."
 
-var spacings = Map<Species, Spacing>()
+var spacings = Map<Plantable, Spacing>()
 
-pub fn spacing_of(species: Species) -> Spacing {
+pub fn spacing_of(species: Plantable) -> Spacing {
   @spacings.get(species) else usual_spacing(species)
 }
 
-pub fn set_spacing(species: Species, spacing: Spacing) { @spacings[species] = spacing }
+pub fn set_spacing(species: Plantable, spacing: Spacing) { @spacings[species] = spacing }
 
-pub fn plant(species: Species, spots: [Spot]) {
+pub fn plant(species: Plantable, spots: [Spot]) {
   var skipped = 0
   document.change(plan => skipped = plan.plot.add_all(species, spots))
   report_skipped(skipped)
 }
 
-pub fn fill(species: Species) {
+pub fn fill(species: Plantable) {
   spacing = spacing_of(species)
   var skipped = 0
   document.change(plan => skipped = layout.fill(edit plan.plot, species, spacing))
   report_skipped(skipped)
 }
 
-pub fn clear(species: Species) { document.change(plan => plan.plot.erase_species(species)) }
+pub fn clear(species: Plantable) { document.change(plan => plan.plot.erase_species(species)) }
 
 pub action erase(area: Area) {
   skip if running

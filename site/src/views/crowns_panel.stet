@@ -1,14 +1,14 @@
 // The grower's own figures for each species' crown.
 import ../rules/ground { in_meters }
 import ../rules/shade { Crown }
-import ../rules/species { Species }
+import ../rules/species { Species, plantable }
 import ../state/calendar
 import ../state/document
 import ./marks { SpeciesName }
 
 pub view CrownsPanel() {
   <p class="muted">"These figures are only a start. Change them to match how trees grow here."</p>
-  for species in Species.all.filter(species => species != :cocoa) {
+  for species in plantable.filter(species => species != :cocoa) {
     <CrownFields species={species}/>
   }
 }

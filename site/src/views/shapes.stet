@@ -9,6 +9,7 @@ pub table crown_outline(species: Species) -> Str {
   :gliricidia => gliricidia_crown
   :terminalia => terminalia_crown
   :mahogany   => mahogany_crown
+  :other      => other_crown
 }
 
 // The mark on a cocoa tree. Each has its own shape, so that nobody has to go by color.
@@ -26,6 +27,7 @@ const banana_crown = rosette(8, 3.0, 71.0)
 const gliricidia_crown = rosette(13, 30.0, 58.0)
 const terminalia_crown = rosette(9, 41.0, 56.0)
 const mahogany_crown = rosette(17, 46.0, 52.0)
+const other_crown = rosette(6, 40.0, 59.0)
 const sun = star(8, 5.2, 8.5)
 
 // A ring of lobes, which meet at the radius `notch` and are pulled out toward the radius `pull`.

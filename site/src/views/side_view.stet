@@ -18,6 +18,7 @@ table trunk_height(species: Species) -> F64 {
   :gliricidia => 78.0
   :terminalia => 155.0
   :mahogany   => 185.0
+  :other      => 130.0
 }
 
 pub view SideView() {

@@ -1,7 +1,7 @@
 // The tools for working on the map.
 import icons { Icon }
 import ../rules/plot { count_of }
-import ../rules/species { Role, Species }
+import ../rules/species { Plantable, Role, plantable }
 import ../state/document
 import ../state/editor { Tool }
 import ../state/planting
@@ -24,7 +24,7 @@ pub view Toolbox() {
     </div>
     <h2>"Plant"</h2>
     <div class="species">
-      for species in Species.all {
+      for species in plantable {
         <ToolButton tool={:plant(species)} label="Plant {species.name}">
           <SpeciesIcon species={species}/>
           <span>{species.label}<small>{describe(species.role)}</small></span>
@@ -47,11 +47,13 @@ view ToolButton(tool: Tool, label: Str, children: view()) {
   </button>
 }
 
-view PlantingOptions(species: Species) {
+view PlantingOptions(species: Plantable) {
   // It counts as it's typed, since a finger can draw a row without leaving the field.
   var spacing = planting.spacing_of(species)
 
-  has_some = document.plot.plants.any(plant => plant.species == species and not plant.is_kept)
+  has_some = document.plot.plants.any(
+    plant => plant.species == species and not plant.is_kept and not plant.is_old()
+  )
 
   <div class="options">
     <label>
@@ -68,7 +70,7 @@ view PlantingOptions(species: Species) {
     <button
       class="small ghost"
       disabled={not has_some}
-      data-tip="Trees marked to keep stay"
+      data-tip="Old trees and those marked to keep stay"
       on.click={planting.clear(species)}
     >
       "Clear {species.name}"
