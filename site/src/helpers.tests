@@ -128,3 +128,18 @@ pub fn overplanted_plan() -> Plan {
   plot.add_all(:banana, [at(50, 40), at(40, 50), at(60, 50), at(50, 60)])
   Plan { plot }
 }
+
+// The same four bananas, of which B1, to the north, is old.
+pub fn old_banana_plan() -> Plan {
+  var plan = overplanted_plan()
+  plan.plot.set_today(at(50, 40), plan.crowns.old_tree(:banana))
+  plan
+}
+
+// One cocoa tree, 4 m west of an old mahogany that's 5 m wide today.
+pub fn old_mahogany_plan() -> Plan {
+  var plot = Plot(200, 200)
+  plot.add_all(:cocoa, [at(100, 100)])
+  plot.add(old_tree(:mahogany, at(140, 100), 5.0))
+  Plan { plot }
+}

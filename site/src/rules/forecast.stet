@@ -7,44 +7,44 @@ import ./thinning { Season, protects_cocoa, thin }
 
 // Returns a season for each year, beginning with year 1.
 pub fn forecast(plan: Plan) -> List<Season> {
-  spec planted = plan.plot.shade_trees()
+  spec at_first = plan.plot.shade_trees()
   claim result.size == last_year
 
   // Each year begins with what the year before left, and keeps the rules by its own target.
   claim every i in 0..last_year {
-    result[i].keeps_the_rules(left_after(planted, result[..i]), plan.conditions(), i + 1)
+    result[i].keeps_the_rules(left_after(at_first, result[..i]), plan.conditions(), i + 1)
   }
 
   // A forecast that skipped a year's thinning would keep those rules too, but not this one.
   claim every i in 0..last_year {
-    result[i].has_its_reasons(left_after(planted, result[..i]), plan.conditions(), i + 1)
+    result[i].has_its_reasons(left_after(at_first, result[..i]), plan.conditions(), i + 1)
   }
 
-  // The trees that stand are those planted, less those removed so far.
+  // The trees that stand are the old ones and those planted, less those removed so far.
   claim every i in 0..last_year {
-    is_permutation(result[i].standing + removed_in(result[..i + 1]), planted)
+    is_permutation(result[i].standing + removed_in(result[..i + 1]), at_first)
   }
 
   // All the removals so far, taken together, leave the cocoa its minimum in this year and later
   // ones.
   claim every i in 0..last_year {
-    protects_cocoa(planted, result[i].standing, plan.conditions(), i + 1)
+    protects_cocoa(at_first, result[i].standing, plan.conditions(), i + 1)
   }
 
   var seasons = List<Season>(), stand = Stand(plan.plot.shade_trees(), plan.conditions())
   for year in 1..=last_year {
-    invariant seasons.size == year - 1 and stand.trees == left_after(planted, seasons)
+    invariant seasons.size == year - 1 and stand.trees == left_after(at_first, seasons)
     invariant identical(stand.conditions, plan.conditions())
-    invariant is_permutation(stand.trees + removed_in(seasons), planted)
-    invariant protects_cocoa(planted, stand.trees, plan.conditions(), year)
+    invariant is_permutation(stand.trees + removed_in(seasons), at_first)
+    invariant protects_cocoa(at_first, stand.trees, plan.conditions(), year)
     invariant every i in 0..seasons.size {
-      seasons[i].keeps_the_rules(left_after(planted, seasons[..i]), plan.conditions(), i + 1)
-        and seasons[i].has_its_reasons(left_after(planted, seasons[..i]), plan.conditions(), i + 1)
+      seasons[i].keeps_the_rules(left_after(at_first, seasons[..i]), plan.conditions(), i + 1)
+        and seasons[i].has_its_reasons(left_after(at_first, seasons[..i]), plan.conditions(), i + 1)
     }
 
     invariant every i in 0..seasons.size {
-      is_permutation(seasons[i].standing + removed_in(seasons[..i + 1]), planted)
-        and protects_cocoa(planted, seasons[i].standing, plan.conditions(), i + 1)
+      is_permutation(seasons[i].standing + removed_in(seasons[..i + 1]), at_first)
+        and protects_cocoa(at_first, seasons[i].standing, plan.conditions(), i + 1)
     }
 
     seasons.push(thin(edit stand, year))
@@ -53,8 +53,8 @@ pub fn forecast(plan: Plan) -> List<Season> {
   seasons
 }
 
-spec fn left_after(planted: [Plant], seasons: [Season]) -> [Plant] {
-  if seasons.is_empty() { planted } else { seasons[seasons.size - 1].standing }
+spec fn left_after(at_first: [Plant], seasons: [Season]) -> [Plant] {
+  if seasons.is_empty() { at_first } else { seasons[seasons.size - 1].standing }
 }
 
 pub spec fn removed_in(seasons: [Season]) -> [Plant] { seasons.flat_map(season => season.removed) }
@@ -74,9 +74,10 @@ pub proof fn kept_trees_outlast_the_plan(plan: Plan, tree: Plant, year: Year) {
   }
 }
 
-// So is their timber. The species are named here, so that this doesn't rest on the table of roles.
+// So are their timber and their forest and fruit trees. The species are named here, so that this
+// doesn't rest on the table of roles.
 pub proof fn timber_outlasts_the_plan(plan: Plan, tree: Plant, year: Year) {
-  require plan.plot.plants.has(tree) and tree.species is :terminalia | :mahogany
+  require plan.plot.plants.has(tree) and tree.species is :terminalia | :mahogany | :other
   claim if forecast(plan) returns seasons { seasons[year - 1].standing.has(tree) }
 
   if forecast(plan) returns seasons {

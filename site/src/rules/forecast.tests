@@ -1,14 +1,15 @@
 import random
-import ../helpers { at, rising_plan, rising_targets }
+import ../helpers { at, old_banana_plan, old_mahogany_plan, old_tree, rising_plan, rising_targets }
 import ./example { example_plan }
-import ./ground { Spot }
+import ./ground { Meters, Spot }
 import ./outlook { status_in }
-import ./plot { Plot }
-import ./shade { Crown, shade_under }
+import ./plot { OldTree, Plot }
+import ./shade { Crown, Crowns, shade_under }
 import ./species { Plantable, Species, plantable }
 import ./targets { Target, Targets }
 
-// A small, crowded plot, so that crowns overlap and most runs remove something.
+// A small, crowded plot, so that crowns overlap and most runs remove something. Half of these
+// plots have old trees.
 fn crowded_plan(seed: u32) -> Plan {
   var rng = random.new(seed), plan = Plan { plot: Plot(120, 120) }
   choices: List<Plantable> = [:cocoa, :cocoa, :banana, :banana, :banana, :gliricidia] + plantable
@@ -23,7 +24,31 @@ fn crowded_plan(seed: u32) -> Plan {
 
   minimum = rng.below(60)
   plan.targets.bearing = Target { minimum, maximum: minimum + rng.below(30) }
+  if rng.below(2) == 0 { return plan }
+
+  for i, tree in plan.plot.shade_trees() {
+    width = Meters.units(10 + rng.below(if i % 7 == 0 { 391 } else { 70 }))
+    if rng.below(3) == 0 { plan.plot.set_today(tree.spot, OldTree { width }) }
+  }
+
+  today = OldTree { width: Meters.units(10 + rng.below(150)), density: 1 + rng.below(99) }
+  plan.plot.add(Plant { spot: at(rng.below(121), rng.below(121)), species: :other, today })
   plan
+}
+
+// A crown's width in decimeters, with an old tree's growth added a year at a time.
+fn plain_width(crown: Crown, tree: Plant, year: Int) -> Int {
+  full = crown.width.units
+  today = tree.today else return full * min(year, crown.years) / crown.years
+  if tree.species == :other { return today.width.units }
+
+  // A decimeter has as many parts as the crown takes years, so nothing is rounded on the way.
+  var parts = today.width.units * crown.years
+  for _ in 1..year {
+    if parts < full * crown.years { parts = min(parts + full, full * crown.years) }
+  }
+
+  parts / crown.years
 }
 
 // The shade model again, by multiplying shares of light in floating point.
@@ -31,10 +56,16 @@ fn plain_shade(plan: Plan, trees: [Plant], spot: Spot, year: Int) -> F64 {
   var light = 1.0
   for tree in trees {
     crown = plan.crowns.get(tree.species)
-    radius = F64(crown.width.units * min(year, crown.years) / crown.years) / 2.0
+    radius = F64(plain_width(crown, tree, year)) / 2.0
+    density = if tree.species == :other and tree.today is some(own) {
+      own.density
+    } else {
+      crown.density
+    }
+
     distance = F64(tree.spot.x - spot.x).hypot(F64(tree.spot.y - spot.y))
     weight = max(0.0, 1.0 - (distance / radius).pow(2.0) / 2.0)
-    light *= (1.0 - F64(crown.density) / 100.0).pow(weight)
+    light *= (1.0 - F64(density) / 100.0).pow(weight)
   }
 
   100.0 * (1.0 - light)
@@ -141,11 +172,14 @@ fn plain_removals(plan: Plan) -> List<List<Spot>> {
       (spot, max(0, shade_under(canopy.cover(trees, spot)) - plan.targets.in_year(year).maximum))
     })
 
-    in_turn = trees.sorted_by(tree => {
+    by_blame = trees.sorted_by(tree => {
       blame = plan.plot.cocoa().sum(spot => excess[spot] * canopy.cast(tree, spot))
       (Int(tree.species), -blame, tree.spot.y, tree.spot.x)
     })
 
+    (planned, old_trees) =
+      (by_blame.filter(tree => tree.today is none), by_blame.filter(tree => tree.today is not none))
+    in_turn = if year == 1 { planned + old_trees } else { by_blame }
     var removed = List<Spot>()
     for tree in in_turn {
       if not plainly_goes(plan, trees, tree, year) { continue }
@@ -212,4 +246,73 @@ test "a tree that's said to be needed leaves cocoa short then, and in no year be
         == (then == first)
     }
   }
+}
+
+test "an old tree's width is the plain model's, whatever its crown" (crown: Crown, today: OldTree) {
+  for species in [Species.banana, :other] {
+    (tree, crowns) = (
+      Plant { spot: at(0, 0), species, today },
+      Crowns { edited: Map.of([species], it => (it, crown)) },
+    )
+    for year in 1..=20 {
+      expect Canopy(crowns, year).width_of(tree) == plain_width(crown, tree, year)
+    }
+  }
+}
+
+fn widths_of_old_mahogany(plan: Plan) -> List<Int> {
+  List.filled_by(20, i => Int(Canopy(plan.crowns, i + 1).width_of(plan.plot.plants[1])))
+}
+
+test "an old mahogany grows from its width today, up to its species' full width" {
+  var plan = old_mahogany_plan()
+  expect widths_of_old_mahogany(plan) == [50, 62, 75, 87, 100, 112, 125, 137] + List.filled(12, 150)
+  shades = forecast(plan).map(season => season.shade[0])
+  expect shades[..3] == [0, 5, 12] and shades[7] < 22 and shades[8..].all(shade => shade == 22)
+
+  plan.crowns.edited[:mahogany] = Crown { ..plan.crowns.get(:mahogany), width: 10.0 }
+  expect widths_of_old_mahogany(plan) == [50, 58, 66, 75, 83, 91] + List.filled(14, 100)
+
+  plan.plot.set_today(at(140, 100), OldTree { width: 20.5 })
+  expect widths_of_old_mahogany(plan) == List.filled(20, 205)
+  expect forecast(plan).all(season => season.shade == [23])
+}
+
+// Each removal, as its year and its place.
+fn cuts(plan: Plan) -> List<(Int, Spot)> {
+  var found = List<(Int, Spot)>()
+  for i, spots in cut_spots(plan) { found.append(spots.map(spot => (i + 1, spot))) }
+  found
+}
+
+test "an old banana waits behind the planned ones in year 1, and in no other year" {
+  var plan = old_banana_plan()
+  expect cuts(plan) == [(1, at(40, 50)), (3, at(50, 40)), (6, at(60, 50))]
+  for tree in plan.plot.shade_trees() {
+    plan.plot.set_today(tree.spot, plan.crowns.old_tree(:banana))
+  }
+
+  expect cuts(plan)[0] == (1, at(50, 40))
+  plan.plot.set_kept(at(50, 40), true)
+  expect cuts(plan)[0] == (1, at(40, 50))
+}
+
+test "in year 1, even a planned gliricidia goes before an old banana" {
+  var plan = old_banana_plan()
+  plan.crowns.edited[:gliricidia] = plan.crowns.get(:banana)
+  for spot in [at(40, 50), at(60, 50)] { plan.plot.set_kept(spot, true) }
+  plan.plot.erase_species(:banana)
+  plan.plot.add_all(:gliricidia, [at(50, 60)])
+  expect cuts(plan)[..2] == [(1, at(50, 60)), (3, at(50, 40))]
+}
+
+test "old timber and Other trees stay, however much shade they give" {
+  var plan = Plan { plot: Plot(100, 100) }
+  plan.targets.bearing = Target { minimum: 0, maximum: 0 }
+  plan.plot.add_all(:cocoa, [at(50, 50)])
+  for i, species in [Species.gliricidia, :terminalia, :mahogany, :other] {
+    plan.plot.add(old_tree(species, at(30 + 10 * i, 60), 10.0))
+  }
+
+  expect forecast(plan)[19].standing.map(tree => tree.species) == [:terminalia, :mahogany, :other]
 }

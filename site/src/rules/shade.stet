@@ -4,12 +4,12 @@
 // quarters together. So a crown's effect is counted as cover, which does add up. Cover is optical
 // depth in thousandths: the light that gets through is e^(-cover / 1000).
 import ./ground { Meters, Spot }
-import ./plot { Plant }
+import ./plot { OldTree, Plant }
 import ./species { Species }
 
 pub const last_year = 20
 
-// Everything is planted at the start of year 1.
+// All that's planned is planted at the start of year 1.
 pub type Year = Int where 1 <= it <= last_year
 pub type Percent = Int where 0 <= it <= 100
 
@@ -37,13 +37,19 @@ pub fn Crowns.get(self, species: Species) -> Crown {
   @edited.get(species) else usual_crown(species)
 }
 
-// A crown in one year, with its width in decimeters and the cover beside its trunk.
-data Spread { width: u16, cover: u16 }
+// What an old tree starts as, until the grower has measured it.
+pub fn Crowns.old_tree(self, species: Species) -> OldTree { OldTree { width: @get(species).width } }
+
+// A crown in one year, with its width in decimeters and the cover beside its trunk. An old tree has
+// widened by `gain` since year 1, as far as `full_width` allows.
+data Spread { width: u16, cover: u16, gain: u16, full_width: u16 }
 
 fn Crown.spread(self, year: Year) -> Spread {
   Spread {
     width: u16(@width.units * min(year, @years) / @years),
     cover: cover_by_percent[@density],
+    gain: u16(@width.units * (year - 1) / @years),
+    full_width: u16(@width.units),
   }
 }
 
@@ -54,26 +60,58 @@ pub fn Canopy.new(crowns: Crowns, year: Year) -> Canopy {
   Canopy { spreads: Species.all.map(species => crowns.get(species).spread(year)) }
 }
 
+// The width of a tree that's planted in year 1.
 pub fn Canopy.width(self, species: Species) -> Int { @spreads[Int(species)].width }
+
+pub fn Canopy.width_of(self, tree: Plant) -> u16 {
+  spread = @spreads[Int(tree.species)]
+  today = tree.today else return spread.width
+  width = today.width.units
+  if tree.species == :other or width >= spread.full_width { return u16(width) }
+  u16(min(width + spread.gain, spread.full_width))
+}
+
+// An old tree's growth, in the grower's own figures.
+pub proof fn old_trees_grow_from_today(crowns: Crowns, tree: Plant, today: OldTree, year: Year) {
+  require tree.today == today
+
+  spec (start, crown) = (today.width.units, crowns.get(tree.species))
+  spec width = Canopy(crowns, year).width_of(tree)
+  claim width
+    == if tree.species == :other or start > crown.width.units {
+      start
+    } else {
+      min(crown.width.units, (start * crown.years + (year - 1) * crown.width.units) / crown.years)
+    }
+
+  // Whatever is typed under Crowns, it's as wide in year 1 as it was measured, and never narrower.
+  claim width >= start and (year > 1 or width == start)
+}
+
+fn Canopy.cover_beside(self, tree: Plant) -> u16 {
+  if tree.species == :other and tree.today is some(today) { return cover_by_percent[today.density] }
+  @spreads[Int(tree.species)].cover
+}
 
 // The cover that one tree gives a spot. The sun moves the shadow about during the day, so cover is
 // full at the trunk, half at the crown's edge, and gone at about 1.4 times the crown's radius.
 pub fn Canopy.cast(self, tree: Plant, spot: Spot) -> Int {
   claim 0 <= result <= 65_535
 
-  spread = @spreads[Int(tree.species)]
-  reach = Int(spread.width) * spread.width
+  width = Int(@width_of(tree))
+  reach = width * width
   nearness = reach - 2 * tree.spot.squared_distance(spot)
-  if nearness <= 0 { 0 } else { spread.cover * nearness / reach }
+  if nearness <= 0 { 0 } else { @cover_beside(tree) * nearness / reach }
 }
 
 // Whether the spot is within the tree's shadow. Beyond that, it casts nothing.
 pub fn Canopy.reaches(self, tree: Plant, spot: Spot) -> Bool {
-  2 * tree.spot.squared_distance(spot) < @width(tree.species) * @width(tree.species)
+  width = Int(@width_of(tree))
+  2 * tree.spot.squared_distance(spot) < width * width
 }
 
 pub spec fn Canopy.is_within(self, other: Canopy) -> Bool {
-  every species: Species { @width(species) <= other.width(species) }
+  every tree: Plant { @width_of(tree) <= other.width_of(tree) }
 }
 
 pub fn Canopy.cover(self, trees: [Plant], spot: Spot) -> Int {

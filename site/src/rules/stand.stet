@@ -128,7 +128,8 @@ pub fn Stand.remove(edit self, index: Size) -> Plant {
 }
 
 // Puts bananas before gliricidia, which is planted to outlast them. Within a species, the first are
-// those that cast the most on the cocoa that's furthest over its maximum.
+// those that cast the most on the cocoa that's furthest over its maximum. In year 1 all
+// planned trees come before any old one, since not planting is cheaper than cutting.
 pub fn Stand.sort_worst_first(edit self, year: Year) {
   claim is_permutation(@trees, old @trees) and identical(@conditions, old @conditions)
 
@@ -142,13 +143,13 @@ pub fn Stand.sort_worst_first(edit self, year: Year) {
   canopy = @conditions.canopy(year)
   @trees.sort_by(tree => {
     // A shadow ends within three quarters of its crown's width, so only the nearest rows count.
-    reach = canopy.width(tree.species) * 3 / 4
+    reach = Int(canopy.width_of(tree)) * 3 / 4
     north = excesses.partition_point(((spot, _)) => spot.y < tree.spot.y - reach)
     south = excesses.partition_point(((spot, _)) => spot.y <= tree.spot.y + reach)
     blame = excesses[north..south].sum(((spot, excess)) => excess * canopy.cast(tree, spot))
 
     // Ties go by place, so that the same layout always gets the same proposals.
-    (Int(tree.species), -blame, tree.spot.y, tree.spot.x)
+    (year == 1 and tree.is_old(), Int(tree.species), -blame, tree.spot.y, tree.spot.x)
   })
 }
 
