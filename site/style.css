@@ -134,5 +134,5 @@ h1, h2, h3, p, ul { margin: 0 }
 
   /* On paper a data table evens out its columns, which cramps the long ones. */
   .compact :is(th, td) { min-width: 0 }
-  #staking :is(th, td):nth-child(3), #removals :is(th, td):nth-child(2) { min-width: 85mm }
+  #staking > .compact :is(th, td):nth-child(3), #removals :is(th, td):nth-child(2) { min-width: 85mm }
 }

@@ -1,4 +1,5 @@
-// The lists that a grower cuts by: the trees to remove in each year, and those never to remove.
+// The lists that a grower cuts by: the trees that are already standing, those to remove in each
+// year, and those never to remove.
 import fields
 import ./forecast { forecast, removed_in }
 import ./ground { Spot }
@@ -8,6 +9,7 @@ import ./staking { in_tag_order, tag_on, tags, tags_are_unique }
 import ./thinning { Season }
 
 pub data Tagged { tree: Plant, tag: Text }
+pub Tagged is fields.Fields
 
 // Whether `list` has just these trees, each once and with its tag.
 spec fn lists(list: [Tagged], trees: [Plant], tag_at: Map<Spot, Text>) -> Bool {
@@ -29,6 +31,12 @@ pub fn kept_trees(plot: Plot, tag_at: Map<Spot, Text>) -> List<Tagged> {
   )
 
   tagged(plot.plants.filter(plant => plant.is_kept and not plant.is_cocoa()), tag_at)
+}
+
+pub fn old_trees(plot: Plot, tag_at: Map<Spot, Text>) -> List<Tagged> {
+  claim lists(result, plot.plants.filter(plant => plant.today is not none), tag_at)
+
+  tagged(plot.plants.filter(plant => plant.is_old()), tag_at)
 }
 
 pub fn tag_list(list: [Tagged]) -> Text { list.map(item => item.tag).join(", ") }

@@ -10,7 +10,9 @@ pub data OrderLine { species: Species, staked: Int, spares: Int, total: Int }
 pub OrderLine is fields.Fields
 
 pub fn nursery_order(plants: [Plant], spare_percent: SparePercent) -> List<OrderLine> {
-  claim every plant in plants {
+  // An old tree needs no stake, and is never ordered.
+  spec stakes = plants.filter(plant => plant.today is none)
+  claim every plant in stakes {
     any line in result { line.species == plant.species }
   }
 
@@ -18,7 +20,7 @@ pub fn nursery_order(plants: [Plant], spare_percent: SparePercent) -> List<Order
   claim result.all_distinct(line => line.species)
   claim every line in result {
     line.staked > 0
-      and line.staked == plants.count(plant => plant.species == line.species)
+      and line.staked == stakes.count(plant => plant.species == line.species)
       and line.total == line.staked + line.spares
   }
 
@@ -26,12 +28,13 @@ pub fn nursery_order(plants: [Plant], spare_percent: SparePercent) -> List<Order
   claim every line in result { 0 <= line.spares * 100 - line.staked * spare_percent < 100 }
 
   // From the buyer's side: apart from the spares, they pay for one plant for each stake.
-  claim result.sum(line => line.total - line.spares) == plants.size
+  claim result.sum(line => line.total - line.spares) == stakes.size
 
-  lines = Species.all.map(species => line_for(species, plants, spare_percent))
-  prove every plant in plants { lines[Int(plant.species)].staked > 0 }
-  proof each_plant_has_one_species(plants)
-  prove lines.sum(line => line.total - line.spares) == plants.size
+  planned = plants.filter(plant => not plant.is_old())
+  lines = Species.all.map(species => line_for(species, planned, spare_percent))
+  prove every plant in planned { lines[Int(plant.species)].staked > 0 }
+  proof each_plant_has_one_species(planned)
+  prove lines.sum(line => line.total - line.spares) == planned.size
   lines.filter(line => line.staked > 0)
 }
 

@@ -31,6 +31,15 @@ pub fn Plant.is_cocoa(self) -> Bool { @species == :cocoa }
 
 pub fn Plant.is_old(self) -> Bool { @today is not none }
 
+// Its species, or the name that an Other tree has been given.
+pub fn Plant.label(self) -> Text {
+  if @species == :other and @today is some(today) and not today.name.is_blank() {
+    return today.name
+  }
+
+  @species.label
+}
+
 fn are_apart(a: Spot, b: Spot) -> Bool { a.squared_distance(b) >= least_gap * least_gap }
 
 fn share_a_tag(a: Plant, b: Plant) -> Bool {
@@ -135,6 +144,8 @@ pub fn Plot.shade_trees(self) -> List<Plant> {
 
   @plants.filter(plant => not plant.is_cocoa())
 }
+
+pub fn Plot.has_old_trees(self) -> Bool { @plants.any(plant => plant.is_old()) }
 
 pub fn Plot.kept_trees_missing_from(self, other: Plot) -> List<Plant> {
   claim if result.is_empty() { other.has_all_kept_trees_of(self) }

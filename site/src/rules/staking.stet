@@ -109,9 +109,9 @@ spec fn StakeLine.has_mark_for(self, plant: Plant) -> Bool {
   @south == plant.spot.y and @species == plant.species and measured(@runs).has(plant.spot.x)
 }
 
-// Whether each of the line's marks has a plant of its species, whose number is the one that the
-// line gives it. The marks differ, so no plant is staked twice.
-spec fn StakeLine.is_true_to(self, plot: Plot) -> Bool {
+// Whether each of the line's marks has one of the `chosen` plants, of its species, whose number is
+// the one that the line gives it. The marks differ, so no plant is given twice.
+spec fn StakeLine.is_true_to(self, plot: Plot, chosen: [Plant]) -> Bool {
   (marks, given) = (measured(@runs), measured(@numbers))
   is_eastward = every i in 1..marks.size { marks[i - 1] < marks[i] }
   marks.size == @count
@@ -120,7 +120,8 @@ spec fn StakeLine.is_true_to(self, plot: Plot) -> Bool {
     and is_eastward
     and every i, x in marks {
       any plant in plot.plants {
-        plant.spot.x == x
+        chosen.has(plant)
+          and plant.spot.x == x
           and plant.spot.y == @south
           and plant.species == @species
           and number_on(plot, plant) == given[i]
@@ -128,29 +129,47 @@ spec fn StakeLine.is_true_to(self, plot: Plot) -> Bool {
     }
 }
 
-pub fn stake_lines(plot: Plot) -> List<StakeLine> {
-  // Each plant is on one line, which has a mark at its place.
-  claim result.all_distinct(line => (line.south, line.species))
-  claim every plant in plot.plants {
-    any line in result { line.has_mark_for(plant) }
+// Whether the lines give just the `chosen` plants of the plot, each once.
+pub spec fn give_just(lines: [StakeLine], plot: Plot, chosen: [Plant]) -> Bool {
+  is_one_line_each = lines.all_distinct(line => (line.south, line.species))
+  has_them_all = every plant in plot.plants {
+    if chosen.has(plant) {
+      any line in lines { line.has_mark_for(plant) }
+    }
   }
 
-  claim every line in result { line.is_true_to(plot) }
-
-  // A range of tags skips no number.
-  claim every line in result {
+  has_no_others = every line in lines { line.is_true_to(plot, chosen) }
+  ranges_skip_no_number = every line in lines {
     every run in line.numbers { run.step == 1 and run.count > 0 }
   }
 
-  number_at = numbers(plot)
-  walk = in_walking_order(plot.plants)
+  is_one_line_each and has_them_all and has_no_others and ranges_skip_no_number
+}
+
+pub fn stake_lines(plot: Plot) -> List<StakeLine> {
+  claim give_just(result, plot, plot.plants.filter(plant => plant.today is none))
+
+  // From the field: a plant has a stake at its place unless it's already standing there.
+  claim every plant in plot.plants {
+    (any line in result { line.has_mark_for(plant) }) == (plant.today is none)
+  }
+
+  lines_to(plot, plot.plants.filter(plant => not plant.is_old()))
+}
+
+// The lines that lead to some of the plot's plants.
+pub fn lines_to(plot: Plot, chosen: [Plant]) -> List<StakeLine> {
+  claim give_just(result, plot, chosen)
+
+  (number_at, wanted) = (numbers(plot), Set.of(chosen))
+  walk = in_walking_order(plot.plants.filter(plant => wanted.has(plant)))
   prove is_a_walk(walk)
   groups = walk.group_by(plant => (plant.spot.y, plant.species))
   var lines = List<StakeLine>()
   for (south, species), plants in groups {
     invariant lines.all_distinct(line => (line.south, line.species))
     invariant every line in lines {
-      not _rest.has((line.south, line.species)) and line.is_true_to(plot)
+      not _rest.has((line.south, line.species)) and line.is_true_to(plot, chosen)
     }
 
     invariant every plant in walk {
@@ -158,23 +177,29 @@ pub fn stake_lines(plot: Plot) -> List<StakeLine> {
     }
 
     prove plants == walk.filter(plant => plant.spot.y == south and plant.species == species)
-    lines.push(stake_line(plot, plants, number_at))
+    lines.push(stake_line(plot, chosen, plants, number_at))
   }
 
   lines
 }
 
 // `plants` are of one species, and on one line from west to east.
-fn stake_line(plot: Plot, plants: [Plant], number_at: Map<Spot, Int>) -> StakeLine {
+fn stake_line(
+  plot: Plot,
+  chosen: [Plant],
+  plants: [Plant],
+  number_at: Map<Spot, Int>,
+) -> StakeLine {
   proved require plants.size > 0 and is_a_walk(plants)
   proved require every plant in plants {
     plot.plants.has(plant)
+      and chosen.has(plant)
       and plant.spot.y == plants[0].spot.y
       and plant.species == plants[0].species
       and number_at.get(plant.spot) == number_on(plot, plant)
   }
 
-  claim result.is_true_to(plot) and every plant in plants { result.has_mark_for(plant) }
+  claim result.is_true_to(plot, chosen) and every plant in plants { result.has_mark_for(plant) }
 
   StakeLine {
     south: plants[0].spot.y,

@@ -2,6 +2,7 @@ import random
 import ../helpers { at, old_tree }
 import ./ground { Area, Meters }
 import ./layout { fill, row }
+import ./plot { OldTree }
 import ./species { Plantable, plantable }
 
 test "lines and tags follow the walk, whatever order things were planted in" {
@@ -23,7 +24,7 @@ test "each species has its own letter, and is numbered from 1" {
 }
 
 // Rows at odd spacings on a few lines, so that they interleave and break each other's runs. Half
-// of these plots have their tags fixed along the way.
+// of these plots have their tags fixed along the way, and in half some of the trees are old.
 fn tangled_plot(seed: u32) -> Plot {
   var rng = random.new(seed), plot = Plot(400, 100)
   fixed_at = rng.below(24)
@@ -32,6 +33,11 @@ fn tangled_plot(seed: u32) -> Plot {
     south = rng.below(4) * 13
     (from, to) = (at(rng.below(401), south), at(rng.below(401), south))
     plot.add_all(Species.all[rng.below(3)], row(from, to, Meters.units(10 + rng.below(50))))
+  }
+
+  if rng.below(2) == 0 { return plot }
+  for tree in plot.shade_trees() {
+    if rng.below(4) == 0 { plot.set_today(tree.spot, OldTree { width: 5.0 }) }
   }
 
   plot
@@ -64,7 +70,9 @@ fn read_range(text: Str) -> List<Text> {
   List.filled_by(to - from + 1, i => "{last[..1]}{from + i}")
 }
 
-test "following the table's words stakes each plant once, at its place, with its tag" (seed: u32) {
+test "following the table's words stakes each planned plant once, at its place, with its tag" (
+  seed: u32,
+) {
   plot = tangled_plot(seed)
   var staked = List<(Int, Int, Text)>()
   for line in stake_lines(plot) {
@@ -74,8 +82,9 @@ test "following the table's words stakes each plant once, at its place, with its
   }
 
   tag_at = tags(plot)
+  planned = plot.plants.filter(plant => plant.today is none)
   expect staked.sorted()
-    == plot.plants.map(plant => (Int(plant.spot.x), Int(plant.spot.y), tag_at[plant.spot])).sorted()
+    == planned.map(plant => (Int(plant.spot.x), Int(plant.spot.y), tag_at[plant.spot])).sorted()
 }
 
 test "with fixed tags, a line has a range only where the numbers run on" {

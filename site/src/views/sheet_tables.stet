@@ -1,11 +1,11 @@
 // The tables on the field sheets.
 import extra/data_table { Column, Width }
-import ../rules/cutting { removal_calendar, tag_list }
+import ../rules/cutting { old_trees, removal_calendar, tag_list }
 import ../rules/ground { in_meters }
 import ../rules/order { OrderLine }
 import ../rules/staking { stake_lines }
 import ../state/document
-import ./marks { SpeciesName }
+import ./marks { SpeciesIcon, SpeciesName }
 
 // A sheet's rows are in the order that the work is done in, so they can't be sorted.
 fn column(field: Str, label: Str, width: Width? = none, has_data: Bool = true) -> Column {
@@ -44,6 +44,29 @@ pub view StakeTable() {
         "marks" => "{line.marks()}"
         "tags" => "{line.tags()}"
         else => "{@table.cell_text(line, field)}"
+      }
+    }
+  </data_table.Table>
+}
+
+pub view OldTreeTable() {
+  live rows = old_trees(document.plot, document.tags)
+  live columns = [
+    column("tag", "Tag", width: 84),
+    column("label", "Tree", has_data: false),
+    column("place", "Place", has_data: false),
+    column("width", "Width today", width: 100, has_data: false),
+  ]
+  live table = data_table.table(@rows, row => row.tag, @columns, is_paged: false)
+
+  <data_table.Table table={@table} label="Already standing" cards={false} class="compact">
+    view cell(row, field) {
+      tree = row.tree
+      match field {
+        "tag" => "{row.tag}"
+        "label" => <span class="with-mark"><SpeciesIcon species={tree.species}/>{tree.label()}</span>
+        "place" => "{tree.spot.directions()}"
+        else => if tree.today is some(today) { "{in_meters(today.width.units)}" }
       }
     }
   </data_table.Table>

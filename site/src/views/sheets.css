@@ -13,6 +13,8 @@ header {
 }
 
 h2 { font-family: var(--font-heading); font-size: 1.625rem }
+h3 { margin-bottom: 0.375rem; font-size: 1.0625rem; break-after: avoid }
+#old-trees :global(.with-mark) { overflow-wrap: anywhere }
 label { display: flex; gap: 0.5rem; align-items: center }
 input { width: 4rem; margin: 0 }
 

@@ -6,7 +6,7 @@ import ../rules/targets { Stage }
 import ../state/document
 import ../state/tagging
 import ./early_cuts { EarlyCuts }
-import ./sheet_tables { OrderTable, RemovalTable, StakeTable }
+import ./sheet_tables { OldTreeTable, OrderTable, RemovalTable, StakeTable }
 import ./staking_map { StakingMap }
 
 pub view Sheets() {
@@ -19,6 +19,9 @@ pub view Sheets() {
         "stretch a tape from west to east, and tag the stakes in the order given."
       </p>
       <StakeTable/>
+      if document.plot.has_old_trees() {
+        <section id="old-trees"><h3>"Already standing"</h3><OldTreeTable/></section>
+      }
     </Sheet>
     <OrderSheet/>
     <RemovalSheet/>
@@ -72,7 +75,7 @@ view OrderSheet() {
     <OrderTable lines={@lines}/>
     <p id="order-total">
       <strong>"{@lines.sum(line => line.total).with_noun("plant")} in all,"</strong>
-      " for {document.plot.plants.size.with_noun("stake")}."
+      " for {@lines.sum(line => line.staked).with_noun("stake")}."
       " Spares are {document.plan.spare_percent}% of each kind, rounded up."
     </p>
     <EarlyCuts/>

@@ -1,10 +1,10 @@
 import test_tabs { css, wait }
-import ../helpers { at, busy_plan, enter, open_with, small_plan }
+import ../helpers { at, busy_plan, enter, old_tree, open_with, small_plan }
 import ../rules/forecast { forecast }
 import ../rules/ground { in_meters }
 import ../rules/layout { fill, row }
 import ../rules/plan { Plan }
-import ../rules/plot { Plot }
+import ../rules/plot { OldTree, Plant, Plot }
 import ../rules/staking { in_tag_order, stake_lines, tags }
 
 with test_tabs
@@ -19,8 +19,41 @@ test "the staking plan gives every stake's place and tag" {
     "9 m Mahogany 5 m M1 1",
     "15 m Cocoa 20 m; 23 m C3–C4 2",
   ]
-  expect tab.count(css(".stake")) == 8
+  expect tab.count(css(".stake")) == 8 and tab.count(css("#old-trees, .landmark")) == 0
   expect tab.texts(css(`.stake[transform="translate(210 50)"]`)) == ["B3"]
+}
+
+test "old trees are landmarks on the map and in a list, and are neither staked nor ordered" {
+  var plan = small_plan()
+  plan.plot.set_today(at(60, 50), OldTree { width: 3.5 })
+  plan.plot.set_kept(at(60, 50), true)
+  plan.plot.set_today(at(50, 90), OldTree { width: 20.0 })
+  plan.plot.add(old_tree(:other, at(280, 185), 10.0))
+  plan.plot.add(Plant {
+    spot: at(125, 10),
+    species: :other,
+    today: OldTree { width: 8.0, name: "Mango" },
+  })
+
+  tab = open_with(plan)
+  expect tab.texts(css(".count")) == ["4", "2", "0", "0", "0"]
+  tab.click("Field sheets")
+  expect tab.texts(css("#old-trees h3")) == ["Already standing"]
+  expect tab.texts(css("#old-trees tbody tr:has(.with-mark)")) == [
+    "B2 Banana 6 m east, 5 m south 3.5 m",
+    "M1 Mahogany 5 m east, 9 m south 20 m",
+    "O1 Mango 12.5 m east, 1 m south 8 m",
+    "O2 Other 28 m east, 18.5 m south 10 m",
+  ]
+  expect tab.texts(css(".landmark")) == ["B2♥", "M1", "O2", "O1"] and tab.count(css(".stake")) == 6
+  expect tab.texts(css(`.landmark[transform="translate(50 90)"]`)) == ["M1"]
+  expect tab.texts(css("#staking > .compact tbody tr:has(.with-mark)")) == [
+    "5 m Banana 4 m; 21 m B1, B3 2",
+    "5 m Cocoa 5 m; 20 m C1–C2 2",
+    "15 m Cocoa 20 m; 23 m C3–C4 2",
+  ]
+  expect tab.texts(css("#order tbody tr")) == ["Cocoa seedlings 4 1 5", "Banana suckers 2 1 3"]
+  expect tab.has_text(css("#order-total"), "8 plants in all, for 6 stakes.")
 }
 
 test "the order includes trees that will later go, and follows the share of spares" {

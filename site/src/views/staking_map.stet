@@ -1,4 +1,4 @@
-// Every stake, drawn for paper. Shapes and tags tell the species apart without color.
+// Every stake and old tree, drawn for paper. Shapes and tags tell the species apart without color.
 import ../rules/plot { Plant }
 import ../state/document
 import ./frame { Frame }
@@ -17,9 +17,22 @@ pub view StakingMap() {
     for y in 0..frame.length by frame.tick() { <path class="grid" d="M0 {y}H{frame.width}"/> }
     <rect class="edge" width={frame.width} height={frame.length}/>
     <Rulers frame={frame}/>
-    for plant in document.plot.plants key plant.spot { <Stake plant={plant}/> }
+    for plant in document.plot.plants key plant.spot { if plant.is_old() { <Landmark tree={plant}/> } else { <Stake plant={plant}/> } }
   </svg>
-  <p class="key">"● Cocoa   ▲ Temporary tree   ■ Timber tree   ♥ Marked to keep"</p>
+  <p class="key">
+    "● Cocoa   ▲ Temporary tree   ■ Timber tree   ♥ Marked to keep"
+    if document.plot.has_old_trees() { "   ◎ Old tree, with no stake" }
+  </p>
+}
+
+view Landmark(tree: Plant) {
+  <g class="landmark" transform="translate({tree.spot.x} {tree.spot.y})">
+    <circle r="5"/>
+    <circle r="2.5"/>
+    <text y="11.5">
+      {document.tag_of(tree)} if tree.is_kept { "♥" }
+    </text>
+  </g>
 }
 
 view Stake(plant: Plant) {

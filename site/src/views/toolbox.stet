@@ -1,6 +1,5 @@
 // The tools for working on the map.
 import icons { Icon }
-import ../rules/plot { count_of }
 import ../rules/species { Plantable, Role, plantable }
 import ../state/document
 import ../state/editor { Tool }
@@ -28,12 +27,16 @@ pub view Toolbox() {
         <ToolButton tool={:plant(species)} label="Plant {species.name}">
           <SpeciesIcon species={species}/>
           <span>{species.label}<small>{describe(species.role)}</small></span>
-          <span class="count">"{count_of(document.plot.plants, species)}"</span>
+          <span class="count">"{count_planned(species)}"</span>
         </ToolButton>
       }
     </div>
     if editor.tool is :plant(species) { <PlantingOptions key={species} species={species}/> }
   </section>
+}
+
+fn count_planned(species: Plantable) -> Int {
+  document.plot.plants.count(plant => plant.species == species and not plant.is_old())
 }
 
 view ToolButton(tool: Tool, label: Str, children: view()) {
