@@ -21,27 +21,29 @@ pub fn average(shades: [Percent]) -> Int? {
 expect average([10, 11, 11]) == 11 and average([10, 10, 11]) == 10 and average([]) is none
 
 // One species' trees at the end of a year. `removed` counts the earlier years too.
-pub data Census { species: Species, planted: Int, removed: Int, standing: Int }
+pub data Census { species: Species, old_trees: Int, planted: Int, removed: Int, standing: Int }
 pub Census is fields.Fields
 
-pub fn census(planted: [Plant], seasons: [Season], year: Year, species: Species) -> Census {
+pub fn census(at_first: [Plant], seasons: [Season], year: Year, species: Species) -> Census {
   claim result.species == species
-  claim result.planted == planted.count(tree => tree.species == species)
+  claim result.old_trees == at_first.count(tree => tree.species == species and tree.today is not none)
+  claim result.planted == at_first.count(tree => tree.species == species and tree.today is none)
   claim result.standing == seasons[year - 1].standing.count(tree => tree.species == species)
 
   Census {
     species,
-    planted: count_of(planted, species),
+    old_trees: at_first.count(tree => tree.species == species and tree.is_old()),
+    planted: at_first.count(tree => tree.species == species and not tree.is_old()),
     removed: count_of(seasons[..year].flat_map(season => season.removed), species),
     standing: count_of(seasons[year - 1].standing, species),
   }
 }
 
-// The three figures are counted separately, and still always agree.
+// The four figures are counted separately, and still always agree.
 pub proof fn census_adds_up(plan: Plan, year: Year, species: Species) {
   claim if forecast(plan) returns seasons {
     if census(plan.plot.shade_trees(), seasons, year, species) returns trees {
-      trees.standing == trees.planted - trees.removed
+      trees.standing == trees.old_trees + trees.planted - trees.removed
     }
   }
 

@@ -85,10 +85,14 @@ view OrderSheet() {
 
 view RemovalSheet() {
   trees = document.plot.shade_trees()
+  old_count = trees.count(tree => tree.is_old())
   kept = kept_trees(document.plot, document.tags)
 
   <Sheet title="Removal calendar" id="removals">
-    <p>"The plot starts with {trees.size.with_noun("shade tree")}."</p>
+    <p>
+      "The plot starts with {trees.size.with_noun("shade tree")}: "
+      "{old_count.with_commas()} old and {(trees.size - old_count).with_commas()} planted."
+    </p>
     <RemovalTable/>
     if not kept.is_empty() { <p><strong>"Never remove:"</strong> " {tag_list(kept)}"</p> }
     <p>"Shade targets: {Stage.all.map(stage => describe_target(stage)).join(", ")}."</p>

@@ -54,6 +54,7 @@ test "old trees are landmarks on the map and in a list, and are neither staked n
   ]
   expect tab.texts(css("#order tbody tr")) == ["Cocoa seedlings 4 1 5", "Banana suckers 2 1 3"]
   expect tab.has_text(css("#order-total"), "8 plants in all, for 6 stakes.")
+  expect tab.is_visible("The plot starts with 6 shade trees: 4 old and 2 planted.")
 }
 
 test "the order includes trees that will later go, and follows the share of spares" {
@@ -71,7 +72,7 @@ test "the calendar lists each year's removals, and the trees to keep" {
   plan.plot.set_kept(at(210, 50), true)
   tab = open_with(plan)
   tab.click("Field sheets")
-  expect tab.is_visible("The plot starts with 4 shade trees.")
+  expect tab.is_visible("The plot starts with 4 shade trees: 0 old and 4 planted.")
   expect tab.texts(css("#removals tbody tr")) == ["Year 5 B1 1 3", "Year 10 B2 1 2"]
   expect tab.is_visible("Never remove: B3") and tab.is_visible(css(".stake", text: "B3♥"))
   expect tab.is_visible(

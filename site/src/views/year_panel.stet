@@ -68,7 +68,7 @@ view Removals() {
 fn proposal(removals: Int, before: Int, after: Int) -> Text {
   if before == 0 { return "None. No cocoa has too much shade." }
   if removals == 0 {
-    return "None. The trees that give too much shade are kept, timber, or still needed by some cocoa, now or later."
+    return "None. The trees that give too much shade are kept, timber or Other trees, or are still needed by some cocoa, now or later."
   }
 
   remove = "Remove {removals.with_noun("tree")}."
@@ -80,12 +80,13 @@ fn proposal(removals: Int, before: Int, after: Int) -> Text {
 }
 
 view TreeCount() {
-  live planted = document.plot.shade_trees()
+  live at_first = document.plot.shade_trees()
   live rows = Species.all
-    .map(species => census(@planted, document.seasons, calendar.year, species))
-    .filter(row => row.planted > 0)
+    .map(species => census(@at_first, document.seasons, calendar.year, species))
+    .filter(row => row.old_trees + row.planted > 0)
   live columns = [
     column("species", "Tree", sortable: false),
+    column("old_trees", "Old", sortable: false),
     column("planted", "Planted", sortable: false),
     column("removed", "Removed", sortable: false),
     column("standing", "Standing", sortable: false),

@@ -1,5 +1,7 @@
 import test_tabs { css }
-import ../helpers { busy_plan, open_with, overplanted_plan, rising_targets, small_plan }
+import ../helpers {
+  at, busy_plan, old_banana_plan, old_tree, open_with, overplanted_plan, rising_targets, small_plan,
+}
 import ../rules/example { example_plan }
 import ../rules/plan { Plan }
 import ../rules/plot { Plot }
@@ -16,7 +18,7 @@ test "a year's figures, its map and its chart agree with the plan as worked out 
   expect tab.texts(css("#proposal"))
     == ["Remove 1 tree. Cocoa with too much shade falls from 1 to 0."]
   expect tab.texts(css(".tag")) == ["B1"]
-  expect tab.texts(css("#census tbody tr")) == ["Banana 3 1 2", "Mahogany 1 0 1"]
+  expect tab.texts(css("#census tbody tr")) == ["Banana 0 3 1 2", "Mahogany 0 1 0 1"]
   expect tab.attribute(css("#map .removal"), "transform") == "translate(40 50)"
   expect tab.count(css("#map .crown.banana")) == 2 and tab.count(css("#map .in_range")) == 2
   expect tab.texts(css(".year:has(.cuts:not(:empty)) .numeral")) == ["5", "10"]
@@ -30,7 +32,7 @@ test "a year with several removals lists, counts and marks them all" {
   expect tab.texts(css("#proposal"))
     == ["Remove 5 trees. Cocoa with too much shade falls from 6 to 1."]
   expect tab.texts(css(".cuts:not(:empty)")) == ["1", "1", "5"]
-  expect tab.texts(css("#census tbody tr")) == ["Banana 11 6 5", "Gliricidia 3 1 2"]
+  expect tab.texts(css("#census tbody tr")) == ["Banana 0 11 6 5", "Gliricidia 0 3 1 2"]
   expect tab.count(css("#map .removal")) == 5 and tab.count(css("#map .stump")) == 2
   expect tab.count(css("#map .crown")) == 7 and tab.count(css("#map .kept")) == 3
   for (tag, x, y) in [("B1", 4, 5), ("B4", 26, 5), ("B7", 16, 15), ("B10", 16, 25), ("G1", 14, 5)] {
@@ -51,7 +53,7 @@ test "cocoa that nothing can help yet is shown as having too much" {
   expect tab.has_text(css("#proposal"), "still needed")
   tab.type("Year", "11")
   expect tab.texts(css("#proposal")) == ["None. No cocoa has too much shade."]
-  expect tab.texts(css("#census tbody tr")) == ["Banana 3 2 1", "Mahogany 1 0 1"]
+  expect tab.texts(css("#census tbody tr")) == ["Banana 0 3 2 1", "Mahogany 0 1 0 1"]
 }
 
 test "each bar of the chart is judged by its own year's target" {
@@ -59,6 +61,16 @@ test "each bar of the chart is judged by its own year's target" {
   expect tab.is_visible("Year 1: 3 too little, 1 on target, 0 too much")
   expect tab.bounding_box(css(".year:first-child .too_little")).height == 30.0
   expect tab.bounding_box(css(".year:first-child .in_range")).height == 10.0
+}
+
+test "old trees are counted apart from those planted" {
+  var plan = old_banana_plan()
+  plan.plot.add(old_tree(:other, at(0, 0), 1.0))
+  tab = open_with(plan)
+  tab.type("Year", "3")
+  expect tab.texts(css("#census thead tr")) == ["Tree Old Planted Removed Standing"]
+  expect tab.texts(css("#census tbody tr")) == ["Banana 1 3 2 2", "Other 1 0 0 1"]
+  expect not tab.overflows_horizontally(css("#census .compact"))
 }
 
 test "an empty plot says what to do" {
