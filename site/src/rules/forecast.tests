@@ -2,7 +2,7 @@ import random
 import ../helpers { at, old_banana_plan, old_mahogany_plan, old_tree, rising_plan, rising_targets }
 import ./example { example_plan }
 import ./ground { Meters, Spot }
-import ./outlook { status_in }
+import ./outlook { early_cuts, status_in }
 import ./plot { OldTree, Plot }
 import ./shade { Crown, Crowns, shade_under }
 import ./species { Plantable, Species, plantable }
@@ -315,4 +315,11 @@ test "old timber and Other trees stay, however much shade they give" {
   }
 
   expect forecast(plan)[19].standing.map(tree => tree.species) == [:terminalia, :mahogany, :other]
+}
+
+test "once the early cuts are left out, there are none" (seed: u32) {
+  var plan = crowded_plan(seed)
+  (count, early) = (plan.plot.plants.size, early_cuts(forecast(plan)))
+  plan.plot.leave_out(early)
+  expect plan.plot.plants.size == count - early.size and early_cuts(forecast(plan)) == []
 }

@@ -44,3 +44,10 @@ pub fn status_in(year: Year, plan: Plan, season: Season, tree: Plant) -> Status 
 
   panic("thinning leaves a tree that's in the way only if it's needed")
 }
+
+// The trees that would be planted only to be cut in year 1.
+pub fn early_cuts(seasons: [Season]) -> List<Plant> {
+  claim result == seasons[0].removed.filter(tree => tree.today is none)
+
+  seasons[0].removed.filter(tree => not tree.is_old())
+}

@@ -260,6 +260,15 @@ pub fn Plot.erase_species(edit self, species: Species) {
   @plants.retain(plant => plant.species != species or plant.is_kept or plant.is_old())
 }
 
+// Erases those of `trees` that aren't marked to keep.
+pub fn Plot.leave_out(edit self, trees: [Plant]) {
+  claim @plants == (old @plants).filter(plant => plant.is_kept or not trees.has(plant))
+  claim @has_size_of(old self)
+
+  unwanted = Set.of(trees)
+  @plants.retain(plant => plant.is_kept or not unwanted.has(plant))
+}
+
 pub fn Plot.set_kept(edit self, spot: Spot, is_kept: Bool) {
   claim @plants.size == old @plants.size and @has_size_of(old self)
   claim every i, plant in old @plants {

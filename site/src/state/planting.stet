@@ -4,6 +4,7 @@ import widgets/toasts
 import ../rules/cutting { tag_list, tagged }
 import ../rules/ground { Area, Spot }
 import ../rules/layout { Spacing, usual_spacing }
+import ../rules/outlook { early_cuts }
 import ../rules/plot { Plant, Plot, Side }
 import ../rules/species { Plantable }
 import ./document
@@ -32,6 +33,12 @@ pub fn fill(species: Plantable) {
 }
 
 pub fn clear(species: Plantable) { document.change(plan => plan.plot.erase_species(species)) }
+
+pub fn leave_out_early_cuts() {
+  document.catch_up()
+  trees = early_cuts(document.seasons)
+  document.change(plan => plan.plot.leave_out(trees))
+}
 
 pub action erase(area: Area) {
   skip if running

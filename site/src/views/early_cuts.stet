@@ -1,13 +1,18 @@
 // A warning about trees that would be bought only to be cut.
+import ../rules/outlook { early_cuts }
 import ../state/document
+import ../state/planting
 
 pub view EarlyCuts() {
-  count = document.seasons[0].removed.size
+  count = early_cuts(document.seasons).size
   when = if count == 1 { "the year it's planted" } else { "the year they're planted" }
 
   if count > 0 {
-    <p class="alert warning early-cuts">
-      "{count.with_noun("tree")} would be cut in {when}. Consider planting fewer."
-    </p>
+    <div class="alert warning">
+      <p class="early-cuts">
+        "{count.with_noun("tree")} would be cut in {when}. Consider planting fewer."
+      </p>
+      <button class="small" on.click={planting.leave_out_early_cuts()}>"Leave them out"</button>
+    </div>
   }
 }
