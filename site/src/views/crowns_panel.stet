@@ -5,6 +5,7 @@ import ../rules/species { Species, plantable }
 import ../state/calendar
 import ../state/document
 import ./marks { SpeciesName }
+import ./typed_length { typed_width }
 
 pub view CrownsPanel() {
   <p class="muted">"These figures are only a start. Change them to match how trees grow here."</p>
@@ -34,7 +35,7 @@ view CrownFields(species: Species) {
     <div class="fields">
       <label>
         "Full width (m)"
-        <input inputmode="decimal" value={@crown.width} on.change={change(it => it.width = value)}/>
+        <input inputmode="decimal" value={typed_width(@crown.width)} on.change={change(it => it.width = value.meters)}/>
       </label>
       <label>
         "Years to grow"

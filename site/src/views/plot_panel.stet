@@ -1,11 +1,7 @@
 // Whose plot it is, and how large.
-import ../rules/ground { Meters }
 import ../state/document
 import ../state/planting
-
-type TypedSide = Meters where 10.0 <= it <= 100.0, "Enter from 10 to 100 m."
-
-fn typed(decimeters: Int) -> TypedSide { Meters.units(decimeters) }
+import ./typed_length { typed_side }
 
 pub view PlotPanel() {
   (width, length) = (document.plot.width, document.plot.length)
@@ -30,16 +26,16 @@ pub view PlotPanel() {
         "West to east (m)"
         <input
           inputmode="decimal"
-          value={typed(width)}
-          on.change={planting.resize(width: value.units)}
+          value={typed_side(width)}
+          on.change={planting.resize(width: value.meters.units)}
         />
       </label>
       <label>
         "North to south (m)"
         <input
           inputmode="decimal"
-          value={typed(length)}
-          on.change={planting.resize(length: value.units)}
+          value={typed_side(length)}
+          on.change={planting.resize(length: value.meters.units)}
         />
       </label>
     </div>

@@ -5,6 +5,7 @@ import ../state/document
 import ../state/editor { Tool }
 import ../state/planting
 import ./marks { SpeciesIcon }
+import ./typed_length { typed_spacing }
 
 table describe(role: Role) -> Str {
   :crop      => "The crop"
@@ -52,7 +53,7 @@ view ToolButton(tool: Tool, label: Str, children: view()) {
 
 view PlantingOptions(species: Plantable) {
   // It counts as it's typed, since a finger can draw a row without leaving the field.
-  var spacing = planting.spacing_of(species)
+  var spacing = typed_spacing(planting.spacing_of(species))
 
   has_some = document.plot.plants.any(
     plant => plant.species == species and not plant.is_kept and not plant.is_old()
@@ -64,7 +65,7 @@ view PlantingOptions(species: Plantable) {
       <input
         inputmode="decimal"
         value={edit @spacing}
-        on.input={planting.set_spacing(species, @spacing)}
+        on.input={planting.set_spacing(species, @spacing.meters)}
       />
     </label>
     <button class="small" on.click={planting.fill(species)}>
