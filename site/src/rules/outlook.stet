@@ -17,7 +17,7 @@ pub fn removal_year(seasons: [Season], tree: Plant) -> Year? {
 
 // A tree that's `needed` gives some cocoa too much shade, but can't go yet. One that's
 // `needed_later` could go but for that year. A `harmless` one gives none too much.
-pub type Status = kept | timber | harmless | needed | needed_later(Year) | going | gone
+pub type Status = kept | timber | other | harmless | needed | needed_later(Year) | going | gone
 
 pub fn status_in(year: Year, plan: Plan, season: Season, tree: Plant) -> Status {
   claim (result == :going) == season.removed.has(tree)
@@ -33,6 +33,7 @@ pub fn status_in(year: Year, plan: Plan, season: Season, tree: Plant) -> Status 
   if season.removed.has(tree) { return :going }
   if not season.standing.has(tree) { return :gone }
   if tree.is_kept { return :kept }
+  if tree.species == :other { return :other }
   if tree.species.role == :timber { return :timber }
 
   stand = Stand(season.standing, plan.conditions())

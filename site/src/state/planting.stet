@@ -5,7 +5,7 @@ import ../rules/cutting { tag_list, tagged }
 import ../rules/ground { Area, Spot }
 import ../rules/layout { Spacing, usual_spacing }
 import ../rules/outlook { early_cuts }
-import ../rules/plot { Plant, Plot, Side }
+import ../rules/plot { OldTree, Plant, Plot, Side }
 import ../rules/species { Plantable }
 import ./document
 
@@ -48,6 +48,23 @@ pub action erase(area: Area) {
 
 pub fn set_kept(spot: Spot, is_kept: Bool) {
   document.change_freely(plan => plan.plot.set_kept(spot, is_kept))
+}
+
+// A tree that another tab has already made old keeps its figures.
+pub fn set_old(spot: Spot, is_old: Bool) {
+  document.change(plan => {
+    tree = plan.plot.plant_at(spot) else return
+    if tree.is_old() == is_old { return }
+    plan.plot.set_today(spot, if is_old { plan.crowns.old_tree(tree.species) } else { none })
+  })
+}
+
+pub fn change_old_tree(spot: Spot, make_change: fn(edit OldTree)) {
+  document.change(plan => {
+    var today = plan.plot.plant_at(spot)?.today else return
+    make_change(edit today)
+    plan.plot.set_today(spot, today)
+  })
 }
 
 // Returns whether the plant is now at `to`.

@@ -8,7 +8,7 @@
 }
 
 header { display: flex; align-items: center; width: 100%; margin-bottom: -0.5rem }
-h3 { flex: 1; font-size: 1.0625rem }
+h3 { flex: 1; font-size: 1.0625rem; overflow-wrap: anywhere }
 
 svg { width: 100%; max-width: 22rem }
 text { fill: var(--muted-foreground); font-size: 11px }

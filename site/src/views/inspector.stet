@@ -1,20 +1,21 @@
 // The selected plant's story.
 import icons { Icon }
-import ../rules/ground { Area }
+import ../rules/ground { Area, in_meters }
 import ../rules/outlook { Status, removal_year, status_in }
-import ../rules/plot { Plant }
+import ../rules/plot { OldTree, Plant }
 import ../rules/shade { last_year }
 import ../state/calendar
 import ../state/document
 import ../state/editor
 import ../state/planting
 import ./marks { SpeciesIcon, VerdictIcon }
+import ./typed_length { typed_width }
 
 pub view Inspector(plant: Plant) {
   <section class="inspector" aria-label="Selected plant">
     <header>
       <h3 class="with-mark">
-        <SpeciesIcon species={plant.species}/>"{plant.species.label} {document.tag_of(plant)}"
+        <SpeciesIcon species={plant.species}/>"{plant.label()} {document.tag_of(plant)}"
       </h3>
       <button
         class="ghost icon small"
@@ -41,6 +42,7 @@ fn explain(status: Status) -> Text {
   match status {
     :kept => "It's marked to keep, so it's never proposed for removal."
     :timber => "It's a timber tree, so it's never proposed for removal."
+    :other => "It's a forest or fruit tree, so it's never proposed for removal."
     :harmless => "It stays this year, since no cocoa under it has too much shade."
     :needed => "It stays this year, since some cocoa would have too little shade without it."
     :needed_later(year) => "It stays this year, since it's needed in year {year}. Without it, some cocoa would have too little shade then."
@@ -50,7 +52,9 @@ fn explain(status: Status) -> Text {
 }
 
 view TreeStory(tree: Plant) {
-  <p>{explain(status_in(calendar.year, document.plan, calendar.season, tree))}</p>
+  status = status_in(calendar.year, document.plan, calendar.season, tree)
+
+  <p>{explain(status)}</p>
   if removal_year(document.seasons, tree) is some(year) and year != calendar.year {
     <button class="link" on.click={calendar.show(year)}>"See its removal in year {year}"</button>
   }
@@ -63,6 +67,57 @@ view TreeStory(tree: Plant) {
     />
     "Keep this tree"
   </label>
+  if tree.species != :other {
+    <label>
+      <input
+        type="checkbox"
+        role="switch"
+        checked={tree.is_old()}
+        on.change={planting.set_old(tree.spot, checked)}
+      />
+      "It's already standing"
+    </label>
+  }
+  if tree.today is some(today) {
+    <OldTreeFields key={tree.spot} tree={tree} today={today}/>
+    if status != :gone {
+      <small class="muted" id="year-width">
+        "{in_meters(calendar.canopy.width_of(tree))} wide in year {calendar.year}"
+      </small>
+    }
+  }
+}
+
+view OldTreeFields(tree: Plant, today: OldTree) {
+  <div class="fields">
+    <label>
+      "Width today (m)"
+      <input
+        inputmode="decimal"
+        value={typed_width(today.width)}
+        on.change={planting.change_old_tree(tree.spot, it => it.width = value.meters)}
+      />
+    </label>
+    if tree.species == :other {
+      <label>
+        "Its shade (%)"
+        <input
+          inputmode="numeric"
+          data-tip="The share of sunlight that its crown blocks, beside its trunk"
+          value={today.density}
+          on.change={planting.change_old_tree(tree.spot, it => it.density = value)}
+        />
+      </label>
+      <label>
+        "Name"
+        <input
+          placeholder="Optional"
+          value={today.name}
+          on.change={planting.change_old_tree(tree.spot, it => it.name = value.trim())}
+        />
+      </label>
+    }
+  </div>
 }
 
 // `index` is the tree's place among the cocoa.

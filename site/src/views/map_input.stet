@@ -9,11 +9,28 @@ pub fn pointer_down(event: PointerEvent, frame: Frame) {
   if editor.is_pressed or not frame.is_under(event) { return editor.cancel() }
   editor.point_at(frame.spot_under(event))
 
-  // A press that the tool has no use for is left to pan the map, which then takes the release too.
-  if editor.intent is :nothing and editor.tool is not :erase { return editor.select(none) }
+  // A finger doesn't leave a field as a mouse does, so what's typed in an old tree's panel would go
+  // with the panel.
   is_touch = event.touch or event.pen
+  may_be_typing = is_touch and editor.selected?.today is not none
+  if may_be_typing { Window.focus("map") }
+
+  // A press that the tool has no use for is left to pan the map, which then takes the release too.
+  if editor.intent is :nothing and editor.tool is not :erase {
+    return if may_be_typing { close_panel_once_saved() } else { editor.select(none) }
+  }
+
   editor.press(slack: frame.distance_of(slip_pixels(is_touch), event), is_touch: is_touch)
   event.stop_propagation()
+}
+
+// The focus moves at one draw, and the field has acted on that by the next.
+action close_panel_once_saved() {
+  skip if running
+
+  await next_draw()
+  await next_draw()
+  editor.select(none)
 }
 
 // A hand may slip by less than this, and still mean a click.
