@@ -32,7 +32,9 @@ test "Play runs to the last year, starts over from there, and gives way to the s
 test "both screens fit a phone" {
   tab = open_tab("/")
   tab.resize(360, 740)
-  for control in ["Plant gliricidia", "Crowns", "Targets", "Plot", "Field sheets"] {
+  for control in [
+    "Plant gliricidia", "Already standing", "Crowns", "Targets", "Plot", "Field sheets",
+  ] {
     tab.click(control)
     expect not tab.overflows_horizontally(css("html"))
   }

@@ -1,12 +1,14 @@
 // Trees that are already standing, from the map to the sheets.
 import json
-import test_tabs { BrowserTab, css, in_row, wait }
+import test_tabs { BrowserTab, css, in_row, open_tab, wait }
 import ./helpers {
-  at, click_map, enter, old_mahogany_plan, old_tree, open_with, saved_plan, small_plan, storage_key,
-  swipe,
+  at, busy_plan, choose, click_map, drag, enter, open_file, old_mahogany_plan, old_tree, open_with,
+  saved_plan, small_plan, storage_key, swipe,
 }
 import ./rules/example { example_plan }
 import ./rules/plot { OldTree }
+import ./rules/shade { CrownWidth }
+import ./rules/species { Species }
 
 with test_tabs
 
@@ -137,4 +139,129 @@ test "a width that's still being typed goes to its own tree, after a click or a 
   if fields > 0 { expect tab.value("Width today (m)") == "5.0" }
   plan.plot.set_today(at(140, 100), OldTree { width: 12.0 })
   expect saved_plan(tab) == plan
+}
+
+// The example, once its tags are fixed and an Other tree has been placed in the middle.
+fn example_with_o1() -> BrowserTab {
+  tab = open_tab("/")
+  for control in ["Field sheets", "Fix the tags", "Plan", "Already standing"] { tab.click(control) }
+  click_map(tab, at(140, 140))
+  tab
+}
+
+test "an Other tree takes a cocoa tree's place, and goes into a file with its name" {
+  set_time_limit(120s)
+  tab = example_with_o1()
+  expect tab.texts(css(".inspector h3")) == ["Other O1"]
+  expect tab.is_visible("C53 was taken out. Each plant needs 1 m to itself.")
+  expect tab.value("Width today (m)") == "10.0" and tab.value("Its shade (%)") == "50"
+  tab.type("Year", "1")
+  expect tab.texts(css(".tag")) == ["B34", "B35", "B43", "B44", "B53"]
+  expect tab.has_text(css(".early-cuts"), "5 trees would be cut")
+  enter(tab, "Name", "Iroko")
+  choose(tab, "Save to a file")
+
+  phone = open_tab("/", browser: "phone")
+  open_file(phone, tab.downloads()[0].body)
+  phone.click("Field sheets")
+  expect phone.texts(css("#old-trees tbody tr:has(.with-mark)"))
+    == ["O1 Iroko 14 m east, 14 m south 10 m"]
+  expect phone.texts(css("#staking tbody tr"))
+    .has("13.5 m Cocoa 1.5 m to 10.5 m, every 3 m; 16.5 m to 34.5 m, every 3 m C49–C52, C54–C60 11")
+}
+
+test "the five bananas under it are left out, and one Undo brings them back" {
+  set_time_limit(120s)
+  tab = example_with_o1()
+  before = saved_plan(tab)
+  tab.click("Field sheets")
+  tab.click("Leave them out")
+  expect before.plot.plants_missing_from(saved_plan(tab).plot)
+      .map(tree => (tree.species, tree.number else 0))
+    == [34, 35, 43, 44, 53].map(number => (Species.banana, number))
+  expect tab.count(css(".early-cuts")) == 0
+  expect tab.texts(css("#order tbody tr")).has("Banana suckers 64 7 71")
+  tab.click("Plan")
+  for (year, tags) in [("1", ""), ("2", "B22")] {
+    tab.type("Year", year)
+    expect tab.texts(css(".tag")).join(" ") == tags
+  }
+
+  tab.click("Undo")
+  expect saved_plan(tab) == before
+}
+
+test "placing asks before it takes a kept tree, and is refused beside another old one" {
+  set_time_limit(120s)
+  tab = open_with(example_plan())
+  tab.click("Already standing")
+  click_map(tab, at(150, 215))
+  expect tab.has_text(css("dialog"), ": B63.")
+  tab.click("Cancel")
+  expect saved_plan(tab) == example_plan() and tab.is_disabled("Undo")
+  expect not tab.has_text(css("body"), "was taken out")
+
+  click_map(tab, at(150, 215))
+  tab.click("Place anyway")
+  expect tab.texts(css(".count, .old-count")) == ["96", "68", "2", "3", "3", "1"]
+  expect tab.texts(css(".inspector h3")) == ["Other O1"]
+    and tab.has_text(css("body"), "B63 was taken out")
+  tab.click("Undo")
+  expect saved_plan(tab) == example_plan()
+
+  wait(10s)
+  click_map(tab, at(150, 220))
+  placed = saved_plan(tab)
+  expect placed.plot.plants == example_plan().plot.plants + [old_tree(:other, at(150, 220), 10.0)]
+  expect tab.count(css("dialog")) == 0 and not tab.has_text(css("body"), "was taken out")
+  click_map(tab, at(150, 225))
+  expect saved_plan(tab) == placed
+  expect tab.is_visible("There's no room there. Old trees need 1 m between them.")
+}
+
+test "an old tree of any species starts at its full width, and names all that it takes out" {
+  (species, width) = each((Species.banana, CrownWidth(4.5)), (:terminalia, 16.0))
+  tab = open_with(small_plan())
+  tab.click("Already standing")
+  expect tab.texts(css("option")) == ["Banana", "Gliricidia", "Terminalia", "Mahogany", "Other"]
+  tab.type("Species", species.label)
+  drag(tab, at(100, 100), at(200, 100))
+  expect saved_plan(tab) == small_plan()
+  click_map(tab, at(45, 50))
+  expect saved_plan(tab).plot.plant_at(at(45, 50)) == old_tree(species, at(45, 50), width)
+  expect tab.is_visible("C1, B1 were taken out. Each plant needs 1 m to itself.")
+}
+
+test "placing asks about a tree that another tab has kept unheard, even one of its own species" {
+  var plan = busy_plan()
+  tab = open_with(plan)
+  tab.click("Already standing")
+  tab.type("Species", "Banana")
+  plan.plot.set_kept(at(260, 50), true)
+  tab.store(:local, storage_key, json.encode(plan), is_heard: false)
+  click_map(tab, at(260, 50))
+  expect tab.has_text(css("dialog"), ": B4.") and saved_plan(tab) == plan
+}
+
+test "an old tree is moved, kept, erased and shrunk away as any tree is, but not cleared" {
+  set_time_limit(120s)
+  tab = open_with(old_mahogany_plan())
+  for control in ["Plant mahogany", "Fill the plot", "Clear mahogany", "Select"] {
+    tab.click(control)
+  }
+
+  drag(tab, at(140, 100), at(105, 100))
+  expect saved_plan(tab) == old_mahogany_plan()
+  drag(tab, at(140, 100), at(180, 100))
+  expect saved_plan(tab).plot.shade_trees() == [old_tree(:mahogany, at(180, 100), 5.0)]
+  tab.click("Keep")
+  click_map(tab, at(180, 100))
+  tab.click("Plot")
+  enter(tab, "West to east (m)", "15")
+  tab.click("Shrink anyway")
+  expect saved_plan(tab).plot.shade_trees() == []
+  for control in ["Undo", "Erase"] { tab.click(control) }
+  click_map(tab, at(180, 100))
+  tab.click("Erase anyway")
+  expect saved_plan(tab).plot.shade_trees() == []
 }

@@ -1,7 +1,7 @@
-// Where the plants of a row or a grid go.
+// Where the plants of a row or a grid go, and what gives way to an old tree.
 import ./ground { Meters, Spot }
-import ./plot { Plot }
-import ./species { Plantable }
+import ./plot { OldTree, Plant, Plot }
+import ./species { Plantable, ShadeSpecies }
 
 pub type Spacing = Meters where 1.0 <= it <= 50.0, "Enter a spacing from 1 to 50 m."
 
@@ -22,6 +22,31 @@ pub fn row(from: Spot, toward: Spot, spacing: Spacing) -> List<Spot> {
       y: from.y + i * step * south.sign(),
     })
   }
+}
+
+// An old tree is where it is, so it takes out the planned plants that are less than 1 m away.
+// Returns false if it's that near another old tree, or off the plot.
+pub fn place_old_tree(edit plot: Plot, species: ShadeSpecies, spot: Spot, today: OldTree) -> Bool {
+  spec is_clear = every plant in old plot.plants {
+    plant.today is none or plant.spot.squared_distance(spot) >= 100
+  }
+
+  claim result == (is_clear and spot.x <= old plot.width and spot.y <= old plot.length)
+  claim result or identical(plot, old plot)
+  claim if result {
+    plot.plants
+      == (old plot.plants).filter(plant => plant.spot.squared_distance(spot) >= 100)
+        + [Plant { spot, species, number: plot.issued?.get(species), today }]
+  }
+
+  claim plot.has_fixed_tags_of(old plot)
+
+  // It never costs the grower another tree that's standing.
+  claim every tree in old plot.plants { tree.today is none or plot.plants.has(tree) }
+
+  if not plot.has_room_for_old_tree(spot) { return false }
+  plot.make_room(spot)
+  plot.add(Plant { spot, species, today })
 }
 
 // Replaces a species with a grid of it, so that trying another spacing doesn't pile one grid on

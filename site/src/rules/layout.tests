@@ -112,3 +112,16 @@ test "filling and clearing spare an old tree, and cocoa gives it room" {
   expect plot.cocoa().size >= 95
   expect plot.cocoa().all(spot => spot.squared_distance(tree.spot) >= 100)
 }
+
+test "an old tree takes out the planned plants under 1 m away, unless an old one is that near" {
+  var plot = Plot(100, 100)
+  plot.add_all(:cocoa, [at(41, 50), at(57, 57), at(56, 42), at(50, 70)])
+  today = OldTree { width: 8.0 }
+  expect place_old_tree(edit plot, :other, at(50, 50), today)
+  expect plot.plants.map(plant => plant.spot) == [at(56, 42), at(50, 70), at(50, 50)]
+
+  before = copy plot
+  expect not place_old_tree(edit plot, :banana, at(55, 45), today)
+  expect not place_old_tree(edit plot, :banana, at(50, 101), today) and plot == before
+  expect place_old_tree(edit plot, :banana, at(50, 60), today) and plot.plants.size == 4
+}

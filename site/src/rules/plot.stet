@@ -75,7 +75,7 @@ pub type Plot {
   }
   // No edit loses a kept tree or its mark, including one that's added later. The exceptions are
   // those that the grower aims at a tree, and each says just which plants it touches.
-  claim every method except [move, erase, set_kept] { @has_kept_trees_of(old self) }
+  claim every method except [move, erase, make_room, set_kept] { @has_kept_trees_of(old self) }
   // Nor does any hand a fixed tag on. `move` says for itself that the plant takes its tag along.
   claim every method except [move, release_tags] { @has_fixed_tags_of(old self) }
   // And a plant that stays where it is keeps its tag.
@@ -147,6 +147,13 @@ pub fn Plot.shade_trees(self) -> List<Plant> {
 
 pub fn Plot.has_old_trees(self) -> Bool { @plants.any(plant => plant.is_old()) }
 
+pub fn Plot.plants_missing_from(self, other: Plot) -> List<Plant> {
+  claim result == @plants.filter(plant => not other.plants.has(plant))
+
+  left = Set.of(other.plants)
+  @plants.filter(plant => not left.has(plant))
+}
+
 pub fn Plot.kept_trees_missing_from(self, other: Plot) -> List<Plant> {
   claim if result.is_empty() { other.has_all_kept_trees_of(self) }
 
@@ -168,6 +175,13 @@ pub fn Plot.nearest(self, spot: Spot, within: Int) -> Plant? {
 
 pub fn Plot.has_room(self, spot: Spot) -> Bool {
   spot.x <= @width and spot.y <= @length and @plants.all(plant => are_apart(plant.spot, spot))
+}
+
+// Planned plants give way to an old tree, so only another old one can stop it.
+pub fn Plot.has_room_for_old_tree(self, spot: Spot) -> Bool {
+  spot.x <= @width
+    and spot.y <= @length
+    and @plants.all(plant => not plant.is_old() or are_apart(plant.spot, spot))
 }
 
 pub fn Plot.has_fixed_tags(self) -> Bool { @issued is not none }
@@ -248,6 +262,15 @@ pub fn Plot.erase(edit self, area: Area) {
   claim @has_size_of(old self)
 
   @plants.retain(plant => not area.has(plant.spot))
+}
+
+// Erases the planned plants that are too near the spot.
+pub fn Plot.make_room(edit self, spot: Spot) {
+  claim @plants
+    == (old @plants).filter(plant => plant.today is not none or are_apart(plant.spot, spot))
+  claim @has_size_of(old self) and @issued == old @issued
+
+  @plants.retain(plant => plant.is_old() or are_apart(plant.spot, spot))
 }
 
 // Old trees stay, and so do those that are marked to keep.

@@ -18,3 +18,7 @@ pub table Species | label: Str   | letter: Str | role: Role | sold_as: Str {
 pub type Plantable = Species where it != :other
 
 pub const plantable: List<Plantable> = [:cocoa, :banana, :gliricidia, :terminalia, :mahogany]
+
+pub type ShadeSpecies = Species where it != :cocoa
+
+pub const shade_species: List<ShadeSpecies> = [:banana, :gliricidia, :terminalia, :mahogany, :other]

@@ -1,9 +1,9 @@
 import random
 import ../helpers { at, old_tree }
 import ./ground { Area, Meters }
-import ./layout { fill, row }
+import ./layout { fill, place_old_tree, row }
 import ./plot { OldTree }
-import ./species { Plantable, plantable }
+import ./species { Plantable, ShadeSpecies, plantable }
 
 test "lines and tags follow the walk, whatever order things were planted in" {
   var plot = Plot(300, 100)
@@ -112,6 +112,9 @@ type Step =
   | keep(Place)
   | resize(is_small: Bool)
   | fix_again
+  | place_old(ShadeSpecies, Place)
+  | switch(Place, OldTree?)
+  | leave_out(Place)
 
 // The field as the ticket tells it: a tag on each stake, and a count for each species.
 data Field { stakes: Map<Spot, Text>, highest: Map<Species, Int> }
@@ -137,7 +140,7 @@ test "fixed tags are those on the stakes in the field, after any edits" (steps: 
       :plant_row(species, from, to) => plot.add_all(species, row(from.spot(), to.spot(), 3.0))
       :fill_plot(species) => {
         for plant in plot.plants {
-          if plant.species == species and not plant.is_kept {
+          if plant.species == species and not plant.is_kept and plant.today is none {
             _ = field.stakes.swap_remove(plant.spot)
           }
         }
@@ -152,6 +155,13 @@ test "fixed tags are those on the stakes in the field, after any edits" (steps: 
       :keep(place) => plot.set_kept(place.spot(), true)
       :resize(is_small) => plot.resize(if is_small { 100 } else { 120 }, 120)
       :fix_again => plot.fix_tags()
+      :place_old(species, place) => if place_old_tree(edit plot, species, place.spot(), OldTree {
+        width: 5.0,
+      }) {
+        _ = field.stakes.swap_remove(place.spot())
+      }
+      :switch(place, today) => plot.set_today(place.spot(), today)
+      :leave_out(place) => plot.leave_out(plot.plants.filter(plant => plant.spot == place.spot()))
     }
 
     field.restake(plot)

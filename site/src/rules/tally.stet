@@ -26,7 +26,8 @@ pub Census is fields.Fields
 
 pub fn census(at_first: [Plant], seasons: [Season], year: Year, species: Species) -> Census {
   claim result.species == species
-  claim result.old_trees == at_first.count(tree => tree.species == species and tree.today is not none)
+  claim result.old_trees
+    == at_first.count(tree => tree.species == species and tree.today is not none)
   claim result.planted == at_first.count(tree => tree.species == species and tree.today is none)
   claim result.standing == seasons[year - 1].standing.count(tree => tree.species == species)
 

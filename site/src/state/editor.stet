@@ -3,7 +3,7 @@
 import ../rules/ground { Area, Offset, Spot }
 import ../rules/layout { row }
 import ../rules/plot { Plant }
-import ../rules/species { Plantable }
+import ../rules/species { Plantable, ShadeSpecies }
 import ./document
 import ./planting
 
@@ -11,7 +11,7 @@ import ./planting
 pub const snap = 5
 const reach = 12
 
-pub type Tool = select | keep | erase | plant(Plantable)
+pub type Tool = select | keep | erase | plant(Plantable) | old_tree
 
 // What letting go would do.
 pub type Intent =
@@ -21,11 +21,13 @@ pub type Intent =
   | toggle_kept(Plant)
   | erase(Area)
   | plant(Plantable, spots: List<Spot>)
+  | old_tree(ShadeSpecies, Spot)
 
 // It becomes a drag once the pointer is `slack` away, so that a click that slips is still a click.
 data Press { spot: Spot, slack: Offset = snap, is_touch: Bool = false }
 
 pub var tool = Tool.select
+pub var old_species: ShadeSpecies = :other
 pub var is_side_on = false
 var pointer: Spot? = none
 var pressed: Press? = none
@@ -54,6 +56,7 @@ fn intent_of(start: Press, end: Spot) -> Intent {
   match (@tool, document.plot.nearest(from, reach)) {
     (:plant(species), _) =>
       :plant(species, row(snapped(from), snapped(to), planting.spacing_of(species)))
+    (:old_tree, _) => if is_drag { :nothing } else { :old_tree(@old_species, snapped(from)) }
     (:erase, _) if is_drag => :erase(Area { from, to })
     (_, none) => :nothing
     (:erase, some(plant)) => :erase(Area { from: plant.spot, to: plant.spot })
@@ -76,6 +79,8 @@ pub fn choose(chosen: Tool) {
   @selected_spot = none
 }
 
+pub fn choose_old_species(species: ShadeSpecies) { @old_species = species }
+
 pub fn select(spot: Spot?) { @selected_spot = spot }
 
 pub fn point_at(spot: Spot) { @pointer = spot }
@@ -96,6 +101,12 @@ pub fn release() {
     :toggle_kept(tree) => planting.set_kept(tree.spot, not tree.is_kept)
     :erase(area) => planting.erase(area)
     :plant(species, spots) => planting.plant(species, spots)
+    :old_tree(species, spot) => {
+      planting.place_old_tree(species, spot)
+
+      // Its width is the next thing to enter.
+      select(spot)
+    }
   }
 }
 

@@ -1,12 +1,12 @@
 // Changes to what's planted. Each tells the person about anything that it couldn't do.
 import widgets/dialog
 import widgets/toasts
-import ../rules/cutting { tag_list, tagged }
+import ../rules/cutting { Tagged, tag_list, tagged }
 import ../rules/ground { Area, Spot }
 import ../rules/layout { Spacing, usual_spacing }
 import ../rules/outlook { early_cuts }
 import ../rules/plot { OldTree, Plant, Plot, Side }
-import ../rules/species { Plantable }
+import ../rules/species { Plantable, ShadeSpecies }
 import ./document
 
 const room_rule = "Each plant needs 1 m to itself."
@@ -23,6 +23,26 @@ pub fn plant(species: Plantable, spots: [Spot]) {
   var skipped = 0
   document.change(plan => skipped = plan.plot.add_all(species, spots))
   report_skipped(skipped)
+}
+
+pub action place_old_tree(species: ShadeSpecies, spot: Spot) {
+  skip if running
+
+  var has_room = true
+  taken = await take_plants("Place", plot => {
+    has_room =
+      layout.place_old_tree(edit plot, species, spot, document.plan.crowns.old_tree(species))
+  })
+
+  if not has_room {
+    toasts.show("There's no room there. Old trees need 1 m between them.")
+  }
+
+  if not taken.is_empty() {
+    toasts.show(
+      "{tag_list(taken)} {if taken.size == 1 { "was" } else { "were" }} taken out. {room_rule}"
+    )
+  }
 }
 
 pub fn fill(species: Plantable) {
@@ -82,37 +102,37 @@ pub action resize(width: Side? = none, length: Side? = none) {
 
   dropped =
     await take_plants("Shrink", plot => plot.resize(width else plot.width, length else plot.length))
-  if dropped > 0 {
-    toasts.show("{dropped.with_noun("plant")} fell outside the plot. You can undo that.")
+  if not dropped.is_empty() {
+    toasts.show("{dropped.size.with_noun("plant")} fell outside the plot. You can undo that.")
   }
 }
 
-// Makes a change that takes plants, and returns how many went. It asks first about any kept trees,
-// and asks again if another tab has kept more of them meanwhile.
-fn take_plants(verb: Str, make_change: fn(edit Plot)) -> Int {
+// Makes a change that takes plants, and returns them with the tags that they had. It asks first
+// about any kept trees, and asks again if another tab has kept more of them meanwhile.
+fn take_plants(verb: Str, make_change: fn(edit Plot)) -> List<Tagged> {
   var attempt = try_taking([], make_change)
   loop {
     match copy attempt {
-      :taken(count) => return count
+      :taken(plants) => return plants
       :would_lose(kept) => {
-        if not await may_take(verb, kept) { return 0 }
+        if not await may_take(verb, kept) { return [] }
         attempt = try_taking(kept, make_change)
       }
     }
   }
 }
 
-type Attempt = taken(count: Int) | would_lose(kept: List<Plant>)
+type Attempt = taken(List<Tagged>) | would_lose(kept: List<Plant>)
 
 // Changes nothing if a kept tree would go that isn't among those `agreed` to.
 fn try_taking(agreed: [Plant], make_change: fn(edit Plot)) -> Attempt {
-  var attempt = Attempt.taken(0)
+  var attempt = Attempt.taken([])
   document.change(plan => {
     var changed = copy plan.plot
     make_change(edit changed)
     lost = plan.plot.kept_trees_missing_from(changed)
     if lost.all(tree => agreed.has(tree)) {
-      attempt = :taken(plan.plot.plants.size - changed.plants.size)
+      attempt = :taken(tagged(plan.plot.plants_missing_from(changed), document.tags))
       plan.plot = changed
     } else {
       attempt = :would_lose(lost)

@@ -103,9 +103,10 @@ test "the key that erases a kept tree doesn't answer the question too" {
 test "a tap on a kept tree doesn't answer the question, even just where the yes appears" {
   set_time_limit(120s)
   tab = open_with(busy_plan())
-  tab.click("Erase")
+  (tool, answer) = each(("Erase", "Erase anyway"), ("Already standing", "Place anyway"))
+  tab.click(tool)
   swipe(tab, at(60, 150), at(60, 150))
-  (yes, map) = (tab.bounding_box("Erase anyway"), tab.bounding_box(css("#map")))
+  (yes, map) = (tab.bounding_box(answer), tab.bounding_box(css("#map")))
   tab.click("Cancel")
 
   // With its margins, the plot is drawn 330 across.
@@ -118,7 +119,7 @@ test "a tap on a kept tree doesn't answer the question, even just where the yes 
   tab.store(:local, storage_key, json.encode(plan))
   swipe(tab, spot, spot)
   wait(1s)
-  expect saved_plan(tab) == plan and tab.is_visible("Erase anyway")
+  expect saved_plan(tab) == plan and tab.is_visible(answer)
 }
 
 test "printing by keyboard takes a side that's being typed, but not while that needs a yes" {

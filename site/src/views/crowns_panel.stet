@@ -35,7 +35,11 @@ view CrownFields(species: Species) {
     <div class="fields">
       <label>
         "Full width (m)"
-        <input inputmode="decimal" value={typed_width(@crown.width)} on.change={change(it => it.width = value.meters)}/>
+        <input
+          inputmode="decimal"
+          value={typed_width(@crown.width)}
+          on.change={change(it => it.width = value.meters)}
+        />
       </label>
       <label>
         "Years to grow"

@@ -17,6 +17,11 @@ pub view Overlay() {
       r="10"
     />
     :move(plant, to) => <Ghost species={plant.species} spot={to} is_blocked={false}/>
+    :old_tree(species, spot) => <Ghost
+      species={species}
+      spot={spot}
+      is_blocked={not document.plot.has_room_for_old_tree(spot)}
+    />
     :erase(area) => <Eraser area={area}/>
     :plant(species, spots) => {
       for spot in spots key spot {
@@ -52,6 +57,7 @@ pub view Hint() {
         :keep => "Click a shade tree to keep it, or to let it go again."
         :erase => "Click a plant to erase it, or drag a box round several."
         :plant(species) => "Click to plant one {species.name}, or drag to plant a row."
+        :old_tree => "Click where an old tree stands. Planned plants too near it are taken out."
       }
     </span>
     if editor.cursor is some(spot) {

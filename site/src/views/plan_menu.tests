@@ -36,7 +36,13 @@ test "a file that's damaged, or breaks the plot's rules, is refused" {
   tab = open_with(small_plan())
   open_file(
     tab,
-    each("a shopping list", text.replace(`"x":40`, `"x":49`), text.replace(`"x":40`, `"x":900`)),
+    each(
+      "a shopping list",
+      text.replace(`"x":40`, `"x":49`),
+      text.replace(`"x":40`, `"x":900`),
+      text.replace(`"mahogany"`, `"other"`),
+      text.replace(`"cocoa"`, `"cocoa","today":{"width":3.0}`),
+    ),
   )
   expect tab.is_visible("That file isn't a shade tree plan.") and saved_plan(tab) == small_plan()
 }

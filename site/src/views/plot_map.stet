@@ -24,7 +24,7 @@ pub view PlotMap() {
       role="application"
       tabindex="0"
       aria-label="The plot. Arrow keys move the cursor, Enter clicks, and Space begins a drag."
-      class.drawing={editor.tool is :plant(_) | :erase}
+      class.drawing={editor.tool is :plant(_) | :erase | :old_tree}
       class.holding={editor.selected is not none}
       on.pointerdown={map_input.pointer_down(event, @frame)}
       on.pointermove={editor.point_at(@frame.spot_under(event))}

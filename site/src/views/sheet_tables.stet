@@ -64,7 +64,9 @@ pub view OldTreeTable() {
       tree = row.tree
       match field {
         "tag" => "{row.tag}"
-        "label" => <span class="with-mark"><SpeciesIcon species={tree.species}/>{tree.label()}</span>
+        "label" => <span class="with-mark">
+          <SpeciesIcon species={tree.species}/>{tree.label()}
+        </span>
         "place" => "{tree.spot.directions()}"
         else => if tree.today is some(today) { "{in_meters(today.width.units)}" }
       }

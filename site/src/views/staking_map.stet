@@ -17,7 +17,9 @@ pub view StakingMap() {
     for y in 0..frame.length by frame.tick() { <path class="grid" d="M0 {y}H{frame.width}"/> }
     <rect class="edge" width={frame.width} height={frame.length}/>
     <Rulers frame={frame}/>
-    for plant in document.plot.plants key plant.spot { if plant.is_old() { <Landmark tree={plant}/> } else { <Stake plant={plant}/> } }
+    for plant in document.plot.plants key plant.spot {
+      if plant.is_old() { <Landmark tree={plant}/> } else { <Stake plant={plant}/> }
+    }
   </svg>
   <p class="key">
     "● Cocoa   ▲ Temporary tree   ■ Timber tree   ♥ Marked to keep"

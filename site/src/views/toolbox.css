@@ -47,7 +47,7 @@ h2 {
   font-weight: 400;
 }
 
-.count { margin-inline-start: auto; color: var(--muted-foreground) }
+.count, .old-count { margin-inline-start: auto; color: var(--muted-foreground) }
 
 .options {
   display: grid;
@@ -59,6 +59,8 @@ h2 {
 
 .options label { display: flex; justify-content: space-between; gap: 0.5rem; align-items: center }
 .options input { width: 4rem; margin: 0 }
+.options select { width: auto; margin: 0 }
+.toolbox > .tool :global(svg) { width: 1.75rem; height: 1.375rem }
 
 @media (width < 62rem) {
   .toolbox { padding: 0.5rem; border-inline-end: none; border-bottom: 1px solid var(--border) }
@@ -66,6 +68,7 @@ h2 {
   .modes .tool { flex-direction: row; justify-content: center }
   .species { grid-template-columns: repeat(5, minmax(0, 1fr)) }
   .species .tool { flex-direction: column; gap: 0.125rem; padding-inline: 0; font-size: 0.75rem }
-  .count { margin: 0 }
+  .toolbox > .tool { justify-content: center; font-size: 0.8125rem }
+  .count, .old-count { margin: 0 }
   .options { display: flex; flex-wrap: wrap; align-items: center }
 }

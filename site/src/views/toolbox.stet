@@ -1,6 +1,6 @@
 // The tools for working on the map.
 import icons { Icon }
-import ../rules/species { Plantable, Role, plantable }
+import ../rules/species { Plantable, Role, plantable, shade_species }
 import ../state/document
 import ../state/editor { Tool }
 import ../state/planting
@@ -33,6 +33,12 @@ pub view Toolbox() {
       }
     </div>
     if editor.tool is :plant(species) { <PlantingOptions key={species} species={species}/> }
+    <h2>"Old trees"</h2>
+    <ToolButton tool={:old_tree} label="Already standing">
+      <Icon name={icons.tree_deciduous}/>"Already standing"
+      <span class="old-count">"{document.plot.plants.count(plant => plant.is_old())}"</span>
+    </ToolButton>
+    if editor.tool is :old_tree { <OldTreeOptions/> }
   </section>
 }
 
@@ -79,5 +85,19 @@ view PlantingOptions(species: Plantable) {
     >
       "Clear {species.name}"
     </button>
+  </div>
+}
+
+view OldTreeOptions() {
+  <div class="options">
+    <label>
+      "Species"
+      <select value={editor.old_species} on.change={editor.choose_old_species(value)}>
+        for species in shade_species {
+          <option value={species.name}>{species.label}</option>
+        }
+      </select>
+    </label>
+    <small class="muted">"Other is any forest or fruit tree."</small>
   </div>
 }
