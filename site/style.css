@@ -7,6 +7,7 @@
   --paper: light-dark(#f8f4ea, #26211b);
   --soil: light-dark(#eddfc0, #c7b48d);
   --removal: #c2312b;
+  --bark: #38230f;
   accent-color: var(--primary);
 }
 
@@ -26,6 +27,10 @@
   stroke: color-mix(in srgb, var(--tint), black 25%);
   stroke-width: 0.7;
 }
+
+/* An old tree has a dark outline from any side, and a ring round its trunk from above. */
+.foliage.old { stroke: var(--bark); stroke-width: 2.5px; vector-effect: non-scaling-stroke }
+.old-trunk { fill: #fffaf0; stroke: var(--bark); stroke-width: 1.8 }
 
 .verdict { fill: var(--tint); stroke: #fffaf0; stroke-width: 1; stroke-linejoin: round }
 .kept { fill: #d6337f; stroke: #fffaf0; stroke-width: 0.9 }

@@ -3,6 +3,7 @@ import ./shapes
 
 pub view Legend() {
   <ul class="legend">
+    <Entry label="Old"><circle class="old-trunk" r="5"/></Entry>
     <Entry label="Kept"><path class="kept" d={shapes.heart}/></Entry>
     <Entry label="Goes this year"><path class="cross" d={shapes.cross}/></Entry>
     <Entry label="Gone earlier"><circle class="stump" r="2.5"/></Entry>

@@ -57,7 +57,7 @@ pub view Hint() {
         :keep => "Click a shade tree to keep it, or to let it go again."
         :erase => "Click a plant to erase it, or drag a box round several."
         :plant(species) => "Click to plant one {species.name}, or drag to plant a row."
-        :old_tree => "Click where an old tree stands. Planned plants too near it are taken out."
+        :old_tree => "Click where an old tree stands."
       }
     </span>
     if editor.cursor is some(spot) {

@@ -7,7 +7,7 @@
 
 .soil { fill: var(--soil); stroke: #c4ab82; stroke-width: 0.6 }
 .crown { fill-opacity: 0.7; transition: transform 0.5s ease-out }
-.crown.terminalia, .crown.mahogany { fill-opacity: 0.42 }
+.crown:is(.terminalia, .mahogany, .other) { fill-opacity: 0.42 }
 .trunk { fill: #2c4a25 }
 
 .removal circle {

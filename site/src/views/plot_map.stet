@@ -64,8 +64,9 @@ view Crown(tree: Plant) {
   <g transform="translate({x} {y}) rotate({turn})">
     <path
       class="crown foliage {tree.species.name}"
+      class.old={tree.is_old()}
       d={crown_outline(tree.species)}
-      transform="scale({F64(calendar.canopy.width(tree.species)) / 100.0})"
+      transform="scale({F64(calendar.canopy.width_of(tree)) / 100.0})"
     />
   </g>
 }
@@ -80,6 +81,9 @@ view Stumps() {
 }
 
 view Trunks() {
+  for tree in calendar.season.standing + calendar.season.removed key tree.spot {
+    if tree.is_old() { <circle class="old-trunk" cx={tree.spot.x} cy={tree.spot.y} r="6.5"/> }
+  }
   for tree in calendar.season.standing key tree.spot {
     (x, y) = (tree.spot.x, tree.spot.y)
     if tree.is_kept {
@@ -90,7 +94,7 @@ view Trunks() {
   }
   for tree in calendar.season.removed key tree.spot {
     <g class="removal" transform="translate({tree.spot.x} {tree.spot.y})">
-      <circle r={F64(calendar.canopy.width(tree.species)) / 2.0}/>
+      <circle r={F64(calendar.canopy.width_of(tree)) / 2.0}/>
       <path class="cross" d={shapes.cross}/>
     </g>
   }

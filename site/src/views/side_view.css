@@ -11,6 +11,8 @@ svg {
 .tree { transition: transform 0.5s ease-out }
 .stem { stroke: #8aa348 }
 .wood { fill: none; stroke: #7b6549 }
+.old :is(.stem, .wood) { stroke: var(--bark) }
+.roots { fill: var(--bark) }
 
 @media (prefers-reduced-motion: reduce) {
   .tree { transition: none }

@@ -22,11 +22,12 @@ table trunk_height(species: Species) -> F64 {
 }
 
 pub view SideView() {
-  // Trees that stand one behind another are drawn once, and the tallest go at the back.
+  // Like trees that stand one behind another are drawn once. The tallest go at the back, but no old
+  // tree is hidden behind a planned one of its species.
   live trees = Set.of(
     calendar.season.standing
-      .sorted_by(tree => -Int(tree.species))
-      .map(tree => (tree.species, tree.spot.x))
+      .sorted_by(tree => (-Int(tree.species), tree.is_old()))
+      .map(tree => (tree.species, tree.spot.x, Int(calendar.canopy.width_of(tree)), tree.is_old()))
   )
   live cocoa = Set.of(document.cocoa.map(spot => spot.x))
 
@@ -41,8 +42,12 @@ pub view SideView() {
   >
     <circle class="sun" cx={frame.width / 3} cy="-218" r="16"/>
     <rect class="ground" x="-5000" width="10000" height={frame.margin}/>
-    for tree in @trees key tree { <Tree species={tree.0} x={tree.1}/> }
-    for x in @cocoa { <Tree species={:cocoa} x={x}/> }
+    for tree in @trees key tree {
+      <Tree species={tree.0} x={tree.1} width_now={tree.2} is_old={tree.3}/>
+    }
+    for x in @cocoa {
+      <Tree species={:cocoa} x={x} width_now={calendar.canopy.width(:cocoa)}/>
+    }
     <g class="rulers" font-size={F64(frame.margin) * 0.36}>
       for x in 0..=frame.width by frame.tick() {
         <text x={x} y={F64(frame.margin) / 2.0}>"{x / 10} m"</text>
@@ -51,16 +56,23 @@ pub view SideView() {
   </svg>
 }
 
-view Tree(species: Species, x: Int) {
-  width = F64(document.plan.crowns.get(species).width.units)
+view Tree(species: Species, x: Int, width_now: Int, is_old: Bool = false) {
+  // An old tree may be wider than its species, but isn't drawn taller for that.
+  width = F64(max(width_now, document.plan.crowns.get(species).width.units))
   height = trunk_height(species)
   fork = height * -0.7
 
   <g transform="translate({x} 0)">
-    <g class="tree {species.name}" transform="scale({F64(calendar.canopy.width(species)) / width})">
+    <g class="tree {species.name}" class.old={is_old} transform="scale({F64(width_now) / width})">
+      if is_old { <path class="roots" d="M-9 0Q-2-2-2-16H2Q2-2 9 0Z"/> }
       if species == :banana {
         <path class="stem" d="M0 0V{-height}" stroke-width="2.5"/>
-        <path class="foliage" d={fronds} transform="translate(0 {-height}) scale({width / 100.0})"/>
+        <path
+          class="foliage"
+          class.old={is_old}
+          d={fronds}
+          transform="translate(0 {-height}) scale({width / 100.0})"
+        />
       } else {
         <path
           class="wood"
@@ -69,6 +81,7 @@ view Tree(species: Species, x: Int) {
         />
         <path
           class="foliage"
+          class.old={is_old}
           d={crown_outline(species)}
           transform="translate(0 {-height}) scale({width / 100.0} {0.14 + height / 450.0})"
         />

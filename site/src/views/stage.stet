@@ -1,4 +1,5 @@
 // The middle of the planner: the plot, from above or from the side, over its timeline.
+import ../state/document
 import ../state/editor
 import ./map_overlay { Hint }
 import ./plot_map { PlotMap }
@@ -9,7 +10,10 @@ pub view Stage() {
   <section class="stage" aria-label="The plot">
     <header>
       if editor.is_side_on {
-        <p class="hint">"Seen from the south. Heights are only a sketch."</p>
+        <p class="hint">
+          "Seen from the south. Heights are only a sketch."
+          if document.plot.has_old_trees() { " Old trees have dark trunks and outlines." }
+        </p>
       } else {
         <Hint/>
       }
