@@ -120,6 +120,7 @@ h1, h2, h3, p, ul { margin: 0 }
 .plan-menu { --popover-width: 13rem; display: grid; gap: 0; padding: 0.25rem }
 .plan-menu button { justify-content: start; width: 100%; margin: 0 }
 .compact :is(th, td) { height: auto; padding: 0.3rem 0.4rem; font-size: 0.8125rem }
+#census .compact :is(th, td) { padding-inline: 0.2rem; font-size: 0.78rem }
 
 /* In a column, the zoom buttons fit in the map's margin. */
 @media (width >= 62rem) {

@@ -54,6 +54,15 @@ fn explain(status: Status) -> Text {
 view TreeStory(tree: Plant) {
   status = status_in(calendar.year, document.plan, calendar.season, tree)
 
+  // The fields come first, since the notice of what a new tree took out covers the panel's foot.
+  if tree.today is some(today) {
+    <OldTreeFields key={tree.spot} tree={tree} today={today}/>
+    if status != :gone {
+      <small class="muted" id="year-width">
+        "{in_meters(calendar.canopy.width_of(tree))} wide in year {calendar.year}"
+      </small>
+    }
+  }
   <p>{explain(status)}</p>
   if removal_year(document.seasons, tree) is some(year) and year != calendar.year {
     <button class="link" on.click={calendar.show(year)}>"See its removal in year {year}"</button>
@@ -77,14 +86,6 @@ view TreeStory(tree: Plant) {
       />
       "It's already standing"
     </label>
-  }
-  if tree.today is some(today) {
-    <OldTreeFields key={tree.spot} tree={tree} today={today}/>
-    if status != :gone {
-      <small class="muted" id="year-width">
-        "{in_meters(calendar.canopy.width_of(tree))} wide in year {calendar.year}"
-      </small>
-    }
   }
 }
 

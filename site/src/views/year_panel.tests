@@ -70,7 +70,12 @@ test "old trees are counted apart from those planted" {
   tab.type("Year", "3")
   expect tab.texts(css("#census thead tr")) == ["Tree Old Planted Removed Standing"]
   expect tab.texts(css("#census tbody tr")) == ["Banana 1 3 2 2", "Other 1 0 0 1"]
-  expect not tab.overflows_horizontally(css("#census .compact"))
+}
+
+test "the count's five columns fit its panel" {
+  tab = open_with(example_plan())
+  (table, panel) = (tab.bounding_box(css("#census table")), tab.bounding_box(css("#census")))
+  expect table.width <= panel.width
 }
 
 test "an empty plot says what to do" {
