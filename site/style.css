@@ -69,6 +69,8 @@ h1, h2, h3, p, ul { margin: 0 }
   align-items: center;
 }
 
+.stage > figure { display: grid; grid-template: minmax(0, 1fr) / minmax(0, 1fr); margin: 0 }
+.stage figcaption { margin: 0; color: var(--muted-foreground); font-size: 0.75rem; text-align: center }
 .picture { overflow: hidden }
 .hint { display: flex; color: var(--muted-foreground); font-size: 0.8125rem }
 

@@ -16,6 +16,8 @@ pub view VerdictIcon(verdict: Verdict) {
   </svg>
 }
 
+pub const map_caption = "Distances in meters. North is up."
+
 // Meters along the north and west edges.
 pub view Rulers(frame: Frame) {
   gap = F64(frame.margin) * -0.45
@@ -23,7 +25,6 @@ pub view Rulers(frame: Frame) {
   <g class="rulers" font-size={F64(frame.margin) * 0.36}>
     for x in 0..=frame.width by frame.tick() { <text x={x} y={gap}>"{x / 10}"</text> }
     for y in frame.tick()..=frame.length by frame.tick() { <text x={gap} y={y}>"{y / 10}"</text> }
-    <text x={frame.width / 2} y={F64(frame.length) - gap}>"Distances in meters. North is up."</text>
   </g>
 }
 

@@ -82,7 +82,9 @@ view Stumps() {
 
 view Trunks() {
   for tree in calendar.season.standing + calendar.season.removed key tree.spot {
-    if tree.is_old() { <circle class="old-trunk" cx={tree.spot.x} cy={tree.spot.y} r="6.5"/> }
+    if tree.is_old() {
+      <circle class="old-trunk" cx={tree.spot.x} cy={tree.spot.y} r="6.5"/>
+    }
   }
   for tree in calendar.season.standing key tree.spot {
     (x, y) = (tree.spot.x, tree.spot.y)

@@ -1,8 +1,8 @@
 import json
 import test_tabs { BrowserTab, css, open_blank_tab }
 import ../helpers {
-  at, begin_drag, busy_plan, click_map, drag, open_with, saved_plan, saved_spots, small_plan,
-  storage_key, swipe,
+  at, begin_drag, busy_plan, click_map, drag, old_tree, open_with, saved_plan, saved_spots,
+  small_plan, storage_key, swipe,
 }
 import ../rules/plan { Plan }
 import ../rules/plot { Plot, Side }
@@ -274,4 +274,14 @@ test "a zoomed map stays still while the cursor is well inside the view" {
   tab.focus(css("#map"))
   for key in ["right", "down", "shift+left"] { tab.press(key) }
   expect tab.bounding_box(css("#map")) == box
+}
+
+test "a crown that overhangs the south edge is cut off above the caption" {
+  var plot = Plot(100, 100)
+  plot.add(old_tree(:other, at(50, 100), 40.0))
+  tab = open_with(Plan { plot })
+  if each(false, true) { tab.resize(360, 740) }
+  expect tab.texts(css("figcaption")) == ["Distances in meters. North is up."]
+  (picture, caption) = (tab.bounding_box(css(".picture")), tab.bounding_box(css("figcaption")))
+  expect picture.y + picture.height <= caption.y and not tab.has_text(css(".picture"), "Distances")
 }

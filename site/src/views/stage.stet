@@ -2,6 +2,7 @@
 import ../state/document
 import ../state/editor
 import ./map_overlay { Hint }
+import ./marks { map_caption }
 import ./plot_map { PlotMap }
 import ./side_view { SideView }
 import ./timeline { Timeline }
@@ -30,9 +31,13 @@ pub view Stage() {
         </button>
       </div>
     </header>
-    <div class="picture">
-      if editor.is_side_on { <SideView/> } else { <PlotMap/> }
-    </div>
+    <figure>
+      <div class="picture">
+        if editor.is_side_on { <SideView/> } else { <PlotMap/> }
+      </div>
+      // It's outside the picture, where no crown can reach it.
+      if not editor.is_side_on { <figcaption>{map_caption}</figcaption> }
+    </figure>
     <Timeline/>
   </section>
 }

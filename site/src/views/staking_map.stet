@@ -2,7 +2,7 @@
 import ../rules/plot { Plant }
 import ../state/document
 import ./frame { Frame }
-import ./marks { Rulers }
+import ./marks { Rulers, map_caption }
 
 pub view StakingMap() {
   frame = Frame(document.plot)
@@ -22,6 +22,7 @@ pub view StakingMap() {
     }
   </svg>
   <p class="key">
+    "{map_caption}\n"
     "● Cocoa   ▲ Temporary tree   ■ Timber tree   ♥ Marked to keep"
     if document.plot.has_old_trees() { "   ◎ Old tree, with no stake" }
   </p>
