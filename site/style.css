@@ -142,5 +142,6 @@ h1, h2, h3, p, ul { margin: 0 }
 
   /* On paper a data table evens out its columns, which cramps the long ones. */
   .compact :is(th, td) { min-width: 0 }
-  #staking > .compact :is(th, td):nth-child(3), #removals :is(th, td):nth-child(2) { min-width: 85mm }
+  #staking .lines :is(th, td):nth-child(3) { min-width: 85mm }
+  #removals .lines :is(th, td):is(:nth-child(3), :nth-child(4)) { min-width: 55mm }
 }

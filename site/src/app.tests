@@ -1,5 +1,5 @@
 import test_tabs { css, open_tab, wait }
-import ./helpers { at, click_map, drag, enter, open_with, saved_plan, small_plan }
+import ./helpers { at, click_map, drag, enter, open_with, saved_plan, small_plan, whole_calendar }
 import ./rules/layout { fill }
 import ./rules/plan { Plan }
 import ./rules/plot { Plot }
@@ -102,5 +102,6 @@ test "a kept tree is still kept, and not proposed, after any other edit and a re
     == [(at(60, 50), false), (at(50, 90), false), (at(50, 40), true)]
   tab.click("Field sheets")
   expect tab.is_visible("Never remove: B1")
-  expect tab.texts(css("#removals tbody tr")) == ["Year 5 B2 1 2"]
+  expect whole_calendar(tab)
+    == ["Year 5: remove 1 tree, with 2 left standing", "5 m Banana 6 m B2 1"]
 }

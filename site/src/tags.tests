@@ -2,7 +2,8 @@
 import json
 import test_tabs { BrowserTab, css, open_tab, role, wait }
 import ./helpers {
-  at, choose, click_map, drag, enter, open_file, open_with, saved_plan, small_plan, storage_key,
+  at, calendar_for, choose, click_map, drag, enter, open_file, open_with, saved_plan, small_plan,
+  storage_key,
 }
 import ./rules/ground { Area, Spot }
 
@@ -33,9 +34,9 @@ fn example_without_b1() -> BrowserTab {
 test "after an erasure and a reload, the calendar still names the trees as they were staked" {
   set_time_limit(120s)
   tab = example_without_b1()
-  visits = tab.texts(css("#removals tbody tr"))
-  expect visits.any(visit => visit.starts_with("Year 5 B10 1 "))
-  expect visits.any(visit => visit.starts_with("Year 7 B2, B24, B26, B42, B48 5 "))
+  expect calendar_for(tab, 5)[1..] == ["3 m Banana 30 m B10 1"]
+  expect tab.texts(css(`.visit[data-year="7"] td:nth-child(4)`)).join(", ")
+    == "B2, B24, B26, B42, B48"
   expect tab.is_visible("Never remove: B62, B63, B64")
 }
 

@@ -5,7 +5,8 @@ import ./forecast { forecast, removed_in }
 import ./ground { Spot }
 import ./plan { Plan }
 import ./plot { Plant, Plot }
-import ./staking { in_tag_order, tag_on, tags, tags_are_unique }
+import ./shade { Year }
+import ./staking { StakeLine, give_just, in_tag_order, lines_lead_to_no_other, lines_to, tag_on }
 import ./thinning { Season }
 
 pub data Tagged { tree: Plant, tag: Text }
@@ -41,33 +42,33 @@ pub fn old_trees(plot: Plot, tag_at: Map<Spot, Text>) -> List<Tagged> {
 
 pub fn tag_list(list: [Tagged]) -> Text { list.map(item => item.tag).join(", ") }
 
-// One year's cutting, and how many shade trees it leaves.
-pub data Visit { year: Int, cuts: List<Tagged>, removed: Int, standing: Int }
-pub Visit is fields.Fields
+// One year's cutting, and how many shade trees it leaves. An old tree has no stake to be found by,
+// so `lines` gives each tree's place as well as its tag.
+pub data Visit { year: Int, lines: List<StakeLine>, removed: Int, standing: Int }
 
-spec fn Visit.is_true_to(self, seasons: [Season], tag_at: Map<Spot, Text>) -> Bool {
+spec fn Visit.is_true_to(self, plot: Plot, seasons: [Season]) -> Bool {
   1 <= @year <= seasons.size
-    and lists(@cuts, seasons[@year - 1].removed, tag_at)
-    and @removed == @cuts.size
+    and give_just(@lines, plot, seasons[@year - 1].removed)
+    and @removed == seasons[@year - 1].removed.size
     and @removed > 0
     and @standing == seasons[@year - 1].standing.size
 }
 
-pub fn removal_calendar(seasons: [Season], tag_at: Map<Spot, Text>) -> List<Visit> {
+pub fn removal_calendar(plot: Plot, seasons: [Season]) -> List<Visit> {
   // Each year that has removals has one visit, in order, which lists them all.
   claim every i, season in seasons {
     season.removed.is_empty() or any visit in result { visit.year == i + 1 }
   }
 
   claim every i in 1..result.size { result[i - 1].year < result[i].year }
-  claim every visit in result { visit.is_true_to(seasons, tag_at) }
+  claim every visit in result { visit.is_true_to(plot, seasons) }
 
   var visits = List<Visit>()
   for i, season in seasons {
     if season.removed.is_empty() { continue }
     visits.push(Visit {
       year: i + 1,
-      cuts: tagged(season.removed, tag_at),
+      lines: lines_to(plot, season.removed),
       removed: season.removed.size,
       standing: season.standing.size,
     })
@@ -76,31 +77,44 @@ pub fn removal_calendar(seasons: [Season], tag_at: Map<Spot, Text>) -> List<Visi
   visits
 }
 
-// From the field: whichever plant has a tag that's on the calendar is the tree that was proposed,
-// and is never a kept tree, timber or cocoa.
-pub proof fn calendar_names_no_wrong_tree(plan: Plan, found: Plant, visit: Visit, cut: Tagged) {
+// From the field: whichever plant has a tag or a place that's on the calendar was proposed for that
+// year, and is never a kept tree, timber, an Other tree or cocoa.
+pub proof fn calendar_names_no_wrong_tree(plan: Plan, found: Plant, visit: Visit, line: StakeLine) {
   require plan.plot.plants.has(found)
-    and visit.cuts.has(cut)
-    and cut.tag == tag_on(plan.plot, found)
-  claim if forecast(plan) returns seasons and tags(plan.plot) returns tag_at {
-    if removal_calendar(seasons, tag_at) returns visits and visits.has(visit) {
-      found == cut.tree and not found.is_kept and found.species is :banana | :gliricidia
+    and visit.lines.has(line)
+    and (line.has_tag(tag_on(plan.plot, found)) or line.has_mark_for(found))
+  claim if forecast(plan) returns seasons {
+    if removal_calendar(plan.plot, seasons) returns visits and visits.has(visit) {
+      seasons[visit.year - 1].removed.has(found)
+        and not found.is_kept
+        and found.species is :banana | :gliricidia
     }
   }
 
-  if forecast(plan) returns seasons and tags(plan.plot) returns tag_at {
-    if removal_calendar(seasons, tag_at) returns visits and visits.has(visit) {
-      // The tree to cut was removed, so it was planted, and no other plant has its tag.
-      prove visit.is_true_to(seasons, tag_at)
-      prove visit.cuts.map(item => item.tree).has(cut.tree)
-      prove seasons[visit.year - 1].removed.has(cut.tree)
-      prove removed_in(seasons[..visit.year]).has(cut.tree)
-      prove is_permutation(
-        seasons[visit.year - 1].standing + removed_in(seasons[..visit.year]),
-        plan.plot.shade_trees(),
-      )
-      prove plan.plot.plants.has(cut.tree)
-      tags_are_unique(plan.plot, found, cut.tree)
+  if forecast(plan) returns seasons {
+    if removal_calendar(plan.plot, seasons) returns visits and visits.has(visit) {
+      lines_lead_to_no_other(visit.lines, plan.plot, seasons[visit.year - 1].removed, line, found)
     }
+  }
+}
+
+// And every tree that's proposed can be found by the tape, under its year.
+pub proof fn calendar_misses_no_tree(plan: Plan, tree: Plant, year: Year) {
+  claim if forecast(plan) returns seasons and seasons[year - 1].removed.has(tree) {
+    if removal_calendar(plan.plot, seasons) returns visits {
+      any visit in visits {
+        visit.year == year and any line in visit.lines { line.has_mark_for(tree) }
+      }
+    }
+  }
+
+  if forecast(plan) returns seasons and seasons[year - 1].removed.has(tree) {
+    // It was removed, so it was on the plot.
+    prove removed_in(seasons[..year]).has(tree)
+    prove is_permutation(
+      seasons[year - 1].standing + removed_in(seasons[..year]),
+      plan.plot.shade_trees(),
+    )
+    prove plan.plot.plants.has(tree)
   }
 }

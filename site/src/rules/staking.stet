@@ -90,7 +90,7 @@ pub fn tags(plot: Plot) -> Map<Spot, Text> {
   Map.of(plot.plants, plant => (plant.spot, tag(plant.species, number_at[plant.spot])))
 }
 
-// One species' `count` stakes along a tape that's stretched from west to east, `south` of the north
+// One species' `count` plants along a tape that's stretched from west to east, `south` of the north
 // edge. `runs` gives their places, and `numbers` their tags' numbers, in the same order.
 pub data StakeLine { south: Int, species: Species, count: Int, runs: List<Run>, numbers: List<Run> }
 pub StakeLine is fields.Fields
@@ -105,8 +105,12 @@ fn tag_range(species: Species, numbers: Run) -> Text {
 
 pub fn StakeLine.marks(self) -> Text { @runs.map(run => run.text()).join("; ") }
 
-spec fn StakeLine.has_mark_for(self, plant: Plant) -> Bool {
+pub spec fn StakeLine.has_mark_for(self, plant: Plant) -> Bool {
   @south == plant.spot.y and @species == plant.species and measured(@runs).has(plant.spot.x)
+}
+
+pub spec fn StakeLine.has_tag(self, text: [u8]) -> Bool {
+  any number in measured(@numbers) { text == @species.letter.bytes + signed_decimal(number) }
 }
 
 // Whether each of the line's marks has one of the `chosen` plants, of its species, whose number is
@@ -144,6 +148,19 @@ pub spec fn give_just(lines: [StakeLine], plot: Plot, chosen: [Plant]) -> Bool {
   }
 
   is_one_line_each and has_them_all and has_no_others and ranges_skip_no_number
+}
+
+// Whether someone goes by the tape or by the tags, the lines send them to no other plant.
+pub proof fn lines_lead_to_no_other(
+  lines: [StakeLine],
+  plot: Plot,
+  chosen: [Plant],
+  line: StakeLine,
+  found: Plant,
+) {
+  require give_just(lines, plot, chosen) and lines.has(line) and plot.plants.has(found)
+  claim if line.has_mark_for(found) { chosen.has(found) }
+  claim if line.has_tag(tag_on(plot, found)) { chosen.has(found) }
 }
 
 pub fn stake_lines(plot: Plot) -> List<StakeLine> {

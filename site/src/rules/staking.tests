@@ -87,6 +87,22 @@ test "following the table's words stakes each planned plant once, at its place, 
     == planned.map(plant => (Int(plant.spot.x), Int(plant.spot.y), tag_at[plant.spot])).sorted()
 }
 
+test "the words of the lines to any plants give just those, at their places, with their tags" (
+  seed: u32,
+) {
+  var rng = random.new(seed), found = List<(Int, Int, Text)>()
+  plot = tangled_plot(seed)
+  (chosen, tag_at) = (plot.plants.filter(_ => rng.below(3) > 0).reversed(), tags(plot))
+  for line in lines_to(plot, chosen) {
+    (marks, names) = (read_marks(line.marks()), read_tags(line.tags()))
+    expect marks.size == line.count and names.size == line.count
+    for i, x in marks { found.push((x, line.south, names[i])) }
+  }
+
+  expect found.sorted()
+    == chosen.map(plant => (Int(plant.spot.x), Int(plant.spot.y), tag_at[plant.spot])).sorted()
+}
+
 test "with fixed tags, a line has a range only where the numbers run on" {
   var plot = Plot(300, 100)
   plot.add_all(:banana, row(at(30, 30), at(210, 30), 3.0))

@@ -1,9 +1,9 @@
 // The tables on the field sheets.
 import extra/data_table { Column, Width }
-import ../rules/cutting { old_trees, removal_calendar, tag_list }
+import ../rules/cutting { old_trees }
 import ../rules/ground { in_meters }
 import ../rules/order { OrderLine }
-import ../rules/staking { stake_lines }
+import ../rules/staking { StakeLine }
 import ../state/document
 import ./marks { SpeciesIcon, SpeciesName }
 
@@ -19,23 +19,23 @@ fn column(field: Str, label: Str, width: Width? = none, has_data: Bool = true) -
   )
 }
 
-pub view StakeTable() {
-  live lines = stake_lines(document.plot)
+// `counted` heads the column of counts.
+pub view LineTable(lines: List<StakeLine>, label: Str, counted: Str, tags_width: Width? = none) {
   live columns = [
     column("south", "From north", width: 84),
     column("species", "Plant", width: 112),
     column("marks", "From the west edge", has_data: false),
-    column("tags", "Tags", width: 96, has_data: false),
-    column("count", "Stakes", width: 60),
+    column("tags", "Tags", width: tags_width, has_data: false),
+    column("count", counted, width: 60),
   ]
-  live table = data_table.table(@lines, line => line.tags(), @columns, is_paged: false)
+  live table = data_table.table(lines, line => line.tags(), @columns, is_paged: false)
 
   <data_table.Table
     table={@table}
-    label="Stakes"
+    label={label}
     empty="Nothing is planted yet."
     cards={false}
-    class="compact"
+    class="compact lines"
   >
     view cell(line, field) {
       match field {
@@ -98,33 +98,6 @@ pub view OrderTable(lines: List<OrderLine>) {
         }
         "total" => <strong>{line.total.with_commas()}</strong>
         else => "{@table.cell_text(line, field)}"
-      }
-    }
-  </data_table.Table>
-}
-
-pub view RemovalTable() {
-  live rows = removal_calendar(document.seasons, document.tags)
-  live columns = [
-    column("year", "When", width: 72),
-    column("tags", "Trees to remove", has_data: false),
-    column("removed", "Removed", width: 76),
-    column("standing", "Left standing", width: 100),
-  ]
-  live table = data_table.table(@rows, visit => "{visit.year}", @columns)
-
-  <data_table.Table
-    table={@table}
-    label="Removals"
-    empty="No removals are proposed."
-    cards={false}
-    class="compact"
-  >
-    view cell(visit, field) {
-      match field {
-        "year" => "Year {visit.year}"
-        "tags" => "{tag_list(visit.cuts)}"
-        else => "{@table.cell_text(visit, field)}"
       }
     }
   </data_table.Table>

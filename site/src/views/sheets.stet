@@ -1,15 +1,18 @@
 // What's printed: the staking plan, the nursery order and the removal calendar.
-import ../rules/cutting { kept_trees, tag_list }
+import ../rules/cutting { kept_trees, removal_calendar, tag_list }
 import ../rules/ground { in_meters }
 import ../rules/order { nursery_order }
+import ../rules/staking { stake_lines }
 import ../rules/targets { Stage }
 import ../state/document
 import ../state/tagging
 import ./early_cuts { EarlyCuts }
-import ./sheet_tables { OldTreeTable, OrderTable, RemovalTable, StakeTable }
+import ./sheet_tables { LineTable, OldTreeTable, OrderTable }
 import ./staking_map { StakingMap }
 
 pub view Sheets() {
+  live lines = stake_lines(document.plot)
+
   <main class="sheets">
     <TagBar/>
     <Sheet title="Staking plan" id="staking">
@@ -18,7 +21,7 @@ pub view Sheets() {
         "Start at the northwest corner. For each line, measure down from the north edge, "
         "stretch a tape from west to east, and tag the stakes in the order given."
       </p>
-      <StakeTable/>
+      <LineTable lines={@lines} label="Stakes" counted="Stakes" tags_width={96}/>
       if document.plot.has_old_trees() {
         <section id="old-trees"><h3>"Already standing"</h3><OldTreeTable/></section>
       }
@@ -84,6 +87,8 @@ view OrderSheet() {
 }
 
 view RemovalSheet() {
+  live visits = removal_calendar(document.plot, document.seasons)
+
   trees = document.plot.shade_trees()
   old_count = trees.count(tree => tree.is_old())
   kept = kept_trees(document.plot, document.tags)
@@ -93,7 +98,16 @@ view RemovalSheet() {
       "The plot starts with {trees.size.with_noun("shade tree")}: "
       "{old_count.with_commas()} old and {(trees.size - old_count).with_commas()} planted."
     </p>
-    <RemovalTable/>
+    for visit in @visits key visit.year {
+      <section class="visit" data-year={visit.year}>
+        <h3>
+          "Year {visit.year}: remove {visit.removed.with_noun("tree")}, "
+          "with {visit.standing.with_commas()} left standing"
+        </h3>
+        <LineTable lines={visit.lines} label="Removals in year {visit.year}" counted="Trees"/>
+      </section>
+    }
+    if @visits.is_empty() { <p>"No removals are proposed."</p> }
     if not kept.is_empty() { <p><strong>"Never remove:"</strong> " {tag_list(kept)}"</p> }
     <p>"Shade targets: {Stage.all.map(stage => describe_target(stage)).join(", ")}."</p>
     <p class="muted">"These years are estimates. Look at the shade in the field before you cut."</p>

@@ -1,11 +1,15 @@
 import test_tabs { css, wait }
-import ../helpers { at, busy_plan, enter, old_tree, open_with, small_plan }
+import ../helpers {
+  at, busy_plan, calendar_for, enter, old_banana_plan, old_tree, open_with, small_plan,
+  whole_calendar,
+}
+import ../rules/example { example_plan }
 import ../rules/forecast { forecast }
 import ../rules/ground { in_meters }
 import ../rules/layout { fill, row }
 import ../rules/plan { Plan }
 import ../rules/plot { OldTree, Plant, Plot }
-import ../rules/staking { in_tag_order, stake_lines, tags }
+import ../rules/staking { StakeLine, in_tag_order, lines_to, stake_lines, tags }
 
 with test_tabs
 
@@ -73,7 +77,12 @@ test "the calendar lists each year's removals, and the trees to keep" {
   tab = open_with(plan)
   tab.click("Field sheets")
   expect tab.is_visible("The plot starts with 4 shade trees: 0 old and 4 planted.")
-  expect tab.texts(css("#removals tbody tr")) == ["Year 5 B1 1 3", "Year 10 B2 1 2"]
+  expect whole_calendar(tab) == [
+    "Year 5: remove 1 tree, with 3 left standing",
+    "5 m Banana 4 m B1 1",
+    "Year 10: remove 1 tree, with 2 left standing",
+    "5 m Banana 6 m B2 1",
+  ]
   expect tab.is_visible("Never remove: B3") and tab.is_visible(css(".stake", text: "B3♥"))
   expect tab.is_visible(
     "Shade targets: 35–70% from year 1, 30–55% from year 3, 20–40% from year 6."
@@ -83,14 +92,46 @@ test "the calendar lists each year's removals, and the trees to keep" {
 test "the calendar lists all of a year's removals, and all the trees to keep" {
   tab = open_with(busy_plan())
   tab.click("Field sheets")
-  expect tab.texts(css("#removals tbody tr"))
-    == ["Year 1 B8 1 13", "Year 3 B9 1 12", "Year 6 B1, B4, B7, B10, G1 5 7"]
+  expect whole_calendar(tab) == [
+    "Year 1: remove 1 tree, with 13 left standing",
+    "24 m Banana 15 m B8 1",
+    "Year 3: remove 1 tree, with 12 left standing",
+    "25 m Banana 14 m B9 1",
+    "Year 6: remove 5 trees, with 7 left standing",
+    "5 m Banana 4 m; 26 m B1, B4 2",
+    "5 m Gliricidia 14 m G1 1",
+    "15 m Banana 16 m B7 1",
+    "25 m Banana 16 m B10 1",
+  ]
   expect tab.is_visible("Never remove: B3, B5, B6")
 
   // The printed map has the same tags at those trees.
   places = ["40 50", "260 50", "160 150", "160 250", "140 50", "240 50"]
   expect places.flat_map(place => tab.texts(css(`.stake[transform="translate(` + place + `)"]`)))
     == ["B1", "B4", "B7", "B10", "G1", "B3♥"]
+}
+
+test "the example's calendar gives each year's trees line by line" {
+  tab = open_with(example_plan())
+  tab.click("Field sheets")
+  expect tab.texts(css("#removals h3"))
+    == [(3, 16, 61), (4, 6, 55), (5, 2, 53), (6, 23, 30), (7, 4, 26), (8, 2, 24), (11, 11, 13)].map(
+      ((year, removed, left)) => "Year {year}: remove {removed} trees, with {left} left standing"
+    )
+  expect calendar_for(tab, 5)[1..] == ["3 m Banana 6 m; 30 m B2, B10 2"]
+  expect calendar_for(tab, 4)[1..] == [
+    "6 m Banana 9 m; 27 m B13, B18 2",
+    "9 m Banana 6 m; 30 m B21, B29 2",
+    "18 m Banana 15 m; 21 m B54–B55 2",
+  ]
+  expect not tab.has_text(css("main"), "Already standing")
+}
+
+test "the calendar gives the place of an old tree, which has no stake" {
+  tab = open_with(old_banana_plan())
+  tab.click("Field sheets")
+  expect calendar_for(tab, 3)
+    == ["Year 3: remove 1 tree, with 2 left standing", "4 m Banana 5 m B1 1"]
 }
 
 test "a printout has all of a long table, and none of the controls" {
@@ -119,6 +160,10 @@ fn large_plan() -> Plan {
   plan
 }
 
+fn as_row(line: StakeLine) -> Text {
+  "{in_meters(line.south)} {line.species.label} {line.marks()} {line.tags()} {line.count}"
+}
+
 test "a large plan's longest lists are shown and printed whole" {
   set_time_limit(120s)
   plan = large_plan()
@@ -134,15 +179,13 @@ test "a large plan's longest lists are shown and printed whole" {
   wait(1s)
   tab.resize(700, 1000)
   tab.set_printing(true)
-  expect tab.texts(css("#removals td:nth-child(2)"))
-    == cuts.filter(names => not names.is_empty()).map(names => names.join(", "))
+  expect tab.texts(css("#removals tbody tr:has(.with-mark)"))
+    == seasons.flat_map(season => lines_to(plan.plot, season.removed)).map(as_row)
   expect tab.is_visible("Never remove: {List.filled_by(15, i => "B{2 * i + 1}").join(", ")}")
-  expect tab.texts(css("#staking tbody tr:has(.with-mark)")) == lines.map(line => {
-    "{in_meters(line.south)} {line.species.label} {line.marks()} {line.tags()} {line.count}"
-  })
+  expect tab.texts(css("#staking tbody tr:has(.with-mark)")) == lines.map(as_row)
 
   expect not tab.overflows_horizontally(css("html"))
-  expect not tab.overflows_horizontally(css("#removals tr:last-child td:nth-child(2)"))
+  expect not tab.overflows_horizontally(css(`.visit[data-year="20"] .lines`))
 }
 
 test "printing by keyboard includes a name that's still being typed" {
