@@ -1,8 +1,9 @@
-import test_tabs { css, open_tab, wait }
+import test_tabs { BrowserTab, css, open_tab, wait }
 import ./helpers { at, click_map, drag, enter, open_with, saved_plan, small_plan, whole_calendar }
 import ./rules/layout { fill }
 import ./rules/plan { Plan }
 import ./rules/plot { Plot }
+import ./rules/targets { Target }
 
 with test_tabs
 
@@ -67,9 +68,37 @@ test "a full hectare can be planned and ordered" {
   expect tab.count(css("#map .kept")) == 1
 
   // There are 33 rows of 33 cocoa trees, and as many gaps, of which 8 × 8 have timber.
-  expect tab.texts(css(".count")) == ["1089", "1025", "0", "64", "0"]
+  expect tab.texts(css(".count")) == ["1,089", "1,025", "0", "64", "0"]
   tab.click("Field sheets")
   expect tab.texts(css("#order td strong")) == ["1,198", "1,128", "71"]
+}
+
+// The words on the page that are four or more digits. A tag isn't one, since it has a letter.
+fn bare_thousands(tab: BrowserTab) -> List<Text> {
+  tab.texts(css("main"))[0]
+    .words()
+    .list()
+    .map(word => word.replace(".", ""))
+    .filter(word => word.size > 3 and word.to_int() is not none)
+}
+
+test "every count of a thousand or more has its comma" {
+  set_time_limit(120s)
+  var plan = Plan { plot: Plot(1000, 1000), spare_percent: 100 }
+  fill(edit plan.plot, :cocoa, 3.0)
+  fill(edit plan.plot, :banana, 3.0)
+  plan.targets.young = Target { minimum: 0, maximum: 0 }
+  plan.targets.bearing = plan.targets.young
+  tab = open_with(plan)
+  tab.type("Year", "3")
+  expect tab.texts(css("#proposal"))
+    == ["Remove 1,089 trees. Cocoa with too much shade falls from 1,089 to 0."]
+  expect tab.texts(css("#census tbody tr")) == ["Banana 0 1,089 1,089 0"]
+  expect tab.is_visible("Year 3: 0 too little, 1,089 on target, 0 too much")
+  expect bare_thousands(tab) == []
+  tab.click("Field sheets")
+  expect tab.texts(css("#order tbody tr"))[0] == "Cocoa seedlings 1,089 1,089 2,178"
+  expect bare_thousands(tab) == []
 }
 
 test "a kept tree is still kept, and not proposed, after any other edit and a reload" {

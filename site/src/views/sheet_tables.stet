@@ -43,7 +43,7 @@ pub view LineTable(lines: List<StakeLine>, label: Str, counted: Str, tags_width:
         "species" => <SpeciesName species={line.species}/>
         "marks" => "{line.marks()}"
         "tags" => "{line.tags()}"
-        else => "{@table.cell_text(line, field)}"
+        else => "{line.count.with_commas()}"
       }
     }
   </data_table.Table>
@@ -96,8 +96,9 @@ pub view OrderTable(lines: List<OrderLine>) {
           <SpeciesName species={line.species}/>
           <small class="muted">" {line.species.sold_as}"</small>
         }
-        "total" => <strong>{line.total.with_commas()}</strong>
-        else => "{@table.cell_text(line, field)}"
+        "staked" => "{line.staked.with_commas()}"
+        "spares" => "{line.spares.with_commas()}"
+        else => <strong>{line.total.with_commas()}</strong>
       }
     }
   </data_table.Table>

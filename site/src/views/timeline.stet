@@ -43,7 +43,8 @@ view YearBar(year: Year) {
   season = document.seasons[year - 1]
   target = document.plan.targets.in_year(year)
   counts = Verdict.all.map(verdict => count_with(verdict, season.shade, target))
-  summary = "Year {year}: {counts[0]} too little, {counts[1]} on target, {counts[2]} too much"
+  written = counts.map(count => count.with_commas())
+  summary = "Year {year}: {written[0]} too little, {written[1]} on target, {written[2]} too much"
 
   <button
     class="plain year"
@@ -54,7 +55,7 @@ view YearBar(year: Year) {
     on.click={calendar.show(year)}
   >
     <span class="cuts">
-      if not season.removed.is_empty() { "{season.removed.size}" }
+      if not season.removed.is_empty() { "{season.removed.size.with_commas()}" }
     </span>
     <span class="bar">
       for i, verdict in Verdict.all key i {

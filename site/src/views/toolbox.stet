@@ -28,7 +28,7 @@ pub view Toolbox() {
         <ToolButton tool={:plant(species)} label="Plant {species.name}">
           <SpeciesIcon species={species}/>
           <span>{species.label}<small>{describe(species.role)}</small></span>
-          <span class="count">"{count_planned(species)}"</span>
+          <span class="count">"{count_planned(species).with_commas()}"</span>
         </ToolButton>
       }
     </div>
@@ -36,7 +36,7 @@ pub view Toolbox() {
     <h2>"Old trees"</h2>
     <ToolButton tool={:old_tree} label="Already standing">
       <Icon name={icons.tree_deciduous}/>"Already standing"
-      <span class="old-count">"{document.plot.plants.count(plant => plant.is_old())}"</span>
+      <span class="old-count">"{document.plot.plants.count(plant => plant.is_old()).with_commas()}"</span>
     </ToolButton>
     if editor.tool is :old_tree { <OldTreeOptions/> }
   </section>

@@ -34,7 +34,7 @@ view CocoaShade(mean: Int) {
         <li>
           <strong>
             <VerdictIcon verdict={verdict}/>
-            "{count_with(verdict, calendar.season.shade, calendar.target)}"
+            "{count_with(verdict, calendar.season.shade, calendar.target).with_commas()}"
           </strong>
           <small>{verdict.label}</small>
         </li>
@@ -76,7 +76,7 @@ fn proposal(removals: Int, before: Int, after: Int) -> Text {
     return "{remove} That eases the shade, though not yet enough."
   }
 
-  "{remove} Cocoa with too much shade falls from {before} to {after}."
+  "{remove} Cocoa with too much shade falls from {before.with_commas()} to {after.with_commas()}."
 }
 
 view TreeCount() {
@@ -103,10 +103,12 @@ view TreeCount() {
       class="compact"
     >
       view cell(row, field) {
-        if field == "species" {
-          <SpeciesName species={row.species}/>
-        } else {
-          {@table.cell_text(row, field)}
+        match field {
+          "species" => <SpeciesName species={row.species}/>
+          "old_trees" => "{row.old_trees.with_commas()}"
+          "planted" => "{row.planted.with_commas()}"
+          "removed" => "{row.removed.with_commas()}"
+          else => "{row.standing.with_commas()}"
         }
       }
     </data_table.Table>
