@@ -86,6 +86,11 @@ pub proof fn old_trees_grow_from_today(crowns: Crowns, tree: Plant, today: OldTr
 
   // Whatever is typed under Crowns, it's as wide in year 1 as it was measured, and never narrower.
   claim width >= start and (year > 1 or width == start)
+
+  spec growth = (year - 1) * crown.width.units
+  prove Canopy(crowns, year).spreads[Int(tree.species)] == crown.spread(year)
+  prove crown.spread(year).gain == growth / crown.years
+  prove (start * crown.years + growth) / crown.years == start + growth / crown.years
 }
 
 fn Canopy.cover_beside(self, tree: Plant) -> u16 {
@@ -112,6 +117,23 @@ pub fn Canopy.reaches(self, tree: Plant, spot: Spot) -> Bool {
 
 pub spec fn Canopy.is_within(self, other: Canopy) -> Bool {
   every tree: Plant { @width_of(tree) <= other.width_of(tree) }
+}
+
+pub proof fn no_crown_shrinks(crowns: Crowns, year: Year) {
+  claim Canopy(crowns, year).is_within(Canopy(crowns, last_year))
+
+  prove every species: Species {
+    (now, last) =
+      (Canopy(crowns, year).spreads[Int(species)], Canopy(crowns, last_year).spreads[Int(species)])
+    now.width <= last.width and now.gain <= last.gain and now.full_width == last.full_width
+  } by {
+    spreads_only_grow(crowns.get(species), year)
+  }
+}
+
+proof fn spreads_only_grow(crown: Crown, year: Year) {
+  spec (now, last) = (crown.spread(year), crown.spread(last_year))
+  claim now.width <= last.width and now.gain <= last.gain
 }
 
 pub fn Canopy.cover(self, trees: [Plant], spot: Spot) -> Int {

@@ -1,7 +1,7 @@
 // The trees that are standing, and the cover that they'd give each cocoa tree in each year.
 import ./ground { Spot }
 import ./plot { Plant }
-import ./shade { Canopy, Crowns, Percent, Year, last_year, shade_of, shade_under }
+import ./shade { Canopy, Crowns, Percent, Year, last_year, no_crown_shrinks, shade_of, shade_under }
 import ./targets { Targets }
 
 // What the shade depends on, apart from which trees are standing. There's a canopy for each year.
@@ -16,6 +16,10 @@ pub type Conditions {
 pub fn Conditions.new(cocoa: [Spot], crowns: Crowns, targets: Targets) -> Conditions {
   claim result.cocoa == cocoa and result.targets == targets
   claim every year: Year { result.canopy(year) == Canopy(crowns, year) }
+
+  prove every year: Year { Canopy(crowns, year).is_within(Canopy(crowns, last_year)) } by {
+    no_crown_shrinks(crowns, year)
+  }
 
   Conditions { cocoa, canopies: List.filled_by(last_year, i => Canopy(crowns, i + 1)), targets }
 }

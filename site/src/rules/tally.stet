@@ -51,5 +51,16 @@ pub proof fn census_adds_up(plan: Plan, year: Year, species: Species) {
   if forecast(plan) returns seasons {
     (standing, removed) = (seasons[year - 1].standing, removed_in(seasons[..year]))
     prove is_permutation(standing + removed, plan.plot.shade_trees())
+    each_tree_is_old_or_planted(plan.plot.shade_trees(), species)
+  }
+}
+
+proof fn each_tree_is_old_or_planted(trees: [Plant], species: Species) {
+  claim trees.count(tree => tree.species == species)
+    == trees.count(tree => tree.species == species and tree.today is not none)
+      + trees.count(tree => tree.species == species and tree.today is none)
+
+  if trees.size > 0 {
+    each_tree_is_old_or_planted(trees[..trees.size - 1], species)
   }
 }

@@ -36,7 +36,9 @@ pub view Toolbox() {
     <h2>"Old trees"</h2>
     <ToolButton tool={:old_tree} label="Already standing">
       <Icon name={icons.tree_deciduous}/>"Already standing"
-      <span class="old-count">"{document.plot.plants.count(plant => plant.is_old()).with_commas()}"</span>
+      <span class="old-count">
+        "{document.plot.plants.count(plant => plant.is_old()).with_commas()}"
+      </span>
     </ToolButton>
     if editor.tool is :old_tree { <OldTreeOptions/> }
   </section>
