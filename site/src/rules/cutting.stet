@@ -111,10 +111,6 @@ pub proof fn calendar_misses_no_tree(plan: Plan, tree: Plant, year: Year) {
   if forecast(plan) returns seasons and seasons[year - 1].removed.has(tree) {
     // It was removed, so it was on the plot.
     prove removed_in(seasons[..year]).has(tree)
-    prove is_permutation(
-      seasons[year - 1].standing + removed_in(seasons[..year]),
-      plan.plot.shade_trees(),
-    )
     prove plan.plot.plants.has(tree)
   }
 }

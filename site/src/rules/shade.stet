@@ -87,10 +87,7 @@ pub proof fn old_trees_grow_from_today(crowns: Crowns, tree: Plant, today: OldTr
   // Whatever is typed under Crowns, it's as wide in year 1 as it was measured, and never narrower.
   claim width >= start and (year > 1 or width == start)
 
-  spec growth = (year - 1) * crown.width.units
   prove Canopy(crowns, year).spreads[Int(tree.species)] == crown.spread(year)
-  prove crown.spread(year).gain == growth / crown.years
-  prove (start * crown.years + growth) / crown.years == start + growth / crown.years
 }
 
 fn Canopy.cover_beside(self, tree: Plant) -> u16 {

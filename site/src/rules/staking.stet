@@ -163,17 +163,8 @@ pub proof fn lines_lead_to_no_other(
   claim if line.has_tag(tag_on(plot, found)) { chosen.has(found) }
 
   prove line.is_true_to(plot, chosen)
-  prove every number in measured(line.numbers) {
-    any plant in plot.plants {
-      chosen.has(plant) and plant.species == line.species and number_on(plot, plant) == number
-    }
-  }
 
-  prove every plant in plot.plants {
-    tag_on(plot, plant) != tag_on(plot, found) or plant == found
-  } by {
-    tags_are_unique(plot, plant, found)
-  }
+  prove every plant in plot.plants { tag_on(plot, plant) != tag_on(plot, found) or plant == found }
 }
 
 pub fn stake_lines(plot: Plot) -> List<StakeLine> {
