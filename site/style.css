@@ -139,6 +139,7 @@ h1, h2, h3, p, ul { margin: 0 }
 @media print {
   .app { display: block; min-height: 0; background: none }
   .compact { margin-inline: 0; padding-inline: 0 }
+  .compact tr { break-inside: avoid }
 
   /* On paper a data table evens out its columns, which cramps the long ones. */
   .compact :is(th, td) { min-width: 0 }

@@ -54,7 +54,7 @@ pub view OldTreeTable() {
   live columns = [
     column("tag", "Tag", width: 84),
     column("label", "Tree", has_data: false),
-    column("place", "Place", has_data: false),
+    column("place", "Place", width: 190, has_data: false),
     column("width", "Width today", width: 100, has_data: false),
   ]
   live table = data_table.table(@rows, row => row.tag, @columns, is_paged: false)
