@@ -1,4 +1,5 @@
 // Turns the map's pointer and key events into the editor's gestures.
+import browser
 import ../state/editor
 import ./frame { Frame }
 
@@ -13,7 +14,7 @@ pub fn pointer_down(event: PointerEvent, frame: Frame) {
   // with the panel.
   is_touch = event.touch or event.pen
   may_be_typing = is_touch and editor.selected?.today is not none
-  if may_be_typing { Window.focus("map") }
+  if may_be_typing { leave_field() }
 
   // A press that the tool has no use for is left to pan the map, which then takes the release too.
   if editor.intent is :nothing and editor.tool is not :erase {
@@ -24,11 +25,15 @@ pub fn pointer_down(event: PointerEvent, frame: Frame) {
   event.stop_propagation()
 }
 
-// The focus moves at one draw, and the field has acted on that by the next.
+// Focusing the map would do this too, but might scroll it under the finger.
+fn leave_field() {
+  if document.active_element?.as<HTMLInputElement>() is some(field) { field.blur() }
+}
+
+// The field has to be still there when it hears that it's been left.
 action close_panel_once_saved() {
   skip if running
 
-  await next_draw()
   await next_draw()
   editor.select(none)
 }
