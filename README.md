@@ -31,7 +31,8 @@ work.
 Erasing, shrinking or placing an old tree asks first if it would take a kept tree, and gives the kept
 trees' tags. A no changes nothing. If another tab keeps more of them meanwhile, it asks again.
 
-A length may be typed with a decimal point or a decimal comma. Counts are written as in 1,089.
+A length may be typed with a decimal point or a decimal comma, and one digit after it. Counts are
+written as in 1,089.
 
 A finger moves a plant only once it has tapped it, so that scrolling moves nothing. A pointer that's
 beyond the plot's edge counts as on the edge.
@@ -54,6 +55,7 @@ beyond the plot's edge counts as on the edge.
   work as on any tree. The counts under Plant leave them out.
 - They're never staked or ordered. The staking plan shows them as landmarks, and lists them. The
   calendar gives each year's trees line by line, so that those with no stake can be found.
+- They have dark outlines, with a ring round the trunk on the map, and a dark trunk from the side.
 
 ## Tags
 
@@ -69,16 +71,18 @@ beyond the plot's edge counts as on the edge.
 
 ## The rules, and what's proved
 
-These are proved for every plan and every year. The claims are in site/src/rules, apart from those in
-site/src/app.stet.
+These are proved for every plan and every year, with or without old trees. The claims are in
+site/src/rules, apart from those in site/src/app.stet.
 
 | Rule | Claims |
 |-|-|
-| A tree that's marked to keep is never proposed for removal, and still stands in every year. Nor is timber or cocoa ever proposed. | thinning, forecast |
+| A tree that's marked to keep is never proposed for removal, and still stands in every year. Nor is timber, an Other tree or cocoa ever proposed. | thinning, forecast |
 | Planting, filling and clearing lose no kept tree or mark, and resizing loses only the trees that fall outside. A moved tree takes its mark with it. Marking, moving and erasing change no other plant. | plot, layout |
+| Filling and clearing lose no old tree. Placing one takes out just the planned plants that are less than 1 m away, and is refused just when an old one is that near or it's off the plot. Switching a tree, or changing its figures, changes nothing else about it or any other plant. | plot, layout |
+| An old tree has its width today in year 1, whatever is under Crowns, and then grows by the rule above. No crown ever shrinks. | shade |
 | No control on the page takes a kept tree or its mark without a yes, except by marking, moving, replacing the whole plan, Undo or Redo. | app |
 | The removals, taken together, never drop a cocoa tree below its stage's minimum, in their own year or any later one. A cocoa tree that's below its minimum in any year has lost no shade to any removal, that year's or an earlier one. | thinning, forecast, targets |
-| The shade trees that stand are those planted minus those removed, tree for tree, and in the count for each species. | forecast, tally |
+| The shade trees that stand are the old ones plus those planted, minus those removed, tree for tree, and in the count for each species. | forecast, tally |
 | A tree is proposed only if it shades cocoa that had too much before that year's removals. A temporary tree that still does so afterward is kept, or is needed for some cocoa's minimum in that year or a later one. | thinning, forecast |
 | When a tree is said to be held back for a later year, that's the first year in which it's needed. | outlook |
 | Each cocoa tree's shade figure is what the model gives for the trees that stand. It's too little just when it's under the minimum, and too much just when it's over the maximum. | stand, thinning, targets |
@@ -87,9 +91,9 @@ site/src/app.stet.
 | Fixing changes no plant's tag, and neither it nor renumbering changes the layout or a mark. | plot |
 | While the tags are fixed, no edit of the plot changes a plant's tag, and a new plant's number is above all that its species has had. | plot |
 | No control on the page hands a fixed tag to another plant. That leaves out marking, moving, renumbering, replacing the whole plan, Undo and Redo. Renumbering needs a yes. | app |
-| The staking lines have every plant once, at its place and with its tag's number, and have no other stakes. | staking, runs |
-| The removal calendar has each year's proposed trees, all of them and each once, under that year. No tag on it belongs to a kept tree, timber or cocoa. The "Never remove" list has just the kept shade trees. | cutting |
-| The order has one line for each species that's planted, with a plant for every stake, plus spares that are rounded up. | order |
+| The staking lines have every planned plant once, at its place and with its tag's number, and have no other stakes, so none for an old tree. The "Already standing" list has just the old trees. | staking, runs, cutting |
+| The removal calendar has each year's proposed trees, all of them and each once, under that year, with their places and tags. No tag or place on it belongs to a kept tree, timber, an Other tree or cocoa. The "Never remove" list has just the kept shade trees. | cutting, staking |
+| The order has one line for each species that's planted, with a plant for every stake, plus spares that are rounded up. It counts no old tree. | order |
 | Before a file is saved or Print prints, the page looks for another tab's changes. | app |
 
 **Where the proofs stop:**
@@ -101,23 +105,26 @@ site/src/app.stet.
 - The lists are proved as the rules work them out, and not as they're worded or drawn. Writing a line
   as "B9–B11" and "9 m to 15 m, every 3 m" is only tested, by reading the words back on random plots.
   So is showing each list whole, on a plan that's worked out by hand and on a large printout.
-- That the Keep, Select and Erase tools pass on just the tree or the box that was pointed at is only
-  tested, as is telling a click from a drag. So is that those controls do nothing else to a tag, and
-  that marks and fixed tags outlast a reload, a file and Undo.
+- That the tools and a tree's panel pass on just the tree, the spot or the box that was pointed at is
+  only tested, as is telling a click from a drag. So is that those controls do nothing else to a tag,
+  and that marks, fixed tags and old trees outlast a reload, a file and Undo.
 - That the question names just the kept trees that would go, and isn't asked if there are none, is
-  only tested.
+  only tested. So is the naming of what an old tree took out, and that "Leave them out" erases just
+  the trees that its notice counts.
 - The claims in app.stet rest on Stet's experimental model of a page. They let off all that
   `document.change_freely` is given, so they also list who may call it. A new control should call
   `document.change`.
 
 **Checked at run time:** a plan that's read from the browser or a file is refused if a plant is
-outside the plot or too close to another, if a figure is out of its range, or if its fixed tags are
-incomplete, give one tag to two plants, or go past the highest number that it records.
+outside the plot or too close to another, if it has old cocoa or a planned Other tree, if a figure is
+out of its range, or if its fixed tags are incomplete, give one tag to two plants, or go past the
+highest number that it records.
 
 **Only tested:** the model's arithmetic, against hand-worked figures and a floating-point version;
-just which number each new plant gets; which tree goes first, and that tags have no say in it; which
-reason is shown for a tree that stays; where rows and grids go, and how many Fill plants; saving,
-files, asking before a plan is replaced, Undo and two tabs; and all else that the page draws and does.
+just which number each new plant gets; which tree goes first, that planned trees come before old ones
+in year 1, and that tags have no say in it; which reason is shown for a tree that stays; where rows and
+grids go, and how many Fill plants; saving, files, asking before a plan is replaced, Undo and two tabs;
+and all else that the page draws and does.
 Printing is tested with Chromium's print styles. Its A4 pages have been looked at in a PDF, but not on
 paper.
 
@@ -151,9 +158,9 @@ paper.
 - Everything that isn't old is planted in year 1. An old tree is placed to the nearest half meter.
 - A pan or a pinch begins on bare ground, with Select or Keep, so on a crowded plot the zoom buttons
   are easier.
-- A side is 10 to 100 m. On a full hectare at 3 m spacing, an edit takes about half a second, or a
-  little over a second with 40 m crowns. At 1 m it takes a few seconds, and Fill up to 20. A hectare's
-  tags are tiny on the printed map, so go by the staking table.
+- A side is 10 to 100 m. On a full hectare at 3 m spacing, an edit takes under half a second, with
+  40 old trees or none, or a little over a second if every banana has a 40 m crown. At 1 m it takes a
+  few seconds, and Fill up to 20. A hectare's tags are tiny on the printed map, so go by the tables.
 
 ## The code
 
@@ -162,4 +169,5 @@ them, and site/src/views draws the page.
 
 It uses Stet's look, icons, data_table, zoomable, undo, tabs, dialog, toasts, menus, tooltips,
 shortcuts, range_slider and uploads' file button. It leaves out panes, since the side columns have
-nothing to gain from resizing, and have to stack on a phone.
+nothing to gain from resizing, and have to stack on a phone. The calendar has a table for each year in
+place of data_table's groups, which fold and could hide trees from a printout.
