@@ -19,7 +19,8 @@ It's written in Stet, whose pages are experimental. It has been tried only in Ch
 2. **Correct the figures** under Crowns, Targets and Plot.
 3. **Move the year slider,** or press Play. Click a cocoa tree to see its shade in every year, or a
    shade tree to see why it stays or goes.
-4. **Keep** any tree that the grower wants. The proposals are worked out again at once.
+4. **Keep** any tree that the grower wants, and give a harvest year to any timber that they mean to
+   fell. The proposals are worked out again at once.
 5. **Fix the tags,** under Field sheets, before any stake goes in.
 6. **Print** the staking plan, the nursery order and the removal calendar.
 
@@ -56,6 +57,27 @@ beyond the plot's edge counts as on the edge.
 - They're never staked or ordered. The staking plan shows them as landmarks, and lists them. The
   calendar gives each year's trees line by line, so that those with no stake can be found.
 - They have dark outlines, with a ring round the trunk on the map, and a dark trunk from the side.
+
+## Harvests
+
+**A question for the owner:** may a tree that's marked to keep be harvested? The ticket doesn't say.
+A kept tree has to stand in every year, and is printed under "Never remove", so for now no tree has
+both. A year that's typed for a kept tree is turned down, marking a tree to keep cancels its harvest,
+and a notice says so each time. A file that gives a tree both is refused.
+
+- A terminalia, mahogany or Other tree, planned or old, takes an optional "Harvest in year" in its
+  panel: a whole number from 2 to 20. Emptying it cancels the harvest, and anything else is turned
+  down. Each change can be undone.
+- The tree stands in every year before that one, and is felled at its start. So it has no part in
+  that year's shade, even in the figure "before removals".
+- A harvest is the grower's choice, and goes ahead even if it leaves cocoa short. The proposals allow
+  for it in advance, so a banana stays if cocoa will need it once the timber has gone.
+- The counts of proposed removals leave it out. "Shade trees so far" counts it as removed, and the map
+  marks it as going and then as gone.
+- That year's panel and the removal calendar list it under "Harvest", also if there's nothing else to
+  cut. It's on the calendar just once.
+- The year stays with the tree when it's moved, switched between planned and old, or renumbered. It
+  has no say in staking, ordering, Fill or Clear.
 
 ## Tags
 
@@ -136,7 +158,7 @@ paper.
 - Shade is judged to the nearest percent, as it's shown. So 19.6% meets a minimum of 20%.
 - A tree is proposed only if every cocoa tree that it would shade, in that year or any later one up to
   year 20, has that year's minimum without it. The removals that were proposed before it count as
-  made, and all other trees as standing.
+  made, and all other trees as standing until their harvest, if they have one.
 - Cocoa that's already short loses no shade: no tree that gives it any is removed.
 - Each year, bananas are considered before gliricidia, and within each, those that add the most
   excess shade come first. In year 1, all planned trees come before any old one. A temporary tree
