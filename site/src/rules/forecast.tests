@@ -1,4 +1,6 @@
+import codec
 import random
+import sha256
 import ../helpers { at, old_banana_plan, old_mahogany_plan, old_tree, rising_plan, rising_targets }
 import ./example { example_plan }
 import ./ground { Meters, Spot }
@@ -322,4 +324,28 @@ test "once the early cuts are left out, there are none" (seed: u32) {
   (count, early) = (plan.plot.plants.size, early_cuts(forecast(plan)))
   plan.plot.leave_out(early)
   expect plan.plot.plants.size == count - early.size and early_cuts(forecast(plan)) == []
+}
+
+// Each year's figures, its removals, and what's said of each tree.
+fn answers(plan: Plan) -> Text {
+  var text = ""
+  for i, season in forecast(plan) {
+    text.add("{season.shade_before} {season.shade} {season.removed.map(tree => tree.spot)}\n")
+    text.add("{season.standing.map(tree => tree.spot)}\n")
+    text.add("{plan.plot.shade_trees().map(tree => status_in(i + 1, plan, season, tree))}\n")
+  }
+
+  text
+}
+
+test "plans with no harvests get the answers that they did before there were any" {
+  set_time_limit(120s)
+  var all = answers(example_plan())
+  for seed in 0..40 {
+    plan = crowded_plan(u32(seed))
+    all.add(answers(plan) + answers(Plan { ..plan, targets: rising_targets() }))
+  }
+
+  // This was recorded from the last build that had no harvests.
+  expect codec.hex(sha256.sha256(all))[..16] == "9330188bc06a1548"
 }
