@@ -1,7 +1,7 @@
 // The plot, and what's staked out on it.
 import json { Json }
 import ./ground { Area, Spot, longest_side }
-import ./shade { CrownWidth, Density }
+import ./shade { CrownWidth, Density, last_year }
 import ./species { Plantable, Species }
 import ./staking { draft_numbers, tag_on }
 
@@ -12,20 +12,27 @@ pub type Side = Int where 100 <= it <= longest_side
 
 pub type TagNumber = Int where it >= 1
 
+pub type HarvestYear = Int
+  where 2 <= it <= last_year, "Enter a year from 2 to 20, or leave it empty."
+
 // A tree that's already standing, as it is today. Only an Other tree goes by its own `density` and
 // `name`, and the rest by their species'.
 pub data OldTree { width: CrownWidth, density: Density = 50, name: Text = "" }
 
 // No two plants share a spot, so the spot says which plant is meant. `number` is the one on its
 // tag, and is none in a draft, whose tags are counted afresh from the northwest corner. `today` is
-// none for a plant that's only planned.
+// none for a plant that's only planned. A tree is felled at the start of its `harvest_year`, so a
+// kept one has none.
 pub data Plant {
   spot: Spot,
   species: Species,
   is_kept: Bool = false,
   number: TagNumber? = none,
   today: OldTree? = none,
-} where if today is none { species != :other } else { species != :cocoa }
+  harvest_year: HarvestYear? = none,
+}
+  where (if today is none { species != :other } else { species != :cocoa })
+    and (harvest_year is none or species.role == :timber and not is_kept)
 
 pub fn Plant.is_cocoa(self) -> Bool { @species == :cocoa }
 
@@ -220,7 +227,11 @@ pub fn Plot.add_all(edit self, species: Plantable, spots: [Spot]) -> ignorable I
   claim @plants.size == old @plants.size + spots.size - result
   claim every spot in spots { not @has_room(spot) }
   claim every plant in @plants[old @plants.size..] {
-    plant.species == species and spots.has(plant.spot) and not plant.is_kept and plant.today is none
+    plant.species == species
+      and spots.has(plant.spot)
+      and not plant.is_kept
+      and plant.today is none
+      and plant.harvest_year is none
   }
 
   var skipped = 0
@@ -243,7 +254,8 @@ pub fn Plot.move(edit self, from: Spot, to: Spot) -> Bool {
   claim result or identical(self, old self)
   claim @plants.size == old @plants.size and @has_size_of(old self) and @issued == old @issued
 
-  // The plant takes its keep mark and its fixed tag with it, and the others stay as they were.
+  // The plant takes its keep mark, its fixed tag and its harvest year with it, and the others stay
+  // as they were.
   claim every plant in old @plants {
     @plants.has(if result and plant.spot == from { Plant { ..plant, spot: to } } else { plant })
   }
@@ -292,14 +304,31 @@ pub fn Plot.leave_out(edit self, trees: [Plant]) {
   @plants.retain(plant => plant.is_kept or not unwanted.has(plant))
 }
 
+// A kept tree stands in every year, so keeping one cancels its harvest.
 pub fn Plot.set_kept(edit self, spot: Spot, is_kept: Bool) {
   claim @plants.size == old @plants.size and @has_size_of(old self)
   claim every i, plant in old @plants {
-    @plants[i] == if plant.spot == spot { Plant { ..plant, is_kept } } else { plant }
+    harvest_year = if is_kept { none } else { plant.harvest_year }
+    @plants[i] == if plant.spot == spot { Plant { ..plant, is_kept, harvest_year } } else { plant }
   }
 
   index = @plants.find_where(plant => plant.spot == spot) else return
+  if is_kept { @plants[index].harvest_year = none }
   @plants[index].is_kept = is_kept
+}
+
+// Only timber and Other trees are harvested, and never a kept one.
+pub fn Plot.set_harvest_year(edit self, spot: Spot, harvest_year: HarvestYear?) {
+  claim @plants.size == old @plants.size and @has_size_of(old self) and @issued == old @issued
+  claim every i, plant in old @plants {
+    may_change = plant.species is :terminalia | :mahogany | :other and not plant.is_kept
+    @plants[i]
+      == if plant.spot == spot and may_change { Plant { ..plant, harvest_year } } else { plant }
+  }
+
+  index = @plants.find_where(plant => plant.spot == spot) else return
+  if @plants[index].species.role != :timber or @plants[index].is_kept { return }
+  @plants[index].harvest_year = harvest_year
 }
 
 // Makes a tree old with these figures, or planned if there are none. Cocoa is always planned, and
@@ -355,6 +384,7 @@ spec fn Plot.has_layout_of(self, other: Plot) -> Bool {
     @plants[i].is_in_place_of(plant)
       and @plants[i].is_kept == plant.is_kept
       and @plants[i].today == plant.today
+      and @plants[i].harvest_year == plant.harvest_year
   }
 }
 

@@ -1,5 +1,6 @@
 import json
 import ../helpers { old_tree }
+import ./species { plantable }
 
 fn at(x: Int, y: Int) -> Spot { Spot { x, y } }
 
@@ -136,4 +137,72 @@ test "a plot that was saved before there were old trees has none, and keeps its 
   expect plot.plants == [Plant { spot: at(20, 20), species: :banana, number: 1 }]
   plot.add(old_tree(:other, at(50, 50), 10.0))
   expect plot.plants[1].number == 1
+}
+
+fn Plot.harvest_years(self) -> List<HarvestYear?> { @plants.map(plant => plant.harvest_year) }
+
+// A plant of each species, in a row from (0, 20) to (100, 20).
+fn one_of_each() -> Plot {
+  var plot = Plot(100, 100)
+  for i, species in plantable { plot.add_all(species, [at(20 * i, 20)]) }
+  plot.add(old_tree(:other, at(100, 20), 10.0))
+  plot
+}
+
+test "only timber and Other trees take a harvest year, and it can be canceled" {
+  var plot = one_of_each()
+  for spot in plot.spots() + [at(50, 50)] { plot.set_harvest_year(spot, 6) }
+  expect plot.harvest_years() == [none, none, none, 6, 6, 6]
+  for spot in plot.spots() { plot.set_harvest_year(spot, none) }
+  expect plot == one_of_each()
+}
+
+test "a kept tree takes no harvest year, and keeping a tree cancels its harvest" {
+  var plot = one_of_each()
+  for spot in plot.spots() { plot.set_harvest_year(spot, 6) }
+  plot.set_kept(at(60, 20), false)
+  plot.set_kept(at(80, 20), true)
+  plot.set_harvest_year(at(80, 20), 9)
+  expect plot.harvest_years() == [none, none, none, 6, none, 6] and plot.plants[4].is_kept
+}
+
+test "a harvest year stays with a tree that's switched, moved or renumbered, but not cleared" {
+  var plot = one_of_each()
+  plot.set_harvest_year(at(60, 20), 6)
+  plot.fix_tags()
+  plot.set_today(at(60, 20), OldTree { width: 3.0 })
+  expect plot.move(at(60, 20), at(60, 70))
+  plot.release_tags()
+  plot.set_today(at(60, 70), none)
+  expect plot.plant_at(at(60, 70))
+    == Plant { spot: at(60, 70), species: :terminalia, harvest_year: 6 }
+  plot.erase_species(:terminalia)
+  expect plot.plant_at(at(60, 70)) is none
+}
+
+test "a saved plot is refused for a harvest year that's out of range, or on the wrong plant" {
+  var plot = Plot(100, 100)
+  plot.add(Plant { spot: at(20, 20), species: :mahogany, harvest_year: each(2, 20) })
+  saved = json.encode(plot)
+  expect json.decode<Plot>(saved) == plot
+
+  year = `"harvest_year":` + "{plot.plants[0].harvest_year else 0}"
+  (sound, damaged) = each(
+    (year, `"harvest_year":1`),
+    (year, `"harvest_year":21`),
+    (year, `"harvest_year":7.5`),
+    (year, `"harvest_year":"soon"`),
+    (`"mahogany"`, `"cocoa"`),
+    (`"mahogany"`, `"banana"`),
+    (`"mahogany"`, `"gliricidia"`),
+    (`"is_kept":false`, `"is_kept":true`),
+  )
+  expect json.try_decode<Plot>(saved.replace(sound, damaged)) is none
+}
+
+test "a plot that was saved before there were harvests has none" {
+  tree = `{"spot":{"x":20,"y":20},"species":"mahogany","is_kept":true,"today":{"width":9.0,"density":50,"name":""}}`
+  saved = `{"width":100,"length":100,"plants":[` + tree + `]}`
+  plot = json.decode<Plot>(saved)
+  expect plot.harvest_years() == [none] and json.encode(plot) == saved
 }

@@ -1,11 +1,11 @@
 // What can grow on a plot.
 
-// Only a temporary tree is ever proposed for removal.
+// Only a temporary tree is ever proposed for removal, and only timber can be given a harvest year.
 pub type Role = crop | temporary | timber
 
 // They're listed from the shortest to the tallest. `letter` begins the tag on each of the species'
-// stakes. An Other tree is a forest or fruit tree that's already standing, and stays as timber
-// does.
+// stakes. An Other tree is a forest or fruit tree that's already standing, and is treated as
+// timber.
 pub table Species | label: Str   | letter: Str | role: Role | sold_as: Str {
   cocoa           | "Cocoa"      | "C"         | :crop      | "seedlings"
   banana          | "Banana"     | "B"         | :temporary | "suckers"
