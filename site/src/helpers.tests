@@ -3,7 +3,7 @@ import json
 import test_tabs { BrowserTab, css, open_blank_tab }
 import ./rules/ground { Spot }
 import ./rules/plan { Plan }
-import ./rules/plot { OldTree, Plant, Plot }
+import ./rules/plot { HarvestYear, OldTree, Plant, Plot }
 import ./rules/shade { CrownWidth }
 import ./rules/species { Species }
 import ./rules/targets { Target, Targets }
@@ -142,6 +142,30 @@ pub fn overplanted_plan() -> Plan {
 pub fn old_banana_plan() -> Plan {
   var plan = overplanted_plan()
   plan.plot.set_today(at(50, 40), plan.crowns.old_tree(:banana))
+  plan
+}
+
+// One cocoa tree, which has 56% in every year from an old mahogany and an Other tree, and 22% from
+// the mahogany alone.
+pub fn forest_plan() -> Plan {
+  var plot = Plot(200, 200)
+  plot.add_all(:cocoa, [at(100, 100)])
+  plot.add(old_tree(:mahogany, at(140, 100), 15.0))
+  plot.add(old_tree(:other, at(70, 100), 10.0))
+  Plan { plot }
+}
+
+// C1 is between two bananas, of which B1 goes in year 6. C2 is between the terminalias T1 and T2.
+pub fn timber_plan() -> Plan {
+  var plot = Plot(400, 200)
+  plot.add_all(:cocoa, [at(50, 50), at(300, 100)])
+  plot.add_all(:banana, [at(40, 50), at(60, 50)])
+  plot.add_all(:terminalia, [at(270, 100), at(330, 100)])
+  Plan { plot }
+}
+
+pub fn with_harvest(take plan: Plan, spot: Spot, year: HarvestYear) -> Plan {
+  plan.plot.set_harvest_year(spot, year)
   plan
 }
 

@@ -1,7 +1,7 @@
 // The lists that a grower cuts by: the trees that are already standing, those to remove in each
 // year, and those never to remove.
 import fields
-import ./forecast { forecast, removed_in }
+import ./forecast { forecast, gone_in }
 import ./ground { Spot }
 import ./plan { Plan }
 import ./plot { Plant, Plot }
@@ -110,7 +110,7 @@ pub proof fn calendar_misses_no_tree(plan: Plan, tree: Plant, year: Year) {
 
   if forecast(plan) returns seasons and seasons[year - 1].removed.has(tree) {
     // It was removed, so it was on the plot.
-    prove removed_in(seasons[..year]).has(tree)
+    prove gone_in(seasons[..year]).has(tree)
     prove plan.plot.plants.has(tree)
   }
 }

@@ -1,4 +1,4 @@
-// The plot through its twenty years, with each year's proposed removals carried out.
+// The plot through its twenty years, with each year's harvest and proposed removals carried out.
 import ./plan { Plan }
 import ./plot { Plant }
 import ./shade { Canopy, Year, last_year }
@@ -20,9 +20,10 @@ pub fn forecast(plan: Plan) -> List<Season> {
     result[i].has_its_reasons(left_after(at_first, result[..i]), plan.conditions(), i + 1)
   }
 
-  // The trees that stand are the old ones and those planted, less those removed so far.
+  // The trees that stand are the old ones and those planted, less those removed or harvested so
+  // far.
   claim every i in 0..last_year {
-    is_permutation(result[i].standing + removed_in(result[..i + 1]), at_first)
+    is_permutation(result[i].standing + gone_in(result[..i + 1]), at_first)
   }
 
   // All the removals so far, taken together, leave the cocoa its minimum in this year and later
@@ -35,7 +36,7 @@ pub fn forecast(plan: Plan) -> List<Season> {
   for year in 1..=last_year {
     invariant seasons.size == year - 1 and stand.trees == left_after(at_first, seasons)
     invariant identical(stand.conditions, plan.conditions())
-    invariant is_permutation(stand.trees + removed_in(seasons), at_first)
+    invariant is_permutation(stand.trees + gone_in(seasons), at_first)
     invariant protects_cocoa(at_first, stand.trees, plan.conditions(), year)
     invariant every i in 0..seasons.size {
       seasons[i].keeps_the_rules(left_after(at_first, seasons[..i]), plan.conditions(), i + 1)
@@ -43,7 +44,7 @@ pub fn forecast(plan: Plan) -> List<Season> {
     }
 
     invariant every i in 0..seasons.size {
-      is_permutation(seasons[i].standing + removed_in(seasons[..i + 1]), at_first)
+      is_permutation(seasons[i].standing + gone_in(seasons[..i + 1]), at_first)
         and protects_cocoa(at_first, seasons[i].standing, plan.conditions(), i + 1)
     }
 
@@ -57,7 +58,9 @@ spec fn left_after(at_first: [Plant], seasons: [Season]) -> [Plant] {
   if seasons.is_empty() { at_first } else { seasons[seasons.size - 1].standing }
 }
 
-pub spec fn removed_in(seasons: [Season]) -> [Plant] { seasons.flat_map(season => season.removed) }
+pub spec fn gone_in(seasons: [Season]) -> [Plant] {
+  seasons.flat_map(season => season.removed + season.harvested)
+}
 
 // From the grower's side: a tree that they marked to keep is still there in every year.
 pub proof fn kept_trees_outlast_the_plan(plan: Plan, tree: Plant, year: Year) {
@@ -74,11 +77,13 @@ pub proof fn kept_trees_outlast_the_plan(plan: Plan, tree: Plant, year: Year) {
   }
 }
 
-// So are their timber and their forest and fruit trees. The species are named here, so that this
-// doesn't rest on the table of roles.
-pub proof fn timber_outlasts_the_plan(plan: Plan, tree: Plant, year: Year) {
+// So are their timber and their forest and fruit trees, up to the year that they chose for a
+// harvest, if any. The species are named here, so that this doesn't rest on the table of roles.
+pub proof fn timber_stands_until_its_harvest(plan: Plan, tree: Plant, year: Year) {
   require plan.plot.plants.has(tree) and tree.species is :terminalia | :mahogany | :other
-  claim if forecast(plan) returns seasons { seasons[year - 1].standing.has(tree) }
+  claim if forecast(plan) returns seasons {
+    seasons[year - 1].standing.has(tree) == (year < (tree.harvest_year else last_year + 1))
+  }
 
   if forecast(plan) returns seasons {
     prove every season in seasons {

@@ -1,13 +1,17 @@
 import codec
 import random
 import sha256
-import ../helpers { at, old_banana_plan, old_mahogany_plan, old_tree, rising_plan, rising_targets }
+import ../helpers {
+  at, forest_plan, old_banana_plan, old_mahogany_plan, old_tree, rising_plan, rising_targets,
+  small_plan, timber_plan, with_harvest,
+}
 import ./example { example_plan }
 import ./ground { Meters, Spot }
 import ./outlook { early_cuts, status_in }
 import ./plot { OldTree, Plot }
 import ./shade { Crown, Crowns, shade_under }
 import ./species { Plantable, Species, plantable }
+import ./tally { census }
 import ./targets { Target, Targets }
 
 // A small, crowded plot, so that crowns overlap and most runs remove something. Half of these
@@ -36,6 +40,24 @@ fn crowded_plan(seed: u32) -> Plan {
   today = OldTree { width: Meters.units(10 + rng.below(150)), density: 1 + rng.below(99) }
   plan.plot.add(Plant { spot: at(rng.below(121), rng.below(121)), species: :other, today })
   plan
+}
+
+// The same, with a harvest year for about half of its timber.
+fn harvested_plan(seed: u32) -> Plan {
+  var rng = random.new(seed), plan = crowded_plan(seed)
+  for tree in plan.plot.shade_trees() {
+    if rng.below(2) == 0 { plan.plot.set_harvest_year(tree.spot, 2 + rng.below(19)) }
+  }
+
+  plan
+}
+
+// The trees that haven't been felled by that year. Their harvest years are dropped, so that the
+// shade model can't be what allows for them.
+fn unfelled(trees: [Plant], year: Int) -> List<Plant> {
+  trees
+    .filter(tree => year < (tree.harvest_year else 21))
+    .map(tree => Plant { ..tree, harvest_year: none })
 }
 
 // A crown's width in decimeters, with an old tree's growth added a year at a time.
@@ -74,7 +96,7 @@ fn plain_shade(plan: Plan, trees: [Plant], spot: Spot, year: Int) -> F64 {
 }
 
 test "the shade that's reported is that of the plain model, apart from rounding" (seed: u32) {
-  plan = crowded_plan(seed)
+  plan = each(crowded_plan(seed), harvested_plan(seed))
   for index, season in forecast(plan) {
     for i, spot in plan.plot.cocoa() {
       expect (F64(season.shade[i]) - plain_shade(plan, season.standing, spot, index + 1)).abs()
@@ -169,9 +191,9 @@ test "a tree stays for cocoa that its crown will reach only later, and that's sh
 fn plain_removals(plan: Plan) -> List<List<Spot>> {
   var trees = plan.plot.shade_trees(), removals = List<List<Spot>>()
   for year in 1..=20 {
-    canopy = Canopy(plan.crowns, year)
+    (canopy, standing) = (Canopy(plan.crowns, year), unfelled(trees, year))
     excess = Map.of(plan.plot.cocoa(), spot => {
-      (spot, max(0, shade_under(canopy.cover(trees, spot)) - plan.targets.in_year(year).maximum))
+      (spot, max(0, shade_under(canopy.cover(standing, spot)) - plan.targets.in_year(year).maximum))
     })
 
     by_blame = trees.sorted_by(tree => {
@@ -197,13 +219,14 @@ fn plain_removals(plan: Plan) -> List<List<Spot>> {
 
 fn plainly_goes(plan: Plan, trees: [Plant], tree: Plant, year: Year) -> Bool {
   if tree.is_kept or tree.species is not :banana | :gliricidia { return false }
-  others = trees.filter(other => other != tree)
   var is_too_shady = false
   for later in year..=20 {
+    standing = unfelled(trees, later)
+    others = standing.filter(other => other != tree)
     (canopy, target) = (Canopy(plan.crowns, later), plan.targets.in_year(later))
     for spot in plan.plot.cocoa().filter(spot => canopy.cast(tree, spot) > 0) {
       if shade_under(canopy.cover(others, spot)) < target.minimum { return false }
-      if later == year and shade_under(canopy.cover(trees, spot)) > target.maximum {
+      if later == year and shade_under(canopy.cover(standing, spot)) > target.maximum {
         is_too_shady = true
       }
     }
@@ -217,7 +240,7 @@ test "the removals are those of the plain rule, whatever the targets" (
   targets: Targets,
   gliricidia: Crown,
 ) {
-  var plan = crowded_plan(seed)
+  var plan = each(crowded_plan(seed), harvested_plan(seed))
   expect cut_spots(plan) == plain_removals(plan)
   plan.targets = rising_targets()
   plan.crowns.edited[:gliricidia] = gliricidia
@@ -230,7 +253,7 @@ test "a tree that's said to be needed leaves cocoa short then, and in no year be
   seed: u32,
   year: Year,
 ) {
-  plan = Plan { ..crowded_plan(seed), targets: rising_targets() }
+  plan = Plan { ..each(crowded_plan(seed), harvested_plan(seed)), targets: rising_targets() }
   season = forecast(plan)[year - 1]
   for tree in season.standing {
     first = match status_in(year, plan, season, tree) {
@@ -244,7 +267,7 @@ test "a tree that's said to be needed leaves cocoa short then, and in no year be
       canopy = Canopy(plan.crowns, then)
       shaded = plan.plot.cocoa().filter(spot => canopy.cast(tree, spot) > 0)
       minimum = plan.targets.in_year(then).minimum
-      expect shaded.any(spot => shade_under(canopy.cover(others, spot)) < minimum)
+      expect shaded.any(spot => shade_under(canopy.cover(unfelled(others, then), spot)) < minimum)
         == (then == first)
     }
   }
@@ -348,4 +371,52 @@ test "plans with no harvests get the answers that they did before there were any
 
   // This was recorded from the last build that had no harvests.
   expect codec.hex(sha256.sha256(all))[..16] == "9330188bc06a1548"
+}
+
+fn shades(plan: Plan, cocoa: Size) -> List<Int> {
+  forecast(plan).map(season => Int(season.shade[cocoa]))
+}
+
+test "a harvested tree gives its shade until the start of its year, and none from then on" {
+  year = each(2, 6, 20)
+  plan = with_harvest(forest_plan(), at(70, 100), year)
+  expect shades(forest_plan(), 0) == List.filled(20, 56)
+  expect shades(plan, 0) == List.filled(year - 1, 56) + List.filled(21 - year, 22)
+  season = forecast(plan)[year - 1]
+  expect season.shade_before == [22] and season.harvested == [plan.plot.plants[2]]
+  expect cuts(plan) == []
+}
+
+test "the census counts a harvested tree as removed from its year on" {
+  plan = with_harvest(forest_plan(), at(70, 100), 6)
+  rows = [5, 6, 20].map(year => census(plan.plot.shade_trees(), forecast(plan), year, :other))
+  expect rows.map(row => (row.old_trees, row.planted, row.removed, row.standing))
+    == [(1, 0, 0, 1), (1, 0, 1, 0), (1, 0, 1, 0)]
+}
+
+test "a year can have both a proposal and a harvest" {
+  plan = with_harvest(timber_plan(), at(270, 100), 6)
+  season = forecast(plan)[5]
+  expect cuts(plan) == [(6, at(40, 50))] and season.standing.size == 2
+  expect season.harvested.map(tree => tree.spot) == [at(270, 100)]
+  expect shades(plan, 1)[4..] == [38, 22] + List.filled(14, 23)
+}
+
+test "with M1 harvested in year 2, the example keeps more of its bananas" {
+  seasons = forecast(with_harvest(example_plan(), at(180, 60), 2))
+  expect seasons.map(season => season.removed.size)
+    == [0, 0, 15, 6, 2, 23, 2, 2, 0, 0, 7, 0, 0, 0, 0, 0, 0, 0, 0, 0]
+  expect seasons[1].standing.size == 76 and seasons[19].standing.size == 19
+}
+
+test "a banana stays for cocoa that will need it once the timber has been harvested" {
+  expect cuts(small_plan()) == [(5, at(40, 50)), (10, at(60, 50))]
+  plan = with_harvest(small_plan(), at(50, 90), 15)
+  expect cuts(plan) == [(5, at(40, 50))] and shades(plan, 0)[14..] == List.filled(6, 32)
+  expect status_in(10, plan, forecast(plan)[9], plan.plot.plants[5]) == :needed_later(15)
+}
+
+test "a harvest goes ahead even if it leaves cocoa short" {
+  plan = with_harvest(with_harvest(forest_plan(), at(70, 100), 6), at(140, 100), 6)
+  expect shades(plan, 0)[4..6] == [56, 0] and forecast(plan)[5].standing == []
 }

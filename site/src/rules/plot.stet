@@ -38,6 +38,10 @@ pub fn Plant.is_cocoa(self) -> Bool { @species == :cocoa }
 
 pub fn Plant.is_old(self) -> Bool { @today is not none }
 
+pub fn Plant.is_harvested_by(self, year: Int) -> Bool {
+  @harvest_year is some(harvest) and harvest <= year
+}
+
 // Its species, or the name that an Other tree has been given.
 pub fn Plant.label(self) -> Text {
   if @species == :other and @today is some(today) and not today.name.is_blank() {

@@ -54,10 +54,10 @@ fn Crown.spread(self, year: Year) -> Spread {
 }
 
 // Every species' crown in one year.
-pub type Canopy { spreads: List<Spread> } where spreads.size == Species.all.size
+pub type Canopy { year: Year, spreads: List<Spread> } where spreads.size == Species.all.size
 
 pub fn Canopy.new(crowns: Crowns, year: Year) -> Canopy {
-  Canopy { spreads: Species.all.map(species => crowns.get(species).spread(year)) }
+  Canopy { year, spreads: Species.all.map(species => crowns.get(species).spread(year)) }
 }
 
 // The width of a tree that's planted in year 1.
@@ -96,14 +96,29 @@ fn Canopy.cover_beside(self, tree: Plant) -> u16 {
 }
 
 // The cover that one tree gives a spot. The sun moves the shadow about during the day, so cover is
-// full at the trunk, half at the crown's edge, and gone at about 1.4 times the crown's radius.
+// full at the trunk, half at the crown's edge, and gone at about 1.4 times the crown's radius. A
+// tree gives none from its harvest year on, so looking ahead to a later year allows for harvests.
 pub fn Canopy.cast(self, tree: Plant, spot: Spot) -> Int {
   claim 0 <= result <= 65_535
 
   width = Int(@width_of(tree))
   reach = width * width
   nearness = reach - 2 * tree.spot.squared_distance(spot)
-  if nearness <= 0 { 0 } else { @cover_beside(tree) * nearness / reach }
+  if nearness <= 0 or tree.is_harvested_by(@year) {
+    0
+  } else {
+    @cover_beside(tree) * nearness / reach
+  }
+}
+
+// A harvest takes all of a tree's shade from its year on, and none before.
+pub proof fn shade_ends_at_harvest(crowns: Crowns, tree: Plant, spot: Spot, year: Year) {
+  spec canopy = Canopy(crowns, year)
+  claim if tree.harvest_year is some(harvest) and year >= harvest {
+    canopy.cast(tree, spot) == 0
+  } else {
+    canopy.cast(tree, spot) == canopy.cast(Plant { ..tree, harvest_year: none }, spot)
+  }
 }
 
 // Whether the spot is within the tree's shadow. Beyond that, it casts nothing.

@@ -59,8 +59,8 @@ spec fn Conditions.is_needed_at(self, spot: Spot, year: Year, tree: Plant, trees
   cast > 0 and shade_of(@canopy(year).cover_at(trees, spot) - cast) < @targets.in_year(year).minimum
 }
 
-// `covers` has a row for each cocoa tree, with its cover in each year if no more trees go. That
-// saves adding up every crown for each question.
+// `covers` has a row for each cocoa tree, with its cover in each year if no more trees go than are
+// harvested. That saves adding up every crown for each question.
 pub type Stand {
   pub readonly conditions: Conditions,
   pub readonly trees: List<Plant>,

@@ -1,6 +1,6 @@
 // The figures that the page gives for a year.
 import fields
-import ./forecast { forecast, removed_in }
+import ./forecast { forecast, gone_in }
 import ./plan { Plan }
 import ./plot { Plant, count_of }
 import ./shade { Percent, Year }
@@ -20,7 +20,7 @@ pub fn average(shades: [Percent]) -> Int? {
 
 expect average([10, 11, 11]) == 11 and average([10, 10, 11]) == 10 and average([]) is none
 
-// One species' trees at the end of a year. `removed` counts the earlier years too.
+// One species' trees at the end of a year. `removed` counts harvests, and the earlier years too.
 pub data Census { species: Species, old_trees: Int, planted: Int, removed: Int, standing: Int }
 pub Census is fields.Fields
 
@@ -35,7 +35,7 @@ pub fn census(at_first: [Plant], seasons: [Season], year: Year, species: Species
     species,
     old_trees: at_first.count(tree => tree.species == species and tree.is_old()),
     planted: at_first.count(tree => tree.species == species and not tree.is_old()),
-    removed: count_of(seasons[..year].flat_map(season => season.removed), species),
+    removed: count_of(seasons[..year].flat_map(season => season.going()), species),
     standing: count_of(seasons[year - 1].standing, species),
   }
 }
@@ -49,7 +49,7 @@ pub proof fn census_adds_up(plan: Plan, year: Year, species: Species) {
   }
 
   if forecast(plan) returns seasons {
-    (standing, removed) = (seasons[year - 1].standing, removed_in(seasons[..year]))
+    (standing, removed) = (seasons[year - 1].standing, gone_in(seasons[..year]))
     prove is_permutation(standing + removed, plan.plot.shade_trees())
     each_tree_is_old_or_planted(plan.plot.shade_trees(), species)
   }

@@ -3,14 +3,18 @@ import ./plot { Plant }
 import ./shade { Percent, Year, last_year }
 import ./stand { Conditions, Stand, fewer_trees_free_none }
 
-// One year of the plan. The lists of shade have an item for each cocoa tree, before and after this
-// year's removals.
+// One year of the plan. `removed` has the page's proposals, and `harvested` the trees that the
+// grower fells at the start of the year. The lists of shade have an item for each cocoa tree,
+// before and after this year's removals.
 pub data Season {
   standing: List<Plant>,
   removed: List<Plant>,
+  harvested: List<Plant>,
   shade_before: List<Percent>,
   shade: List<Percent>,
 }
+
+pub fn Season.going(self) -> List<Plant> { @removed + @harvested }
 
 // The rules for a season that begins with `trees` standing.
 pub spec fn Season.keeps_the_rules(
@@ -23,12 +27,16 @@ pub spec fn Season.keeps_the_rules(
     not tree.is_kept and tree.species.role == :temporary
   }
 
-  loses_no_tree = is_permutation(@standing + @removed, trees)
+  harvests_on_time = (every tree in @harvested { tree.harvest_year == year })
+    and every tree in @standing { tree.harvest_year != year }
+
+  loses_no_tree = is_permutation(@standing + @removed + @harvested, trees)
   canopy = conditions.canopy(year)
   reports_true_shade = @shade_before == conditions.cocoa.map(spot => canopy.shade_at(trees, spot))
     and @shade == conditions.cocoa.map(spot => canopy.shade_at(@standing, spot))
 
   spares_kept_trees
+    and harvests_on_time
     and loses_no_tree
     and protects_cocoa(trees, @standing, conditions, year)
     and reports_true_shade
@@ -66,8 +74,9 @@ pub spec fn protects_cocoa(
   }
 }
 
-// Goes through the trees once, worst first, and removes each that's in the way and isn't needed. A
-// cut tree can't be put back, so it mustn't be needed in any later year either.
+// Fells the year's harvest. Then goes through the trees once, worst first, and removes each that's
+// in the way and isn't needed. A cut tree can't be put back, so it mustn't be needed in any later
+// year either.
 pub fn thin(edit stand: Stand, year: Year) -> Season {
   spec trees = old stand.trees
   spec conditions = old stand.conditions
@@ -75,12 +84,13 @@ pub fn thin(edit stand: Stand, year: Year) -> Season {
   claim result.has_its_reasons(trees, conditions, year)
   claim stand.trees == result.standing and identical(stand.conditions, conditions)
 
+  harvested = harvest(edit stand, year)
   shade_before = stand.shades(year)
   stand.sort_worst_first(year)
 
   var removed = List<Plant>(), next: Size = 0
   while next < stand.trees.size {
-    invariant is_permutation(stand.trees + removed, trees)
+    invariant is_permutation(stand.trees + removed + harvested, trees)
       and identical(stand.conditions, conditions)
 
     // Each removal is judged against those before it, so they're safe together too.
@@ -105,7 +115,16 @@ pub fn thin(edit stand: Stand, year: Year) -> Season {
     }
   }
 
-  Season { standing: stand.trees, removed, shade_before, shade: stand.shades(year) }
+  Season { standing: stand.trees, removed, harvested, shade_before, shade: stand.shades(year) }
+}
+
+fn harvest(edit stand: Stand, year: Year) -> List<Plant> {
+  var harvested = List<Plant>()
+  while stand.trees.find_where(tree => tree.harvest_year == year) is some(index) {
+    harvested.push(stand.remove(index))
+  }
+
+  harvested
 }
 
 fn is_removable(tree: Plant) -> Bool { tree.species.role == :temporary and not tree.is_kept }
