@@ -5,7 +5,7 @@ import ../rules/cutting { Tagged, tag_list, tagged }
 import ../rules/ground { Area, Spot }
 import ../rules/layout { Spacing, usual_spacing }
 import ../rules/outlook { early_cuts }
-import ../rules/plot { OldTree, Plant, Plot, Side }
+import ../rules/plot { HarvestYear, OldTree, Plant, Plot, Side }
 import ../rules/species { Plantable, ShadeSpecies }
 import ./document
 
@@ -67,7 +67,21 @@ pub action erase(area: Area) {
 }
 
 pub fn set_kept(spot: Spot, is_kept: Bool) {
+  document.catch_up()
+  before = document.plot.plant_at(spot)
   document.change_freely(plan => plan.plot.set_kept(spot, is_kept))
+  if is_kept and before?.harvest_year is some(year) {
+    toasts.show(
+      "A kept tree isn't harvested, so its harvest in year {year} is canceled. You can undo that."
+    )
+  }
+}
+
+pub fn set_harvest_year(spot: Spot, year: HarvestYear?) {
+  document.change(plan => plan.plot.set_harvest_year(spot, year))
+  if year is not none and document.plot.plant_at(spot)?.is_kept == true {
+    toasts.show("A kept tree isn't harvested. Switch off “Keep this tree” first.")
+  }
 }
 
 // A tree that another tab has already made old keeps its figures.

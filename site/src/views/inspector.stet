@@ -2,8 +2,8 @@
 import icons { Icon }
 import ../rules/ground { Area, in_meters }
 import ../rules/outlook { Status, removal_year, status_in }
-import ../rules/plot { OldTree, Plant }
-import ../rules/shade { last_year }
+import ../rules/plot { HarvestYear, OldTree, Plant }
+import ../rules/shade { Year, last_year }
 import ../state/calendar
 import ../state/document
 import ../state/editor
@@ -51,6 +51,18 @@ fn explain(status: Status) -> Text {
   }
 }
 
+fn explain_harvest(harvest: HarvestYear, shown: Year) -> Text {
+  if shown < harvest {
+    return "It's harvested in year {harvest}, and stands until then."
+  }
+
+  if shown == harvest {
+    return "It's harvested in year {harvest}, so it goes at the start of this year."
+  }
+
+  "It was harvested in year {harvest}, so it has gone by this year."
+}
+
 view TreeStory(tree: Plant) {
   status = status_in(calendar.year, document.plan, calendar.season, tree)
 
@@ -63,7 +75,14 @@ view TreeStory(tree: Plant) {
       </small>
     }
   }
-  <p>{explain(status)}</p>
+  if tree.species.role == :timber { <HarvestField key={tree.spot} tree={tree}/> }
+  <p>
+    if tree.harvest_year is some(year) {
+      {explain_harvest(year, calendar.year)}
+    } else {
+      {explain(status)}
+    }
+  </p>
   if removal_year(document.seasons, tree) is some(year) and year != calendar.year {
     <button class="link" on.click={calendar.show(year)}>"See its removal in year {year}"</button>
   }
@@ -119,6 +138,19 @@ view OldTreeFields(tree: Plant, today: OldTree) {
       </label>
     }
   </div>
+}
+
+view HarvestField(tree: Plant) {
+  <label class="harvest">
+    "Harvest in year"
+    <input
+      inputmode="numeric"
+      placeholder="Optional"
+      data-tip="A year from 2 to 20. Leave it empty for no harvest."
+      value={tree.harvest_year}
+      on.change={planting.set_harvest_year(tree.spot, value)}
+    />
+  </label>
 }
 
 // `index` is the tree's place among the cocoa.

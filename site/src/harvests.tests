@@ -1,0 +1,141 @@
+// Harvests, from a tree's panel to the sheets.
+import json
+import test_tabs { BrowserTab, css, open_tab, wait }
+import ./helpers {
+  at, choose, click_map, drag, enter, forest_plan, open_file, open_with, saved_plan, storage_key,
+  swipe, timber_plan, with_harvest,
+}
+import ./rules/example { example_plan }
+import ./rules/ground { Spot }
+import ./rules/plot { Plant }
+
+with test_tabs
+
+const field = "Harvest in year"
+const o1 = Spot { x: 70, y: 100 }
+const t1 = Spot { x: 270, y: 100 }
+
+// What the panel of the plant at `spot` says in each of those years.
+fn stories(tab: BrowserTab, spot: Spot, years: [Int]) -> List<Text> {
+  click_map(tab, spot)
+  var said = List<Text>()
+  for year in years {
+    tab.type("Year", "{year}")
+    said.append(tab.texts(css(".inspector p")))
+  }
+
+  said
+}
+
+test "a tree's panel takes a harvest year and says when that is, and the cocoa loses its shade then" {
+  set_time_limit(120s)
+  tab = open_with(forest_plan())
+  click_map(tab, o1)
+  expect tab.value(field) == ""
+  enter(tab, field, "6")
+  expect saved_plan(tab) == with_harvest(forest_plan(), o1, 6)
+  expect stories(tab, o1, [5, 6, 7]) == [
+    "It's harvested in year 6, and stands until then.",
+    "It's harvested in year 6, so it goes at the start of this year.",
+    "It was harvested in year 6, so it has gone by this year.",
+  ]
+  expect stories(tab, at(100, 100), [1, 5, 6, 20])
+    == ["On target: 56%", "Too much shade: 56%", "On target: 22%", "On target: 22%"]
+}
+
+test "anything but a whole year from 2 to 20 is turned down, and changes nothing" {
+  set_time_limit(120s)
+  plan = with_harvest(forest_plan(), o1, 6)
+  tab = open_with(plan)
+  click_map(tab, o1)
+  for text in ["1", "21", "7.5", "soon", "7,5", "1,0", "0", "-7", "7 8", "1e1"] {
+    enter(tab, field, text)
+    expect saved_plan(tab) == plan and tab.is_disabled("Undo")
+    tab.focus("Year")
+    expect tab.value(field) == "6"
+  }
+
+  expect tab.has_text(css("#notices"), "Harvest in year: This isn't valid.")
+}
+
+test "a harvest is put off to year 20, canceled by emptying the field, and brought back by Undo" {
+  set_time_limit(120s)
+  tab = open_with(with_harvest(forest_plan(), o1, 6))
+  click_map(tab, o1)
+  enter(tab, field, "20")
+  expect stories(tab, at(100, 100), [19, 20]) == ["Too much shade: 56%", "On target: 22%"]
+  click_map(tab, o1)
+  enter(tab, field, "")
+  expect saved_plan(tab) == forest_plan()
+  tab.click("Undo")
+  expect tab.value(field) == "20" and saved_plan(tab) == with_harvest(forest_plan(), o1, 20)
+  tab.click("Undo")
+  expect tab.value(field) == "6"
+}
+
+test "in the example, only timber has a harvest field" {
+  set_time_limit(120s)
+  tab = open_with(example_plan())
+  for (spot, title, fields) in [
+    (at(30, 30), "Banana B1", 0),
+    (at(120, 120), "Gliricidia G1", 0),
+    (at(15, 15), "Cocoa C1", 0),
+    (at(60, 60), "Terminalia T1", 1),
+    (at(180, 60), "Mahogany M1", 1),
+  ] {
+    click_map(tab, spot)
+    expect tab.texts(css(".inspector h3")) == [title] and tab.count(field) == fields
+  }
+}
+
+test "a file is refused if it gives a banana a harvest year, or a mahogany year 21" {
+  set_time_limit(120s)
+  plan = with_harvest(example_plan(), at(180, 60), 20)
+  (sound, damaged) =
+    each((`"banana"`, `"banana","harvest_year":6`), (`"harvest_year":20`, `"harvest_year":21`))
+  tab = open_with(example_plan())
+  open_file(tab, json.encode(plan).replace(sound, damaged))
+  expect tab.is_visible("That file isn't a shade tree plan.") and saved_plan(tab) == example_plan()
+  open_file(tab, json.encode(plan))
+  expect saved_plan(tab) == plan
+}
+
+test "a year that's still being typed goes to its own tree, after a click or a tap on the map" {
+  set_time_limit(120s)
+  tab = open_with(timber_plan())
+  click_map(tab, t1)
+  tab.type(field, "12")
+  (spot, fields) = each((at(330, 100), 1), (at(200, 150), 0))
+  if each(true, false) { click_map(tab, spot) } else { swipe(tab, spot, spot) }
+  wait(1s)
+  expect tab.count(field) == fields
+  if fields > 0 { expect tab.value(field) == "" }
+  expect saved_plan(tab) == with_harvest(timber_plan(), t1, 12)
+}
+
+test "a kept tree's harvest year is turned down, even if another tab kept it unheard" {
+  var plan = timber_plan()
+  tab = open_with(plan)
+  click_map(tab, t1)
+  plan.plot.set_kept(t1, true)
+  tab.store(:local, storage_key, json.encode(plan), is_heard: each(true, false))
+  enter(tab, field, "6")
+  expect saved_plan(tab) == plan and tab.value(field) == ""
+  expect tab.is_visible("A kept tree isn't harvested. Switch off “Keep this tree” first.")
+}
+
+test "keeping a tree cancels its harvest and says so, and one Undo brings that back" {
+  set_time_limit(120s)
+  plan = with_harvest(timber_plan(), t1, 6)
+  (tab, is_by_tool) = (open_with(timber_plan()), each(true, false))
+  if is_by_tool { tab.click("Keep") } else { click_map(tab, t1) }
+  tab.store(:local, storage_key, json.encode(plan), is_heard: each(true, false))
+  if is_by_tool { click_map(tab, t1) } else { tab.click("Keep this tree") }
+  expect saved_plan(tab).plot.plant_at(t1)
+    == Plant { spot: t1, species: :terminalia, is_kept: true }
+  expect tab.is_visible(
+    "A kept tree isn't harvested, so its harvest in year 6 is canceled. You can undo that."
+  )
+  tab.click("Undo")
+  expect saved_plan(tab) == plan
+}
