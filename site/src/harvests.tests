@@ -139,3 +139,39 @@ test "keeping a tree cancels its harvest and says so, and one Undo brings that b
   tab.click("Undo")
   expect saved_plan(tab) == plan
 }
+
+test "the map marks a harvested tree as going and then as gone, and the census as removed" {
+  tab = open_with(with_harvest(forest_plan(), o1, 6))
+  for (year, crowns, going, gone, row) in [
+    (5, 1, 0, 0, "Other 1 0 0 1"),
+    (6, 0, 1, 0, "Other 1 0 1 0"),
+    (7, 0, 0, 1, "Other 1 0 1 0"),
+  ] {
+    tab.type("Year", "{year}")
+    expect tab.count(css("#map .crown.other")) == crowns
+    expect tab.count(css(`#map .removal[transform="translate(70 100)"]`)) == going
+    expect tab.count(css(`#map .stump[cx="70"][cy="100"]`)) == gone
+    expect tab.count(css("#map .old-trunk")) == 2 - gone and tab.count(css("#harvest")) == going
+    expect tab.texts(css("#census tbody tr")) == ["Mahogany 1 0 0 1", row]
+  }
+}
+
+test "a year's panel lists its harvest apart from the proposals, whose counts leave it out" {
+  tab = open_with(with_harvest(timber_plan(), t1, 6))
+  tab.type("Year", "6")
+  expect tab.texts(css("#proposal, #proposal + .tags .tag"))
+    == ["Remove 1 tree. Cocoa with too much shade falls from 1 to 0.", "B1"]
+  expect tab.texts(css("#harvest :is(h3, p, .tag)"))
+    == ["Harvest", "Fell 1 tree at the start of the year.", "T1"]
+  expect tab.texts(css(".cuts:not(:empty)")) == ["1"] and tab.count(css("#map .removal")) == 2
+  tab.click("T1")
+  expect tab.texts(css(".inspector h3")) == ["Terminalia T1"]
+}
+
+test "a year's panel lists its whole harvest, even on a plot with no cocoa" {
+  var plan = with_harvest(with_harvest(timber_plan(), t1, 5), at(330, 100), 5)
+  plan.plot.erase_species(:cocoa)
+  tab = open_with(plan)
+  expect tab.texts(css("#harvest :is(p, .tag)"))
+    == ["Fell 2 trees at the start of the year.", "T1", "T2"]
+}

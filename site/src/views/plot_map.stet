@@ -74,14 +74,14 @@ view Crown(tree: Plant) {
 // A tree that went in an earlier year still has its place in the planting, and can be picked.
 view Stumps() {
   for i, season in document.seasons[..calendar.year - 1] key i {
-    for tree in season.removed key tree.spot {
+    for tree in season.going() key tree.spot {
       <circle class="stump" cx={tree.spot.x} cy={tree.spot.y} r="1.6"/>
     }
   }
 }
 
 view Trunks() {
-  for tree in calendar.season.standing + calendar.season.removed key tree.spot {
+  for tree in calendar.season.standing + calendar.season.going() key tree.spot {
     if tree.is_old() {
       <circle class="old-trunk" cx={tree.spot.x} cy={tree.spot.y} r="6.5"/>
     }
@@ -94,7 +94,7 @@ view Trunks() {
       <circle class="trunk" cx={x} cy={y} r={if tree.species.role == :timber { 3.0 } else { 1.5 }}/>
     }
   }
-  for tree in calendar.season.removed key tree.spot {
+  for tree in calendar.season.going() key tree.spot {
     <g class="removal" transform="translate({tree.spot.x} {tree.spot.y})">
       <circle r={F64(calendar.canopy.width_of(tree)) / 2.0}/>
       <path class="cross" d={shapes.cross}/>

@@ -1,6 +1,8 @@
-// How the year on show stands: the cocoa's shade, the trees to remove, and those that are left.
+// How the year on show stands: the cocoa's shade, the trees to remove or harvest, and those that
+// are left.
 import extra/data_table { column }
 import ../rules/cutting { tagged }
+import ../rules/plot { Plant }
 import ../rules/species { Species }
 import ../rules/tally { average, census, count_with }
 import ../rules/targets { Verdict }
@@ -24,6 +26,7 @@ pub view YearPanel() {
   } else {
     <p class="alert">"There's no cocoa yet. Choose Cocoa, then drag a row or fill the plot."</p>
   }
+  if not calendar.season.harvested.is_empty() { <Harvest/> }
   <TreeCount/>
 }
 
@@ -54,14 +57,28 @@ view Removals() {
   <section>
     <h3>"Proposed removals"</h3>
     <p id="proposal">{proposal(season.removed.size, before, after)}</p>
-    <div class="tags">
-      for cut in tagged(season.removed, document.tags) key cut.tree.spot {
-        <button class="plain tag" on.click={editor.select(cut.tree.spot)}>{cut.tag}</button>
-      }
-    </div>
+    <Tags trees={season.removed}/>
     if calendar.year == 1 { <EarlyCuts/> }
     <Legend/>
   </section>
+}
+
+view Harvest() {
+  trees = calendar.season.harvested
+
+  <section id="harvest">
+    <h3>"Harvest"</h3>
+    <p>"Fell {trees.size.with_noun("tree")} at the start of the year."</p>
+    <Tags trees={trees}/>
+  </section>
+}
+
+view Tags(trees: List<Plant>) {
+  <div class="tags">
+    for cut in tagged(trees, document.tags) key cut.tree.spot {
+      <button class="plain tag" on.click={editor.select(cut.tree.spot)}>{cut.tag}</button>
+    }
+  </div>
 }
 
 // `before` and `after` count the cocoa trees that have too much shade.
