@@ -2,8 +2,8 @@
 import json
 import test_tabs { BrowserTab, css, open_tab, wait }
 import ./helpers {
-  at, choose, click_map, drag, enter, forest_plan, open_file, open_with, saved_plan, storage_key,
-  swipe, timber_plan, with_harvest,
+  at, calendar_for, choose, click_map, drag, enter, forest_plan, open_file, open_with, saved_plan,
+  storage_key, swipe, timber_plan, whole_calendar, with_harvest,
 }
 import ./rules/example { example_plan }
 import ./rules/ground { Spot }
@@ -67,6 +67,9 @@ test "a harvest is put off to year 20, canceled by emptying the field, and broug
   click_map(tab, o1)
   enter(tab, field, "")
   expect saved_plan(tab) == forest_plan()
+  tab.click("Field sheets")
+  expect whole_calendar(tab) == [] and tab.is_visible("No removals are proposed.")
+  tab.click("Plan")
   tab.click("Undo")
   expect tab.value(field) == "20" and saved_plan(tab) == with_harvest(forest_plan(), o1, 20)
   tab.click("Undo")
@@ -174,4 +177,81 @@ test "a year's panel lists its whole harvest, even on a plot with no cocoa" {
   tab = open_with(plan)
   expect tab.texts(css("#harvest :is(p, .tag)"))
     == ["Fell 2 trees at the start of the year.", "T1", "T2"]
+}
+
+test "the calendar has a year with only a harvest, and the tree is still listed as standing" {
+  tab = open_with(with_harvest(forest_plan(), o1, 6))
+  tab.click("Field sheets")
+  expect whole_calendar(tab)
+    == ["Year 6: harvest 1 tree, with 1 left standing", "Harvest", "10 m Other 7 m O1 1"]
+  expect tab.is_visible("No removals are proposed.")
+  expect tab.texts(css("#old-trees tbody tr:has(.with-mark)"))
+    == ["M1 Mahogany 14 m east, 10 m south 15 m", "O1 Other 7 m east, 10 m south 10 m"]
+}
+
+test "the calendar gives a harvest apart from the proposals, and the tree is still ordered" {
+  tab = open_with(with_harvest(timber_plan(), t1, 6))
+  tab.click("Field sheets")
+  expect whole_calendar(tab) == [
+    "Year 6: remove 1 tree and harvest 1, with 2 left standing",
+    "Proposed removals",
+    "5 m Banana 4 m B1 1",
+    "Harvest",
+    "10 m Terminalia 27 m T1 1",
+  ]
+  expect not tab.is_visible("No removals are proposed.")
+  expect tab.texts(css("#order tbody tr")).has("Terminalia seedlings 2 1 3")
+}
+
+test "the calendar gives each harvest once, line by line, under its own year" {
+  var plan = example_plan()
+  for spot in [at(60, 60), at(300, 60), at(60, 180)] { plan.plot.set_harvest_year(spot, 15) }
+  tab = open_with(with_harvest(plan, at(180, 180), 20))
+  tab.click("Field sheets")
+  expect tab.texts(css("#removals h4")) == ["Harvest", "Harvest"]
+  expect calendar_for(tab, 15)[2..]
+    == ["6 m Terminalia 6 m; 30 m T1–T2 2", "18 m Mahogany 6 m M2 1"]
+  expect calendar_for(tab, 20)[2..] == ["18 m Terminalia 18 m T3 1"]
+}
+
+test "harvesting the example's M1 changes its calendar, but not its stakes or its order" {
+  set_time_limit(120s)
+  tab = open_with(example_plan())
+  tab.click("Field sheets")
+  sheets = tab.texts(css("article"))
+  tab.click("Plan")
+  click_map(tab, at(180, 60))
+  enter(tab, field, "2")
+  expect tab.texts(css(".year:has(.cuts:not(:empty)) .numeral"))
+    == ["3", "4", "5", "6", "7", "8", "11"]
+  expect tab.texts(css(".cuts:not(:empty)")) == ["15", "6", "2", "23", "2", "2", "7"]
+  tab.click("Field sheets")
+  expect calendar_for(tab, 2)
+    == ["Year 2: harvest 1 tree, with 76 left standing", "Harvest", "6 m Mahogany 18 m M1 1"]
+  expect calendar_for(tab, 11)[0] == "Year 11: remove 7 trees, with 19 left standing"
+  expect tab.texts(css("#staking, #order")) == sheets[..2]
+
+  tab.click("Plan")
+  enter(tab, field, "")
+  tab.click("Field sheets")
+  expect tab.texts(css("article")) == sheets and saved_plan(tab) == example_plan()
+}
+
+test "the year stays with a tree that's switched, moved and renumbered, and through a file" {
+  set_time_limit(120s)
+  tab = open_with(with_harvest(timber_plan(), t1, 6))
+  for control in ["Field sheets", "Fix the tags", "Plan"] { tab.click(control) }
+  click_map(tab, t1)
+  tab.click("It's already standing")
+  drag(tab, t1, at(260, 100))
+  for control in ["Field sheets", "Renumber the tags", "Renumber"] { tab.click(control) }
+  tab.reload()
+  choose(tab, "Save to a file")
+
+  phone = open_tab("/", browser: "phone")
+  open_file(phone, tab.downloads()[0].body)
+  click_map(phone, at(260, 100))
+  expect phone.value(field) == "6" and phone.is_checked("It's already standing")
+  phone.click("Field sheets")
+  expect calendar_for(phone, 6)[3..] == ["Harvest", "10 m Terminalia 26 m T1 1"]
 }

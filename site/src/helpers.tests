@@ -31,13 +31,13 @@ pub fn saved_spots(tab: BrowserTab, species: Species) -> List<Spot> {
   saved_plan(tab).plot.plants.filter(plant => plant.species == species).map(plant => plant.spot)
 }
 
-// One year's part of the removal calendar: its heading, and then its lines.
+// One year's part of the removal calendar: its headings and its lines.
 pub fn calendar_for(tab: BrowserTab, year: Int) -> List<Text> {
-  tab.texts(css(`.visit[data-year="` + "{year}" + `"] :is(h3, tbody tr:has(.with-mark))`))
+  tab.texts(css(`.visit[data-year="` + "{year}" + `"] :is(h3, h4, tbody tr:has(.with-mark))`))
 }
 
 pub fn whole_calendar(tab: BrowserTab) -> List<Text> {
-  tab.texts(css("#removals :is(h3, tbody tr:has(.with-mark))"))
+  tab.texts(css("#removals :is(h3, h4, tbody tr:has(.with-mark))"))
 }
 
 pub fn enter(tab: BrowserTab, field: Str, text: Str) {

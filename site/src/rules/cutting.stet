@@ -1,5 +1,5 @@
-// The lists that a grower cuts by: the trees that are already standing, those to remove in each
-// year, and those never to remove.
+// The lists that a grower cuts by: the trees that are already standing, those to remove or
+// harvest in each year, and those never to remove.
 import fields
 import ./forecast { forecast, gone_in }
 import ./ground { Spot }
@@ -43,21 +43,31 @@ pub fn old_trees(plot: Plot, tag_at: Map<Spot, Text>) -> List<Tagged> {
 pub fn tag_list(list: [Tagged]) -> Text { list.map(item => item.tag).join(", ") }
 
 // One year's cutting, and how many shade trees it leaves. An old tree has no stake to be found by,
-// so `lines` gives each tree's place as well as its tag.
-pub data Visit { year: Int, lines: List<StakeLine>, removed: Int, standing: Int }
+// so the lines give each tree's place as well as its tag. `lines` and `removed` are the proposals.
+pub data Visit {
+  year: Int,
+  lines: List<StakeLine>,
+  removed: Int,
+  harvest_lines: List<StakeLine>,
+  harvested: Int,
+  standing: Int,
+}
 
 spec fn Visit.is_true_to(self, plot: Plot, seasons: [Season]) -> Bool {
   1 <= @year <= seasons.size
     and give_just(@lines, plot, seasons[@year - 1].removed)
     and @removed == seasons[@year - 1].removed.size
-    and @removed > 0
+    and give_just(@harvest_lines, plot, seasons[@year - 1].harvested)
+    and @harvested == seasons[@year - 1].harvested.size
+    and @removed + @harvested > 0
     and @standing == seasons[@year - 1].standing.size
 }
 
 pub fn removal_calendar(plot: Plot, seasons: [Season]) -> List<Visit> {
-  // Each year that has removals has one visit, in order, which lists them all.
+  // Each year that has removals or a harvest has one visit, in order, which lists them all.
   claim every i, season in seasons {
-    season.removed.is_empty() or any visit in result { visit.year == i + 1 }
+    season.removed.is_empty() and season.harvested.is_empty()
+      or any visit in result { visit.year == i + 1 }
   }
 
   claim every i in 1..result.size { result[i - 1].year < result[i].year }
@@ -65,11 +75,13 @@ pub fn removal_calendar(plot: Plot, seasons: [Season]) -> List<Visit> {
 
   var visits = List<Visit>()
   for i, season in seasons {
-    if season.removed.is_empty() { continue }
+    if season.removed.is_empty() and season.harvested.is_empty() { continue }
     visits.push(Visit {
       year: i + 1,
       lines: lines_to(plot, season.removed),
       removed: season.removed.size,
+      harvest_lines: lines_to(plot, season.harvested),
+      harvested: season.harvested.size,
       standing: season.standing.size,
     })
   }
@@ -77,8 +89,8 @@ pub fn removal_calendar(plot: Plot, seasons: [Season]) -> List<Visit> {
   visits
 }
 
-// From the field: whichever plant has a tag or a place that's on the calendar was proposed for that
-// year, and is never a kept tree, timber, an Other tree or cocoa.
+// From the field: whichever plant has a tag or a place among the calendar's proposals was
+// proposed for that year, and is never a kept tree, timber, an Other tree or cocoa.
 pub proof fn calendar_names_no_wrong_tree(plan: Plan, found: Plant, visit: Visit, line: StakeLine) {
   require plan.plot.plants.has(found)
     and visit.lines.has(line)

@@ -14,6 +14,7 @@ header {
 
 h2 { font-family: var(--font-heading); font-size: 1.625rem }
 h3 { margin-bottom: 0.375rem; font-size: 1.0625rem; break-after: avoid }
+h4 { margin: 0.5rem 0 0.25rem; font-size: 0.9375rem; break-after: avoid }
 #old-trees :global(.with-mark) { overflow-wrap: anywhere }
 label { display: flex; gap: 0.5rem; align-items: center }
 input { width: 4rem; margin: 0 }

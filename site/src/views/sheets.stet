@@ -1,5 +1,5 @@
 // What's printed: the staking plan, the nursery order and the removal calendar.
-import ../rules/cutting { kept_trees, removal_calendar, tag_list }
+import ../rules/cutting { Visit, kept_trees, removal_calendar, tag_list }
 import ../rules/ground { in_meters }
 import ../rules/order { nursery_order }
 import ../rules/staking { stake_lines }
@@ -98,20 +98,34 @@ view RemovalSheet() {
       "The plot starts with {trees.size.with_noun("shade tree")}: "
       "{old_count.with_commas()} old and {(trees.size - old_count).with_commas()} planted."
     </p>
-    for visit in @visits key visit.year {
-      <section class="visit" data-year={visit.year}>
-        <h3>
-          "Year {visit.year}: remove {visit.removed.with_noun("tree")}, "
-          "with {visit.standing.with_commas()} left standing"
-        </h3>
-        <LineTable lines={visit.lines} label="Removals in year {visit.year}" counted="Trees"/>
-      </section>
-    }
-    if @visits.is_empty() { <p>"No removals are proposed."</p> }
+    for visit in @visits key visit.year { <YearOfCutting visit={visit}/> }
+    if @visits.all(visit => visit.removed == 0) { <p>"No removals are proposed."</p> }
     if not kept.is_empty() { <p><strong>"Never remove:"</strong> " {tag_list(kept)}"</p> }
     <p>"Shade targets: {Stage.all.map(stage => describe_target(stage)).join(", ")}."</p>
     <p class="muted">"These years are estimates. Look at the shade in the field before you cut."</p>
   </Sheet>
+}
+
+view YearOfCutting(visit: Visit) {
+  <section class="visit" data-year={visit.year}>
+    <h3>
+      "Year {visit.year}: {describe_work(visit)}, with {visit.standing.with_commas()} left standing"
+    </h3>
+    if visit.removed > 0 {
+      if visit.harvested > 0 { <h4>"Proposed removals"</h4> }
+      <LineTable lines={visit.lines} label="Removals in year {visit.year}" counted="Trees"/>
+    }
+    if visit.harvested > 0 {
+      <h4>"Harvest"</h4>
+      <LineTable lines={visit.harvest_lines} label="Harvest in year {visit.year}" counted="Trees"/>
+    }
+  </section>
+}
+
+fn describe_work(visit: Visit) -> Text {
+  if visit.removed == 0 { return "harvest {visit.harvested.with_noun("tree")}" }
+  remove = "remove {visit.removed.with_noun("tree")}"
+  if visit.harvested == 0 { remove } else { "{remove} and harvest {visit.harvested.with_commas()}" }
 }
 
 fn describe_target(stage: Stage) -> Text {
