@@ -1,7 +1,7 @@
 // The lists that a grower cuts by: the trees that are already standing, those to remove or
 // harvest in each year, and those never to remove.
 import fields
-import ./forecast { forecast, gone_in }
+import ./forecast { forecast, gone_in, harvests_are_the_growers }
 import ./ground { Spot }
 import ./plan { Plan }
 import ./plot { Plant, Plot }
@@ -125,4 +125,51 @@ pub proof fn calendar_misses_no_tree(plan: Plan, tree: Plant, year: Year) {
     prove gone_in(seasons[..year]).has(tree)
     prove plan.plot.plants.has(tree)
   }
+}
+
+// Whichever plant has a tag or a place under "Harvest" was given that year by the grower, and isn't
+// marked to keep. So a harvest is under no other year.
+pub proof fn calendar_harvests_no_wrong_tree(
+  plan: Plan,
+  found: Plant,
+  visit: Visit,
+  line: StakeLine,
+) {
+  require plan.plot.plants.has(found)
+    and visit.harvest_lines.has(line)
+    and (line.has_tag(tag_on(plan.plot, found)) or line.has_mark_for(found))
+  claim if forecast(plan) returns seasons {
+    if removal_calendar(plan.plot, seasons) returns visits and visits.has(visit) {
+      found.harvest_year == visit.year
+        and not found.is_kept
+        and found.species is :terminalia | :mahogany | :other
+    }
+  }
+
+  if forecast(plan) returns seasons {
+    if removal_calendar(plan.plot, seasons) returns visits and visits.has(visit) {
+      lines_lead_to_no_other(
+        visit.harvest_lines,
+        plan.plot,
+        seasons[visit.year - 1].harvested,
+        line,
+        found,
+      )
+    }
+  }
+}
+
+// And each harvest can be found under its year. It's there only once, since a year has one visit,
+// and a visit's lines give no plant twice.
+pub proof fn calendar_misses_no_harvest(plan: Plan, tree: Plant, year: Year) {
+  require plan.plot.plants.has(tree) and tree.harvest_year == year
+  claim if forecast(plan) returns seasons {
+    if removal_calendar(plan.plot, seasons) returns visits {
+      any visit in visits {
+        visit.year == year and any line in visit.harvest_lines { line.has_mark_for(tree) }
+      }
+    }
+  }
+
+  harvests_are_the_growers(plan, tree, year)
 }

@@ -26,6 +26,11 @@ pub fn forecast(plan: Plan) -> List<Season> {
     is_permutation(result[i].standing + gone_in(result[..i + 1]), at_first)
   }
 
+  // No tree outlasts its harvest year.
+  claim every i in 0..last_year {
+    every tree in result[i].standing { not tree.is_harvested_by(i + 1) }
+  }
+
   // All the removals so far, taken together, leave the cocoa its minimum in this year and later
   // ones.
   claim every i in 0..last_year {
@@ -38,6 +43,10 @@ pub fn forecast(plan: Plan) -> List<Season> {
     invariant identical(stand.conditions, plan.conditions())
     invariant is_permutation(stand.trees + gone_in(seasons), at_first)
     invariant protects_cocoa(at_first, stand.trees, plan.conditions(), year)
+    invariant every i in 0..seasons.size {
+      every tree in seasons[i].standing { not tree.is_harvested_by(i + 1) }
+    }
+
     invariant every i in 0..seasons.size {
       seasons[i].keeps_the_rules(left_after(at_first, seasons[..i]), plan.conditions(), i + 1)
         and seasons[i].has_its_reasons(left_after(at_first, seasons[..i]), plan.conditions(), i + 1)
@@ -89,6 +98,40 @@ pub proof fn timber_stands_until_its_harvest(plan: Plan, tree: Plant, year: Year
     prove every season in seasons {
       every gone in season.removed { gone.species.role == :temporary }
     }
+
+    prove every i in 0..year {
+      every gone in seasons[i].harvested { gone.harvest_year == i + 1 }
+    }
+
+    prove if gone_in(seasons[..year]).has(tree) { tree.is_harvested_by(year) }
+    prove is_permutation(
+      seasons[year - 1].standing + gone_in(seasons[..year]),
+      plan.plot.shade_trees(),
+    )
+  }
+}
+
+// A tree is harvested in the year that the grower gave it, and never in another or without one.
+pub proof fn harvests_are_the_growers(plan: Plan, tree: Plant, year: Year) {
+  claim if forecast(plan) returns seasons {
+    seasons[year - 1].harvested.has(tree)
+      == (plan.plot.plants.has(tree) and tree.harvest_year == year)
+  }
+
+  if forecast(plan) returns seasons {
+    season = seasons[year - 1]
+    prove season.keeps_the_rules(
+      left_after(plan.plot.shade_trees(), seasons[..year - 1]),
+      plan.conditions(),
+      year,
+    )
+    if season.harvested.has(tree) {
+      prove gone_in(seasons[..year]).has(tree)
+      prove plan.plot.plants.has(tree)
+    } else if plan.plot.plants.has(tree) and tree.harvest_year == year {
+      timber_stands_until_its_harvest(plan, tree, year - 1)
+      prove seasons[year - 2].standing.has(tree)
+    }
   }
 }
 
@@ -112,7 +155,8 @@ pub proof fn removals_scorch_no_cocoa(plan: Plan, cocoa: Plant, year: Year) {
   }
 }
 
-// Nor did any earlier year's. It has all the cover that it would if nothing had ever been removed.
+// Nor did any earlier year's. It has all the cover that it would if nothing had gone but the
+// harvests.
 pub proof fn short_cocoa_has_lost_no_shade(plan: Plan, cocoa: Plant, year: Year) {
   require plan.plot.plants.has(cocoa) and cocoa.species == :cocoa
   claim if forecast(plan) returns seasons {

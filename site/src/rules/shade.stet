@@ -54,7 +54,8 @@ fn Crown.spread(self, year: Year) -> Spread {
 }
 
 // Every species' crown in one year.
-pub type Canopy { year: Year, spreads: List<Spread> } where spreads.size == Species.all.size
+pub type Canopy { pub readonly year: Year, spreads: List<Spread> }
+  where spreads.size == Species.all.size
 
 pub fn Canopy.new(crowns: Crowns, year: Year) -> Canopy {
   Canopy { year, spreads: Species.all.map(species => crowns.get(species).spread(year)) }

@@ -10,6 +10,7 @@ pub type Conditions {
   pub readonly canopies: List<Canopy>,
   pub readonly targets: Targets,
 } where canopies.size == last_year
+  claim every i, canopy in @canopies { canopy.year == i + 1 }
   // No crown shrinks, so a tree never shades a spot that it doesn't reach in the last year.
   claim every canopy in @canopies { canopy.is_within(@canopies[last_year - 1]) }
 

@@ -96,6 +96,14 @@ pub fn thin(edit stand: Stand, year: Year) -> Season {
     // Each removal is judged against those before it, so they're safe together too.
     invariant protects_cocoa(trees, stand.trees, conditions, year)
 
+    // Cover only falls, so a tree that's in the way now was so as the year began.
+    invariant every spot in conditions.cocoa {
+      conditions.canopy(year).cover_at(stand.trees, spot)
+        <= conditions.canopy(year).cover_at(trees, spot)
+    }
+
+    invariant every gone in removed { conditions.is_in_the_way(year, gone, trees) }
+
     // One pass is enough, since a tree that's passed over keeps its reason to stay.
     invariant every i in 0..next {
       has_reason_to_stay(stand.trees[i], stand.trees, conditions, year)
@@ -119,6 +127,15 @@ pub fn thin(edit stand: Stand, year: Year) -> Season {
 }
 
 fn harvest(edit stand: Stand, year: Year) -> List<Plant> {
+  spec trees = old stand.trees
+  spec conditions = old stand.conditions
+  claim is_permutation(stand.trees + result, trees) and identical(stand.conditions, conditions)
+  claim every tree in result { tree.harvest_year == year }
+  claim every tree in stand.trees { tree.harvest_year != year }
+
+  // The covers have allowed for it all along, so it comes as no surprise to any cocoa.
+  claim protects_cocoa(trees, stand.trees, conditions, year)
+
   var harvested = List<Plant>()
   while stand.trees.find_where(tree => tree.harvest_year == year) is some(index) {
     harvested.push(stand.remove(index))
