@@ -120,17 +120,11 @@ pub proof fn harvests_are_the_growers(plan: Plan, tree: Plant, year: Year) {
 
   if forecast(plan) returns seasons {
     season = seasons[year - 1]
-    prove season.keeps_the_rules(
-      left_after(plan.plot.shade_trees(), seasons[..year - 1]),
-      plan.conditions(),
-      year,
-    )
     if season.harvested.has(tree) {
       prove gone_in(seasons[..year]).has(tree)
       prove plan.plot.plants.has(tree)
     } else if plan.plot.plants.has(tree) and tree.harvest_year == year {
       timber_stands_until_its_harvest(plan, tree, year - 1)
-      prove seasons[year - 2].standing.has(tree)
     }
   }
 }
