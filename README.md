@@ -93,8 +93,9 @@ and a notice says so each time. A file that gives a tree both is refused.
 
 ## The rules, and what's proved
 
-These are proved for every plan and every year, with or without old trees. The claims are in
-site/src/rules, apart from those in site/src/app.stet.
+These are proved for every plan and every year, with or without old trees and harvests. A removal is
+one of the page's proposals, and never a harvest. The claims are in site/src/rules, apart from those
+in site/src/app.stet.
 
 | Rule | Claims |
 |-|-|
@@ -102,9 +103,11 @@ site/src/rules, apart from those in site/src/app.stet.
 | Planting, filling and clearing lose no kept tree or mark, and resizing loses only the trees that fall outside. A moved tree takes its mark with it. Marking, moving and erasing change no other plant. | plot, layout |
 | Filling and clearing lose no old tree. Placing one takes out just the planned plants that are less than 1 m away, and is refused just when an old one is that near or it's off the plot. Switching a tree, or changing its figures, changes nothing else about it or any other plant. | plot, layout |
 | An old tree has its width today in year 1, whatever is under Crowns, and then grows by the rule above. No crown ever shrinks. | shade |
+| A timber or Other tree stands in every year before its harvest year, with all its shade, and neither stands nor casts any from then on. With no harvest year, it stands in all twenty. No tree is harvested in any other year than the one that it was given. | forecast, shade |
+| Only a terminalia, mahogany or Other tree that isn't kept takes a harvest year, and setting one changes nothing else about it or any other plant. Moving, switching, fixing the tags and renumbering leave the year as it is. | plot |
 | No control on the page takes a kept tree or its mark without a yes, except by marking, moving, replacing the whole plan, Undo or Redo. | app |
-| The removals, taken together, never drop a cocoa tree below its stage's minimum, in their own year or any later one. A cocoa tree that's below its minimum in any year has lost no shade to any removal, that year's or an earlier one. | thinning, forecast, targets |
-| The shade trees that stand are the old ones plus those planted, minus those removed, tree for tree, and in the count for each species. | forecast, tally |
+| The removals, taken together, never drop a cocoa tree below its stage's minimum, in their own year or any later one. A cocoa tree that's below its minimum in any year has lost no shade to any removal, that year's or an earlier one. Both allow for the shade that harvests take. | thinning, forecast, targets |
+| The shade trees that stand are the old ones plus those planted, minus those removed or harvested, tree for tree, and in the count for each species. | forecast, tally |
 | A tree is proposed only if it shades cocoa that had too much before that year's removals. A temporary tree that still does so afterward is kept, or is needed for some cocoa's minimum in that year or a later one. | thinning, forecast |
 | When a tree is said to be held back for a later year, that's the first year in which it's needed. | outlook |
 | Each cocoa tree's shade figure is what the model gives for the trees that stand. It's too little just when it's under the minimum, and too much just when it's over the maximum. | stand, thinning, targets |
@@ -114,7 +117,8 @@ site/src/rules, apart from those in site/src/app.stet.
 | While the tags are fixed, no edit of the plot changes a plant's tag, and a new plant's number is above all that its species has had. | plot |
 | No control on the page hands a fixed tag to another plant. That leaves out marking, moving, renumbering, replacing the whole plan, Undo and Redo. Renumbering needs a yes. | app |
 | The staking lines have every planned plant once, at its place and with its tag's number, and have no other stakes, so none for an old tree. The "Already standing" list has just the old trees. | staking, runs, cutting |
-| The removal calendar has each year's proposed trees, all of them and each once, under that year, with their places and tags. No tag or place on it belongs to a kept tree, timber, an Other tree or cocoa. The "Never remove" list has just the kept shade trees. | cutting, staking |
+| The removal calendar has each year's proposed trees, all of them and each once, under that year, with their places and tags. No tag or place among them belongs to a kept tree, timber, an Other tree or cocoa. The "Never remove" list has just the kept shade trees. | cutting, staking |
+| Each harvest is on the calendar exactly once, under its year, with its place and tag. No tag or place under "Harvest" belongs to any other plant, or to a kept tree. | cutting, staking |
 | The order has one line for each species that's planted, with a plant for every stake, plus spares that are rounded up. It counts no old tree. | order |
 | Before a file is saved or Print prints, the page looks for another tab's changes. | app |
 
@@ -123,13 +127,16 @@ site/src/rules, apart from those in site/src/app.stet.
 - They take the shade model as given, with its rounding to whole percents. The proposals are safe by
   that model, but they aren't claimed to be the best possible set. Nor do they show that a call never
   panics.
+- Nothing holds a harvest to the cocoa's minimum, since it's the grower's choice.
+- That a plan with no harvests gets the same answers as before there were any is only tested, against
+  a record of the earlier build's answers for 81 plans, and by the tests that it already had.
 - In a draft, what's proved of tags holds only for sheets that are printed from the same layout.
 - The lists are proved as the rules work them out, and not as they're worded or drawn. Writing a line
   as "B9–B11" and "9 m to 15 m, every 3 m" is only tested, by reading the words back on random plots.
   So is showing each list whole, on a plan that's worked out by hand and on a large printout.
 - That the tools and a tree's panel pass on just the tree, the spot or the box that was pointed at is
   only tested, as is telling a click from a drag. So is that those controls do nothing else to a tag,
-  and that marks, fixed tags and old trees outlast a reload, a file and Undo.
+  and that marks, fixed tags, old trees and harvest years outlast a reload, a file and Undo.
 - That the question names just the kept trees that would go, and isn't asked if there are none, is
   only tested. So is the naming of what an old tree took out, and that "Leave them out" erases just
   the trees that its notice counts.
@@ -138,15 +145,16 @@ site/src/rules, apart from those in site/src/app.stet.
   `document.change`.
 
 **Checked at run time:** a plan that's read from the browser or a file is refused if a plant is
-outside the plot or too close to another, if it has old cocoa or a planned Other tree, if a figure is
-out of its range, or if its fixed tags are incomplete, give one tag to two plants, or go past the
-highest number that it records.
+outside the plot or too close to another, if it has old cocoa or a planned Other tree, if a figure or a
+harvest year is out of its range, if a kept tree, cocoa or a temporary tree has a harvest year, or if
+its fixed tags are incomplete, give one tag to two plants, or go past the highest number that it
+records.
 
 **Only tested:** the model's arithmetic, against hand-worked figures and a floating-point version;
 just which number each new plant gets; which tree goes first, that planned trees come before old ones
 in year 1, and that tags have no say in it; which reason is shown for a tree that stays; where rows and
-grids go, and how many Fill plants; saving, files, asking before a plan is replaced, Undo and two tabs;
-and all else that the page draws and does.
+grids go, and how many Fill plants; what the harvest field turns down; saving, files, asking before a
+plan is replaced, Undo and two tabs; and all else that the page draws and does.
 Printing is tested with Chromium's print styles. Its A4 pages have been looked at in a PDF, but not on
 paper.
 
