@@ -146,6 +146,12 @@ pub proof fn removals_scorch_no_cocoa(plan: Plan, cocoa: Plant, year: Year) {
     prove if plan.plot.plants.has(cocoa) and cocoa.species == :cocoa {
       plan.conditions().cocoa.has(cocoa.spot)
     }
+
+    // The year's removals are among the trees that it began with, beside those that it harvested.
+    (season, canopy) = (seasons[year - 1], Canopy(plan.crowns, year))
+    prove canopy.cover_at(season.standing, cocoa.spot)
+      <= canopy.cover_at(season.standing + season.removed, cocoa.spot)
+      <= canopy.cover_at(before, cocoa.spot)
   }
 }
 
