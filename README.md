@@ -93,40 +93,46 @@ and a notice says so each time. A file that gives a tree both is refused.
 
 ## The rules, and what's proved
 
-These are proved for every plan and every year, with or without old trees and harvests. A removal is
-one of the page's proposals, and never a harvest. The claims are in site/src/rules, apart from those
-in site/src/app.stet.
+These are proved for every plan and every year, with or without old trees and harvests. A *removal* is
+one of the page's proposals, and never a harvest. To *mark* a tree is to switch its Keep on or off.
+The second column names the files that have the claims, which are in site/src/rules, apart from
+site/src/app.stet.
 
 | Rule | Claims |
 |-|-|
 | A tree that's marked to keep is never proposed for removal, and still stands in every year. Nor is timber, an Other tree or cocoa ever proposed. | thinning, forecast |
 | Planting, filling and clearing lose no kept tree or mark, and resizing loses only the trees that fall outside. A moved tree takes its mark with it. Marking, moving and erasing change no other plant. | plot, layout |
 | Filling and clearing lose no old tree. Placing one takes out just the planned plants that are less than 1 m away, and is refused just when an old one is that near or it's off the plot. Switching a tree, or changing its figures, changes nothing else about it or any other plant. | plot, layout |
-| An old tree has its width today in year 1, whatever is under Crowns, and then grows by the rule above. No crown ever shrinks. | shade |
+| An old tree has its width today in year 1, whatever is under Crowns. It then grows as given under Old trees, and never shrinks. | shade |
 | A timber or Other tree stands in every year before its harvest year, with all its shade, and neither stands nor casts any from then on. With no harvest year, it stands in all twenty. No tree is harvested in any other year than the one that it was given. | forecast, shade |
 | Only a terminalia, mahogany or Other tree that isn't kept takes a harvest year, and setting one changes nothing else about it or any other plant. Moving, switching, fixing the tags and renumbering leave the year as it is. | plot |
-| No control on the page takes a kept tree or its mark without a yes, except by marking, moving, replacing the whole plan, Undo or Redo. | app |
+| The page asks for a yes before it erases a kept tree or drops its mark.† | app |
 | The removals, taken together, never drop a cocoa tree below its stage's minimum, in their own year or any later one. A cocoa tree that's below its minimum in any year has lost no shade to any removal, that year's or an earlier one. Both allow for the shade that harvests take. | thinning, forecast, targets |
 | The shade trees that stand are the old ones plus those planted, minus those removed or harvested, tree for tree, and in the count for each species. | forecast, tally |
-| A tree is proposed only if it shades cocoa that had too much before that year's removals. A temporary tree that still does so afterward is kept, or is needed for some cocoa's minimum in that year or a later one. | thinning, forecast |
+| A tree is proposed only if it shades cocoa that had too much before that year's removals. Any trace of shade counts, even under 1%. A temporary tree that shades cocoa with too much stays only if it's kept, or if some cocoa needs it for its minimum, that year or later. | thinning, forecast |
 | When a tree is said to be held back for a later year, that's the first year in which it's needed. | outlook |
 | Each cocoa tree's shade figure is what the model gives for the trees that stand. It's too little just when it's under the minimum, and too much just when it's over the maximum. | stand, thinning, targets |
 | Plants are inside the plot, and at least 1 m apart. | plot |
 | Each plant has a tag, which no other plant has. | staking |
 | Fixing changes no plant's tag, and neither it nor renumbering changes the layout or a mark. | plot |
-| While the tags are fixed, no edit of the plot changes a plant's tag, and a new plant's number is above all that its species has had. | plot |
-| No control on the page hands a fixed tag to another plant. That leaves out marking, moving, renumbering, replacing the whole plan, Undo and Redo. Renumbering needs a yes. | app |
+| While the tags are fixed, no edit changes a plant's tag, and a new plant's number is above all that its species has had. Fill's plants count as new, even where one stood before. Undo is left out: it puts the numbering back, so a tag that was printed can go to another plant. | plot |
+| The page never hands a fixed tag to another plant.† Renumbering needs a yes. | app |
 | The staking lines have every planned plant once, at its place and with its tag's number, and have no other stakes, so none for an old tree. The "Already standing" list has just the old trees. | staking, runs, cutting |
 | The removal calendar has each year's proposed trees, all of them and each once, under that year, with their places and tags. No tag or place among them belongs to a kept tree, timber, an Other tree or cocoa. The "Never remove" list has just the kept shade trees. | cutting, staking |
 | Each harvest is on the calendar exactly once, under its year, with its place and tag. No tag or place under "Harvest" belongs to any other plant, or to a kept tree. | cutting, staking |
 | The order has one line for each species that's planted, with a plant for every stake, plus spares that are rounded up. It counts no old tree. | order |
-| Before a file is saved or Print prints, the page looks for another tab's changes. | app |
+| Saving a file and the page's own Print each begin with the step that looks for another tab's changes. That it finds them is only tested. | app |
+
+† These two aren't proved of marking, moving, renumbering, replacing the whole plan, Undo or Redo.
 
 **Where the proofs stop:**
 
-- They take the shade model as given, with its rounding to whole percents. The proposals are safe by
-  that model, but they aren't claimed to be the best possible set. Nor do they show that a call never
-  panics.
+- They take the shade model as given, with its rounding to whole percents and the growth of a planted
+  tree's crown. The proposals are safe by that model, but may not be the best possible set.
+- They don't show that the page never stops with an error.
+- They go by the saved plan. It's only tested that the panels show that plan's figures, that a tool
+  acts on just what was pointed at, and that Undo brings back what was lost. REVIEWS.md has a case
+  where each goes wrong. Telling a click from a drag is only tested too.
 - Nothing holds a harvest to the cocoa's minimum, since it's the grower's choice.
 - That a plan with no harvests gets the same answers as before there were any is only tested, against
   a record of the earlier build's answers for 81 plans, and by the tests that it already had.
@@ -134,15 +140,13 @@ in site/src/app.stet.
 - The lists are proved as the rules work them out, and not as they're worded or drawn. Writing a line
   as "B9–B11" and "9 m to 15 m, every 3 m" is only tested, by reading the words back on random plots.
   So is showing each list whole, on a plan that's worked out by hand and on a large printout.
-- That the tools and a tree's panel pass on just the tree, the spot or the box that was pointed at is
-  only tested, as is telling a click from a drag. So is that those controls do nothing else to a tag,
-  and that marks, fixed tags, old trees and harvest years outlast a reload, a file and Undo.
-- That the question names just the kept trees that would go, and isn't asked if there are none, is
-  only tested. So is the naming of what an old tree took out, and that "Leave them out" erases just
-  the trees that its notice counts.
-- The claims in app.stet rest on Stet's experimental model of a page. They let off all that
-  `document.change_freely` is given, so they also list who may call it. A new control should call
-  `document.change`.
+- That marks, fixed tags, old trees and harvest years outlast a reload, a file and Undo is only tested.
+- Questions and notices are only tested: that the page asks just when kept trees would
+  go and names the right ones, that it names what an old tree took out, and that "Leave them out"
+  erases just the trees that its notice counts.
+- The claims in app.stet rest on Stet's experimental model of a page. The two marked † cover only the
+  edits that go through `document.change`, so a new control should call that. Another claim lists the
+  few that may call `document.change_freely` in its place.
 
 **Checked at run time:** a plan that's read from the browser or a file is refused if a plant is
 outside the plot or too close to another, if it has old cocoa or a planned Other tree, if a figure or a
