@@ -73,3 +73,75 @@ These follow README.md or the ticket, but could hurt a grower. I saw each one.
 - The example and a hectare as A4 PDFs.
 - A hectare with 9,801 plants. Fill and a reload each took about a second, and giving every banana a
   40 m crown took 4 s.
+
+## 2027-01-08, second review, of 65295b8
+
+The code is the same as in the review above, so I looked where that one didn't: doing things twice,
+scrolling by finger, refused figures, and page breaks. I drove the release build in Chromium. Touches
+were sent through its debugger, and not on a real device.
+
+### Bugs, worst first
+
+**1. Double-clicking "Cancel" on the question about a kept tree erases another tree.**
+
+- Input: in the example, in a 1366 × 800 window, choose Erase and click the kept banana B63, at
+  (15, 21). The page asks "Lose 1 kept tree?" Double-click "Cancel".
+- Right answer: all 69 bananas stay. README.md says "A no changes nothing", and the grower aimed at
+  no other tree.
+- What it did: it erased B47, at (24, 15), which the question had been hiding, and saved that with no
+  notice. It did so with 40 to 300 ms between the clicks, and a plant went at each of six window
+  sizes, three of them by a double tap. Undo brings it back, if someone notices before a reload.
+- Other answers do the same. A double click on "Erase anyway" took B48 as well as B63. With "Already
+  standing", one on "Cancel" put a 10 m Other tree at (23, 15). One on "Replace", after "Start an
+  empty plot", left a cocoa tree on the empty plot.
+
+**2. Scrolling by finger can change a shade target, and so the removals.**
+
+- Input: in the example, on a 390 × 800 phone or an 820 × 1100 tablet, open Targets and scroll to the
+  foot of the page. Put a finger on Bearing cocoa's slider, four fifths of the way along and well
+  clear of both thumbs. Swipe straight down, to scroll back toward the map.
+- Right answer: the page scrolls, and the target stays at 20–40%. Scrolling shouldn't edit the plan,
+  as README.md already says of plants.
+- What it did: the page scrolled, and the maximum became 80%. The proposals fell from 64 trees to 24,
+  with none after year 5. The slider shows the new figure, but there's no notice, and it outlasts a
+  reload. Unlike bug 3 above, this takes only an ordinary swipe, and the plan itself changes.
+
+**3. A finger plants a row at 3 m while the spacing reads 2.50.**
+
+- Input: on an 820 × 1180 tablet, start an empty plot. Type 2.50 in "Spacing (m)", and drag a finger
+  from (1, 5) to (35, 5).
+- Right answer: 14 cocoa trees at 2.5 m, or else word that 2.50 isn't taken, since README.md allows
+  just one digit after the point. The field shouldn't show one spacing while the row gets another.
+- What it did: it planted 12 trees at 3 m, with no notice, and the field still read 2.50. It was the
+  same with 2.75, 3,25 and 60. "This isn't valid" comes only once the field is left, and doesn't say
+  that the row got another spacing.
+
+### For the owner to decide
+
+I saw each of these.
+
+- **Fill goes ahead when its spacing has just been refused.** Fix the example's tags, type 2.50 as the
+  cocoa's spacing, and click "Replace with a full grid". The page says "This isn't valid", and still
+  replaces the cocoa at 3 m, so C1–C96 become C97–C192. Should it stop? Should 2.50 be taken?
+- **On a phone, swiping to a tree's panel can move the tree.** At 390 × 700, tap T3, whose panel opens
+  below the screen's edge. A swipe up from that tree moved it 18 m, to the north edge. A swipe from
+  another tree closed the panel and didn't scroll. One from below the map works.
+- **A printed year can be parted from its trees.** In the example on A4, page 4 ends with "Year 8:
+  remove 2 trees", and page 5 begins with G1–G2 under no year. A sheet's later pages have neither the
+  plot's name nor the draft warning, and "Never remove" is only on the calendar's last page.
+- **The browser's own Print, from the Plan screen, gives the tools and the map,** and no field sheets.
+  The page's Print and Ctrl+P give the sheets.
+
+### What I tried that held
+
+- 1,800 random clicks, drags, keys and typed figures, in 12 runs. The page never stopped, and its
+  counts always matched the saved plan. Undoing everything gave the example, and redoing it all gave
+  the last plan.
+- Double clicks on a kept tree with Erase, on a removal's tag, and on Fill, Clear and "Fix the tags".
+  Escape and Ctrl+Z in the middle of a drag, and Ctrl+Z and Ctrl+P while a question is open.
+- Target thumbs that meet, or sit at 0% or 100%, and stages' first years at their limits, with Undo.
+- Odd spares and crown widths, and a click on the map straight after a refused harvest year.
+- Blocked storage and a damaged saved plan, which each get a notice. Files with a byte order mark or
+  Windows line ends open. Empty, nested and UTF-16 files are refused.
+- Printing in dark mode, and with a notice or the menu open. Fill on plots of 10 m × 100 m each way.
+- A hectare with 2,178 plants of five species. A change of year or target took about 0.2 s.
