@@ -60,14 +60,11 @@ beyond the plot's edge counts as on the edge.
 
 ## Harvests
 
-**A question for the owner:** may a tree that's marked to keep be harvested? The ticket doesn't say.
-A kept tree has to stand in every year, and is printed under "Never remove", so for now no tree has
-both. A year that's typed for a kept tree is turned down, marking a tree to keep cancels its harvest,
-and a notice says so each time. A file that gives a tree both is refused.
-
 - A terminalia, mahogany or Other tree, planned or old, takes an optional "Harvest in year" in its
   panel: a whole number from 2 to 20. Emptying it cancels the harvest, and anything else is turned
   down. Each change can be undone.
+- A kept tree is never harvested. A year that's typed for one is turned down, marking a tree to keep
+  cancels its harvest, and a notice says so each time. A file that gives a tree both is refused.
 - The tree stands in every year before that one, and is felled at its start. So it has no part in
   that year's shade, even in the figure "before removals".
 - A harvest is the grower's choice, and goes ahead even if it leaves cocoa short. The proposals allow
@@ -187,6 +184,8 @@ paper.
 - The starting crowns, spacings and targets aren't field data. They're plausible figures, tuned so
   that the example thins sensibly. Neither they nor the shade model have been checked against a real
   plot.
+- The proposals look ahead to year 20, so a late harvest can leave too much shade for years before
+  it. The temporary trees that cocoa will need once the timber has gone stay all that time.
 - Height, slope, seasons, neighbors' trees and deaths are left out. A banana stands, by its suckers,
   until it's removed.
 - Everything that isn't old is planted in year 1. An old tree is placed to the nearest half meter.
