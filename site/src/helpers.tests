@@ -1,6 +1,6 @@
 // What the page tests share.
 import json
-import test_tabs { BrowserTab, css, open_blank_tab }
+import test_tabs { BrowserTab, css, open_blank_tab, wait }
 import ./rules/ground { Spot }
 import ./rules/plan { Plan }
 import ./rules/plot { HarvestYear, OldTree, Plant, Plot }
@@ -75,6 +75,39 @@ pub fn swipe(tab: BrowserTab, from: Spot, to: Spot) {
   tab.finger_down(css("#map"), F64(from.x), F64(from.y))
   tab.finger_move(css("#map"), F64(to.x), F64(to.y))
   tab.finger_up()
+}
+
+// Pixels from the window's top left corner.
+pub data Pixel { x: F64, y: F64 }
+
+pub fn middle_of(tab: BrowserTab, target: Str) -> Pixel {
+  box = tab.bounding_box(target)
+  Pixel { x: box.x + box.width / 2.0, y: box.y + box.height / 2.0 }
+}
+
+pub type Hand = mouse | finger
+
+// Clicks or taps whatever is at that place in the window, and leaves the time that a double click
+// has between its halves.
+pub fn Hand.click_at(self, tab: BrowserTab, place: Pixel) {
+  top = css(if tab.count(css("dialog")) > 0 { "dialog" } else { "html" })
+  box = tab.bounding_box(top)
+  (x, y) = (place.x - box.x, place.y - box.y)
+  if self == :finger {
+    tab.finger_down(top, x, y)
+    tab.finger_up()
+  } else {
+    tab.point_at(top, x, y)
+    tab.pointer_down()
+    tab.pointer_up()
+  }
+
+  wait(150ms)
+}
+
+pub fn Hand.double_click(self, tab: BrowserTab, target: Str) {
+  place = middle_of(tab, target)
+  for _ in 0..2 { @click_at(tab, place) }
 }
 
 // A plan that's small enough to work out by hand. The shade over its cocoa is:
