@@ -1,8 +1,14 @@
 // Double clicks and double taps around a question.
+import json
 import test_tabs { BrowserTab, css, wait }
-import ./helpers { Hand, at, choose, click_map, middle_of, open_with, saved_plan, saved_spots }
+import ./helpers {
+  Hand, Pixel, at, choose, click_map, enter, middle_of, open_with, saved_plan, saved_spots,
+  storage_key,
+}
 import ./rules/example { example_plan }
 import ./rules/ground { Spot }
+import ./rules/plan { Plan }
+import ./rules/plot { Plant, Plot }
 
 with test_tabs
 
@@ -61,4 +67,90 @@ test "a second click on a kept tree doesn't answer the question, but a later one
   wait(2s)
   hand.click_at(tab, middle_of(tab, "Erase anyway"))
   expect saved_spots(tab, :banana) == bananas_but(b49) and saved_plan(tab).plot.plants.size == 172
+}
+
+table Question | yes: Str {
+  erase        | "Erase anyway"
+  place        | "Place anyway"
+  shrink       | "Shrink anyway"
+  replace      | "Replace"
+  renumber     | "Renumber"
+}
+
+// The tool that it leaves in hand would change the plan, if a click reached the map.
+fn Question.ask(self, tab: BrowserTab) {
+  tab.click(if self == :place { "Already standing" } else { "Erase" })
+  match self {
+    :erase | :place => click_map(tab, b63)
+    :shrink => {
+      tab.click("Plot")
+      enter(tab, "North to south (m)", "20")
+    }
+    :replace => choose(tab, "Start an empty plot")
+    :renumber => {
+      tab.click("Field sheets")
+      tab.click("Renumber the tags")
+    }
+  }
+
+  wait(1s)
+}
+
+// What's saved and what's on the screen after a run of clicks on an answer. The hand drifts.
+fn outcome(
+  tab: BrowserTab,
+  question: Question,
+  answer: Str,
+  hand: Hand,
+  clicks: Int,
+) -> (Plan, Text) {
+  var plan = example_plan()
+  plan.plot.fix_tags()
+  tab.store(:local, storage_key, json.encode(plan))
+  tab.visit("/")
+  question.ask(tab)
+  place = middle_of(tab, answer)
+  for i in 0..clicks {
+    hand.click_at(tab, Pixel { ..place, y: place.y + F64(i) * 15.0 })
+  }
+
+  expect tab.count(css("dialog")) == 0
+  (saved_plan(tab), tab.screen())
+}
+
+test "two or three quick clicks on either answer to any question do just what one does" {
+  set_time_limit(120s)
+  (tab, question, hand) = (open_example(1366), each(Question.all), each(Hand.all))
+  for answer in ["Cancel", question.yes] {
+    expect outcome(tab, question, answer, hand, 3) == outcome(tab, question, answer, hand, 1)
+  }
+}
+
+// A plot whose one tree is kept, and is drawn where that answer will appear.
+fn with_kept_tree_under(tab: BrowserTab, answer: Str) -> Plan {
+  click_map(tab, b63)
+  (place, soil) = (middle_of(tab, answer), tab.bounding_box(css(".soil")))
+  tab.click("Cancel")
+  wait(1s)
+  spot = at(
+    ((place.x - soil.x) / soil.width * 360.0).to_int_clamped(0, 360),
+    ((place.y - soil.y) / soil.height * 240.0).to_int_clamped(0, 240),
+  )
+  var plot = Plot(360, 240)
+  plot.add(Plant { spot, species: :banana, is_kept: true })
+  Plan { plot }
+}
+
+test "no quick click answers the question that the one before it brought up" {
+  set_time_limit(120s)
+  (tab, hand) = (open_example(1280), each(Hand.all))
+  (tool, yes) = each(("Erase", "Erase anyway"), ("Already standing", "Place anyway"))
+  tab.click(tool)
+  plan = with_kept_tree_under(tab, each("Cancel", yes))
+  tab.store(:local, storage_key, json.encode(plan))
+  place = middle_of(tab, css("#map .kept"))
+  for _ in 0..5 {
+    hand.click_at(tab, place)
+    expect saved_plan(tab) == plan and tab.is_visible(yes) and tab.is_focused("Cancel")
+  }
 }
