@@ -32,6 +32,10 @@ work.
 Erasing, shrinking or placing an old tree asks first if it would take a kept tree, and gives the kept
 trees' tags. A no changes nothing. If another tab keeps more of them meanwhile, it asks again.
 
+Two clicks or taps are a pair if the second begins within half a second and 40 pixels of where the
+first ended. If a question has come or gone since the first began, the second does nothing, and nor
+does a third that pairs with it. Keys are never held back.
+
 A length may be typed with a decimal point or a decimal comma, and one digit after it. Counts are
 written as in 1,089.
 

@@ -13,6 +13,7 @@ import ./state/tagging
 import ./views/sheets { Sheets }
 import ./views/side_panel { SidePanel }
 import ./views/stage { Stage }
+import ./views/stray_clicks { StrayClickFilter }
 import ./views/toolbox { Toolbox }
 import ./views/top_bar { TopBar }
 
@@ -74,6 +75,7 @@ view Page() {
       :sheets => <Sheets/>
     }
     <dialog.ConfirmDialog/>
+    <StrayClickFilter/>
     <toasts.ToastList/>
     <tooltips.Tooltips/>
   </div>

@@ -115,6 +115,9 @@ fn outcome(
   }
 
   expect tab.count(css("dialog")) == 0
+
+  // The map says where the mouse is, for as long as that's over it.
+  tab.hover(css("h1"))
   (saved_plan(tab), tab.screen())
 }
 
@@ -153,4 +156,29 @@ test "no quick click answers the question that the one before it brought up" {
     hand.click_at(tab, place)
     expect saved_plan(tab) == plan and tab.is_visible(yes) and tab.is_focused("Cancel")
   }
+}
+
+test "a quick click counts if it's well away from the last, or half a second after it" {
+  set_time_limit(120s)
+  (tab, hand) = (open_example(1366), each(Hand.all))
+  tab.click("Erase")
+  click_map(tab, b63)
+  cancel = middle_of(tab, "Cancel")
+  hand.click_at(tab, cancel)
+  if each(true, false) {
+    hand.click_at(tab, Pixel { ..cancel, y: cancel.y - 55.0 })
+  } else {
+    wait(400ms)
+    hand.click_at(tab, cancel)
+  }
+
+  expect saved_plan(tab).plot.plants.size == 172
+}
+
+test "a key answers a question at once" {
+  tab = open_example(1366)
+  tab.click("Erase")
+  click_map(tab, b63)
+  tab.press_in("Erase anyway", "enter")
+  expect saved_spots(tab, :banana) == bananas_but(b63)
 }

@@ -83,6 +83,11 @@ test "a tree that another tab has kept is asked about, even after a yes to other
   tab.store(:local, storage_key, json.encode(plan), is_heard: each(true, false))
   tab.click("Shrink anyway")
   expect tab.has_text(css("dialog"), ": B3, B4, B7.") and saved_plan(tab) == plan
+
+  // The other half of a double click doesn't answer the new question.
+  tab.click("Shrink anyway")
+  expect saved_plan(tab) == plan
+  wait(1s)
   tab.click("Shrink anyway")
   expect saved_plan(tab).plot.width == 150
 }

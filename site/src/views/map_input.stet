@@ -45,11 +45,6 @@ fn slip_pixels(is_touch: Bool) -> F64 {
   if is_touch { 12.0 } else { 6.0 }
 }
 
-// The click that follows a tap would land on the question about a kept tree, and could answer it.
-pub fn touch_end(event: BasicEvent) {
-  if editor.tool is :erase | :old_tree { event.prevent_default() }
-}
-
 // Returns false if the key isn't one of the map's.
 pub fn key_down(event: KeyEvent) -> Bool {
   step = if event.shift { 30 } else { editor.snap }

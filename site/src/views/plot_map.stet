@@ -29,7 +29,6 @@ pub view PlotMap() {
       on.pointerdown={map_input.pointer_down(event, @frame)}
       on.pointermove={editor.point_at(@frame.spot_under(event))}
       on.pointerup={editor.release()}
-      on.touchend={map_input.touch_end(event)}
       on.pointercancel={editor.cancel()}
       on.pointerleave={editor.cancel()}
       on.blur={editor.cancel()}
