@@ -2,8 +2,8 @@
 import json
 import test_tabs { BrowserTab, css, wait }
 import ./helpers {
-  Hand, Pixel, at, choose, click_map, enter, middle_of, open_with, saved_plan, saved_spots,
-  storage_key,
+  Hand, Pixel, at, choose, click_map, enter, middle_of, open_with, place_of, saved_plan,
+  saved_spots, storage_key,
 }
 import ./rules/example { example_plan }
 import ./rules/ground { Spot }
@@ -59,7 +59,7 @@ test "a second click on a kept tree doesn't answer the question, but a later one
   click_map(tab, b49)
   kept = saved_plan(tab)
   tab.click("Erase")
-  place = middle_of(tab, css(`#map .kept[transform="translate(300 150)"]`))
+  place = place_of(tab, b49)
   for _ in 0..2 { hand.click_at(tab, place) }
   expect saved_plan(tab) == kept and kept.plot.plant_at(b49)?.is_kept == true
   expect tab.has_text(css("dialog"), ": B49.")

@@ -85,6 +85,15 @@ pub fn middle_of(tab: BrowserTab, target: Str) -> Pixel {
   Pixel { x: box.x + box.width / 2.0, y: box.y + box.height / 2.0 }
 }
 
+// Where a spot of the saved plot is drawn just now.
+pub fn place_of(tab: BrowserTab, spot: Spot) -> Pixel {
+  (soil, plot) = (tab.bounding_box(css(".soil")), saved_plan(tab).plot)
+  Pixel {
+    x: soil.x + soil.width * F64(spot.x) / F64(plot.width),
+    y: soil.y + soil.height * F64(spot.y) / F64(plot.length),
+  }
+}
+
 pub type Hand = mouse | finger
 
 // Clicks or taps whatever is at that place in the window, and leaves the time that a double click
