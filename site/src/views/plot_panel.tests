@@ -1,7 +1,9 @@
 // Clicks on the map while a side is being typed.
-import test_tabs { css }
-import ../helpers { Hand, at, open_with, place_of, saved_plan }
+import json
+import test_tabs { BrowserTab, css }
+import ../helpers { Hand, at, open_with, place_of, saved_plan, storage_key }
 import ../rules/example { example_plan }
+import ../rules/plot { Plant }
 
 with test_tabs
 
@@ -30,4 +32,55 @@ test "a click that brings up the question about a typed side erases nothing behi
   expect tab.has_text(css("dialog"), "B62, B63, B64.")
   tab.click("Cancel")
   expect saved_plan(tab).plot.plants.size == 173 and saved_plan(tab) == example_plan()
+}
+
+fn begin_with(tab: BrowserTab, tool: Str) {
+  tab.store(:local, storage_key, json.encode(example_plan()))
+  tab.visit("/")
+  tab.click(tool)
+  tab.click("Plot")
+}
+
+// The plants, and the title of the one that's selected.
+fn outcome(tab: BrowserTab) -> (List<Plant>, List<Text>) {
+  (saved_plan(tab).plot.plants, tab.texts(css(".inspector h3")))
+}
+
+test "with any tool, clicks that enter a side do what they would without it, or nothing more" {
+  set_time_limit(120s)
+  (tab, hand) = (open_with(example_plan()), each(Hand.all))
+  (tool, spot) = each(
+    ("Select", at(150, 90)),
+    ("Keep", at(150, 90)),
+    ("Erase", at(150, 90)),
+    ("Plant mahogany", at(135, 90)),
+    ("Already standing", at(150, 90)),
+  )
+  begin_with(tab, tool)
+  untouched = outcome(tab)
+  hand.click_at(tab, place_of(tab, spot))
+  pointed_at = outcome(tab)
+  expect pointed_at != untouched
+
+  for (field, clicks, sides) in [
+    (west_to_east, 1, (500, 240)),
+    ("North to south (m)", 2, (360, 500)),
+  ] {
+    begin_with(tab, tool)
+    tab.type(field, "50")
+    place = place_of(tab, spot)
+    for _ in 0..clicks { hand.click_at(tab, place) }
+    expect [untouched, pointed_at].has(outcome(tab))
+    expect (saved_plan(tab).plot.width, saved_plan(tab).plot.length) == sides
+  }
+}
+
+test "the click that enters a side still presses a button, and the next one works the map" {
+  tab = open_with(example_plan())
+  tab.click("Plot")
+  tab.type(west_to_east, "42")
+  tab.click("Erase")
+  Hand.mouse.click_at(tab, place_of(tab, at(150, 90)))
+  plot = saved_plan(tab).plot
+  expect plot.width == 420 and plot.plants.size == 172 and plot.plant_at(at(150, 90)) is none
 }
