@@ -36,6 +36,9 @@ Two clicks or taps are a pair if the second begins within half a second and 40 p
 first ended. If a question has come or gone since the first began, the second does nothing, and nor
 does a third that pairs with it. Keys are never held back.
 
+Entering a side changes the map's scale, so a click on the map that does so does nothing else. A tap
+may act first, where it was pointed. Either way, the second of a pair doesn't reach the map.
+
 A length may be typed with a decimal point or a decimal comma, and one digit after it. Counts are
 written as in 1,089.
 

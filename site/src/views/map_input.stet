@@ -2,6 +2,7 @@
 import browser
 import ../state/editor
 import ./frame { Frame }
+import ./stray_clicks { is_stray }
 
 pub fn pointer_down(event: PointerEvent, frame: Frame) {
   if event.button != 0 { return }
@@ -25,6 +26,11 @@ pub fn pointer_down(event: PointerEvent, frame: Frame) {
 
   editor.press(slack: frame.distance_of(slip_pixels(is_touch), event), is_touch: is_touch)
   event.stop_propagation()
+}
+
+// The map may have changed under the press, as it does when leaving a field enters a side.
+pub fn pointer_up() {
+  if is_stray(is_on_map: true) { editor.cancel() } else { editor.release() }
 }
 
 // Focusing the map would do this too, but might scroll it under the finger.

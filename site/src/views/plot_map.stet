@@ -28,7 +28,7 @@ pub view PlotMap() {
       class.holding={editor.selected is not none}
       on.pointerdown={map_input.pointer_down(event, @frame)}
       on.pointermove={editor.point_at(@frame.spot_under(event))}
-      on.pointerup={editor.release()}
+      on.pointerup={map_input.pointer_up()}
       on.pointercancel={editor.cancel()}
       on.pointerleave={editor.cancel()}
       on.blur={editor.cancel()}

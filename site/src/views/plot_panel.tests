@@ -1,7 +1,7 @@
 // Clicks on the map while a side is being typed.
 import json
 import test_tabs { BrowserTab, css }
-import ../helpers { Hand, at, open_with, place_of, saved_plan, storage_key }
+import ../helpers { Hand, at, click_map, open_with, place_of, saved_plan, storage_key }
 import ../rules/example { example_plan }
 import ../rules/plot { Plant }
 
@@ -83,4 +83,19 @@ test "the click that enters a side still presses a button, and the next one work
   Hand.mouse.click_at(tab, place_of(tab, at(150, 90)))
   plot = saved_plan(tab).plot
   expect plot.width == 420 and plot.plants.size == 172 and plot.plant_at(at(150, 90)) is none
+}
+
+// A finger leaves the field as it lands if a timber tree's panel is open, so the map changes under
+// it.
+test "a tap that enters a side as it lands isn't taken for a drag" {
+  tab = open_with(example_plan())
+  click_map(tab, at(180, 60))
+  tab.click("Plot")
+  tab.type(west_to_east, "50")
+  (place, page) = (place_of(tab, at(180, 60)), tab.bounding_box(css("html")))
+  tab.finger_down(css("html"), place.x - page.x, place.y - page.y)
+  tab.finger_move(css("html"), place.x - page.x + 2.0, place.y - page.y)
+  tab.finger_up()
+  plot = saved_plan(tab).plot
+  expect plot.width == 500 and plot.plants == example_plan().plot.plants
 }

@@ -5,16 +5,21 @@ import browser
 const pair_time = 500ms
 const pair_pixels = 40.0
 
-// A press and any that pair with it, which were all aimed at the page as it was before the first.
-// `x` and `y` are where the pointer last was, and `question` has the words of the open question.
-data Burst { x: F64, y: F64, question: Text? }
+// What decides where a press lands: the words of the open question, and the ground that the map shows.
+data Scene { question: Text?, map_bounds: Text? }
+
+// A press and any that pair with it, which were all aimed at the scene as it was before the first.
+// `x` and `y` are where the pointer last was.
+data Burst { x: F64, y: F64, aimed_at: Scene }
 
 var burst: Burst? = none
+var scene_before_entry: Scene? = none
 
 // It listens on the way down, so a stray press reaches no control, and nor does the browser act on
 // it.
 pub view StrayClickFilter() {
   task listen {
+    window.on_change(_ => note_entry(), capture: true)
     window.on_pointerdown(event => begin_press(event), capture: true)
     window.on_pointerup(event => end_press(event), capture: true)
     window.on_pointercancel(_ => @burst = none, capture: true)
@@ -27,13 +32,28 @@ pub view StrayClickFilter() {
   }
 }
 
-fn open_question() -> Text? { document.query_selector("dialog[open]")?.text_content }
+fn current_scene() -> Scene {
+  Scene {
+    question: document.query_selector("dialog[open]")?.text_content,
+    map_bounds: document.query_selector("#map")?.get_attribute("viewBox"),
+  }
+}
+
+// A mouse's press enters what's being typed before the page hears of the press. The person goes on
+// seeing the earlier scene until the next frame.
+action note_entry() {
+  skip if running
+
+  @scene_before_entry = current_scene()
+  _ = await Window.next_frame()
+  @scene_before_entry = none
+}
 
 fn begin_press(event: MouseEvent) {
   end_burst_soon.stop()
   (x, y) = (event.client_x, event.client_y)
   is_pair = @burst is some(burst) and (x - burst.x).hypot(y - burst.y) <= pair_pixels
-  if not is_pair { @burst = Burst { x, y, question: open_question() } }
+  if not is_pair { @burst = Burst { x, y, aimed_at: @scene_before_entry else current_scene() } }
 }
 
 fn end_press(event: MouseEvent) {
@@ -57,8 +77,14 @@ fn filter_click(event: MouseEvent) {
   end_burst_soon()
 }
 
+// Whether the latest press was aimed at something that has since been covered, uncovered or moved.
+pub fn is_stray(is_on_map: Bool) -> Bool {
+  (then, now) = (@burst?.aimed_at else return false, current_scene())
+  now.question != then.question or is_on_map and now.map_bounds != then.map_bounds
+}
+
 fn drop_if_stray(event: Event) {
-  if @burst is some(burst) and burst.question != open_question() {
+  if is_stray(is_on_map: event.target_element?.closest("#map") is not none) {
     event.prevent_default()
     event.stop_propagation()
   }
