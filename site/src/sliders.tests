@@ -1,0 +1,54 @@
+// Fingers on the sliders, on a phone.
+import test_tabs { BrowserTab, css }
+import ./helpers { open_with, saved_plan }
+import ./rules/example { example_plan }
+
+with test_tabs
+
+fn open_targets() -> BrowserTab {
+  tab = open_with(example_plan())
+  tab.resize(390, 800)
+  tab.click("Targets")
+  tab.scroll_by(css(".panel"), 0.0, 2000.0)
+  tab
+}
+
+fn slider_for(stage: Str) -> Text { css(`[aria-label="Shade for ` + stage + `"]`) }
+
+// Puts a finger on a slider, `share` of the way along, and slides it by that many pixels.
+fn slide(tab: BrowserTab, slider: Str, share: F64, right: F64, down: F64) {
+  box = tab.bounding_box(slider)
+  (x, y) = (box.width * share, box.height / 2.0)
+  tab.finger_down(slider, x, y)
+  tab.finger_move(slider, x + right, y + down)
+}
+
+// The years that the timeline has removals in, and how many there are in all.
+fn proposals(tab: BrowserTab) -> (List<Text>, Int) {
+  counts = tab.texts(css(".cuts:not(:empty)")).filter_map(text => text.to_int())
+  (tab.texts(css(".year:has(.cuts:not(:empty)) .numeral")), counts.sum())
+}
+
+test "scrolling from Bearing cocoa's slider leaves its target, and dragging its thumb sets it" {
+  set_time_limit(120s)
+  (tab, slider) = (open_targets(), slider_for("Bearing cocoa"))
+  top = tab.bounding_box(slider).y
+  slide(tab, slider, 0.8, 0.0, 40.0)
+  tab.finger_up()
+  expect tab.bounding_box(slider).y > top
+  expect tab.texts(css(".range"))[2] == "At least 20% shade, and at most 40%"
+  expect proposals(tab).1 == 64
+  tab.reload()
+  expect proposals(tab).1 == 64 and saved_plan(tab) == example_plan()
+
+  // The thumbs are 16 pixels wide, and their inner edges point at the values.
+  tab.click("Targets")
+  width = tab.bounding_box(slider).width
+  slide(tab, slider, (24.0 + 0.4 * (width - 32.0)) / width, 0.4 * (width - 32.0), 0.0)
+  tab.finger_up()
+  expect tab.texts(css(".range"))[2] == "At least 20% shade, and at most 80%"
+  expect proposals(tab) == (["3", "4", "5"], 24)
+  tab.click("Undo")
+  expect tab.texts(css(".range"))[2] == "At least 20% shade, and at most 40%"
+  expect proposals(tab).1 == 64 and tab.is_disabled("Undo")
+}
