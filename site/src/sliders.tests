@@ -1,5 +1,5 @@
 // Fingers on the sliders, on a phone.
-import test_tabs { BrowserTab, css }
+import test_tabs { BrowserTab, css, wait }
 import ./helpers { open_with, saved_plan }
 import ./rules/example { example_plan }
 
@@ -51,4 +51,43 @@ test "scrolling from Bearing cocoa's slider leaves its target, and dragging its 
   tab.click("Undo")
   expect tab.texts(css(".range"))[2] == "At least 20% shade, and at most 40%"
   expect proposals(tab).1 == 64 and tab.is_disabled("Undo")
+}
+
+const sliders: List<Text> = [
+  "Year",
+  slider_for("Seedlings"),
+  slider_for("Young cocoa"),
+  slider_for("Bearing cocoa"),
+]
+
+test "a touch that scrolls or is interrupted changes nothing, anywhere on any slider" {
+  set_time_limit(120s)
+  (tab, slider) = (open_targets(), each(sliders))
+
+  // A target's slider is two of the browser's. Any slider that's added belongs in the list.
+  expect tab.count(css(`[type="range"]`)) == 2 * sliders.size - 1
+  before = tab.screen()
+  for share in [0.05, 0.22, 0.45, 0.8] {
+    for (right, down, is_interrupted) in [
+      (0.0, 40.0, false), (10.0, -40.0, false), (40.0, 0.0, true),
+    ] {
+      slide(tab, slider, share, right, down)
+      if is_interrupted { tab.cancel_touch() } else { tab.finger_up() }
+      expect tab.screen() == before and saved_plan(tab) == example_plan()
+    }
+  }
+
+  // It's still ready for a tap or a drag that's meant.
+  slide(tab, slider, 0.8, each(0.0, 30.0), 0.0)
+  tab.finger_up()
+  expect tab.screen() != before and (saved_plan(tab) == example_plan()) == (slider == "Year")
+}
+
+test "scrolling from the year's slider doesn't stop Play" {
+  tab = open_targets()
+  tab.click("Play the years")
+  slide(tab, "Year", 0.8, 0.0, 40.0)
+  tab.finger_up()
+  wait(1s)
+  expect tab.value("Year") == "6" and tab.is_visible("Pause")
 }
