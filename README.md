@@ -43,7 +43,8 @@ A length may be typed with a decimal point or a decimal comma, and one digit aft
 written as in 1,089.
 
 A finger moves a plant only once it has tapped it, so that scrolling moves nothing. A pointer that's
-beyond the plot's edge counts as on the edge.
+beyond the plot's edge counts as on the edge. A tap or a sideways drag sets a slider, and it goes back
+if the touch turns out to scroll the page, or is interrupted.
 
 ## Old trees
 

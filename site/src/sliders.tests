@@ -78,9 +78,12 @@ test "a touch that scrolls or is interrupted changes nothing, anywhere on any sl
   }
 
   // It's still ready for a tap or a drag that's meant.
-  slide(tab, slider, 0.8, each(0.0, 30.0), 0.0)
-  tab.finger_up()
-  expect tab.screen() != before and (saved_plan(tab) == example_plan()) == (slider == "Year")
+  for right in [0.0, 30.0] {
+    earlier = tab.screen()
+    slide(tab, slider, 0.8, right, 0.0)
+    tab.finger_up()
+    expect tab.screen() != earlier and (saved_plan(tab) == example_plan()) == (slider == "Year")
+  }
 }
 
 test "scrolling from the year's slider doesn't stop Play" {

@@ -43,6 +43,7 @@ view StageYears(stage: Stage) {
 view TargetSlider(stage: Stage) {
   live target = document.plan.targets.get(stage)
   var range = as_range(@target)
+  var canceled_touches = 0
 
   task follow_the_plan {
     restart on @target
@@ -60,7 +61,20 @@ view TargetSlider(stage: Stage) {
     })
   }
 
-  <range_slider.Slider aria-label="Shade for {stage.label}" value={edit @range} on.change={save()}/>
+  // A thumb jumps to a finger as it lands, and the browser reports a change even if that went on to
+  // scroll. A new key replaces the slider, so that the rest of the touch goes unheard.
+  fn take_back() {
+    @range = as_range(@target)
+    @canceled_touches += 1
+  }
+
+  <range_slider.Slider
+    key={@canceled_touches}
+    aria-label="Shade for {stage.label}"
+    value={edit @range}
+    on.change={save()}
+    on.pointercancel={take_back()}
+  />
   <p class="range">
     "At least "
     <strong>"{@range.low}%"</strong>

@@ -15,15 +15,33 @@ pub view Timeline() {
       for year in 1..=last_year { <YearBar year={year}/> }
     </div>
     <PlayButton/>
-    <input
-      type="range"
-      aria-label="Year"
-      min="1"
-      max={last_year}
-      value={calendar.year}
-      on.input={calendar.show(value)}
-    />
+    <YearSlider/>
   </div>
+}
+
+// Like a target's slider, it takes back what a finger did if that went on to scroll.
+view YearSlider() {
+  var before_touch = (calendar.year, false)
+  var canceled_touches = 0
+
+  fn take_back() {
+    (year, was_playing) = @before_touch
+    calendar.show(year)
+    if was_playing { calendar.play() }
+    @canceled_touches += 1
+  }
+
+  <input
+    key={@canceled_touches}
+    type="range"
+    aria-label="Year"
+    min="1"
+    max={last_year}
+    value={calendar.year}
+    on.input={calendar.show(value)}
+    on.pointerdown={@before_touch = (calendar.year, calendar.play.running)}
+    on.pointercancel={take_back()}
+  />
 }
 
 view PlayButton() {
