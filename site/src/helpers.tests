@@ -40,6 +40,8 @@ pub fn whole_calendar(tab: BrowserTab) -> List<Text> {
   tab.texts(css("#removals :is(h3, h4, tbody tr:has(.with-mark))"))
 }
 
+pub fn notices(tab: BrowserTab) -> List<Text> { tab.texts(css(".toast > span, #notices")) }
+
 pub fn enter(tab: BrowserTab, field: Str, text: Str) {
   tab.type(field, text)
   tab.press("enter")
