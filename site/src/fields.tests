@@ -1,7 +1,11 @@
 // What the fields take, and what they say of anything else.
-import test_tabs { BrowserTab }
-import ./helpers { at, click_map, drag, enter, notices, open_with, saved_plan, saved_spots, swipe }
+import test_tabs { BrowserTab, css, in_row }
+import ./helpers {
+  at, click_map, drag, enter, forest_plan, notices, open_with, saved_plan, saved_spots, swipe,
+}
 import ./rules/example { example_plan }
+import ./rules/plan { Plan }
+import ./rules/plot { Plot }
 
 with test_tabs
 
@@ -46,4 +50,83 @@ test "a spacing that's turned down leaves C1 to C96, and a harvest year of 21 is
   click_map(tab, at(60, 60))
   enter(tab, "Harvest in year", "21")
   expect saved_plan(tab) == plan and notices(tab) == [spacing_rule, harvest_rule]
+}
+
+type Planter = finger_row | mouse_row | key_row | clicked_fill | tapped_fill
+
+fn Planter.plant(self, tab: BrowserTab) {
+  match self {
+    :finger_row => swipe(tab, at(30, 30), at(160, 30))
+    :mouse_row => drag(tab, at(30, 30), at(160, 30))
+    :key_row => {
+      tab.focus(css("#map"))
+      for key in ["down", "space", "shift+right", "shift+right", "enter"] { tab.press(key) }
+    }
+    :clicked_fill => tab.double_click("Fill the plot")
+    :tapped_fill => tab.tap("Fill the plot")
+  }
+}
+
+test "planting goes by the spacing that's shown or plants nothing, however its field was left" {
+  set_time_limit(120s)
+  (tab, planter) = (open_with(Plan { plot: Plot(300, 200) }), each(Planter.all))
+  tab.click("Plant cocoa")
+  for (typed, leaving) in [("2.75", ""), ("60", "enter"), ("", "tab"), ("wide", "Plant banana")] {
+    tab.type(spacing, typed)
+    match leaving {
+      "" => {}
+      "enter" | "tab" => tab.press(leaving)
+      else => for tool in [leaving, "Plant cocoa"] { tab.click(tool) }
+    }
+
+    planter.plant(tab)
+    expect saved_spots(tab, :cocoa) == [] and notices(tab).last() == spacing_rule
+    expect tab.value(spacing) == typed
+  }
+
+  tab.type(spacing, "4,50")
+  planter.plant(tab)
+  spots = saved_spots(tab, :cocoa)
+  expect spots[1].x - spots[0].x == 45
+}
+
+// The fields that hold the plan's figures. `opener` is what's clicked to bring one into view, where
+// that's a tab, and otherwise it's in the panel of the forest plan's Other tree.
+table FigureField | opener: Str    | label: Str                       | least: Int | most: Int {
+  width           | "Plot"         | "West to east (m)"               | 10         | 100
+  length          | "Plot"         | "North to south (m)"             | 10         | 100
+  crown_width     | "Crowns"       | "Full width (m)"                 | 1          | 40
+  crown_years     | "Crowns"       | "Years to grow"                  | 1          | 60
+  crown_shade     | "Crowns"       | "Shade (%)"                      | 1          | 99
+  spares          | "Field sheets" | "Spares for plants that die (%)" | 0          | 100
+  tree_width      | ""             | "Width today (m)"                | 1          | 40
+  tree_shade      | ""             | "Its shade (%)"                  | 1          | 99
+  harvest         | ""             | "Harvest in year"                | 2          | 20
+}
+
+// Returns the field's target.
+fn FigureField.open_in(self, tab: BrowserTab) -> Text {
+  if @opener.is_empty() { click_map(tab, at(70, 100)) } else { tab.click(@opener) }
+  if @opener == "Crowns" { in_row("Mahogany", @label) } else { @label }
+}
+
+test "each field takes all of its range, and gives that range when it turns anything down" {
+  set_time_limit(120s)
+  (tab, field) = (open_with(forest_plan()), each(FigureField.all))
+  (target, is_length) = (field.open_in(tab), field.label.ends_with("(m)"))
+  shown = tab.value(target)
+  for text in ["{field.least - 1}", "{field.most + 1}", "12.75", "12.500", "1,000", "wide"] {
+    enter(tab, target, text)
+    expect saved_plan(tab) == forest_plan() and tab.value(target) == shown
+    [notice] = notices(tab) else panic("there should be one notice")
+    expect notice.contains("from {field.least} to {field.most}")
+    expect notice.contains(if is_length { " m, in tenths" } else { "a whole number" })
+    tab.click("Dismiss")
+  }
+
+  for number in [field.most, field.least] {
+    earlier = saved_plan(tab)
+    enter(tab, target, if is_length { "{number},00" } else { " {number} " })
+    expect saved_plan(tab) != earlier and tab.value(target).to_float() == F64(number)
+  }
 }

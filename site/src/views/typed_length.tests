@@ -11,6 +11,19 @@ test "a length has a point or a comma, and at most one digit after it" {
   )
 }
 
+type Digit = Int where 0 <= it <= 9
+
+test "a second decimal digit is taken just if it's zero, and a third never is" (
+  whole: u8,
+  first: Digit,
+  second: Digit,
+) {
+  text = "{whole}{each(".", ",")}{first}"
+  expect tenths_in("{text}0") == Int(whole) * 10 + first
+  expect (tenths_in("{text}{second}") is none) == (second != 0)
+  expect tenths_in("{text}{second}0") is none
+}
+
 test "every length takes a decimal comma or a point, whatever the browser's language"
     with test_tabs {
   set_time_limit(120s)
