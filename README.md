@@ -39,8 +39,12 @@ does a third that pairs with it. Keys are never held back.
 Entering a side changes the map's scale, so a click on the map that does so does nothing else. A tap
 may act first, where it was pointed. Either way, the second of a pair doesn't reach the map.
 
-A length may be typed with a decimal point or a decimal comma, and one digit after it. Counts are
-written as in 1,089.
+A length is in tenths of a meter, with a decimal point or a decimal comma. A second decimal digit is
+taken if it's zero, so 2.50 is, and 2.75 and 1,000 aren't. Counts are written as in 1,089.
+
+When a figure is turned down, a notice says what's allowed, and its field goes back to the plan's. A
+spacing stays in its field instead, marked, and no row or Fill plants anything until it's corrected.
+A click still plants one.
 
 A finger moves a plant only once it has tapped it, so that scrolling moves nothing. A pointer that's
 beyond the plot's edge counts as on the edge. A tap or a sideways drag sets a slider, and it goes back

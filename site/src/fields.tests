@@ -1,5 +1,5 @@
 // What the fields take, and what they say of anything else.
-import test_tabs { BrowserTab, css, in_row }
+import test_tabs { BrowserTab, css, in_row, wait }
 import ./helpers {
   at, click_map, drag, enter, forest_plan, notices, open_with, saved_plan, saved_spots, swipe,
 }
@@ -49,7 +49,13 @@ test "a spacing that's turned down leaves C1 to C96, and a harvest year of 21 is
   tab.click("Select")
   click_map(tab, at(60, 60))
   enter(tab, "Harvest in year", "21")
-  expect saved_plan(tab) == plan and notices(tab) == [spacing_rule, harvest_rule]
+  expect saved_plan(tab) == plan and notices(tab) == [harvest_rule, spacing_rule]
+}
+
+test "one plant needs no spacing" {
+  tab = after_row("2.75", false)
+  click_map(tab, at(100, 100))
+  expect saved_spots(tab, :cocoa) == [at(100, 100)]
 }
 
 type Planter = finger_row | mouse_row | key_row | clicked_fill | tapped_fill
@@ -79,9 +85,12 @@ test "planting goes by the spacing that's shown or plants nothing, however its f
       else => for tool in [leaving, "Plant cocoa"] { tab.click(tool) }
     }
 
+    expect notices(tab) == if leaving.is_empty() { [] } else { [spacing_rule] }
+    wait(10s)
     planter.plant(tab)
-    expect saved_spots(tab, :cocoa) == [] and notices(tab).last() == spacing_rule
+    expect saved_spots(tab, :cocoa) == [] and notices(tab) == [spacing_rule]
     expect tab.value(spacing) == typed
+    wait(10s)
   }
 
   tab.type(spacing, "4,50")

@@ -2,8 +2,8 @@
 import json
 import test_tabs { BrowserTab, css, open_tab, wait }
 import ./helpers {
-  at, calendar_for, choose, click_map, drag, enter, forest_plan, open_file, open_with, saved_plan,
-  storage_key, swipe, timber_plan, whole_calendar, with_harvest,
+  at, calendar_for, choose, click_map, drag, enter, forest_plan, notices, open_file, open_with,
+  saved_plan, storage_key, swipe, timber_plan, whole_calendar, with_harvest,
 }
 import ./rules/example { example_plan }
 import ./rules/ground { Spot }
@@ -55,7 +55,8 @@ test "anything but a whole year from 2 to 20 is turned down, and changes nothing
     expect tab.value(field) == "6"
   }
 
-  expect tab.has_text(css("#notices"), "Harvest in year: This isn't valid.")
+  expect notices(tab).last()
+    == "A harvest year is a whole number from 2 to 20. Leave it empty for no harvest."
 }
 
 test "a harvest is put off to year 20, canceled by emptying the field, and brought back by Undo" {

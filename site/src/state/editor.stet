@@ -21,6 +21,7 @@ pub type Intent =
   | toggle_kept(Plant)
   | erase(Area)
   | plant(Plantable, spots: List<Spot>)
+  | refuse_spacing
   | old_tree(ShadeSpecies, Spot)
 
 // It becomes a drag once the pointer is `slack` away, so that a click that slips is still a click.
@@ -54,8 +55,11 @@ fn intent_of(start: Press, end: Spot) -> Intent {
   is_drag = start.spot.squared_distance(end) >= start.slack * start.slack
   (from, to) = (start.spot, if is_drag { end } else { start.spot })
   match (@tool, document.plot.nearest(from, reach)) {
-    (:plant(species), _) =>
-      :plant(species, row(snapped(from), snapped(to), planting.spacing_of(species)))
+    (:plant(species), _) if not is_drag => :plant(species, [snapped(from)])
+    (:plant(species), _) => {
+      spacing = planting.spacing_of(species) else return :refuse_spacing
+      :plant(species, row(snapped(from), snapped(to), spacing))
+    }
     (:old_tree, _) => if is_drag { :nothing } else { :old_tree(@old_species, snapped(from)) }
     (:erase, _) if is_drag => :erase(Area { from, to })
     (_, none) => :nothing
@@ -101,6 +105,7 @@ pub fn release() {
     :toggle_kept(tree) => planting.set_kept(tree.spot, not tree.is_kept)
     :erase(area) => planting.erase(area)
     :plant(species, spots) => planting.plant(species, spots)
+    :refuse_spacing => planting.refuse_spacing()
     :old_tree(species, spot) => {
       planting.place_old_tree(species, spot)
 

@@ -2,6 +2,7 @@
 import widgets/dialog
 import widgets/toasts
 import ../rules/cutting { Tagged, tag_list, tagged }
+import ../rules/figures
 import ../rules/ground { Area, Spot }
 import ../rules/layout { Spacing, usual_spacing }
 import ../rules/outlook { early_cuts }
@@ -11,13 +12,25 @@ import ./document
 
 const room_rule = "Each plant needs 1 m to itself."
 
-var spacings = Map<Plantable, Spacing>()
+// What's in each species' field, even if it's turned down, so that no other spacing can stand in
+// for it.
+var typed_spacings = Map<Plantable, Text>()
 
-pub fn spacing_of(species: Plantable) -> Spacing {
-  @spacings.get(species) else usual_spacing(species)
+pub fn typed_spacing(species: Plantable) -> Text {
+  @typed_spacings.get(species) else "{usual_spacing(species)}"
 }
 
-pub fn set_spacing(species: Plantable, spacing: Spacing) { @spacings[species] = spacing }
+pub fn type_spacing(species: Plantable, text: Str) { @typed_spacings[species] = text }
+
+pub fn spacing_of(species: Plantable) -> Spacing? { figures.spacing.read(typed_spacing(species)) }
+
+// A mouse leaves the field on its way to plant, and one notice does for both.
+pub action refuse_spacing() {
+  skip if running
+
+  toasts.show(figures.spacing.rule, kind: :warning, duration: 8s)
+  await sleep(3s)
+}
 
 pub fn plant(species: Plantable, spots: [Spot]) {
   var skipped = 0
@@ -46,7 +59,7 @@ pub action place_old_tree(species: ShadeSpecies, spot: Spot) {
 }
 
 pub fn fill(species: Plantable) {
-  spacing = spacing_of(species)
+  spacing = spacing_of(species) else return refuse_spacing()
   var skipped = 0
   document.change(plan => skipped = layout.fill(edit plan.plot, species, spacing))
   report_skipped(skipped)

@@ -1,11 +1,12 @@
 // The grower's own figures for each species' crown.
+import ../rules/figures
 import ../rules/ground { in_meters }
 import ../rules/shade { Crown }
 import ../rules/species { Species, plantable }
 import ../state/calendar
 import ../state/document
+import ./fields { FigureField }
 import ./marks { SpeciesName }
-import ./typed_length { typed_width }
 
 pub view CrownsPanel() {
   <p class="muted">"These figures are only a start. Change them to match how trees grow here."</p>
@@ -35,23 +36,27 @@ view CrownFields(species: Species) {
     <div class="fields">
       <label>
         "Full width (m)"
-        <input
-          inputmode="decimal"
-          value={typed_width(@crown.width)}
-          on.change={change(it => it.width = value.meters)}
+        <FigureField
+          figure={figures.width}
+          text="{@crown.width}"
+          on.enter={change(it => it.width = value)}
         />
       </label>
       <label>
         "Years to grow"
-        <input inputmode="numeric" value={@crown.years} on.change={change(it => it.years = value)}/>
+        <FigureField
+          figure={figures.years}
+          text="{@crown.years}"
+          on.enter={change(it => it.years = value)}
+        />
       </label>
       <label>
         "Shade (%)"
-        <input
-          inputmode="numeric"
+        <FigureField
+          figure={figures.density}
           data-tip="The share of sunlight that one crown blocks, beside its trunk"
-          value={@crown.density}
-          on.change={change(it => it.density = value)}
+          text="{@crown.density}"
+          on.enter={change(it => it.density = value)}
         />
       </label>
     </div>

@@ -11,7 +11,7 @@ header { display: flex; align-items: center; width: 100%; margin-bottom: -0.5rem
 h3 { flex: 1; font-size: 1.0625rem; overflow-wrap: anywhere }
 .fields { grid-template-columns: 6.5rem 5.75rem minmax(0, 1fr) }
 .harvest { display: flex; gap: 0.5rem; align-items: center }
-.harvest input { width: 6rem; margin: 0 }
+.harvest :global(input) { width: 6rem; margin: 0 }
 
 svg { width: 100%; max-width: 22rem }
 text { fill: var(--muted-foreground); font-size: 11px }

@@ -1,5 +1,6 @@
 // The selected plant's story.
 import icons { Icon }
+import ../rules/figures
 import ../rules/ground { Area, in_meters }
 import ../rules/outlook { Status, removal_year, status_in }
 import ../rules/plot { HarvestYear, OldTree, Plant }
@@ -8,8 +9,8 @@ import ../state/calendar
 import ../state/document
 import ../state/editor
 import ../state/planting
+import ./fields { FigureField }
 import ./marks { SpeciesIcon, VerdictIcon }
-import ./typed_length { typed_width }
 
 pub view Inspector(plant: Plant) {
   <section class="inspector" aria-label="Selected plant">
@@ -112,20 +113,20 @@ view OldTreeFields(tree: Plant, today: OldTree) {
   <div class="fields">
     <label>
       "Width today (m)"
-      <input
-        inputmode="decimal"
-        value={typed_width(today.width)}
-        on.change={planting.change_old_tree(tree.spot, it => it.width = value.meters)}
+      <FigureField
+        figure={figures.width}
+        text="{today.width}"
+        on.enter={planting.change_old_tree(tree.spot, it => it.width = value)}
       />
     </label>
     if tree.species == :other {
       <label>
         "Its shade (%)"
-        <input
-          inputmode="numeric"
+        <FigureField
+          figure={figures.density}
           data-tip="The share of sunlight that its crown blocks, beside its trunk"
-          value={today.density}
-          on.change={planting.change_old_tree(tree.spot, it => it.density = value)}
+          text="{today.density}"
+          on.enter={planting.change_old_tree(tree.spot, it => it.density = value)}
         />
       </label>
       <label>
@@ -143,12 +144,12 @@ view OldTreeFields(tree: Plant, today: OldTree) {
 view HarvestField(tree: Plant) {
   <label class="harvest">
     "Harvest in year"
-    <input
-      inputmode="numeric"
+    <FigureField
+      figure={figures.harvest_year}
       placeholder="Optional"
       data-tip="A year from 2 to 20. Leave it empty for no harvest."
-      value={tree.harvest_year}
-      on.change={planting.set_harvest_year(tree.spot, value)}
+      text={if tree.harvest_year is some(year) { "{year}" } else { "" }}
+      on.enter={planting.set_harvest_year(tree.spot, value)}
     />
   </label>
 }

@@ -9,7 +9,7 @@ pub view Overlay() {
     <circle class="selection" cx={plant.spot.x} cy={plant.spot.y} r="10"/>
   }
   match editor.intent {
-    :nothing => {}
+    :nothing | :refuse_spacing => {}
     :pick(plant) | :toggle_kept(plant) => <circle
       class="aim"
       cx={plant.spot.x}

@@ -1,10 +1,12 @@
 // Whose plot it is, and how large.
+import ../rules/figures
+import ../rules/ground { Meters }
 import ../state/document
 import ../state/planting
-import ./typed_length { typed_side }
+import ./fields { FigureField }
 
 pub view PlotPanel() {
-  (width, length) = (document.plot.width, document.plot.length)
+  (width, length) = (Meters.units(document.plot.width), Meters.units(document.plot.length))
 
   <label>
     "Plot name"
@@ -24,18 +26,14 @@ pub view PlotPanel() {
     <div class="fields">
       <label>
         "West to east (m)"
-        <input
-          inputmode="decimal"
-          value={typed_side(width)}
-          on.change={planting.resize(width: value.meters.units)}
-        />
+        <FigureField figure={figures.side} text="{width}" on.enter={planting.resize(width: value)}/>
       </label>
       <label>
         "North to south (m)"
-        <input
-          inputmode="decimal"
-          value={typed_side(length)}
-          on.change={planting.resize(length: value.meters.units)}
+        <FigureField
+          figure={figures.side}
+          text="{length}"
+          on.enter={planting.resize(length: value)}
         />
       </label>
     </div>

@@ -17,7 +17,7 @@ h3 { margin-bottom: 0.375rem; font-size: 1.0625rem; break-after: avoid }
 h4 { margin: 0.5rem 0 0.25rem; font-size: 0.9375rem; break-after: avoid }
 #old-trees :global(.with-mark) { overflow-wrap: anywhere }
 label { display: flex; gap: 0.5rem; align-items: center }
-input { width: 4rem; margin: 0 }
+label :global(input) { width: 4rem; margin: 0 }
 
 /* A border shows on paper, where a background may not. */
 .draft { padding: 0.375rem 0.75rem; border: 2px dashed var(--removal); font-weight: 600 }

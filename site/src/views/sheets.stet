@@ -1,5 +1,6 @@
 // What's printed: the staking plan, the nursery order and the removal calendar.
 import ../rules/cutting { Visit, kept_trees, removal_calendar, tag_list }
+import ../rules/figures
 import ../rules/ground { in_meters }
 import ../rules/order { nursery_order }
 import ../rules/staking { stake_lines }
@@ -7,6 +8,7 @@ import ../rules/targets { Stage }
 import ../state/document
 import ../state/tagging
 import ./early_cuts { EarlyCuts }
+import ./fields { FigureField }
 import ./sheet_tables { LineTable, OldTreeTable, OrderTable }
 import ./staking_map { StakingMap }
 
@@ -69,10 +71,10 @@ view OrderSheet() {
   <Sheet title="Nursery order" id="order">
     <label>
       "Spares for plants that die (%)"
-      <input
-        inputmode="numeric"
-        value={document.plan.spare_percent}
-        on.change={document.change(plan => plan.spare_percent = value)}
+      <FigureField
+        figure={figures.spares}
+        text="{document.plan.spare_percent}"
+        on.enter={document.change(plan => plan.spare_percent = value)}
       />
     </label>
     <OrderTable lines={@lines}/>

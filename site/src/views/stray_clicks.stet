@@ -5,7 +5,8 @@ import browser
 const pair_time = 500ms
 const pair_pixels = 40.0
 
-// What decides where a press lands: the words of the open question, and the ground that the map shows.
+// What decides where a press lands: the words of the open question, and the ground that the map
+// shows.
 data Scene { question: Text?, map_bounds: Text? }
 
 // A press and any that pair with it, which were all aimed at the scene as it was before the first.
@@ -53,7 +54,9 @@ fn begin_press(event: MouseEvent) {
   end_burst_soon.stop()
   (x, y) = (event.client_x, event.client_y)
   is_pair = @burst is some(burst) and (x - burst.x).hypot(y - burst.y) <= pair_pixels
-  if not is_pair { @burst = Burst { x, y, aimed_at: @scene_before_entry else current_scene() } }
+  if not is_pair {
+    @burst = Burst { x, y, aimed_at: @scene_before_entry else current_scene() }
+  }
 }
 
 fn end_press(event: MouseEvent) {

@@ -5,7 +5,6 @@ import ../state/document
 import ../state/editor { Tool }
 import ../state/planting
 import ./marks { SpeciesIcon }
-import ./typed_length { typed_spacing }
 
 table describe(role: Role) -> Str {
   :crop      => "The crop"
@@ -60,9 +59,6 @@ view ToolButton(tool: Tool, label: Str, children: view()) {
 }
 
 view PlantingOptions(species: Plantable) {
-  // It counts as it's typed, since a finger can draw a row without leaving the field.
-  var spacing = typed_spacing(planting.spacing_of(species))
-
   has_some = document.plot.plants.any(
     plant => plant.species == species and not plant.is_kept and not plant.is_old()
   )
@@ -70,10 +66,13 @@ view PlantingOptions(species: Plantable) {
   <div class="options">
     <label>
       "Spacing (m)"
+      // It counts as it's typed, since a finger can draw a row without leaving the field.
       <input
         inputmode="decimal"
-        value={edit @spacing}
-        on.input={planting.set_spacing(species, @spacing.meters)}
+        aria-invalid={planting.spacing_of(species) is none}
+        value={planting.typed_spacing(species)}
+        on.input={planting.type_spacing(species, value)}
+        on.change={if planting.spacing_of(species) is none { planting.refuse_spacing() }}
       />
     </label>
     <button class="small" on.click={planting.fill(species)}>

@@ -21,9 +21,10 @@ test "filling again replaces the grid, and the plan outlasts a reload" {
 test "a spacing that makes no sense is turned down" {
   tab = open_with(Plan { plot: Plot(120, 120) })
   tab.click("Plant cocoa")
-  tab.type("Spacing (m)", each("0", "wide", ""))
+  typed = each("0", "wide", "")
+  tab.type("Spacing (m)", typed)
   tab.click("Fill the plot")
-  expect tab.value("Spacing (m)") == "3.0" and saved_spots(tab, :cocoa).size == 16
+  expect tab.value("Spacing (m)") == typed and saved_spots(tab, :cocoa) == []
 }
 
 test "clearing a species spares its kept trees, and can be undone and redone" {
@@ -79,8 +80,8 @@ test "planting goes by the spacing as it's typed, whether or not its field has b
   tab = open_with(Plan { plot: Plot(300, 200) })
   tab.click("Plant cocoa")
 
-  // 60 m is too far, so the usual 3 m stands, and not the 6 m that was typed on the way.
-  (keys, step) = each(("12", 120), ("2.5", 25), ("60", 30))
+  // 60 m is too far, so nothing is planted, not even at the 6 m that was typed on the way.
+  (keys, step) = each(("12", some(120)), ("2.5", some(25)), ("60", none))
   tab.type("Spacing (m)", "")
   for key in keys.chars { tab.press("{key}") }
   expect tab.value("Spacing (m)") == keys
@@ -92,5 +93,5 @@ test "planting goes by the spacing as it's typed, whether or not its field has b
   }
 
   spots = saved_spots(tab, :cocoa)
-  expect spots[1].x - spots[0].x == step
+  expect if step is some(apart) { spots[1].x - spots[0].x == apart } else { spots == [] }
 }

@@ -1,10 +1,10 @@
 import json
-import test_tabs { css, in_row, open_blank_tab }
-import ../helpers { at, drag, enter, saved_plan, saved_spots, small_plan, storage_key }
+import test_tabs { in_row, open_blank_tab }
+import ../helpers { at, drag, enter, notices, saved_plan, saved_spots, small_plan, storage_key }
 
-fn tenths_in(text: Str) -> Int? { TypedLength.read(text)?.meters.units }
+fn tenths_in(text: Str) -> Int? { length_in(text)?.units }
 
-test "a length has a point or a comma, and at most one digit after it" {
+test "a length has a point or a comma, and is in tenths" {
   expect ["20,5", "20.5", "٢٠٫٥"].all(text => tenths_in(text) == 205) and tenths_in("20") == 200
   expect ["1,000", "1.000", "20,55", "2,0,5", "1.2,5", ",", "", "wide"].all(
     text => tenths_in(text) is none
@@ -43,5 +43,5 @@ test "every length takes a decimal comma or a point, whatever the browser's lang
   plan = saved_plan(tab)
   expect plan.crowns.get(:banana).width == 5.5 and (plan.plot.width, plan.plot.length) == (305, 215)
   expect saved_spots(tab, :gliricidia) == [at(100, 20), at(125, 20)]
-  expect tab.texts(css("#notices")) == []
+  expect notices(tab) == []
 }
