@@ -1,7 +1,8 @@
 // What the fields take, and what they say of anything else.
-import test_tabs { BrowserTab, css, in_row, wait }
+import test_tabs { BrowserTab, css, wait }
 import ./helpers {
-  at, click_map, drag, enter, forest_plan, notices, open_with, saved_plan, saved_spots, swipe,
+  PlanFigure, at, click_map, drag, enter, forest_plan, notices, open_field, open_with, saved_plan,
+  saved_spots, swipe,
 }
 import ./rules/example { example_plan }
 import ./rules/plan { Plan }
@@ -99,30 +100,10 @@ test "planting goes by the spacing that's shown or plants nothing, however its f
   expect spots[1].x - spots[0].x == 45
 }
 
-// The fields that hold the plan's figures. `opener` is what's clicked to bring one into view, where
-// that's a tab, and otherwise it's in the panel of the forest plan's Other tree.
-table FigureField | opener: Str    | label: Str                       | least: Int | most: Int {
-  width           | "Plot"         | "West to east (m)"               | 10         | 100
-  length          | "Plot"         | "North to south (m)"             | 10         | 100
-  crown_width     | "Crowns"       | "Full width (m)"                 | 1          | 40
-  crown_years     | "Crowns"       | "Years to grow"                  | 1          | 60
-  crown_shade     | "Crowns"       | "Shade (%)"                      | 1          | 99
-  spares          | "Field sheets" | "Spares for plants that die (%)" | 0          | 100
-  tree_width      | ""             | "Width today (m)"                | 1          | 40
-  tree_shade      | ""             | "Its shade (%)"                  | 1          | 99
-  harvest         | ""             | "Harvest in year"                | 2          | 20
-}
-
-// Returns the field's target.
-fn FigureField.open_in(self, tab: BrowserTab) -> Text {
-  if @opener.is_empty() { click_map(tab, at(70, 100)) } else { tab.click(@opener) }
-  if @opener == "Crowns" { in_row("Mahogany", @label) } else { @label }
-}
-
 test "each field takes all of its range, and gives that range when it turns anything down" {
   set_time_limit(120s)
-  (tab, field) = (open_with(forest_plan()), each(FigureField.all))
-  (target, is_length) = (field.open_in(tab), field.label.ends_with("(m)"))
+  (tab, field) = (open_with(forest_plan()), each(PlanFigure.all))
+  (target, is_length) = (open_field(tab, field.opener, field.label), field.label.ends_with("(m)"))
   shown = tab.value(target)
   for text in ["{field.least - 1}", "{field.most + 1}", "12.75", "12.500", "1,000", "wide"] {
     enter(tab, target, text)

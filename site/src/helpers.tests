@@ -1,6 +1,6 @@
 // What the page tests share.
 import json
-import test_tabs { BrowserTab, css, open_blank_tab, wait }
+import test_tabs { BrowserTab, css, in_row, open_blank_tab, wait }
 import ./rules/ground { Spot }
 import ./rules/plan { Plan }
 import ./rules/plot { HarvestYear, OldTree, Plant, Plot }
@@ -119,6 +119,26 @@ pub fn Hand.click_at(self, tab: BrowserTab, place: Pixel) {
 pub fn Hand.double_click(self, tab: BrowserTab, target: Str) {
   place = middle_of(tab, target)
   for _ in 0..2 { @click_at(tab, place) }
+}
+
+// The fields that hold the plan's figures. `opener` is what's clicked to bring one into view, where
+// that's a tab, and otherwise it's in the panel of the forest plan's Other tree.
+pub table PlanFigure | opener: Str    | label: Str                       | least: Int | most: Int {
+  width              | "Plot"         | "West to east (m)"               | 10         | 100
+  length             | "Plot"         | "North to south (m)"             | 10         | 100
+  crown_width        | "Crowns"       | "Full width (m)"                 | 1          | 40
+  crown_years        | "Crowns"       | "Years to grow"                  | 1          | 60
+  crown_shade        | "Crowns"       | "Shade (%)"                      | 1          | 99
+  spares             | "Field sheets" | "Spares for plants that die (%)" | 0          | 100
+  tree_width         | ""             | "Width today (m)"                | 1          | 40
+  tree_shade         | ""             | "Its shade (%)"                  | 1          | 99
+  harvest            | ""             | "Harvest in year"                | 2          | 20
+}
+
+// Returns the field's target.
+pub fn open_field(tab: BrowserTab, opener: Str, label: Str) -> Text {
+  if opener.is_empty() { click_map(tab, at(70, 100)) } else { tab.click(opener) }
+  if opener == "Crowns" { in_row("Mahogany", label) } else { label }
 }
 
 // A plan that's small enough to work out by hand. The shade over its cocoa is:
