@@ -29,6 +29,9 @@ Escape cancels it. A zoomed map follows the cursor. Ctrl+Z undoes and Ctrl+Shift
 browser holds one plan at a time, so use File to save and open others. It asks before it replaces any
 work.
 
+Those keys do what the buttons do in a field too, once its text has been entered, by Enter or by
+leaving. Until then they undo and redo the typing, as far back as what the field had before.
+
 Erasing, shrinking or placing an old tree asks first if it would take a kept tree, and gives the kept
 trees' tags. A no changes nothing. If another tab keeps more of them meanwhile, it asks again.
 

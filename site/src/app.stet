@@ -68,7 +68,13 @@ fn run(shortcut: Shortcut) {
 view Page() {
   var listener = shortcuts.Listener()
 
-  <div class="app" on.keydown={if @listener.press(event, @commands) is some(id) { run(id) }}>
+  // The listener would leave the undo keys to a field, but a TextField holds back those that it
+  // needs.
+  fn press(key: KeyEvent) {
+    if @listener.press(KeyEvent { ..key, in_text_field: false }, @commands) is some(id) { run(id) }
+  }
+
+  <div class="app" on.keydown={press(event)}>
     <TopBar/>
     match screen.current {
       :planner => <Planner/>

@@ -9,7 +9,7 @@ import ../state/calendar
 import ../state/document
 import ../state/editor
 import ../state/planting
-import ./fields { FigureField }
+import ./fields { FigureField, TextField }
 import ./marks { SpeciesIcon, VerdictIcon }
 
 pub view Inspector(plant: Plant) {
@@ -131,10 +131,10 @@ view OldTreeFields(tree: Plant, today: OldTree) {
       </label>
       <label>
         "Name"
-        <input
+        <TextField
           placeholder="Optional"
-          value={today.name}
-          on.change={planting.change_old_tree(tree.spot, it => it.name = value.trim())}
+          text={today.name}
+          on.enter={planting.change_old_tree(tree.spot, it => it.name = value.trim())}
         />
       </label>
     }

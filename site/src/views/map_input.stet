@@ -11,12 +11,9 @@ pub fn pointer_down(event: PointerEvent, frame: Frame) {
   if editor.is_pressed or not frame.is_under(event) { return editor.cancel() }
   editor.point_at(frame.spot_under(event))
 
-  // A finger doesn't leave a field as a mouse does, so what's typed in a tree's panel would go
-  // with the panel.
-  is_touch = event.touch or event.pen
-  may_be_typing = is_touch
-    and editor.selected is some(plant)
-    and (plant.is_old() or plant.species.role == :timber)
+  // The press hasn't left any field yet, so what's typed in a tree's panel would go with the panel.
+  may_be_typing =
+    editor.selected is some(plant) and (plant.is_old() or plant.species.role == :timber)
   if may_be_typing { leave_field() }
 
   // A press that the tool has no use for is left to pan the map, which then takes the release too.
@@ -24,6 +21,7 @@ pub fn pointer_down(event: PointerEvent, frame: Frame) {
     return if may_be_typing { close_panel_once_saved() } else { editor.select(none) }
   }
 
+  is_touch = event.touch or event.pen
   editor.press(slack: frame.distance_of(slip_pixels(is_touch), event), is_touch: is_touch)
   event.stop_propagation()
 }

@@ -3,23 +3,23 @@ import ../rules/figures
 import ../rules/ground { Meters }
 import ../state/document
 import ../state/planting
-import ./fields { FigureField }
+import ./fields { FigureField, TextField }
 
 pub view PlotPanel() {
   (width, length) = (Meters.units(document.plot.width), Meters.units(document.plot.length))
 
   <label>
     "Plot name"
-    <input
-      value={document.plan.name}
-      on.change={document.change(plan => plan.name = value.trim())}
+    <TextField
+      text={document.plan.name}
+      on.enter={document.change(plan => plan.name = value.trim())}
     />
   </label>
   <label>
     "Grower"
-    <input
-      value={document.plan.grower}
-      on.change={document.change(plan => plan.grower = value.trim())}
+    <TextField
+      text={document.plan.grower}
+      on.enter={document.change(plan => plan.grower = value.trim())}
     />
   </label>
   <section>

@@ -14,13 +14,11 @@ data Scene { question: Text?, map_bounds: Text? }
 data Burst { x: F64, y: F64, aimed_at: Scene }
 
 var burst: Burst? = none
-var scene_before_entry: Scene? = none
 
 // It listens on the way down, so a stray press reaches no control, and nor does the browser act on
 // it.
 pub view StrayClickFilter() {
   task listen {
-    window.on_change(_ => note_entry(), capture: true)
     window.on_pointerdown(event => begin_press(event), capture: true)
     window.on_pointerup(event => end_press(event), capture: true)
     window.on_pointercancel(_ => @burst = none, capture: true)
@@ -40,23 +38,11 @@ fn current_scene() -> Scene {
   }
 }
 
-// A mouse's press enters what's being typed before the page hears of the press. The person goes on
-// seeing the earlier scene until the next frame.
-action note_entry() {
-  skip if running
-
-  @scene_before_entry = current_scene()
-  _ = await Window.next_frame()
-  @scene_before_entry = none
-}
-
 fn begin_press(event: MouseEvent) {
   end_burst_soon.stop()
   (x, y) = (event.client_x, event.client_y)
   is_pair = @burst is some(burst) and (x - burst.x).hypot(y - burst.y) <= pair_pixels
-  if not is_pair {
-    @burst = Burst { x, y, aimed_at: @scene_before_entry else current_scene() }
-  }
+  if not is_pair { @burst = Burst { x, y, aimed_at: current_scene() } }
 }
 
 fn end_press(event: MouseEvent) {

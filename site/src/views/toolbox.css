@@ -58,7 +58,7 @@ h2 {
 }
 
 .options label { display: flex; justify-content: space-between; gap: 0.5rem; align-items: center }
-.options input { width: 4rem; margin: 0 }
+.options :global(input) { width: 4rem; margin: 0 }
 .options select { width: auto; margin: 0 }
 .toolbox > .tool :global(svg) { width: 1.75rem; height: 1.375rem }
 

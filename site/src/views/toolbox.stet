@@ -4,6 +4,7 @@ import ../rules/species { Plantable, Role, plantable, shade_species }
 import ../state/document
 import ../state/editor { Tool }
 import ../state/planting
+import ./fields { TextField }
 import ./marks { SpeciesIcon }
 
 table describe(role: Role) -> Str {
@@ -66,14 +67,7 @@ view PlantingOptions(species: Plantable) {
   <div class="options">
     <label>
       "Spacing (m)"
-      // It counts as it's typed, since a finger can draw a row without leaving the field.
-      <input
-        inputmode="decimal"
-        aria-invalid={planting.spacing_of(species) is none}
-        value={planting.typed_spacing(species)}
-        on.input={planting.type_spacing(species, value)}
-        on.change={if planting.spacing_of(species) is none { planting.refuse_spacing() }}
-      />
+      <SpacingField species={species}/>
     </label>
     <button class="small" on.click={planting.fill(species)}>
       if has_some { "Replace with a full grid" } else { "Fill the plot" }
@@ -87,6 +81,31 @@ view PlantingOptions(species: Plantable) {
       "Clear {species.name}"
     </button>
   </div>
+}
+
+// It counts as it's typed, since a finger can draw a row without leaving the field.
+view SpacingField(species: Plantable) {
+  var entered = planting.typed_spacing(species)
+
+  // Such a row is then what Ctrl+Z should take back, and not the typing.
+  task follow_the_plan {
+    restart on document.plan
+
+    @entered = planting.typed_spacing(species)
+  }
+
+  fn enter(text: Str) {
+    @entered = text
+    if planting.spacing_of(species) is none { planting.refuse_spacing() }
+  }
+
+  <TextField
+    inputmode="decimal"
+    aria-invalid={planting.spacing_of(species) is none}
+    text={@entered}
+    on.type={planting.type_spacing(species, value)}
+    on.enter={enter(value)}
+  />
 }
 
 view OldTreeOptions() {
