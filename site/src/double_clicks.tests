@@ -182,3 +182,13 @@ test "a key answers a question at once" {
   tab.press_in("Erase anyway", "enter")
   expect saved_spots(tab, :banana) == bananas_but(b63)
 }
+
+test "a double click that dismisses a notice does nothing to the map beneath" {
+  (tab, hand) = (open_with(example_plan()), each(Hand.all))
+  tab.resize(390, 560)
+  tab.click("Plant mahogany")
+  click_map(tab, at(30, 30))
+  expect tab.bounding_box("Dismiss").overlaps(tab.bounding_box(css(".soil")))
+  hand.double_click(tab, "Dismiss")
+  expect saved_plan(tab) == example_plan() and not tab.is_visible("Dismiss")
+}
