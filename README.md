@@ -29,15 +29,16 @@ Escape cancels it. A zoomed map follows the cursor. Ctrl+Z undoes and Ctrl+Shift
 browser holds one plan at a time, so use File to save and open others. It asks before it replaces any
 work.
 
-Those keys do what the buttons do in a field too, once its text has been entered, by Enter or by
-leaving. Until then they undo and redo the typing, as far back as what the field had before.
+In a field, the undo and redo keys do what the buttons do, once its text has been entered. Until then
+they work on the typing, as far back as what the field had before.
 
 Erasing, shrinking or placing an old tree asks first if it would take a kept tree, and gives the kept
 trees' tags. A no changes nothing. If another tab keeps more of them meanwhile, it asks again.
 
-Two clicks or taps are a pair if the second begins within half a second and 40 pixels of where the
-first ended. If a question has come or gone since the first began, the second does nothing, and nor
-does a third that pairs with it. Keys are never held back.
+Two clicks or taps are a *pair* if the second begins within half a second and 40 pixels of the first's
+end. If a question has come or gone since the first began, the second does nothing, and nor does a
+third that pairs with it. The second also doesn't reach the map if the first was on something else,
+such as a notice. Keys are never held back.
 
 Entering a side changes the map's scale, so a click on the map that does so does nothing else. A tap
 may act first, where it was pointed. Either way, the second of a pair doesn't reach the map.
@@ -143,8 +144,9 @@ site/src/app.stet.
   tree's crown. The proposals are safe by that model, but may not be the best possible set.
 - They don't show that the page never stops with an error.
 - They go by the saved plan. It's only tested that the panels show that plan's figures, that a tool
-  acts on just what was pointed at, and that Undo brings back what was lost. REVIEWS.md has a case
-  where each goes wrong. Telling a click from a drag is only tested too.
+  acts on just what was pointed at, and that Undo brings back what was lost. So is telling a click
+  from a drag or from the second of a pair, and a drag on a slider from a scroll. In the claims, any
+  yes counts, meant or not.
 - Nothing holds a harvest to the cocoa's minimum, since it's the grower's choice.
 - That a plan with no harvests gets the same answers as before there were any is only tested, against
   a record of the earlier build's answers for 81 plans, and by the tests that it already had.
@@ -169,7 +171,7 @@ records.
 **Only tested:** the model's arithmetic, against hand-worked figures and a floating-point version;
 just which number each new plant gets; which tree goes first, that planned trees come before old ones
 in year 1, and that tags have no say in it; which reason is shown for a tree that stays; where rows and
-grids go, and how many Fill plants; what the harvest field turns down; saving, files, asking before a
+grids go, and how many Fill plants; what each field turns down; saving, files, asking before a
 plan is replaced, Undo and two tabs; and all else that the page draws and does.
 Printing is tested with Chromium's print styles. Its A4 pages have been looked at in a PDF, but not on
 paper.

@@ -1,4 +1,4 @@
-// Double clicks and double taps around a question.
+// Double clicks and double taps around a question or a notice.
 import json
 import test_tabs { BrowserTab, css, wait }
 import ./helpers {

@@ -5,18 +5,16 @@ import browser
 const pair_time = 500ms
 const pair_pixels = 40.0
 
-// What decides where a press lands: the words of the open question, and the ground that the map
-// shows.
+// What decides where a press lands: the open question's words, and the ground that the map shows.
 data Scene { question: Text?, map_bounds: Text? }
 
 // A press and any that pair with it, which were all aimed at the scene as it was before the first.
 // `x` and `y` are where the pointer last was.
-data Burst { x: F64, y: F64, aimed_at: Scene }
+data Burst { x: F64, y: F64, aimed_at: Scene, began_on_map: Bool }
 
 var burst: Burst? = none
 
-// It listens on the way down, so a stray press reaches no control, and nor does the browser act on
-// it.
+// It hears each event first, so neither a control nor the browser acts on a stray press.
 pub view StrayClickFilter() {
   task listen {
     window.on_pointerdown(event => begin_press(event), capture: true)
@@ -38,11 +36,15 @@ fn current_scene() -> Scene {
   }
 }
 
+fn hits_map(event: Event) -> Bool { event.target_element?.closest("#map") is not none }
+
 fn begin_press(event: MouseEvent) {
   end_burst_soon.stop()
   (x, y) = (event.client_x, event.client_y)
   is_pair = @burst is some(burst) and (x - burst.x).hypot(y - burst.y) <= pair_pixels
-  if not is_pair { @burst = Burst { x, y, aimed_at: current_scene() } }
+  if not is_pair {
+    @burst = Burst { x, y, aimed_at: current_scene(), began_on_map: hits_map(event) }
+  }
 }
 
 fn end_press(event: MouseEvent) {
@@ -68,12 +70,14 @@ fn filter_click(event: MouseEvent) {
 
 // Whether the latest press was aimed at something that has since been covered, uncovered or moved.
 pub fn is_stray(is_on_map: Bool) -> Bool {
-  (then, now) = (@burst?.aimed_at else return false, current_scene())
-  now.question != then.question or is_on_map and now.map_bounds != then.map_bounds
+  first = @burst else return false
+  (then, now) = (first.aimed_at, current_scene())
+  if now.question != then.question { return true }
+  is_on_map and (not first.began_on_map or now.map_bounds != then.map_bounds)
 }
 
 fn drop_if_stray(event: Event) {
-  if is_stray(is_on_map: event.target_element?.closest("#map") is not none) {
+  if is_stray(is_on_map: hits_map(event)) {
     event.prevent_default()
     event.stop_propagation()
   }
