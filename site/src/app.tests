@@ -1,9 +1,10 @@
 import test_tabs { BrowserTab, css, open_tab, wait }
-import ./helpers { at, click_map, drag, enter, open_with, saved_plan, small_plan, whole_calendar }
 import ./rules/layout { fill }
 import ./rules/plan { Plan }
 import ./rules/plot { Plot }
 import ./rules/targets { Target }
+import ./testing/driving { click_map, drag, enter, open_with, saved_plan, whole_calendar }
+import ./testing/plans { at, small_plan }
 
 with test_tabs
 

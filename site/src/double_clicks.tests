@@ -1,14 +1,15 @@
 // Double clicks and double taps around a question or a notice.
 import json
 import test_tabs { BrowserTab, css, wait }
-import ./helpers {
-  Hand, Pixel, at, choose, click_map, enter, middle_of, open_with, place_of, saved_plan,
-  saved_spots, storage_key,
-}
 import ./rules/example { example_plan }
 import ./rules/ground { Spot }
 import ./rules/plan { Plan }
 import ./rules/plot { Plant, Plot }
+import ./testing/driving {
+  Hand, Pixel, choose, click_map, enter, middle_of, open_with, place_of, saved_plan, saved_spots,
+  storage_key,
+}
+import ./testing/plans { at }
 
 with test_tabs
 

@@ -1,12 +1,13 @@
 // What the fields take, and what they say of anything else.
 import test_tabs { BrowserTab, css, wait }
-import ./helpers {
-  PlanFigure, at, click_map, drag, enter, forest_plan, notices, open_field, open_with, saved_plan,
-  saved_spots, swipe,
-}
 import ./rules/example { example_plan }
 import ./rules/plan { Plan }
 import ./rules/plot { Plot }
+import ./testing/driving {
+  PlanFigure, click_map, drag, enter, notices, open_field, open_with, saved_plan, saved_spots,
+  swipe,
+}
+import ./testing/plans { at, forest_plan }
 
 with test_tabs
 

@@ -1,13 +1,14 @@
 // Harvests, from a tree's panel to the sheets.
 import json
 import test_tabs { BrowserTab, css, open_tab, wait }
-import ./helpers {
-  at, calendar_for, choose, click_map, drag, enter, forest_plan, notices, open_file, open_with,
-  saved_plan, storage_key, swipe, timber_plan, whole_calendar, with_harvest,
-}
 import ./rules/example { example_plan }
 import ./rules/ground { Spot }
 import ./rules/plot { Plant }
+import ./testing/driving {
+  calendar_for, choose, click_map, drag, enter, notices, open_file, open_with, saved_plan,
+  storage_key, swipe, whole_calendar,
+}
+import ./testing/plans { at, forest_plan, timber_plan, with_harvest }
 
 with test_tabs
 

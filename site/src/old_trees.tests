@@ -1,14 +1,14 @@
 // Trees that are already standing, from the map to the sheets.
 import json
 import test_tabs { BrowserTab, css, in_row, open_tab, wait }
-import ./helpers {
-  at, busy_plan, choose, click_map, drag, enter, open_file, old_mahogany_plan, old_tree, open_with,
-  saved_plan, small_plan, storage_key, swipe,
-}
 import ./rules/example { example_plan }
 import ./rules/plot { OldTree }
 import ./rules/shade { CrownWidth }
 import ./rules/species { Species }
+import ./testing/driving {
+  choose, click_map, drag, enter, open_file, open_with, saved_plan, storage_key, swipe,
+}
+import ./testing/plans { at, busy_plan, old_mahogany_plan, old_tree, small_plan }
 
 with test_tabs
 

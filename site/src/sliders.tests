@@ -1,7 +1,7 @@
 // Fingers on the sliders, on a phone.
 import test_tabs { BrowserTab, css, wait }
-import ./helpers { open_with, saved_plan }
 import ./rules/example { example_plan }
+import ./testing/driving { open_with, saved_plan }
 
 with test_tabs
 

@@ -1,11 +1,11 @@
 // Fixing the tags, so that the sheets go on matching the stakes in the field.
 import json
 import test_tabs { BrowserTab, css, open_tab, role, wait }
-import ./helpers {
-  at, calendar_for, choose, click_map, drag, enter, open_file, open_with, saved_plan, small_plan,
-  storage_key,
-}
 import ./rules/ground { Area, Spot }
+import ./testing/driving {
+  calendar_for, choose, click_map, drag, enter, open_file, open_with, saved_plan, storage_key,
+}
+import ./testing/plans { at, small_plan }
 
 with test_tabs
 

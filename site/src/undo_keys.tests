@@ -1,8 +1,9 @@
 // Undo and redo by keyboard, with the cursor in a field.
 import test_tabs { BrowserTab, css }
-import ./helpers { PlanFigure, at, enter, forest_plan, open_field, open_with, saved_plan, swipe }
 import ./rules/example { example_plan }
 import ./rules/plan { Plan }
+import ./testing/driving { PlanFigure, enter, open_field, open_with, saved_plan, swipe }
+import ./testing/plans { at, forest_plan }
 
 with test_tabs
 

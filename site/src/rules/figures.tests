@@ -1,6 +1,7 @@
 import json
 import test_tabs { in_row, open_blank_tab }
-import ../helpers { at, drag, enter, notices, saved_plan, saved_spots, small_plan, storage_key }
+import ../testing/driving { drag, enter, notices, saved_plan, saved_spots, storage_key }
+import ../testing/plans { at, small_plan }
 
 fn tenths_in(text: Str) -> Int? { length_in(text)?.units }
 

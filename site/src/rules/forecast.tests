@@ -1,7 +1,7 @@
 import codec
 import random
 import sha256
-import ../helpers {
+import ../testing/plans {
   at, forest_plan, old_banana_plan, old_mahogany_plan, old_tree, rising_plan, rising_targets,
   small_plan, timber_plan, with_harvest,
 }

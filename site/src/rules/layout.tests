@@ -1,9 +1,7 @@
 import random
-import ../helpers { old_tree }
+import ../testing/plans { at, old_tree }
 import ./plot { Side }
 import ./species { plantable }
-
-fn at(x: Int, y: Int) -> Spot { Spot { x, y } }
 
 test "a row runs the way that it's mostly drawn, and doesn't pass its end" {
   expect row(at(10, 10), at(99, 25), 3.0) == [at(10, 10), at(40, 10), at(70, 10)]

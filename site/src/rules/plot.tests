@@ -1,8 +1,6 @@
 import json
-import ../helpers { old_tree }
+import ../testing/plans { at, old_tree }
 import ./species { plantable }
-
-fn at(x: Int, y: Int) -> Spot { Spot { x, y } }
 
 fn Plot.spots(self) -> List<Spot> { @plants.map(plant => plant.spot) }
 

@@ -1,5 +1,5 @@
 import random
-import ../helpers { at, old_tree }
+import ../testing/plans { at, old_tree }
 import ./ground { Area, Meters }
 import ./layout { fill, place_old_tree, row }
 import ./plot { OldTree }

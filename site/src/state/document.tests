@@ -1,6 +1,7 @@
 import json
 import test_tabs { BrowserTab, css, in_row, open_blank_tab, wait }
-import ../helpers { at, click_map, drag, enter, saved_plan, small_plan, storage_key }
+import ../testing/driving { click_map, drag, enter, saved_plan, storage_key }
+import ../testing/plans { at, small_plan }
 
 with test_tabs
 

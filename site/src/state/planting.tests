@@ -1,10 +1,9 @@
 import json
 import test_tabs { css, wait }
-import ../helpers {
-  at, busy_plan, click_map, drag, enter, open_with, saved_plan, storage_key, swipe,
-}
 import ../rules/example { example_plan }
 import ../rules/plan { Plan }
+import ../testing/driving { click_map, drag, enter, open_with, saved_plan, storage_key, swipe }
+import ../testing/plans { at, busy_plan }
 
 with test_tabs
 

@@ -1,8 +1,7 @@
 import json
 import test_tabs { css }
-import ../helpers {
-  at, old_banana_plan, open_with, overplanted_plan, saved_plan, saved_spots, storage_key,
-}
+import ../testing/driving { open_with, saved_plan, saved_spots, storage_key }
+import ../testing/plans { at, old_banana_plan, overplanted_plan }
 
 with test_tabs
 

@@ -1,5 +1,6 @@
 import test_tabs { css }
-import ../helpers { at, click_map, open_with, rising_plan, saved_spots, small_plan }
+import ../testing/driving { click_map, open_with, saved_spots }
+import ../testing/plans { at, rising_plan, small_plan }
 
 with test_tabs
 

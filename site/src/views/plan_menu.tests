@@ -1,9 +1,10 @@
 import json
 import test_tabs { css, in_row, open_blank_tab, open_tab }
-import ../helpers { at, choose, enter, open_file, open_with, saved_plan, small_plan, storage_key }
 import ../rules/example { example_plan }
 import ../rules/plan { Plan }
 import ../rules/plot { Plot }
+import ../testing/driving { choose, enter, open_file, open_with, saved_plan, storage_key }
+import ../testing/plans { at, small_plan }
 
 with test_tabs
 

@@ -1,11 +1,11 @@
 import json
 import test_tabs { BrowserTab, css, open_blank_tab }
-import ../helpers {
-  at, begin_drag, busy_plan, click_map, drag, old_tree, open_with, saved_plan, saved_spots,
-  small_plan, storage_key, swipe,
-}
 import ../rules/plan { Plan }
 import ../rules/plot { Plot, Side }
+import ../testing/driving {
+  begin_drag, click_map, drag, open_with, saved_plan, saved_spots, storage_key, swipe,
+}
+import ../testing/plans { at, busy_plan, old_tree, small_plan }
 
 with test_tabs
 

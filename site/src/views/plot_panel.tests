@@ -1,9 +1,10 @@
 // Clicks on the map while a side is being typed.
 import json
 import test_tabs { BrowserTab, css }
-import ../helpers { Hand, at, click_map, open_with, place_of, saved_plan, storage_key }
 import ../rules/example { example_plan }
 import ../rules/plot { Plant }
+import ../testing/driving { Hand, click_map, open_with, place_of, saved_plan, storage_key }
+import ../testing/plans { at }
 
 with test_tabs
 

@@ -1,8 +1,4 @@
 import test_tabs { css, wait }
-import ../helpers {
-  at, busy_plan, calendar_for, enter, old_banana_plan, old_tree, open_with, small_plan,
-  whole_calendar,
-}
 import ../rules/example { example_plan }
 import ../rules/forecast { forecast }
 import ../rules/ground { in_meters }
@@ -10,6 +6,8 @@ import ../rules/layout { fill, row }
 import ../rules/plan { Plan }
 import ../rules/plot { OldTree, Plant, Plot }
 import ../rules/staking { StakeLine, in_tag_order, lines_to, stake_lines, tags }
+import ../testing/driving { calendar_for, enter, open_with, whole_calendar }
+import ../testing/plans { at, busy_plan, old_banana_plan, old_tree, small_plan }
 
 with test_tabs
 

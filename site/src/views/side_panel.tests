@@ -1,8 +1,9 @@
 import json
 import test_tabs { css, in_row, wait }
-import ../helpers { at, enter, open_with, saved_plan, saved_spots, small_plan, storage_key }
 import ../rules/plot { Plant }
 import ../rules/shade { Crown }
+import ../testing/driving { enter, open_with, saved_plan, saved_spots, storage_key }
+import ../testing/plans { at, small_plan }
 
 with test_tabs
 

@@ -1,5 +1,6 @@
 import test_tabs { css }
-import ../helpers { at, old_mahogany_plan, old_tree, open_with, small_plan }
+import ../testing/driving { open_with }
+import ../testing/plans { at, old_mahogany_plan, old_tree, small_plan }
 
 test "the side view draws the trees that stand, as far as they've grown" with test_tabs {
   tab = open_with(small_plan())

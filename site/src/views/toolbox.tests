@@ -1,8 +1,9 @@
 import json
 import test_tabs { css, open_tab }
-import ../helpers { at, drag, open_with, saved_plan, saved_spots, small_plan, storage_key, swipe }
 import ../rules/plan { Plan }
 import ../rules/plot { Plot }
+import ../testing/driving { drag, open_with, saved_plan, saved_spots, storage_key, swipe }
+import ../testing/plans { at, small_plan }
 
 with test_tabs
 

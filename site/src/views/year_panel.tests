@@ -1,10 +1,11 @@
 import test_tabs { css }
-import ../helpers {
-  at, busy_plan, old_banana_plan, old_tree, open_with, overplanted_plan, rising_targets, small_plan,
-}
 import ../rules/example { example_plan }
 import ../rules/plan { Plan }
 import ../rules/plot { Plot }
+import ../testing/driving { open_with }
+import ../testing/plans {
+  at, busy_plan, old_banana_plan, old_tree, overplanted_plan, rising_targets, small_plan,
+}
 
 with test_tabs
 
