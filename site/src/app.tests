@@ -3,8 +3,9 @@ import ./rules/layout { fill }
 import ./rules/plan { Plan }
 import ./rules/plot { Plot }
 import ./rules/targets { Target }
-import ./testing/driving { click_map, drag, enter, open_with, saved_plan, whole_calendar }
+import ./testing/driving { click_map, drag, enter, open_with, saved_plan }
 import ./testing/plans { at, small_plan }
+import ./testing/reading { planned_counts, rows_in, whole_calendar }
 
 with test_tabs
 
@@ -69,7 +70,7 @@ test "a full hectare can be planned and ordered" {
   expect tab.count(css("#map .kept")) == 1
 
   // There are 33 rows of 33 cocoa trees, and as many gaps, of which 8 × 8 have timber.
-  expect tab.texts(css(".count")) == ["1,089", "1,025", "0", "64", "0"]
+  expect planned_counts(tab) == ["1,089", "1,025", "0", "64", "0"]
   tab.click("Field sheets")
   expect tab.texts(css("#order td strong")) == ["1,198", "1,128", "71"]
 }
@@ -94,11 +95,11 @@ test "every count of a thousand or more has its comma" {
   tab.type("Year", "3")
   expect tab.texts(css("#proposal"))
     == ["Remove 1,089 trees. Cocoa with too much shade falls from 1,089 to 0."]
-  expect tab.texts(css("#census tbody tr")) == ["Banana 0 1,089 1,089 0"]
+  expect rows_in(tab, "#census") == ["Banana 0 1,089 1,089 0"]
   expect tab.is_visible("Year 3: 0 too little, 1,089 on target, 0 too much")
   expect bare_thousands(tab) == []
   tab.click("Field sheets")
-  expect tab.texts(css("#order tbody tr"))[0] == "Cocoa seedlings 1,089 1,089 2,178"
+  expect rows_in(tab, "#order")[0] == "Cocoa seedlings 1,089 1,089 2,178"
   expect bare_thousands(tab) == []
 }
 

@@ -1,5 +1,4 @@
 // Double clicks and double taps around a question or a notice.
-import json
 import test_tabs { BrowserTab, css, wait }
 import ./rules/example { example_plan }
 import ./rules/ground { Spot }
@@ -7,7 +6,7 @@ import ./rules/plan { Plan }
 import ./rules/plot { Plant, Plot }
 import ./testing/driving {
   Hand, Pixel, choose, click_map, enter, middle_of, open_with, place_of, saved_plan, saved_spots,
-  storage_key,
+  store_plan, visit_with,
 }
 import ./testing/plans { at }
 
@@ -107,8 +106,7 @@ fn outcome(
 ) -> (Plan, Text) {
   var plan = example_plan()
   plan.plot.fix_tags()
-  tab.store(:local, storage_key, json.encode(plan))
-  tab.visit("/")
+  visit_with(tab, plan)
   question.ask(tab)
   place = middle_of(tab, answer)
   for i in 0..clicks {
@@ -151,7 +149,7 @@ test "no quick click answers the question that the one before it brought up" {
   (tool, yes) = each(("Erase", "Erase anyway"), ("Already standing", "Place anyway"))
   tab.click(tool)
   plan = with_kept_tree_under(tab, each("Cancel", yes))
-  tab.store(:local, storage_key, json.encode(plan))
+  store_plan(tab, plan)
   place = middle_of(tab, css("#map .kept"))
   for _ in 0..5 {
     hand.click_at(tab, place)

@@ -4,10 +4,10 @@ import ./rules/example { example_plan }
 import ./rules/plan { Plan }
 import ./rules/plot { Plot }
 import ./testing/driving {
-  PlanFigure, click_map, drag, enter, notices, open_field, open_with, saved_plan, saved_spots,
-  swipe,
+  PlanFigure, click_map, drag, enter, open_field, open_with, saved_plan, saved_spots, swipe,
 }
 import ./testing/plans { at, forest_plan }
+import ./testing/reading { notices }
 
 with test_tabs
 

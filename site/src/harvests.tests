@@ -5,10 +5,12 @@ import ./rules/example { example_plan }
 import ./rules/ground { Spot }
 import ./rules/plot { Plant }
 import ./testing/driving {
-  calendar_for, choose, click_map, drag, enter, notices, open_file, open_with, saved_plan,
-  storage_key, swipe, whole_calendar,
+  choose, click_map, drag, enter, open_file, open_with, saved_plan, store_plan, swipe,
 }
 import ./testing/plans { at, forest_plan, timber_plan, with_harvest }
+import ./testing/reading {
+  calendar_for, notices, removal_counts, removal_years, rows_in, selected_title, whole_calendar,
+}
 
 with test_tabs
 
@@ -89,7 +91,7 @@ test "in the example, only timber has a harvest field" {
     (at(180, 60), "Mahogany M1", 1),
   ] {
     click_map(tab, spot)
-    expect tab.texts(css(".inspector h3")) == [title] and tab.count(field) == fields
+    expect selected_title(tab) == [title] and tab.count(field) == fields
   }
 }
 
@@ -123,7 +125,7 @@ test "a kept tree's harvest year is turned down, even if another tab kept it unh
   tab = open_with(plan)
   click_map(tab, t1)
   plan.plot.set_kept(t1, true)
-  tab.store(:local, storage_key, json.encode(plan), is_heard: each(true, false))
+  store_plan(tab, plan, is_heard: each(true, false))
   enter(tab, field, "6")
   expect saved_plan(tab) == plan and tab.value(field) == ""
   expect tab.is_visible("A kept tree isn't harvested. Switch off “Keep this tree” first.")
@@ -134,7 +136,7 @@ test "keeping a tree cancels its harvest and says so, and one Undo brings that b
   plan = with_harvest(timber_plan(), t1, 6)
   (tab, is_by_tool) = (open_with(timber_plan()), each(true, false))
   if is_by_tool { tab.click("Keep") } else { click_map(tab, t1) }
-  tab.store(:local, storage_key, json.encode(plan), is_heard: each(true, false))
+  store_plan(tab, plan, is_heard: each(true, false))
   if is_by_tool { click_map(tab, t1) } else { tab.click("Keep this tree") }
   expect saved_plan(tab).plot.plant_at(t1)
     == Plant { spot: t1, species: :terminalia, is_kept: true }
@@ -157,7 +159,7 @@ test "the map marks a harvested tree as going and then as gone, and the census a
     expect tab.count(css(`#map .removal[transform="translate(70 100)"]`)) == going
     expect tab.count(css(`#map .stump[cx="70"][cy="100"]`)) == gone
     expect tab.count(css("#map .old-trunk")) == 2 - gone and tab.count(css("#harvest")) == going
-    expect tab.texts(css("#census tbody tr")) == ["Mahogany 1 0 0 1", row]
+    expect rows_in(tab, "#census") == ["Mahogany 1 0 0 1", row]
   }
 }
 
@@ -168,9 +170,9 @@ test "a year's panel lists its harvest apart from the proposals, whose counts le
     == ["Remove 1 tree. Cocoa with too much shade falls from 1 to 0.", "B1"]
   expect tab.texts(css("#harvest :is(h3, p, .tag)"))
     == ["Harvest", "Fell 1 tree at the start of the year.", "T1"]
-  expect tab.texts(css(".cuts:not(:empty)")) == ["1"] and tab.count(css("#map .removal")) == 2
+  expect removal_counts(tab) == ["1"] and tab.count(css("#map .removal")) == 2
   tab.click("T1")
-  expect tab.texts(css(".inspector h3")) == ["Terminalia T1"]
+  expect selected_title(tab) == ["Terminalia T1"]
 }
 
 test "a year's panel lists its whole harvest, even on a plot with no cocoa" {
@@ -187,7 +189,7 @@ test "the calendar has a year with only a harvest, and the tree is still listed 
   expect whole_calendar(tab)
     == ["Year 6: harvest 1 tree, with 1 left standing", "Harvest", "10 m Other 7 m O1 1"]
   expect tab.is_visible("No removals are proposed.")
-  expect tab.texts(css("#old-trees tbody tr:has(.with-mark)"))
+  expect rows_in(tab, "#old-trees")
     == ["M1 Mahogany 14 m east, 10 m south 15 m", "O1 Other 7 m east, 10 m south 10 m"]
 }
 
@@ -202,7 +204,7 @@ test "the calendar gives a harvest apart from the proposals, and the tree is sti
     "10 m Terminalia 27 m T1 1",
   ]
   expect not tab.is_visible("No removals are proposed.")
-  expect tab.texts(css("#order tbody tr")).has("Terminalia seedlings 2 1 3")
+  expect rows_in(tab, "#order").has("Terminalia seedlings 2 1 3")
 }
 
 test "the calendar gives each harvest once, line by line, under its own year" {
@@ -224,9 +226,8 @@ test "harvesting the example's M1 changes its calendar, but not its stakes or it
   tab.click("Plan")
   click_map(tab, at(180, 60))
   enter(tab, field, "2")
-  expect tab.texts(css(".year:has(.cuts:not(:empty)) .numeral"))
-    == ["3", "4", "5", "6", "7", "8", "11"]
-  expect tab.texts(css(".cuts:not(:empty)")) == ["15", "6", "2", "23", "2", "2", "7"]
+  expect removal_years(tab) == ["3", "4", "5", "6", "7", "8", "11"]
+  expect removal_counts(tab) == ["15", "6", "2", "23", "2", "2", "7"]
   tab.click("Field sheets")
   expect calendar_for(tab, 2)
     == ["Year 2: harvest 1 tree, with 76 left standing", "Harvest", "6 m Mahogany 18 m M1 1"]

@@ -1,14 +1,14 @@
 // Trees that are already standing, from the map to the sheets.
-import json
 import test_tabs { BrowserTab, css, in_row, open_tab, wait }
 import ./rules/example { example_plan }
 import ./rules/plot { OldTree }
 import ./rules/shade { CrownWidth }
 import ./rules/species { Species }
 import ./testing/driving {
-  choose, click_map, drag, enter, open_file, open_with, saved_plan, storage_key, swipe,
+  choose, click_map, drag, enter, open_file, open_with, saved_plan, store_plan, swipe,
 }
 import ./testing/plans { at, busy_plan, old_mahogany_plan, old_tree, small_plan }
+import ./testing/reading { listed_tags, removal_counts, removal_years, rows_in, selected_title }
 
 with test_tabs
 
@@ -26,9 +26,9 @@ test "the example's terminalias are switched to old, and back" {
   }
 
   expect tab.texts(css(".verdicts strong")) == ["2", "94", "0"]
-  expect tab.texts(css("#census tbody tr")).has("Terminalia 3 0 0 3")
-  expect tab.texts(css(".year:has(.cuts:not(:empty)) .numeral")) == ["3", "6", "7", "10", "11"]
-  expect tab.texts(css(".cuts:not(:empty)")) == ["32", "18", "2", "1", "11"]
+  expect rows_in(tab, "#census").has("Terminalia 3 0 0 3")
+  expect removal_years(tab) == ["3", "6", "7", "10", "11"]
+  expect removal_counts(tab) == ["32", "18", "2", "1", "11"]
   tab.click("Field sheets")
   expect tab.has_text(css("#order-total"), "189 plants in all, for 170 stakes.")
   expect not tab.has_text(css("#order"), "Terminalia")
@@ -82,7 +82,7 @@ test "a kept tree is switched without a question, and starts at the grower's ful
   tab = open_with(plan)
   click_map(tab, at(60, 50))
   tab.click(old_switch)
-  expect tab.texts(css(".inspector h3")) == ["Banana B2"] and tab.is_checked("Keep this tree")
+  expect selected_title(tab) == ["Banana B2"] and tab.is_checked("Keep this tree")
   expect tab.value("Width today (m)") == "7.0"
   tab.click("Undo")
   expect saved_plan(tab) == plan
@@ -98,7 +98,7 @@ test "an Other tree has its own shade and name, and can't be switched" {
   expect not tab.is_visible(old_switch)
   for text in ["80", "100", "0"] { enter(tab, "Its shade (%)", text) }
   enter(tab, "Name", " Mango ")
-  expect tab.texts(css(".inspector h3")) == ["Mango O1"]
+  expect selected_title(tab) == ["Mango O1"]
   tab.reload()
   expect saved_plan(tab).plot.plant_at(at(200, 160))?.today
     == OldTree { width: 10.0, density: 80, name: "Mango" }
@@ -114,13 +114,13 @@ test "a tree's panel builds on what another tab has made of it unheard" {
   tab = open_with(plan)
   click_map(tab, at(50, 90))
   plan.plot.set_today(at(50, 90), OldTree { width: 6.0 })
-  tab.store(:local, storage_key, json.encode(plan), is_heard: false)
+  store_plan(tab, plan, is_heard: false)
   tab.click(old_switch)
   expect saved_plan(tab) == plan
 
   click_map(tab, at(200, 160))
   plan.plot.set_today(at(200, 160), OldTree { width: 10.0, name: "Mango" })
-  tab.store(:local, storage_key, json.encode(plan), is_heard: false)
+  store_plan(tab, plan, is_heard: false)
   enter(tab, "Width today (m)", "7")
   expect saved_plan(tab).plot.plant_at(at(200, 160))?.today == OldTree { width: 7.0, name: "Mango" }
 }
@@ -152,11 +152,11 @@ fn example_with_o1() -> BrowserTab {
 test "an Other tree takes a cocoa tree's place, and goes into a file with its name" {
   set_time_limit(120s)
   tab = example_with_o1()
-  expect tab.texts(css(".inspector h3")) == ["Other O1"]
+  expect selected_title(tab) == ["Other O1"]
   expect tab.is_visible("C53 was taken out. Each plant needs 1 m to itself.")
   expect tab.value("Width today (m)") == "10.0" and tab.value("Its shade (%)") == "50"
   tab.type("Year", "1")
-  expect tab.texts(css(".tag")) == ["B34", "B35", "B43", "B44", "B53"]
+  expect listed_tags(tab) == ["B34", "B35", "B43", "B44", "B53"]
   expect tab.has_text(css(".early-cuts"), "5 trees would be cut")
   enter(tab, "Name", "Iroko")
   choose(tab, "Save to a file")
@@ -164,9 +164,8 @@ test "an Other tree takes a cocoa tree's place, and goes into a file with its na
   phone = open_tab("/", browser: "phone")
   open_file(phone, tab.downloads()[0].body)
   phone.click("Field sheets")
-  expect phone.texts(css("#old-trees tbody tr:has(.with-mark)"))
-    == ["O1 Iroko 14 m east, 14 m south 10 m"]
-  expect phone.texts(css("#staking tbody tr"))
+  expect rows_in(phone, "#old-trees") == ["O1 Iroko 14 m east, 14 m south 10 m"]
+  expect rows_in(phone, "#staking")
     .has("13.5 m Cocoa 1.5 m to 10.5 m, every 3 m; 16.5 m to 34.5 m, every 3 m C49–C52, C54–C60 11")
 }
 
@@ -180,11 +179,11 @@ test "the five bananas under it are left out, and one Undo brings them back" {
       .map(tree => (tree.species, tree.number else 0))
     == [34, 35, 43, 44, 53].map(number => (Species.banana, number))
   expect tab.count(css(".early-cuts")) == 0
-  expect tab.texts(css("#order tbody tr")).has("Banana suckers 64 7 71")
+  expect rows_in(tab, "#order").has("Banana suckers 64 7 71")
   tab.click("Plan")
   for (year, tags) in [("1", ""), ("2", "B22")] {
     tab.type("Year", year)
-    expect tab.texts(css(".tag")).join(" ") == tags
+    expect listed_tags(tab).join(" ") == tags
   }
 
   tab.click("Undo")
@@ -204,8 +203,7 @@ test "placing asks before it takes a kept tree, and is refused beside another ol
   click_map(tab, at(150, 215))
   tab.click("Place anyway")
   expect tab.texts(css(".count, .old-count")) == ["96", "68", "2", "3", "3", "1"]
-  expect tab.texts(css(".inspector h3")) == ["Other O1"]
-    and tab.has_text(css("body"), "B63 was taken out")
+  expect selected_title(tab) == ["Other O1"] and tab.has_text(css("body"), "B63 was taken out")
   tab.click("Undo")
   expect saved_plan(tab) == example_plan()
 
@@ -238,7 +236,7 @@ test "placing asks about a tree that another tab has kept unheard, even one of i
   tab.click("Already standing")
   tab.type("Species", "Banana")
   plan.plot.set_kept(at(260, 50), true)
-  tab.store(:local, storage_key, json.encode(plan), is_heard: false)
+  store_plan(tab, plan, is_heard: false)
   click_map(tab, at(260, 50))
   expect tab.has_text(css("dialog"), ": B4.") and saved_plan(tab) == plan
 }

@@ -2,6 +2,7 @@
 import test_tabs { BrowserTab, css, wait }
 import ./rules/example { example_plan }
 import ./testing/driving { open_with, saved_plan }
+import ./testing/reading { removal_total, removal_years }
 
 with test_tabs
 
@@ -23,12 +24,6 @@ fn slide(tab: BrowserTab, slider: Str, share: F64, right: F64, down: F64) {
   tab.finger_move(slider, x + right, y + down)
 }
 
-// The years that the timeline has removals in, and how many there are in all.
-fn proposals(tab: BrowserTab) -> (List<Text>, Int) {
-  counts = tab.texts(css(".cuts:not(:empty)")).filter_map(text => text.to_int())
-  (tab.texts(css(".year:has(.cuts:not(:empty)) .numeral")), counts.sum())
-}
-
 test "scrolling from Bearing cocoa's slider leaves its target, and dragging its thumb sets it" {
   set_time_limit(120s)
   (tab, slider) = (open_targets(), slider_for("Bearing cocoa"))
@@ -37,9 +32,9 @@ test "scrolling from Bearing cocoa's slider leaves its target, and dragging its 
   tab.finger_up()
   expect tab.bounding_box(slider).y > top
   expect tab.texts(css(".range"))[2] == "At least 20% shade, and at most 40%"
-  expect proposals(tab).1 == 64
+  expect removal_total(tab) == 64
   tab.reload()
-  expect proposals(tab).1 == 64 and saved_plan(tab) == example_plan()
+  expect removal_total(tab) == 64 and saved_plan(tab) == example_plan()
 
   // The thumbs are 16 pixels wide, and their inner edges point at the values.
   tab.click("Targets")
@@ -47,10 +42,10 @@ test "scrolling from Bearing cocoa's slider leaves its target, and dragging its 
   slide(tab, slider, (24.0 + 0.4 * (width - 32.0)) / width, 0.4 * (width - 32.0), 0.0)
   tab.finger_up()
   expect tab.texts(css(".range"))[2] == "At least 20% shade, and at most 80%"
-  expect proposals(tab) == (["3", "4", "5"], 24)
+  expect removal_years(tab) == ["3", "4", "5"] and removal_total(tab) == 24
   tab.click("Undo")
   expect tab.texts(css(".range"))[2] == "At least 20% shade, and at most 40%"
-  expect proposals(tab).1 == 64 and tab.is_disabled("Undo")
+  expect removal_total(tab) == 64 and tab.is_disabled("Undo")
 }
 
 const sliders: List<Text> = [

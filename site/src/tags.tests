@@ -3,9 +3,10 @@ import json
 import test_tabs { BrowserTab, css, open_tab, role, wait }
 import ./rules/ground { Area, Spot }
 import ./testing/driving {
-  calendar_for, choose, click_map, drag, enter, open_file, open_with, saved_plan, storage_key,
+  choose, click_map, drag, enter, open_file, open_with, saved_plan, store_plan,
 }
 import ./testing/plans { at, small_plan }
+import ./testing/reading { calendar_for, rows_in, selected_title }
 
 with test_tabs
 
@@ -66,7 +67,7 @@ test "the example and an empty plot are drafts, even after a plan whose tags wer
 fn tag_at(tab: BrowserTab, spot: Spot) -> Text {
   tab.click("Select")
   click_map(tab, spot)
-  tab.texts(css(".inspector h3"))[0]
+  selected_title(tab)[0]
 }
 
 fn plant_banana(tab: BrowserTab, spot: Spot) {
@@ -80,8 +81,7 @@ test "a new plant takes the next number, a moved one keeps its own, and a file h
   tab = example_without_b1()
   plant_banana(tab, at(30, 30))
   tab.click("Field sheets")
-  expect tab.texts(css("#staking tbody tr:has(.with-mark)"))[1]
-    == "3 m Banana 3 m to 33 m, every 3 m B70, B2–B11 11"
+  expect rows_in(tab, "#staking")[1] == "3 m Banana 3 m to 33 m, every 3 m B70, B2–B11 11"
 
   tab.click("Plan")
   expect tag_at(tab, at(30, 30)) == "Banana B70"
@@ -131,7 +131,7 @@ test "fixing changes no tag that another tab has fixed unheard" {
   staked.plot.erase(Area { from: at(40, 50), to: at(40, 50) })
   tab = open_with(small_plan())
   tab.click("Field sheets")
-  tab.store(:local, storage_key, json.encode(staked), is_heard: false)
+  store_plan(tab, staked, is_heard: false)
   tab.click("Fix the tags")
   expect saved_plan(tab) == staked and draft_notices(tab) == 0
 }

@@ -4,6 +4,7 @@ import ./rules/example { example_plan }
 import ./rules/plan { Plan }
 import ./testing/driving { PlanFigure, enter, open_field, open_with, saved_plan, swipe }
 import ./testing/plans { at, forest_plan }
+import ./testing/reading { planned_counts }
 
 with test_tabs
 
@@ -11,7 +12,7 @@ const side = "West to east (m)"
 
 // The plot's width as its field shows it, and how many cocoa trees and bananas there are.
 fn summary(tab: BrowserTab) -> (Text, List<Text>) {
-  (tab.value(side), tab.texts(css(".count"))[..2].list())
+  (tab.value(side), planned_counts(tab)[..2].list())
 }
 
 test "Ctrl+Z after shrinking brings back the plants with their tags, and Ctrl+Shift+Z redoes it" {

@@ -1,7 +1,7 @@
-import json
 import test_tabs { in_row, open_blank_tab }
-import ../testing/driving { drag, enter, notices, saved_plan, saved_spots, storage_key }
+import ../testing/driving { drag, enter, saved_plan, saved_spots, visit_with }
 import ../testing/plans { at, small_plan }
+import ../testing/reading { notices }
 
 fn tenths_in(text: Str) -> Int? { length_in(text)?.units }
 
@@ -30,8 +30,7 @@ test "every length takes a decimal comma or a point, whatever the browser's lang
   set_time_limit(120s)
   (tab, mark) = (open_blank_tab(), each(",", "."))
   tab.set_language(each("en", "de"))
-  tab.store(:local, storage_key, json.encode(small_plan()))
-  tab.visit("/")
+  visit_with(tab, small_plan())
   tab.click("Crowns")
   enter(tab, in_row("Banana", "Full width (m)"), "5{mark}5")
   tab.click("Plot")

@@ -187,7 +187,7 @@ test "a tree stays for cocoa that its crown will reach only later, and that's sh
   expect forecast(plan).all(season => season.removed.is_empty())
 }
 
-// The ticket's rule, with every cover added up afresh and no tree or cocoa passed over.
+// The rule for proposals, with every cover added up afresh and no tree or cocoa passed over.
 fn plain_removals(plan: Plan) -> List<List<Spot>> {
   var trees = plan.plot.shade_trees(), removals = List<List<Spot>>()
   for year in 1..=20 {

@@ -132,7 +132,7 @@ type Step =
   | switch(Place, OldTree?)
   | leave_out(Place)
 
-// The field as the ticket tells it: a tag on each stake, and a count for each species.
+// The field as the staking team sees it: a tag on each stake, and a count for each species.
 data Field { stakes: Map<Spot, Text>, highest: Map<Species, Int> }
 
 // Pulls the stakes whose plants have gone, and tags the new plants from the northwest corner.

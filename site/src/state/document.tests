@@ -1,6 +1,5 @@
-import json
 import test_tabs { BrowserTab, css, in_row, open_blank_tab, wait }
-import ../testing/driving { click_map, drag, enter, saved_plan, storage_key }
+import ../testing/driving { click_map, drag, enter, saved_plan, store_plan, visit_with }
 import ../testing/plans { at, small_plan }
 
 with test_tabs
@@ -62,10 +61,9 @@ fn Control.use_in(self, tab: BrowserTab) {
 
 // What's saved, downloaded and on the sheets, once the control has been used.
 fn outcome(tab: BrowserTab, control: Control, is_heard: Bool) -> (Plan, List<Text>) {
-  tab.store(:local, storage_key, json.encode(small_plan()))
-  tab.visit("/")
+  visit_with(tab, small_plan())
   tab.click(control.opener)
-  tab.store(:local, storage_key, json.encode(reworked_plan()), is_heard: is_heard)
+  store_plan(tab, reworked_plan(), is_heard: is_heard)
   earlier_files = tab.downloads().size
   control.use_in(tab)
   files = tab.downloads()[earlier_files..].map(file => file.text())

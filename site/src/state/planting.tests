@@ -1,8 +1,7 @@
-import json
 import test_tabs { css, wait }
 import ../rules/example { example_plan }
 import ../rules/plan { Plan }
-import ../testing/driving { click_map, drag, enter, open_with, saved_plan, storage_key, swipe }
+import ../testing/driving { click_map, drag, enter, open_with, saved_plan, store_plan, swipe }
 import ../testing/plans { at, busy_plan }
 
 with test_tabs
@@ -71,7 +70,7 @@ test "a tree that another tab has kept is asked about, even after a yes to other
   tab = open_with(plan)
   tab.click("Plot")
   plan.plot.set_kept(at(260, 50), true)
-  tab.store(:local, storage_key, json.encode(plan), is_heard: false)
+  store_plan(tab, plan, is_heard: false)
   enter(tab, "West to east (m)", "25")
   expect tab.has_text(css("dialog"), ": B4.")
   tab.click("Cancel")
@@ -79,7 +78,7 @@ test "a tree that another tab has kept is asked about, even after a yes to other
   enter(tab, "West to east (m)", "15")
   expect tab.has_text(css("dialog"), ": B3, B4.")
   plan.plot.set_kept(at(160, 150), true)
-  tab.store(:local, storage_key, json.encode(plan), is_heard: each(true, false))
+  store_plan(tab, plan, is_heard: each(true, false))
   tab.click("Shrink anyway")
   expect tab.has_text(css("dialog"), ": B3, B4, B7.") and saved_plan(tab) == plan
 
@@ -120,7 +119,7 @@ test "a tap on a kept tree doesn't answer the question, even just where the yes 
   spot = at(150 + east.to_int_clamped(-150, 150), 150 + south.to_int_clamped(-150, 150))
   var plan = Plan { plot: Plot(300, 300) }
   plan.plot.add(Plant { spot, species: :banana, is_kept: true })
-  tab.store(:local, storage_key, json.encode(plan))
+  store_plan(tab, plan)
   swipe(tab, spot, spot)
   wait(1s)
   expect saved_plan(tab) == plan and tab.is_visible(answer)

@@ -1,4 +1,4 @@
-// How a test opens the page, works it and reads it back.
+// How a test opens the page and works it.
 import json
 import test_tabs { BrowserTab, css, in_row, open_blank_tab, wait }
 import ../rules/ground { Spot }
@@ -8,10 +8,20 @@ import ./plans { at }
 
 pub const storage_key = "cocoa-shade-plan"
 
+// Saves the plan as another tab would. An open page may be asleep, and not hear of it.
+pub fn store_plan(tab: BrowserTab, plan: Plan, is_heard: Bool = true) {
+  tab.store(:local, storage_key, json.encode(plan), is_heard: is_heard)
+}
+
+// Starts the page afresh in a tab that's already open.
+pub fn visit_with(tab: BrowserTab, plan: Plan) {
+  store_plan(tab, plan)
+  tab.visit("/")
+}
+
 pub fn open_with(plan: Plan) -> BrowserTab {
   tab = open_blank_tab()
-  tab.store(:local, storage_key, json.encode(plan))
-  tab.visit("/")
+  visit_with(tab, plan)
   tab
 }
 
@@ -22,17 +32,6 @@ pub fn saved_plan(tab: BrowserTab) -> Plan {
 pub fn saved_spots(tab: BrowserTab, species: Species) -> List<Spot> {
   saved_plan(tab).plot.plants.filter(plant => plant.species == species).map(plant => plant.spot)
 }
-
-// One year's part of the removal calendar: its headings and its lines.
-pub fn calendar_for(tab: BrowserTab, year: Int) -> List<Text> {
-  tab.texts(css(`.visit[data-year="` + "{year}" + `"] :is(h3, h4, tbody tr:has(.with-mark))`))
-}
-
-pub fn whole_calendar(tab: BrowserTab) -> List<Text> {
-  tab.texts(css("#removals :is(h3, h4, tbody tr:has(.with-mark))"))
-}
-
-pub fn notices(tab: BrowserTab) -> List<Text> { tab.texts(css(".toast > span, #notices")) }
 
 pub fn enter(tab: BrowserTab, field: Str, text: Str) {
   tab.type(field, text)

@@ -1,7 +1,7 @@
-import json
 import test_tabs { css }
-import ../testing/driving { open_with, saved_plan, saved_spots, storage_key }
+import ../testing/driving { open_with, saved_plan, saved_spots, store_plan }
 import ../testing/plans { at, old_banana_plan, overplanted_plan }
+import ../testing/reading { listed_tags, rows_in }
 
 with test_tabs
 
@@ -12,11 +12,11 @@ test "the notice counts only planned trees, and an old one that goes in year 1 i
   plan.plot.set_today(at(50, 60), plan.crowns.old_tree(:banana))
   tab = open_with(plan)
   tab.type("Year", "1")
-  expect tab.texts(css(".tag")) == ["B1", "B2", "B3"]
+  expect listed_tags(tab) == ["B1", "B2", "B3"]
   expect tab.has_text(css(".early-cuts"), "2 trees would be cut")
   tab.click("Leave them out")
   expect saved_spots(tab, :banana) == [at(50, 40), at(50, 60)]
-  expect tab.texts(css(".tag")) == ["B1"] and tab.count(css(".early-cuts")) == 0
+  expect listed_tags(tab) == ["B1"] and tab.count(css(".early-cuts")) == 0
   tab.press("ctrl+z")
   expect saved_plan(tab) == plan
 }
@@ -26,15 +26,15 @@ test "one old banana among four is left off the order, and with all four old the
   tab = open_with(plan)
   tab.click("Field sheets")
   expect tab.has_text(css("#order .early-cuts"), "1 tree would be cut")
-  expect tab.texts(css("#order tbody tr")) == ["Cocoa seedlings 1 1 2", "Banana suckers 3 1 4"]
+  expect rows_in(tab, "#order") == ["Cocoa seedlings 1 1 2", "Banana suckers 3 1 4"]
 
   for tree in plan.plot.shade_trees() {
     plan.plot.set_today(tree.spot, plan.crowns.old_tree(:banana))
   }
 
-  tab.store(:local, storage_key, json.encode(plan))
+  store_plan(tab, plan)
   expect tab.count(css(".early-cuts")) == 0 and not tab.is_visible("Leave them out")
-  expect tab.texts(css("#order tbody tr")) == ["Cocoa seedlings 1 1 2"]
+  expect rows_in(tab, "#order") == ["Cocoa seedlings 1 1 2"]
 }
 
 test "the notice is printed without its button" {
@@ -50,7 +50,7 @@ test "leaving out goes by the plan as another tab has changed it, heard or not" 
   tab = open_with(plan)
   tab.click("Field sheets")
   plan.plot.set_kept(at(50, 40), true)
-  tab.store(:local, storage_key, json.encode(plan), is_heard: each(true, false))
+  store_plan(tab, plan, is_heard: each(true, false))
   tab.click("Leave them out")
   expect saved_spots(tab, :banana) == [at(50, 40), at(60, 50), at(50, 60)]
 }

@@ -1,13 +1,14 @@
 import test_tabs { css }
 import ../testing/driving { click_map, open_with, saved_spots }
 import ../testing/plans { at, rising_plan, small_plan }
+import ../testing/reading { listed_tags, selected_title }
 
 with test_tabs
 
 test "a cocoa tree shows its shade this year, and charts every year against its target" {
   tab = open_with(small_plan())
   click_map(tab, at(50, 50))
-  expect tab.texts(css(".inspector h3")) == ["Cocoa C1"]
+  expect selected_title(tab) == ["Cocoa C1"]
   expect tab.texts(css(".inspector p")) == ["On target: 35%, from 56% before removals"]
 
   // Years 1, 7 and 10 have 54%, 43% and 20%, which are drawn down from 100.
@@ -60,7 +61,7 @@ test "the grower turns down a proposed removal, and then erases the tree" {
   tab.click("B1")
   expect tab.has_text(css(".inspector"), "4 m east, 5 m south")
   tab.click("Keep this tree")
-  expect tab.texts(css(".tag")) == ["B2"] and tab.has_text(css(".inspector"), "marked to keep")
+  expect listed_tags(tab) == ["B2"] and tab.has_text(css(".inspector"), "marked to keep")
   tab.click("Erase this plant")
   tab.click("Erase anyway")
   expect saved_spots(tab, :banana) == [at(60, 50), at(210, 50)]

@@ -3,7 +3,9 @@ import test_tabs { css, in_row, open_blank_tab, open_tab }
 import ../rules/example { example_plan }
 import ../rules/plan { Plan }
 import ../rules/plot { Plot }
-import ../testing/driving { choose, enter, open_file, open_with, saved_plan, storage_key }
+import ../testing/driving {
+  choose, enter, open_file, open_with, saved_plan, storage_key, store_plan,
+}
 import ../testing/plans { at, small_plan }
 
 with test_tabs
@@ -62,7 +64,7 @@ test "starting over asks first, hands over the cocoa tool, and can be undone by 
 
 test "starting over asks first, even if this tab hadn't heard of the work that would go" {
   tab = open_tab("/")
-  tab.store(:local, storage_key, json.encode(small_plan()), is_heard: false)
+  store_plan(tab, small_plan(), is_heard: false)
   choose(tab, each("Load the example", "Start an empty plot"))
   tab.click("Cancel")
   expect saved_plan(tab) == small_plan()

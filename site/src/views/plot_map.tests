@@ -1,11 +1,11 @@
-import json
 import test_tabs { BrowserTab, css, open_blank_tab }
 import ../rules/plan { Plan }
 import ../rules/plot { Plot, Side }
 import ../testing/driving {
-  begin_drag, click_map, drag, open_with, saved_plan, saved_spots, storage_key, swipe,
+  begin_drag, click_map, drag, open_with, saved_plan, saved_spots, swipe, visit_with,
 }
 import ../testing/plans { at, busy_plan, old_tree, small_plan }
+import ../testing/reading { listed_tags, removal_counts, selected_title }
 
 with test_tabs
 
@@ -78,12 +78,12 @@ test "keeping the tree that was to go makes the page propose another" {
   tab = open_with(small_plan())
   tab.click("Keep")
   click_map(tab, at(40, 50))
-  expect tab.texts(css(".tag")) == ["B2"]
+  expect listed_tags(tab) == ["B2"]
   expect tab.attribute(css("#map .kept"), "transform") == "translate(40 50)"
   click_map(tab, at(60, 50))
-  expect tab.count(css(".cuts:not(:empty)")) == 0
+  expect removal_counts(tab) == []
   click_map(tab, at(40, 50))
-  expect tab.texts(css(".tag")) == ["B1"]
+  expect listed_tags(tab) == ["B1"]
 }
 
 test "marking, moving or erasing one tree leaves the others' marks alone" {
@@ -131,7 +131,7 @@ test "on a hectare, a click that slips by three pixels doesn't move the tree" {
   tab = open_with(lone_banana(1000))
   drag(tab, at(505, 500), at(510, 503))
   expect saved_spots(tab, :banana) == [at(500, 500)]
-  expect tab.texts(css(".inspector h3")) == ["Banana B1"]
+  expect selected_title(tab) == ["Banana B1"]
 }
 
 // What's saved and selected after a press beside the banana, which slips east before it's let go.
@@ -142,8 +142,7 @@ fn after_click(
   is_finger: Bool,
   pixels: F64,
 ) -> (Plan, List<Text>) {
-  tab.store(:local, storage_key, json.encode(lone_banana(side)))
-  tab.visit("/")
+  visit_with(tab, lone_banana(side))
   tab.click(tool)
   box = tab.bounding_box(css("#map"))
   slip = pixels * F64(Frame(lone_banana(side).plot).outer_width()) / min(box.width, box.height)
@@ -159,7 +158,7 @@ fn after_click(
     tab.pointer_up()
   }
 
-  (saved_plan(tab), tab.texts(css(".inspector h3")))
+  (saved_plan(tab), selected_title(tab))
 }
 
 test "with any tool and at any scale, a click that slips does just what a steady one does" {
@@ -186,7 +185,7 @@ test "trying to pan a zoomed map from a kept tree doesn't unmark it" {
 test "trying to scroll by finger, after tapping one tree, doesn't move another" {
   tab = open_with(small_plan())
   swipe(tab, at(50, 90), at(50, 90))
-  expect tab.texts(css(".inspector h3")) == ["Mahogany M1"]
+  expect selected_title(tab) == ["Mahogany M1"]
   swipe(tab, at(200, 150), at(200, 100))
   expect saved_spots(tab, :cocoa) == small_plan().plot.cocoa()
 }
@@ -204,7 +203,7 @@ test "with Select or Keep, a swipe changes nothing unless it begins on the selec
     swipe(tab, from, at(from.x, from.y - 20))
     expect saved_plan(tab) == plan
     swipe(tab, at(150, 150), at(150, 150))
-    expect tab.texts(css(".inspector h3")) == ["Cocoa C5"]
+    expect selected_title(tab) == ["Cocoa C5"]
     swipe(tab, from, at(from.x, from.y - 20))
     expect saved_plan(tab) == plan
   }

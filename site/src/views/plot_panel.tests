@@ -1,10 +1,10 @@
 // Clicks on the map while a side is being typed.
-import json
 import test_tabs { BrowserTab, css }
 import ../rules/example { example_plan }
 import ../rules/plot { Plant }
-import ../testing/driving { Hand, click_map, open_with, place_of, saved_plan, storage_key }
+import ../testing/driving { Hand, click_map, open_with, place_of, saved_plan, visit_with }
 import ../testing/plans { at }
+import ../testing/reading { selected_title }
 
 with test_tabs
 
@@ -36,15 +36,14 @@ test "a click that brings up the question about a typed side erases nothing behi
 }
 
 fn begin_with(tab: BrowserTab, tool: Str) {
-  tab.store(:local, storage_key, json.encode(example_plan()))
-  tab.visit("/")
+  visit_with(tab, example_plan())
   tab.click(tool)
   tab.click("Plot")
 }
 
 // The plants, and the title of the one that's selected.
 fn outcome(tab: BrowserTab) -> (List<Plant>, List<Text>) {
-  (saved_plan(tab).plot.plants, tab.texts(css(".inspector h3")))
+  (saved_plan(tab).plot.plants, selected_title(tab))
 }
 
 test "with any tool, clicks that enter a side do what they would without it, or nothing more" {

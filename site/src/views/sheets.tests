@@ -6,8 +6,9 @@ import ../rules/layout { fill, row }
 import ../rules/plan { Plan }
 import ../rules/plot { OldTree, Plant, Plot }
 import ../rules/staking { StakeLine, in_tag_order, lines_to, stake_lines, tags }
-import ../testing/driving { calendar_for, enter, open_with, whole_calendar }
+import ../testing/driving { enter, open_with }
 import ../testing/plans { at, busy_plan, old_banana_plan, old_tree, small_plan }
+import ../testing/reading { calendar_for, listed_tags, planned_counts, rows_in, whole_calendar }
 
 with test_tabs
 
@@ -15,7 +16,7 @@ test "the staking plan gives every stake's place and tag" {
   tab = open_with(small_plan())
   tab.click("Field sheets")
   expect tab.texts(css("#staking header p")) == ["River field · Ama Owusu · 30 m × 20 m (0.06 ha)"]
-  expect tab.texts(css("#staking tbody tr:has(.with-mark)")) == [
+  expect rows_in(tab, "#staking") == [
     "5 m Banana 4 m; 6 m; 21 m B1–B3 3",
     "5 m Cocoa 5 m; 20 m C1–C2 2",
     "9 m Mahogany 5 m M1 1",
@@ -38,10 +39,10 @@ test "old trees are landmarks on the map and in a list, and are neither staked n
   })
 
   tab = open_with(plan)
-  expect tab.texts(css(".count")) == ["4", "2", "0", "0", "0"]
+  expect planned_counts(tab) == ["4", "2", "0", "0", "0"]
   tab.click("Field sheets")
   expect tab.texts(css("#old-trees h3")) == ["Already standing"]
-  expect tab.texts(css("#old-trees tbody tr:has(.with-mark)")) == [
+  expect rows_in(tab, "#old-trees") == [
     "B2 Banana 6 m east, 5 m south 3.5 m",
     "M1 Mahogany 5 m east, 9 m south 20 m",
     "O1 Mango 12.5 m east, 1 m south 8 m",
@@ -49,12 +50,12 @@ test "old trees are landmarks on the map and in a list, and are neither staked n
   ]
   expect tab.texts(css(".landmark")) == ["B2♥", "M1", "O2", "O1"] and tab.count(css(".stake")) == 6
   expect tab.texts(css(`.landmark[transform="translate(50 90)"]`)) == ["M1"]
-  expect tab.texts(css("#staking > .compact tbody tr:has(.with-mark)")) == [
+  expect rows_in(tab, "#staking > .compact") == [
     "5 m Banana 4 m; 21 m B1, B3 2",
     "5 m Cocoa 5 m; 20 m C1–C2 2",
     "15 m Cocoa 20 m; 23 m C3–C4 2",
   ]
-  expect tab.texts(css("#order tbody tr")) == ["Cocoa seedlings 4 1 5", "Banana suckers 2 1 3"]
+  expect rows_in(tab, "#order") == ["Cocoa seedlings 4 1 5", "Banana suckers 2 1 3"]
   expect tab.has_text(css("#order-total"), "8 plants in all, for 6 stakes.")
   expect tab.is_visible("The plot starts with 6 shade trees: 4 old and 2 planted.")
 }
@@ -63,7 +64,7 @@ test "the order includes trees that will later go, and follows the share of spar
   tab = open_with(small_plan())
   tab.click("Field sheets")
   enter(tab, "Spares for plants that die (%)", "50")
-  expect tab.texts(css("#order tbody tr"))
+  expect rows_in(tab, "#order")
     == ["Cocoa seedlings 4 2 6", "Banana suckers 3 2 5", "Mahogany seedlings 1 1 2"]
   expect tab.texts(css("#order-total"))
     == ["13 plants in all, for 8 stakes. Spares are 50% of each kind, rounded up."]
@@ -171,16 +172,16 @@ test "a large plan's longest lists are shown and printed whole" {
 
   tab = open_with(plan)
   tab.type("Year", "20")
-  expect tab.texts(css(".tag")) == cuts[19]
+  expect listed_tags(tab) == cuts[19]
 
   tab.click("Print")
   wait(1s)
   tab.resize(700, 1000)
   tab.set_printing(true)
-  expect tab.texts(css("#removals tbody tr:has(.with-mark)"))
+  expect rows_in(tab, "#removals")
     == seasons.flat_map(season => lines_to(plan.plot, season.removed)).map(as_row)
   expect tab.is_visible("Never remove: {List.filled_by(15, i => "B{2 * i + 1}").join(", ")}")
-  expect tab.texts(css("#staking tbody tr:has(.with-mark)")) == lines.map(as_row)
+  expect rows_in(tab, "#staking") == lines.map(as_row)
 
   expect not tab.overflows_horizontally(css("html"))
   expect not tab.overflows_horizontally(css(`.visit[data-year="20"] .lines`))

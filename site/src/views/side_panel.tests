@@ -1,9 +1,9 @@
-import json
 import test_tabs { css, in_row, wait }
 import ../rules/plot { Plant }
 import ../rules/shade { Crown }
-import ../testing/driving { enter, open_with, saved_plan, saved_spots, storage_key }
+import ../testing/driving { enter, open_with, saved_plan, saved_spots, store_plan }
 import ../testing/plans { at, small_plan }
+import ../testing/reading { removal_years }
 
 with test_tabs
 
@@ -17,7 +17,7 @@ test "a crown that grows faster lets the bananas go sooner" {
   expect tab.is_visible("20 m wide in year 5")
 
   // The mahogany now gives C1 28%, which makes 67% with both bananas, and 51% with one.
-  expect tab.texts(css(".year:has(.cuts:not(:empty)) .numeral")) == ["3", "6"]
+  expect removal_years(tab) == ["3", "6"]
 }
 
 test "a figure that's out of range changes nothing" {
@@ -35,7 +35,7 @@ test "a higher minimum holds a removal back, and Undo moves the slider back too"
   tab = open_with(small_plan())
   tab.click("Targets")
   tab.type(in_row("Young cocoa", "Minimum"), "36")
-  expect tab.texts(css(".year:has(.cuts:not(:empty)) .numeral")) == ["6", "10"]
+  expect removal_years(tab) == ["6", "10"]
   expect tab.texts(css(".range"))[1] == "At least 36% shade, and at most 55%"
   tab.click("Undo")
   expect tab.value(in_row("Young cocoa", "Minimum")) == "30"
@@ -80,7 +80,7 @@ test "typing one side doesn't shrink the other, which another tab has lengthened
   larger.plot.add(Plant { spot: at(350, 350), species: :banana, is_kept: true })
   tab = open_with(small_plan())
   tab.click("Plot")
-  tab.store(:local, storage_key, json.encode(larger), is_heard: false)
+  store_plan(tab, larger, is_heard: false)
   enter(tab, each("West to east (m)", "North to south (m)"), "50")
   expect saved_plan(tab).plot.plants == larger.plot.plants
 }
@@ -90,7 +90,7 @@ test "moving a maximum doesn't lower the minimum, which another tab has raised u
   stricter.targets.bearing.minimum = 30
   tab = open_with(small_plan())
   tab.click("Targets")
-  tab.store(:local, storage_key, json.encode(stricter), is_heard: false)
+  store_plan(tab, stricter, is_heard: false)
   tab.type(in_row("Bearing cocoa", "Maximum"), "45")
   expect saved_plan(tab).targets.bearing.minimum == 30
   expect tab.texts(css(".range"))[2] == "At least 30% shade, and at most 45%"

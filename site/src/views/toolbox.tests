@@ -1,9 +1,9 @@
-import json
 import test_tabs { css, open_tab }
 import ../rules/plan { Plan }
 import ../rules/plot { Plot }
-import ../testing/driving { drag, open_with, saved_plan, saved_spots, storage_key, swipe }
+import ../testing/driving { drag, open_with, saved_plan, saved_spots, store_plan, swipe }
 import ../testing/plans { at, small_plan }
+import ../testing/reading { planned_counts }
 
 with test_tabs
 
@@ -11,11 +11,11 @@ test "filling again replaces the grid, and the plan outlasts a reload" {
   tab = open_with(Plan { plot: Plot(120, 120) })
   tab.click("Plant cocoa")
   tab.click("Fill the plot")
-  expect tab.texts(css(".count")) == ["16", "0", "0", "0", "0"]
+  expect planned_counts(tab) == ["16", "0", "0", "0", "0"]
   tab.type("Spacing (m)", "6")
   tab.click("Replace with a full grid")
   tab.reload()
-  expect tab.texts(css(".count")) == ["4", "0", "0", "0", "0"]
+  expect planned_counts(tab) == ["4", "0", "0", "0", "0"]
   expect saved_spots(tab, :cocoa) == [at(30, 30), at(90, 30), at(30, 90), at(90, 90)]
 }
 
@@ -54,16 +54,16 @@ test "two tabs share the plan, and one can't undo the other's work" {
 test "a tab that missed another's change builds on it" {
   tab = open_with(Plan { plot: Plot(120, 120) })
   tab.click("Plant terminalia")
-  tab.store(:local, storage_key, json.encode(small_plan()), is_heard: false)
+  store_plan(tab, small_plan(), is_heard: false)
   tab.click("Fill the plot")
-  expect tab.texts(css(".count")) == ["4", "3", "0", "2", "1"]
+  expect planned_counts(tab) == ["4", "3", "0", "2", "1"]
 }
 
 test "Undo doesn't erase a change that this tab missed" {
   tab = open_with(Plan { plot: Plot(120, 120) })
   tab.click("Plant cocoa")
   tab.click("Fill the plot")
-  tab.store(:local, storage_key, json.encode(small_plan()), is_heard: false)
+  store_plan(tab, small_plan(), is_heard: false)
   tab.click("Undo")
   expect saved_plan(tab) == small_plan()
 }

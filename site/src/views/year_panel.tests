@@ -6,6 +6,7 @@ import ../testing/driving { open_with }
 import ../testing/plans {
   at, busy_plan, old_banana_plan, old_tree, overplanted_plan, rising_targets, small_plan,
 }
+import ../testing/reading { listed_tags, removal_counts, removal_years, rows_in }
 
 with test_tabs
 
@@ -18,22 +19,22 @@ test "a year's figures, its map and its chart agree with the plan as worked out 
   expect tab.texts(css("#average")) == ["4 cocoa trees, averaging 17% after removals."]
   expect tab.texts(css("#proposal"))
     == ["Remove 1 tree. Cocoa with too much shade falls from 1 to 0."]
-  expect tab.texts(css(".tag")) == ["B1"]
-  expect tab.texts(css("#census tbody tr")) == ["Banana 0 3 1 2", "Mahogany 0 1 0 1"]
+  expect listed_tags(tab) == ["B1"]
+  expect rows_in(tab, "#census") == ["Banana 0 3 1 2", "Mahogany 0 1 0 1"]
   expect tab.attribute(css("#map .removal"), "transform") == "translate(40 50)"
   expect tab.count(css("#map .crown.banana")) == 2 and tab.count(css("#map .in_range")) == 2
-  expect tab.texts(css(".year:has(.cuts:not(:empty)) .numeral")) == ["5", "10"]
-  expect tab.texts(css(".cuts:not(:empty)")) == ["1", "1"]
+  expect removal_years(tab) == ["5", "10"]
+  expect removal_counts(tab) == ["1", "1"]
 }
 
 test "a year with several removals lists, counts and marks them all" {
   tab = open_with(busy_plan())
   tab.type("Year", "6")
-  expect tab.texts(css(".tag")) == ["B1", "B4", "B7", "B10", "G1"]
+  expect listed_tags(tab) == ["B1", "B4", "B7", "B10", "G1"]
   expect tab.texts(css("#proposal"))
     == ["Remove 5 trees. Cocoa with too much shade falls from 6 to 1."]
-  expect tab.texts(css(".cuts:not(:empty)")) == ["1", "1", "5"]
-  expect tab.texts(css("#census tbody tr")) == ["Banana 0 11 6 5", "Gliricidia 0 3 1 2"]
+  expect removal_counts(tab) == ["1", "1", "5"]
+  expect rows_in(tab, "#census") == ["Banana 0 11 6 5", "Gliricidia 0 3 1 2"]
   expect tab.count(css("#map .removal")) == 5 and tab.count(css("#map .stump")) == 2
   expect tab.count(css("#map .crown")) == 7 and tab.count(css("#map .kept")) == 3
   for (tag, x, y) in [("B1", 4, 5), ("B4", 26, 5), ("B7", 16, 15), ("B10", 16, 25), ("G1", 14, 5)] {
@@ -43,7 +44,7 @@ test "a year with several removals lists, counts and marks them all" {
   }
 
   tab.type("Year", "7")
-  expect tab.texts(css(".tag")) == [] and tab.count(css("#map .stump")) == 7
+  expect listed_tags(tab) == [] and tab.count(css("#map .stump")) == 7
 }
 
 test "cocoa that nothing can help yet is shown as having too much" {
@@ -54,7 +55,7 @@ test "cocoa that nothing can help yet is shown as having too much" {
   expect tab.has_text(css("#proposal"), "still needed")
   tab.type("Year", "11")
   expect tab.texts(css("#proposal")) == ["None. No cocoa has too much shade."]
-  expect tab.texts(css("#census tbody tr")) == ["Banana 0 3 2 1", "Mahogany 0 1 0 1"]
+  expect rows_in(tab, "#census") == ["Banana 0 3 2 1", "Mahogany 0 1 0 1"]
 }
 
 test "each bar of the chart is judged by its own year's target" {
@@ -70,7 +71,7 @@ test "old trees are counted apart from those planted" {
   tab = open_with(plan)
   tab.type("Year", "3")
   expect tab.texts(css("#census thead tr")) == ["Tree Old Planted Removed Standing"]
-  expect tab.texts(css("#census tbody tr")) == ["Banana 1 3 2 2", "Other 1 0 0 1"]
+  expect rows_in(tab, "#census") == ["Banana 1 3 2 2", "Other 1 0 0 1"]
 }
 
 test "the count's five columns fit its panel" {
@@ -89,9 +90,9 @@ test "a tree that's cut in year 1 is still ordered, and both the order and that 
   warning = "1 tree would be cut in the year it's planted. Consider planting fewer."
   tab = open_with(overplanted_plan())
   tab.type("Year", "1")
-  expect tab.texts(css(".tag")) == ["B1"] and tab.has_text(css("aside"), warning)
+  expect listed_tags(tab) == ["B1"] and tab.has_text(css("aside"), warning)
   tab.click("Field sheets")
-  expect tab.texts(css("#order tbody tr")) == ["Cocoa seedlings 1 1 2", "Banana suckers 4 1 5"]
+  expect rows_in(tab, "#order") == ["Cocoa seedlings 1 1 2", "Banana suckers 4 1 5"]
   expect tab.has_text(css("#order"), warning)
 }
 
