@@ -8,7 +8,7 @@ import ./testing/driving {
   Hand, Pixel, choose, click_map, enter, middle_of, open_with, place_of, saved_plan, saved_spots,
   store_plan, visit_with,
 }
-import ./testing/plans { at }
+import ./testing/plans { at, busy_plan }
 
 with test_tabs
 
@@ -128,19 +128,32 @@ test "two or three quick clicks on either answer to any question do just what on
   }
 }
 
-// A plot whose one tree is kept, and is drawn where that answer will appear.
-fn with_kept_tree_under(tab: BrowserTab, answer: Str) -> Plan {
-  click_map(tab, b63)
+// A plot of the open one's size, whose one tree is kept, and is drawn where that answer will
+// appear. It finds out where that is by a click on `kept_tree`.
+fn with_kept_tree_under(tab: BrowserTab, answer: Str, kept_tree: Spot) -> Plan {
+  click_map(tab, kept_tree)
   (place, soil) = (middle_of(tab, answer), tab.bounding_box(css(".soil")))
   tab.click("Cancel")
   wait(1s)
+  var plot = saved_plan(tab).emptied().plot
   spot = at(
-    ((place.x - soil.x) / soil.width * 360.0).to_int_clamped(0, 360),
-    ((place.y - soil.y) / soil.height * 240.0).to_int_clamped(0, 240),
+    ((place.x - soil.x) / soil.width * F64(plot.width)).to_int_clamped(0, plot.width),
+    ((place.y - soil.y) / soil.height * F64(plot.length)).to_int_clamped(0, plot.length),
   )
-  var plot = Plot(360, 240)
   plot.add(Plant { spot, species: :banana, is_kept: true })
   Plan { plot }
+}
+
+test "a tap on a kept tree doesn't answer the question, even just where the yes appears" {
+  set_time_limit(120s)
+  tab = open_with(busy_plan())
+  (tool, answer) = each(("Erase", "Erase anyway"), ("Already standing", "Place anyway"))
+  tab.click(tool)
+  plan = with_kept_tree_under(tab, answer, at(60, 150))
+  store_plan(tab, plan)
+  Hand.finger.click_map(tab, plan.plot.plants[0].spot)
+  wait(1s)
+  expect saved_plan(tab) == plan and tab.is_visible(answer)
 }
 
 test "no quick click answers the question that the one before it brought up" {
@@ -148,7 +161,7 @@ test "no quick click answers the question that the one before it brought up" {
   (tab, hand) = (open_example(1280), each(Hand.all))
   (tool, yes) = each(("Erase", "Erase anyway"), ("Already standing", "Place anyway"))
   tab.click(tool)
-  plan = with_kept_tree_under(tab, each("Cancel", yes))
+  plan = with_kept_tree_under(tab, each("Cancel", yes), b63)
   store_plan(tab, plan)
   place = middle_of(tab, css("#map .kept"))
   for _ in 0..5 {

@@ -5,7 +5,7 @@ import ./rules/example { example_plan }
 import ./rules/ground { Spot }
 import ./rules/plot { Plant }
 import ./testing/driving {
-  choose, click_map, drag, enter, open_file, open_with, saved_plan, store_plan, swipe,
+  Hand, choose, click_map, drag, enter, open_file, open_with, saved_plan, store_plan,
 }
 import ./testing/plans { at, forest_plan, timber_plan, with_harvest }
 import ./testing/reading {
@@ -113,7 +113,7 @@ test "a year that's still being typed goes to its own tree, after a click or a t
   click_map(tab, t1)
   tab.type(field, "12")
   (spot, fields) = each((at(330, 100), 1), (at(200, 150), 0))
-  if each(true, false) { click_map(tab, spot) } else { swipe(tab, spot, spot) }
+  each(Hand.all).click_map(tab, spot)
   wait(1s)
   expect tab.count(field) == fields
   if fields > 0 { expect tab.value(field) == "" }

@@ -5,7 +5,7 @@ import ./rules/plot { OldTree }
 import ./rules/shade { CrownWidth }
 import ./rules/species { Species }
 import ./testing/driving {
-  choose, click_map, drag, enter, open_file, open_with, saved_plan, store_plan, swipe,
+  Hand, choose, click_map, drag, enter, open_file, open_with, saved_plan, store_plan,
 }
 import ./testing/plans { at, busy_plan, old_mahogany_plan, old_tree, small_plan }
 import ./testing/reading { listed_tags, removal_counts, removal_years, rows_in, selected_title }
@@ -133,7 +133,7 @@ test "a width that's still being typed goes to its own tree, after a click or a 
   click_map(tab, at(140, 100))
   tab.type("Width today (m)", "12")
   (spot, fields) = each((at(50, 50), 1), (at(50, 150), 0))
-  if each(true, false) { click_map(tab, spot) } else { swipe(tab, spot, spot) }
+  each(Hand.all).click_map(tab, spot)
   wait(1s)
   expect tab.count("Width today (m)") == fields
   if fields > 0 { expect tab.value("Width today (m)") == "5.0" }

@@ -2,8 +2,8 @@
 import test_tabs { BrowserTab, css }
 import ./rules/example { example_plan }
 import ./rules/plan { Plan }
-import ./testing/driving { PlanFigure, enter, open_field, open_with, saved_plan, swipe }
-import ./testing/plans { at, forest_plan }
+import ./testing/driving { PlanFigure, enter, open_field, open_with, saved_plan }
+import ./testing/plans { forest_plan }
 import ./testing/reading { planned_counts }
 
 with test_tabs
@@ -74,17 +74,6 @@ test "what's still being typed is undone and redone in its field, and the plan i
   expect tab.value(side) == "20.0" and saved_plan(tab) == shrunk
   tab.press("ctrl+shift+z")
   expect tab.value(side) == "20." and saved_plan(tab) == shrunk
-}
-
-test "Ctrl+Z in the spacing's field takes back the row that a finger has drawn since" {
-  tab = open_with(forest_plan())
-  tab.click("Plant banana")
-  tab.type("Spacing (m)", "2.5")
-  if each(true, false) { tab.press("enter") }
-  swipe(tab, at(30, 30), at(160, 30))
-  expect saved_plan(tab) != forest_plan()
-  tab.press("ctrl+z")
-  expect saved_plan(tab) == forest_plan() and tab.value("Spacing (m)") == "2.5"
 }
 
 test "Ctrl+Z changes no field behind a question" {

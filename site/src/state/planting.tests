@@ -1,7 +1,6 @@
 import test_tabs { css, wait }
 import ../rules/example { example_plan }
-import ../rules/plan { Plan }
-import ../testing/driving { click_map, drag, enter, open_with, saved_plan, store_plan, swipe }
+import ../testing/driving { click_map, drag, enter, open_with, saved_plan, store_plan }
 import ../testing/plans { at, busy_plan }
 
 with test_tabs
@@ -101,28 +100,6 @@ test "the key that erases a kept tree doesn't answer the question too" {
   tab.key_repeat(key)
   tab.key_up(key)
   expect saved_plan(tab) == busy_plan()
-}
-
-test "a tap on a kept tree doesn't answer the question, even just where the yes appears" {
-  set_time_limit(120s)
-  tab = open_with(busy_plan())
-  (tool, answer) = each(("Erase", "Erase anyway"), ("Already standing", "Place anyway"))
-  tab.click(tool)
-  swipe(tab, at(60, 150), at(60, 150))
-  (yes, map) = (tab.bounding_box(answer), tab.bounding_box(css("#map")))
-  tab.click("Cancel")
-
-  // With its margins, the plot is drawn 330 across.
-  scale = min(map.width, map.height) / 330.0
-  east = (yes.x + yes.width / 2.0 - map.x - map.width / 2.0) / scale
-  south = (yes.y + yes.height / 2.0 - map.y - map.height / 2.0) / scale
-  spot = at(150 + east.to_int_clamped(-150, 150), 150 + south.to_int_clamped(-150, 150))
-  var plan = Plan { plot: Plot(300, 300) }
-  plan.plot.add(Plant { spot, species: :banana, is_kept: true })
-  store_plan(tab, plan)
-  swipe(tab, spot, spot)
-  wait(1s)
-  expect saved_plan(tab) == plan and tab.is_visible(answer)
 }
 
 test "printing by keyboard takes a side that's being typed, but not while that needs a yes" {

@@ -49,26 +49,41 @@ pub fn open_file(tab: BrowserTab, contents: [u8]) {
   tab.type("Open a file", "plan.json")
 }
 
-pub fn point_at(tab: BrowserTab, spot: Spot) { tab.point_at(css("#map"), F64(spot.x), F64(spot.y)) }
+pub type Hand = mouse | finger
 
-pub fn begin_drag(tab: BrowserTab, from: Spot, to: Spot) {
-  point_at(tab, from)
+// `x` and `y` are in the target's own units, which for the map are decimeters.
+pub fn Hand.press(self, tab: BrowserTab, target: Str, x: F64, y: F64) {
+  if self == :finger { return tab.finger_down(target, x, y) }
+  tab.point_at(target, x, y)
   tab.pointer_down()
-  point_at(tab, to)
 }
 
-pub fn drag(tab: BrowserTab, from: Spot, to: Spot) {
-  begin_drag(tab, from, to)
-  tab.pointer_up()
+pub fn Hand.move(self, tab: BrowserTab, target: Str, x: F64, y: F64) {
+  if self == :finger { tab.finger_move(target, x, y) } else { tab.point_at(target, x, y) }
 }
 
-pub fn click_map(tab: BrowserTab, spot: Spot) { drag(tab, spot, spot) }
-
-pub fn swipe(tab: BrowserTab, from: Spot, to: Spot) {
-  tab.finger_down(css("#map"), F64(from.x), F64(from.y))
-  tab.finger_move(css("#map"), F64(to.x), F64(to.y))
-  tab.finger_up()
+pub fn Hand.lift(self, tab: BrowserTab) {
+  if self == :finger { tab.finger_up() } else { tab.pointer_up() }
 }
+
+pub fn Hand.begin_drag(self, tab: BrowserTab, from: Spot, to: Spot) {
+  @press(tab, css("#map"), F64(from.x), F64(from.y))
+  @move(tab, css("#map"), F64(to.x), F64(to.y))
+}
+
+pub fn Hand.drag(self, tab: BrowserTab, from: Spot, to: Spot) {
+  @begin_drag(tab, from, to)
+  @lift(tab)
+}
+
+pub fn Hand.click_map(self, tab: BrowserTab, spot: Spot) { @drag(tab, spot, spot) }
+
+// These are short for a test that uses just one hand.
+pub fn click_map(tab: BrowserTab, spot: Spot) { Hand.mouse.click_map(tab, spot) }
+
+pub fn drag(tab: BrowserTab, from: Spot, to: Spot) { Hand.mouse.drag(tab, from, to) }
+
+pub fn swipe(tab: BrowserTab, from: Spot, to: Spot) { Hand.finger.drag(tab, from, to) }
 
 // Pixels from the window's top left corner.
 pub data Pixel { x: F64, y: F64 }
@@ -87,23 +102,13 @@ pub fn place_of(tab: BrowserTab, spot: Spot) -> Pixel {
   }
 }
 
-pub type Hand = mouse | finger
-
 // Clicks or taps whatever is at that place in the window, and leaves the time that a double click
 // has between its halves.
 pub fn Hand.click_at(self, tab: BrowserTab, place: Pixel) {
   top = css(if tab.count(css("dialog")) > 0 { "dialog" } else { "html" })
   box = tab.bounding_box(top)
-  (x, y) = (place.x - box.x, place.y - box.y)
-  if self == :finger {
-    tab.finger_down(top, x, y)
-    tab.finger_up()
-  } else {
-    tab.point_at(top, x, y)
-    tab.pointer_down()
-    tab.pointer_up()
-  }
-
+  @press(tab, top, place.x - box.x, place.y - box.y)
+  @lift(tab)
   wait(150ms)
 }
 

@@ -2,7 +2,7 @@ import test_tabs { BrowserTab, css, open_blank_tab }
 import ../rules/plan { Plan }
 import ../rules/plot { Plot, Side }
 import ../testing/driving {
-  begin_drag, click_map, drag, open_with, saved_plan, saved_spots, swipe, visit_with,
+  Hand, click_map, drag, open_with, saved_plan, saved_spots, swipe, visit_with,
 }
 import ../testing/plans { at, busy_plan, old_tree, small_plan }
 import ../testing/reading { listed_tags, removal_counts, selected_title }
@@ -12,7 +12,7 @@ with test_tabs
 test "a drag plants the row that it previews, passing over a spot that's taken" {
   tab = open_with(small_plan())
   tab.click("Plant gliricidia")
-  begin_drag(tab, at(81, 149), at(270, 160))
+  Hand.mouse.begin_drag(tab, at(81, 149), at(270, 160))
   expect tab.count(css(".preview")) == 4 and tab.count(css(".preview.blocked")) == 1
   expect tab.texts(css("#position")) == ["27 m east, 16 m south"]
   tab.pointer_up()
@@ -33,11 +33,10 @@ test "a double click plants one tree, and doesn't zoom" {
 test "a drag that's interrupted plants nothing" {
   tab = open_with(small_plan())
   tab.click("Plant cocoa")
-  begin_drag(tab, at(100, 120), at(200, 120))
+  Hand.mouse.begin_drag(tab, at(100, 120), at(200, 120))
   tab.press("escape")
   tab.pointer_up()
-  tab.finger_down(css("#map"), 100.0, 120.0)
-  tab.finger_move(css("#map"), 200.0, 120.0)
+  Hand.finger.begin_drag(tab, at(100, 120), at(200, 120))
   tab.cancel_touch()
   expect saved_plan(tab) == small_plan() and tab.count(css(".preview")) == 0
 }
@@ -45,9 +44,7 @@ test "a drag that's interrupted plants nothing" {
 test "a finger plants a row from north to south" {
   tab = open_with(small_plan())
   tab.click("Plant terminalia")
-  tab.finger_down(css("#map"), 120.0, 20.0)
-  tab.finger_move(css("#map"), 125.0, 180.0)
-  tab.finger_up()
+  swipe(tab, at(120, 20), at(125, 180))
   expect saved_spots(tab, :terminalia) == [at(120, 20), at(120, 140)]
 }
 
@@ -139,7 +136,7 @@ fn after_click(
   tab: BrowserTab,
   side: Side,
   tool: Str,
-  is_finger: Bool,
+  hand: Hand,
   pixels: F64,
 ) -> (Plan, List<Text>) {
   visit_with(tab, lone_banana(side))
@@ -147,29 +144,21 @@ fn after_click(
   box = tab.bounding_box(css("#map"))
   slip = pixels * F64(Frame(lone_banana(side).plot).outer_width()) / min(box.width, box.height)
   (x, y) = (F64(side / 2 + 10), F64(side / 2))
-  if is_finger {
-    tab.finger_down(css("#map"), x, y)
-    tab.finger_move(css("#map"), x + slip, y)
-    tab.finger_up()
-  } else {
-    tab.point_at(css("#map"), x, y)
-    tab.pointer_down()
-    tab.point_at(css("#map"), x + slip, y)
-    tab.pointer_up()
-  }
-
+  hand.press(tab, css("#map"), x, y)
+  hand.move(tab, css("#map"), x + slip, y)
+  hand.lift(tab)
   (saved_plan(tab), selected_title(tab))
 }
 
 test "with any tool and at any scale, a click that slips does just what a steady one does" {
   set_time_limit(120s)
   tool = each("Select", "Keep", "Erase", "Plant cocoa")
-  (side, is_finger) = (each(360, 1000), each(false, true))
+  (side, hand) = (each(360, 1000), each(Hand.all))
   tab = open_blank_tab()
   tab.resize(360, 740)
-  steady = after_click(tab, side, tool, is_finger, 0.0)
+  steady = after_click(tab, side, tool, hand, 0.0)
   expect steady != (lone_banana(side), [])
-  expect after_click(tab, side, tool, is_finger, if is_finger { 10.0 } else { 4.0 }) == steady
+  expect after_click(tab, side, tool, hand, if hand == :finger { 10.0 } else { 4.0 }) == steady
 }
 
 test "trying to pan a zoomed map from a kept tree doesn't unmark it" {

@@ -1,7 +1,7 @@
 import test_tabs { css, open_tab }
 import ../rules/plan { Plan }
 import ../rules/plot { Plot }
-import ../testing/driving { drag, open_with, saved_plan, saved_spots, store_plan, swipe }
+import ../testing/driving { open_with, saved_plan, saved_spots, store_plan }
 import ../testing/plans { at, small_plan }
 import ../testing/reading { planned_counts }
 
@@ -17,15 +17,6 @@ test "filling again replaces the grid, and the plan outlasts a reload" {
   tab.reload()
   expect planned_counts(tab) == ["4", "0", "0", "0", "0"]
   expect saved_spots(tab, :cocoa) == [at(30, 30), at(90, 30), at(30, 90), at(90, 90)]
-}
-
-test "a spacing that makes no sense is turned down" {
-  tab = open_with(Plan { plot: Plot(120, 120) })
-  tab.click("Plant cocoa")
-  typed = each("0", "wide", "")
-  tab.type("Spacing (m)", typed)
-  tab.click("Fill the plot")
-  expect tab.value("Spacing (m)") == typed and saved_spots(tab, :cocoa) == []
 }
 
 test "clearing a species spares its kept trees, and can be undone and redone" {
@@ -66,33 +57,4 @@ test "Undo doesn't erase a change that this tab missed" {
   store_plan(tab, small_plan(), is_heard: false)
   tab.click("Undo")
   expect saved_plan(tab) == small_plan()
-}
-
-test "a row that's drawn by finger has the spacing that was just typed" {
-  tab = open_with(Plan { plot: Plot(300, 200) })
-  tab.click("Plant cocoa")
-  tab.type("Spacing (m)", "6")
-  swipe(tab, at(30, 30), at(160, 30))
-  expect saved_spots(tab, :cocoa) == [at(30, 30), at(90, 30), at(150, 30)]
-}
-
-test "planting goes by the spacing as it's typed, whether or not its field has been left" {
-  set_time_limit(120s)
-  tab = open_with(Plan { plot: Plot(300, 200) })
-  tab.click("Plant cocoa")
-
-  // 60 m is too far, so nothing is planted, not even at the 6 m that was typed on the way.
-  (keys, step) = each(("12", some(120)), ("2.5", some(25)), ("60", none))
-  tab.type("Spacing (m)", "")
-  for key in keys.chars { tab.press("{key}") }
-  expect tab.value("Spacing (m)") == keys
-
-  match each("finger", "mouse", "fill") {
-    "finger" => swipe(tab, at(30, 30), at(160, 30))
-    "mouse" => drag(tab, at(30, 30), at(160, 30))
-    else => tab.tap("Fill the plot")
-  }
-
-  spots = saved_spots(tab, :cocoa)
-  expect if step is some(apart) { spots[1].x - spots[0].x == apart } else { spots == [] }
 }
