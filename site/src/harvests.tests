@@ -5,7 +5,7 @@ import ./rules/example { example_plan }
 import ./rules/ground { Spot }
 import ./rules/plot { Plant }
 import ./testing/driving {
-  Hand, choose, click_map, drag, enter, open_file, open_with, saved_plan, store_plan,
+  choose, click_map, drag, enter, open_file, open_with, saved_plan, store_plan,
 }
 import ./testing/plans { at, forest_plan, timber_plan, with_harvest }
 import ./testing/reading {
@@ -105,19 +105,6 @@ test "a file is refused if it gives a banana a harvest year, or a mahogany year 
   expect tab.is_visible("That file isn't a shade tree plan.") and saved_plan(tab) == example_plan()
   open_file(tab, json.encode(plan))
   expect saved_plan(tab) == plan
-}
-
-test "a year that's still being typed goes to its own tree, after a click or a tap on the map" {
-  set_time_limit(120s)
-  tab = open_with(timber_plan())
-  click_map(tab, t1)
-  tab.type(field, "12")
-  (spot, fields) = each((at(330, 100), 1), (at(200, 150), 0))
-  each(Hand.all).click_map(tab, spot)
-  wait(1s)
-  expect tab.count(field) == fields
-  if fields > 0 { expect tab.value(field) == "" }
-  expect saved_plan(tab) == with_harvest(timber_plan(), t1, 12)
 }
 
 test "a kept tree's harvest year is turned down, even if another tab kept it unheard" {

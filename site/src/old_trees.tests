@@ -5,7 +5,7 @@ import ./rules/plot { OldTree }
 import ./rules/shade { CrownWidth }
 import ./rules/species { Species }
 import ./testing/driving {
-  Hand, choose, click_map, drag, enter, open_file, open_with, saved_plan, store_plan,
+  choose, click_map, drag, enter, open_file, open_with, saved_plan, store_plan,
 }
 import ./testing/plans { at, busy_plan, old_mahogany_plan, old_tree, small_plan }
 import ./testing/reading { listed_tags, removal_counts, removal_years, rows_in, selected_title }
@@ -123,22 +123,6 @@ test "a tree's panel builds on what another tab has made of it unheard" {
   store_plan(tab, plan, is_heard: false)
   enter(tab, "Width today (m)", "7")
   expect saved_plan(tab).plot.plant_at(at(200, 160))?.today == OldTree { width: 7.0, name: "Mango" }
-}
-
-test "a width that's still being typed goes to its own tree, after a click or a tap on the map" {
-  set_time_limit(120s)
-  var plan = old_mahogany_plan()
-  plan.plot.add(old_tree(:mahogany, at(50, 50), 5.0))
-  tab = open_with(plan)
-  click_map(tab, at(140, 100))
-  tab.type("Width today (m)", "12")
-  (spot, fields) = each((at(50, 50), 1), (at(50, 150), 0))
-  each(Hand.all).click_map(tab, spot)
-  wait(1s)
-  expect tab.count("Width today (m)") == fields
-  if fields > 0 { expect tab.value("Width today (m)") == "5.0" }
-  plan.plot.set_today(at(140, 100), OldTree { width: 12.0 })
-  expect saved_plan(tab) == plan
 }
 
 // The example, once its tags are fixed and an Other tree has been placed in the middle.

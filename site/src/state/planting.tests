@@ -101,13 +101,3 @@ test "the key that erases a kept tree doesn't answer the question too" {
   tab.key_up(key)
   expect saved_plan(tab) == busy_plan()
 }
-
-test "printing by keyboard takes a side that's being typed, but not while that needs a yes" {
-  (tab, must_ask) = (open_with(busy_plan()), each(true, false))
-  tab.click("Plot")
-  tab.type("West to east (m)", if must_ask { "15" } else { "25" })
-  tab.press("ctrl+p")
-  wait(1s)
-  expect tab.is_visible("Shrink anyway") == must_ask
-  expect tab.texts(css("#order header p")) == if must_ask { [] } else { ["25 m × 30 m (0.07 ha)"] }
-}

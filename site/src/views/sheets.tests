@@ -187,15 +187,6 @@ test "a large plan's longest lists are shown and printed whole" {
   expect not tab.overflows_horizontally(css(`.visit[data-year="20"] .lines`))
 }
 
-test "printing by keyboard includes a name that's still being typed" {
-  tab = open_with(small_plan())
-  tab.click("Plot")
-  tab.type("Grower", "Kofi")
-  tab.press("ctrl+p")
-  wait(1s)
-  expect tab.has_text(css("#order header"), "River field · Kofi ·")
-}
-
 test "an empty plot's sheets say so" {
   tab = open_with(Plan { plot: Plot(100, 100) })
   tab.click("Field sheets")

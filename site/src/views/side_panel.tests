@@ -96,15 +96,6 @@ test "moving a maximum doesn't lower the minimum, which another tab has raised u
   expect tab.texts(css(".range"))[2] == "At least 30% shade, and at most 45%"
 }
 
-test "a name that's typed is kept when the person moves on without Enter" {
-  tab = open_with(small_plan())
-  tab.click("Plot")
-  tab.type("Plot name", "Hill field")
-  tab.type("Grower", "Kofi")
-  tab.click("This year")
-  expect saved_plan(tab).name == "Hill field" and saved_plan(tab).grower == "Kofi"
-}
-
 test "the keyboard finds out what a crown's shade figure means" {
   tab = open_with(small_plan())
   tab.click("Crowns")

@@ -1,10 +1,13 @@
-// Clicks on the map while a side is being typed.
-import test_tabs { BrowserTab, css }
-import ../rules/example { example_plan }
-import ../rules/plot { Plant }
-import ../testing/driving { Hand, click_map, open_with, place_of, saved_plan, visit_with }
-import ../testing/plans { at }
-import ../testing/reading { selected_title }
+// What becomes of typing that hasn't been entered, when the person clicks the map, prints or moves
+// on.
+import test_tabs { BrowserTab, css, wait }
+import ./rules/example { example_plan }
+import ./rules/plot { OldTree, Plant }
+import ./testing/driving { Hand, click_map, open_with, place_of, saved_plan, visit_with }
+import ./testing/plans {
+  at, busy_plan, old_mahogany_plan, old_tree, small_plan, timber_plan, with_harvest,
+}
+import ./testing/reading { selected_title }
 
 with test_tabs
 
@@ -98,4 +101,61 @@ test "a tap that enters a side as it lands isn't taken for a drag" {
   tab.finger_up()
   plot = saved_plan(tab).plot
   expect plot.width == 500 and plot.plants == example_plan().plot.plants
+}
+
+test "a year that's still being typed goes to its own tree, after a click or a tap on the map" {
+  set_time_limit(120s)
+  (tab, t1) = (open_with(timber_plan()), at(270, 100))
+  click_map(tab, t1)
+  tab.type("Harvest in year", "12")
+  (spot, fields) = each((at(330, 100), 1), (at(200, 150), 0))
+  each(Hand.all).click_map(tab, spot)
+  wait(1s)
+  expect tab.count("Harvest in year") == fields
+  if fields > 0 { expect tab.value("Harvest in year") == "" }
+  expect saved_plan(tab) == with_harvest(timber_plan(), t1, 12)
+}
+
+test "a width that's still being typed goes to its own tree, after a click or a tap on the map" {
+  set_time_limit(120s)
+  var plan = old_mahogany_plan()
+  plan.plot.add(old_tree(:mahogany, at(50, 50), 5.0))
+  tab = open_with(plan)
+  click_map(tab, at(140, 100))
+  tab.type("Width today (m)", "12")
+  (spot, fields) = each((at(50, 50), 1), (at(50, 150), 0))
+  each(Hand.all).click_map(tab, spot)
+  wait(1s)
+  expect tab.count("Width today (m)") == fields
+  if fields > 0 { expect tab.value("Width today (m)") == "5.0" }
+  plan.plot.set_today(at(140, 100), OldTree { width: 12.0 })
+  expect saved_plan(tab) == plan
+}
+
+test "a name that's typed is kept when the person moves on without Enter" {
+  tab = open_with(small_plan())
+  tab.click("Plot")
+  tab.type("Plot name", "Hill field")
+  tab.type("Grower", "Kofi")
+  tab.click("This year")
+  expect saved_plan(tab).name == "Hill field" and saved_plan(tab).grower == "Kofi"
+}
+
+test "printing by keyboard includes a name that's still being typed" {
+  tab = open_with(small_plan())
+  tab.click("Plot")
+  tab.type("Grower", "Kofi")
+  tab.press("ctrl+p")
+  wait(1s)
+  expect tab.has_text(css("#order header"), "River field · Kofi ·")
+}
+
+test "printing by keyboard takes a side that's being typed, but not while that needs a yes" {
+  (tab, must_ask) = (open_with(busy_plan()), each(true, false))
+  tab.click("Plot")
+  tab.type(west_to_east, if must_ask { "15" } else { "25" })
+  tab.press("ctrl+p")
+  wait(1s)
+  expect tab.is_visible("Shrink anyway") == must_ask
+  expect tab.texts(css("#order header p")) == if must_ask { [] } else { ["25 m × 30 m (0.07 ha)"] }
 }
