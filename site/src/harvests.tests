@@ -227,6 +227,19 @@ test "harvesting the example's M1 changes its calendar, but not its stakes or it
   expect tab.texts(css("article")) == sheets and saved_plan(tab) == example_plan()
 }
 
+test "with M1 harvested in year 6, the example's census counts it, and its timeline doesn't" {
+  set_time_limit(120s)
+  tab = open_with(example_plan())
+  click_map(tab, at(180, 60))
+  enter(tab, field, "6")
+  expect removal_counts(tab) == ["16", "6", "2", "22", "2", "2", "7"]
+  tab.type("Year", "6")
+  expect rows_in(tab, "#census")
+    == ["Banana 0 69 46 23", "Gliricidia 0 2 0 2", "Terminalia 0 3 0 3", "Mahogany 0 3 1 2"]
+  tab.click("Field sheets")
+  expect calendar_for(tab, 6)[0] == "Year 6: remove 22 trees and harvest 1, with 30 left standing"
+}
+
 test "the year stays with a tree that's switched, moved and renumbered, and through a file" {
   set_time_limit(120s)
   tab = open_with(with_harvest(timber_plan(), t1, 6))

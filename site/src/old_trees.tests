@@ -247,3 +247,31 @@ test "an old tree is moved, kept, erased and shrunk away as any tree is, but not
   tab.click("Erase anyway")
   expect saved_plan(tab).plot.shade_trees() == []
 }
+
+// What the selected tree's panel gives as its width in that year, if anything.
+fn width_shown_in(tab: BrowserTab, year: Int) -> List<Text> {
+  tab.type("Year", "{year}")
+  tab.texts(css("#year-width"))
+}
+
+test "an old tree's panel gives no width from its harvest year on" {
+  set_time_limit(120s)
+  tab = open_with(example_plan())
+  click_map(tab, at(60, 60))
+  tab.click(old_switch)
+  enter(tab, "Harvest in year", "9")
+  expect selected_title(tab) == ["Terminalia T1"]
+  expect width_shown_in(tab, 8) == ["16 m wide in year 8"]
+  expect width_shown_in(tab, 9) == [] and width_shown_in(tab, 10) == []
+}
+
+test "an old tree's panel gives its width in the year of its removal, but not after" {
+  set_time_limit(120s)
+  tab = open_with(example_plan())
+  click_map(tab, at(60, 30))
+  tab.click(old_switch)
+  expect selected_title(tab) == ["Banana B2"]
+  expect width_shown_in(tab, 5) == ["4.5 m wide in year 5"]
+  expect tab.has_text(css(".inspector"), "It goes this year.")
+  expect width_shown_in(tab, 6) == [] and tab.is_visible("See its removal in year 5")
+}

@@ -1,7 +1,7 @@
-// Fingers on the sliders, on a phone.
+// Dragging the sliders, mostly by finger on a phone.
 import test_tabs { BrowserTab, css, wait }
 import ./rules/example { example_plan }
-import ./testing/driving { open_with, saved_plan }
+import ./testing/driving { Hand, open_with, saved_plan }
 import ./testing/reading { removal_total, removal_years }
 
 with test_tabs
@@ -15,6 +15,11 @@ fn open_targets() -> BrowserTab {
 }
 
 fn slider_for(stage: Str) -> Text { css(`[aria-label="Shade for ` + stage + `"]`) }
+
+fn bearing_target(tab: BrowserTab) -> Text { tab.texts(css(".range"))[2] }
+
+// The thumbs are 16 pixels wide, and their inner edges point at the values.
+fn upper_thumb_at(share: F64, width: F64) -> F64 { 24.0 + share * (width - 32.0) }
 
 // Puts a finger on a slider, `share` of the way along, and slides it by that many pixels.
 fn slide(tab: BrowserTab, slider: Str, share: F64, right: F64, down: F64) {
@@ -31,20 +36,19 @@ test "scrolling from Bearing cocoa's slider leaves its target, and dragging its 
   slide(tab, slider, 0.8, 0.0, 40.0)
   tab.finger_up()
   expect tab.bounding_box(slider).y > top
-  expect tab.texts(css(".range"))[2] == "At least 20% shade, and at most 40%"
+  expect bearing_target(tab) == "At least 20% shade, and at most 40%"
   expect removal_total(tab) == 64
   tab.reload()
   expect removal_total(tab) == 64 and saved_plan(tab) == example_plan()
 
-  // The thumbs are 16 pixels wide, and their inner edges point at the values.
   tab.click("Targets")
   width = tab.bounding_box(slider).width
-  slide(tab, slider, (24.0 + 0.4 * (width - 32.0)) / width, 0.4 * (width - 32.0), 0.0)
+  slide(tab, slider, upper_thumb_at(0.4, width) / width, 0.4 * (width - 32.0), 0.0)
   tab.finger_up()
-  expect tab.texts(css(".range"))[2] == "At least 20% shade, and at most 80%"
+  expect bearing_target(tab) == "At least 20% shade, and at most 80%"
   expect removal_years(tab) == ["3", "4", "5"] and removal_total(tab) == 24
   tab.click("Undo")
-  expect tab.texts(css(".range"))[2] == "At least 20% shade, and at most 40%"
+  expect bearing_target(tab) == "At least 20% shade, and at most 40%"
   expect removal_total(tab) == 64 and tab.is_disabled("Undo")
 }
 
@@ -88,4 +92,19 @@ test "scrolling from the year's slider doesn't stop Play" {
   tab.finger_up()
   wait(1s)
   expect tab.value("Year") == "6" and tab.is_visible("Pause")
+}
+
+test "a thumb that's held by mouse changes only its figure, and the whole drag is one Undo" {
+  set_time_limit(120s)
+  (tab, slider) = (open_with(example_plan()), slider_for("Bearing cocoa"))
+  tab.click("Targets")
+  box = tab.bounding_box(slider)
+  Hand.mouse.press(tab, slider, upper_thumb_at(0.4, box.width), box.height / 2.0)
+  Hand.mouse.move(tab, slider, upper_thumb_at(0.6, box.width), box.height / 2.0)
+  expect bearing_target(tab) == "At least 20% shade, and at most 60%" and removal_total(tab) == 64
+  Hand.mouse.move(tab, slider, upper_thumb_at(0.8, box.width), box.height / 2.0)
+  Hand.mouse.lift(tab)
+  expect bearing_target(tab) == "At least 20% shade, and at most 80%" and removal_total(tab) == 24
+  tab.click("Undo")
+  expect bearing_target(tab) == "At least 20% shade, and at most 40%" and tab.is_disabled("Undo")
 }

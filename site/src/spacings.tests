@@ -3,9 +3,9 @@ import test_tabs { BrowserTab, css, wait }
 import ./rules/example { example_plan }
 import ./rules/plan { Plan }
 import ./rules/plot { Plot }
-import ./testing/driving { Hand, click_map, enter, open_with, saved_plan, saved_spots, swipe }
+import ./testing/driving { Hand, click_map, drag, enter, open_with, saved_plan, saved_spots, swipe }
 import ./testing/plans { at, forest_plan }
-import ./testing/reading { notices }
+import ./testing/reading { notices, planned_counts }
 
 with test_tabs
 
@@ -142,4 +142,23 @@ test "Ctrl+Z in the spacing's field takes back the row that a finger has drawn s
   expect saved_plan(tab) != forest_plan()
   tab.press("ctrl+z")
   expect saved_plan(tab) == forest_plan() and tab.value(spacing) == "2.5"
+}
+
+fn is_marked(tab: BrowserTab) -> Bool { tab.attribute(spacing, "aria-invalid") == "true" }
+
+test "each species has its own spacing, even one that's turned down, until a reload" {
+  set_time_limit(120s)
+  tab = open_with(example_plan())
+  tab.click("Plant cocoa")
+  enter(tab, spacing, "2.75")
+  tab.click("Plant gliricidia")
+  expect tab.value(spacing) == "6.0" and not is_marked(tab)
+  drag(tab, at(0, 0), at(360, 0))
+  expect saved_spots(tab, :gliricidia)[2..] == List.filled_by(7, i => at(60 * i, 0))
+  expect planned_counts(tab)[2] == "9"
+  tab.click("Plant cocoa")
+  expect tab.value(spacing) == "2.75" and is_marked(tab)
+  tab.reload()
+  tab.click("Plant cocoa")
+  expect tab.value(spacing) == "3.0" and not is_marked(tab)
 }

@@ -7,7 +7,7 @@ import ./testing/driving { Hand, click_map, open_with, place_of, saved_plan, vis
 import ./testing/plans {
   at, busy_plan, old_mahogany_plan, old_tree, small_plan, timber_plan, with_harvest,
 }
-import ./testing/reading { selected_title }
+import ./testing/reading { rows_in, selected_title }
 
 with test_tabs
 
@@ -130,6 +130,21 @@ test "a width that's still being typed goes to its own tree, after a click or a 
   if fields > 0 { expect tab.value("Width today (m)") == "5.0" }
   plan.plot.set_today(at(140, 100), OldTree { width: 12.0 })
   expect saved_plan(tab) == plan
+}
+
+test "a tree's name that's still being typed outlasts the click or tap that closes its panel" {
+  set_time_limit(120s)
+  tab = open_with(example_plan())
+  tab.click("Already standing")
+  click_map(tab, at(0, 120))
+  tab.click("Select")
+  click_map(tab, at(0, 120))
+  tab.type("Name", "Iroko")
+  each(Hand.all).click_map(tab, at(360, 0))
+  wait(1s)
+  expect selected_title(tab) == []
+  tab.click("Field sheets")
+  expect rows_in(tab, "#old-trees") == ["O1 Iroko 0 m east, 12 m south 10 m"]
 }
 
 test "a name that's typed is kept when the person moves on without Enter" {

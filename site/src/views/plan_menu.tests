@@ -129,6 +129,23 @@ test "an empty plot keeps the last one's targets, but not its grower" {
   expect saved_plan(tab).targets == plan.targets and saved_plan(tab).grower == ""
 }
 
+test "an empty plot opens at year 1, with the last one's size and spares, but not its name" {
+  set_time_limit(120s)
+  tab = open_with(example_plan())
+  tab.click("Field sheets")
+  enter(tab, "Spares for plants that die (%)", "25")
+  choose(tab, "Start an empty plot")
+  for control in ["Replace", "Plan"] { tab.click(control) }
+  expect tab.value("Year") == "1"
+  for control in ["Fill the plot", "Field sheets"] { tab.click(control) }
+  expect tab.texts(css("#order header p, #order-total")) == [
+    "36 m × 24 m (0.09 ha)",
+    "120 plants in all, for 96 stakes. Spares are 25% of each kind, rounded up.",
+  ]
+  choose(tab, "Save to a file")
+  expect tab.downloads()[0].name == "Shade tree plan.json"
+}
+
 test "a saved plan that can't be read is reported" {
   tab = open_blank_tab()
   tab.store(:local, storage_key, "damaged")

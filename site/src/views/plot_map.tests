@@ -1,4 +1,5 @@
 import test_tabs { BrowserTab, css, open_blank_tab }
+import ../rules/example { example_plan }
 import ../rules/plan { Plan }
 import ../rules/plot { Plot, Side }
 import ../testing/driving {
@@ -107,6 +108,14 @@ test "the eraser takes one plant, or all those in a box" {
   drag(tab, at(250, 180), at(180, 120))
   expect saved_spots(tab, :cocoa) == [at(50, 50), at(200, 50)]
   expect saved_spots(tab, :banana) == [at(40, 50), at(60, 50)]
+}
+
+test "Escape puts the eraser down, so that the next click selects" {
+  tab = open_with(example_plan())
+  tab.click("Erase")
+  tab.press("escape")
+  click_map(tab, at(150, 90))
+  expect selected_title(tab) == ["Banana B24"] and saved_spots(tab, :banana).size == 69
 }
 
 test "a row is planted by keyboard" {

@@ -58,6 +58,20 @@ test "cocoa that nothing can help yet is shown as having too much" {
   expect rows_in(tab, "#census") == ["Banana 0 3 2 1", "Mahogany 0 1 0 1"]
 }
 
+test "a tree is proposed for a trace of shade, and the panel says that it isn't enough" {
+  var plot = Plot(200, 200)
+  plot.add_all(:cocoa, [at(100, 100)])
+  plot.add(old_tree(:other, at(80, 100), 10.0))
+  plot.add(old_tree(:banana, at(130, 110), 4.5))
+  tab = open_with(Plan { plot })
+  tab.type("Year", "6")
+  expect listed_tags(tab) == ["B1"]
+  expect tab.texts(css("#average, #proposal")) == [
+    "1 cocoa tree, averaging 47% after removals.",
+    "Remove 1 tree. That eases the shade, though not yet enough.",
+  ]
+}
+
 test "each bar of the chart is judged by its own year's target" {
   tab = open_with(small_plan())
   expect tab.is_visible("Year 1: 3 too little, 1 on target, 0 too much")
