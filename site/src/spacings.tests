@@ -162,3 +162,45 @@ test "each species has its own spacing, even one that's turned down, until a rel
   tab.click("Plant cocoa")
   expect tab.value(spacing) == "3.0" and not is_marked(tab)
 }
+
+test "a spacing that's turned down gets one notice for each 3 s, however often it's tried" {
+  tab = open_with(forest_plan())
+  tab.click("Plant banana")
+  enter(tab, spacing, "2.75")
+  tab.click("Dismiss")
+  wait(2s)
+  tab.click("Fill the plot")
+  expect notices(tab) == []
+  wait(1.5s)
+  tab.click("Fill the plot")
+  expect notices(tab) == [spacing_rule]
+}
+
+test "the undo keys work on a spacing that's being typed, and then on the plan" {
+  set_time_limit(120s)
+  tab = open_with(forest_plan())
+  for control in ["Plant banana", "Fill the plot"] { tab.click(control) }
+  filled = saved_plan(tab)
+  enter(tab, spacing, "4")
+  for (keys, shown, plan) in [
+    ("5", "45", filled),
+    ("ctrl+z", "4", filled),
+    ("ctrl+shift+z", "45", filled),
+    ("ctrl+z", "4", filled),
+    ("ctrl+z", "4", forest_plan()),
+    ("ctrl+shift+z", "4", filled),
+  ] {
+    tab.press(keys)
+    expect tab.value(spacing) == shown and saved_plan(tab) == plan
+  }
+}
+
+test "a spacing that's being typed is still there after Escape has put its tool down" {
+  tab = open_with(forest_plan())
+  tab.click("Plant banana")
+  tab.type(spacing, "4")
+  tab.press("escape")
+  expect not tab.is_visible(spacing)
+  tab.click("Plant banana")
+  expect tab.value(spacing) == "4"
+}

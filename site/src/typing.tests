@@ -103,6 +103,27 @@ test "a tap that enters a side as it lands isn't taken for a drag" {
   expect plot.width == 500 and plot.plants == example_plan().plot.plants
 }
 
+test "a finger leaves a field as it lands just if the open panel has one of its own" {
+  set_time_limit(120s)
+  var plan = small_plan()
+  plan.plot.set_today(at(60, 50), OldTree { width: 3.0 })
+  tab = open_with(plan)
+  tab.click("Plot")
+
+  // They're timber, an old banana, a planned banana and cocoa.
+  for (spot, is_left) in [
+    (at(50, 90), true), (at(60, 50), true), (at(210, 50), false), (at(200, 150), false),
+  ] {
+    click_map(tab, spot)
+    tab.type("Grower", "Kofi {spot.x}")
+    Hand.finger.press(tab, css("#map"), 120.0, 150.0)
+    wait(100ms)
+    expect (saved_plan(tab).grower == "Kofi {spot.x}") == is_left and selected_title(tab) == []
+    tab.cancel_touch()
+    wait(1s)
+  }
+}
+
 test "a year that's still being typed goes to its own tree, after a click or a tap on the map" {
   set_time_limit(120s)
   (tab, t1) = (open_with(timber_plan()), at(270, 100))
@@ -173,4 +194,14 @@ test "printing by keyboard takes a side that's being typed, but not while that n
   wait(1s)
   expect tab.is_visible("Shrink anyway") == must_ask
   expect tab.texts(css("#order header p")) == if must_ask { [] } else { ["25 m × 30 m (0.07 ha)"] }
+}
+
+test "printing by keyboard leaves the focus on Print, also once a question has been answered" {
+  (tab, must_ask) = (open_with(busy_plan()), each(true, false))
+  tab.click("Plot")
+  tab.type(west_to_east, if must_ask { "15" } else { "25" })
+  tab.press("ctrl+p")
+  wait(1s)
+  if must_ask { tab.press_in("Cancel", "enter") }
+  expect tab.is_focused("Print")
 }
