@@ -159,8 +159,8 @@ site/src/app.stet.
   go and names the right ones, that it names what an old tree took out, and that "Leave them out"
   erases just the trees that its notice counts.
 - The claims in app.stet rest on Stet's experimental model of a page. The two marked † cover only the
-  edits that go through `document.change`, so a new control should call that. Another claim lists the
-  few that may call `document.change_freely` in its place.
+  edits that go through `open_plan.change`, so a new control should call that. Another claim lists the
+  few that may call `open_plan.change_freely` in its place.
 
 **Checked at run time:** a plan that's read from the browser or a file is refused if a plant is
 outside the plot or too close to another, if it has old cocoa or a planned Other tree, if a figure or a

@@ -50,27 +50,27 @@ h1, h2, h3, p, ul { margin: 0 }
 
 .planner {
   display: grid;
-  grid-template: "tools stage side" minmax(0, 1fr) / 13.5rem minmax(0, 1fr) 21rem;
+  grid-template: "tools workspace side" minmax(0, 1fr) / 13.5rem minmax(0, 1fr) 21rem;
   height: max(34rem, 100dvh - 3.5rem);
 }
 
-.stage {
-  grid-area: stage;
+.workspace {
+  grid-area: workspace;
   display: grid;
   grid-template: auto minmax(0, 1fr) / minmax(0, 1fr);
   gap: 0.5rem;
   padding: 0.5rem 1rem 0.75rem;
 }
 
-.stage > header {
+.workspace > header {
   display: grid;
   grid-template-columns: minmax(0, 1fr) auto;
   gap: 0.75rem;
   align-items: center;
 }
 
-.stage > figure { display: grid; grid-template: minmax(0, 1fr) / minmax(0, 1fr); margin: 0 }
-.stage figcaption { margin: 0; color: var(--muted-foreground); font-size: 0.75rem; text-align: center }
+.workspace > figure { display: grid; grid-template: minmax(0, 1fr) / minmax(0, 1fr); margin: 0 }
+.workspace figcaption { margin: 0; color: var(--muted-foreground); font-size: 0.75rem; text-align: center }
 .picture { overflow: hidden }
 .hint { display: flex; color: var(--muted-foreground); font-size: 0.8125rem }
 
@@ -131,8 +131,8 @@ h1, h2, h3, p, ul { margin: 0 }
 
 /* On a tablet or a phone the columns stack. */
 @media (width < 62rem) {
-  .planner { grid-template: "tools" "stage" "side" 1fr / minmax(0, 1fr); height: auto }
-  .stage { grid-template-rows: auto min(90vw, 55dvh); padding-inline: 0.5rem }
+  .planner { grid-template: "tools" "workspace" "side" 1fr / minmax(0, 1fr); height: auto }
+  .workspace { grid-template-rows: auto min(90vw, 55dvh); padding-inline: 0.5rem }
   .side-panel { border-inline-start: none; border-top: 1px solid var(--border) }
 }
 

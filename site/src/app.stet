@@ -4,32 +4,32 @@ import widgets/shortcuts { Command }
 import widgets/toasts
 import widgets/tooltips
 import ./rules/plot { Plot }
-import ./state/document
 import ./state/editor
 import ./state/files
+import ./state/open_plan
 import ./state/planting
 import ./state/screen
 import ./state/tagging
 import ./views/sheets { Sheets }
 import ./views/side_panel { SidePanel }
-import ./views/stage { Stage }
 import ./views/stray_clicks { StrayClickFilter }
 import ./views/toolbox { Toolbox }
 import ./views/top_bar { TopBar }
+import ./views/workspace { Workspace }
 
 const config = site.Config { base: "./" }
 
 // No control loses a kept tree or its mark without a yes, apart from those that are listed below.
-claim before document.note_edit(before, after) {
+claim before open_plan.note_edit(before, after) {
   after.has_all_kept_trees_of(before) or dialog.confirm returned true
 }
 
 // Nor does any change a fixed tag or hand it on, unless the person has agreed to renumber.
-claim before document.note_edit(before, after) { after.has_fixed_tags_of(before) }
+claim before open_plan.note_edit(before, after) { after.has_fixed_tags_of(before) }
 claim before Plot.release_tags() { dialog.confirm returned true }
 
-claim never uses document.change_freely except [
-  document.change,
+claim never uses open_plan.change_freely except [
+  open_plan.change,
   planting.set_kept,
   planting.move,
   tagging.renumber,
@@ -37,14 +37,14 @@ claim never uses document.change_freely except [
 ]
 
 claim never uses Storage.set except [
-  document.change_freely,
-  document.undo_change,
-  document.redo_change,
+  open_plan.change_freely,
+  open_plan.undo_change,
+  open_plan.redo_change,
 ]
 
 // No file or printout is made from a copy of the plan that may have missed another tab's change.
-claim before Files.download(_) { document.catch_up called }
-claim before Window.print() { document.catch_up called }
+claim before Files.download(_) { open_plan.catch_up called }
+claim before Window.print() { open_plan.catch_up called }
 
 type Shortcut = undo | redo | print | put_down_tool
 
@@ -58,8 +58,8 @@ live commands = [
 fn run(shortcut: Shortcut) {
   editor.cancel()
   match shortcut {
-    :undo => document.undo_change()
-    :redo => document.redo_change()
+    :undo => open_plan.undo_change()
+    :redo => open_plan.redo_change()
     :print => screen.print_sheets()
     :put_down_tool => editor.choose(:select)
   }
@@ -90,7 +90,7 @@ view Page() {
 view Planner() {
   <main class="planner">
     <Toolbox/>
-    <Stage/>
+    <Workspace/>
     <SidePanel/>
   </main>
 }

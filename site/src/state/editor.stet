@@ -4,7 +4,7 @@ import ../rules/ground { Area, Offset, Spot }
 import ../rules/layout { row }
 import ../rules/plot { Plant }
 import ../rules/species { Plantable, ShadeSpecies }
-import ./document
+import ./open_plan
 import ./planting
 
 // The pointer snaps to half meters, and picks a plant from a little over a meter away.
@@ -36,7 +36,7 @@ var selected_spot: Spot? = none
 
 pub live cursor = @pointer.map(snapped)
 pub live is_pressed = @pressed is not none
-pub live selected = if @selected_spot is some(spot) { document.plot.plant_at(spot) } else { none }
+pub live selected = if @selected_spot is some(spot) { open_plan.plot.plant_at(spot) } else { none }
 
 pub live intent = if @pointer is some(to) {
   intent_of(@pressed else Press { spot: to }, to)
@@ -46,15 +46,15 @@ pub live intent = if @pointer is some(to) {
 
 fn snapped(spot: Spot) -> Spot {
   Spot {
-    x: min((spot.x + snap / 2).round_down(snap), document.plot.width),
-    y: min((spot.y + snap / 2).round_down(snap), document.plot.length),
+    x: min((spot.x + snap / 2).round_down(snap), open_plan.plot.width),
+    y: min((spot.y + snap / 2).round_down(snap), open_plan.plot.length),
   }
 }
 
 fn intent_of(start: Press, end: Spot) -> Intent {
   is_drag = start.spot.squared_distance(end) >= start.slack * start.slack
   (from, to) = (start.spot, if is_drag { end } else { start.spot })
-  match (@tool, document.plot.nearest(from, reach)) {
+  match (@tool, open_plan.plot.nearest(from, reach)) {
     (:plant(species), _) if not is_drag => :plant(species, [snapped(from)])
     (:plant(species), _) => {
       spacing = planting.spacing_of(species) else return :refuse_spacing
@@ -122,7 +122,7 @@ pub fn cancel() {
 
 // Moves the cursor by keyboard. It first appears on the selected plant, or in the middle.
 pub fn nudge(east: Int, south: Int) {
-  (width, length) = (document.plot.width, document.plot.length)
+  (width, length) = (open_plan.plot.width, open_plan.plot.length)
   start = @cursor else @selected_spot else snapped(Spot { x: width / 2, y: length / 2 })
   @pointer = Spot { x: (start.x + east).clamp(0, width), y: (start.y + south).clamp(0, length) }
 }

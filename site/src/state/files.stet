@@ -5,15 +5,15 @@ import widgets/dialog
 import widgets/toasts
 import ../rules/example { example_plan }
 import ../rules/plan { Plan }
-import ./calendar
-import ./document
 import ./editor
+import ./open_plan
+import ./shown_year
 
 pub action start_empty() {
   skip if running
 
   if not await replace_with(plan => plan.emptied()) { return }
-  calendar.show(1)
+  shown_year.show(1)
   editor.choose(:plant(:cocoa))
 }
 
@@ -35,22 +35,23 @@ pub action open(file: File) {
 }
 
 pub fn download() {
-  document.catch_up()
-  name = if document.plan.name.is_blank() { "Shade tree plan" } else { document.plan.name }
-  Files.download(File([json.encode(document.plan)], "{name}.json"))
+  open_plan.catch_up()
+  name = if open_plan.plan.name.is_blank() { "Shade tree plan" } else { open_plan.plan.name }
+  Files.download(File([json.encode(open_plan.plan)], "{name}.json"))
 }
 
 // Asks first if there's work to lose, since Undo doesn't outlast a reload.
 fn replace_with(next: fn(Plan) -> Plan) -> Bool {
-  document.catch_up()
-  has_work = not [next(document.plan), example_plan(), example_plan().emptied()].has(document.plan)
+  open_plan.catch_up()
+  has_work =
+    not [next(open_plan.plan), example_plan(), example_plan().emptied()].has(open_plan.plan)
   detail = "This browser holds one plan at a time. To keep this one, save it to a file first."
   if has_work
       and not await dialog.confirm("Replace this plan?", detail: detail, accept: "Replace") {
     return false
   }
 
-  document.change_freely(plan => plan = next(plan))
+  open_plan.change_freely(plan => plan = next(plan))
   editor.choose(:select)
   true
 }

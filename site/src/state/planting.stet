@@ -8,7 +8,7 @@ import ../rules/layout { Spacing, usual_spacing }
 import ../rules/outlook { early_cuts }
 import ../rules/plot { HarvestYear, OldTree, Plant, Plot, Side }
 import ../rules/species { Plantable, ShadeSpecies }
-import ./document
+import ./open_plan
 
 const room_rule = "Each plant needs 1 m to itself."
 
@@ -34,7 +34,7 @@ pub action refuse_spacing() {
 
 pub fn plant(species: Plantable, spots: [Spot]) {
   var skipped = 0
-  document.change(plan => skipped = plan.plot.add_all(species, spots))
+  open_plan.change(plan => skipped = plan.plot.add_all(species, spots))
   report_skipped(skipped)
 }
 
@@ -44,7 +44,7 @@ pub action place_old_tree(species: ShadeSpecies, spot: Spot) {
   var has_room = true
   taken = await take_plants("Place", plot => {
     has_room =
-      layout.place_old_tree(edit plot, species, spot, document.plan.crowns.old_tree(species))
+      layout.place_old_tree(edit plot, species, spot, open_plan.plan.crowns.old_tree(species))
   })
 
   if not has_room {
@@ -61,16 +61,16 @@ pub action place_old_tree(species: ShadeSpecies, spot: Spot) {
 pub fn fill(species: Plantable) {
   spacing = spacing_of(species) else return refuse_spacing()
   var skipped = 0
-  document.change(plan => skipped = layout.fill(edit plan.plot, species, spacing))
+  open_plan.change(plan => skipped = layout.fill(edit plan.plot, species, spacing))
   report_skipped(skipped)
 }
 
-pub fn clear(species: Plantable) { document.change(plan => plan.plot.erase_species(species)) }
+pub fn clear(species: Plantable) { open_plan.change(plan => plan.plot.erase_species(species)) }
 
 pub fn leave_out_early_cuts() {
-  document.catch_up()
-  trees = early_cuts(document.seasons)
-  document.change(plan => plan.plot.leave_out(trees))
+  open_plan.catch_up()
+  trees = early_cuts(open_plan.seasons)
+  open_plan.change(plan => plan.plot.leave_out(trees))
 }
 
 pub action erase(area: Area) {
@@ -80,9 +80,9 @@ pub action erase(area: Area) {
 }
 
 pub fn set_kept(spot: Spot, is_kept: Bool) {
-  document.catch_up()
-  before = document.plot.plant_at(spot)
-  document.change_freely(plan => plan.plot.set_kept(spot, is_kept))
+  open_plan.catch_up()
+  before = open_plan.plot.plant_at(spot)
+  open_plan.change_freely(plan => plan.plot.set_kept(spot, is_kept))
   if is_kept and before?.harvest_year is some(year) {
     toasts.show(
       "A kept tree isn't harvested, so its harvest in year {year} is canceled. You can undo that."
@@ -91,15 +91,15 @@ pub fn set_kept(spot: Spot, is_kept: Bool) {
 }
 
 pub fn set_harvest_year(spot: Spot, year: HarvestYear?) {
-  document.change(plan => plan.plot.set_harvest_year(spot, year))
-  if year is not none and document.plot.plant_at(spot)?.is_kept == true {
+  open_plan.change(plan => plan.plot.set_harvest_year(spot, year))
+  if year is not none and open_plan.plot.plant_at(spot)?.is_kept == true {
     toasts.show("A kept tree isn't harvested. Switch off “Keep this tree” first.")
   }
 }
 
 // A tree that another tab has already made old keeps its figures.
 pub fn set_old(spot: Spot, is_old: Bool) {
-  document.change(plan => {
+  open_plan.change(plan => {
     tree = plan.plot.plant_at(spot) else return
     if tree.is_old() == is_old { return }
     plan.plot.set_today(spot, if is_old { plan.crowns.old_tree(tree.species) } else { none })
@@ -107,7 +107,7 @@ pub fn set_old(spot: Spot, is_old: Bool) {
 }
 
 pub fn change_old_tree(spot: Spot, make_change: fn(edit OldTree)) {
-  document.change(plan => {
+  open_plan.change(plan => {
     var today = plan.plot.plant_at(spot)?.today else return
     make_change(edit today)
     plan.plot.set_today(spot, today)
@@ -118,7 +118,7 @@ pub fn change_old_tree(spot: Spot, make_change: fn(edit OldTree)) {
 pub fn move(from: Spot, to: Spot) -> Bool {
   if from == to { return true }
   var has_moved = false
-  document.change_freely(plan => has_moved = plan.plot.move(from, to))
+  open_plan.change_freely(plan => has_moved = plan.plot.move(from, to))
   if not has_moved { toasts.show("There's no room there. {room_rule}") }
   has_moved
 }
@@ -154,12 +154,12 @@ type Attempt = taken(List<Tagged>) | would_lose(kept: List<Plant>)
 // Changes nothing if a kept tree would go that isn't among those `agreed` to.
 fn try_taking(agreed: [Plant], make_change: fn(edit Plot)) -> Attempt {
   var attempt = Attempt.taken([])
-  document.change(plan => {
+  open_plan.change(plan => {
     var changed = copy plan.plot
     make_change(edit changed)
     lost = plan.plot.kept_trees_missing_from(changed)
     if lost.all(tree => agreed.has(tree)) {
-      attempt = :taken(tagged(plan.plot.plants_missing_from(changed), document.tags))
+      attempt = :taken(tagged(plan.plot.plants_missing_from(changed), open_plan.tags))
       plan.plot = changed
     } else {
       attempt = :would_lose(lost)
@@ -172,7 +172,7 @@ fn try_taking(agreed: [Plant], make_change: fn(edit Plot)) -> Attempt {
 fn may_take(verb: Str, kept: [Plant]) -> Bool {
   await dialog.confirm(
     "Lose {kept.size.with_noun("kept tree")}?",
-    detail: "This would take what's marked to keep: {tag_list(tagged(kept, document.tags))}.",
+    detail: "This would take what's marked to keep: {tag_list(tagged(kept, open_plan.tags))}.",
     accept: "{verb} anyway",
     is_destructive: true,
   )

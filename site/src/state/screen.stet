@@ -1,5 +1,5 @@
 // Which of the two screens is showing.
-import ./document
+import ./open_plan
 import ./planting
 
 pub table Screen | label: Str {
@@ -22,7 +22,7 @@ pub action print_sheets() {
 
   // A new side may be waiting for a yes, and that question would be printed in place of the sheets.
   if planting.resize.running { return }
-  document.catch_up()
+  open_plan.catch_up()
   @current = :sheets
   await next_draw()
   Window.print()

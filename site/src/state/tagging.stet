@@ -1,8 +1,8 @@
 // Fixing the tags before staking, and letting them be counted afresh.
 import widgets/dialog
-import ./document
+import ./open_plan
 
-pub fn fix() { document.change(plan => plan.plot.fix_tags()) }
+pub fn fix() { open_plan.change(plan => plan.plot.fix_tags()) }
 
 pub action renumber() {
   skip if running
@@ -15,6 +15,6 @@ pub action renumber() {
     accept: "Renumber",
     is_destructive: true,
   ) {
-    document.change_freely(plan => plan.plot.release_tags())
+    open_plan.change_freely(plan => plan.plot.release_tags())
   }
 }

@@ -3,8 +3,8 @@ import ../rules/figures
 import ../rules/ground { in_meters }
 import ../rules/shade { Crown }
 import ../rules/species { Species, plantable }
-import ../state/calendar
-import ../state/document
+import ../state/open_plan
+import ../state/shown_year
 import ./fields { FigureField }
 import ./marks { SpeciesName }
 
@@ -16,10 +16,10 @@ pub view CrownsPanel() {
 }
 
 view CrownFields(species: Species) {
-  live crown = document.plan.crowns.get(species)
+  live crown = open_plan.plan.crowns.get(species)
 
   fn change(make_change: fn(edit Crown)) {
-    document.change(plan => {
+    open_plan.change(plan => {
       var changed = plan.crowns.get(species)
       make_change(edit changed)
       plan.crowns.edited[species] = changed
@@ -30,7 +30,7 @@ view CrownFields(species: Species) {
     <header>
       <h3><SpeciesName species={species}/></h3>
       <small class="muted">
-        "{in_meters(calendar.canopy.width(species))} wide in year {calendar.year}"
+        "{in_meters(shown_year.canopy.width(species))} wide in year {shown_year.year}"
       </small>
     </header>
     <div class="fields">

@@ -1,10 +1,10 @@
 // A warning about trees that would be bought only to be cut.
 import ../rules/outlook { early_cuts }
-import ../state/document
+import ../state/open_plan
 import ../state/planting
 
 pub view EarlyCuts() {
-  count = early_cuts(document.seasons).size
+  count = early_cuts(open_plan.seasons).size
   when = if count == 1 { "the year it's planted" } else { "the year they're planted" }
 
   if count > 0 {

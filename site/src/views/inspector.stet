@@ -5,10 +5,10 @@ import ../rules/ground { Area, in_meters }
 import ../rules/outlook { Status, removal_year, status_in }
 import ../rules/plot { HarvestYear, OldTree, Plant }
 import ../rules/shade { Year, last_year }
-import ../state/calendar
-import ../state/document
 import ../state/editor
+import ../state/open_plan
 import ../state/planting
+import ../state/shown_year
 import ./fields { FigureField, TextField }
 import ./marks { SpeciesIcon, VerdictIcon }
 
@@ -16,7 +16,7 @@ pub view Inspector(plant: Plant) {
   <section class="inspector" aria-label="Selected plant">
     <header>
       <h3 class="with-mark">
-        <SpeciesIcon species={plant.species}/>"{plant.label()} {document.tag_of(plant)}"
+        <SpeciesIcon species={plant.species}/>"{plant.label()} {open_plan.tag_of(plant)}"
       </h3>
       <button
         class="ghost icon small"
@@ -31,7 +31,7 @@ pub view Inspector(plant: Plant) {
       </button>
     </header>
     <small class="muted">{plant.spot.directions()}</small>
-    if document.cocoa.find(plant.spot) is some(index) {
+    if open_plan.cocoa.find(plant.spot) is some(index) {
       <CocoaStory index={index}/>
     } else {
       <TreeStory tree={plant}/>
@@ -65,27 +65,27 @@ fn explain_harvest(harvest: HarvestYear, shown: Year) -> Text {
 }
 
 view TreeStory(tree: Plant) {
-  status = status_in(calendar.year, document.plan, calendar.season, tree)
+  status = status_in(shown_year.year, open_plan.plan, shown_year.season, tree)
 
   // The fields come first, since the notice of what a new tree took out covers the panel's foot.
   if tree.today is some(today) {
     <OldTreeFields key={tree.spot} tree={tree} today={today}/>
     if status != :gone {
       <small class="muted" id="year-width">
-        "{in_meters(calendar.canopy.width_of(tree))} wide in year {calendar.year}"
+        "{in_meters(shown_year.canopy.width_of(tree))} wide in year {shown_year.year}"
       </small>
     }
   }
   if tree.species.role == :timber { <HarvestField key={tree.spot} tree={tree}/> }
   <p>
     if tree.harvest_year is some(year) {
-      {explain_harvest(year, calendar.year)}
+      {explain_harvest(year, shown_year.year)}
     } else {
       {explain(status)}
     }
   </p>
-  if removal_year(document.seasons, tree) is some(year) and year != calendar.year {
-    <button class="link" on.click={calendar.show(year)}>"See its removal in year {year}"</button>
+  if removal_year(open_plan.seasons, tree) is some(year) and year != shown_year.year {
+    <button class="link" on.click={shown_year.show(year)}>"See its removal in year {year}"</button>
   }
   <label>
     <input
@@ -156,8 +156,8 @@ view HarvestField(tree: Plant) {
 
 // `index` is the tree's place among the cocoa.
 view CocoaStory(index: Size) {
-  (before, shade) = (calendar.season.shade_before[index], calendar.season.shade[index])
-  verdict = calendar.target.judge(shade)
+  (before, shade) = (shown_year.season.shade_before[index], shown_year.season.shade[index])
+  verdict = shown_year.target.judge(shade)
 
   <p class="with-mark">
     <VerdictIcon verdict={verdict}/>
@@ -178,9 +178,9 @@ view ShadeChart(index: Size) {
       <path class="level" d="M0 {100 - percent}H{step * last_year}"/>
       <text x="-4" y={104 - percent} text-anchor="end">"{percent}%"</text>
     }
-    for i, season in document.seasons key i {
+    for i, season in open_plan.seasons key i {
       (year, shade, middle) = (i + 1, season.shade[index], i * step + step / 2)
-      target = document.plan.targets.in_year(year)
+      target = open_plan.plan.targets.in_year(year)
       <rect
         x={i * step}
         y={100 - target.maximum}
@@ -191,7 +191,7 @@ view ShadeChart(index: Size) {
         class="verdict {target.judge(shade).name}"
         cx={middle}
         cy={100 - shade}
-        r={if year == calendar.year { 6.5 } else { 3.5 }}
+        r={if year == shown_year.year { 6.5 } else { 3.5 }}
       />
       if year == 1 or year % 5 == 0 {
         <text x={middle} y="115" text-anchor="middle">"{year}"</text>

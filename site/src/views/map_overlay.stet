@@ -1,8 +1,8 @@
 // What the map shows of the selection, and of the gesture that's under way.
 import ../rules/ground { Area, Spot }
 import ../rules/species { Species }
-import ../state/document
 import ../state/editor
+import ../state/open_plan
 
 pub view Overlay() {
   if editor.selected is some(plant) {
@@ -20,17 +20,17 @@ pub view Overlay() {
     :old_tree(species, spot) => <Ghost
       species={species}
       spot={spot}
-      is_blocked={not document.plot.has_room_for_old_tree(spot)}
+      is_blocked={not open_plan.plot.has_room_for_old_tree(spot)}
     />
     :erase(area) => <Eraser area={area}/>
     :plant(species, spots) => {
       for spot in spots key spot {
-        <Ghost species={species} spot={spot} is_blocked={not document.plot.has_room(spot)}/>
+        <Ghost species={species} spot={spot} is_blocked={not open_plan.plot.has_room(spot)}/>
       }
     }
   }
   if editor.cursor is some(spot) {
-    <path class="guides" d="M{spot.x} 0V{document.plot.length}M0 {spot.y}H{document.plot.width}"/>
+    <path class="guides" d="M{spot.x} 0V{open_plan.plot.length}M0 {spot.y}H{open_plan.plot.width}"/>
   }
 }
 

@@ -2,9 +2,9 @@
 import extra/zoomable { Zoom, Zoomable }
 import ../rules/plot { Plant }
 import ../rules/staking { in_tag_order }
-import ../state/calendar
-import ../state/document
 import ../state/editor
+import ../state/open_plan
+import ../state/shown_year
 import ./frame { Frame }
 import ./map_follow { following_cursor }
 import ./map_input
@@ -12,7 +12,7 @@ import ./map_overlay { Overlay }
 import ./marks { Rulers }
 import ./shapes { crown_outline, verdict_outline }
 
-live frame = Frame(document.plot)
+live frame = Frame(open_plan.plot)
 
 pub view PlotMap() {
   var zoom = Zoom()
@@ -49,7 +49,7 @@ pub view PlotMap() {
 view Crowns() {
   // Taller species are drawn last. The order is the same in every year, so that each crown's
   // element stays in place and can be seen to grow.
-  live trees = in_tag_order(calendar.season.standing)
+  live trees = in_tag_order(shown_year.season.standing)
 
   for tree in @trees key tree.spot { <Crown tree={tree}/> }
 }
@@ -65,14 +65,14 @@ view Crown(tree: Plant) {
       class="crown foliage {tree.species.name}"
       class.old={tree.is_old()}
       d={crown_outline(tree.species)}
-      transform="scale({F64(calendar.canopy.width_of(tree)) / 100.0})"
+      transform="scale({F64(shown_year.canopy.width_of(tree)) / 100.0})"
     />
   </g>
 }
 
 // A tree that went in an earlier year still has its place in the planting, and can be picked.
 view Stumps() {
-  for i, season in document.seasons[..calendar.year - 1] key i {
+  for i, season in open_plan.seasons[..shown_year.year - 1] key i {
     for tree in season.going() key tree.spot {
       <circle class="stump" cx={tree.spot.x} cy={tree.spot.y} r="1.6"/>
     }
@@ -80,12 +80,12 @@ view Stumps() {
 }
 
 view Trunks() {
-  for tree in calendar.season.standing + calendar.season.going() key tree.spot {
+  for tree in shown_year.season.standing + shown_year.season.going() key tree.spot {
     if tree.is_old() {
       <circle class="old-trunk" cx={tree.spot.x} cy={tree.spot.y} r="6.5"/>
     }
   }
-  for tree in calendar.season.standing key tree.spot {
+  for tree in shown_year.season.standing key tree.spot {
     (x, y) = (tree.spot.x, tree.spot.y)
     if tree.is_kept {
       <path class="kept" transform="translate({x} {y})" d={shapes.heart}/>
@@ -93,17 +93,17 @@ view Trunks() {
       <circle class="trunk" cx={x} cy={y} r={if tree.species.role == :timber { 3.0 } else { 1.5 }}/>
     }
   }
-  for tree in calendar.season.going() key tree.spot {
+  for tree in shown_year.season.going() key tree.spot {
     <g class="removal" transform="translate({tree.spot.x} {tree.spot.y})">
-      <circle r={F64(calendar.canopy.width_of(tree)) / 2.0}/>
+      <circle r={F64(shown_year.canopy.width_of(tree)) / 2.0}/>
       <path class="cross" d={shapes.cross}/>
     </g>
   }
 }
 
 view Cocoa() {
-  for i, spot in document.cocoa key i {
-    verdict = calendar.target.judge(calendar.season.shade[i])
+  for i, spot in open_plan.cocoa key i {
+    verdict = shown_year.target.judge(shown_year.season.shade[i])
     <path
       class="verdict {verdict.name}"
       transform="translate({spot.x} {spot.y})"

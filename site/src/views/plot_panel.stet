@@ -1,25 +1,25 @@
 // Whose plot it is, and how large.
 import ../rules/figures
 import ../rules/ground { Meters }
-import ../state/document
+import ../state/open_plan
 import ../state/planting
 import ./fields { FigureField, TextField }
 
 pub view PlotPanel() {
-  (width, length) = (Meters.units(document.plot.width), Meters.units(document.plot.length))
+  (width, length) = (Meters.units(open_plan.plot.width), Meters.units(open_plan.plot.length))
 
   <label>
     "Plot name"
     <TextField
-      text={document.plan.name}
-      on.enter={document.change(plan => plan.name = value.trim())}
+      text={open_plan.plan.name}
+      on.enter={open_plan.change(plan => plan.name = value.trim())}
     />
   </label>
   <label>
     "Grower"
     <TextField
-      text={document.plan.grower}
-      on.enter={document.change(plan => plan.grower = value.trim())}
+      text={open_plan.plan.grower}
+      on.enter={open_plan.change(plan => plan.grower = value.trim())}
     />
   </label>
   <section>
@@ -37,6 +37,6 @@ pub view PlotPanel() {
         />
       </label>
     </div>
-    <p class="muted" id="area">"That's {document.plot.hectares()} hectares."</p>
+    <p class="muted" id="area">"That's {open_plan.plot.hectares()} hectares."</p>
   </section>
 }

@@ -4,7 +4,7 @@ import ../rules/cutting { old_trees }
 import ../rules/ground { in_meters }
 import ../rules/order { OrderLine }
 import ../rules/staking { StakeLine }
-import ../state/document
+import ../state/open_plan
 import ./marks { SpeciesIcon, SpeciesName }
 
 // A sheet's rows are in the order that the work is done in, so they can't be sorted.
@@ -50,7 +50,7 @@ pub view LineTable(lines: List<StakeLine>, label: Str, counted: Str, tags_width:
 }
 
 pub view OldTreeTable() {
-  live rows = old_trees(document.plot, document.tags)
+  live rows = old_trees(open_plan.plot, open_plan.tags)
   live columns = [
     column("tag", "Tag", width: 84),
     column("label", "Tree", has_data: false),

@@ -5,7 +5,7 @@ import ../rules/ground { in_meters }
 import ../rules/order { nursery_order }
 import ../rules/staking { stake_lines }
 import ../rules/targets { Stage }
-import ../state/document
+import ../state/open_plan
 import ../state/tagging
 import ./early_cuts { EarlyCuts }
 import ./fields { FigureField }
@@ -13,7 +13,7 @@ import ./sheet_tables { LineTable, OldTreeTable, OrderTable }
 import ./staking_map { StakingMap }
 
 pub view Sheets() {
-  live lines = stake_lines(document.plot)
+  live lines = stake_lines(open_plan.plot)
 
   <main class="sheets">
     <TagBar/>
@@ -24,7 +24,7 @@ pub view Sheets() {
         "stretch a tape from west to east, and tag the stakes in the order given."
       </p>
       <LineTable lines={@lines} label="Stakes" counted="Stakes" tags_width={96}/>
-      if document.plot.has_old_trees() {
+      if open_plan.plot.has_old_trees() {
         <section id="old-trees"><h3>"Already standing"</h3><OldTreeTable/></section>
       }
     </Sheet>
@@ -35,7 +35,7 @@ pub view Sheets() {
 
 // It's one button in both states, so that it keeps the focus.
 view TagBar() {
-  is_fixed = document.plot.has_fixed_tags()
+  is_fixed = open_plan.plot.has_fixed_tags()
 
   <div class="tag-bar">
     <p role="status">
@@ -53,9 +53,9 @@ view TagBar() {
 
 // Each sheet names the plot, since they go to different people.
 view Sheet(title: Str, children: view(), ...article) {
-  plot = document.plot
+  plot = open_plan.plot
   size = "{in_meters(plot.width)} × {in_meters(plot.length)} ({plot.hectares()} ha)"
-  details = [document.plan.name, document.plan.grower, size].filter(part => not part.is_blank())
+  details = [open_plan.plan.name, open_plan.plan.grower, size].filter(part => not part.is_blank())
   <article class="field-sheet light" ...>
     <header><h2>{title}</h2><p>{details.join(" · ")}</p></header>
     if not plot.has_fixed_tags() {
@@ -66,22 +66,22 @@ view Sheet(title: Str, children: view(), ...article) {
 }
 
 view OrderSheet() {
-  live lines = nursery_order(document.plot.plants, document.plan.spare_percent)
+  live lines = nursery_order(open_plan.plot.plants, open_plan.plan.spare_percent)
 
   <Sheet title="Nursery order" id="order">
     <label>
       "Spares for plants that die (%)"
       <FigureField
         figure={figures.spares}
-        text="{document.plan.spare_percent}"
-        on.enter={document.change(plan => plan.spare_percent = value)}
+        text="{open_plan.plan.spare_percent}"
+        on.enter={open_plan.change(plan => plan.spare_percent = value)}
       />
     </label>
     <OrderTable lines={@lines}/>
     <p id="order-total">
       <strong>"{@lines.sum(line => line.total).with_noun("plant")} in all,"</strong>
       " for {@lines.sum(line => line.staked).with_noun("stake")}."
-      " Spares are {document.plan.spare_percent}% of each kind, rounded up."
+      " Spares are {open_plan.plan.spare_percent}% of each kind, rounded up."
     </p>
     <EarlyCuts/>
     <footer><span>"Grower"</span><span>"Sourcing team"</span><span>"Deliver by"</span></footer>
@@ -89,11 +89,11 @@ view OrderSheet() {
 }
 
 view RemovalSheet() {
-  live visits = removal_calendar(document.plot, document.seasons)
+  live visits = removal_calendar(open_plan.plot, open_plan.seasons)
 
-  trees = document.plot.shade_trees()
+  trees = open_plan.plot.shade_trees()
   old_count = trees.count(tree => tree.is_old())
-  kept = kept_trees(document.plot, document.tags)
+  kept = kept_trees(open_plan.plot, open_plan.tags)
 
   <Sheet title="Removal calendar" id="removals">
     <p>
@@ -131,6 +131,6 @@ fn describe_work(visit: Visit) -> Text {
 }
 
 fn describe_target(stage: Stage) -> Text {
-  target = document.plan.targets.get(stage)
-  "{target.minimum}–{target.maximum}% from year {document.plan.targets.years_of(stage).0}"
+  target = open_plan.plan.targets.get(stage)
+  "{target.minimum}–{target.maximum}% from year {open_plan.plan.targets.years_of(stage).0}"
 }

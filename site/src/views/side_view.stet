@@ -1,8 +1,8 @@
 // The plot as someone would see it from the south. Crown widths are the plan's own. Heights are
 // only for the picture, and have no part in the shade.
 import ../rules/species { Species }
-import ../state/calendar
-import ../state/document
+import ../state/open_plan
+import ../state/shown_year
 import ./frame { Frame }
 import ./shapes { crown_outline }
 
@@ -25,20 +25,22 @@ pub view SideView() {
   // Like trees that stand one behind another are drawn once. The tallest go at the back, but no old
   // tree is hidden behind a planned one of its species.
   live trees = Set.of(
-    calendar.season.standing
+    shown_year.season.standing
       .sorted_by(tree => (-Int(tree.species), tree.is_old()))
-      .map(tree => (tree.species, tree.spot.x, Int(calendar.canopy.width_of(tree)), tree.is_old()))
+      .map(
+        tree => (tree.species, tree.spot.x, Int(shown_year.canopy.width_of(tree)), tree.is_old())
+      )
   )
-  live cocoa = Set.of(document.cocoa.map(spot => spot.x))
+  live cocoa = Set.of(open_plan.cocoa.map(spot => spot.x))
 
-  frame = Frame(document.plot)
+  frame = Frame(open_plan.plot)
 
   <svg
     id="side"
     viewBox="{-frame.margin} {-sky_height} {frame.outer_width()} {sky_height + frame.margin}"
     preserveAspectRatio="xMidYMax meet"
     role="img"
-    aria-label="The plot from the south, in year {calendar.year}"
+    aria-label="The plot from the south, in year {shown_year.year}"
   >
     <circle class="sun" cx={frame.width / 3} cy="-218" r="16"/>
     <rect class="ground" x="-5000" width="10000" height={frame.margin}/>
@@ -46,7 +48,7 @@ pub view SideView() {
       <Tree species={tree.0} x={tree.1} width_now={tree.2} is_old={tree.3}/>
     }
     for x in @cocoa {
-      <Tree species={:cocoa} x={x} width_now={calendar.canopy.width(:cocoa)}/>
+      <Tree species={:cocoa} x={x} width_now={shown_year.canopy.width(:cocoa)}/>
     }
     <g class="rulers" font-size={F64(frame.margin) * 0.36}>
       for x in 0..=frame.width by frame.tick() {
@@ -58,7 +60,7 @@ pub view SideView() {
 
 view Tree(species: Species, x: Int, width_now: Int, is_old: Bool = false) {
   // An old tree may be wider than its species, but isn't drawn taller for that.
-  width = F64(max(width_now, document.plan.crowns.get(species).width.units))
+  width = F64(max(width_now, open_plan.plan.crowns.get(species).width.units))
   height = trunk_height(species)
   fork = height * -0.7
 

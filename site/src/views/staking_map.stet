@@ -1,11 +1,11 @@
 // Every stake and old tree, drawn for paper. Shapes and tags tell the species apart without color.
 import ../rules/plot { Plant }
-import ../state/document
+import ../state/open_plan
 import ./frame { Frame }
 import ./marks { Rulers, map_caption }
 
 pub view StakingMap() {
-  frame = Frame(document.plot)
+  frame = Frame(open_plan.plot)
 
   <svg
     id="stakes"
@@ -17,14 +17,14 @@ pub view StakingMap() {
     for y in 0..frame.length by frame.tick() { <path class="grid" d="M0 {y}H{frame.width}"/> }
     <rect class="edge" width={frame.width} height={frame.length}/>
     <Rulers frame={frame}/>
-    for plant in document.plot.plants key plant.spot {
+    for plant in open_plan.plot.plants key plant.spot {
       if plant.is_old() { <Landmark tree={plant}/> } else { <Stake plant={plant}/> }
     }
   </svg>
   <p class="key">
     "{map_caption}\n"
     "● Cocoa   ▲ Temporary tree   ■ Timber tree   ♥ Marked to keep"
-    if document.plot.has_old_trees() { "   ◎ Old tree, with no stake" }
+    if open_plan.plot.has_old_trees() { "   ◎ Old tree, with no stake" }
   </p>
 }
 
@@ -33,7 +33,7 @@ view Landmark(tree: Plant) {
     <circle r="5"/>
     <circle r="2.5"/>
     <text y="11.5">
-      {document.tag_of(tree)} if tree.is_kept { "♥" }
+      {open_plan.tag_of(tree)} if tree.is_kept { "♥" }
     </text>
   </g>
 }
@@ -47,7 +47,7 @@ view Stake(plant: Plant) {
     }
     if not plant.is_cocoa() {
       <text y="10">
-        {document.tag_of(plant)} if plant.is_kept { "♥" }
+        {open_plan.tag_of(plant)} if plant.is_kept { "♥" }
       </text>
     }
   </g>

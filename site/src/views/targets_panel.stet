@@ -2,7 +2,7 @@
 import widgets/range_slider { Range }
 import ../rules/shade { last_year }
 import ../rules/targets { Stage, Target }
-import ../state/document
+import ../state/open_plan
 
 pub view TargetsPanel() {
   <p class="muted">
@@ -17,7 +17,7 @@ pub view TargetsPanel() {
 }
 
 view StageYears(stage: Stage) {
-  targets = document.plan.targets
+  targets = open_plan.plan.targets
   (first, last) = targets.years_of(stage)
 
   <span class="years">
@@ -28,7 +28,7 @@ view StageYears(stage: Stage) {
       <select
         aria-label="First year"
         value={first}
-        on.change={document.change(plan => _ = plan.targets.begin(stage, value))}
+        on.change={open_plan.change(plan => _ = plan.targets.begin(stage, value))}
       >
         for year in 1..=last_year {
           if targets.may_begin(stage, year) { <option value="{year}">"{year}"</option> }
@@ -41,7 +41,7 @@ view StageYears(stage: Stage) {
 
 // The plan changes when a thumb is let go, so that a drag is one step for Undo.
 view TargetSlider(stage: Stage) {
-  live target = document.plan.targets.get(stage)
+  live target = open_plan.plan.targets.get(stage)
   var range = as_range(@target)
   var canceled_touches = 0
 
@@ -54,7 +54,7 @@ view TargetSlider(stage: Stage) {
   // The other thumb's end stays as it's saved, which may not be as this tab last drew it.
   fn save() {
     (low, high, has_low_moved) = (@range.low, @range.high, @range.low != @target.minimum)
-    document.change(plan => {
+    open_plan.change(plan => {
       saved = plan.targets.get(stage)
       chosen = if has_low_moved { saved.with_minimum(low) } else { saved.with_maximum(high) }
       plan.targets.set(stage, chosen)

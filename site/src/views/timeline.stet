@@ -3,8 +3,8 @@ import icons { Icon }
 import ../rules/shade { Year, last_year }
 import ../rules/tally { count_with }
 import ../rules/targets { Verdict }
-import ../state/calendar
-import ../state/document
+import ../state/open_plan
+import ../state/shown_year
 
 pub view Timeline() {
   <div class="timeline">
@@ -21,13 +21,13 @@ pub view Timeline() {
 
 // Like a target's slider, it takes back what a finger did if that went on to scroll.
 view YearSlider() {
-  var before_touch = (calendar.year, false)
+  var before_touch = (shown_year.year, false)
   var canceled_touches = 0
 
   fn take_back() {
     (year, was_playing) = @before_touch
-    calendar.show(year)
-    if was_playing { calendar.play() }
+    shown_year.show(year)
+    if was_playing { shown_year.play() }
     @canceled_touches += 1
   }
 
@@ -37,20 +37,20 @@ view YearSlider() {
     aria-label="Year"
     min="1"
     max={last_year}
-    value={calendar.year}
-    on.input={calendar.show(value)}
-    on.pointerdown={@before_touch = (calendar.year, calendar.play.running)}
+    value={shown_year.year}
+    on.input={shown_year.show(value)}
+    on.pointerdown={@before_touch = (shown_year.year, shown_year.play.running)}
     on.pointercancel={take_back()}
   />
 }
 
 view PlayButton() {
-  is_playing = calendar.play.running
+  is_playing = shown_year.play.running
 
   <button
     class="play icon"
     aria-label={if is_playing { "Pause" } else { "Play the years" }}
-    on.click={if is_playing { calendar.play.stop() } else { calendar.play() }}
+    on.click={if is_playing { shown_year.play.stop() } else { shown_year.play() }}
   >
     <Icon name={if is_playing { icons.pause } else { icons.play }}/>
   </button>
@@ -58,8 +58,8 @@ view PlayButton() {
 
 // The slider does the same for a keyboard, so Tab passes over these.
 view YearBar(year: Year) {
-  season = document.seasons[year - 1]
-  target = document.plan.targets.in_year(year)
+  season = open_plan.seasons[year - 1]
+  target = open_plan.plan.targets.in_year(year)
   counts = Verdict.all.map(verdict => count_with(verdict, season.shade, target))
   written = counts.map(count => count.with_commas())
   summary = "Year {year}: {written[0]} too little, {written[1]} on target, {written[2]} too much"
@@ -68,9 +68,9 @@ view YearBar(year: Year) {
     class="plain year"
     tabindex="-1"
     aria-label={summary}
-    aria-pressed={year == calendar.year}
+    aria-pressed={year == shown_year.year}
     data-tip={summary}
-    on.click={calendar.show(year)}
+    on.click={shown_year.show(year)}
   >
     <span class="cuts">
       if not season.removed.is_empty() { "{season.removed.size.with_commas()}" }

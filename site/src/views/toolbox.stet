@@ -1,8 +1,8 @@
 // The tools for working on the map.
 import icons { Icon }
 import ../rules/species { Plantable, Role, plantable, shade_species }
-import ../state/document
 import ../state/editor { Tool }
+import ../state/open_plan
 import ../state/planting
 import ./fields { TextField }
 import ./marks { SpeciesIcon }
@@ -37,7 +37,7 @@ pub view Toolbox() {
     <ToolButton tool={:old_tree} label="Already standing">
       <Icon name={icons.tree_deciduous}/>"Already standing"
       <span class="old-count">
-        "{document.plot.plants.count(plant => plant.is_old()).with_commas()}"
+        "{open_plan.plot.plants.count(plant => plant.is_old()).with_commas()}"
       </span>
     </ToolButton>
     if editor.tool is :old_tree { <OldTreeOptions/> }
@@ -45,7 +45,7 @@ pub view Toolbox() {
 }
 
 fn count_planned(species: Plantable) -> Int {
-  document.plot.plants.count(plant => plant.species == species and not plant.is_old())
+  open_plan.plot.plants.count(plant => plant.species == species and not plant.is_old())
 }
 
 view ToolButton(tool: Tool, label: Str, children: view()) {
@@ -60,7 +60,7 @@ view ToolButton(tool: Tool, label: Str, children: view()) {
 }
 
 view PlantingOptions(species: Plantable) {
-  has_some = document.plot.plants.any(
+  has_some = open_plan.plot.plants.any(
     plant => plant.species == species and not plant.is_kept and not plant.is_old()
   )
 
@@ -89,7 +89,7 @@ view SpacingField(species: Plantable) {
 
   // Such a row is then what Ctrl+Z should take back, and not the typing.
   task follow_the_plan {
-    restart on document.plan
+    restart on open_plan.plan
 
     @entered = planting.typed_spacing(species)
   }

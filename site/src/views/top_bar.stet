@@ -1,6 +1,6 @@
 // The page's name, and the commands that apply to the whole plan.
 import icons { Icon }
-import ../state/document
+import ../state/open_plan
 import ../state/screen { Screen }
 import ./plan_menu { PlanMenu }
 
@@ -19,8 +19,8 @@ pub view TopBar() {
         class="ghost icon"
         aria-label="Undo"
         data-tip="Undo"
-        disabled={not document.can_undo}
-        on.click={document.undo_change()}
+        disabled={not open_plan.can_undo}
+        on.click={open_plan.undo_change()}
       >
         <Icon name={icons.undo_2}/>
       </button>
@@ -28,8 +28,8 @@ pub view TopBar() {
         class="ghost icon"
         aria-label="Redo"
         data-tip="Redo"
-        disabled={not document.can_redo}
-        on.click={document.redo_change()}
+        disabled={not open_plan.can_redo}
+        on.click={open_plan.redo_change()}
       >
         <Icon name={icons.redo_2}/>
       </button>

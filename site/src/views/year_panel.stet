@@ -6,27 +6,27 @@ import ../rules/plot { Plant }
 import ../rules/species { Species }
 import ../rules/tally { average, census, count_with }
 import ../rules/targets { Verdict }
-import ../state/calendar
-import ../state/document
 import ../state/editor
+import ../state/open_plan
+import ../state/shown_year
 import ./early_cuts { EarlyCuts }
 import ./legend { Legend }
 import ./marks { SpeciesName, VerdictIcon }
 
 pub view YearPanel() {
-  (stage, target) = (document.plan.targets.stage_in(calendar.year), calendar.target)
+  (stage, target) = (open_plan.plan.targets.stage_in(shown_year.year), shown_year.target)
 
   <hgroup>
-    <h2>"Year {calendar.year}"</h2>
+    <h2>"Year {shown_year.year}"</h2>
     <p id="aim">"{stage.label}: aim for {target.minimum}–{target.maximum}% shade."</p>
   </hgroup>
-  if average(calendar.season.shade) is some(mean) {
+  if average(shown_year.season.shade) is some(mean) {
     <CocoaShade mean={mean}/>
     <Removals/>
   } else {
     <p class="alert">"There's no cocoa yet. Choose Cocoa, then drag a row or fill the plot."</p>
   }
-  if not calendar.season.harvested.is_empty() { <Harvest/> }
+  if not shown_year.season.harvested.is_empty() { <Harvest/> }
   <TreeCount/>
 }
 
@@ -37,34 +37,34 @@ view CocoaShade(mean: Int) {
         <li>
           <strong>
             <VerdictIcon verdict={verdict}/>
-            "{count_with(verdict, calendar.season.shade, calendar.target).with_commas()}"
+            "{count_with(verdict, shown_year.season.shade, shown_year.target).with_commas()}"
           </strong>
           <small>{verdict.label}</small>
         </li>
       }
     </ul>
     <p class="muted" id="average">
-      "{document.cocoa.size.with_noun("cocoa tree")}, averaging {mean}% after removals."
+      "{open_plan.cocoa.size.with_noun("cocoa tree")}, averaging {mean}% after removals."
     </p>
   </section>
 }
 
 view Removals() {
-  season = calendar.season
-  before = count_with(:too_much, season.shade_before, calendar.target)
-  after = count_with(:too_much, season.shade, calendar.target)
+  season = shown_year.season
+  before = count_with(:too_much, season.shade_before, shown_year.target)
+  after = count_with(:too_much, season.shade, shown_year.target)
 
   <section>
     <h3>"Proposed removals"</h3>
     <p id="proposal">{proposal(season.removed.size, before, after)}</p>
     <Tags trees={season.removed}/>
-    if calendar.year == 1 { <EarlyCuts/> }
+    if shown_year.year == 1 { <EarlyCuts/> }
     <Legend/>
   </section>
 }
 
 view Harvest() {
-  trees = calendar.season.harvested
+  trees = shown_year.season.harvested
 
   <section id="harvest">
     <h3>"Harvest"</h3>
@@ -75,7 +75,7 @@ view Harvest() {
 
 view Tags(trees: List<Plant>) {
   <div class="tags">
-    for cut in tagged(trees, document.tags) key cut.tree.spot {
+    for cut in tagged(trees, open_plan.tags) key cut.tree.spot {
       <button class="plain tag" on.click={editor.select(cut.tree.spot)}>{cut.tag}</button>
     }
   </div>
@@ -97,9 +97,9 @@ fn proposal(removals: Int, before: Int, after: Int) -> Text {
 }
 
 view TreeCount() {
-  live at_first = document.plot.shade_trees()
+  live at_first = open_plan.plot.shade_trees()
   live rows = Species.all
-    .map(species => census(@at_first, document.seasons, calendar.year, species))
+    .map(species => census(@at_first, open_plan.seasons, shown_year.year, species))
     .filter(row => row.old_trees + row.planted > 0)
   live columns = [
     column("species", "Tree", sortable: false),

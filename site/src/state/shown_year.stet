@@ -1,13 +1,13 @@
 // The year that's on show.
 import ../rules/shade { Canopy, Year, last_year }
-import ./document
+import ./open_plan
 
 // By year 5 the crowns have spread and thinning has begun, so there's something to see.
 pub var year: Year = 5
 
-pub live season = document.seasons[@year - 1]
-pub live canopy = Canopy(document.plan.crowns, @year)
-pub live target = document.plan.targets.in_year(@year)
+pub live season = open_plan.seasons[@year - 1]
+pub live canopy = Canopy(open_plan.plan.crowns, @year)
+pub live target = open_plan.plan.targets.in_year(@year)
 
 pub fn show(chosen: Year) {
   play.stop()

@@ -1,19 +1,19 @@
 // The middle of the planner: the plot, from above or from the side, over its timeline.
-import ../state/document
 import ../state/editor
+import ../state/open_plan
 import ./map_overlay { Hint }
 import ./marks { map_caption }
 import ./plot_map { PlotMap }
 import ./side_view { SideView }
 import ./timeline { Timeline }
 
-pub view Stage() {
-  <section class="stage" aria-label="The plot">
+pub view Workspace() {
+  <section class="workspace" aria-label="The plot">
     <header>
       if editor.is_side_on {
         <p class="hint">
           "Seen from the south. Heights are only a sketch."
-          if document.plot.has_old_trees() { " Old trees have dark trunks and outlines." }
+          if open_plan.plot.has_old_trees() { " Old trees have dark trunks and outlines." }
         </p>
       } else {
         <Hint/>
