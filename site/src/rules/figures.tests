@@ -19,3 +19,15 @@ test "a second decimal digit is taken just if it's zero, and a third never is" (
   expect (tenths_in("{text}{second}") is none) == (second != 0)
   expect tenths_in("{text}{second}0") is none
 }
+
+test "each figure's range is put in words" {
+  expect side.rule == "A side is from 10 to 100 m, in tenths."
+  expect spacing.rule == "A spacing is from 1 to 50 m, in tenths."
+  expect width.rule == "A crown's width is from 1 to 40 m, in tenths."
+  expect years.rule == "The years to grow are a whole number from 1 to 60."
+  expect density.rule == "A crown's shade is a whole number from 1 to 99 percent."
+  expect spares.rule == "The spares are a whole number from 0 to 100 percent."
+  expect harvest_year.rule
+    == "A harvest year is a whole number from 2 to 20. Leave it empty for no harvest."
+  expect harvest_year_tip == "A year from 2 to 20. Leave it empty for no harvest."
+}

@@ -3,7 +3,7 @@ import ./ground { Meters, Spot }
 import ./plot { OldTree, Plant, Plot }
 import ./species { Plantable, ShadeSpecies }
 
-pub type Spacing = Meters where 1.0 <= it <= 50.0, "Enter a spacing from 1 to 50 m."
+pub type Spacing = Meters where 1.0 <= it <= 50.0
 
 pub table usual_spacing(species: Plantable) -> Spacing {
   :cocoa or :banana => 3.0

@@ -4,7 +4,7 @@ import ./plot { Plant, count_of }
 import ./species { Species }
 
 // Spares replace the plants that die in their first year.
-pub type SparePercent = Int where 0 <= it <= 100, "Enter from 0 to 100 percent."
+pub type SparePercent = Int where 0 <= it <= 100
 
 pub data OrderLine { species: Species, staked: Int, spares: Int, total: Int }
 pub OrderLine is fields.Fields

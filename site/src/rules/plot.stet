@@ -12,8 +12,7 @@ pub type Side = Int where 100 <= it <= longest_side
 
 pub type TagNumber = Int where it >= 1
 
-pub type HarvestYear = Int
-  where 2 <= it <= last_year, "Enter a year from 2 to 20, or leave it empty."
+pub type HarvestYear = Int where 2 <= it <= last_year
 
 // A tree that's already standing, as it is today. Only an Other tree goes by its own `density` and
 // `name`, and the rest by their species'.

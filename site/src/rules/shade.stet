@@ -13,9 +13,9 @@ pub const last_year = 20
 pub type Year = Int where 1 <= it <= last_year
 pub type Percent = Int where 0 <= it <= 100
 
-pub type CrownWidth = Meters where 1.0 <= it <= 40.0, "Enter a width from 1 to 40 m."
-pub type GrowingYears = Int where 1 <= it <= 60, "Enter from 1 to 60 years."
-pub type Density = Int where 1 <= it <= 99, "Enter from 1 to 99 percent."
+pub type CrownWidth = Meters where 1.0 <= it <= 40.0
+pub type GrowingYears = Int where 1 <= it <= 60
+pub type Density = Int where 1 <= it <= 99
 
 // A crown widens evenly, to `width` after `years`. `density` is the shade beside its trunk.
 pub data Crown { width: CrownWidth, years: GrowingYears, density: Density }

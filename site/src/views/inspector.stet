@@ -147,7 +147,7 @@ view HarvestField(tree: Plant) {
     <FigureField
       figure={figures.harvest_year}
       placeholder="Optional"
-      data-tip="A year from 2 to 20. Leave it empty for no harvest."
+      data-tip={figures.harvest_year_tip}
       text={if tree.harvest_year is some(year) { "{year}" } else { "" }}
       on.enter={planting.set_harvest_year(tree.spot, value)}
     />
