@@ -3,7 +3,8 @@ import test_tabs { BrowserTab, css, wait }
 import ./rules/example { example_plan }
 import ./rules/ground { Spot }
 import ./rules/plan { Plan }
-import ./rules/plot { Plant, Plot }
+import ./rules/plant { Plant }
+import ./rules/plot { Plot }
 import ./testing/driving {
   Hand, Pixel, choose, click_map, enter, middle_of, open_with, place_of, saved_plan, saved_spots,
   store_plan, visit_with,

@@ -3,7 +3,7 @@ import json
 import test_tabs { BrowserTab, css, open_tab, wait }
 import ./rules/example { example_plan }
 import ./rules/ground { Spot }
-import ./rules/plot { Plant }
+import ./rules/plant { Plant }
 import ./testing/driving {
   choose, click_map, drag, enter, open_file, open_with, saved_plan, store_plan,
 }

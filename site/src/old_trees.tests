@@ -1,7 +1,7 @@
 // Trees that are already standing, from the map to the sheets.
 import test_tabs { BrowserTab, css, in_row, open_tab, wait }
 import ./rules/example { example_plan }
-import ./rules/plot { OldTree }
+import ./rules/plant { OldTree }
 import ./rules/shade { CrownWidth }
 import ./rules/species { Species }
 import ./testing/driving {

@@ -2,7 +2,7 @@
 // on.
 import test_tabs { BrowserTab, css, wait }
 import ./rules/example { example_plan }
-import ./rules/plot { OldTree, Plant }
+import ./rules/plant { OldTree, Plant }
 import ./testing/driving { Hand, click_map, open_with, place_of, saved_plan, visit_with }
 import ./testing/plans {
   at, busy_plan, old_mahogany_plan, old_tree, small_plan, timber_plan, with_harvest,

@@ -4,7 +4,8 @@ import fields
 import ./forecast { forecast, gone_in, harvests_are_the_growers }
 import ./ground { Spot }
 import ./plan { Plan }
-import ./plot { Plant, Plot }
+import ./plant { Plant }
+import ./plot { Plot }
 import ./shade { Year }
 import ./staking { StakeLine, give_just, in_tag_order, lines_lead_to_no_other, lines_to, tag_on }
 import ./thinning { Season }

@@ -3,7 +3,8 @@ import unicode
 import ./ground { Meters, in_meters }
 import ./layout { Spacing }
 import ./order { SparePercent }
-import ./plot { HarvestYear, Side }
+import ./plant { HarvestYear }
+import ./plot { Side }
 import ./shade { CrownWidth, Density, GrowingYears }
 
 // `rule` says what `read` takes. Its limits are found by asking the figure's type as the page is

@@ -1,6 +1,6 @@
 // The plot through its twenty years, with each year's harvest and proposed removals carried out.
 import ./plan { Plan }
-import ./plot { Plant }
+import ./plant { Plant }
 import ./shade { Canopy, Year, last_year }
 import ./stand { Stand }
 import ./thinning { Season, protects_cocoa, thin }

@@ -8,7 +8,8 @@ import ../testing/plans {
 import ./example { example_plan }
 import ./ground { Meters, Spot }
 import ./outlook { early_cuts, status_in }
-import ./plot { OldTree, Plot }
+import ./plant { OldTree }
+import ./plot { Plot }
 import ./shade { Crown, Crowns, shade_under }
 import ./species { Plantable, Species, plantable }
 import ./tally { census }

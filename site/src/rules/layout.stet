@@ -1,6 +1,7 @@
 // Where the plants of a row or a grid go, and what gives way to an old tree.
 import ./ground { Meters, Spot }
-import ./plot { OldTree, Plant, Plot }
+import ./plant { OldTree, Plant }
+import ./plot { Plot }
 import ./species { Plantable, ShadeSpecies }
 
 pub type Spacing = Meters where 1.0 <= it <= 50.0

@@ -1,6 +1,6 @@
 // What to ask the nursery for.
 import fields
-import ./plot { Plant, count_of }
+import ./plant { Plant, count_of }
 import ./species { Species }
 
 // Spares replace the plants that die in their first year.

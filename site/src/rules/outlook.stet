@@ -1,6 +1,6 @@
 // What the plan has in store for one shade tree, and why.
 import ./plan { Plan }
-import ./plot { Plant }
+import ./plant { Plant }
 import ./shade { Year, last_year }
 import ./stand { Stand }
 import ./thinning { Season }

@@ -1,7 +1,7 @@
 // The plot, and what's staked out on it.
 import json { Json }
 import ./ground { Area, Spot, longest_side }
-import ./shade { CrownWidth, Density, last_year }
+import ./plant { HarvestYear, OldTree, Plant, TagNumber, count_of }
 import ./species { Plantable, Species }
 import ./staking { draft_numbers, tag_on }
 
@@ -9,46 +9,6 @@ import ./staking { draft_numbers, tag_on }
 pub const least_gap = 10
 
 pub type Side = Int where 100 <= it <= longest_side
-
-pub type TagNumber = Int where it >= 1
-
-pub type HarvestYear = Int where 2 <= it <= last_year
-
-// A tree that's already standing, as it is today. Only an Other tree goes by its own `density` and
-// `name`, and the rest by their species'.
-pub data OldTree { width: CrownWidth, density: Density = 50, name: Text = "" }
-
-// No two plants share a spot, so the spot says which plant is meant. `number` is the one on its
-// tag, and is none in a draft, whose tags are counted afresh from the northwest corner. `today` is
-// none for a plant that's only planned. A tree is felled at the start of its `harvest_year`, so a
-// kept one has none.
-pub data Plant {
-  spot: Spot,
-  species: Species,
-  is_kept: Bool = false,
-  number: TagNumber? = none,
-  today: OldTree? = none,
-  harvest_year: HarvestYear? = none,
-}
-  where (if today is none { species != :other } else { species != :cocoa })
-    and (harvest_year is none or species.role == :timber and not is_kept)
-
-pub fn Plant.is_cocoa(self) -> Bool { @species == :cocoa }
-
-pub fn Plant.is_old(self) -> Bool { @today is not none }
-
-pub fn Plant.is_harvested_by(self, year: Int) -> Bool {
-  @harvest_year is some(harvest) and harvest <= year
-}
-
-// Its species, or the name that an Other tree has been given.
-pub fn Plant.label(self) -> Text {
-  if @species == :other and @today is some(today) and not today.name.is_blank() {
-    return today.name
-  }
-
-  @species.label
-}
 
 fn are_apart(a: Spot, b: Spot) -> Bool { a.squared_distance(b) >= least_gap * least_gap }
 
@@ -61,9 +21,9 @@ pub data Issued { highest: Map<Species, Size> }
 
 pub fn Issued.get(self, species: Species) -> Size { @highest.get(species) else 0 }
 
-fn Plant.is_numbered_by(self, issued: Issued?) -> Bool {
-  number = @number else return issued is none
-  issued is some(so_far) and number <= so_far.get(@species)
+fn is_numbered_by(plant: Plant, issued: Issued?) -> Bool {
+  number = plant.number else return issued is none
+  issued is some(so_far) and number <= so_far.get(plant.species)
 }
 
 // `width` runs from west to east, and `length` from north to south. `issued` is none in a draft.
@@ -78,7 +38,7 @@ pub type Plot {
   claim every later in 0..@plants.size {
     every earlier in 0..later { are_apart(@plants[earlier].spot, @plants[later].spot) }
   }
-  claim every plant in @plants { plant.is_numbered_by(@issued) }
+  claim every plant in @plants { is_numbered_by(plant, @issued) }
   // allow(slow-guard): as above.
   claim @issued is none or every later in 0..@plants.size {
     every earlier in 0..later { not share_a_tag(@plants[earlier], @plants[later]) }
@@ -131,10 +91,6 @@ pub spec fn Plot.has_fixed_tags_of(self, earlier: Plot) -> Bool {
   }
 }
 
-spec fn Plant.is_in_place_of(self, other: Plant) -> Bool {
-  @spot == other.spot and @species == other.species
-}
-
 spec fn Plot.has_size_of(self, other: Plot) -> Bool {
   @width == other.width and @length == other.length
 }
@@ -168,10 +124,6 @@ pub fn Plot.kept_trees_missing_from(self, other: Plot) -> List<Plant> {
   claim if result.is_empty() { other.has_all_kept_trees_of(self) }
 
   @plants.filter(plant => plant.is_kept and not other.plants.has(plant))
-}
-
-pub fn count_of(plants: [Plant], species: Species) -> Int {
-  plants.count(plant => plant.species == species)
 }
 
 pub fn Plot.plant_at(self, spot: Spot) -> Plant? {

@@ -4,7 +4,7 @@
 // quarters together. So a crown's effect is counted as cover, which does add up. Cover is optical
 // depth in thousandths: the light that gets through is e^(-cover / 1000).
 import ./ground { Meters, Spot }
-import ./plot { OldTree, Plant }
+import ./plant { OldTree, Plant }
 import ./species { Species }
 
 pub const last_year = 20

@@ -1,8 +1,9 @@
 // How the plants are tagged and measured out in the field.
 import fields
 import ./ground { Spot }
+import ./plant { Plant }
 import ./runs { Run, measured, runs, unbroken_runs }
-import ./plot { Plant, Plot }
+import ./plot { Plot }
 import ./species { Species }
 
 // From north to south, and along each line from west to east.

@@ -2,7 +2,7 @@ import random
 import ../testing/plans { at, old_tree }
 import ./ground { Area, Meters }
 import ./layout { fill, place_old_tree, row }
-import ./plot { OldTree }
+import ./plant { OldTree }
 import ./species { Plantable, ShadeSpecies, plantable }
 
 test "lines and tags follow the walk, whatever order things were planted in" {

@@ -1,6 +1,6 @@
 // The trees that are standing, and the cover that they'd give each cocoa tree in each year.
 import ./ground { Spot }
-import ./plot { Plant }
+import ./plant { Plant }
 import ./shade { Canopy, Crowns, Percent, Year, last_year, no_crown_shrinks, shade_of, shade_under }
 import ./targets { Targets }
 

@@ -2,7 +2,7 @@
 import fields
 import ./forecast { forecast, gone_in }
 import ./plan { Plan }
-import ./plot { Plant, count_of }
+import ./plant { Plant, count_of }
 import ./shade { Percent, Year }
 import ./species { Species }
 import ./targets { Target, Verdict }

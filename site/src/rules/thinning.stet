@@ -1,5 +1,5 @@
 // Which trees to remove in one year.
-import ./plot { Plant }
+import ./plant { Plant }
 import ./shade { Percent, Year, last_year }
 import ./stand { Conditions, Stand, fewer_trees_free_none }
 

@@ -2,7 +2,7 @@
 // only at the release, so an interrupted gesture leaves it as it was.
 import ../rules/ground { Area, Offset, Spot }
 import ../rules/layout { row }
-import ../rules/plot { Plant }
+import ../rules/plant { Plant }
 import ../rules/species { Plantable, ShadeSpecies }
 import ./open_plan
 import ./planting

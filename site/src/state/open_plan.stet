@@ -5,7 +5,8 @@ import widgets/toasts
 import ../rules/example { example_plan }
 import ../rules/forecast { forecast }
 import ../rules/plan { Plan }
-import ../rules/plot { Plant, Plot }
+import ../rules/plant { Plant }
+import ../rules/plot { Plot }
 import ../rules/staking
 
 var history = undo.History<Plan>.new(max_steps: 200)

@@ -6,7 +6,8 @@ import ../rules/figures
 import ../rules/ground { Area, Spot }
 import ../rules/layout { Spacing, usual_spacing }
 import ../rules/outlook { early_cuts }
-import ../rules/plot { HarvestYear, OldTree, Plant, Plot, Side }
+import ../rules/plant { HarvestYear, OldTree, Plant }
+import ../rules/plot { Plot, Side }
 import ../rules/species { Plantable, ShadeSpecies }
 import ./open_plan
 

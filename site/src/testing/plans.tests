@@ -1,7 +1,8 @@
 // Plans whose figures have been worked out by hand, and what it takes to write one.
 import ../rules/ground { Spot }
 import ../rules/plan { Plan }
-import ../rules/plot { HarvestYear, OldTree, Plant, Plot }
+import ../rules/plant { HarvestYear, OldTree, Plant }
+import ../rules/plot { Plot }
 import ../rules/shade { CrownWidth }
 import ../rules/species { Species }
 import ../rules/targets { Target, Targets }

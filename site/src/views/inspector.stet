@@ -3,7 +3,7 @@ import icons { Icon }
 import ../rules/figures
 import ../rules/ground { Area, in_meters }
 import ../rules/outlook { Status, removal_year, status_in }
-import ../rules/plot { HarvestYear, OldTree, Plant }
+import ../rules/plant { HarvestYear, OldTree, Plant }
 import ../rules/shade { Year, last_year }
 import ../state/editor
 import ../state/open_plan

@@ -1,6 +1,6 @@
 // The plot from above, in the year that's on show.
 import extra/zoomable { Zoom, Zoomable }
-import ../rules/plot { Plant }
+import ../rules/plant { Plant }
 import ../rules/staking { in_tag_order }
 import ../state/editor
 import ../state/open_plan

@@ -4,7 +4,8 @@ import ../rules/forecast { forecast }
 import ../rules/ground { in_meters }
 import ../rules/layout { fill, row }
 import ../rules/plan { Plan }
-import ../rules/plot { OldTree, Plant, Plot }
+import ../rules/plant { OldTree, Plant }
+import ../rules/plot { Plot }
 import ../rules/staking { StakeLine, in_tag_order, lines_to, stake_lines, tags }
 import ../testing/driving { enter, open_with }
 import ../testing/plans { at, busy_plan, old_banana_plan, old_tree, small_plan }

@@ -1,5 +1,5 @@
 import test_tabs { css, in_row, wait }
-import ../rules/plot { Plant }
+import ../rules/plant { Plant }
 import ../rules/shade { Crown }
 import ../testing/driving { enter, open_with, saved_plan, saved_spots, store_plan }
 import ../testing/plans { at, small_plan }

@@ -1,5 +1,5 @@
 // Every stake and old tree, drawn for paper. Shapes and tags tell the species apart without color.
-import ../rules/plot { Plant }
+import ../rules/plant { Plant }
 import ../state/open_plan
 import ./frame { Frame }
 import ./marks { Rulers, map_caption }

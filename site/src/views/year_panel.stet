@@ -2,7 +2,7 @@
 // are left.
 import extra/data_table { column }
 import ../rules/cutting { tagged }
-import ../rules/plot { Plant }
+import ../rules/plant { Plant }
 import ../rules/species { Species }
 import ../rules/tally { average, census, count_with }
 import ../rules/targets { Verdict }
