@@ -1,29 +1,14 @@
 // The lists that a grower cuts by: the trees that are already standing, those to remove or
 // harvest in each year, and those never to remove.
-import fields
 import ./forecast { forecast, gone_in, harvests_are_the_growers }
 import ./ground { Spot }
 import ./plan { Plan }
 import ./plant { Plant }
 import ./plot { Plot }
 import ./shade { Year }
-import ./staking { StakeLine, give_just, in_tag_order, lines_lead_to_no_other, lines_to, tag_on }
+import ./staking { StakeLine, give_just, lines_lead_to_no_other, lines_to }
+import ./tags { Tagged, lists, tag_on, tagged }
 import ./thinning { Season }
-
-pub data Tagged { tree: Plant, tag: Text }
-pub Tagged is fields.Fields
-
-// Whether `list` has just these trees, each once and with its tag.
-spec fn lists(list: [Tagged], trees: [Plant], tag_at: Map<Spot, Text>) -> Bool {
-  is_permutation(list.map(item => item.tree), trees)
-    and every item in list { tag_at.get(item.tree.spot) == item.tag }
-}
-
-pub fn tagged(trees: [Plant], tag_at: Map<Spot, Text>) -> List<Tagged> {
-  claim lists(result, trees, tag_at)
-
-  in_tag_order(trees).map(tree => Tagged { tree, tag: tag_at[tree.spot] })
-}
 
 pub fn kept_trees(plot: Plot, tag_at: Map<Spot, Text>) -> List<Tagged> {
   claim lists(
@@ -40,8 +25,6 @@ pub fn old_trees(plot: Plot, tag_at: Map<Spot, Text>) -> List<Tagged> {
 
   tagged(plot.plants.filter(plant => plant.is_old()), tag_at)
 }
-
-pub fn tag_list(list: [Tagged]) -> Text { list.map(item => item.tag).join(", ") }
 
 // One year's cutting, and how many shade trees it leaves. An old tree has no stake to be found by,
 // so the lines give each tree's place as well as its tag. `lines` and `removed` are the proposals.
@@ -95,7 +78,7 @@ pub fn removal_calendar(plot: Plot, seasons: [Season]) -> List<Visit> {
 pub proof fn calendar_names_no_wrong_tree(plan: Plan, found: Plant, visit: Visit, line: StakeLine) {
   require plan.plot.plants.has(found)
     and visit.lines.has(line)
-    and (line.has_tag(tag_on(plan.plot, found)) or line.has_mark_for(found))
+    and (line.has_tag(tag_on(plan.plot.plants, found)) or line.has_mark_for(found))
   claim if forecast(plan) returns seasons {
     if removal_calendar(plan.plot, seasons) returns visits and visits.has(visit) {
       seasons[visit.year - 1].removed.has(found)
@@ -138,7 +121,7 @@ pub proof fn calendar_harvests_no_wrong_tree(
 ) {
   require plan.plot.plants.has(found)
     and visit.harvest_lines.has(line)
-    and (line.has_tag(tag_on(plan.plot, found)) or line.has_mark_for(found))
+    and (line.has_tag(tag_on(plan.plot.plants, found)) or line.has_mark_for(found))
   claim if forecast(plan) returns seasons {
     if removal_calendar(plan.plot, seasons) returns visits and visits.has(visit) {
       found.harvest_year == visit.year

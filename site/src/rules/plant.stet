@@ -50,3 +50,16 @@ pub spec fn Plant.is_in_place_of(self, other: Plant) -> Bool {
 pub fn count_of(plants: [Plant], species: Species) -> Int {
   plants.count(plant => plant.species == species)
 }
+
+// From north to south, and along each line from west to east.
+pub spec fn comes_before(a: Spot, b: Spot) -> Bool { a.y < b.y or a.y == b.y and a.x < b.x }
+
+pub spec fn is_a_walk(plants: [Plant]) -> Bool {
+  every i in 0..plants.size {
+    every j in 0..i { comes_before(plants[j].spot, plants[i].spot) }
+  }
+}
+
+pub fn in_walking_order(plants: [Plant]) -> List<Plant> {
+  plants.sorted_by(plant => (plant.spot.y, plant.spot.x))
+}

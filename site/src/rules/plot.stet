@@ -3,7 +3,7 @@ import json { Json }
 import ./ground { Area, Spot, longest_side }
 import ./plant { HarvestYear, OldTree, Plant, TagNumber, count_of }
 import ./species { Plantable, Species }
-import ./staking { draft_numbers, tag_on }
+import ./tags { Issued, draft_numbers, is_numbered_by, share_a_tag, tag_on, tags_by_spot }
 
 // Two planting holes need a meter between them.
 pub const least_gap = 10
@@ -11,20 +11,6 @@ pub const least_gap = 10
 pub type Side = Int where 100 <= it <= longest_side
 
 fn are_apart(a: Spot, b: Spot) -> Bool { a.squared_distance(b) >= least_gap * least_gap }
-
-fn share_a_tag(a: Plant, b: Plant) -> Bool {
-  a.species == b.species and a.number is not none and a.number == b.number
-}
-
-// The highest number that each species has had since the tags were fixed.
-pub data Issued { highest: Map<Species, Size> }
-
-pub fn Issued.get(self, species: Species) -> Size { @highest.get(species) else 0 }
-
-fn is_numbered_by(plant: Plant, issued: Issued?) -> Bool {
-  number = plant.number else return issued is none
-  issued is some(so_far) and number <= so_far.get(plant.species)
-}
 
 // `width` runs from west to east, and `length` from north to south. `issued` is none in a draft.
 pub type Plot {
@@ -148,6 +134,14 @@ pub fn Plot.has_room_for_old_tree(self, spot: Spot) -> Bool {
 
 pub fn Plot.has_fixed_tags(self) -> Bool { @issued is not none }
 
+pub fn Plot.tags(self) -> Map<Spot, Text> {
+  claim every plant in @plants {
+    result.get(plant.spot) is some(text) and text == tag_on(@plants, plant)
+  }
+
+  tags_by_spot(@plants)
+}
+
 // Gives the plant its species' next number, if the tags are fixed. Returns false if there's no room
 // for it.
 pub fn Plot.add(edit self, plant: Plant) -> ignorable Bool {
@@ -165,12 +159,7 @@ pub fn Plot.add(edit self, plant: Plant) -> ignorable Bool {
 
   if not @has_room(plant.spot) { return false }
   var number: TagNumber? = none
-  if edit @issued is some(issued) {
-    next = issued.get(plant.species) + 1
-    issued.highest[plant.species] = next
-    number = next
-  }
-
+  if edit @issued is some(issued) { number = issued.issue(plant.species) }
   @plants.push(Plant { ..plant, number })
   true
 }
@@ -314,11 +303,11 @@ pub fn Plot.resize(edit self, width: Side, length: Side) {
 // Each plant keeps the tag that it has now.
 pub fn Plot.fix_tags(edit self) {
   claim @has_fixed_tags() and @has_layout_of(old self)
-  claim every i, plant in old @plants { tag_on(self, @plants[i]) == tag_on(old self, plant) }
+  claim every i, plant in old @plants { tag_on(@plants, @plants[i]) == tag_on(old @plants, plant) }
 
   if @has_fixed_tags() { return }
-  number_at = draft_numbers(self)
-  issued = Issued { highest: Map.of(Species.all, species => (species, count_of(@plants, species))) }
+  number_at = draft_numbers(@plants)
+  issued = Issued(@plants)
   prove every plant in @plants { number_at[plant.spot] <= count_of(@plants, plant.species) }
   prove every species: Species { issued.get(species) == count_of(@plants, species) }
   @plants = @plants.map(plant => Plant { ..plant, number: number_at[plant.spot] })
@@ -349,4 +338,10 @@ pub proof fn plants_are_a_meter_apart(plot: Plot, i: Size, j: Size) {
 
   spec (a, b) = (plot.plants[i].spot, plot.plants[j].spot)
   claim (a.x - b.x) * (a.x - b.x) + (a.y - b.y) * (a.y - b.y) >= 100
+}
+
+// No tag can send someone to the wrong plant.
+pub proof fn tags_are_unique(plot: Plot, a: Plant, b: Plant) {
+  require plot.plants.has(a) and plot.plants.has(b)
+  claim if tag_on(plot.plants, a) == tag_on(plot.plants, b) { a == b }
 }

@@ -1,95 +1,11 @@
-// How the plants are tagged and measured out in the field.
+// How the plants are measured out in the field.
 import fields
 import ./ground { Spot }
-import ./plant { Plant }
+import ./plant { Plant, in_walking_order, is_a_walk }
 import ./runs { Run, measured, runs, unbroken_runs }
 import ./plot { Plot }
 import ./species { Species }
-
-// From north to south, and along each line from west to east.
-spec fn comes_before(a: Spot, b: Spot) -> Bool { a.y < b.y or a.y == b.y and a.x < b.x }
-
-// A plant's number in a draft, such as 12 for the twelfth banana on the walk.
-spec fn number_among(plants: [Plant], plant: Plant) -> Int {
-  1 + plants.count(other => other.species == plant.species and comes_before(other.spot, plant.spot))
-}
-
-// What claims mean by a plant's number, and by its tag, such as "B12".
-spec fn number_on(plot: Plot, plant: Plant) -> Int {
-  plant.number else number_among(plot.plants, plant)
-}
-
-pub spec fn tag_on(plot: Plot, plant: Plant) -> [u8] {
-  plant.species.letter.bytes + signed_decimal(number_on(plot, plant))
-}
-
-// No tag can send someone to the wrong plant.
-pub proof fn tags_are_unique(plot: Plot, a: Plant, b: Plant) {
-  require plot.plants.has(a) and plot.plants.has(b)
-  claim if tag_on(plot, a) == tag_on(plot, b) { a == b }
-}
-
-pub fn in_walking_order(plants: [Plant]) -> List<Plant> {
-  plants.sorted_by(plant => (plant.spot.y, plant.spot.x))
-}
-
-pub fn in_tag_order(plants: [Plant]) -> List<Plant> {
-  claim is_permutation(result, plants)
-
-  in_walking_order(plants).sorted_by(plant => (Int(plant.species), plant.number else 0))
-}
-
-fn numbers(plot: Plot) -> Map<Spot, Int> {
-  claim every plant in plot.plants { result.get(plant.spot) == number_on(plot, plant) }
-
-  counted = draft_numbers(plot)
-  Map.of(plot.plants, plant => (plant.spot, plant.number else counted[plant.spot]))
-}
-
-pub fn draft_numbers(plot: Plot) -> Map<Spot, Int> {
-  claim every plant in plot.plants { result.get(plant.spot) == number_among(plot.plants, plant) }
-
-  var by_spot = Map<Spot, Int>(), counts = Map<Species, Int>()
-  walk = in_walking_order(plot.plants)
-  for done, plant in walk {
-    invariant every species: Species {
-      (counts.get(species) else 0) == walk[..done].count(it => it.species == species)
-    }
-
-    invariant every i in 0..done { by_spot.get(walk[i].spot) == number_among(walk, walk[i]) }
-
-    proof number_is_place_on_walk(walk, done)
-
-    edit count = counts.get_or_insert(plant.species, 0)
-    count += 1
-    by_spot[plant.spot] = count
-  }
-
-  by_spot
-}
-
-spec fn is_a_walk(plants: [Plant]) -> Bool {
-  every i in 0..plants.size {
-    every j in 0..i { comes_before(plants[j].spot, plants[i].spot) }
-  }
-}
-
-proof fn number_is_place_on_walk(walk: [Plant], i: Int) {
-  require is_a_walk(walk) and 0 <= i < walk.size
-  claim number_among(walk, walk[i]) == 1 + walk[..i].count(it => it.species == walk[i].species)
-}
-
-fn tag(species: Species, number: Int) -> Text { "{species.letter}{number}" }
-
-// What's written on each stake.
-pub fn tags(plot: Plot) -> Map<Spot, Text> {
-  claim every plant in plot.plants {
-    result.get(plant.spot) is some(text) and text == tag_on(plot, plant)
-  }
-
-  number_at = numbers(plot)
-  Map.of(plot.plants, plant => (plant.spot, tag(plant.species, number_at[plant.spot])))
-}
+import ./tags { number_on, numbers_by_spot, tag, tag_on }
 
 // One species' `count` plants along a tape that's stretched from west to east, `south` of the north
 // edge. `runs` gives their places, and `numbers` their tags' numbers, in the same order.
@@ -129,7 +45,7 @@ spec fn StakeLine.is_true_to(self, plot: Plot, chosen: [Plant]) -> Bool {
           and plant.spot.x == x
           and plant.spot.y == @south
           and plant.species == @species
-          and number_on(plot, plant) == given[i]
+          and number_on(plot.plants, plant) == given[i]
       }
     }
 }
@@ -161,11 +77,13 @@ pub proof fn lines_lead_to_no_other(
 ) {
   require give_just(lines, plot, chosen) and lines.has(line) and plot.plants.has(found)
   claim if line.has_mark_for(found) { chosen.has(found) }
-  claim if line.has_tag(tag_on(plot, found)) { chosen.has(found) }
+  claim if line.has_tag(tag_on(plot.plants, found)) { chosen.has(found) }
 
   prove line.is_true_to(plot, chosen)
 
-  prove every plant in plot.plants { tag_on(plot, plant) != tag_on(plot, found) or plant == found }
+  prove every plant in plot.plants {
+    tag_on(plot.plants, plant) != tag_on(plot.plants, found) or plant == found
+  }
 }
 
 pub fn stake_lines(plot: Plot) -> List<StakeLine> {
@@ -183,7 +101,7 @@ pub fn stake_lines(plot: Plot) -> List<StakeLine> {
 pub fn lines_to(plot: Plot, chosen: [Plant]) -> List<StakeLine> {
   claim give_just(result, plot, chosen)
 
-  (number_at, wanted) = (numbers(plot), Set.of(chosen))
+  (number_at, wanted) = (numbers_by_spot(plot.plants), Set.of(chosen))
   walk = in_walking_order(plot.plants.filter(plant => wanted.has(plant)))
   prove is_a_walk(walk)
   groups = walk.group_by(plant => (plant.spot.y, plant.species))
@@ -218,7 +136,7 @@ fn stake_line(
       and chosen.has(plant)
       and plant.spot.y == plants[0].spot.y
       and plant.species == plants[0].species
-      and number_at.get(plant.spot) == number_on(plot, plant)
+      and number_at.get(plant.spot) == number_on(plot.plants, plant)
   }
 
   claim result.is_true_to(plot, chosen) and every plant in plants { result.has_mark_for(plant) }

@@ -7,7 +7,6 @@ import ../rules/forecast { forecast }
 import ../rules/plan { Plan }
 import ../rules/plant { Plant }
 import ../rules/plot { Plot }
-import ../rules/staking
 
 var history = undo.History<Plan>.new(max_steps: 200)
 
@@ -20,7 +19,7 @@ pub live plan = @saved.value
 pub live plot = @plan.plot
 pub live cocoa = @plot.cocoa()
 pub live seasons = forecast(@plan)
-pub live tags = staking.tags(@plot)
+pub live tags = @plot.tags()
 
 task report_damage {
   run while @saved.is_unreadable

@@ -1,7 +1,6 @@
 // Changes to what's planted. Each tells the person about anything that it couldn't do.
 import widgets/dialog
 import widgets/toasts
-import ../rules/cutting { Tagged, tag_list, tagged }
 import ../rules/figures
 import ../rules/ground { Area, Spot }
 import ../rules/layout { Spacing, usual_spacing }
@@ -9,6 +8,7 @@ import ../rules/outlook { early_cuts }
 import ../rules/plant { HarvestYear, OldTree, Plant }
 import ../rules/plot { Plot, Side }
 import ../rules/species { Plantable, ShadeSpecies }
+import ../rules/tags { Tagged, tag_list, tagged }
 import ./open_plan
 
 const room_rule = "Each plant needs 1 m to itself."

@@ -1,7 +1,7 @@
 // The plot from above, in the year that's on show.
 import extra/zoomable { Zoom, Zoomable }
 import ../rules/plant { Plant }
-import ../rules/staking { in_tag_order }
+import ../rules/tags { in_tag_order }
 import ../state/editor
 import ../state/open_plan
 import ../state/shown_year

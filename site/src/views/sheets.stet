@@ -1,9 +1,10 @@
 // What's printed: the staking plan, the nursery order and the removal calendar.
-import ../rules/cutting { Visit, kept_trees, removal_calendar, tag_list }
+import ../rules/cutting { Visit, kept_trees, removal_calendar }
 import ../rules/figures
 import ../rules/ground { in_meters }
 import ../rules/order { nursery_order }
 import ../rules/staking { stake_lines }
+import ../rules/tags { tag_list }
 import ../rules/targets { Stage }
 import ../state/open_plan
 import ../state/tagging

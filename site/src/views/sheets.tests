@@ -6,7 +6,8 @@ import ../rules/layout { fill, row }
 import ../rules/plan { Plan }
 import ../rules/plant { OldTree, Plant }
 import ../rules/plot { Plot }
-import ../rules/staking { StakeLine, in_tag_order, lines_to, stake_lines, tags }
+import ../rules/staking { StakeLine, lines_to, stake_lines }
+import ../rules/tags { in_tag_order }
 import ../testing/driving { enter, open_with }
 import ../testing/plans { at, busy_plan, old_banana_plan, old_tree, small_plan }
 import ../testing/reading { calendar_for, listed_tags, planned_counts, rows_in, whole_calendar }
@@ -167,7 +168,7 @@ fn as_row(line: StakeLine) -> Text {
 test "a large plan's longest lists are shown and printed whole" {
   set_time_limit(120s)
   plan = large_plan()
-  (seasons, tag_at, lines) = (forecast(plan), tags(plan.plot), stake_lines(plan.plot))
+  (seasons, tag_at, lines) = (forecast(plan), plan.plot.tags(), stake_lines(plan.plot))
   cuts = seasons.map(season => in_tag_order(season.removed).map(tree => tag_at[tree.spot]))
   expect cuts[19].size > 50 and lines.any(line => line.marks().size > 150)
 

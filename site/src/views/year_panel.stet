@@ -1,9 +1,9 @@
 // How the year on show stands: the cocoa's shade, the trees to remove or harvest, and those that
 // are left.
 import extra/data_table { column }
-import ../rules/cutting { tagged }
 import ../rules/plant { Plant }
 import ../rules/species { Species }
+import ../rules/tags { tagged }
 import ../rules/tally { average, census, count_with }
 import ../rules/targets { Verdict }
 import ../state/editor
