@@ -1,6 +1,6 @@
 // Harvests, from a tree's panel to the sheets.
 import json
-import test_tabs { BrowserTab, css, open_tab, wait }
+import test_tabs { BrowserTab, css, open_tab, role, wait }
 import ./rules/example { example_plan }
 import ./rules/ground { Spot }
 import ./rules/plant { Plant }
@@ -191,6 +191,8 @@ test "the calendar gives a harvest apart from the proposals, and the tree is sti
     "10 m Terminalia 27 m T1 1",
   ]
   expect not tab.is_visible("No removals are proposed.")
+  expect tab.is_visible(role(:table, "Removals in year 6"))
+  expect tab.is_visible(role(:table, "Harvest in year 6"))
   expect rows_in(tab, "#order").has("Terminalia seedlings 2 1 3")
 }
 

@@ -8,7 +8,7 @@ import ./plot { Plot }
 import ./shade { Year }
 import ./staking { StakeLine, give_just, lines_lead_to_no_other, lines_to }
 import ./tags { Tagged, lists, tag_on, tagged }
-import ./thinning { Season }
+import ./thinning { Cause, Season }
 
 pub fn kept_trees(plot: Plot, tag_at: Map<Spot, Text>) -> List<Tagged> {
   claim lists(
@@ -26,25 +26,58 @@ pub fn old_trees(plot: Plot, tag_at: Map<Spot, Text>) -> List<Tagged> {
   tagged(plot.plants.filter(plant => plant.is_old()), tag_at)
 }
 
-// One year's cutting, and how many shade trees it leaves. An old tree has no stake to be found by,
-// so the lines give each tree's place as well as its tag. `lines` and `removed` are the proposals.
-pub data Visit {
-  year: Int,
-  lines: List<StakeLine>,
-  removed: Int,
-  harvest_lines: List<StakeLine>,
-  harvested: Int,
-  standing: Int,
+// The trees that go in one year for one cause. An old tree has no stake to be found by, so the
+// lines give each tree's place as well as its tag.
+pub data Felling { key cause: Cause, lines: List<StakeLine>, count: Int }
+
+// One year's cutting, and how many shade trees it leaves.
+pub data Visit { year: Int, fellings: List<Felling>, standing: Int }
+
+pub fn Visit.has(self, cause: Cause) -> Bool { @fellings.any(felling => felling.cause == cause) }
+
+// Whether there's one felling for each cause that takes any trees, and it gives just those.
+spec fn give_all_that_go(fellings: [Felling], plot: Plot, season: Season) -> Bool {
+  misses_no_cause = every cause: Cause {
+    season.going_for(cause).is_empty() or any felling in fellings { felling.cause == cause }
+  }
+
+  are_true = every felling in fellings {
+    trees = season.going_for(felling.cause)
+    give_just(felling.lines, plot, trees) and felling.count == trees.size and felling.count > 0
+  }
+
+  fellings.all_distinct(felling => felling.cause) and misses_no_cause and are_true
+}
+
+fn fellings_in(plot: Plot, season: Season) -> List<Felling> {
+  claim give_all_that_go(result, plot, season)
+
+  var fellings = List<Felling>()
+  for cause in Cause.all {
+    trees = season.going_for(cause)
+    if trees.is_empty() { continue }
+    fellings.push(Felling { cause, lines: lines_to(plot, trees), count: trees.size })
+  }
+
+  fellings
 }
 
 spec fn Visit.is_true_to(self, plot: Plot, seasons: [Season]) -> Bool {
   1 <= @year <= seasons.size
-    and give_just(@lines, plot, seasons[@year - 1].removed)
-    and @removed == seasons[@year - 1].removed.size
-    and give_just(@harvest_lines, plot, seasons[@year - 1].harvested)
-    and @harvested == seasons[@year - 1].harvested.size
-    and @removed + @harvested > 0
+    and give_all_that_go(@fellings, plot, seasons[@year - 1])
+    and not @fellings.is_empty()
     and @standing == seasons[@year - 1].standing.size
+}
+
+// Whether the line is among those that the visit gives for that cause.
+spec fn Visit.has_line(self, cause: Cause, line: StakeLine) -> Bool {
+  any felling in @fellings { felling.cause == cause and felling.lines.has(line) }
+}
+
+spec fn Visit.has_mark_for(self, cause: Cause, tree: Plant) -> Bool {
+  any felling in @fellings {
+    felling.cause == cause and any line in felling.lines { line.has_mark_for(tree) }
+  }
 }
 
 pub fn removal_calendar(plot: Plot, seasons: [Season]) -> List<Visit> {
@@ -59,25 +92,38 @@ pub fn removal_calendar(plot: Plot, seasons: [Season]) -> List<Visit> {
 
   var visits = List<Visit>()
   for i, season in seasons {
-    if season.removed.is_empty() and season.harvested.is_empty() { continue }
-    visits.push(Visit {
-      year: i + 1,
-      lines: lines_to(plot, season.removed),
-      removed: season.removed.size,
-      harvest_lines: lines_to(plot, season.harvested),
-      harvested: season.harvested.size,
-      standing: season.standing.size,
-    })
+    fellings = fellings_in(plot, season)
+    if fellings.is_empty() { continue }
+    visits.push(Visit { year: i + 1, fellings, standing: season.standing.size })
   }
 
   visits
+}
+
+proof fn visit_leads_to_no_other(
+  visit: Visit,
+  plot: Plot,
+  season: Season,
+  cause: Cause,
+  line: StakeLine,
+  found: Plant,
+) {
+  require give_all_that_go(visit.fellings, plot, season) and visit.has_line(cause, line)
+  require plot.plants.has(found)
+  claim if line.has_tag(tag_on(plot.plants, found)) or line.has_mark_for(found) {
+    season.going_for(cause).has(found)
+  }
+
+  if visit.fellings.first_where(it => it.cause == cause and it.lines.has(line)) is some(felling) {
+    lines_lead_to_no_other(felling.lines, plot, season.going_for(cause), line, found)
+  }
 }
 
 // From the field: whichever plant has a tag or a place among the calendar's proposals was
 // proposed for that year, and is never a kept tree, timber, an Other tree or cocoa.
 pub proof fn calendar_names_no_wrong_tree(plan: Plan, found: Plant, visit: Visit, line: StakeLine) {
   require plan.plot.plants.has(found)
-    and visit.lines.has(line)
+    and visit.has_line(:proposal, line)
     and (line.has_tag(tag_on(plan.plot.plants, found)) or line.has_mark_for(found))
   claim if forecast(plan) returns seasons {
     if removal_calendar(plan.plot, seasons) returns visits and visits.has(visit) {
@@ -89,7 +135,7 @@ pub proof fn calendar_names_no_wrong_tree(plan: Plan, found: Plant, visit: Visit
 
   if forecast(plan) returns seasons {
     if removal_calendar(plan.plot, seasons) returns visits and visits.has(visit) {
-      lines_lead_to_no_other(visit.lines, plan.plot, seasons[visit.year - 1].removed, line, found)
+      visit_leads_to_no_other(visit, plan.plot, seasons[visit.year - 1], :proposal, line, found)
     }
   }
 }
@@ -98,9 +144,7 @@ pub proof fn calendar_names_no_wrong_tree(plan: Plan, found: Plant, visit: Visit
 pub proof fn calendar_misses_no_tree(plan: Plan, tree: Plant, year: Year) {
   claim if forecast(plan) returns seasons and seasons[year - 1].removed.has(tree) {
     if removal_calendar(plan.plot, seasons) returns visits {
-      any visit in visits {
-        visit.year == year and any line in visit.lines { line.has_mark_for(tree) }
-      }
+      any visit in visits { visit.year == year and visit.has_mark_for(:proposal, tree) }
     }
   }
 
@@ -120,7 +164,7 @@ pub proof fn calendar_harvests_no_wrong_tree(
   line: StakeLine,
 ) {
   require plan.plot.plants.has(found)
-    and visit.harvest_lines.has(line)
+    and visit.has_line(:harvest, line)
     and (line.has_tag(tag_on(plan.plot.plants, found)) or line.has_mark_for(found))
   claim if forecast(plan) returns seasons {
     if removal_calendar(plan.plot, seasons) returns visits and visits.has(visit) {
@@ -132,13 +176,7 @@ pub proof fn calendar_harvests_no_wrong_tree(
 
   if forecast(plan) returns seasons {
     if removal_calendar(plan.plot, seasons) returns visits and visits.has(visit) {
-      lines_lead_to_no_other(
-        visit.harvest_lines,
-        plan.plot,
-        seasons[visit.year - 1].harvested,
-        line,
-        found,
-      )
+      visit_leads_to_no_other(visit, plan.plot, seasons[visit.year - 1], :harvest, line, found)
     }
   }
 }
@@ -149,9 +187,7 @@ pub proof fn calendar_misses_no_harvest(plan: Plan, tree: Plant, year: Year) {
   require plan.plot.plants.has(tree) and tree.harvest_year == year
   claim if forecast(plan) returns seasons {
     if removal_calendar(plan.plot, seasons) returns visits {
-      any visit in visits {
-        visit.year == year and any line in visit.harvest_lines { line.has_mark_for(tree) }
-      }
+      any visit in visits { visit.year == year and visit.has_mark_for(:harvest, tree) }
     }
   }
 

@@ -391,7 +391,7 @@ test "a harvested tree gives its shade until the start of its year, and none fro
 test "the census counts a harvested tree as removed from its year on" {
   plan = with_harvest(forest_plan(), at(70, 100), 6)
   rows = [5, 6, 20].map(year => census(plan.plot.shade_trees(), forecast(plan), year, :other))
-  expect rows.map(row => (row.old_trees, row.planted, row.removed, row.standing))
+  expect rows.map(row => (row.old_trees, row.planted, row.felled, row.standing))
     == [(1, 0, 0, 1), (1, 0, 1, 0), (1, 0, 1, 0)]
 }
 

@@ -20,8 +20,9 @@ pub fn average(shades: [Percent]) -> Int? {
 
 expect average([10, 11, 11]) == 11 and average([10, 10, 11]) == 10 and average([]) is none
 
-// One species' trees at the end of a year. `removed` counts harvests, and the earlier years too.
-pub data Census { species: Species, old_trees: Int, planted: Int, removed: Int, standing: Int }
+// One species' trees at the end of a year. `felled` counts both the removals and the harvests, in
+// that year and those before.
+pub data Census { species: Species, old_trees: Int, planted: Int, felled: Int, standing: Int }
 pub Census is fields.Fields
 
 pub fn census(at_first: [Plant], seasons: [Season], year: Year, species: Species) -> Census {
@@ -35,7 +36,7 @@ pub fn census(at_first: [Plant], seasons: [Season], year: Year, species: Species
     species,
     old_trees: at_first.count(tree => tree.species == species and tree.is_old()),
     planted: at_first.count(tree => tree.species == species and not tree.is_old()),
-    removed: count_of(seasons[..year].flat_map(season => season.going()), species),
+    felled: count_of(seasons[..year].flat_map(season => season.going()), species),
     standing: count_of(seasons[year - 1].standing, species),
   }
 }
@@ -44,13 +45,13 @@ pub fn census(at_first: [Plant], seasons: [Season], year: Year, species: Species
 pub proof fn census_adds_up(plan: Plan, year: Year, species: Species) {
   claim if forecast(plan) returns seasons {
     if census(plan.plot.shade_trees(), seasons, year, species) returns trees {
-      trees.standing == trees.old_trees + trees.planted - trees.removed
+      trees.standing == trees.old_trees + trees.planted - trees.felled
     }
   }
 
   if forecast(plan) returns seasons {
-    (standing, removed) = (seasons[year - 1].standing, gone_in(seasons[..year]))
-    prove is_permutation(standing + removed, plan.plot.shade_trees())
+    (standing, felled) = (seasons[year - 1].standing, gone_in(seasons[..year]))
+    prove is_permutation(standing + felled, plan.plot.shade_trees())
     each_tree_is_old_or_planted(plan.plot.shade_trees(), species)
   }
 }

@@ -14,6 +14,19 @@ pub data Season {
   shade: List<Percent>,
 }
 
+// Why a tree is felled. Only what goes as a proposal is called removed.
+pub type Cause = proposal | harvest
+
+pub fn Season.going_for(self, cause: Cause) -> [Plant] {
+  claim if cause == :proposal { result == @removed }
+  claim if cause == :harvest { result == @harvested }
+
+  match cause {
+    :proposal => @removed
+    :harvest => @harvested
+  }
+}
+
 pub fn Season.going(self) -> List<Plant> { @removed + @harvested }
 
 // The rules for a season that begins with `trees` standing.

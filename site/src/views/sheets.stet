@@ -6,6 +6,7 @@ import ../rules/order { nursery_order }
 import ../rules/staking { stake_lines }
 import ../rules/tags { tag_list }
 import ../rules/targets { Stage }
+import ../rules/thinning { Cause }
 import ../state/open_plan
 import ../state/tagging
 import ./early_cuts { EarlyCuts }
@@ -102,7 +103,7 @@ view RemovalSheet() {
       "{old_count.with_commas()} old and {(trees.size - old_count).with_commas()} planted."
     </p>
     for visit in @visits key visit.year { <YearOfCutting visit={visit}/> }
-    if @visits.all(visit => visit.removed == 0) { <p>"No removals are proposed."</p> }
+    if @visits.all(visit => not visit.has(:proposal)) { <p>"No removals are proposed."</p> }
     if not kept.is_empty() { <p><strong>"Never remove:"</strong> " {tag_list(kept)}"</p> }
     <p>"Shade targets: {Stage.all.map(stage => describe_target(stage)).join(", ")}."</p>
     <p class="muted">"These years are estimates. Look at the shade in the field before you cut."</p>
@@ -114,21 +115,32 @@ view YearOfCutting(visit: Visit) {
     <h3>
       "Year {visit.year}: {describe_work(visit)}, with {visit.standing.with_commas()} left standing"
     </h3>
-    if visit.removed > 0 {
-      if visit.harvested > 0 { <h4>"Proposed removals"</h4> }
-      <LineTable lines={visit.lines} label="Removals in year {visit.year}" counted="Trees"/>
-    }
-    if visit.harvested > 0 {
-      <h4>"Harvest"</h4>
-      <LineTable lines={visit.harvest_lines} label="Harvest in year {visit.year}" counted="Trees"/>
+    for felling in visit.fellings {
+      words = words_for(felling.cause)
+
+      // A year that has only proposals needs no heading to tell them apart.
+      if visit.has(:harvest) { <h4>{words.heading}</h4> }
+      <LineTable lines={felling.lines} label="{words.noun} in year {visit.year}" counted="Trees"/>
     }
   </section>
 }
 
+data Words { verb: Str, noun: Str, heading: Str }
+
+table words_for(cause: Cause) -> Words {
+  :proposal => Words { verb: "remove", noun: "Removals", heading: "Proposed removals" }
+  :harvest  => Words { verb: "harvest", noun: "Harvest", heading: "Harvest" }
+}
+
+// As in "remove 22 trees and harvest 1".
 fn describe_work(visit: Visit) -> Text {
-  if visit.removed == 0 { return "harvest {visit.harvested.with_noun("tree")}" }
-  remove = "remove {visit.removed.with_noun("tree")}"
-  if visit.harvested == 0 { remove } else { "{remove} and harvest {visit.harvested.with_commas()}" }
+  var parts = List<Text>()
+  for i, felling in visit.fellings {
+    count = if i == 0 { felling.count.with_noun("tree") } else { felling.count.with_commas() }
+    parts.push("{words_for(felling.cause).verb} {count}")
+  }
+
+  parts.join(" and ")
 }
 
 fn describe_target(stage: Stage) -> Text {

@@ -105,7 +105,7 @@ view TreeCount() {
     column("species", "Tree", sortable: false),
     column("old_trees", "Old", sortable: false),
     column("planted", "Planted", sortable: false),
-    column("removed", "Removed", sortable: false),
+    column("felled", "Removed", sortable: false),
     column("standing", "Standing", sortable: false),
   ]
   live table = data_table.table(@rows, row => row.species.name, @columns)
@@ -124,7 +124,7 @@ view TreeCount() {
           "species" => <SpeciesName species={row.species}/>
           "old_trees" => "{row.old_trees.with_commas()}"
           "planted" => "{row.planted.with_commas()}"
-          "removed" => "{row.removed.with_commas()}"
+          "felled" => "{row.felled.with_commas()}"
           else => "{row.standing.with_commas()}"
         }
       }
