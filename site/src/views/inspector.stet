@@ -3,8 +3,8 @@ import icons { Icon }
 import ../rules/figures
 import ../rules/ground { Area, in_meters }
 import ../rules/outlook { Status, removal_year, status_in }
-import ../rules/plant { HarvestYear, OldTree, Plant }
-import ../rules/shade { Year, last_year }
+import ../rules/plant { OldTree, Plant }
+import ../rules/shade { last_year }
 import ../state/editor
 import ../state/open_plan
 import ../state/planting
@@ -49,19 +49,11 @@ fn explain(status: Status) -> Text {
     :needed_later(year) => "It stays this year, since it's needed in year {year}. Without it, some cocoa would have too little shade then."
     :going => "It goes this year. Cocoa under it has too much shade, and has enough without it."
     :gone => "It has gone by this year."
+    :awaiting_harvest(year) => "It's harvested in year {year}, and stands until then."
+    :going_to_harvest(year) =>
+      "It's harvested in year {year}, so it goes at the start of this year."
+    :gone_to_harvest(year) => "It was harvested in year {year}, so it has gone by this year."
   }
-}
-
-fn explain_harvest(harvest: HarvestYear, shown: Year) -> Text {
-  if shown < harvest {
-    return "It's harvested in year {harvest}, and stands until then."
-  }
-
-  if shown == harvest {
-    return "It's harvested in year {harvest}, so it goes at the start of this year."
-  }
-
-  "It was harvested in year {harvest}, so it has gone by this year."
 }
 
 view TreeStory(tree: Plant) {
@@ -70,20 +62,14 @@ view TreeStory(tree: Plant) {
   // The fields come first, since the notice of what a new tree took out covers the panel's foot.
   if tree.today is some(today) {
     <OldTreeFields key={tree.spot} tree={tree} today={today}/>
-    if status != :gone {
+    if status.has_crown() {
       <small class="muted" id="year-width">
         "{in_meters(shown_year.canopy.width_of(tree))} wide in year {shown_year.year}"
       </small>
     }
   }
   if tree.species.role == :timber { <HarvestField key={tree.spot} tree={tree}/> }
-  <p>
-    if tree.harvest_year is some(year) {
-      {explain_harvest(year, shown_year.year)}
-    } else {
-      {explain(status)}
-    }
-  </p>
+  <p>{explain(status)}</p>
   if removal_year(open_plan.seasons, tree) is some(year) and year != shown_year.year {
     <button class="link" on.click={shown_year.show(year)}>"See its removal in year {year}"</button>
   }
