@@ -1,6 +1,7 @@
 // Which of the two screens is showing.
 import ./open_plan
 import ./planting
+import ./typing
 
 pub table Screen | label: Str {
   planner        | "Plan"
@@ -14,11 +15,10 @@ pub fn show(screen: Screen) { @current = screen }
 pub action print_sheets() {
   skip if running
 
-  // Leaving a field saves what was typed in it, so that it's in the printout. The focus moves at
-  // one draw, and the field has acted on that by the next.
+  // What's being typed belongs in the printout. Its field is about to go, so Print takes the focus.
+  typing.leave_field()
   Window.focus("print")
-  await next_draw()
-  await next_draw()
+  await typing.until_entered()
 
   // A new side may be waiting for a yes, and that question would be printed in place of the sheets.
   if planting.resize.running { return }

@@ -1,4 +1,5 @@
 // The selected plant's story.
+import browser
 import icons { Icon }
 import ../rules/figures
 import ../rules/ground { Area, in_meters }
@@ -13,7 +14,7 @@ import ./fields { FigureField, TextField }
 import ./marks { SpeciesIcon, VerdictIcon }
 
 pub view Inspector(plant: Plant) {
-  <section class="inspector" aria-label="Selected plant">
+  <section id="inspector" class="inspector" aria-label="Selected plant">
     <header>
       <h3 class="with-mark">
         <SpeciesIcon species={plant.species}/>"{plant.label()} {open_plan.tag_of(plant)}"
@@ -37,6 +38,11 @@ pub view Inspector(plant: Plant) {
       <TreeStory tree={plant}/>
     }
   </section>
+}
+
+// Whether the panel is open, and has anything to type in.
+pub fn has_fields() -> Bool {
+  document.get_element_by_id("inspector")?.query_selector(":read-write") is not none
 }
 
 fn explain(status: Status) -> Text {

@@ -1,7 +1,8 @@
 // Turns the map's pointer and key events into the editor's gestures.
-import browser
 import ../state/editor
+import ../state/typing
 import ./frame { Frame }
+import ./inspector
 import ./stray_clicks { is_stray }
 
 pub fn pointer_down(event: PointerEvent, frame: Frame) {
@@ -11,15 +12,11 @@ pub fn pointer_down(event: PointerEvent, frame: Frame) {
   if editor.is_pressed or not frame.is_under(event) { return editor.cancel() }
   editor.point_at(frame.spot_under(event))
 
-  // The press hasn't left any field yet, so what's typed in a tree's panel would go with the panel.
-  may_be_typing =
-    editor.selected is some(plant) and (plant.is_old() or plant.species.role == :timber)
-  if may_be_typing { leave_field() }
+  // The press may close the selected plant's panel, and what's typed there would go with it.
+  if inspector.has_fields() { typing.leave_field() }
 
   // A press that the tool has no use for is left to pan the map, which then takes the release too.
-  if editor.intent is :nothing and editor.tool is not :erase {
-    return if may_be_typing { close_panel_once_saved() } else { editor.select(none) }
-  }
+  if editor.intent is :nothing and editor.tool is not :erase { return close_panel() }
 
   is_touch = event.touch or event.pen
   editor.press(slack: frame.distance_of(slip_pixels(is_touch), event), is_touch: is_touch)
@@ -31,16 +28,10 @@ pub fn pointer_up() {
   if is_stray(is_on_map: true) { editor.cancel() } else { editor.release() }
 }
 
-// Focusing the map would do this too, but might scroll it under the finger.
-fn leave_field() {
-  if document.active_element?.as<HTMLInputElement>() is some(field) { field.blur() }
-}
-
-// The field has to be still there when it hears that it's been left.
-action close_panel_once_saved() {
+action close_panel() {
   skip if running
 
-  await next_draw()
+  await typing.until_entered()
   editor.select(none)
 }
 
