@@ -68,8 +68,7 @@ fn run(shortcut: Shortcut) {
 view Page() {
   var listener = shortcuts.Listener()
 
-  // The listener would leave the undo keys to a field, but a TextField holds back those that it
-  // needs.
+  // The listener would leave the undo keys to a field, but ours hold back those that they need.
   fn press(key: KeyEvent) {
     if @listener.press(KeyEvent { ..key, in_text_field: false }, @commands) is some(id) { run(id) }
   }

@@ -204,3 +204,14 @@ test "a spacing that's being typed is still there after Escape has put its tool 
   tab.click("Plant banana")
   expect tab.value(spacing) == "4"
 }
+
+test "a spacing that's typed back to what it was, after a finger's row, is shown and planted by" {
+  tab = open_with(Plan { plot: Plot(300, 200) })
+  tab.click("Plant cocoa")
+  tab.type(spacing, "6")
+  swipe(tab, at(30, 30), at(90, 30))
+  tab.type(spacing, "3.0")
+  drag(tab, at(30, 90), at(90, 90))
+  expect saved_spots(tab, :cocoa)[2..] == [at(30, 90), at(60, 90), at(90, 90)]
+  expect tab.value(spacing) == "3.0"
+}

@@ -6,6 +6,7 @@ import ../rules/plant { Plant }
 import ../rules/species { Plantable, ShadeSpecies }
 import ./open_plan
 import ./planting
+import ./spacings
 
 // The pointer snaps to half meters, and picks a plant from a little over a meter away.
 pub const snap = 5
@@ -57,7 +58,7 @@ fn intent_of(start: Press, end: Spot) -> Intent {
   match (@tool, open_plan.plot.nearest(from, reach)) {
     (:plant(species), _) if not is_drag => :plant(species, [snapped(from)])
     (:plant(species), _) => {
-      spacing = planting.spacing_of(species) else return :refuse_spacing
+      spacing = spacings.of(species) else return :refuse_spacing
       :plant(species, row(snapped(from), snapped(to), spacing))
     }
     (:old_tree, _) => if is_drag { :nothing } else { :old_tree(@old_species, snapped(from)) }
@@ -105,7 +106,7 @@ pub fn release() {
     :toggle_kept(tree) => planting.set_kept(tree.spot, not tree.is_kept)
     :erase(area) => planting.erase(area)
     :plant(species, spots) => planting.plant(species, spots)
-    :refuse_spacing => planting.refuse_spacing()
+    :refuse_spacing => spacings.refuse()
     :old_tree(species, spot) => {
       planting.place_old_tree(species, spot)
 

@@ -1,37 +1,17 @@
 // Changes to what's planted. Each tells the person about anything that it couldn't do.
 import widgets/dialog
 import widgets/toasts
-import ../rules/figures
 import ../rules/ground { Area, Spot }
-import ../rules/layout { Spacing, usual_spacing }
+import ../rules/layout
 import ../rules/outlook { early_cuts }
 import ../rules/plant { HarvestYear, OldTree, Plant }
 import ../rules/plot { Plot, Side }
 import ../rules/species { Plantable, ShadeSpecies }
 import ../rules/tags { Tagged, tag_list, tagged }
 import ./open_plan
+import ./spacings
 
 const room_rule = "Each plant needs 1 m to itself."
-
-// What's in each species' field, even if it's turned down, so that no other spacing can stand in
-// for it.
-var typed_spacings = Map<Plantable, Text>()
-
-pub fn typed_spacing(species: Plantable) -> Text {
-  @typed_spacings.get(species) else "{usual_spacing(species)}"
-}
-
-pub fn type_spacing(species: Plantable, text: Str) { @typed_spacings[species] = text }
-
-pub fn spacing_of(species: Plantable) -> Spacing? { figures.spacing.read(typed_spacing(species)) }
-
-// A mouse leaves the field on its way to plant, and one notice does for both.
-pub action refuse_spacing() {
-  skip if running
-
-  toasts.show(figures.spacing.rule, kind: :warning, duration: 8s)
-  await sleep(3s)
-}
 
 pub fn plant(species: Plantable, spots: [Spot]) {
   var skipped = 0
@@ -60,7 +40,7 @@ pub action place_old_tree(species: ShadeSpecies, spot: Spot) {
 }
 
 pub fn fill(species: Plantable) {
-  spacing = spacing_of(species) else return refuse_spacing()
+  spacing = spacings.of(species) else return spacings.refuse()
   var skipped = 0
   open_plan.change(plan => skipped = layout.fill(edit plan.plot, species, spacing))
   report_skipped(skipped)

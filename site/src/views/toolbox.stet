@@ -4,7 +4,7 @@ import ../rules/species { Plantable, Role, plantable, shade_species }
 import ../state/editor { Tool }
 import ../state/open_plan
 import ../state/planting
-import ./fields { TextField }
+import ./fields { SpacingField }
 import ./marks { SpeciesIcon }
 
 table describe(role: Role) -> Str {
@@ -81,31 +81,6 @@ view PlantingOptions(species: Plantable) {
       "Clear {species.name}"
     </button>
   </div>
-}
-
-// It counts as it's typed, since a finger can draw a row without leaving the field.
-view SpacingField(species: Plantable) {
-  var entered = planting.typed_spacing(species)
-
-  // Such a row is then what Ctrl+Z should take back, and not the typing.
-  task follow_the_plan {
-    restart on open_plan.plan
-
-    @entered = planting.typed_spacing(species)
-  }
-
-  fn enter(text: Str) {
-    @entered = text
-    if planting.spacing_of(species) is none { planting.refuse_spacing() }
-  }
-
-  <TextField
-    inputmode="decimal"
-    aria-invalid={planting.spacing_of(species) is none}
-    text={@entered}
-    on.type={planting.type_spacing(species, value)}
-    on.enter={enter(value)}
-  />
 }
 
 view OldTreeOptions() {
