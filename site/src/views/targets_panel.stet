@@ -3,6 +3,7 @@ import widgets/range_slider { Range }
 import ../rules/shade { last_year }
 import ../rules/targets { Stage, Target }
 import ../state/open_plan
+import ./slider_guard { SliderGuard }
 
 pub view TargetsPanel() {
   <p class="muted">
@@ -43,7 +44,6 @@ view StageYears(stage: Stage) {
 view TargetSlider(stage: Stage) {
   live target = open_plan.plan.targets.get(stage)
   var range = as_range(@target)
-  var canceled_touches = 0
 
   task follow_the_plan {
     restart on @target
@@ -61,20 +61,13 @@ view TargetSlider(stage: Stage) {
     })
   }
 
-  // A thumb jumps to a finger as it lands, and the browser reports a change even if that went on to
-  // scroll. A new key replaces the slider, so that the rest of the touch goes unheard.
-  fn take_back() {
-    @range = as_range(@target)
-    @canceled_touches += 1
-  }
-
-  <range_slider.Slider
-    key={@canceled_touches}
-    aria-label="Shade for {stage.label}"
-    value={edit @range}
-    on.change={save()}
-    on.pointercancel={take_back()}
-  />
+  <SliderGuard on.take_back={@range = as_range(@target)}>
+    <range_slider.Slider
+      aria-label="Shade for {stage.label}"
+      value={edit @range}
+      on.change={save()}
+    />
+  </SliderGuard>
   <p class="range">
     "At least "
     <strong>"{@range.low}%"</strong>

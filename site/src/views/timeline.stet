@@ -5,6 +5,7 @@ import ../rules/tally { count_with }
 import ../rules/targets { Verdict }
 import ../state/open_plan
 import ../state/shown_year
+import ./slider_guard { SliderGuard }
 
 pub view Timeline() {
   <div class="timeline">
@@ -19,29 +20,26 @@ pub view Timeline() {
   </div>
 }
 
-// Like a target's slider, it takes back what a finger did if that went on to scroll.
 view YearSlider() {
   var before_touch = (shown_year.year, false)
-  var canceled_touches = 0
 
   fn take_back() {
     (year, was_playing) = @before_touch
     shown_year.show(year)
     if was_playing { shown_year.play() }
-    @canceled_touches += 1
   }
 
-  <input
-    key={@canceled_touches}
-    type="range"
-    aria-label="Year"
-    min="1"
-    max={last_year}
-    value={shown_year.year}
-    on.input={shown_year.show(value)}
-    on.pointerdown={@before_touch = (shown_year.year, shown_year.play.running)}
-    on.pointercancel={take_back()}
-  />
+  <SliderGuard on.take_back={take_back()}>
+    <input
+      type="range"
+      aria-label="Year"
+      min="1"
+      max={last_year}
+      value={shown_year.year}
+      on.input={shown_year.show(value)}
+      on.pointerdown={@before_touch = (shown_year.year, shown_year.play.running)}
+    />
+  </SliderGuard>
 }
 
 view PlayButton() {
