@@ -119,6 +119,16 @@ proof fn visit_leads_to_no_other(
   }
 }
 
+proof fn visit_misses_none(visit: Visit, plot: Plot, season: Season, cause: Cause, tree: Plant) {
+  require give_all_that_go(visit.fellings, plot, season)
+  require plot.plants.has(tree) and season.going_for(cause).has(tree)
+  claim visit.has_mark_for(cause, tree)
+
+  if visit.fellings.first_where(it => it.cause == cause) is some(felling) {
+    prove any line in felling.lines { line.has_mark_for(tree) }
+  }
+}
+
 // From the field: whichever plant has a tag or a place among the calendar's proposals was
 // proposed for that year, and is never a kept tree, timber, an Other tree or cocoa.
 pub proof fn calendar_names_no_wrong_tree(plan: Plan, found: Plant, visit: Visit, line: StakeLine) {
@@ -152,6 +162,11 @@ pub proof fn calendar_misses_no_tree(plan: Plan, tree: Plant, year: Year) {
     // It was removed, so it was on the plot.
     prove gone_in(seasons[..year]).has(tree)
     prove plan.plot.plants.has(tree)
+    if removal_calendar(plan.plot, seasons) returns visits {
+      if visits.first_where(it => it.year == year) is some(visit) {
+        visit_misses_none(visit, plan.plot, seasons[year - 1], :proposal, tree)
+      }
+    }
   }
 }
 
@@ -192,4 +207,11 @@ pub proof fn calendar_misses_no_harvest(plan: Plan, tree: Plant, year: Year) {
   }
 
   harvests_are_the_growers(plan, tree, year)
+  if forecast(plan) returns seasons {
+    if removal_calendar(plan.plot, seasons) returns visits {
+      if visits.first_where(it => it.year == year) is some(visit) {
+        visit_misses_none(visit, plan.plot, seasons[year - 1], :harvest, tree)
+      }
+    }
+  }
 }

@@ -41,6 +41,16 @@ pub fn status_in(year: Year, plan: Plan, season: Season, tree: Plant) -> Status 
   claim (result == :going) == season.removed.has(tree)
   claim result.has_crown() == (season.standing + season.removed).has(tree)
   claim if tree.harvest_year is none { (result == :gone) == not result.has_crown() }
+  claim if tree.harvest_year is some(harvest) and not season.removed.has(tree) {
+    result
+      == if season.standing.has(tree) {
+        Status.awaiting_harvest(harvest)
+      } else if season.harvested.has(tree) {
+        Status.going_to_harvest(harvest)
+      } else {
+        Status.gone_to_harvest(harvest)
+      }
+  }
 
   // The year that it names is the first in which the tree is needed.
   claim if result is :needed_later(first) {
