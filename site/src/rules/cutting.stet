@@ -123,10 +123,6 @@ proof fn visit_misses_none(visit: Visit, plot: Plot, season: Season, cause: Caus
   require give_all_that_go(visit.fellings, plot, season)
   require plot.plants.has(tree) and season.going_for(cause).has(tree)
   claim visit.has_mark_for(cause, tree)
-
-  if visit.fellings.first_where(it => it.cause == cause) is some(felling) {
-    prove any line in felling.lines { line.has_mark_for(tree) }
-  }
 }
 
 // From the field: whichever plant has a tag or a place among the calendar's proposals was
