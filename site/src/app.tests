@@ -5,9 +5,30 @@ import ./rules/plot { Plot }
 import ./rules/targets { Target }
 import ./testing/driving { click_map, drag, enter, open_with, saved_plan }
 import ./testing/plans { at, small_plan }
-import ./testing/reading { planned_counts, rows_in, whole_calendar }
+import ./testing/reading {
+  calendar_for, listed_tags, planned_counts, removal_total, rows_in, whole_calendar,
+}
 
 with test_tabs
+
+test "the example in README.md runs as shown" {
+  set_time_limit(120s)
+  tab = open_tab("/")
+  expect tab.value("Year") == "5" and planned_counts(tab) == ["96", "69", "2", "3", "3"]
+  expect tab.is_visible("Remove 2 trees. Cocoa with too much shade falls from 12 to 10.")
+  expect listed_tags(tab) == ["B2", "B10"] and removal_total(tab) == 64
+
+  tab.click("B2")
+  tab.click("Keep this tree")
+  expect listed_tags(tab) == ["B10", "B12"] and removal_total(tab) == 63
+
+  tab.click("Print")
+  wait(1s)
+  expect tab.texts(css("#order header p")) == ["Example plot · 36 m × 24 m (0.09 ha)"]
+  expect tab.has_text(css("#order-total"), "193 plants in all, for 173 stakes.")
+  expect calendar_for(tab, 5)[0] == "Year 5: remove 2 trees, with 53 left standing"
+  expect tab.is_visible("Never remove: B2, B62, B63, B64")
+}
 
 test "the slider spreads the crowns" {
   tab = open_tab("/")
